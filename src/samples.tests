@@ -1,4 +1,5 @@
 // What the tests of several modules share.
+import time { Date }
 import ./standards { ExtraDeposit, Standards }
 
 pub const income_only = Standards { income_multiple: 3 }
@@ -8,4 +9,13 @@ pub const every_way = Standards {
   savings_months: 12,
   guarantor_multiple: 5,
   extra_deposit: ExtraDeposit { income_multiple: 2.5, months: 2 },
+}
+
+pub fn date(text: Str) -> Date { Date.read(text) else panic("a test's date is valid") }
+
+// The day of the review in these tests, a Friday.
+pub fn today() -> Date { date("2027-01-08") }
+
+pub fn ago(days: Int) -> Date {
+  today().plus_days(-days) else panic("a test's date is valid")
 }

@@ -1,0 +1,47 @@
+// Recognizes how often someone is paid, from the dates alone.
+import time { Date }
+
+// A period and a slack are in 32nds of a day, in which an average month and its half are whole.
+// The slack allows for weekends, holidays and months of different lengths.
+const day = 32
+
+pub table Frequency | per_year: Int | period: Int | slack: Int | words: Str {
+  weekly            | 52            | 7 * day     | 3 * day    | "every week"
+  biweekly          | 26            | 14 * day    | 4 * day    | "every two weeks"
+  semimonthly       | 24            | 487         | 7 * day    | "twice a month"
+  monthly           | 12            | 974         | 9 * day    | "every month"
+}
+
+// `periods` counts the paydays from the first to the last, including any that show no pay.
+pub data Schedule { frequency: Frequency, periods: Int }
+
+data Fit { schedule: Schedule, spread: Int }
+
+// Returns the schedule that fits the paydays best, or none if they're irregular.
+pub fn recognize(paydays: [Date]) -> Schedule? {
+  require paydays.is_sorted()
+
+  if paydays.size < 2 { return none }
+  fits = Frequency.all.filter_map(frequency => fit(paydays, frequency))
+  fits.min_by(found => found.spread)?.schedule
+}
+
+// Lays the paydays beside evenly spaced ones. The spread is how far the earliest of them is from
+// the latest, by that measure. Since drift adds up, it tells 14 days from half a month.
+fn fit(paydays: [Date], frequency: Frequency) -> Fit? {
+  var periods = 1, skips = 0, drift = 0, earliest = 0, latest = 0
+  for at in 1..paydays.size {
+    gap = time.days_between(paydays[at - 1], paydays[at]) * day
+    steps = (gap + frequency.period / 2) / frequency.period
+    if steps == 0 { return none }
+    if steps > 1 { skips += 1 }
+    periods += steps
+    drift += gap - steps * frequency.period
+    earliest = min(earliest, drift)
+    latest = max(latest, drift)
+  }
+
+  spread = latest - earliest
+  if spread > frequency.slack or skips * 2 > paydays.size - 1 { return none }
+  Fit { schedule: Schedule { frequency, periods }, spread }
+}

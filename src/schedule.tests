@@ -1,0 +1,47 @@
+import ./samples { ago, date }
+
+fn of_days(days: [Int]) -> Schedule? { recognize(days.map(n => ago(-n))) }
+
+// Payroll moves a payday that falls on a weekend to the Friday before.
+fn payday(month: Int, day_of_month: Int) -> Date {
+  due = (date("2026-01-01").plus_months(month) else panic("it's in range")).with_day(day_of_month)
+  due.plus_days(min(5 - due.weekday(), 0)) else panic("it's in range")
+}
+
+test "a holiday doesn't hide weekly or biweekly pay" {
+  expect of_days([0, 7, 13, 21]) == Schedule { frequency: :weekly, periods: 4 }
+  expect of_days([0, 14, 27]) == Schedule { frequency: :biweekly, periods: 3 }
+  expect of_days([0, 12, 28, 42]) == Schedule { frequency: :biweekly, periods: 4 }
+}
+
+test "half a year of pay twice a month is never taken for every two weeks" {
+  start = each(0..48)
+  (first, second) = each((1, 15), (15, 31), (5, 20))
+  paydays = List.filled_by(12, n => payday(start + n / 2, if n % 2 == 0 { first } else { second }))
+  expect recognize(paydays) == Schedule { frequency: :semimonthly, periods: 12 }
+}
+
+test "monthly pay may be on a date or on a weekday" {
+  start = each(0..48)
+  count = each(3, 12)
+  expected = Schedule { frequency: :monthly, periods: count }
+  expect recognize(List.filled_by(count, n => payday(start + n, 31))) == expected
+
+  second_wednesdays = date("2026-01-01")
+    .through(date("2031-12-31"))
+    .filter(due => due.weekday() == 3 and 8 <= due.day <= 14)
+  expect recognize(second_wednesdays[start..start + count]) == expected
+}
+
+test "a missing payday still counts as a period" {
+  expect of_days([0, 7, 21, 28]) == Schedule { frequency: :weekly, periods: 5 }
+  expect of_days([0, 14, 42]) == Schedule { frequency: :biweekly, periods: 4 }
+}
+
+test "scattered dates, and fewer than two, have no schedule" {
+  expect of_days([0, 3, 20, 41, 45]) is none
+  expect of_days([0, 10, 20, 30]) is none
+  expect of_days([0, 91, 182]) is none
+  expect of_days([0]) is none
+  expect of_days([]) is none
+}
