@@ -12,6 +12,8 @@ pub table Frequency | per_year: Int | period: Int | slack: Int | words: Str {
   monthly           | 12            | 974         | 9 * day    | "every month"
 }
 
+pub fn Frequency.days(self) -> Int { @period.ceil_div(day) }
+
 // `periods` counts the paydays from the first to the last, including any that show no pay.
 pub data Schedule { frequency: Frequency, periods: Int }
 

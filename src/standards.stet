@@ -12,10 +12,22 @@ pub data Standards {
   savings_months: Months? = none,  // Savings have to cover the income shortfall for this long.
   guarantor_multiple: Multiple? = none,
   extra_deposit: ExtraDeposit? = none,
+  evidence: Evidence = Evidence {},
 }
 
 // A lower income will do, if the household adds this many months of its share to its security
 // deposit.
 pub data ExtraDeposit { income_multiple: Multiple, months: Months }
+
+// A single payment can't show that an income is steady.
+pub type Repeats = Int where it >= 2
+
+// What it takes to show an income.
+pub data Evidence {
+  review_months: Months = 6,  // Older payments are left out.
+  min_paydays: Repeats = 3,
+  irregular_months: Repeats = 3,  // Pay with no schedule has to come in this many different months.
+  grace_days: Size = 10,          // How overdue the next payday or statement may be.
+} where irregular_months <= review_months, "irregular_months can't be more than review_months"
 
 pub Standards is Json

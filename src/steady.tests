@@ -1,0 +1,72 @@
+import ./samples { ago, today }
+
+// Each payment is how many days ago it came, and its amount.
+fn finding(payments: [(Int, Usd)], rules: Evidence = Evidence {}) -> Finding {
+  measure(payments.map(((days, amount)) => Paid { date: ago(days), amount }), today(), rules)
+}
+
+test "each frequency becomes a monthly figure, rounded down" {
+  expect finding([(0, 500), (7, 500), (14, 500)]).monthly() == 2166.66
+  expect finding([(28, 1200), (0, 1200), (14, 1200)]).monthly() == 2600
+  expect finding([(8, 1200), (24, 1200), (39, 1200)]).monthly() == 2400
+  expect finding([(7, 900), (38, 1000), (68, 1100)]).monthly() == 1000
+}
+
+test "a payday with nothing to show counts as nothing" {
+  expect finding([(0, 600), (7, 600), (21, 600)]).monthly() == 1950
+}
+
+test "payments on one day make one payday" {
+  expect finding([(0, 500), (0, 500), (7, 1000)]) == :too_few_paydays
+  expect finding([]) == :too_few_paydays
+}
+
+test "pay that's overdue has stopped" {
+  expect finding([(17, 500), (24, 500), (31, 500)]) is :steady(_)
+  expect finding([(18, 500), (25, 500), (32, 500)]) == :stopped
+  expect finding([(42, 500), (45, 100), (80, 900), (125, 300)]) == :stopped
+}
+
+test "irregular pay is averaged over the months since it began, lean ones too" {
+  expect finding([(2, 700), (5, 300), (50, 1400), (100, 900), (103, 700)]) == :steady(Average {
+    frequency: none,
+    periods: 4,
+    unpaid_periods: 1,
+    total: 4000,
+    one_time: 0,
+    monthly: 1000,
+  })
+
+  expect finding([(1, 3000), (2, 3000), (4, 3000)]) == :too_few_months
+}
+
+test "a windfall in irregular pay counts as a usual month" {
+  expect finding([(2, 700), (5, 300), (50, 9000), (70, 900), (73, 100)]).monthly() == 1000
+}
+
+type Windfall = Usd where 1200 < it <= 1_000_000
+type DayInSeries = Int where 0 <= it <= 70
+
+test "a windfall of any size, on any day, adds nothing to even pay" (
+  bonus: Windfall,
+  days: DayInSeries,
+) {
+  pay = List.filled_by(6, n => (n * 14, Usd(1200)))
+  expect finding(pay + [(days, bonus)]) is :steady(found)
+    and found.monthly == 2600
+    and found.one_time == bonus
+}
+
+test "of two paydays, the larger isn't taken for the usual" {
+  expect finding([(0, 1200), (14, 9000)], Evidence { min_paydays: 2 }).monthly() == 2600
+}
+
+test "large payments that keep coming are steady" {
+  pay = List.filled_by(7, n => (n * 14, if n % 2 == 0 { Usd(600) } else { Usd(2000) }))
+  expect finding(pay).monthly() == 2600
+}
+
+test "the review goes back whole months, and not forward" {
+  expect [-1, 0, 183, 184].map(days => is_in_review(ago(days), today(), Evidence {}))
+    == [false, true, true, false]
+}
