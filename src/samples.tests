@@ -1,5 +1,7 @@
 // What the tests of several modules share.
 import time { Date }
+import ./application { Deposit, Statement }
+import ./money { Usd }
 import ./standards { ExtraDeposit, Standards }
 
 pub const income_only = Standards { income_multiple: 3 }
@@ -18,4 +20,17 @@ pub fn today() -> Date { date("2027-01-08") }
 
 pub fn ago(days: Int) -> Date {
   today().plus_days(-days) else panic("a test's date is valid")
+}
+
+pub fn deposit(days_ago: Int, amount: Usd, from: Str) -> Deposit {
+  Deposit { date: ago(days_ago), amount, from }
+}
+
+pub fn statement(
+  number: Str,
+  deposits: [Deposit],
+  balance: Usd = 0,
+  days_ago: Int = 0,
+) -> Statement {
+  Statement { account_number: number, date: ago(days_ago), balance, deposits }
 }

@@ -1,0 +1,56 @@
+// What a household hands in.
+import json { Json }
+import time { Date }
+import ./money { Amount, Usd }
+
+pub data Application {
+  date: Date,  // The day of the review, which nothing here takes from a clock.
+  rent: Amount,
+  applicants: List<Person>,
+  vouchers: List<Voucher> = [],
+  guarantors: List<Person> = [],
+} where applicants.size > 0, "an application needs at least one applicant"
+
+pub data Voucher { monthly: Amount, expires: Date? = none }
+
+pub data Person { name: Text, stubs: List<Stub> = [], statements: List<Statement> = [] }
+
+// What one person hands in, without their name.
+pub data Papers { stubs: List<Stub> = [], statements: List<Statement> = [] }
+
+pub type Label = Text where not it.is_blank(), "can't be blank"
+
+pub data Stub {
+  date: Date,
+  gross: Amount,
+  net: Amount,
+  bonus: Amount = 0,  // The part of the gross that won't come again.
+  employer: Label,
+} where bonus <= gross, "a stub's bonus can't be more than its gross"
+
+pub type Balance = Usd where -1_000_000_000 <= it <= 1_000_000_000
+
+// Statements with the same account number are of the same account, whoever hands them in.
+pub data Statement {
+  date: Date,
+  balance: Balance,
+  deposits: List<Deposit> = [],
+  account_number: Label,
+}
+
+pub data Deposit {
+  date: Date,
+  amount: Amount,
+  one_time: Bool = false,   // A gift, a loan, a refund or the like.
+  transfer: Bool = false,   // Money that the household already had.
+  not_wages: Bool = false,  // Income that's on nobody's stub, even if the amounts happen to agree.
+  from: Label,
+} where amount > 0, "a deposit has to be more than nothing"
+
+pub Application is Json
+
+// Sorting is what makes the order in which things were handed in irrelevant.
+Papers is Ordered
+Stub is Ordered
+Statement is Ordered
+Deposit is Ordered

@@ -1,0 +1,50 @@
+import ./samples { deposit, statement, today }
+
+fn savings_of(statements: [Statement]) -> Savings {
+  savings(accounts([Papers { statements }]), today(), Evidence {})
+}
+
+test "a joint account that both people hand in counts once" {
+  joint = accounts([
+    Papers { statements: [statement("CU-77", [deposit(3, 900, "SSA TREAS")], 5000)] },
+    Papers { statements: [statement(" cu-77", [deposit(3, 900, "Social Security")], 5000)] },
+  ])
+  expect joint.size == 1 and joint[0].holders == [0, 1] and joint[0].deposits().size == 1
+  expect savings(joint, today(), Evidence {}).total == 5000
+}
+
+test "statements may overlap, and twins on one statement are both kept" {
+  (early, twin, late) =
+    (deposit(40, 10, "Rides"), deposit(20, 50, "Rides"), deposit(1, 30, "Rides"))
+  papers = Papers {
+    statements: [statement("1", [late, twin]), statement("1", [twin, early, twin])],
+  }
+
+  expect accounts([papers])[0].deposits() == [early, twin, twin, late]
+}
+
+test "a mark on either copy of a deposit holds" {
+  plain = deposit(3, 900, "Aunt")
+  gift = Deposit { ..plain, one_time: true }
+  papers = Papers { statements: [statement("1", [plain]), statement("1", [gift])] }
+  expect accounts([papers])[0].deposits() == [gift]
+}
+
+test "savings are each account's latest balance" {
+  expect savings_of([
+    statement("1", [], 9000, 35),
+    statement("1", [], 700, 5),
+    statement("2", [], 50),
+  ]).total == 750
+  expect savings_of([statement("1", [], 900), statement("1", [], 700)]).total == 700
+  expect savings_of([statement("1", [], 900), statement("2", [], -200)]).total == 700
+  expect savings_of([statement("1", [], -200)]).total == 0
+}
+
+test "a balance that's old, or dated after the review, doesn't count" {
+  expect savings_of([
+    statement("1", [], 1, 41),
+    statement("2", [], 20, 42),
+    statement("3", [], 300, -1),
+  ]) == Savings { total: 1, out_of_date: ["2", "3"] }
+}
