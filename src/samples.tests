@@ -1,6 +1,6 @@
 // What the tests of several modules share.
 import time { Date }
-import ./application { Deposit, Statement }
+import ./application { Deposit, Statement, Stub }
 import ./money { Usd }
 import ./standards { ExtraDeposit, Standards }
 
@@ -33,4 +33,8 @@ pub fn statement(
   days_ago: Int = 0,
 ) -> Statement {
   Statement { account_number: number, date: ago(days_ago), balance, deposits }
+}
+
+pub fn stub(days_ago: Int, gross: Usd, net: Usd, employer: Str = "Acme Inc.") -> Stub {
+  Stub { date: ago(days_ago), gross, net, employer }
 }

@@ -22,12 +22,16 @@ pub data ExtraDeposit { income_multiple: Multiple, months: Months }
 // A single payment can't show that an income is steady.
 pub type Repeats = Int where it >= 2
 
+// A check that's handed out on a Friday may not reach the bank until Tuesday.
+pub type LateDays = Int where it >= 4
+
 // What it takes to show an income.
 pub data Evidence {
   review_months: Months = 6,  // Older payments are left out.
   min_paydays: Repeats = 3,
   irregular_months: Repeats = 3,  // Pay with no schedule has to come in this many different months.
-  grace_days: Size = 10,          // How overdue the next payday or statement may be.
+  grace_days: Size = 10,  // How overdue the next payday or statement may be.
+  late_deposit_days: LateDays = 10,  // How long after its stub a paycheck may be deposited.
 } where irregular_months <= review_months, "irregular_months can't be more than review_months"
 
 pub Standards is Json

@@ -1,0 +1,186 @@
+// Finds the deposits that add up to each stub's net pay, to the cent.
+import time { Date }
+import ./application { Stub }
+import ./money { Amount, Usd }
+import ./payers { Payer }
+import ./standards { LateDays }
+
+// A deposit that may be wages. `account` is the position of its account.
+pub data Credit { date: Date, amount: Amount, from: Text, payer: Payer, account: Size }
+
+// A stub and the deposits that show the same payment. `earner` is the position of its owner.
+pub data Pay { stub: Stub, earner: Size, employer: Payer, deposits: List<Credit> = [] }
+
+// Pay usually reaches the bank in these seven days, which can't overlap for weekly pay.
+const days_early = 2
+pub const usual_days_late = 4
+
+pub fn Pay.is_near(self, credit: Credit, days_late: LateDays) -> Bool {
+  -days_early <= time.days_between(@stub.date, credit.date) <= days_late
+}
+
+// The surer kinds of match are made for every stub before the next kind is tried.
+type Pass = named | unnamed | split | pair | late
+
+// Moves each deposit that's on a stub out of `credits` and into its pay. Both lists are in order of
+// date, so that equal paychecks pair off in turn.
+pub fn match_up(edit pays: List<Pay>, edit credits: List<Credit>, days_late: LateDays) {
+  require pays.all(pay => pay.deposits.is_empty())
+
+  // No cent is lost or doubled, and no stub changes.
+  claim cents_in(pays, credits) == cents_in(old pays, old credits)
+  claim same_stubs(pays, old pays)
+
+  // A match is exact, and close in time.
+  claim every pay in pays { is_sound(pay, days_late) }
+
+  // No stub and deposit that look like one payment are both left over, to be counted twice.
+  claim every pay in pays { is_settled(pay, credits, days_late) }
+
+  run_pass(:named, edit pays, edit credits, days_late)
+  run_pass(:unnamed, edit pays, edit credits, days_late)
+  run_pass(:split, edit pays, edit credits, days_late)
+  run_pass(:pair, edit pays, edit credits, days_late)
+  run_pass(:late, edit pays, edit credits, days_late)
+}
+
+fn run_pass(pass: Pass, edit pays: List<Pay>, edit credits: List<Credit>, days_late: LateDays) {
+  proved require every pay in pays { is_sound(pay, days_late) }
+
+  claim cents_in(pays, credits) == cents_in(old pays, old credits)
+  claim same_stubs(pays, old pays)
+  claim every pay in pays { is_sound(pay, days_late) }
+  claim if pass is :late {
+    every pay in pays { is_settled(pay, credits, days_late) }
+  }
+
+  for at in 0..pays.size {
+    invariant cents_in(pays, credits) == cents_in(old pays, old credits)
+    invariant same_stubs(pays, old pays)
+    invariant every pay in pays { is_sound(pay, days_late) }
+    invariant if pass is :late {
+      every i in 0..at { is_settled(pays[i], credits, days_late) }
+    }
+
+    if not pays[at].deposits.is_empty() { continue }
+    found = match pass {
+      :named => take_whole(pays[at], edit credits, usual_days_late, needs_name: true)
+      :unnamed => take_whole(pays[at], edit credits, usual_days_late)
+      :split => take_split(pays[at], edit credits)
+      :pair => take_pair(pays[at], edit credits)
+      :late => take_whole(pays[at], edit credits, days_late)
+    }
+
+    pays[at].deposits = found
+  }
+}
+
+fn take_whole(
+  pay: Pay,
+  edit credits: List<Credit>,
+  days_late: LateDays,
+  needs_name: Bool = false,
+) -> List<Credit> {
+  claim is_taken(result, old credits, credits)
+  claim pays_for(result, pay.stub, days_late)
+  claim if result.is_empty() and not needs_name {
+    every credit in credits { not looks_like(credit, pay.stub, days_late) }
+  }
+
+  at = credits.find_where(
+    credit => credit.amount == pay.stub.net
+      and pay.is_near(credit, days_late)
+      and (not needs_name or payers.mentions(credit.payer, pay.employer))
+  ) else return []
+  [credits.remove(at)]
+}
+
+// Pay that's split between accounts shows as all of one payer's deposits near the stub's date.
+fn take_split(pay: Pay, edit credits: List<Credit>) -> List<Credit> {
+  claim is_taken(result, old credits, credits)
+  claim pays_for(result, pay.stub, usual_days_late)
+
+  near = credits.filter(credit => pay.is_near(credit, usual_days_late))
+  for payer, group in near.group_by(credit => credit.payer) {
+    invariant credits == old credits
+
+    if group.size < 2 { continue }
+    parts = credits.filter(credit => is_part(credit, pay, payer))
+    if parts.sum(credit => credit.amount.units) == pay.stub.net.units {
+      credits.retain(credit => not is_part(credit, pay, payer))
+      return parts
+    }
+  }
+
+  []
+}
+
+fn is_part(credit: Credit, pay: Pay, payer: Payer) -> Bool {
+  pay.is_near(credit, usual_days_late) and credit.payer == payer
+}
+
+// Two banks may describe a payer differently, so any deposits on one day into two accounts will do.
+fn take_pair(pay: Pay, edit credits: List<Credit>) -> List<Credit> {
+  claim is_taken(result, old credits, credits)
+  claim pays_for(result, pay.stub, usual_days_late)
+
+  (first, second) = find_pair(pay, credits) else return []
+  later = credits.remove(second)
+  [credits.remove(first), later]
+}
+
+fn find_pair(pay: Pay, credits: [Credit]) -> (Size, Size)? {
+  claim if result is some((first, second)) {
+    first < second < credits.size
+      and credits[first].amount + credits[second].amount == pay.stub.net
+      and is_in_time(credits[first], pay.stub, usual_days_late)
+      and is_in_time(credits[second], pay.stub, usual_days_late)
+  }
+
+  for first, one in credits {
+    if not pay.is_near(one, usual_days_late) { continue }
+    for second in first + 1..credits.size {
+      other = credits[second]
+      if other.date != one.date { break }
+      if other.account != one.account and one.amount + other.amount == pay.stub.net {
+        return (first, second)
+      }
+    }
+  }
+
+  none
+}
+
+spec fn cents(credits: [Credit]) -> Int { credits.sum(credit => credit.amount.units) }
+
+spec fn cents_in(pays: [Pay], credits: [Credit]) -> Int {
+  pays.sum(pay => cents(pay.deposits)) + cents(credits)
+}
+
+spec fn same_stubs(a: [Pay], b: [Pay]) -> Bool {
+  a.size == b.size and every i in 0..a.size { a[i].stub == b[i].stub }
+}
+
+spec fn is_in_time(credit: Credit, stub: Stub, days_late: Int) -> Bool {
+  -2 <= time.days_between(stub.date, credit.date) <= days_late
+}
+
+spec fn looks_like(credit: Credit, stub: Stub, days_late: Int) -> Bool {
+  credit.amount == stub.net and is_in_time(credit, stub, days_late)
+}
+
+spec fn pays_for(deposits: [Credit], stub: Stub, days_late: Int) -> Bool {
+  (deposits.is_empty() or cents(deposits) == stub.net.units)
+    and every credit in deposits { is_in_time(credit, stub, days_late) }
+}
+
+spec fn is_sound(pay: Pay, days_late: Int) -> Bool { pays_for(pay.deposits, pay.stub, days_late) }
+
+spec fn is_settled(pay: Pay, credits: [Credit], days_late: Int) -> Bool {
+  not pay.deposits.is_empty()
+    or every credit in credits { not looks_like(credit, pay.stub, days_late) }
+}
+
+spec fn is_taken(taken: [Credit], before: [Credit], after: [Credit]) -> Bool {
+  cents(taken) + cents(after) == cents(before) and every credit in after { before.has(credit) }
+}
