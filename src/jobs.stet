@@ -1,0 +1,95 @@
+// Gathers stubs into jobs, and finds the other deposits that come from those jobs. Without this,
+// a month of stubs and half a year of statements would look like two incomes.
+import ./application { Papers }
+import ./bank { Account }
+import ./matching { Credit, Pay }
+import ./payers { Payer }
+import ./standards { LateDays }
+
+// One person's work for one employer.
+pub type Job {
+  pub readonly pays: List<Pay>,
+  pub readonly without_stub: List<Credit> = [],
+  unmatched: List<Size>,  // The positions of the pays that no deposits added up to.
+  known_as: Set<Payer>,   // What the bank calls the employer.
+  accounts: Set<Size>,    // The earner's own, and any others that this pay was found in.
+} where pays.size > 0
+
+// An unclear deposit could come from either of two jobs. An unrelated one comes from none.
+pub data Employment { jobs: List<Job>, unclear: List<Credit> = [], unrelated: List<Credit> = [] }
+
+pub fn find(
+  people: [Papers],
+  accounts: [Account],
+  take credits: List<Credit>,
+  days_late: LateDays,
+) -> Employment {
+  var pays = distinct_pays(people)
+  credits.sort_by(credit => credit.date)
+  matching.match_up(edit pays, edit credits, days_late)
+
+  groups = pays.group_by(pay => (pay.earner, pay.employer))
+  var found = Employment { jobs: groups.map((_, group) => Job.new(group, accounts)) }
+  for credit in take credits { found.place(credit) }
+  found
+}
+
+// A stub that one person hands in twice counts once, with the larger bonus if the copies differ.
+fn distinct_pays(people: [Papers]) -> List<Pay> {
+  var pays = List<Pay>()
+  for earner, papers in people {
+    for stub in papers.stubs.sorted() {
+      pays.push(Pay { stub, earner, employer: payers.identify(stub.employer) })
+    }
+  }
+
+  pays.sort_by(
+    pay => (pay.stub.date, pay.stub.gross, pay.stub.net, pay.employer, pay.earner, -pay.stub.bonus)
+  )
+  pays.dedup_by(pay => (pay.stub.date, pay.stub.gross, pay.stub.net, pay.employer, pay.earner))
+  pays
+}
+
+fn Job.new(pays: [Pay], accounts: [Account]) -> Job {
+  var job = Job { pays, unmatched: [], known_as: Set(), accounts: Set() }
+  for at, account in accounts {
+    if account.holders.has(pays[0].earner) { job.accounts.add(at) }
+  }
+
+  for at, pay in pays {
+    if pay.deposits.is_empty() { job.unmatched.push(at) }
+    for credit in pay.deposits {
+      job.known_as.add(credit.payer)
+      job.accounts.add(credit.account)
+    }
+  }
+
+  job
+}
+
+fn Job.could_have_paid(self, credit: Credit) -> Bool {
+  @accounts.has(credit.account)
+    and (@known_as.has(credit.payer) or payers.mentions(credit.payer, @pays[0].employer))
+}
+
+// Places a deposit that matched no stub exactly.
+fn Employment.place(edit self, take credit: Credit) {
+  var candidates = List<Size>()
+  for at, edit job in @jobs {
+    if not job.could_have_paid(credit) { continue }
+
+    // The employer's deposit on a stub's payday is that stub's pay, even if a figure was mistyped.
+    if job.unmatched.first_where(n => job.pays[n].is_near(credit, matching.usual_days_late))
+        is some(n) {
+      return job.pays[n].deposits.push(credit)
+    }
+
+    candidates.push(at)
+  }
+
+  match candidates {
+    [] => @unrelated.push(credit)
+    [at] => @jobs[at].without_stub.push(credit)
+    else => @unclear.push(credit)
+  }
+}
