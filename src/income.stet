@@ -1,0 +1,150 @@
+// Works out steady monthly income from people's papers, and accounts for every payment in them.
+import time { Date }
+import ./application { Papers }
+import ./bank { Account }
+import ./jobs { Job }
+import ./matching { Credit }
+import ./money { Amount, Total }
+import ./payers
+import ./standards { Evidence }
+import ./steady { Finding, Paid }
+
+// Each payment is either with its source or set aside. A stub with a bonus is split between them.
+pub data Income { monthly: Total, sources: List<Source>, set_aside: List<SetAside> }
+
+// If `by_stubs_alone` is set, the finding leaves out the payments that have no stub.
+pub data Source { payer: Text, finding: Finding, by_stubs_alone: Bool, payments: List<Payment> }
+
+// The amount is the regular gross pay if there's a stub, and otherwise what was deposited.
+pub data Payment { date: Date, amount: Amount, stub_net: Amount?, deposited: Total? }
+
+pub type Reason = bonus | one_time | transfer | outside_review | unclear_job
+
+pub data SetAside { date: Date, payer: Text, amount: Amount, reason: Reason }
+
+type Ledger {
+  today: Date,
+  rules: Evidence,
+  sources: List<Source> = [],
+  set_aside: List<SetAside> = [],
+}
+
+pub fn assess(people: [Papers], today: Date, rules: Evidence) -> Income {
+  accounts = bank.accounts(people)
+  var ledger = Ledger { today, rules }
+  (maybe_wages, not_wages) = ledger.sort_deposits(accounts)
+  employment = jobs.find(people, accounts, maybe_wages, rules.late_deposit_days)
+  for job in employment.jobs { ledger.add_job(job) }
+  for credit in employment.unclear { ledger.leave_out(credit, :unclear_job) }
+
+  // Two people who are paid by one agency, each into their own account, have two incomes.
+  others = employment.unrelated + not_wages
+  for _, credits in others.group_by(credit => (credit.payer, accounts[credit.account].holders)) {
+    ledger.add_source(credits[0].from, credits.map(without_stub))
+  }
+
+  monthly = ledger.sources.sum(source => source.finding.monthly())
+  Income {
+    monthly,
+    sources: ledger.sources,
+    set_aside: ledger.set_aside.sorted_by(item => item.date),
+  }
+}
+
+// Returns the deposits that may be wages, and those that are other income. It sets the rest aside.
+fn Ledger.sort_deposits(edit self, accounts: [Account]) -> (List<Credit>, List<Credit>) {
+  var maybe_wages = List<Credit>(), not_wages = List<Credit>()
+  for at, account in accounts {
+    for deposit in account.deposits() {
+      payer = payers.identify(deposit.from)
+      credit = Credit {
+        date: deposit.date,
+        amount: deposit.amount,
+        from: deposit.from,
+        payer,
+        account: at,
+      }
+
+      if deposit.transfer {
+        @leave_out(credit, :transfer)
+      } else if deposit.one_time {
+        @leave_out(credit, :one_time)
+      } else if deposit.not_wages {
+        not_wages.push(credit)
+      } else {
+        maybe_wages.push(credit)
+      }
+    }
+  }
+
+  (maybe_wages, not_wages)
+}
+
+fn Ledger.leave_out(edit self, credit: Credit, reason: Reason) {
+  @set_aside.push(SetAside { date: credit.date, payer: credit.from, amount: credit.amount, reason })
+}
+
+fn without_stub(credit: Credit) -> Payment {
+  Payment { date: credit.date, amount: credit.amount, stub_net: none, deposited: credit.amount }
+}
+
+fn Ledger.add_job(edit self, job: Job) {
+  payer = job.pays[0].stub.employer
+  var payments = job.without_stub.map(without_stub)
+  for pay in job.pays {
+    stub = pay.stub
+    if stub.bonus > 0 {
+      @set_aside.push(SetAside { date: stub.date, payer, amount: stub.bonus, reason: :bonus })
+    }
+
+    // A stub with no regular pay isn't a payday, and mustn't upset the schedule.
+    if stub.bonus == stub.gross { continue }
+    deposited: Total? = if pay.deposits.is_empty() {
+      none
+    } else {
+      pay.deposits.sum(credit => credit.amount)
+    }
+
+    payments.push(Payment {
+      date: stub.date,
+      amount: stub.gross - stub.bonus,
+      stub_net: stub.net,
+      deposited,
+    })
+  }
+
+  @add_source(payer, payments)
+}
+
+fn Ledger.add_source(edit self, payer: Str, all: [Payment]) {
+  var payments = List<Payment>()
+  for payment in all.sorted_by(each => each.date) {
+    if steady.is_in_review(payment.date, @today, @rules) {
+      payments.push(payment)
+    } else {
+      @set_aside.push(SetAside {
+        date: payment.date,
+        payer,
+        amount: payment.amount,
+        reason: :outside_review,
+      })
+    }
+  }
+
+  if payments.is_empty() { return }
+
+  // Deposits are net of tax, so averaging them in could punish someone for showing more statements.
+  by_all = @measure(payments)
+  by_stubs = @measure(payments.filter(payment => payment.stub_net is not none))
+  by_stubs_alone = by_stubs.monthly() > by_all.monthly()
+  finding = if by_stubs_alone { by_stubs } else { by_all }
+  @sources.push(Source { payer, finding, by_stubs_alone, payments })
+}
+
+fn Ledger.measure(self, payments: [Payment]) -> Finding {
+  steady.measure(
+    payments.map(each => Paid { date: each.date, amount: each.amount }),
+    @today,
+    @rules,
+  )
+}

@@ -1,0 +1,106 @@
+import ./application { Deposit, Stub }
+import ./money { Usd }
+import ./samples { deposit, statement, stub, today }
+
+fn income_of(stubs: [Stub], deposits: [Deposit]) -> Income {
+  assess([Papers { stubs, statements: [statement("1", deposits)] }], today(), Evidence {})
+}
+
+fn biweekly_stubs(count: Size) -> List<Stub> { List.filled_by(count, n => stub(n * 14, 1200, 900)) }
+
+fn biweekly_deposits(count: Size) -> List<Deposit> {
+  List.filled_by(count, n => deposit(n * 14, 900, "ADP WAGES 7700{n}"))
+}
+
+test "pay counts once, at gross if there are stubs" {
+  expect income_of(biweekly_stubs(3), biweekly_deposits(each(0..13))).monthly == 2600
+  expect income_of([], biweekly_deposits(3)).monthly == 1950
+}
+
+test "deposits make up for too few stubs" {
+  expect income_of(biweekly_stubs(2), []).monthly == 0
+  expect income_of(biweekly_stubs(2), biweekly_deposits(4)).monthly == 2275
+}
+
+test "a bonus is set aside, along with its deposit" {
+  bonus = Stub { ..stub(5, 500, 350), bonus: 500 }
+  with_bonus = Stub { ..stub(28, 1300, 980), bonus: 100 }
+  found = income_of(biweekly_stubs(2) + [bonus, with_bonus], [deposit(5, 350, "ADP")])
+  expect found.monthly == 2600 and found.sources.size == 1
+  expect found.set_aside.map(item => (item.amount, item.reason)) == [(100, :bonus), (500, :bonus)]
+}
+
+test "loans and transfers aren't income, however regular they are" {
+  regular = biweekly_deposits(6)
+  expect income_of([], regular.map(each => Deposit { ..each, one_time: true })).monthly == 0
+  expect income_of([], regular.map(each => Deposit { ..each, transfer: true })).monthly == 0
+}
+
+test "income that's marked as not wages counts beside a stub of the same amount" {
+  support = biweekly_deposits(3).map(each => Deposit { ..each, not_wages: true })
+  expect income_of(biweekly_stubs(3), support).monthly == 4550
+}
+
+test "a stub from before the review takes its deposit with it" {
+  found = income_of([stub(184, 1200, 900), stub(-30, 1200, 900)], [deposit(183, 900, "ADP")])
+  expect found.sources == []
+  expect found.set_aside.map(item => item.reason) == [:outside_review, :outside_review]
+}
+
+// One real paycheck, and how it shows in the papers.
+type Showing = stub_only | stub_twice | whole | split
+type Lag = Int where -2 <= it <= 4
+type Overtime = Int where 0 <= it <= 2
+data Paycheck { overtime_cents: Overtime, showing: Showing, lag: Lag }
+
+// Two people are paid nearly the same on the same days, so many false matches are on offer.
+test "a household's income is what it was really paid, however that shows" (
+  paychecks: [[Paycheck; 4]; 2],
+  share_an_employer: Bool,
+  share_accounts: Bool,
+) {
+  var people = List<Papers>(), checking = List<Deposit>(), savings = List<Deposit>()
+  var expected_cents = 0
+  for earner, checks in paychecks {
+    employer = if share_an_employer or earner == 0 { "Acme" } else { "Bolt" }
+    var stubs = List<Stub>(), cents = 0
+    for week, check in checks {
+      days_ago = 4 + week * 7
+      net = Usd.units(80_000 + check.overtime_cents)
+      cents += 100_000 + check.overtime_cents
+      stubs.push(stub(days_ago, net + 200, net, employer))
+      match check.showing {
+        :stub_only => {}
+        :stub_twice => stubs.push(stub(days_ago, net + 200, net, employer))
+        :whole => checking.push(deposit(days_ago - check.lag, net, "ADP WAGES"))
+        :split => {
+          checking.push(deposit(days_ago - check.lag, net - 50, "ADP WAGES"))
+          savings.push(deposit(days_ago - check.lag, 50, "DIRECT DEP"))
+        }
+      }
+    }
+
+    people.push(Papers { stubs })
+    expected_cents += cents * 52 / (4 * 12)
+  }
+
+  people[0].statements = [statement("1", checking), statement("2", savings)]
+  if share_accounts { people[1].statements = people[0].statements }
+  found = assess(people, today(), Evidence {})
+  expect found.monthly.units == expected_cents
+  expect found.sources.map(source => source.payments.size) == [4, 4] and found.set_aside == []
+}
+
+type Payer = rides | aunt
+type Cents = Int where 1 <= it <= 1_000_000
+
+test "every cent that's deposited is listed once" (given: List<(u8, Cents, Payer, Bool)>) {
+  deposits = given.map(((days, cents, payer, one_time)) => Deposit {
+    ..deposit(days, Usd.units(cents), payer.name),
+    one_time,
+  })
+
+  found = income_of([], deposits)
+  listed = found.sources.sum(source => source.payments.sum(payment => payment.amount))
+  expect listed + found.set_aside.sum(item => item.amount) == deposits.sum(each => each.amount)
+}
