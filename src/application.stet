@@ -13,10 +13,14 @@ pub data Application {
 
 pub data Voucher { monthly: Amount, expires: Date? = none }
 
+pub fn Voucher.has_expired(self, today: Date) -> Bool { @expires is some(last) and last < today }
+
 pub data Person { name: Text, stubs: List<Stub> = [], statements: List<Statement> = [] }
 
 // What one person hands in, without their name.
 pub data Papers { stubs: List<Stub> = [], statements: List<Statement> = [] }
+
+pub fn Person.papers(self) -> Papers { Papers { stubs: @stubs, statements: @statements } }
 
 pub type Label = Text where not it.is_blank(), "can't be blank"
 

@@ -25,7 +25,7 @@ type Pass = named | unnamed | split | pair | late
 // Moves each deposit that's on a stub out of `credits` and into its pay. Both lists are in order of
 // date, so that equal paychecks pair off in turn.
 pub fn match_up(edit pays: List<Pay>, edit credits: List<Credit>, days_late: LateDays) {
-  require pays.all(pay => pay.deposits.is_empty())
+  proved require every pay in pays { pay.deposits.is_empty() }
 
   // No cent is lost or doubled, and no stub changes.
   claim cents_in(pays, credits) == cents_in(old pays, old credits)

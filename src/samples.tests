@@ -1,6 +1,6 @@
 // What the tests of several modules share.
 import time { Date }
-import ./application { Deposit, Statement, Stub }
+import ./application { Deposit, Person, Statement, Stub }
 import ./money { Usd }
 import ./standards { ExtraDeposit, Standards }
 
@@ -37,4 +37,9 @@ pub fn statement(
 
 pub fn stub(days_ago: Int, gross: Usd, net: Usd, employer: Str = "Acme Inc.") -> Stub {
   Stub { date: ago(days_ago), gross, net, employer }
+}
+
+// Someone with three months of stubs.
+pub fn salaried(name: Str, monthly: Usd) -> Person {
+  Person { name, stubs: [7, 38, 68].map(days => stub(days, monthly, monthly)) }
 }

@@ -1,0 +1,161 @@
+// The library's entry point: from standards and an application to a decision.
+import time { Date }
+import ./affordability { Figures, Verdict }
+import ./alternatives { Alternative }
+import ./application { Application, Papers, Person, Voucher }
+import ./bank
+import ./income { Income }
+import ./money { Amount, Total }
+import ./standards { Standards }
+
+// A decision doesn't name the applicants, so all of it is the same whoever applies.
+pub data Decision {
+  verdict: Verdict,
+  figures: Figures,
+  share: Amount,  // The rent that's left after vouchers.
+  required_income: Total,
+  alternatives: List<Alternative>,
+  income: Income,
+}
+
+// An application with the names taken off, and the applicants in an order that their papers decide.
+data Anonymous {
+  date: Date,
+  rent: Amount,
+  vouchers: List<Voucher>,
+  applicants: List<Papers>,
+  guarantors: List<Papers>,
+}
+
+pub fn decide(standards: Standards, application: Application) -> Decision {
+  // The verdict and the alternatives follow from the figures that are reported.
+  claim result.verdict == affordability.verdict(standards, result.figures)
+  claim result.alternatives == alternatives.alternatives(standards, result.figures)
+  claim result.figures.income == result.income.monthly
+
+  // Every voucher that hasn't expired comes off the rent before the income is tested.
+  spec help = application.vouchers.sum(
+    voucher => if voucher.expires is some(last) and last < application.date {
+      0
+    } else {
+      voucher.monthly.units
+    }
+  )
+  claim result.figures.rent == application.rent and result.figures.vouchers.units == help
+  claim result.share.units == max(application.rent.units - help, 0)
+  claim result.required_income.units
+    == (result.share.units * standards.income_multiple.units).ceil_div(100)
+
+  judge(standards, anonymize(application))
+}
+
+fn anonymize(application: Application) -> Anonymous {
+  Anonymous {
+    date: application.date,
+    rent: application.rent,
+    vouchers: application.vouchers,
+    applicants: sorted_papers(application.applicants),
+    guarantors: papers_of(application.guarantors),
+  }
+}
+
+fn papers_of(people: [Person]) -> List<Papers> { people.map(person => person.papers()) }
+
+fn sorted_papers(people: [Person]) -> List<Papers> {
+  claim result.sorted((a, b) => a < b)
+
+  papers = papers_of(people)
+  proof papers_are_ordered(papers)
+  papers.sorted()
+}
+
+fn judge(standards: Standards, household: Anonymous) -> Decision {
+  today = household.date
+  earned = income.assess(household.applicants, today, standards.evidence)
+  savings = bank.savings(bank.accounts(household.applicants), today, standards.evidence)
+  guarantors = household.guarantors.map(papers => guarantor_income(standards, papers, today))
+  figures = Figures {
+    rent: household.rent,
+    vouchers: household.vouchers.sum(voucher => if voucher.has_expired(today) {
+      0
+    } else {
+      voucher.monthly
+    }),
+    income: earned.monthly,
+    savings: savings.total,
+    guarantor_income: guarantors.map(each => each.monthly).max() else 0,
+  }
+
+  Decision {
+    verdict: affordability.verdict(standards, figures),
+    figures,
+    share: figures.share(),
+    required_income: figures.income_for(standards.income_multiple),
+    alternatives: alternatives.alternatives(standards, figures),
+    income: earned,
+  }
+}
+
+// Each guarantor stands alone, and shows an income in the same way that applicants do.
+pub fn guarantor_income(standards: Standards, papers: Papers, today: Date) -> Income {
+  income.assess([papers], today, standards.evidence)
+}
+
+pub proof fn names_never_matter(standards: Standards, a: Application, b: Application) {
+  require a.date == b.date, a.rent == b.rent, a.vouchers == b.vouchers
+  require differ_only_in_name(a.applicants, b.applicants)
+  require differ_only_in_name(a.guarantors, b.guarantors)
+
+  claim if decide(standards, a) returns one and decide(standards, b) returns other { one == other }
+
+  prove identical(anonymize(a), anonymize(b))
+}
+
+pub proof fn order_never_matters(standards: Standards, a: Application, b: Application) {
+  require a.date == b.date, a.rent == b.rent, a.vouchers == b.vouchers, a.guarantors == b.guarantors
+  require is_permutation(a.applicants, b.applicants)
+
+  claim if decide(standards, a) returns one and decide(standards, b) returns other { one == other }
+
+  permutation_map(a.applicants, b.applicants, person => person.papers())
+  one_sorted_order(sorted_papers(a.applicants), sorted_papers(b.applicants))
+  prove identical(anonymize(a), anonymize(b))
+}
+
+spec fn differ_only_in_name(a: [Person], b: [Person]) -> Bool {
+  a.size == b.size and every i in 0..a.size {
+    a[i].stubs == b[i].stubs and a[i].statements == b[i].statements
+  }
+}
+
+proof fn one_sorted_order(a: [Papers], b: [Papers]) {
+  require is_permutation(a, b), a.sorted((x, y) => x < y), b.sorted((x, y) => x < y)
+
+  claim identical(a, b)
+
+  prove every i in 1..b.size { b[i - 1] < b[i] or identical(b[i - 1], b[i]) } by {
+    papers_never_tie(b[i - 1], b[i])
+  }
+
+  permutation_sorted(a, b, (x, y) => x < y)
+}
+
+proof fn papers_never_tie(a: Papers, b: Papers) { claim a < b or b < a or identical(a, b) }
+
+proof fn papers_are_ordered(all: [Papers]) {
+  claim is_strict_weak_order(all, (a, b) => a < b)
+
+  prove every a in all {
+    every b in all {
+      every c in all { obeys_order(a, b, c) }
+    }
+  } by {
+    papers_obey_order(a, b, c)
+  }
+}
+
+spec fn obeys_order(a: Papers, b: Papers, c: Papers) -> Bool {
+  not (a < b and b < a) and (not a < c or a < b or b < c)
+}
+
+proof fn papers_obey_order(a: Papers, b: Papers, c: Papers) { claim obeys_order(a, b, c) }

@@ -1,0 +1,53 @@
+import ./samples { ago, deposit, every_way, income_only, salaried, statement, today }
+
+test "applicants' incomes add up" {
+  applicants = [salaried("Ann", 1800), salaried("Bo", 1200)]
+  decision = decide(income_only, Application { date: today(), rent: 1000, applicants })
+  expect decision.verdict is :accept(_) and decision.figures.income == 3000
+}
+
+test "a voucher counts through its last day, and is never income" {
+  days_expired = each(0, 1)
+  vouchers = [Voucher { monthly: 700, expires: ago(days_expired) }, Voucher { monthly: 100 }]
+  application = Application {
+    date: today(),
+    rent: 1000,
+    vouchers,
+    applicants: [salaried("Ann", 600)],
+  }
+
+  decision = decide(income_only, application)
+  expect decision.figures.income == 600
+  expect decision.required_income == if days_expired == 0 { 600 } else { 2700 }
+}
+
+test "a joint account's savings count once" {
+  joint = statement("1", [], 18_000)
+  applicants = ["Ann", "Bo"].map(name => Person { name, statements: [joint] })
+  decision = decide(every_way, Application { date: today(), rent: 1000, applicants })
+  expect decision.verdict == :decline and decision.figures.savings == 18_000
+}
+
+test "one guarantor has to earn enough alone, and adds nothing to the household's income" {
+  var application = Application {
+    date: today(),
+    rent: 1000,
+    applicants: [Person { name: "Ann" }],
+    guarantors: [salaried("Cy", 3000), salaried("Di", 4999.99)],
+  }
+
+  expect decide(every_way, application).verdict == :decline
+
+  application.guarantors.insert(1, salaried("Ed", 5000))
+  decision = decide(every_way, application)
+  expect decision.verdict is :accept_with_conditions(_) and decision.figures.income == 0
+}
+
+test "names and order don't settle whose stub a deposit goes with" {
+  joint = statement("1", [deposit(7, 1500, "PAYROLL"), deposit(99, 1500, "PAYROLL")])
+  first = Person { ..salaried("Ann", 1500), statements: [joint] }
+  second = salaried("Bo", 1500)
+  given = Application { date: today(), rent: 1000, applicants: [first, second] }
+  swapped = Application { ..given, applicants: [second, Person { ..first, name: "Zoë" }] }
+  expect decide(every_way, given) == decide(every_way, swapped)
+}
