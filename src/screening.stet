@@ -5,6 +5,7 @@ import ./alternatives { Alternative }
 import ./application { Application, Papers, Person, Voucher }
 import ./bank
 import ./income { Income }
+import ./leads { Lead }
 import ./money { Amount, Total }
 import ./standards { Standards }
 
@@ -15,6 +16,7 @@ pub data Decision {
   share: Amount,  // The rent that's left after vouchers.
   required_income: Total,
   alternatives: List<Alternative>,
+  leads: List<Lead>,
   income: Income,
 }
 
@@ -86,12 +88,19 @@ fn judge(standards: Standards, household: Anonymous) -> Decision {
     guarantor_income: guarantors.map(each => each.monthly).max() else 0,
   }
 
+  verdict = affordability.verdict(standards, figures)
+  old_accounts = if standards.savings_months is none { [] } else { savings.out_of_date }
   Decision {
-    verdict: affordability.verdict(standards, figures),
+    verdict,
     figures,
     share: figures.share(),
     required_income: figures.income_for(standards.income_multiple),
     alternatives: alternatives.alternatives(standards, figures),
+    leads: if verdict is :accept(_) {
+      []
+    } else {
+      leads.find(earned, old_accounts, household.vouchers, today)
+    },
     income: earned,
   }
 }

@@ -1,4 +1,4 @@
-import ./samples { ago, deposit, every_way, income_only, salaried, statement, today }
+import ./samples { ago, deposit, every_way, income_only, salaried, statement, stub, today }
 
 test "applicants' incomes add up" {
   applicants = [salaried("Ann", 1800), salaried("Bo", 1200)]
@@ -50,4 +50,35 @@ test "names and order don't settle whose stub a deposit goes with" {
   given = Application { date: today(), rent: 1000, applicants: [first, second] }
   swapped = Application { ..given, applicants: [second, Person { ..first, name: "Zoë" }] }
   expect decide(every_way, given) == decide(every_way, swapped)
+}
+
+test "whatever wasn't counted has a lead, until the household is accepted" {
+  stubs = [
+    stub(0, 100, 90, "New"),
+    stub(0, 100, 90, "Gappy"),
+    stub(7, 100, 90, "Gappy"),
+    stub(21, 100, 90, "Gappy"),
+  ] + [60, 67, 74].map(days => stub(days, 100, 90, "Old"))
+  statements = [
+    statement("1", [1, 2, 4].map(days => deposit(days, 40, "Rides"))),
+    statement("2", [], 500, 90),
+  ]
+  application = Application {
+    date: today(),
+    rent: 1000,
+    vouchers: [Voucher { monthly: 900, expires: ago(1) }],
+    applicants: [Person { name: "Ann", stubs, statements }],
+  }
+
+  expect decide(every_way, application).leads.map(lead => "{lead.paper} {lead.about}") == [
+    "recent_payment Old",
+    "missing_payments Gappy",
+    "more_paydays New",
+    "more_months Rides",
+    "stubs Rides",
+    "recent_statement 2",
+    "voucher_renewal 2027-01-07",
+  ]
+  expect decide(income_only, application).leads.all(lead => lead.paper is not :recent_statement)
+  expect decide(every_way, Application { ..application, rent: 100 }).leads == []
 }

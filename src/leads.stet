@@ -1,0 +1,49 @@
+// Names the papers that could make more of a household's money count. An alternative says how much
+// it takes, and a lead says where that might be found.
+import time { Date }
+import ./application { Voucher }
+import ./income { Income, Source }
+
+pub type Paper =
+  | more_paydays
+  | more_months
+  | recent_payment
+  | missing_payments
+  | stubs
+  | recent_statement
+  | voucher_renewal
+
+// `about` is a payer, an account's number, or the day that a voucher expired.
+pub data Lead { paper: Paper, about: Text }
+
+pub fn find(income: Income, old_accounts: [Text], vouchers: [Voucher], today: Date) -> List<Lead> {
+  var leads = Set<Lead>()
+  for source in income.sources {
+    if gap_in(source) is some(paper) { leads.add(Lead { paper, about: source.payer }) }
+    if source.payments.any(payment => payment.stub_net is none) {
+      leads.add(Lead { paper: :stubs, about: source.payer })
+    }
+  }
+
+  for item in income.set_aside {
+    if item.reason is :unclear_job { leads.add(Lead { paper: :stubs, about: item.payer }) }
+  }
+
+  for number in old_accounts { leads.add(Lead { paper: :recent_statement, about: number }) }
+  for voucher in vouchers {
+    if voucher.has_expired(today) and voucher.expires is some(last) {
+      leads.add(Lead { paper: :voucher_renewal, about: "{last}" })
+    }
+  }
+
+  leads.keys()
+}
+
+fn gap_in(source: Source) -> Paper? {
+  match source.finding {
+    :too_few_paydays => :more_paydays
+    :too_few_months => :more_months
+    :stopped => :recent_payment
+    :steady(average) => if average.unpaid_periods > 0 { :missing_payments } else { none }
+  }
+}
