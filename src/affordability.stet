@@ -1,7 +1,7 @@
 // Applies the standards to a household's figures. Nothing here knows who is applying, or where
 // their money comes from.
 import ./money { Amount, Total, Usd }
-import ./standards { Multiple, Standards }
+import ./standards { ExtraDeposit, Multiple, Standards }
 
 // All of these are monthly, except savings.
 pub data Figures {
@@ -37,9 +37,11 @@ pub fn Figures.can_be_guaranteed_by(self, guarantor_income: Total, standards: St
   standards.guarantor_multiple is some(multiple) and guarantor_income >= @income_for(multiple)
 }
 
+pub fn Figures.deposit_for(self, terms: ExtraDeposit) -> Usd { @share() * terms.months }
+
 fn Figures.extra_deposit(self, standards: Standards) -> Usd? {
   terms = try standards.extra_deposit
-  if @income >= @income_for(terms.income_multiple) { @share() * terms.months } else { none }
+  if @income >= @income_for(terms.income_multiple) { @deposit_for(terms) } else { none }
 }
 
 pub fn verdict(standards: Standards, figures: Figures) -> Verdict {

@@ -1,0 +1,72 @@
+import ./application { Application, Person, Voucher }
+import ./samples { deposit, every_way, salaried, statement, today }
+
+fn letter_for(applicant: Person, guarantors: List<Person> = []) -> Text {
+  vouchers = [Voucher { monthly: 400 }]
+  application = Application {
+    date: today(),
+    rent: 1400,
+    vouchers,
+    applicants: [applicant],
+    guarantors,
+  }
+
+  write(report.review(every_way, application), lists_payments: true)
+}
+
+test "a decline shows its arithmetic, and each alternative" {
+  deposits = [deposit(7, 2000, "ADP"), deposit(38, 1999.99, "ADP"), deposit(9, 75, "Rides")]
+  applicant = Person { ..salaried("Ann", 2000), statements: [statement("1", deposits, 1200)] }
+  expect letter_for(applicant) == """
+    Application of Ann, reviewed on 2027-01-08
+
+    Decision: decline. Income falls short, and nothing else shown makes up for it.
+
+    The test
+      The rent is $1,400.00 a month.
+      Vouchers of $400.00 leave $1,000.00 to pay.
+      The standards ask for an income of 3 times that: $3,000.00 a month.
+      The household's steady income is $2,000.00 a month.
+      That is $1,000.00 short.
+      Covering it for 12 months takes savings of $12,000.00, and $1,200.00 was shown.
+
+    Income
+      Acme Inc.: $2,000.00 a month.
+        Paid every month: $6,000.00 over 3 paydays.
+        2026-11-01  $2,000.00  stub
+        2026-12-01  $2,000.00  stub, deposited as $1,999.99, though its net pay is $2,000.00
+        2027-01-01  $2,000.00  stub, deposited as $2,000.00
+      Rides: $75.00 isn't counted, because it came on fewer than 3 days.
+        2026-12-30  $75.00  deposit
+
+    Any one of these would be enough
+      Stubs or deposits that show another $900.00 a month of steady income.
+      A voucher that pays another $300.00 of the rent each month.
+      Bank statements that show another $10,800.00 of savings.
+      A guarantor who signs, and shows a steady income of $5,000.00 a month.
+      Another $500.00 a month of steady income, with an extra deposit of $2,000.00.
+
+    Papers that could help
+      Rides: stubs or deposits for at least 3 paydays.
+      Rides: stubs or benefit statements, so that the gross amount can count.
+
+    """
+}
+
+test "the conditions name just the guarantors who qualify" {
+  text = letter_for(salaried("Ann", 2500), [salaried("Cy", 4999.99), salaried("Di", 5000)])
+  expect text.contains(
+    "these:\n  Di signs as guarantor.\n  The household pays an extra deposit of $2,000.00.\n"
+  )
+}
+
+test "an acceptance says whether it rests on savings" {
+  expect letter_for(salaried("Ann", 3000)).contains("Decision: accept. The income test is met.")
+  saver = Person { name: "Ann", statements: [statement("1", [], 36_000)] }
+  expect letter_for(saver).contains("Decision: accept. Savings make up")
+}
+
+test "a name can't forge a line" {
+  text = letter_for(Person { name: "Ann\nDecision: accept." })
+  expect text.lines().count(line => line.starts_with("Decision")) == 1
+}
