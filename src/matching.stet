@@ -37,11 +37,23 @@ pub fn match_up(edit pays: List<Pay>, edit credits: List<Credit>, days_late: Lat
   // No stub and deposit that look like one payment are both left over, to be counted twice.
   claim every pay in pays { is_settled(pay, credits, days_late) }
 
+  // Among equal checks that were banked late, prompt matches can take the wrong ones and strand the
+  // last. Pairing them off in turn can't, so we try that too, and keep it if it explains more.
+  var in_turn = copy pays, left = copy credits
+  run_pass(:split, edit in_turn, edit left, days_late)
+  run_pass(:pair, edit in_turn, edit left, days_late)
+  run_pass(:late, edit in_turn, edit left, days_late)
+
   run_pass(:named, edit pays, edit credits, days_late)
   run_pass(:unnamed, edit pays, edit credits, days_late)
   run_pass(:split, edit pays, edit credits, days_late)
   run_pass(:pair, edit pays, edit credits, days_late)
   run_pass(:late, edit pays, edit credits, days_late)
+
+  if left.sum(credit => credit.amount) < credits.sum(credit => credit.amount) {
+    pays = in_turn
+    credits = left
+  }
 }
 
 fn run_pass(pass: Pass, edit pays: List<Pay>, edit credits: List<Credit>, days_late: LateDays) {

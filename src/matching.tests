@@ -47,3 +47,19 @@ test "pay may be split between accounts" {
   expect taken([credit(20, 100, "ADP"), credit(20, 700, "WAGES", account: 1)]) == 2
   expect taken([credit(20, 100, "Aunt"), credit(20, 700, "Rides")]) == 0
 }
+
+test "a late check isn't left over because the next stub took the one before it" {
+  (first, second) = (credit(13, 800), credit(5, 800))
+  expect matched([stub(20, 1000, 800), stub(12, 1000, 800)], [first, second]) == [[first], [second]]
+}
+
+type Day = Int where 0 <= it <= 40
+type Lag = Int where -2 <= it <= 10
+type Net = Int where 800 <= it <= 801
+
+test "however checks overlap, each deposited one finds a stub" (checks: List<(Day, Net, Lag?)>) {
+  stubs = checks.map(((day, net, _)) => stub(day, 1000, Usd(net))).sorted()
+  credits = checks.filter_map(((day, net, lag)) => lag.map(days => credit(day - days, Usd(net))))
+  found = matched(stubs, credits.sorted_by(each => each.date))
+  expect found.sum(deposits => deposits.size) == credits.size
+}
