@@ -15,8 +15,10 @@ pub data Pay { stub: Stub, earner: Size, employer: Payer, deposits: List<Credit>
 const days_early = 2
 pub const usual_days_late = 4
 
+fn Pay.days_until(self, credit: Credit) -> Int { time.days_between(@stub.date, credit.date) }
+
 pub fn Pay.is_near(self, credit: Credit, days_late: LateDays) -> Bool {
-  -days_early <= time.days_between(@stub.date, credit.date) <= days_late
+  -days_early <= @days_until(credit) <= days_late
 }
 
 // The surer kinds of match are made for every stub before the next kind is tried.
@@ -112,14 +114,18 @@ fn take_split(pay: Pay, edit credits: List<Credit>) -> List<Credit> {
   claim is_taken(result, old credits, credits)
   claim pays_for(result, pay.stub, usual_days_late)
 
-  near = credits.filter(credit => pay.is_near(credit, usual_days_late))
-  for payer, group in near.group_by(credit => credit.payer) {
+  (start, end) = usual_window(pay, credits)
+  groups = credits[start..end].group_by(credit => credit.payer)
+  for payer, group in groups {
     invariant credits == old credits
 
     if group.size < 2 { continue }
-    parts = credits.filter(credit => is_part(credit, pay, payer))
+    parts = credits[start..end].filter(credit => is_part(credit, pay, payer))
     if parts.sum(credit => credit.amount.units) == pay.stub.net.units {
-      credits.retain(credit => not is_part(credit, pay, payer))
+      later = credits.split_off(end)
+      near = credits.split_off(start)
+      credits.append(near.filter(credit => not is_part(credit, pay, payer)))
+      credits.append(later)
       return parts
     }
   }
@@ -127,8 +133,19 @@ fn take_split(pay: Pay, edit credits: List<Credit>) -> List<Credit> {
   []
 }
 
+// The range of the credits that are near the stub's date.
+fn usual_window(pay: Pay, credits: [Credit]) -> (Size, Size) {
+  claim result.0 <= result.1 <= credits.size
+
+  start = credits.partition_point(credit => pay.days_until(credit) < -days_early)
+  (
+    start,
+    start + credits[start..].partition_point(credit => pay.days_until(credit) <= usual_days_late),
+  )
+}
+
 fn is_part(credit: Credit, pay: Pay, payer: Payer) -> Bool {
-  pay.is_near(credit, usual_days_late) and credit.payer == payer
+  credit.payer == payer and pay.is_near(credit, usual_days_late)
 }
 
 // Two banks may describe a payer differently, so any deposits on one day into two accounts will do.
@@ -149,9 +166,11 @@ fn find_pair(pay: Pay, credits: [Credit]) -> (Size, Size)? {
       and is_in_time(credits[second], pay.stub, usual_days_late)
   }
 
-  for first, one in credits {
+  (start, end) = usual_window(pay, credits)
+  for first in start..end {
+    one = credits[first]
     if not pay.is_near(one, usual_days_late) { continue }
-    for second in first + 1..credits.size {
+    for second in first + 1..end {
       other = credits[second]
       if other.date != one.date { break }
       if other.account != one.account and one.amount + other.amount == pay.stub.net {
