@@ -27,7 +27,8 @@ pub fn write(report: Report, lists_payments: Bool = false) -> Text {
   }
 
   offers = decision.alternatives.map(offer => alternative_line(offer, report))
-  sections.push(section("Any one of these would be enough", offers))
+  outcome = if decision.verdict is :decline { "be enough" } else { "lift the conditions" }
+  sections.push(section("Any one of these would {outcome}", offers))
   sections.push(
     section("Papers that could help", decision.leads.map(lead => lead_line(lead, rules)))
   )
