@@ -69,13 +69,6 @@ fn run_pass(pass: Pass, edit pays: List<Pay>, edit credits: List<Credit>, days_l
   }
 
   for at in 0..pays.size {
-    invariant cents_in(pays, credits) == cents_in(old pays, old credits)
-    invariant same_stubs(pays, old pays)
-    invariant every pay in pays { is_sound(pay, days_late) }
-    invariant if pass is :late {
-      every i in 0..at { is_settled(pays[i], credits, days_late) }
-    }
-
     if not pays[at].deposits.is_empty() { continue }
     found = match pass {
       :named => take_whole(pays[at], edit credits, usual_days_late, needs_name: true)

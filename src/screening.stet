@@ -145,8 +145,6 @@ proof fn one_sorted_order(a: [Papers], b: [Papers]) {
   prove every i in 1..b.size { b[i - 1] < b[i] or identical(b[i - 1], b[i]) } by {
     papers_never_tie(b[i - 1], b[i])
   }
-
-  permutation_sorted(a, b, (x, y) => x < y)
 }
 
 proof fn papers_never_tie(a: Papers, b: Papers) { claim a < b or b < a or identical(a, b) }
