@@ -2,7 +2,7 @@
 
 ## Open questions
 - **Is a deposit that equals a stub's net pay always that pay?** We say so if the dates are near, whoever's account it's in and whatever the bank calls it, since counting twice is the worse mistake. A coincidence understates income until the deposit is marked `not_wages`.
-- **What if nothing ties a deposit to its stub?** One that's banked later than `late_deposit_days`, or whose amount and description both differ, counts as a payment of its own. `--payments` shows what was matched.
+- **What if nothing ties a deposit to its stub?** One that's banked later than `late_deposit_days`, or that differs in amount and is also late or described in an unknown way, counts as a payment of its own. `--payments` shows what was matched.
 - **Should income that's shown only by deposits be grossed up?** We count what was deposited, so untaxed benefits and net pay are compared with others' gross pay.
 - **Should borrowed money count as savings?** We count the balance as it stands.
 - **Are three paydays enough?** Over so few, pay twice a month can fall exactly 14 days apart, and is then read as every two weeks, which is 8% more. A higher `min_paydays` makes that rarer.

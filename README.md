@@ -54,7 +54,7 @@ These hold for every call that returns.
 - Renaming applicants or guarantors, or reordering the applicants, changes nothing in the decision.
 - Every unexpired voucher comes off the rent, and the income test uses only what's left. A household whose vouchers cover the rent is accepted.
 - Given the figures for income, savings and the best guarantor, the verdict is the one in the table above, and higher figures never make it worse.
-- Each alternative's amount, once it's in those figures, gets at least the verdict that it promises, and a cent less doesn't. Every way to a better verdict that the standards allow is offered.
+- Each alternative's amount, once it's in those figures, gets at least the verdict that it promises, and a cent less doesn't. Every way to a better verdict that the standards allow is offered, except an extra deposit for an income that wouldn't need one.
 - Exact matching neither loses nor doubles a cent of the deposits. What it gives to a stub is near the stub's date and adds up to its net pay. It never leaves over both a stub and a deposit of that net pay near that date.
 
 ## What's only tested
