@@ -47,6 +47,27 @@ test "a stub from before the review takes its deposit with it" {
   expect found.set_aside.map(item => item.reason) == [:outside_review, :outside_review]
 }
 
+test "a paycheck counts once when part of it goes to an account that isn't shown" {
+  stubs = [0, 14, 28].map(days => stub(days, 1200, 961.18, "Riverside Medical Center"))
+  deposits = [0, 14, 28].map(days => deposit(days, 861.18, "RIVERSIDE MEDICA PAYROLL"))
+  expect income_of(stubs, deposits).monthly == 2600
+}
+
+test "a paycheck counts once when two banks credit its parts on different days" {
+  stubs = [0, 14, 28].map(days => stub(days, 1200, 961.18))
+  statements = [
+    statement("1", [2, 16, 30].map(days => deposit(days, 861.18, "ADP WAGES"))),
+    statement("2", [0, 14, 28].map(days => deposit(days, 100, "DIRECT DEP"))),
+  ]
+  expect assess([Papers { stubs, statements }], today(), Evidence {}).monthly == 2600
+}
+
+test "a paycheck counts once when cash was taken back from it" {
+  stubs = [4, 18, 32].map(days => stub(days, 1200, 961.18))
+  deposits = [0, 14, 28].map(days => deposit(days, 921.18, "BRANCH DEPOSIT"))
+  expect income_of(stubs, deposits).monthly == 2600
+}
+
 // One real paycheck, and how it shows in the papers.
 type Showing = stub_only | stub_twice | whole | split
 type Lag = Int where -2 <= it <= 4
