@@ -112,6 +112,44 @@ test "a household's income is what it was really paid, however that shows" (
   expect found.sources.map(source => source.payments.size) == [4, 4] and found.set_aside == []
 }
 
+// Some of a paycheck, as a bank shows it. The rest is taken as cash, or goes to an unseen account.
+type Dollars = Int where 1 <= it <= 961
+type Wording = acme | adp | branch | mobile
+data Portion { dollars: Dollars, wording: Wording, lag: Lag, is_saved: Bool }
+
+// Whole dollars never add up to this net pay, so no stub matches to the cent.
+fn partly_banked(earner: Int, checks: [[Portion?; 3]], days_apart: Int) -> Papers {
+  var papers = Papers { statements: [statement("C{earner}", []), statement("S{earner}", [])] }
+  for nth, portions in checks {
+    days_ago = 4 + nth * days_apart
+    papers.stubs.push(stub(days_ago, 1200, 961.18))
+    var dollars_left = 961
+    for portion in portions.filter_map(shown => shown) {
+      dollars = min(portion.dollars, dollars_left)
+      if dollars == 0 { break }
+      dollars_left -= dollars
+      edit into = papers.statements[if portion.is_saved { 1 } else { 0 }]
+      into.deposits.push(deposit(days_ago - portion.lag, Usd(dollars), portion.wording.name))
+    }
+  }
+
+  papers
+}
+
+test "a paycheck counts once, whatever part of it shows and whatever the bank calls it" (
+  paychecks: [[[Portion?; 3]; 4]; 2],
+  is_weekly: Bool,
+) {
+  people = List.filled_by(2, n => partly_banked(n, paychecks[n], if is_weekly { 7 } else { 14 }))
+  found = assess(people, today(), Evidence {})
+  expect found.monthly == if is_weekly { 10_400 } else { 5200 }
+  expect found.sources.map(source => source.payments.size) == [4, 4] and found.set_aside == []
+
+  banked = people.flat_map(papers => papers.statements).flat_map(shown => shown.deposits)
+  payments = found.sources.flat_map(source => source.payments)
+  expect payments.sum(payment => payment.deposited else 0) == banked.sum(each => each.amount)
+}
+
 type Payer = rides | aunt
 type Cents = Int where 1 <= it <= 1_000_000
 
