@@ -31,8 +31,25 @@ See [samples/application.json](samples/application.json). Amounts are dollars an
 - `date` is the day of the review.
 - A stub's `bonus` is the part of its gross that won't come again.
 - Statements with the same `account_number` are of one account, so give different accounts different numbers.
+- List a joint account under each of its holders. It still counts once.
 - Mark a deposit `one_time` if it's a gift, a loan or a refund, and `transfer` if it's the household's own money. Regular transfers that aren't marked look like income.
-- Mark it `not_wages` if it's other income that happens to equal someone's net pay.
+- Mark it `not_wages` if it's other income that happens to equal someone's net pay, or that could be taken for part of it.
+
+## Pay that's only partly deposited
+A deposit that equals a nearby stub's net pay is that pay. If none of a job's stubs matches deposits to the cent, the program makes a cautious guess:
+- Each of its stubs, oldest first, looks at the unmarked deposits that no job accounts for, in the accounts that its owner handed in, from two days before it to four days after.
+- It takes them as its pay, largest first and then earliest, and skips any that would bring its deposits above its net pay.
+- A payer that's taken is that employer, so its other deposits join the job.
+
+The guess can be wrong. Other income that arrives near a payday may be taken for pay, and then none of that payer's deposits counts as a separate income. Marking them `not_wages` undoes that.
+
+The guess can also miss. Unless its payer is already known to be the employer, a deposit of pay counts a second time if:
+- another of the job's stubs matches to the cent, so that there's no guess
+- it's in an account that the stub's owner didn't hand in
+- it's more than the net pay, or than what's left of it after larger deposits
+- another job accounts for it, as when two jobs pay into one account through the same payroll company, and only one matches to the cent
+
+Part of a check that's banked outside those days is a payment of its own, and so is a whole one that's banked later than `late_deposit_days`. `--payments` shows what each stub was given.
 
 ## The library
 `screening.decide` returns a decision. `report.review` adds the names, and `letter.write` puts that in words. None of them reads a file or a clock. In a module beside them:
@@ -56,6 +73,7 @@ These hold for every call that returns.
 - Given the figures for income, savings and the best guarantor, the verdict is the one in the table above, and higher figures never make it worse.
 - Each alternative's amount, once it's in those figures, gets at least the verdict that it promises, and a cent less doesn't. Every way to a better verdict that the standards allow is offered, except an extra deposit for an income that wouldn't need one.
 - Exact matching neither loses nor doubles a cent of the deposits. What it gives to a stub is near the stub's date and adds up to its net pay. It never leaves over both a stub and a deposit of that net pay near that date.
+- A stub's guess neither loses nor doubles a cent of the deposits. It takes only deposits from two days before the stub to four days after, and never brings the stub's deposits above its net pay. That it takes the right ones, or any, is only tested, and so is adding a guessed payer's other deposits.
 
 ## What's only tested
-Getting from the papers to the figures is otherwise only tested: merging statements, dropping repeated stubs, finding split or mistyped deposits, recognizing frequencies, setting one-time money aside, and adding up income and savings. So "a payment counts once" is proved of exact matching, and tested from end to end on generated households whose real pay is known. The size of an extra deposit, the papers that could help, the letter and the JSON are tested too. Overflow is checked at run time.
+Getting from the papers to the figures is otherwise only tested: merging statements, dropping repeated stubs, finding split, partial or mistyped deposits, recognizing frequencies, setting one-time money aside, and adding up income and savings. So "a payment counts once" is proved of exact matching, and tested from end to end on generated households whose real pay is known. The size of an extra deposit, the papers that could help, the letter and the JSON are tested too. Overflow is checked at run time.

@@ -99,12 +99,7 @@ fn Ledger.add_job(edit self, job: Job) {
 
     // A stub with no regular pay isn't a payday, and mustn't upset the schedule.
     if stub.bonus == stub.gross { continue }
-    deposited: Total? = if pay.deposits.is_empty() {
-      none
-    } else {
-      pay.deposits.sum(credit => credit.amount)
-    }
-
+    deposited: Total? = if pay.deposits.is_empty() { none } else { pay.deposited() }
     payments.push(Payment {
       date: stub.date,
       amount: stub.gross - stub.bonus,

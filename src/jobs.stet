@@ -31,6 +31,7 @@ pub fn find(
   groups = pays.group_by(pay => (pay.earner, pay.employer))
   var found = Employment { jobs: groups.map((_, group) => Job.new(group, accounts)) }
   for credit in take credits { found.place(credit) }
+  found.guess_pay()
   found
 }
 
@@ -92,4 +93,31 @@ fn Employment.place(edit self, take credit: Credit) {
     [at] => @jobs[at].without_stub.push(credit)
     else => @unclear.push(credit)
   }
+}
+
+// If none of a job's stubs matches to the cent, its pay may show in part, under a name that we
+// don't know. Counting it twice is the worse mistake, so each stub takes what could be its pay.
+fn Employment.guess_pay(edit self) {
+  unrelated_before = @unrelated.size
+  for edit job in @jobs {
+    if job.pays.any(pay => pay.matches_to_the_cent()) { continue }
+    for at in 0..job.pays.size {
+      // With no match, the job's accounts are just the earner's own.
+      for credit in matching.take_likely(job.pays[at], edit @unrelated, job.accounts) {
+        job.known_as.add(credit.payer)
+        job.pays[at].deposits.push(credit)
+      }
+    }
+  }
+
+  if @unrelated.size < unrelated_before { @place_again() }
+}
+
+// Once an employer has a new name, any deposit that's on no stub may belong somewhere else.
+fn Employment.place_again(edit self) {
+  var loose = List<Credit>()
+  for edit job in @jobs { loose += replace(edit job.without_stub, []) }
+  loose += replace(edit @unclear, [])
+  loose += replace(edit @unrelated, [])
+  for credit in take loose { @place(credit) }
 }

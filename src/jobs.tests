@@ -42,3 +42,104 @@ test "a deposit that either of two coworkers could have earned goes to neither" 
   expect employment([worker(), worker()], [earlier]).unclear == [earlier]
   expect employment([worker(), worker("2")], [earlier]).jobs[0].without_stub == [earlier]
 }
+
+test "a stub with no match takes deposits from two days before it to four days after" {
+  taken = [3, 2, -4, -5].map(
+    days => employment([worker()], [credit(days, 700, "ADP")]).jobs[0].pays[0].deposits.size
+  )
+  expect taken == [0, 1, 1, 0]
+}
+
+test "a stub takes the largest first, then the earliest, and skips what doesn't fit" {
+  (over, large, skipped) = (credit(2, 800.01, "A"), credit(0, 700, "B"), credit(2, 100.01, "C"))
+  (early, late) = (credit(1, 100, "E"), credit(0, 100, "D"))
+  found = employment([worker()], [over, skipped, late, early, large])
+  expect found.jobs[0].pays[0].deposits == [large, early]
+  expect found.unrelated == [over, skipped, late]
+}
+
+test "a deposit that names the employer leaves less room for a guess" {
+  (named, other, rest) = (credit(0, 600, "ACME"), credit(0, 200.01, "Rides"), credit(0, 90, "ADP"))
+  found = employment([worker()], [named, other, rest])
+  expect found.jobs[0].pays[0].deposits == [named, rest] and found.unrelated == [other]
+}
+
+test "the oldest stub guesses first" {
+  papers = Papers { ..worker(), stubs: [stub(0, 1000, 800), stub(1, 1000, 800)] }
+  found = employment([papers], [credit(0, 700, "ADP")])
+  expect found.jobs[0].pays.map(pay => (pay.stub.date, pay.deposits.size))
+    == [(ago(1), 1), (ago(0), 0)]
+}
+
+test "a job makes no guess if any stub's deposits add up to its net pay" {
+  papers = Papers { ..worker(), stubs: [stub(0, 1000, 800), stub(14, 1000, 800)] }
+  other = credit(0, 400, "CHILD SUPPORT")
+  expect employment([papers], [credit(14, 800, "ADP"), other]).unrelated == [other]
+
+  parts: List<Credit> = [credit(15, 700, "ACME PAYROLL"), credit(14, 100, "ACME DIR DEP")]
+  expect employment([papers], parts + [other]).unrelated == [other]
+}
+
+test "a stub with no net pay isn't a match" {
+  papers = Papers { ..worker(), stubs: [stub(0, 1000, 800), stub(14, 1000, 0)] }
+  expect employment([papers], [credit(0, 700, "ADP")]).unrelated == []
+}
+
+test "a guess looks in a joint account only if the stub's owner handed it in" {
+  (part, partner) = (credit(0, 700, "ADP"), Papers { statements: [statement("1", [])] })
+  expect employment([worker(), partner], [part]).unrelated == []
+  expect employment([worker("2"), partner], [part]).unrelated == [part]
+}
+
+test "a payer that's taken is the employer, as after an exact match" {
+  papers = Papers { ..worker(), stubs: [stub(0, 1000, 800), stub(14, 1000, 800)] }
+  (part, mistyped, earlier) =
+    (credit(0, 700, "ADP"), credit(14, 800.01, "ADP"), credit(28, 700, "ADP"))
+  found = employment([papers], [part, mistyped, earlier])
+  expect found.jobs[0].pays.map(pay => pay.deposits) == [[mistyped], [part]]
+  expect found.jobs[0].without_stub == [earlier] and found.unrelated == []
+}
+
+test "two jobs may take the same payer, whose other deposits then go to neither" {
+  papers = Papers { ..worker(), stubs: [stub(0, 1000, 800), stub(0, 500, 400, "Bolt")] }
+  (large, small, earlier) = (credit(0, 700, "ADP"), credit(0, 300, "ADP"), credit(14, 700, "ADP"))
+  found = employment([papers], [large, small, earlier])
+  expect found.jobs.map(job => job.pays[0].deposits) == [[small], [large]]
+  expect found.unclear == [earlier]
+}
+
+test "a guess can show that what seemed another job's deposit is on a stub" {
+  both = Papers { ..worker(), statements: [statement("1", []), statement("2", [])] }
+  partner = Papers { ..worker(), stubs: [stub(7, 500, 400, "Bolt")] }
+  (own, joint) = (credit(0, 600, "ADP", account: 1), credit(0, 100, "ADP"))
+  found = employment([both, partner], [credit(7, 400, "ADP"), own, joint])
+  expect found.jobs[0].without_stub == [] and found.jobs[1].pays[0].deposits == [own, joint]
+}
+
+type Day = Int where 0 <= it <= 20
+type Hundreds = Int where 1 <= it <= 9
+type Name = acme | bolt | adp | rides
+type Side = Int where 0 <= it <= 1
+
+test "every deposit ends up in just one place" (
+  stubs: List<(Side, Day, Hundreds, Name)>,
+  deposits: List<(Side, Day, Hundreds, Name)>,
+) {
+  var people = [worker("1"), Papers { statements: [statement("1", []), statement("2", [])] }]
+  for (earner, day, net, name) in stubs {
+    people[earner].stubs.push(stub(day, 1000, Usd(net * 100), name.name))
+  }
+
+  credits = deposits.map(
+    ((account, day, amount, name)) => credit(day, Usd(amount * 100), name.name, account)
+  )
+  found = employment(people, credits)
+  placed = found.unclear
+    + found.unrelated
+    + found.jobs.flat_map(job => job.without_stub + job.pays.flat_map(pay => pay.deposits))
+  expect in_order(placed) == in_order(credits)
+}
+
+fn in_order(credits: [Credit]) -> List<Credit> {
+  credits.sorted_by(each => (each.date, each.amount, each.from, each.account))
+}

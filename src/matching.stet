@@ -1,4 +1,4 @@
-// Finds the deposits that add up to each stub's net pay, to the cent.
+// Finds the deposits that add up to each stub's net pay, to the cent, or that could be part of it.
 import time { Date }
 import ./application { Stub }
 import ./money { Amount, Usd }
@@ -10,6 +10,12 @@ pub data Credit { date: Date, amount: Amount, from: Text, payer: Payer, account:
 
 // A stub and the deposits that show the same payment. `earner` is the position of its owner.
 pub data Pay { stub: Stub, earner: Size, employer: Payer, deposits: List<Credit> = [] }
+
+pub fn Pay.deposited(self) -> Usd { @deposits.sum(credit => credit.amount) }
+
+pub fn Pay.matches_to_the_cent(self) -> Bool {
+  not @deposits.is_empty() and @deposited() == @stub.net
+}
 
 // Pay usually reaches the bank in these seven days, which can't overlap for weekly pay.
 const days_early = 2
@@ -173,6 +179,49 @@ fn find_pair(pay: Pay, credits: [Credit]) -> (Size, Size)? {
   }
 
   none
+}
+
+// Guesses which deposits into these accounts are part of a stub's pay, whatever they're called. It
+// takes the largest first, and skips those that don't fit. The credits are in order of date.
+pub fn take_likely(pay: Pay, edit credits: List<Credit>, accounts: Set<Size>) -> List<Credit> {
+  claim is_taken(result, old credits, credits)
+  claim every credit in result {
+    accounts.has(credit.account) and is_in_time(credit, pay.stub, 4)
+  }
+
+  claim result.is_empty() or cents(pay.deposits) + cents(result) <= pay.stub.net.units
+
+  var taken = List<Credit>(), room = pay.stub.net - pay.deposited()
+  while find_largest(pay, credits, accounts, room) is some(at) {
+    room -= credits[at].amount
+    taken.push(credits.remove(at))
+  }
+
+  taken
+}
+
+// Of equal deposits, this finds the earliest.
+fn find_largest(pay: Pay, credits: [Credit], accounts: Set<Size>, at_most: Usd) -> Size? {
+  claim if result is some(at) {
+    at < credits.size
+      and credits[at].amount <= at_most
+      and accounts.has(credits[at].account)
+      and is_in_time(credits[at], pay.stub, usual_days_late)
+  }
+
+  (start, end) = usual_window(pay, credits)
+  var found: Size? = none, largest = Usd(0)
+  for at in start..end {
+    credit = credits[at]
+    if largest < credit.amount <= at_most
+        and accounts.has(credit.account)
+        and pay.is_near(credit, usual_days_late) {
+      found = at
+      largest = credit.amount
+    }
+  }
+
+  found
 }
 
 spec fn cents(credits: [Credit]) -> Int { credits.sum(credit => credit.amount.units) }

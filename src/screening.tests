@@ -1,3 +1,4 @@
+import ./application { Deposit }
 import ./samples { ago, deposit, every_way, income_only, salaried, statement, stub, today }
 
 test "applicants' incomes add up" {
@@ -59,10 +60,8 @@ test "whatever wasn't counted has a lead, until the household is accepted" {
     stub(7, 100, 90, "Gappy"),
     stub(21, 100, 90, "Gappy"),
   ] + [60, 67, 74].map(days => stub(days, 100, 90, "Old"))
-  statements = [
-    statement("1", [1, 2, 4].map(days => deposit(days, 40, "Rides"))),
-    statement("2", [], 500, 90),
-  ]
+  rides = [1, 2, 4].map(days => Deposit { ..deposit(days, 40, "Rides"), not_wages: true })
+  statements = [statement("1", rides), statement("2", [], 500, 90)]
   application = Application {
     date: today(),
     rent: 1000,
