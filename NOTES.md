@@ -26,4 +26,5 @@
 - Papers dated after the review don't count. A voucher counts through the day that it expires.
 - Savings are each account's latest balance, if it's recent. Overdrafts come off the total.
 - Guarantors' incomes aren't added together, and their savings don't count.
+- A guarantor's pay is guessed at as an applicant's is. Those payers get a `not_wages` lead after the applicants', though nothing else about a guarantor gets a lead.
 - A household with conditions is offered only the alternatives that would lift them. An extra deposit isn't offered for an income that would be accepted without one.

@@ -1,4 +1,5 @@
 // Works out steady monthly income from people's papers, and accounts for every payment in them.
+import json { Json }
 import time { Date }
 import ./application { Papers }
 import ./bank { Account }
@@ -10,7 +11,15 @@ import ./standards { Evidence }
 import ./steady { Finding, Paid }
 
 // Each payment is either with its source or set aside. A stub with a bonus is split between them.
-pub data Income { monthly: Total, sources: List<Source>, set_aside: List<SetAside> }
+pub data Income {
+  monthly: Total,
+  sources: List<Source>,
+  set_aside: List<SetAside>,
+  guessed_payers: List<Text> = [],  // Those that were taken for an employer without an exact match.
+}
+
+// A report gives the guesses as leads.
+pub Income is Json { skip guessed_payers }
 
 // If `by_stubs_alone` is set, the finding leaves out the payments that have no stub.
 pub data Source { payer: Text, finding: Finding, by_stubs_alone: Bool, payments: List<Payment> }
@@ -48,6 +57,7 @@ pub fn assess(people: [Papers], today: Date, rules: Evidence) -> Income {
     monthly,
     sources: ledger.sources,
     set_aside: ledger.set_aside.sorted_by(item => item.date),
+    guessed_payers: employment.guessed.values(),
   }
 }
 

@@ -16,7 +16,12 @@ pub type Job {
 } where pays.size > 0
 
 // An unclear deposit could come from either of two jobs. An unrelated one comes from none.
-pub data Employment { jobs: List<Job>, unclear: List<Credit> = [], unrelated: List<Credit> = [] }
+pub data Employment {
+  jobs: List<Job>,
+  unclear: List<Credit> = [],
+  unrelated: List<Credit> = [],
+  guessed: Map<Payer, Text> = Map(),  // Each payer that a guess took, as it was first spelled.
+}
 
 pub fn find(
   people: [Papers],
@@ -98,19 +103,19 @@ fn Employment.place(edit self, take credit: Credit) {
 // If none of a job's stubs matches to the cent, its pay may show in part, under a name that we
 // don't know. Counting it twice is the worse mistake, so each stub takes what could be its pay.
 fn Employment.guess_pay(edit self) {
-  unrelated_before = @unrelated.size
   for edit job in @jobs {
     if job.pays.any(pay => pay.matches_to_the_cent()) { continue }
     for at in 0..job.pays.size {
       // With no match, the job's accounts are just the earner's own.
       for credit in matching.take_likely(job.pays[at], edit @unrelated, job.accounts) {
+        if not @guessed.has(credit.payer) { @guessed[credit.payer] = credit.from }
         job.known_as.add(credit.payer)
         job.pays[at].deposits.push(credit)
       }
     }
   }
 
-  if @unrelated.size < unrelated_before { @place_again() }
+  if not @guessed.is_empty() { @place_again() }
 }
 
 // Once an employer has a new name, any deposit that's on no stub may belong somewhere else.

@@ -3,6 +3,7 @@
 import time { Date }
 import ./application { Voucher }
 import ./income { Income, Source }
+import ./payers
 
 pub type Paper =
   | more_paydays
@@ -12,11 +13,18 @@ pub type Paper =
   | stubs
   | recent_statement
   | voucher_renewal
+  | not_wages
 
 // `about` is a payer, an account's number, or the day that a voucher expired.
 pub data Lead { paper: Paper, about: Text }
 
-pub fn find(income: Income, old_accounts: [Text], vouchers: [Voucher], today: Date) -> List<Lead> {
+pub fn find(
+  income: Income,
+  guarantors: [Income],
+  old_accounts: [Text],
+  vouchers: [Voucher],
+  today: Date,
+) -> List<Lead> {
   var leads = Set<Lead>()
   for source in income.sources {
     if gap_in(source) is some(paper) { leads.add(Lead { paper, about: source.payer }) }
@@ -34,6 +42,12 @@ pub fn find(income: Income, old_accounts: [Text], vouchers: [Voucher], today: Da
     if voucher.has_expired(today) and voucher.expires is some(last) {
       leads.add(Lead { paper: :voucher_renewal, about: "{last}" })
     }
+  }
+
+  // A wrong guess about a guarantor can cost the household the apartment too.
+  guessed = income.guessed_payers + guarantors.flat_map(each => each.guessed_payers)
+  for _, spellings in guessed.group_by(payer => payers.identify(payer)) {
+    leads.add(Lead { paper: :not_wages, about: spellings[0] })
   }
 
   leads.keys()

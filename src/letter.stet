@@ -197,5 +197,6 @@ fn lead_line(lead: Lead, rules: Evidence) -> Text {
     :stubs => "{about}: stubs or benefit statements, so that the gross amount can count."
     :recent_statement => "Account {about}: a recent statement, so that its balance can count."
     :voucher_renewal => "A renewal of the voucher that expired on {about}."
+    :not_wages => "{about}: proof that it's other income, if it isn't the pay on a stub."
   }
 }

@@ -25,6 +25,18 @@ test "the sample is decided in words and in JSON" with scenarios {
   })
 }
 
+test "the JSON gives a guess as a lead, and nowhere else" with scenarios {
+  with_tool(() => {
+    input = sample_application
+      .replace(`"amount": 961.18`, `"amount": 861.18`)
+      .replace(`"amount": 1322.40`, `"amount": 1222.40`)
+    printed = run_command("standards - --json", input).stdout
+    leads = json.decode<report.Report>(printed).decision.leads
+    expect leads.last() is some(lead) and lead.about == "ADP WAGES 1204"
+    expect printed.contains(`"paper": "not_wages"`) and not printed.contains("guessed")
+  })
+}
+
 fn refusal(from: Str, to: Str) -> Text {
   ran = run_command("standards -", input: sample_application.replace(from, to))
   expect ran.exit_code == 2 and ran.stdout == ""

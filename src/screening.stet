@@ -99,7 +99,7 @@ fn judge(standards: Standards, household: Anonymous) -> Decision {
     leads: if verdict is :accept(_) {
       []
     } else {
-      leads.find(earned, old_accounts, household.vouchers, today)
+      leads.find(earned, guarantors, old_accounts, household.vouchers, today)
     },
     income: earned,
   }

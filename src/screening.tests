@@ -81,3 +81,44 @@ test "whatever wasn't counted has a lead, until the household is accepted" {
   expect decide(income_only, application).leads.all(lead => lead.paper is not :recent_statement)
   expect decide(every_way, Application { ..application, rent: 100 }).leads == []
 }
+
+fn paid_by(name: Str, deposits: [Deposit]) -> Person {
+  Person { ..salaried(name, 3000), statements: [statement(name, deposits)] }
+}
+
+test "each guessed payer has one lead, at the end, until the household is accepted outright" {
+  deposits = [
+    deposit(99, 900, "ADP 1001"),
+    deposit(69, 100, "Direct dep"),
+    deposit(68, 900, "ADP 1101"),
+    deposit(38, 900, "ADP 1201"),
+    deposit(7, 2000, "Branch"),
+  ]
+  application = Application {
+    date: today(),
+    rent: each(1100, 2000),  // These get conditions, and a decline.
+    vouchers: [Voucher { monthly: 900, expires: ago(1) }],
+    applicants: [paid_by("Ann", deposits)],
+  }
+
+  expect decide(every_way, application).leads.map(lead => "{lead.paper} {lead.about}") == [
+    "stubs Acme Inc.",
+    "voucher_renewal 2027-01-07",
+    "not_wages ADP 1101",
+    "not_wages Direct dep",
+    "not_wages Branch",
+  ]
+  expect decide(every_way, Application { ..application, rent: 1000 }).leads == []
+}
+
+test "a guess about a guarantor can be answered too" {
+  application = Application {
+    date: today(),
+    rent: 2000,
+    applicants: [paid_by("Ann", [deposit(7, 900, "ADP 0101")])],
+    guarantors: [paid_by("Cy", [deposit(38, 900, "ADP 1201"), deposit(7, 500, "PENSION")])],
+  }
+
+  expect decide(every_way, application).leads.map(lead => "{lead.paper} {lead.about}")
+    == ["not_wages ADP 0101", "not_wages PENSION"]
+}

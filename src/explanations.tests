@@ -1,0 +1,175 @@
+// The owner's own cases, with what the letter says from "Income" on.
+import ./application { Application, Deposit, Person, Stub }
+import ./letter
+import ./money { Usd }
+import ./report
+import ./samples { deposit, income_only, statement, stub, today }
+
+fn explain_decline(application: Application, lists_payments: Bool = false) -> Text {
+  text = letter.write(report.review(income_only, application), lists_payments)
+  expect text.contains("Decision: decline.")
+  text[text.find_bytes("Income\n") else panic("each case has an income")..]
+}
+
+fn household(applicants: [Person]) -> Application {
+  Application { date: today(), rent: 1400, applicants }
+}
+
+// Ann has three stubs, two weeks apart, and one account.
+fn ann(deposits: [Deposit], days_ago: Int = 0, employer: Str = "Acme Inc.") -> Person {
+  stubs: List<Stub> = [0, 14, 28].map(days => stub(days_ago + days, 1200, 961.18, employer))
+  Person { name: "Ann", stubs, statements: [statement("1", deposits)] }
+}
+
+fn biweekly(amount: Usd, from: Str, days_ago: Int = 0, count: Size = 3) -> List<Deposit> {
+  List.filled_by(count, n => deposit(days_ago + n * 14, amount, from))
+}
+
+fn monthly(amount: Usd, from: Str) -> List<Deposit> {
+  [1, 32, 62].map(days => deposit(days, amount, from))
+}
+
+test "part of each check goes to an account that isn't shown" {
+  applicant =
+    ann(biweekly(861.18, "RIVERSIDE MEDICA PAYROLL"), employer: "Riverside Medical Center")
+  expect explain_decline(household([applicant]), lists_payments: true) == """
+    Income
+      Riverside Medical Center: $2,600.00 a month.
+        Paid every two weeks: $3,600.00 over 3 paydays.
+        2026-12-11  $1,200.00  stub, deposited as $861.18, though its net pay is $961.18
+        2026-12-25  $1,200.00  stub, deposited as $861.18, though its net pay is $961.18
+        2027-01-08  $1,200.00  stub, deposited as $861.18, though its net pay is $961.18
+
+    Any one of these would be enough
+      Stubs or deposits that show another $1,600.00 a month of steady income.
+      A voucher that pays another $533.34 of the rent each month.
+
+    Papers that could help
+      RIVERSIDE MEDICA PAYROLL: proof that it's other income, if it isn't the pay on a stub.
+
+    """
+}
+
+test "two banks credit split pay on different days" {
+  var applicant = ann(biweekly(861.18, "ADP WAGES", days_ago: 2))
+  applicant.statements.push(statement("2", biweekly(100, "DIRECT DEP")))
+  expect explain_decline(household([applicant]), lists_payments: true) == """
+    Income
+      Acme Inc.: $2,600.00 a month.
+        Paid every two weeks: $3,600.00 over 3 paydays.
+        2026-12-11  $1,200.00  stub, deposited as $961.18
+        2026-12-25  $1,200.00  stub, deposited as $961.18
+        2027-01-08  $1,200.00  stub, deposited as $961.18
+
+    Any one of these would be enough
+      Stubs or deposits that show another $1,600.00 a month of steady income.
+      A voucher that pays another $533.34 of the rent each month.
+
+    Papers that could help
+      ADP WAGES: proof that it's other income, if it isn't the pay on a stub.
+      DIRECT DEP: proof that it's other income, if it isn't the pay on a stub.
+
+    """
+}
+
+test "cash is taken back from a paper check" {
+  applicant = ann(biweekly(921.18, "BRANCH DEPOSIT"), days_ago: 4)
+  expect explain_decline(household([applicant]), lists_payments: true) == """
+    Income
+      Acme Inc.: $2,600.00 a month.
+        Paid every two weeks: $3,600.00 over 3 paydays.
+        2026-12-07  $1,200.00  stub, deposited as $921.18, though its net pay is $961.18
+        2026-12-21  $1,200.00  stub, deposited as $921.18, though its net pay is $961.18
+        2027-01-04  $1,200.00  stub, deposited as $921.18, though its net pay is $961.18
+
+    Any one of these would be enough
+      Stubs or deposits that show another $1,600.00 a month of steady income.
+      A voucher that pays another $533.34 of the rent each month.
+
+    Papers that could help
+      BRANCH DEPOSIT: proof that it's other income, if it isn't the pay on a stub.
+
+    """
+}
+
+test "a guessed payer's other deposits join the job" {
+  applicant = ann(biweekly(861.18, "ADP WAGES", count: 9), days_ago: 14)
+  expect explain_decline(household([applicant])) == """
+    Income
+      Acme Inc.: $2,600.00 a month.
+        Paid every two weeks: $3,600.00 over 3 paydays.
+        This goes by the stubs. Adding the other deposits would give less.
+
+    Any one of these would be enough
+      Stubs or deposits that show another $1,600.00 a month of steady income.
+      A voucher that pays another $533.34 of the rent each month.
+
+    Papers that could help
+      Acme Inc.: stubs or benefit statements, so that the gross amount can count.
+      ADP WAGES: proof that it's other income, if it isn't the pay on a stub.
+
+    """
+}
+
+test "income that doesn't fit in the net pay, or that's marked, stays separate" {
+  pension = monthly(90, "PENSION").map(each => Deposit { ..each, not_wages: true })
+  applicant = ann(biweekly(861.18, "ADP WAGES") + monthly(100.01, "CHILD SUPPORT") + pension)
+  expect explain_decline(household([applicant])) == """
+    Income
+      Acme Inc.: $2,600.00 a month.
+        Paid every two weeks: $3,600.00 over 3 paydays.
+      CHILD SUPPORT: $100.01 a month.
+        Paid every month: $300.03 over 3 paydays.
+      PENSION: $90.00 a month.
+        Paid every month: $270.00 over 3 paydays.
+
+    Any one of these would be enough
+      Stubs or deposits that show another $1,409.99 a month of steady income.
+      A voucher that pays another $470.00 of the rent each month.
+
+    Papers that could help
+      CHILD SUPPORT: stubs or benefit statements, so that the gross amount can count.
+      PENSION: stubs or benefit statements, so that the gross amount can count.
+      ADP WAGES: proof that it's other income, if it isn't the pay on a stub.
+
+    """
+}
+
+test "a stub doesn't guess at another person's account" {
+  bo = Person { name: "Bo", statements: [statement("2", monthly(800, "PENSION"))] }
+  expect explain_decline(household([Person { ..ann([]), statements: [] }, bo])) == """
+    Income
+      Acme Inc.: $2,600.00 a month.
+        Paid every two weeks: $3,600.00 over 3 paydays.
+      PENSION: $800.00 a month.
+        Paid every month: $2,400.00 over 3 paydays.
+
+    Any one of these would be enough
+      Stubs or deposits that show another $800.00 a month of steady income.
+      A voucher that pays another $266.67 of the rent each month.
+
+    Papers that could help
+      PENSION: stubs or benefit statements, so that the gross amount can count.
+
+    """
+}
+
+test "a job with an exact match makes no guess" {
+  applicant =
+    ann(biweekly(961.18, "ADP WAGES", days_ago: 14, count: 2) + monthly(400, "CHILD SUPPORT"))
+  expect explain_decline(household([applicant])) == """
+    Income
+      Acme Inc.: $2,600.00 a month.
+        Paid every two weeks: $3,600.00 over 3 paydays.
+      CHILD SUPPORT: $400.00 a month.
+        Paid every month: $1,200.00 over 3 paydays.
+
+    Any one of these would be enough
+      Stubs or deposits that show another $1,200.00 a month of steady income.
+      A voucher that pays another $400.00 of the rent each month.
+
+    Papers that could help
+      CHILD SUPPORT: stubs or benefit statements, so that the gross amount can count.
+
+    """
+}
