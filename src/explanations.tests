@@ -3,7 +3,7 @@ import ./application { Application, Deposit, Person, Stub }
 import ./letter
 import ./money { Usd }
 import ./report
-import ./samples { deposit, income_only, statement, stub, today }
+import ./samples { date, deposit, income_only, statement, stub, today }
 
 fn explain_decline(application: Application, lists_payments: Bool = false) -> Text {
   text = letter.write(report.review(income_only, application), lists_payments)
@@ -170,6 +170,31 @@ test "a job with an exact match makes no guess" {
 
     Papers that could help
       CHILD SUPPORT: stubs or benefit statements, so that the gross amount can count.
+
+    """
+}
+
+test "stubs that look two weeks apart count twice a month if the deposits show that" {
+  paydays = [
+    "2026-08-31", "2026-09-15", "2026-09-30", "2026-10-15", "2026-10-30", "2026-11-13",
+    "2026-11-30", "2026-12-15", "2026-12-31", "2027-01-15", "2027-01-29",
+  ].map(day => date(day))
+  stubs = paydays.last_items(3)
+    .map(day => Stub { date: day, gross: 1200, net: 961.18, employer: "Acme Inc." })
+  deposits = paydays.map(day => Deposit { date: day, amount: 961.18, from: "ACME PAYROLL" })
+  applicants: List<Person> = [Person { name: "Ann", stubs, statements: [statement("1", deposits)] }]
+  expect explain_decline(Application { date: date("2027-02-02"), rent: 850, applicants }) == """
+    Income
+      Acme Inc.: $2,400.00 a month.
+        Paid twice a month: $3,600.00 over 3 paydays.
+        This goes by the stubs. Adding the other deposits would give less.
+
+    Any one of these would be enough
+      Stubs or deposits that show another $150.00 a month of steady income.
+      A voucher that pays another $50.00 of the rent each month.
+
+    Papers that could help
+      Acme Inc.: stubs or benefit statements, so that the gross amount can count.
 
     """
 }
