@@ -1,6 +1,7 @@
 import ./application { Deposit, Stub }
 import ./money { Usd }
-import ./samples { deposit, statement, stub, today }
+import ./samples { ago, deposit, payday, statement, stub, today }
+import ./schedule { Frequency }
 
 fn income_of(stubs: [Stub], deposits: [Deposit]) -> Income {
   assess([Papers { stubs, statements: [statement("1", deposits)] }], today(), Evidence {})
@@ -162,4 +163,48 @@ test "every cent that's deposited is listed once" (given: List<(u8, Cents, Payer
   found = income_of([], deposits)
   listed = found.sources.sum(source => source.payments.sum(payment => payment.amount))
   expect listed + found.set_aside.sum(item => item.amount) == deposits.sum(each => each.amount)
+}
+
+// Every payday is on a statement, and the review is on the last of them.
+fn finding_for(paydays: [Date], with_stubs: [Date]) -> Finding {
+  stubs = with_stubs.map(date => Stub { date, gross: 1200, net: 961.18, employer: "Acme" })
+  deposits = paydays.map(date => Deposit { date, amount: 961.18, from: "ADP" })
+  papers = Papers { stubs, statements: [statement("1", deposits)] }
+  assess([papers], paydays[paydays.size - 1], Evidence {}).sources[0].finding
+}
+
+// `has_stub` picks stubs with gaps between them, which may look monthly or irregular.
+fn expect_counted_as(real: Frequency, other: Frequency, paydays: [Date], has_stub: [Bool]) {
+  for count in 3..=paydays.size {
+    expect finding_for(paydays, paydays.last_items(count)) is :steady(found)
+      and found.frequency == real
+      and found.monthly == Usd(100 * real.per_year)
+  }
+
+  var picked = List<Date>()
+  for at, day in paydays {
+    if has_stub[at] { picked.push(day) }
+  }
+
+  expect finding_for(paydays, picked) is :steady(found) and found.frequency != other
+}
+
+test "pay twice a month counts 24 times a year, whichever stubs are shown" (
+  start: u8,
+  has_stub: [Bool; 11],
+) {
+  for days in [[1, 15], [15, 31], [5, 20]] {
+    paydays = List.filled_by(11, n => payday((start + n) / 2, days[(start + n) % 2]))
+    expect_counted_as(:semimonthly, :biweekly, paydays, has_stub)
+  }
+}
+
+type DaysEarly = Int where 0 <= it <= 3
+
+test "pay every two weeks counts 26 times a year, whichever stubs are shown" (
+  holidays: [DaysEarly; 11],
+  has_stub: [Bool; 11],
+) {
+  paydays = List.filled_by(11, n => ago((10 - n) * 14 + holidays[n]))
+  expect_counted_as(:biweekly, :semimonthly, paydays, has_stub)
 }

@@ -22,6 +22,12 @@ pub fn ago(days: Int) -> Date {
   today().plus_days(-days) else panic("a test's date is valid")
 }
 
+// Payroll moves a payday that falls on a weekend to the Friday before.
+pub fn payday(month: Int, day_of_month: Int) -> Date {
+  due = (date("2026-01-01").plus_months(month) else panic("it's in range")).with_day(day_of_month)
+  due.plus_days(min(5 - due.weekday(), 0)) else panic("it's in range")
+}
+
 pub fn deposit(days_ago: Int, amount: Usd, from: Str) -> Deposit {
   Deposit { date: ago(days_ago), amount, from }
 }

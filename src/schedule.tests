@@ -1,12 +1,6 @@
-import ./samples { ago, date }
+import ./samples { ago, date, payday }
 
 fn of_days(days: [Int]) -> Schedule? { recognize(days.map(n => ago(-n))) }
-
-// Payroll moves a payday that falls on a weekend to the Friday before.
-fn payday(month: Int, day_of_month: Int) -> Date {
-  due = (date("2026-01-01").plus_months(month) else panic("it's in range")).with_day(day_of_month)
-  due.plus_days(min(5 - due.weekday(), 0)) else panic("it's in range")
-}
 
 test "a holiday doesn't hide weekly or biweekly pay" {
   expect of_days([0, 7, 13, 21]) == Schedule { frequency: :weekly, periods: 4 }
