@@ -2,6 +2,8 @@
 
 ## Open questions
 - **Should the guess at partly deposited pay reach further?** We follow the owner's rule as it's written, so rule 2 below has gaps. Part of a paycheck still counts again if another of that job's stubs matches to the cent and the bank calls this one something else, if another job already accounts for its payer, or if larger deposits leave no room for it. Closing them would take more real income for pay.
+- **Should a close call between two frequencies go to twice a month?** Three paydays are enough, as the owner settled, but as many as eight on the 1st and the 15th can fit every two weeks better (February 1 to May 14, 2027). We take the better fit.
+- **Should an odd payment be able to change a frequency?** Odd deposits, such as a guessed payer's, can make a job's paydays irregular, and its stubs alone then count as they look. An unmarked bonus stub midway between two of three biweekly ones makes them look weekly, which overstates the pay. We leave both, since other frequencies are to stay as they are.
 
 ## Rules that must always hold
 1. A payment shown on both a stub and a bank statement counts once, to the cent.
@@ -11,6 +13,7 @@
 5. One-time money that's marked, or that stands out from a payer's usual pay, isn't taken for steady income.
 6. A household that meets the written standards is accepted, and one that meets none is declined.
 7. Each alternative that we offer really would qualify the household, and asks for no more than it takes.
+8. Pay that all its paydays show to be twice a month is never counted 26 times a year.
 
 ## Other rules
 - Required income is rounded up to a cent, and each source's monthly income is rounded down.

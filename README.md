@@ -31,6 +31,7 @@ See [samples/application.json](samples/application.json). Amounts are dollars an
 - `date` is the day of the review.
 - A stub's `bonus` is the part of its gross that won't come again.
 - Statements with the same `account_number` are of one account, so give different accounts different numbers.
+- Income that's shown only by deposits isn't grossed up, and a balance counts as it stands.
 - List a joint account under each of its holders. It still counts once.
 - Mark a deposit `one_time` if it's a gift, a loan or a refund, and `transfer` if it's the household's own money. Regular transfers that aren't marked look like income.
 - Mark it `not_wages` if it's other income that happens to equal someone's net pay, or that could be taken for part of it.
@@ -50,6 +51,11 @@ The guess can also miss. Unless its payer is already known to be the employer, a
 - another job accounts for it, as when two jobs pay into one account through the same payroll company, and only one matches to the cent
 
 Part of a check that's banked outside those days is a payment of its own, and so is a whole one that's banked later than `late_deposit_days`. `--payments` shows what each stub was given.
+
+## How often someone is paid
+A job counts by its stubs alone if that gives more than its stubs and deposits together. But if all its paydays are read as twice a month or as every two weeks, and the stubs alone look like the other, they count at the job's frequency.
+
+Three paydays are enough, but so few can still be misread. Pay twice a month can fall about 14 days apart, and is then read as every two weeks, which is 8% more. That gets rarer with more paydays, though it can happen with eight, so ask for a longer statement or raise `min_paydays`.
 
 ## The library
 `screening.decide` returns a decision. `report.review` adds the names, and `letter.write` puts that in words. None of them reads a file or a clock. In a module beside them:
@@ -74,6 +80,7 @@ These hold for every call that returns.
 - Each alternative's amount, once it's in those figures, gets at least the verdict that it promises, and a cent less doesn't. Every way to a better verdict that the standards allow is offered, except an extra deposit for an income that wouldn't need one.
 - Exact matching neither loses nor doubles a cent of the deposits. What it gives to a stub is near the stub's date and adds up to its net pay. It never leaves over both a stub and a deposit of that net pay near that date.
 - A stub's guess neither loses nor doubles a cent of the deposits. It takes only deposits from two days before the stub to four days after, and never brings the stub's deposits above its net pay. That it takes the right ones, or any, is only tested, and so is adding a guessed payer's other deposits.
+- If a job's paydays in the months under review are read as twice a month, it's never found to be paid every two weeks, nor the reverse. Reading the paydays is only tested.
 
 ## What's only tested
 Getting from the papers to the figures is otherwise only tested: merging statements, dropping repeated stubs, finding split, partial or mistyped deposits, recognizing frequencies, setting one-time money aside, and adding up income and savings. So "a payment counts once" is proved of exact matching, and tested from end to end on generated households whose real pay is known. The size of an extra deposit, the papers that could help, the letter and the JSON are tested too. Overflow is checked at run time.

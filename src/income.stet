@@ -138,18 +138,29 @@ fn Ledger.add_source(edit self, payer: Str, all: [Payment]) {
 
   if payments.is_empty() { return }
 
-  // Deposits are net of tax, so averaging them in could punish someone for showing more statements.
-  by_all = @measure(payments)
-  by_stubs = @measure(payments.filter(payment => payment.stub_net is not none))
-  by_stubs_alone = by_stubs.monthly() > by_all.monthly()
-  finding = if by_stubs_alone { by_stubs } else { by_all }
+  (finding, by_stubs_alone) = @measure(payments)
   @sources.push(Source { payer, finding, by_stubs_alone, payments })
 }
 
-fn Ledger.measure(self, payments: [Payment]) -> Finding {
-  steady.measure(
-    payments.map(each => Paid { date: each.date, amount: each.amount }),
-    @today,
-    @rules,
-  )
+// Returns the finding, and whether it goes by the stubs alone.
+fn Ledger.measure(self, payments: [Payment]) -> (Finding, Bool) {
+  // Pay that all its paydays show to be twice a month never counts 26 times a year, nor the
+  // reverse.
+  spec shown = steady.frequency_of(as_paid(payments), @rules)
+  claim if result.0 is :steady(average) and average.frequency is some(counted) {
+    (if shown is some(:semimonthly) { counted.per_year != 26 })
+      and (if shown is some(:biweekly) { counted.per_year != 24 })
+  }
+
+  all = as_paid(payments)
+  stubs = as_paid(payments.filter(payment => payment.stub_net is not none))
+  by_all = steady.measure(all, @today, @rules)
+  by_stubs = steady.measure(stubs, @today, @rules, whole: steady.frequency_of(all, @rules))
+
+  // Deposits are net of tax, so averaging them in could punish someone for showing more statements.
+  if by_stubs.monthly() > by_all.monthly() { (by_stubs, true) } else { (by_all, false) }
+}
+
+fn as_paid(payments: [Payment]) -> List<Paid> {
+  payments.map(each => Paid { date: each.date, amount: each.amount })
 }

@@ -208,3 +208,17 @@ test "pay every two weeks counts 26 times a year, whichever stubs are shown" (
   paydays = List.filled_by(11, n => ago((10 - n) * 14 + holidays[n]))
   expect_counted_as(:biweekly, :semimonthly, paydays, has_stub)
 }
+
+test "stubs that look twice a month don't keep biweekly pay from stopping" {
+  stubs = [25, 40, 55].map(days => stub(days, 1200, 900))
+  deposits = [25, 40, 55, 67, 81, 95, 109].map(days => deposit(days, 900, "ADP"))
+  expect income_of(stubs, []).monthly == 2400
+  expect income_of(stubs, deposits).sources[0].finding == :stopped
+}
+
+test "an odd payment among the stubs doesn't hide the job's frequency" {
+  stubs = [0, 14, 29].map(days => stub(days, 1200, 900)) + [stub(16, 5000, 4000)]
+  deposits = [0, 14, 29, 45, 60, 77, 91].map(days => deposit(days, 900, "ADP"))
+  expect income_of(stubs, []).monthly == 2600
+  expect income_of(stubs, deposits).monthly == 2400
+}

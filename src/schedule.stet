@@ -14,6 +14,8 @@ pub table Frequency | per_year: Int | period: Int | slack: Int | words: Str {
 
 pub fn Frequency.days(self) -> Int { @period.ceil_div(day) }
 
+fn Frequency.periods_in(self, gap: Int) -> Int { (gap + @period / 2) / @period }
+
 // `periods` counts the paydays from the first to the last, including any that show no pay.
 pub data Schedule { frequency: Frequency, periods: Int }
 
@@ -28,13 +30,29 @@ pub fn recognize(paydays: [Date]) -> Schedule? {
   fits.min_by(found => found.spread)?.schedule
 }
 
+// A few paydays can't tell every two weeks from twice a month. So if they're part of a series that
+// has one of those frequencies, and seem to have the other, this counts them at the whole series's.
+pub fn Schedule.as_part_of(self, whole: Frequency?, paydays: [Date]) -> Schedule {
+  frequency = whole else return self
+  if (@frequency, frequency) is not (:biweekly, :semimonthly) | (:semimonthly, :biweekly) {
+    return self
+  }
+
+  var periods = 1
+  for at in 1..paydays.size {
+    periods += frequency.periods_in(time.days_between(paydays[at - 1], paydays[at]) * day)
+  }
+
+  Schedule { frequency, periods }
+}
+
 // Lays the paydays beside evenly spaced ones. The spread is how far the earliest of them is from
 // the latest, by that measure. Since drift adds up, it tells 14 days from half a month.
 fn fit(paydays: [Date], frequency: Frequency) -> Fit? {
   var periods = 1, skips = 0, drift = 0, earliest = 0, latest = 0
   for at in 1..paydays.size {
     gap = time.days_between(paydays[at - 1], paydays[at]) * day
-    steps = (gap + frequency.period / 2) / frequency.period
+    steps = frequency.periods_in(gap)
     if steps == 0 { return none }
     if steps > 1 { skips += 1 }
     periods += steps

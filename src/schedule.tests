@@ -39,3 +39,17 @@ test "scattered dates, and fewer than two, have no schedule" {
   expect of_days([0]) is none
   expect of_days([]) is none
 }
+
+test "part of a series counts its missing paydays at the whole's frequency" {
+  paydays = [0, 14, 28, 139].map(n => ago(-n))
+  expect recognize(paydays) is some(alone)
+    and alone == Schedule { frequency: :biweekly, periods: 11 }
+    and alone.as_part_of(:semimonthly, paydays) == Schedule { frequency: :semimonthly, periods: 10 }
+}
+
+test "no other frequency is changed by the whole's" {
+  (days_apart, whole): (Int, Frequency?) =
+    each((14, :weekly), (14, none), (15, :monthly), (30, :semimonthly), (7, :biweekly))
+  paydays = [2, 1, 0].map(n => ago(n * days_apart))
+  expect recognize(paydays) is some(alone) and alone.as_part_of(whole, paydays) == alone
+}

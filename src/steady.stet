@@ -31,18 +31,35 @@ pub fn is_overdue(last: Date, frequency: Frequency, today: Date, rules: Evidence
   time.days_between(last, today) > frequency.days() + rules.grace_days
 }
 
-// Takes the payments in any order. Those of one day make one payday.
-pub fn measure(payments: [Paid], today: Date, rules: Evidence) -> Finding {
+// Takes the payments in any order. Those of one day make one payday. If they're only some of a
+// payer's, `whole` is the frequency of them all.
+pub fn measure(
+  payments: [Paid],
+  today: Date,
+  rules: Evidence,
+  whole: Frequency? = none,
+) -> Finding {
   require payments.all(paid => is_in_review(paid.date, today, rules))
 
   paydays = by_day(payments)
   if paydays.size < rules.min_paydays { return :too_few_paydays }
-  if schedule_of(paydays) is some(found) { return on_schedule(paydays, found, 0, today, rules) }
+  if schedule_of(paydays) is some(found) {
+    return on_schedule(paydays, found, whole, 0, today, rules)
+  }
+
   if off_cycle(paydays, rules) is some((at, found)) {
-    return on_schedule(without(paydays, at), found, paydays[at].amount, today, rules)
+    return on_schedule(without(paydays, at), found, whole, paydays[at].amount, today, rules)
   }
 
   by_month(paydays, today, rules)
+}
+
+// How often these payments come, even if they've stopped.
+pub fn frequency_of(payments: [Paid], rules: Evidence) -> Frequency? {
+  paydays = by_day(payments)
+  if schedule_of(paydays) is some(found) { return found.frequency }
+  (_, found) = try off_cycle(paydays, rules)
+  found.frequency
 }
 
 fn by_day(payments: [Paid]) -> List<Paid> {
@@ -74,11 +91,13 @@ fn off_cycle(paydays: [Paid], rules: Evidence) -> (Size, Schedule)? {
 
 fn on_schedule(
   paydays: [Paid],
-  found: Schedule,
+  apparent: Schedule,
+  whole: Frequency?,
   extra: Total,
   today: Date,
   rules: Evidence,
 ) -> Finding {
+  found = apparent.as_part_of(whole, paydays.map(paid => paid.date))
   if is_overdue(paydays[paydays.size - 1].date, found.frequency, today, rules) { return :stopped }
   regular = average(paydays.map(paid => paid.amount), found.frequency, found.periods, rules)
   :steady(Average { ..regular, one_time: regular.one_time + extra })
