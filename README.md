@@ -42,7 +42,7 @@ A deposit that equals a nearby stub's net pay is that pay. If none of a job's st
 - It takes them as its pay, largest first and then earliest, and skips any that would bring its deposits above its net pay.
 - A payer that's taken is that employer, so its other deposits join the job.
 
-The guess can be wrong. Other income that arrives near a payday may be taken for pay, and then none of that payer's deposits counts as a separate income. Marking them `not_wages` undoes that. So unless the household is accepted outright, "Papers that could help" ends with a line for each payer that was taken. In the JSON, that lead's paper is `not_wages`.
+The guess can be wrong. Other income that arrives near a payday may be taken for pay, and that payer's other deposits then count as the job's paydays. That usually understates income, but it can also give a new job enough paydays to count. Marking them `not_wages` undoes that. So unless the household is accepted outright, "Papers that could help" ends with a line for each payer that was taken. In the JSON, that lead's paper is `not_wages`.
 
 The guess can also miss. Unless its payer is already known to be the employer, a deposit of pay counts a second time if:
 - another of the job's stubs matches to the cent, so that there's no guess

@@ -20,6 +20,11 @@ END
 grep -qF 'Decision: accept.' out
 grep -qF 'steady income is $4,600.00 a month' out
 
+# The same pay, with only part of each check deposited, under a name that isn't the employer's.
+sed 's/"from": "Job/"from": "ADP/g; s/"amount": 2/"amount": 1.5/g' application.json > partial.json
+"$PROGRAM" standards.json partial.json > out
+grep -qF 'steady income is $4,600.00 a month' out
+
 code=0
 "$PROGRAM" standards.json missing.json 2> err || code=$?
 test "$code" = 2
