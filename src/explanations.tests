@@ -5,14 +5,18 @@ import ./money { Usd }
 import ./report
 import ./samples { date, deposit, income_only, statement, stub, today }
 
-fn explain_decline(application: Application, lists_payments: Bool = false) -> Text {
+fn explain(verdict: Str, application: Application, lists_payments: Bool = false) -> Text {
   text = letter.write(report.review(income_only, application), lists_payments)
-  expect text.contains("Decision: decline.")
+  expect text.contains("Decision: {verdict}.")
   text[text.find_bytes("Income\n") else panic("each case has an income")..]
 }
 
-fn household(applicants: [Person]) -> Application {
-  Application { date: today(), rent: 1400, applicants }
+fn explain_decline(application: Application, lists_payments: Bool = false) -> Text {
+  explain("decline", application, lists_payments)
+}
+
+fn household(applicants: [Person], rent: Usd = 1400) -> Application {
+  Application { date: today(), rent, applicants }
 }
 
 // Ann has three stubs, two weeks apart, and one account.
@@ -195,6 +199,114 @@ test "stubs that look two weeks apart count twice a month if the deposits show t
 
     Papers that could help
       Acme Inc.: stubs or benefit statements, so that the gross amount can count.
+
+    """
+}
+
+fn with_stubs(stubs: [Stub]) -> Person { Person { name: "Ann", stubs } }
+
+test "repaid expenses don't make biweekly pay weekly" {
+  applicant = ann(biweekly(961.18, "ACME PAYROLL") + [deposit(21, 45, "ACME PAYROLL")])
+  expect explain_decline(household([applicant], rent: 1000)) == """
+    Income
+      Acme Inc.: $2,600.00 a month.
+        Paid every two weeks: $3,600.00 over 3 paydays.
+        Another $45.00 is out of the ordinary, and is taken as one-time money.
+
+    Any one of these would be enough
+      Stubs or deposits that show another $400.00 a month of steady income.
+      A voucher that pays another $133.34 of the rent each month.
+
+    Papers that could help
+      Acme Inc.: stubs or benefit statements, so that the gross amount can count.
+
+    """
+}
+
+test "an unmarked bonus stub doesn't make biweekly pay weekly" {
+  applicant = with_stubs(ann([]).stubs + [stub(21, 2000, 1400)])
+  expect explain_decline(household([applicant])) == """
+    Income
+      Acme Inc.: $2,600.00 a month.
+        Paid every two weeks: $3,600.00 over 3 paydays.
+        Another $2,000.00 is out of the ordinary, and is taken as one-time money.
+
+    Any one of these would be enough
+      Stubs or deposits that show another $1,600.00 a month of steady income.
+      A voucher that pays another $533.34 of the rent each month.
+
+    """
+}
+
+test "two small bonuses don't make weekly pay irregular" {
+  pay = [0, 7, 14, 21].map(days => stub(days, 600, 480.59))
+  applicant = with_stubs(pay + [stub(17, 100, 80), stub(3, 150, 120)])
+  expect explain("accept", household([applicant], rent: 850)) == """
+    Income
+      Acme Inc.: $2,600.00 a month.
+        Paid every week: $2,400.00 over 4 paydays.
+        Another $250.00 is out of the ordinary, and is taken as one-time money.
+
+    """
+}
+
+test "an extra payment doesn't make a monthly pension twice a month" {
+  pension = [4, 36, 66].map(days => deposit(days, 1500, "STATE PENSION"))
+  applicant = Person { ..ann(pension + [deposit(21, 250, "STATE PENSION")]), stubs: [] }
+  expect explain_decline(household([applicant], rent: 600)) == """
+    Income
+      STATE PENSION: $1,500.00 a month.
+        Paid every month: $4,500.00 over 3 paydays.
+        Another $250.00 is out of the ordinary, and is taken as one-time money.
+
+    Any one of these would be enough
+      Stubs or deposits that show another $300.00 a month of steady income.
+      A voucher that pays another $100.00 of the rent each month.
+
+    Papers that could help
+      STATE PENSION: stubs or benefit statements, so that the gross amount can count.
+
+    """
+}
+
+test "two payments under half the usual are both one-time money" {
+  extras = [deposit(21, 45, "ACME PAYROLL"), deposit(7, 599.99, "ACME PAYROLL")]
+  applicant = ann(biweekly(961.18, "ACME PAYROLL") + extras)
+  expect explain_decline(household([applicant], rent: 1000)) == """
+    Income
+      Acme Inc.: $2,600.00 a month.
+        Paid every two weeks: $3,600.00 over 3 paydays.
+        Another $644.99 is out of the ordinary, and is taken as one-time money.
+
+    Any one of these would be enough
+      Stubs or deposits that show another $400.00 a month of steady income.
+      A voucher that pays another $133.34 of the rent each month.
+
+    Papers that could help
+      Acme Inc.: stubs or benefit statements, so that the gross amount can count.
+
+    """
+}
+
+test "an extra check of just half the usual is a payday" {
+  applicant = with_stubs(ann([]).stubs + [stub(21, 600, 480.59)])
+  expect explain("accept", household([applicant], rent: 1000)) == """
+    Income
+      Acme Inc.: $3,640.00 a month.
+        Paid every week: $4,200.00 over 5 paydays.
+        No pay was shown for 1 of those.
+
+    """
+}
+
+test "a small check that keeps the schedule is a payday" {
+  pay = [14, 21, 28].map(days => stub(days, 600, 480.59))
+  applicant = with_stubs(pay + [stub(0, 200, 170)])
+  expect explain("accept", household([applicant], rent: 500)) == """
+    Income
+      Acme Inc.: $1,733.33 a month.
+        Paid every week: $2,000.00 over 5 paydays.
+        No pay was shown for 1 of those.
 
     """
 }

@@ -222,3 +222,8 @@ test "an odd payment among the stubs doesn't hide the job's frequency" {
   expect income_of(stubs, []).monthly == 2600
   expect income_of(stubs, deposits).monthly == 2400
 }
+
+test "a bonus between just two stubs doesn't make the stubs alone weekly" {
+  stubs = biweekly_stubs(2) + [stub(7, 2000, 1400)]
+  expect income_of(stubs, biweekly_deposits(4)).monthly == 2275
+}
