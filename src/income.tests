@@ -227,3 +227,83 @@ test "a bonus between just two stubs doesn't make the stubs alone weekly" {
   stubs = biweekly_stubs(2) + [stub(7, 2000, 1400)]
   expect income_of(stubs, biweekly_deposits(4)).monthly == 2275
 }
+
+type PaydayCount = Int where 3 <= it <= 9
+type Small = Amount where 0.01 <= it < 450
+type Large = Amount where it > 1950
+type OddAmount = small(Small) | large(Large)
+
+// `gap` picks two neighboring paydays, and `day` picks a day between them.
+data Extra { gap: u8, day: u8, amount: OddAmount, has_stub: Bool }
+
+type Proof = stubs | deposits | deposits_and_some_stubs
+type Raise = Int where 0 <= it <= 100
+
+fn calendar(frequency: Frequency, start: Int, count: Size) -> List<Date> {
+  List.filled_by(count, n => match frequency {
+    :weekly | :biweekly => {
+      holiday = if (start + n) % 5 == 0 { 1 } else { 0 }
+      ago(holiday - n * frequency.days())
+    }
+    :semimonthly => payday((start + n) / 2, [15, 31][(start + n) % 2])
+    :monthly => payday(start + n, 3)
+  })
+}
+
+// Each check says whether its stub is one of "some stubs".
+fn income_from(checks: [(Stub, Bool)], shown: Proof, review: Date) -> Income {
+  var papers = Papers { statements: [statement("1", [])] }
+  for (check, has_stub) in checks {
+    if shown is :stubs or (shown is :deposits_and_some_stubs and has_stub) {
+      papers.stubs.push(check)
+    }
+
+    if shown is not :stubs {
+      papers.statements[0].deposits.push(Deposit {
+        date: check.date,
+        amount: check.net,
+        from: "ADP",
+      })
+    }
+  }
+
+  assess([papers], review, Evidence { review_months: 12 })
+}
+
+test "one or two odd payments between paydays neither raise nor lower an income" (
+  start: u8,
+  count: PaydayCount,
+  paychecks: [(Raise, Bool); 9],
+  extras: [Extra; 2],
+) {
+  for frequency in Frequency.all {
+    paydays = calendar(frequency, start, count)
+    review = paydays[count - 1]
+    regular = List.filled_by(count, n => {
+      (raise, has_stub) = paychecks[n]
+      (Stub { ..stub(0, Usd(1200 + raise), Usd(900 + raise)), date: paydays[n] }, has_stub)
+    })
+
+    odd = extras.map(extra => {
+      gap = Int(extra.gap) % (count - 1)
+      days = paydays[gap].through(paydays[gap + 1])
+      amount: Amount = match extra.amount {
+        :small(small) => small
+        :large(large) => large
+      }
+
+      date = days[1 + Int(extra.day) % (days.size - 2)]
+      (Stub { ..stub(0, amount, amount), date }, extra.has_stub)
+    })
+
+    // Two on one day are a single payday, which needn't be odd.
+    most = if odd[0].0.date == odd[1].0.date { 1 } else { 2 }
+    for shown in Proof.all {
+      expected = income_from(regular, shown, review).monthly
+      expect expected > 0
+      for taken in 1..=most {
+        expect income_from(regular + odd[..taken], shown, review).monthly == expected
+      }
+    }
+  }
+}
