@@ -1,9 +1,9 @@
 # Notes
 
 ## Open questions
-- **Should the guess at partly deposited pay reach further?** We follow the owner's rule as it's written, so rule 2 below has gaps. Part of a paycheck still counts again if another of that job's stubs matches to the cent and the bank calls this one something else, if another job already accounts for its payer, or if larger deposits leave no room for it. Closing them would take more real income for pay.
-- **Should a close call between two frequencies go to twice a month?** Three paydays are enough, as the owner settled, but as many as eight on the 1st and the 15th can fit every two weeks better (February 1 to May 14, 2027). We take the better fit.
-- **Should an odd payment be able to change a frequency?** Odd deposits, such as a guessed payer's, can make a job's paydays irregular, and its stubs alone then count as they look. An unmarked bonus stub midway between two of three biweekly ones makes them look weekly, which overstates the pay. We leave both, since other frequencies are to stay as they are.
+- **Should a gross stub be compared with net deposits to say what's odd?** We take each payday as it's shown. So if over a third of the pay is withheld or banked elsewhere, regular paydays can be odd too, and rule 9 below can fail. Two stubs of $1,200, two earlier deposits of $750 and $45 between the stubs give $2,442.14 a month, and $2,112.50 without the $45. The owner's rule leaves such answers as they are.
+- **Should a small stub with no deposit take a whole paycheck as its pay?** It does if it's near a payday that only a deposit shows, and marking it as a bonus doesn't help. That payday then looks skipped, which is also against rule 9: a $100 stub turns $1,950.00 a month into $1,661.11. We leave matching alone, since the deposit might include that stub's pay.
+- **Should two small payments on one day each be odd?** The owner's rule goes by paydays, so we add them up, and together they can mislead as an extra check near the usual size does. A stub takes the earliest deposit of its net pay, which can also put two equal payments on one day.
 
 ## Rules that must always hold
 1. A payment shown on both a stub and a bank statement counts once, to the cent.
@@ -14,6 +14,7 @@
 6. A household that meets the written standards is accepted, and one that meets none is declined.
 7. Each alternative that we offer really would qualify the household, and asks for no more than it takes.
 8. Pay that all its paydays show to be twice a month is never counted 26 times a year.
+9. One or two odd payments between the paydays of an otherwise steady, even and unbroken income neither raise nor lower it.
 
 ## Other rules
 - Required income is rounded up to a cent, and each source's monthly income is rounded down.
@@ -25,7 +26,10 @@
 - One person's stubs with the same employer, date, gross and net are one stub. Deposits with the same date and amount on two statements of an account are one deposit.
 - Pay is weekly, every two weeks, twice a month, monthly or irregular. A skipped payday counts as zero.
 - Irregular pay is averaged over the months since its first payment, counted back from the review. It stops as monthly pay does.
-- A payday (or a month of irregular pay) over twice the median counts as the median, unless there are `min_paydays` such. One odd payment between otherwise even, unbroken paydays is one-time money too.
+- A payday (or a month of irregular pay) over twice the median counts as the median, unless there are `min_paydays` such.
+- One extra payment that's near the usual size, but not equal to it, is one-time money if it leaves otherwise even, unbroken paydays with no schedule.
+- A payday that's odd and one-time for the whole job is so for its stubs alone too, however few they are. But one that keeps the job's schedule is judged among the stubs, since it may only be gross pay among net deposits.
+- If a job counts by its stubs alone, the "out of the ordinary" line gives only the money on stubs.
 - Papers dated after the review don't count. A voucher counts through the day that it expires.
 - Savings are each account's latest balance, if it's recent. Overdrafts come off the total.
 - Guarantors' incomes aren't added together, and their savings don't count.

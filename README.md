@@ -57,6 +57,20 @@ A job counts by its stubs alone if that gives more than its stubs and deposits t
 
 Three paydays are enough, but so few can still be misread. Pay twice a month can fall about 14 days apart, and is then read as every two weeks, which is 8% more. That gets rarer with more paydays, though it can happen with eight, so ask for a longer statement or raise `min_paydays`.
 
+## Odd payments
+One payer's payments on one day make a payday. It's *odd* if it brings under half, or over one and a half times, the median payday. Of two middle paydays, the median is the larger. For any payer, and for a job's stubs alone, the odd paydays are one-time money, in full, if:
+- there are just one or two of them
+- the others, at least three and at least `min_paydays`, keep a schedule with none skipped
+- all the paydays together fit no schedule, or one with at least twice as many paydays a year
+
+The others then give the frequency, the income and whether the pay has stopped. The letter calls that money "out of the ordinary".
+
+Three odd payments, an extra check near the usual size, or one that lands about when a payday is due can still mislead the program. Marking them cures that: give a stub's `bonus`, or mark a deposit `one_time` if it has no stub.
+
+A job with stubs for only some paydays has two more limits, and showing every stub cures both:
+- Stubs count at gross and deposits at net, so regular pay can itself be odd if less than two thirds of it is deposited.
+- An extra stub with no deposit of its own, even a marked one, takes its employer's unmatched deposits from two days before it to four days after. A payday can then look skipped.
+
 ## The library
 `screening.decide` returns a decision. `report.review` adds the names, and `letter.write` puts that in words. None of them reads a file or a clock. In a module beside them:
 
@@ -83,4 +97,4 @@ These hold for every call that returns.
 - If a job's paydays in the months under review are read as twice a month, it's never found to be paid every two weeks, nor the reverse. Reading the paydays is only tested.
 
 ## What's only tested
-Getting from the papers to the figures is otherwise only tested: merging statements, dropping repeated stubs, finding split, partial or mistyped deposits, recognizing frequencies, setting one-time money aside, and adding up income and savings. So "a payment counts once" is proved of exact matching, and tested from end to end on generated households whose real pay is known. The size of an extra deposit, the papers that could help, the letter and the JSON are tested too. Overflow is checked at run time.
+Getting from the papers to the figures is otherwise only tested: merging statements, dropping repeated stubs, finding split, partial or mistyped deposits, recognizing frequencies, setting one-time money aside, and adding up income and savings. So "a payment counts once" is proved of exact matching, and tested from end to end on generated households whose real pay is known. That odd payments between paydays change no income is tested on generated calendars of each frequency. The size of an extra deposit, the papers that could help, the letter and the JSON are tested too. Overflow is checked at run time.

@@ -154,8 +154,9 @@ fn Ledger.measure(self, payments: [Payment]) -> (Finding, Bool) {
 
   all = as_paid(payments)
   stubs = as_paid(payments.filter(payment => payment.stub_net is not none))
-  by_all = steady.measure(all, @today, @rules)
-  by_stubs = steady.measure(stubs, @today, @rules, whole: steady.frequency_of(all, @rules))
+  whole = steady.frequency_of(all, @rules)
+  by_all = steady.measure(all, @today, @rules, whole)
+  by_stubs = steady.measure(stubs, @today, @rules, whole, steady.extra_days_of(all, @rules))
 
   // Deposits are net of tax, so averaging them in could punish someone for showing more statements.
   if by_stubs.monthly() > by_all.monthly() { (by_stubs, true) } else { (by_all, false) }

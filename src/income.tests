@@ -270,6 +270,29 @@ fn income_from(checks: [(Stub, Bool)], shown: Proof, review: Date) -> Income {
   assess([papers], review, Evidence { review_months: 12 })
 }
 
+// Two checks on one day are a single payday, which needn't be odd. So are two equal ones if only
+// the later has a stub, and that takes the earlier one's deposit.
+fn are_one_payday(checks: [(Stub, Bool)], shown: Proof) -> Bool {
+  [(early, early_has_stub), (late, late_has_stub)] = checks.sorted() else panic("there are two")
+  takes_early_deposit = shown is :deposits_and_some_stubs
+    and late_has_stub
+    and not early_has_stub
+    and early.net == late.net
+    and time.days_between(early.date, late.date) <= 2
+  early.date == late.date or takes_early_deposit
+}
+
+test "two small payments that are dated together make a payday that isn't odd" {
+  pay = [0, 7, 14, 21, 29].map(days => deposit(days, if days == 0 { 985 } else { 900 }, "ADP"))
+  stubs = [stub(27, 407.51, 407.51)]
+  deposits = pay + [deposit(27, 407.51, "ADP")]
+  expect income_of(stubs, deposits + [deposit(28, 407.50, "ADP")]).monthly == 3973.66
+
+  source = income_of(stubs, deposits + [deposit(each(27, 28), 407.51, "ADP")]).sources[0]
+  expect source.payments.count(payment => payment.date == ago(27)) == 2
+  expect source.finding == :too_few_months
+}
+
 test "one or two odd payments between paydays neither raise nor lower an income" (
   start: u8,
   count: PaydayCount,
@@ -296,14 +319,69 @@ test "one or two odd payments between paydays neither raise nor lower an income"
       (Stub { ..stub(0, amount, amount), date }, extra.has_stub)
     })
 
-    // Two on one day are a single payday, which needn't be odd.
-    most = if odd[0].0.date == odd[1].0.date { 1 } else { 2 }
     for shown in Proof.all {
+      most = if are_one_payday(odd, shown) { 1 } else { 2 }
       expected = income_from(regular, shown, review).monthly
       expect expected > 0
       for taken in 1..=most {
-        expect income_from(regular + odd[..taken], shown, review).monthly == expected
+        found = income_from(regular + odd[..taken], shown, review)
+        expect found.monthly == expected
+        if shown is not :deposits_and_some_stubs {
+          expect found.sources[0].finding is :steady(average)
+            and average.one_time == odd[..taken].sum(check => check.0.gross)
+        }
       }
     }
   }
+}
+
+test "a bonus that's odd for the job is one-time money by the stubs alone too" {
+  stubs = biweekly_stubs(3) + [stub(7, 1500, 1100)]
+  source = income_of(stubs, biweekly_deposits(9)).sources[0]
+  expect source.by_stubs_alone
+  expect source.finding is :steady(found) and found.monthly == 2600 and found.one_time == 1500
+}
+
+test "the stubs alone set a bonus aside, even if the job's deposits skip a payday" {
+  stubs = biweekly_stubs(3) + [stub(7, 2000, 1400)]
+  deposits = [0, 14, 28, 56, 70].map(days => deposit(days, 900, "ADP"))
+  expect income_of(stubs, deposits).monthly == 2600
+}
+
+test "a regular stub that looks odd among net deposits still counts with the other stubs" {
+  stubs = [stub(0, 1400, 1000), stub(14, 1200, 900), stub(28, 1200, 900)]
+  deposits = biweekly_deposits(9)[1..] + [deposit(0, 1000, "ADP WAGES")]
+  expect income_of(stubs, deposits).monthly == 2744.44
+  expect income_of(stubs, deposits + [deposit(7, 45, "ADP WAGES")]).monthly == 2744.44
+}
+
+test "two odd deposits don't hide that a job pays twice a month" {
+  stubs = [0, 14, 29].map(days => stub(days, 1200, 900))
+  deposits = [0, 14, 29, 45, 60, 77, 91].map(days => deposit(days, 900, "ADP"))
+  expect income_of(stubs, deposits + [deposit(7, 45, "ADP"), deposit(50, 60, "ADP")]).monthly
+    == 2400
+}
+
+// Either of the two odd stubs would pass for the next monthly payday.
+test "paydays that fit twice a month never count 26 times a year, even if some are odd" {
+  stubs = [stub(0, 5000, 4000), stub(14, 5000, 4000), stub(97, 1200, 900)]
+  deposits = [36, 66, 97].map(days => deposit(days, 900, "ADP"))
+  expect schedule.recognize([97, 66, 36, 14, 0].map(ago))?.frequency == :semimonthly
+  expect income_of(stubs, []).sources[0].finding is :steady(alone) and alone.frequency == :biweekly
+  expect income_of(stubs, deposits).sources[0].finding is :steady(found)
+    and found.frequency == :semimonthly
+}
+
+test "marking extra payments keeps any number of them, of any size, from misleading" {
+  (days, amount): (List<Int>, Usd) = each(([7, 21, 35], 45), ([7, 21], 1000), ([0], 300))
+  stubs = biweekly_stubs(4)
+  bonuses = days.map(day => stub(day, amount, amount))
+  expect income_of(stubs + bonuses, []).monthly != 2600
+  expect income_of(stubs + bonuses.map(each => Stub { ..each, bonus: amount }), []).monthly == 2600
+
+  deposits = biweekly_deposits(4)
+  refunds = days.map(day => deposit(day, amount, "ADP WAGES"))
+  expect income_of([], deposits + refunds).monthly != 1950
+  expect income_of([], deposits + refunds.map(each => Deposit { ..each, one_time: true })).monthly
+    == 1950
 }

@@ -32,34 +32,54 @@ pub fn is_overdue(last: Date, frequency: Frequency, today: Date, rules: Evidence
 }
 
 // Takes the payments in any order. Those of one day make one payday. If they're only some of a
-// payer's, `whole` is the frequency of them all.
+// payer's, `whole` is the frequency of them all, and `extra_days` is `extra_days_of` them all.
 pub fn measure(
   payments: [Paid],
   today: Date,
   rules: Evidence,
   whole: Frequency? = none,
+  extra_days: [Date] = [],
 ) -> Finding {
   require payments.all(paid => is_in_review(paid.date, today, rules))
 
-  paydays = by_day(payments)
+  all = by_day(payments)
+  odd = split_odd(all, rules)?.odd else []
+  paydays = all.filter(paid => not odd.has(paid) and not extra_days.has(paid.date))
+  extra = all.sum(paid => paid.amount) - paydays.sum(paid => paid.amount)
+
   if paydays.size < rules.min_paydays { return :too_few_paydays }
   if schedule_of(paydays) is some(found) {
-    return on_schedule(paydays, found, whole, 0, today, rules)
+    return on_schedule(paydays, found, whole, extra, today, rules)
   }
 
   if off_cycle(paydays, rules) is some((at, found)) {
-    return on_schedule(without(paydays, at), found, whole, paydays[at].amount, today, rules)
+    return on_schedule(without(paydays, at), found, whole, extra + paydays[at].amount, today, rules)
   }
 
-  by_month(paydays, today, rules)
+  by_month(paydays, extra, today, rules)
 }
 
-// How often these payments come, even if they've stopped.
+// How often these payments come, even if they've stopped. If all the paydays fit twice a month or
+// every two weeks, that stands even if some are odd, so that no part of them counts as the other.
 pub fn frequency_of(payments: [Paid], rules: Evidence) -> Frequency? {
+  claim if schedule_of(by_day(payments))?.frequency == :semimonthly { result == :semimonthly }
+
   paydays = by_day(payments)
-  if schedule_of(paydays) is some(found) { return found.frequency }
+  apparent = schedule_of(paydays)?.frequency
+  if apparent is some(:biweekly | :semimonthly) { return apparent }
+  if split_odd(paydays, rules) is some(split) { return split.frequency }
+  if apparent is not none { return apparent }
   (_, found) = try off_cycle(paydays, rules)
   found.frequency
+}
+
+// The days of odd, one-time payments, which a few of these payments couldn't tell from paydays.
+// It leaves out one that keeps the schedule, since gross pay can look odd among net deposits.
+pub fn extra_days_of(payments: [Paid], rules: Evidence) -> List<Date> {
+  split = split_odd(by_day(payments), rules) else return []
+  split.odd
+    .filter(paid => obscures(by_day([paid] + copy split.others), split.frequency))
+    .map(paid => paid.date)
 }
 
 fn by_day(payments: [Paid]) -> List<Paid> {
@@ -73,15 +93,42 @@ fn schedule_of(paydays: [Paid]) -> Schedule? { schedule.recognize(paydays.map(pa
 
 fn without(paydays: [Paid], at: Size) -> List<Paid> { paydays[..at] + paydays[at + 1..] }
 
-// Finds one odd payment, such as a bonus, among even pay that otherwise never misses its schedule.
 // Any two dates may fit a schedule by chance, so at least three have to remain.
+fn fewest_to_keep(rules: Evidence) -> Int { max(rules.min_paydays, 3) }
+
+// The others come at this frequency, with none skipped.
+data Split { odd: List<Paid>, others: List<Paid>, frequency: Frequency }
+
+// Finds one or two paydays of an odd size that hide how often the others come.
+fn split_odd(paydays: [Paid], rules: Evidence) -> Split? {
+  if paydays.size <= fewest_to_keep(rules) { return none }
+  usual = usual_amount(paydays.map(paid => paid.amount))
+  odd = paydays.filter(paid => is_odd(paid.amount, usual))
+  others = paydays.filter(paid => not is_odd(paid.amount, usual))
+  if odd.size is not 1..=2 or others.size < fewest_to_keep(rules) { return none }
+  found = try schedule_of(others)
+  if found.periods != others.size or not obscures(paydays, found.frequency) { return none }
+  Split { odd, others, frequency: found.frequency }
+}
+
+// Under half of the usual, or over one and a half times it.
+fn is_odd(amount: Total, usual: Total) -> Bool { (amount - usual).abs() * 2 > usual }
+
+// Whether these paydays fit no schedule, or one that's at least twice as frequent as the real one.
+fn obscures(paydays: [Paid], real: Frequency) -> Bool {
+  apparent = schedule_of(paydays) else return true
+  apparent.frequency.per_year >= 2 * real.per_year
+}
+
+// Finds one extra payment, which needn't be of an odd size, among even pay that otherwise never
+// misses its schedule.
 fn off_cycle(paydays: [Paid], rules: Evidence) -> (Size, Schedule)? {
-  if paydays.size <= max(rules.min_paydays, 3) { return none }
+  if paydays.size <= fewest_to_keep(rules) { return none }
   usual = usual_amount(paydays.map(paid => paid.amount))
   at = try paydays.find_max_by(paid => (paid.amount - usual).abs())
   rest = without(paydays, at)
   found = try schedule_of(rest)
-  is_even = rest.all(paid => (paid.amount - usual).abs() * 2 <= usual)
+  is_even = rest.all(paid => not is_odd(paid.amount, usual))
   if is_even and found.periods == rest.size and paydays[at].amount != usual {
     (at, found)
   } else {
@@ -104,13 +151,14 @@ fn on_schedule(
 }
 
 // Irregular pay is averaged over every month since it began, counting back from today.
-fn by_month(paydays: [Paid], today: Date, rules: Evidence) -> Finding {
+fn by_month(paydays: [Paid], extra: Total, today: Date, rules: Evidence) -> Finding {
   if is_overdue(paydays[paydays.size - 1].date, :monthly, today, rules) { return :stopped }
   months: List<Total> = paydays
     .chunks_by(paid => paid.date.months_until(today))
     .map(month => month.sum(paid => paid.amount))
   if months.size < rules.irregular_months { return :too_few_months }
-  :steady(average(months, none, paydays[0].date.months_until(today) + 1, rules))
+  regular = average(months, none, paydays[0].date.months_until(today) + 1, rules)
+  :steady(Average { ..regular, one_time: regular.one_time + extra })
 }
 
 fn average(amounts: [Total], frequency: Frequency?, periods: Int, rules: Evidence) -> Average {

@@ -70,3 +70,57 @@ test "the review goes back whole months, and not forward" {
   expect [-1, 0, 183, 184].map(days => is_in_review(ago(days), today(), Evidence {}))
     == [false, true, true, false]
 }
+
+fn even_pay(count: Size, days_apart: Int, days_ago: Int = 0) -> List<(Int, Usd)> {
+  List.filled_by(count, n => (days_ago + n * days_apart, Usd(1200)))
+}
+
+fn reading(payments: [(Int, Usd)], rules: Evidence = Evidence {}) -> (Frequency?, Usd) {
+  :steady(found) = finding(payments, rules) else panic("this pay is steady")
+  (found.frequency, found.one_time)
+}
+
+test "a payday is odd under half of the median, or over one and a half times it" {
+  pay = even_pay(3, 14)
+  expect reading(pay + [(7, 599.99)]) == (:biweekly, 599.99)
+  expect reading(pay + [(7, 600)]) == (:weekly, 0)
+  expect reading(pay + [(7, 1800)]) == (:weekly, 0)
+  expect reading(pay + [(7, 1800.01)]) == (:biweekly, 1800.01)
+  expect reading(pay + [(7, 300), (7, 300)]) == (:weekly, 0)
+}
+
+test "of two middle paydays, the larger says what's odd" {
+  expect reading([(0, 1000), (7, 550), (14, 1200), (28, 1200)]) == (:biweekly, 550)
+  expect reading([(0, 1000), (7, 1700), (14, 1000), (28, 1200)]) == (:weekly, 0)
+}
+
+test "three odd payments are paydays" {
+  expect reading(even_pay(4, 14) + [(7, 45), (21, 45), (35, 45)]) == (:weekly, 0)
+}
+
+test "an odd payment is a payday if the others skip one" {
+  expect reading(even_pay(3, 14) + [(7, 45), (56, 1200)]) == (:weekly, 0)
+}
+
+test "an odd payment needs three other paydays, and as many as the standards ask for" {
+  expect reading(even_pay(2, 14) + [(7, 45), (21, 45)], Evidence { min_paydays: 2 }) == (:weekly, 0)
+
+  pay = even_pay(3, 14) + [(7, 45), (21, 45)]
+  expect reading(pay, Evidence { min_paydays: 4 }) == (:weekly, 0)
+  expect reading(pay + [(42, 1200)], Evidence { min_paydays: 4 }) == (:biweekly, 90)
+}
+
+test "an odd payment doesn't keep pay from stopping, or make it stop" {
+  expect finding(even_pay(3, 14, days_ago: 25) + [(18, 45), (11, 45)]) == :stopped
+  expect finding(even_pay(3, 14, days_ago: 24) + [(31, 45)]).monthly() == 2600
+}
+
+test "an odd payday that keeps the schedule is one-time money only beside one that doesn't" {
+  pay = even_pay(3, 14, days_ago: 14) + [(0, 2000)]
+  expect reading(pay) == (:biweekly, 0)
+  expect reading(pay + [(17, 45)]) == (:biweekly, 2045)
+}
+
+test "one extra check near the usual size is one-time money if it fits no schedule" {
+  expect reading(even_pay(3, 14) + [(3, 1000)]) == (:biweekly, 1000)
+}
