@@ -34,6 +34,9 @@ pub fn Figures.means(self, standards: Standards) -> Total {
 }
 
 pub fn Figures.can_be_guaranteed_by(self, guarantor_income: Total, standards: Standards) -> Bool {
+  claim result
+    == (standards.guarantor_multiple is some(multiple) and covers(guarantor_income, multiple, self))
+
   standards.guarantor_multiple is some(multiple) and guarantor_income >= @income_for(multiple)
 }
 
@@ -57,6 +60,13 @@ pub fn verdict(standards: Standards, figures: Figures) -> Verdict {
     offer.guarantor_signs == has_guarantor and (offer.extra_deposit is not none) == has_deposit
   }
 
+  // An extra deposit is so many months of the share. None is asked for rent that a voucher pays.
+  claim if result is :accept_with_conditions(offer) and offer.extra_deposit is some(amount) {
+    standards.extra_deposit is some(terms)
+      and amount.units == terms.months * (figures.rent.units - figures.vouchers.units)
+      and amount > 0
+  }
+
   // Nobody is turned away, or given conditions, over rent that they don't have to pay.
   claim if figures.vouchers >= figures.rent { result is :accept(_) }
 
@@ -72,7 +82,7 @@ pub fn verdict(standards: Standards, figures: Figures) -> Verdict {
 }
 
 // The standards as they're written, in exact arithmetic.
-spec fn covers(income: Total, multiple: Multiple, figures: Figures) -> Bool {
+pub spec fn covers(income: Total, multiple: Multiple, figures: Figures) -> Bool {
   100 * income.units >= multiple.units * (figures.rent.units - figures.vouchers.units)
 }
 

@@ -35,6 +35,21 @@ pub fn decide(standards: Standards, application: Application) -> Decision {
   claim result.alternatives == alternatives.alternatives(standards, result.figures)
   claim result.figures.income == result.income.monthly
 
+  // The figures come from the papers: income and savings from all of the applicants' and nobody
+  // else's, and a guarantor's income from that one person's.
+  spec papers = sorted_papers(application.applicants)
+  spec today = application.date
+  claim result.income == income.assess(papers, today, standards.evidence)
+  claim result.figures.savings
+    == bank.savings(bank.accounts(papers), today, standards.evidence).total
+  claim every person in application.guarantors {
+    guarantor_income(standards, person.papers(), today).monthly <= result.figures.guarantor_income
+  }
+
+  claim result.figures.guarantor_income == 0 or any person in application.guarantors {
+    guarantor_income(standards, person.papers(), today).monthly == result.figures.guarantor_income
+  }
+
   // Every voucher that hasn't expired comes off the rent before the income is tested.
   spec help = application.vouchers.sum(
     voucher => if voucher.expires is some(last) and last < application.date {
@@ -64,6 +79,11 @@ fn anonymize(application: Application) -> Anonymous {
 fn papers_of(people: [Person]) -> List<Papers> { people.map(person => person.papers()) }
 
 fn sorted_papers(people: [Person]) -> List<Papers> {
+  claim is_permutation(result, people.map(person => Papers {
+    stubs: person.stubs,
+    statements: person.statements,
+  }))
+
   claim result.sorted((a, b) => a < b)
 
   papers = papers_of(people)
@@ -108,6 +128,19 @@ fn judge(standards: Standards, household: Anonymous) -> Decision {
 // Each guarantor stands alone, and shows an income in the same way that applicants do.
 pub fn guarantor_income(standards: Standards, papers: Papers, today: Date) -> Income {
   income.assess([papers], today, standards.evidence)
+}
+
+// A guarantor is credited with the income that they'd have if they applied alone.
+pub proof fn guarantors_are_assessed_alike(standards: Standards, application: Application) {
+  require application.applicants.size == 1
+
+  spec papers = application.applicants[0].papers()
+  claim if decide(standards, application) returns alone
+      and guarantor_income(standards, papers, application.date) returns earned {
+    earned == alone.income
+  }
+
+  prove identical(sorted_papers(application.applicants), [papers])
 }
 
 pub proof fn names_never_matter(standards: Standards, a: Application, b: Application) {
