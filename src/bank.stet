@@ -14,9 +14,63 @@ pub data Account { number: Text, holders: List<Size>, statements: List<Statement
 pub data Savings { total: Total, out_of_date: List<Text> }
 
 pub fn accounts(people: [Papers]) -> List<Account> {
+  // There's one account for each number, so a joint account can't count twice.
+  claim every i, one in result {
+    every j, other in result { i == j or one.number != other.number }
+  }
+
+  // Each statement is in its own account, which lists just the people who handed one in.
+  claim every statement in all_statements(people) {
+    any account in result { account.number == number_on(statement) }
+  }
+
+  claim every account in result { is_as_handed_in(account, people) }
+
   var found = Map<Text, Account>()
   for holder, papers in people {
-    for statement in papers.statements {
+    invariant every statement in all_statements(people[..holder]) {
+      found.has(number_on(statement))
+    }
+
+    invariant every number, account in found {
+      account.number == number
+        and account.statements
+          == all_statements(people[..holder]).filter(each => number_on(each) == number)
+    }
+
+    invariant every number, account in found {
+      every who in account.holders { who < holder and shows(people[who].statements, number) }
+    }
+
+    invariant every who in 0..holder {
+      every statement in people[who].statements {
+        found.get(number_on(statement)) is some(account) and account.holders.has(who)
+      }
+    }
+
+    for at, statement in papers.statements {
+      spec done = all_statements(people[..holder]) + papers.statements[..at]
+
+      invariant every each in done { found.has(number_on(each)) }
+      invariant every number, account in found {
+        account.number == number
+          and account.statements == done.filter(each => number_on(each) == number)
+      }
+
+      invariant every number, account in found {
+        every who in account.holders { who <= holder and shows(people[who].statements, number) }
+      }
+
+      invariant every who in 0..holder {
+        every each in people[who].statements {
+          found.get(number_on(each)) is some(account) and account.holders.has(who)
+        }
+      }
+
+      invariant every each in papers.statements[..at] {
+        found.get(number_on(each)) is some(account) and account.holders.has(holder)
+      }
+
       number = unicode.name_key(statement.account_number)
       edit account = found.get_or_insert(number, Account { number, holders: [], statements: [] })
       account.holders.push_unique(holder)
@@ -30,24 +84,99 @@ pub fn accounts(people: [Papers]) -> List<Account> {
 // Returns each deposit once, in order. Two of one amount on one day are both real only if a single
 // statement shows both. Descriptions aren't compared, since two people may copy one differently.
 pub fn Account.deposits(self) -> List<Deposit> {
-  var found = Map<(Date, Usd, Size), Deposit>()
-  for statement in @statements.sorted() {
-    in_order = statement.deposits.sorted()
-    for alike in in_order.chunks_by(deposit => (deposit.date, deposit.amount)) {
-      for nth, deposit in alike {
-        edit kept = found.get_or_insert((deposit.date, deposit.amount, nth), deposit)
-        kept.one_time = kept.one_time or deposit.one_time
-        kept.transfer = kept.transfer or deposit.transfer
-        kept.not_wages = kept.not_wages or deposit.not_wages
-      }
+  // A deposit counts as often as on the statement that shows it most, so none is lost or doubled.
+  claim every entry: Entry { is_most_shown(copies(result, entry), @statements, entry) }
+
+  // A mark on any copy holds, and no mark is made up.
+  claim every mark: Mark {
+    is_marked(result, mark) == @statements.any(statement => is_marked(statement.deposits, mark))
+  }
+
+  var found = Map<(Entry, Size), Deposit>()
+  in_order = @statements.sorted()
+  for at, statement in in_order {
+    invariant is_numbered(found)
+    invariant every entry: Entry {
+      is_most_shown(copies(found.values(), entry), in_order[..at], entry)
     }
+
+    invariant every mark: Mark {
+      is_marked(found.values(), mark) == in_order[..at].any(done => is_marked(done.deposits, mark))
+    }
+
+    merge(edit found, statement.deposits.sorted())
   }
 
   found.values().sorted()
 }
 
+// What two copies of a deposit have in common.
+data Entry { date: Date, amount: Usd }
+
+// Adds one statement's deposits. Those with the same entry are numbered from 0.
+fn merge(edit found: Map<(Entry, Size), Deposit>, deposits: [Deposit]) {
+  proved require is_numbered(found)
+
+  spec before = (old found).values()
+  claim is_numbered(found)
+  claim every entry: Entry {
+    copies(found.values(), entry) == max(copies(before, entry), copies(deposits, entry))
+  }
+
+  claim every mark: Mark {
+    is_marked(found.values(), mark) == (is_marked(before, mark) or is_marked(deposits, mark))
+  }
+
+  var seen = Map<Entry, Size>()
+  for at, deposit in deposits {
+    invariant is_numbered(found)
+    invariant every entry: Entry { (seen.get(entry) else 0) == copies(deposits[..at], entry) }
+    invariant every entry: Entry {
+      copies(found.values(), entry) == max(copies(before, entry), copies(deposits[..at], entry))
+    }
+
+    invariant every mark: Mark {
+      is_marked(found.values(), mark)
+        == (is_marked(before, mark) or is_marked(deposits[..at], mark))
+    }
+
+    entry = Entry { date: deposit.date, amount: deposit.amount }
+    nth = seen.get(entry) else 0
+    seen[entry] = nth + 1
+    spec earlier = found
+    edit kept = found.get_or_insert((entry, nth), deposit)
+    kept.one_time = kept.one_time or deposit.one_time
+    kept.transfer = kept.transfer or deposit.transfer
+    kept.not_wages = kept.not_wages or deposit.not_wages
+    prove every key, was in earlier {
+      found.get(key) is some(now) and every mark: Mark {
+        if has_mark(was, mark) { has_mark(now, mark) }
+      }
+    }
+
+    prove every mark: Mark {
+      if has_mark(deposit, mark) { has_mark(found[(entry, nth)], mark) }
+    }
+
+    prove every mark: Mark {
+      if is_marked(earlier.values(), mark) { is_marked(found.values(), mark) }
+    }
+  }
+}
+
 // The latest balance, if it's recent. Where statements of one day disagree, the lower one counts.
 fn Account.balance(self, today: Date, rules: Evidence) -> Usd? {
+  claim (result is not none) == @statements.any(statement => is_recent(statement, today, rules))
+  claim if result is some(balance) {
+    any latest in @statements {
+      latest.balance == balance and is_recent(latest, today, rules) and every other in @statements {
+        other.date > today
+          or other.date < latest.date
+          or (other.date == latest.date and other.balance >= balance)
+      }
+    }
+  }
+
   issued = @statements.filter(statement => statement.date <= today)
   latest = try issued.max_by(statement => (statement.date, -statement.balance))
   if steady.is_overdue(latest.date, :monthly, today, rules) { none } else { latest.balance }
@@ -55,6 +184,9 @@ fn Account.balance(self, today: Date, rules: Evidence) -> Usd? {
 
 // An overdraft comes off the other accounts. A household that owes more than it has has no savings.
 pub fn savings(held: [Account], today: Date, rules: Evidence) -> Savings {
+  claim result.total.units
+    == max(held.sum(account => account.balance(today, rules)?.units else 0), 0)
+
   var total = Usd(0), out_of_date = List<Text>()
   for account in held {
     match account.balance(today, rules) {
@@ -64,4 +196,57 @@ pub fn savings(held: [Account], today: Date, rules: Evidence) -> Savings {
   }
 
   Savings { total: max(total, 0), out_of_date }
+}
+
+spec fn number_on(statement: Statement) -> Text { unicode.name_key(statement.account_number) }
+
+spec fn all_statements(people: [Papers]) -> [Statement] {
+  people.flat_map(papers => papers.statements)
+}
+
+spec fn shows(statements: [Statement], number: Text) -> Bool {
+  any statement in statements { number_on(statement) == number }
+}
+
+spec fn is_as_handed_in(account: Account, people: [Papers]) -> Bool {
+  account.statements == all_statements(people).filter(each => number_on(each) == account.number)
+    and every who, papers in people {
+      account.holders.has(who) == shows(papers.statements, account.number)
+    }
+}
+
+spec fn is_recent(statement: Statement, today: Date, rules: Evidence) -> Bool {
+  0 <= time.days_between(statement.date, today) <= 31 + rules.grace_days
+}
+
+spec fn is_copy(deposit: Deposit, entry: Entry) -> Bool {
+  deposit.date == entry.date and deposit.amount == entry.amount
+}
+
+spec fn copies(deposits: [Deposit], entry: Entry) -> Int {
+  deposits.count(deposit => is_copy(deposit, entry))
+}
+
+spec fn is_most_shown(count: Int, statements: [Statement], entry: Entry) -> Bool {
+  (every statement in statements { copies(statement.deposits, entry) <= count })
+    and (count == 0 or any statement in statements { copies(statement.deposits, entry) == count })
+}
+
+spec type Mark = one_time(Entry) | transfer(Entry) | not_wages(Entry)
+
+spec fn has_mark(deposit: Deposit, mark: Mark) -> Bool {
+  match mark {
+    :one_time(entry) => deposit.one_time and is_copy(deposit, entry)
+    :transfer(entry) => deposit.transfer and is_copy(deposit, entry)
+    :not_wages(entry) => deposit.not_wages and is_copy(deposit, entry)
+  }
+}
+
+spec fn is_marked(deposits: [Deposit], mark: Mark) -> Bool {
+  any deposit in deposits { has_mark(deposit, mark) }
+}
+
+spec fn is_numbered(found: Map<(Entry, Size), Deposit>) -> Bool {
+  (every key, kept in found { is_copy(kept, key.0) })
+    and every key: (Entry, Size) { found.has(key) == (key.1 < copies(found.values(), key.0)) }
 }
