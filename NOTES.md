@@ -2,7 +2,7 @@
 
 ## Open questions
 - **Should a gross stub be compared with net deposits to say what's odd?** We take each payday as it's shown. So if over a third of the pay is withheld or banked elsewhere, regular paydays can be odd too, and rule 9 below can fail. Two stubs of $1,200, two earlier deposits of $750 and $45 between the stubs give $2,442.14 a month, and $2,112.50 without the $45. The owner's rule leaves such answers as they are.
-- **Should a small stub with no deposit take a whole paycheck as its pay?** It does if it's near a payday that only a deposit shows, and marking it as a bonus doesn't help. That payday then looks skipped, which is also against rule 9: a $100 stub turns $1,950.00 a month into $1,661.11. We leave matching alone, since the deposit might include that stub's pay.
+- **Should a small stub with no deposit take a whole paycheck as its pay?** It does if it's near a payday that only a deposit shows. Marking it as a bonus helps only if the job paid that same amount another time. That payday then looks skipped, which is also against rule 9: a $100 stub turns $1,950.00 a month into $1,661.11. We leave matching alone, since the deposit might include that stub's pay.
 - **Should two small payments on one day each be odd?** The owner's rule goes by paydays, so we add them up, and together they can mislead as an extra check near the usual size does. A stub takes the earliest deposit of its net pay, which can also put two equal payments on one day.
 
 ## Rules that must always hold
@@ -20,6 +20,7 @@
 - Required income is rounded up to a cent, and each source's monthly income is rounded down.
 - A deposit may come two days before its stub. Split pay has to arrive within four days after it, either from one payer or as two deposits into two accounts on one day.
 - If a stub has no exact match, its employer's deposits in those same days are taken as that pay, even beyond its net pay. That goes for a payer that was guessed to be the employer, too.
+- But a stub that's all bonus leaves alone a deposit that's above both its gross and its net, if another of the job's paychecks was deposited in that same amount. Deposits that such stubs took don't count as those other paychecks.
 - Jobs guess at their pay in the order of their oldest stubs. A guessed payer's other deposits join a job only after every job has guessed.
 - An employer's other deposits join the same job. The job counts by its stubs alone if that gives more. A deposit that could belong to two jobs isn't counted.
 - Payers are compared without case, punctuation, words such as "Inc.", or words that have four or more digits.

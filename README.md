@@ -69,7 +69,7 @@ Three odd payments, an extra check near the usual size, or one that lands about 
 
 A job with stubs for only some paydays has two more limits, and showing every stub cures both:
 - Stubs count at gross and deposits at net, so regular pay can itself be odd if less than two thirds of it is deposited.
-- An extra stub with no deposit of its own, even a marked one, takes its employer's unmatched deposits from two days before it to four days after. A payday can then look skipped.
+- An extra stub with no deposit of its own takes its employer's unmatched deposits from two days before it to four days after. A payday can then look skipped. Marking all of the stub as `bonus` prevents that if the paycheck is more than the stub, and equals another that the job deposited.
 
 ## The library
 `screening.decide` returns a decision. `report.review` adds the names, and `letter.write` puts that in words. None of them reads a file or a clock. In a module beside them:

@@ -32,6 +32,8 @@ pub data Stub {
   employer: Label,
 } where bonus <= gross, "a stub's bonus can't be more than its gross"
 
+pub fn Stub.is_all_bonus(self) -> Bool { @bonus == @gross }
+
 pub type Balance = Usd where -1_000_000_000 <= it <= 1_000_000_000
 
 // Statements with the same account number are of the same account, whoever hands them in.

@@ -108,7 +108,7 @@ fn Ledger.add_job(edit self, job: Job) {
     }
 
     // A stub with no regular pay isn't a payday, and mustn't upset the schedule.
-    if stub.bonus == stub.gross { continue }
+    if stub.is_all_bonus() { continue }
     deposited: Total? = if pay.deposits.is_empty() { none } else { pay.deposited() }
     payments.push(Payment {
       date: stub.date,

@@ -385,3 +385,54 @@ test "marking extra payments keeps any number of them, of any size, from mislead
   expect income_of([], deposits + refunds.map(each => Deposit { ..each, one_time: true })).monthly
     == 1950
 }
+
+fn acme_deposits(amounts: [Usd]) -> List<Deposit> {
+  List.filled_by(amounts.size, n => deposit(n * 14, amounts[n], "Acme"))
+}
+
+fn bonus_stub(days_ago: Int, gross: Usd, net: Usd) -> Stub {
+  Stub { ..stub(days_ago, gross, net), bonus: gross }
+}
+
+test "a bonus with no deposit doesn't hide the paycheck of the next day" {
+  deposits = acme_deposits([900, 900, 900, 900, 900, 900])
+  found = income_of([bonus_stub(29, 100, 80)], deposits)
+  expect found.monthly == 1950 and income_of([], deposits).monthly == 1950
+  expect found.set_aside.map(item => (item.amount, item.reason)) == [(100, :bonus)]
+}
+
+type SmallBonus = Amount where 0.01 <= it < 861.18
+type DayInSeries = Int where 0 <= it <= 70
+
+// Each paycheck is banked in whole, and then just in part.
+test "marked bonuses that are smaller than the paychecks change no income, on any days" (
+  bonuses: [(DayInSeries, SmallBonus, Bool); 3],
+  has_stub: [Bool; 6],
+) {
+  for banked in [Usd(961.18), 861.18] {
+    var stubs = List<Stub>(), deposits = acme_deposits(List.filled(6, banked))
+    for n, is_shown in has_stub {
+      if is_shown { stubs.push(stub(n * 14, 1200, 961.18)) }
+    }
+
+    expected = income_of(stubs, deposits).monthly
+    for (days_ago, amount, is_deposited) in bonuses {
+      // Equal stubs are one stub that was handed in twice, so it was paid once.
+      bonus = bonus_stub(days_ago, amount, amount)
+      is_new = not stubs.has(bonus)
+      stubs.push(bonus)
+      if is_deposited and is_new { deposits.push(deposit(days_ago, amount, "Acme")) }
+    }
+
+    expect expected > 0 and income_of(stubs, deposits).monthly == expected
+  }
+}
+
+test "a deposit that may hold some of a bonus isn't taken for a paycheck" {
+  bonuses = [bonus_stub(28, 100, 80), bonus_stub(42, 100, 80)]
+  expect income_of(bonuses, acme_deposits([900, 900, 980, 980, 900, 900])).monthly == 1300
+
+  // The same $50 of every check is banked here.
+  saved = acme_deposits([50, 50, 50])
+  expect income_of([bonus_stub(7, 100, 80)], saved + [deposit(7, 50, "Acme")]).monthly == 108.33
+}

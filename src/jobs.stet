@@ -1,8 +1,9 @@
 // Gathers stubs into jobs, and finds the other deposits that come from those jobs. Without this,
 // a month of stubs and half a year of statements would look like two incomes.
-import ./application { Papers }
+import ./application { Papers, Stub }
 import ./bank { Account }
 import ./matching { Credit, Pay }
+import ./money { Usd }
 import ./payers { Payer }
 import ./standards { LateDays }
 
@@ -13,6 +14,8 @@ pub type Job {
   unmatched: List<Size>,  // The positions of the pays that no deposits added up to.
   known_as: Set<Payer>,   // What the bank calls the employer.
   accounts: Set<Size>,    // The earner's own, and any others that this pay was found in.
+  // The amounts of its deposits that no bonus stub took, once all are placed.
+  paychecks: Set<Usd> = Set(),
 } where pays.size > 0
 
 // An unclear deposit could come from either of two jobs. An unrelated one comes from none.
@@ -37,6 +40,7 @@ pub fn find(
   var found = Employment { jobs: groups.map((_, group) => Job.new(group, accounts)) }
   for credit in take credits { found.place(credit) }
   found.guess_pay()
+  found.free_paychecks()
   found
 }
 
@@ -78,15 +82,23 @@ fn Job.could_have_paid(self, credit: Credit) -> Bool {
     and (@known_as.has(credit.payer) or payers.mentions(credit.payer, @pays[0].employer))
 }
 
+// The employer's deposit on a stub's payday is that stub's pay, even if a figure was mistyped.
+fn Job.could_be_on(self, pay: Pay, credit: Credit) -> Bool {
+  pay.is_near(credit, matching.usual_days_late)
+    and not is_other_paycheck(credit, pay.stub, @paychecks)
+}
+
+// A deposit that's just larger than a bonus may include it, unless the job pays that amount anyway.
+fn is_other_paycheck(credit: Credit, stub: Stub, paychecks: Set<Usd>) -> Bool {
+  stub.is_all_bonus() and credit.amount > max(stub.gross, stub.net) and paychecks.has(credit.amount)
+}
+
 // Places a deposit that matched no stub exactly.
 fn Employment.place(edit self, take credit: Credit) {
   var candidates = List<Size>()
   for at, edit job in @jobs {
     if not job.could_have_paid(credit) { continue }
-
-    // The employer's deposit on a stub's payday is that stub's pay, even if a figure was mistyped.
-    if job.unmatched.first_where(n => job.pays[n].is_near(credit, matching.usual_days_late))
-        is some(n) {
+    if job.unmatched.first_where(n => job.could_be_on(job.pays[n], credit)) is some(n) {
       return job.pays[n].deposits.push(credit)
     }
 
@@ -125,4 +137,25 @@ fn Employment.place_again(edit self) {
   loose += replace(edit @unclear, [])
   loose += replace(edit @unrelated, [])
   for credit in take loose { @place(credit) }
+}
+
+// A bonus with no deposit of its own would otherwise hide a payday, by taking that day's paycheck.
+fn Employment.free_paychecks(edit self) {
+  var freed = List<Credit>()
+  for edit job in @jobs { freed += job.take_back_paychecks() }
+  for credit in take freed { @place(credit) }
+}
+
+fn Job.take_back_paychecks(edit self) -> List<Credit> {
+  on_stubs = @pays.filter(pay => not pay.stub.is_all_bonus()).flat_map(pay => pay.deposits)
+  @paychecks = Set.of((on_stubs + @without_stub).map(credit => credit.amount))
+
+  var freed = List<Credit>()
+  for edit pay in @pays {
+    freed += pay.deposits.filter(credit => is_other_paycheck(credit, pay.stub, @paychecks))
+    pay.deposits =
+      pay.deposits.filter(credit => not is_other_paycheck(credit, pay.stub, @paychecks))
+  }
+
+  freed
 }
