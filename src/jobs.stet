@@ -2,7 +2,7 @@
 // a month of stubs and half a year of statements would look like two incomes.
 import ./application { Papers, Stub }
 import ./bank { Account }
-import ./matching { Credit, Pay }
+import ./matching { Credit, Pay, are_among, cents }
 import ./money { Usd }
 import ./payers { Payer }
 import ./standards { LateDays }
@@ -32,20 +32,41 @@ pub fn find(
   take credits: List<Credit>,
   days_late: LateDays,
 ) -> Employment {
+  // Every cent that was deposited ends up in one place, and so does every stub.
+  claim result.deposited() == cents(old credits)
+  claim result.jobs.sum(job => gross_of(job.pays)) == gross_of(distinct_pays(people))
+  claim result.jobs.sum(job => bonuses_of(job.pays)) == bonuses_of(distinct_pays(people))
+
   var pays = distinct_pays(people)
   credits.sort_by(credit => credit.date)
   matching.match_up(edit pays, edit credits, days_late)
 
-  groups = pays.group_by(pay => (pay.earner, pay.employer))
-  var found = Employment { jobs: groups.map((_, group) => Job.new(group, accounts)) }
-  for credit in take credits { found.place(credit) }
+  var found = Employment { jobs: gather(pays, accounts) }
+
+  // This step makes the proof much quicker.
+  prove found.deposited() + cents(credits) == cents(old credits)
+  found.place_all(credits)
   found.guess_pay()
   found.free_paychecks()
   found
 }
 
+fn gather(pays: [Pay], accounts: [Account]) -> List<Job> {
+  claim result.sum(job => job.deposited()) == pays.sum(pay => cents(pay.deposits))
+  claim result.sum(job => gross_of(job.pays)) == gross_of(pays)
+  claim result.sum(job => bonuses_of(job.pays)) == bonuses_of(pays)
+
+  groups = pays.group_by(pay => (pay.earner, pay.employer))
+  proof sum_by_groups(pays, pay => (pay.earner, pay.employer), groups, pay => cents(pay.deposits))
+  proof sum_by_groups(pays, pay => (pay.earner, pay.employer), groups, pay => pay.stub.gross.units)
+  proof sum_by_groups(pays, pay => (pay.earner, pay.employer), groups, pay => pay.stub.bonus.units)
+  groups.map((_, group) => Job.new(group, accounts))
+}
+
 // A stub that one person hands in twice counts once, with the larger bonus if the copies differ.
-fn distinct_pays(people: [Papers]) -> List<Pay> {
+pub fn distinct_pays(people: [Papers]) -> List<Pay> {
+  claim every pay in result { pay.deposits.is_empty() }
+
   var pays = List<Pay>()
   for earner, papers in people {
     for stub in papers.stubs.sorted() {
@@ -61,6 +82,8 @@ fn distinct_pays(people: [Papers]) -> List<Pay> {
 }
 
 fn Job.new(pays: [Pay], accounts: [Account]) -> Job {
+  claim result.pays == pays and result.without_stub.is_empty()
+
   var job = Job { pays, unmatched: [], known_as: Set(), accounts: Set() }
   for at, account in accounts {
     if account.holders.has(pays[0].earner) { job.accounts.add(at) }
@@ -93,8 +116,23 @@ fn is_other_paycheck(credit: Credit, stub: Stub, paychecks: Set<Usd>) -> Bool {
   stub.is_all_bonus() and credit.amount > max(stub.gross, stub.net) and paychecks.has(credit.amount)
 }
 
+fn Employment.place_all(edit self, credits: [Credit]) {
+  claim @deposited() == (old self).deposited() + cents(credits)
+  claim same_stubs(@jobs, old @jobs)
+
+  for at, credit in credits {
+    invariant @deposited() == (old self).deposited() + cents(credits[..at])
+    invariant same_stubs(@jobs, old @jobs)
+
+    @place(credit)
+  }
+}
+
 // Places a deposit that matched no stub exactly.
-fn Employment.place(edit self, take credit: Credit) {
+fn Employment.place(edit self, credit: Credit) {
+  claim @deposited() == (old self).deposited() + credit.amount.units
+  claim same_stubs(@jobs, old @jobs)
+
   var candidates = List<Size>()
   for at, edit job in @jobs {
     if not job.could_have_paid(credit) { continue }
@@ -112,41 +150,86 @@ fn Employment.place(edit self, take credit: Credit) {
   }
 }
 
-// If none of a job's stubs matches to the cent, its pay may show in part, under a name that we
-// don't know. Counting it twice is the worse mistake, so each stub takes what could be its pay.
 fn Employment.guess_pay(edit self) {
-  for edit job in @jobs {
-    if job.pays.any(pay => pay.matches_to_the_cent()) { continue }
-    for at in 0..job.pays.size {
-      // With no match, the job's accounts are just the earner's own.
-      for credit in matching.take_likely(job.pays[at], edit @unrelated, job.accounts) {
-        if not @guessed.has(credit.payer) { @guessed[credit.payer] = credit.from }
-        job.known_as.add(credit.payer)
-        job.pays[at].deposits.push(credit)
-      }
+  claim @deposited() == (old self).deposited()
+  claim same_stubs(@jobs, old @jobs)
+
+  for at in 0..@jobs.size {
+    invariant @deposited() == (old self).deposited()
+    invariant same_stubs(@jobs, old @jobs)
+
+    for credit in @jobs[at].guess_pay(edit @unrelated) {
+      invariant @deposited() == (old self).deposited()
+      invariant same_stubs(@jobs, old @jobs)
+
+      if not @guessed.has(credit.payer) { @guessed[credit.payer] = credit.from }
     }
   }
 
   if not @guessed.is_empty() { @place_again() }
 }
 
+// If none of a job's stubs matches to the cent, its pay may show in part, under a name that we
+// don't know. Counting it twice is the worse mistake, so each stub takes what could be its pay.
+// Returns the deposits that were taken.
+fn Job.guess_pay(edit self, edit unrelated: List<Credit>) -> List<Credit> {
+  claim @deposited() + cents(unrelated) == (old self).deposited() + cents(old unrelated)
+  claim stubs_of(@pays) == stubs_of(old @pays)
+
+  if @pays.any(pay => pay.matches_to_the_cent()) { return [] }
+  var taken = List<Credit>()
+  for at in 0..@pays.size {
+    invariant @deposited() + cents(unrelated) == (old self).deposited() + cents(old unrelated)
+    invariant stubs_of(@pays) == stubs_of(old @pays)
+
+    // With no match, the job's accounts are just the earner's own.
+    likely = matching.take_likely(@pays[at], edit unrelated, @accounts)
+    @pays[at].deposits.extend(likely)
+    taken += likely
+  }
+
+  @known_as.extend(taken.map(credit => credit.payer))
+  taken
+}
+
 // Once an employer has a new name, any deposit that's on no stub may belong somewhere else.
 fn Employment.place_again(edit self) {
+  claim @deposited() == (old self).deposited()
+  claim same_stubs(@jobs, old @jobs)
+
   var loose = List<Credit>()
-  for edit job in @jobs { loose += replace(edit job.without_stub, []) }
+  for at in 0..@jobs.size {
+    invariant @deposited() + cents(loose) == (old self).deposited()
+    invariant same_stubs(@jobs, old @jobs)
+
+    loose += replace(edit @jobs[at].without_stub, [])
+  }
+
   loose += replace(edit @unclear, [])
   loose += replace(edit @unrelated, [])
-  for credit in take loose { @place(credit) }
+  @place_all(loose)
 }
 
 // A bonus with no deposit of its own would otherwise hide a payday, by taking that day's paycheck.
 fn Employment.free_paychecks(edit self) {
+  claim @deposited() == (old self).deposited()
+  claim same_stubs(@jobs, old @jobs)
+
   var freed = List<Credit>()
-  for edit job in @jobs { freed += job.take_back_paychecks() }
-  for credit in take freed { @place(credit) }
+  for at in 0..@jobs.size {
+    invariant @deposited() + cents(freed) == (old self).deposited()
+    invariant same_stubs(@jobs, old @jobs)
+
+    freed += @jobs[at].take_back_paychecks()
+  }
+
+  @place_all(freed)
 }
 
 fn Job.take_back_paychecks(edit self) -> List<Credit> {
+  claim @deposited() + cents(result) == (old self).deposited()
+  claim stubs_of(@pays) == stubs_of(old @pays)
+
   on_stubs = @pays.filter(pay => not pay.stub.is_all_bonus()).flat_map(pay => pay.deposits)
   @paychecks = Set.of((on_stubs + @without_stub).map(credit => credit.amount))
 
@@ -158,4 +241,22 @@ fn Job.take_back_paychecks(edit self) -> List<Credit> {
   }
 
   freed
+}
+
+pub spec fn Job.deposited(self) -> Int {
+  @pays.sum(pay => cents(pay.deposits)) + cents(@without_stub)
+}
+
+pub spec fn Employment.deposited(self) -> Int {
+  @jobs.sum(job => job.deposited()) + cents(@unclear) + cents(@unrelated)
+}
+
+spec fn stubs_of(pays: [Pay]) -> [Stub] { pays.map(pay => pay.stub) }
+
+pub spec fn gross_of(pays: [Pay]) -> Int { pays.sum(pay => pay.stub.gross.units) }
+
+pub spec fn bonuses_of(pays: [Pay]) -> Int { pays.sum(pay => pay.stub.bonus.units) }
+
+spec fn same_stubs(a: [Job], b: [Job]) -> Bool {
+  a.size == b.size and every i in 0..a.size { stubs_of(a[i].pays) == stubs_of(b[i].pays) }
 }

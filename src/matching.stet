@@ -38,6 +38,7 @@ pub fn match_up(edit pays: List<Pay>, edit credits: List<Credit>, days_late: Lat
   // No cent is lost or doubled, and no stub changes.
   claim cents_in(pays, credits) == cents_in(old pays, old credits)
   claim same_stubs(pays, old pays)
+  claim are_among(credits, old credits)
 
   // A match is exact, and close in time.
   claim every pay in pays { is_sound(pay, days_late) }
@@ -69,6 +70,7 @@ fn run_pass(pass: Pass, edit pays: List<Pay>, edit credits: List<Credit>, days_l
 
   claim cents_in(pays, credits) == cents_in(old pays, old credits)
   claim same_stubs(pays, old pays)
+  claim are_among(credits, old credits)
   claim every pay in pays { is_sound(pay, days_late) }
   claim if pass is :late {
     every pay in pays { is_settled(pay, credits, days_late) }
@@ -224,7 +226,7 @@ fn find_largest(pay: Pay, credits: [Credit], accounts: Set<Size>, at_most: Usd) 
   found
 }
 
-spec fn cents(credits: [Credit]) -> Int { credits.sum(credit => credit.amount.units) }
+pub spec fn cents(credits: [Credit]) -> Int { credits.sum(credit => credit.amount.units) }
 
 spec fn cents_in(pays: [Pay], credits: [Credit]) -> Int {
   pays.sum(pay => cents(pay.deposits)) + cents(credits)
@@ -238,7 +240,7 @@ spec fn is_in_time(credit: Credit, stub: Stub, days_late: Int) -> Bool {
   -2 <= time.days_between(stub.date, credit.date) <= days_late
 }
 
-spec fn looks_like(credit: Credit, stub: Stub, days_late: Int) -> Bool {
+pub spec fn looks_like(credit: Credit, stub: Stub, days_late: Int) -> Bool {
   credit.amount == stub.net and is_in_time(credit, stub, days_late)
 }
 
@@ -255,5 +257,11 @@ spec fn is_settled(pay: Pay, credits: [Credit], days_late: Int) -> Bool {
 }
 
 spec fn is_taken(taken: [Credit], before: [Credit], after: [Credit]) -> Bool {
-  cents(taken) + cents(after) == cents(before) and every credit in after { before.has(credit) }
+  cents(taken) + cents(after) == cents(before)
+    and are_among(taken, before)
+    and are_among(after, before)
+}
+
+pub spec fn are_among(some_credits: [Credit], all: [Credit]) -> Bool {
+  every credit in some_credits { all.has(credit) }
 }
