@@ -1,5 +1,6 @@
 // Gathers stubs into jobs, and finds the other deposits that come from those jobs. Without this,
 // a month of stubs and half a year of statements would look like two incomes.
+import time { Date }
 import ./application { Papers, Stub }
 import ./bank { Account }
 import ./matching { Credit, Pay, are_among, cents }
@@ -65,19 +66,61 @@ fn gather(pays: [Pay], accounts: [Account]) -> List<Job> {
 
 // A stub that one person hands in twice counts once, with the larger bonus if the copies differ.
 pub fn distinct_pays(people: [Papers]) -> List<Pay> {
-  claim every pay in result { pay.deposits.is_empty() }
+  // No stub is made up, none is there twice, and none is lost or loses its bonus.
+  claim every pay in result { is_handed_in(pay, people) }
+  claim every i, one in result {
+    every j, other in result { i == j or not is_same_check(one, other) }
+  }
 
-  var pays = List<Pay>()
-  for earner, papers in people {
-    for stub in papers.stubs.sorted() {
-      pays.push(Pay { stub, earner, employer: payers.identify(stub.employer) })
+  claim every earner, papers in people {
+    every stub in papers.stubs {
+      any pay in result { stands_for(pay, earner, stub) }
     }
   }
 
-  pays.sort_by(
-    pay => (pay.stub.date, pay.stub.gross, pay.stub.net, pay.employer, pay.earner, -pay.stub.bonus)
-  )
-  pays.dedup_by(pay => (pay.stub.date, pay.stub.gross, pay.stub.net, pay.employer, pay.earner))
+  all = all_pays(people)
+  var found = Map<Check, Pay>()
+  for at, pay in all {
+    invariant every check, kept in found { check == check_of(kept) and is_handed_in(kept, people) }
+    invariant every done in all[..at] {
+      found.get(check_of(done)) is some(kept) and kept.stub.bonus >= done.stub.bonus
+    }
+
+    edit kept = found.get_or_insert(check_of(pay), pay)
+    if pay.stub.bonus > kept.stub.bonus { kept = pay }
+  }
+
+  found.values().sorted_by(check_of)
+}
+
+// What two copies of a stub have in common.
+type Check = (Date, Usd, Usd, Payer, Size)
+
+fn check_of(pay: Pay) -> Check {
+  (pay.stub.date, pay.stub.gross, pay.stub.net, pay.employer, pay.earner)
+}
+
+fn all_pays(people: [Papers]) -> List<Pay> {
+  claim every pay in result { is_handed_in(pay, people) }
+  claim every earner, papers in people {
+    every stub in papers.stubs {
+      any pay in result { stands_for(pay, earner, stub) }
+    }
+  }
+
+  var pays = List<Pay>()
+  for earner, papers in people {
+    invariant every pay in pays { is_handed_in(pay, people) }
+    invariant every who in 0..earner {
+      every stub in people[who].stubs {
+        any pay in pays { stands_for(pay, who, stub) }
+      }
+    }
+
+    pays += papers.stubs.sorted()
+      .map(stub => Pay { stub, earner, employer: payers.identify(stub.employer) })
+  }
+
   pays
 }
 
@@ -259,4 +302,26 @@ pub spec fn bonuses_of(pays: [Pay]) -> Int { pays.sum(pay => pay.stub.bonus.unit
 
 spec fn same_stubs(a: [Job], b: [Job]) -> Bool {
   a.size == b.size and every i in 0..a.size { stubs_of(a[i].pays) == stubs_of(b[i].pays) }
+}
+
+spec fn is_handed_in(pay: Pay, people: [Papers]) -> Bool {
+  pay.earner < people.size
+    and people[pay.earner].stubs.has(pay.stub)
+    and pay.employer == payers.identify(pay.stub.employer)
+    and pay.deposits.is_empty()
+}
+
+spec fn is_same_check(a: Pay, b: Pay) -> Bool {
+  a.earner == b.earner and a.employer == b.employer and has_same_figures(a.stub, b.stub)
+}
+
+spec fn has_same_figures(a: Stub, b: Stub) -> Bool {
+  a.date == b.date and a.gross == b.gross and a.net == b.net
+}
+
+spec fn stands_for(pay: Pay, earner: Int, stub: Stub) -> Bool {
+  pay.earner == earner
+    and pay.employer == payers.identify(stub.employer)
+    and has_same_figures(pay.stub, stub)
+    and pay.stub.bonus >= stub.bonus
 }
