@@ -38,6 +38,13 @@ pub fn find(
   claim result.jobs.sum(job => gross_of(job.pays)) == gross_of(distinct_pays(people))
   claim result.jobs.sum(job => bonuses_of(job.pays)) == bonuses_of(distinct_pays(people))
 
+  // No stub that lacks its exact deposits is left beside a deposit that looks like its pay.
+  claim every job in result.jobs {
+    every pay in job.pays {
+      is_exact(pay) or result.has_nothing_like(pay.stub, days_late)
+    }
+  }
+
   var pays = distinct_pays(people)
   credits.sort_by(credit => credit.date)
   matching.match_up(edit pays, edit credits, days_late)
@@ -46,9 +53,19 @@ pub fn find(
 
   // This step makes the proof much quicker.
   prove found.deposited() + cents(credits) == cents(old credits)
+  spec left = Leftovers { credits, days_late }
+  prove every pay in pays { is_exact(pay) or is_open(pay, left) }
+  prove every pay in pays {
+    if pay.deposits.is_empty() { is_open(pay, left) }
+  }
+
+  prove found.is_settled(left)
   found.place_all(credits)
+  prove found.is_settled(left)
   found.guess_pay()
+  prove found.is_settled(left)
   found.free_paychecks()
+  proof leaves_nothing_alike(found, left)
   found
 }
 
@@ -56,6 +73,9 @@ fn gather(pays: [Pay], accounts: [Account]) -> List<Job> {
   claim result.sum(job => job.deposited()) == pays.sum(pay => cents(pay.deposits))
   claim result.sum(job => gross_of(job.pays)) == gross_of(pays)
   claim result.sum(job => bonuses_of(job.pays)) == bonuses_of(pays)
+  claim every job in result {
+    job.is_new() and every pay in job.pays { pays.has(pay) }
+  }
 
   groups = pays.group_by(pay => (pay.earner, pay.employer))
   proof sum_by_groups(pays, pay => (pay.earner, pay.employer), groups, pay => cents(pay.deposits))
@@ -125,7 +145,7 @@ fn all_pays(people: [Papers]) -> List<Pay> {
 }
 
 fn Job.new(pays: [Pay], accounts: [Account]) -> Job {
-  claim result.pays == pays and result.without_stub.is_empty()
+  claim result.pays == pays and result.is_new()
 
   var job = Job { pays, unmatched: [], known_as: Set(), accounts: Set() }
   for at, account in accounts {
@@ -162,10 +182,16 @@ fn is_other_paycheck(credit: Credit, stub: Stub, paychecks: Set<Usd>) -> Bool {
 fn Employment.place_all(edit self, credits: [Credit]) {
   claim @deposited() == (old self).deposited() + cents(credits)
   claim same_stubs(@jobs, old @jobs)
+  claim every left: Leftovers {
+    if (old self).is_settled(left) and are_among(credits, left.credits) { @is_settled(left) }
+  }
 
   for at, credit in credits {
     invariant @deposited() == (old self).deposited() + cents(credits[..at])
     invariant same_stubs(@jobs, old @jobs)
+    invariant every left: Leftovers {
+      if (old self).is_settled(left) and are_among(credits, left.credits) { @is_settled(left) }
+    }
 
     @place(credit)
   }
@@ -175,6 +201,9 @@ fn Employment.place_all(edit self, credits: [Credit]) {
 fn Employment.place(edit self, credit: Credit) {
   claim @deposited() == (old self).deposited() + credit.amount.units
   claim same_stubs(@jobs, old @jobs)
+  claim every left: Leftovers {
+    if (old self).is_settled(left) and left.credits.has(credit) { @is_settled(left) }
+  }
 
   var candidates = List<Size>()
   for at, edit job in @jobs {
@@ -196,14 +225,23 @@ fn Employment.place(edit self, credit: Credit) {
 fn Employment.guess_pay(edit self) {
   claim @deposited() == (old self).deposited()
   claim same_stubs(@jobs, old @jobs)
+  claim every left: Leftovers {
+    if (old self).is_settled(left) { @is_settled(left) }
+  }
 
   for at in 0..@jobs.size {
     invariant @deposited() == (old self).deposited()
     invariant same_stubs(@jobs, old @jobs)
+    invariant every left: Leftovers {
+      if (old self).is_settled(left) { @is_settled(left) }
+    }
 
     for credit in @jobs[at].guess_pay(edit @unrelated) {
       invariant @deposited() == (old self).deposited()
       invariant same_stubs(@jobs, old @jobs)
+      invariant every left: Leftovers {
+        if (old self).is_settled(left) { @is_settled(left) }
+      }
 
       if not @guessed.has(credit.payer) { @guessed[credit.payer] = credit.from }
     }
@@ -218,12 +256,24 @@ fn Employment.guess_pay(edit self) {
 fn Job.guess_pay(edit self, edit unrelated: List<Credit>) -> List<Credit> {
   claim @deposited() + cents(unrelated) == (old self).deposited() + cents(old unrelated)
   claim stubs_of(@pays) == stubs_of(old @pays)
+  claim every left: Leftovers {
+    if (old self).is_settled(left) and are_among(old unrelated, left.credits) {
+      @is_settled(left) and are_among(unrelated, left.credits)
+    }
+  }
 
   if @pays.any(pay => pay.matches_to_the_cent()) { return [] }
   var taken = List<Credit>()
   for at in 0..@pays.size {
     invariant @deposited() + cents(unrelated) == (old self).deposited() + cents(old unrelated)
     invariant stubs_of(@pays) == stubs_of(old @pays)
+    invariant every left: Leftovers {
+      if (old self).is_settled(left) and are_among(old unrelated, left.credits) {
+        @is_settled(left)
+          and are_among(unrelated, left.credits)
+          and every pay in @pays { is_open(pay, left) }
+      }
+    }
 
     // With no match, the job's accounts are just the earner's own.
     likely = matching.take_likely(@pays[at], edit unrelated, @accounts)
@@ -239,11 +289,17 @@ fn Job.guess_pay(edit self, edit unrelated: List<Credit>) -> List<Credit> {
 fn Employment.place_again(edit self) {
   claim @deposited() == (old self).deposited()
   claim same_stubs(@jobs, old @jobs)
+  claim every left: Leftovers {
+    if (old self).is_settled(left) { @is_settled(left) }
+  }
 
   var loose = List<Credit>()
   for at in 0..@jobs.size {
     invariant @deposited() + cents(loose) == (old self).deposited()
     invariant same_stubs(@jobs, old @jobs)
+    invariant every left: Leftovers {
+      if (old self).is_settled(left) { @is_settled(left) and are_among(loose, left.credits) }
+    }
 
     loose += replace(edit @jobs[at].without_stub, [])
   }
@@ -257,11 +313,17 @@ fn Employment.place_again(edit self) {
 fn Employment.free_paychecks(edit self) {
   claim @deposited() == (old self).deposited()
   claim same_stubs(@jobs, old @jobs)
+  claim every left: Leftovers {
+    if (old self).is_settled(left) { @is_settled(left) }
+  }
 
   var freed = List<Credit>()
   for at in 0..@jobs.size {
     invariant @deposited() + cents(freed) == (old self).deposited()
     invariant same_stubs(@jobs, old @jobs)
+    invariant every left: Leftovers {
+      if (old self).is_settled(left) { @is_settled(left) and are_among(freed, left.credits) }
+    }
 
     freed += @jobs[at].take_back_paychecks()
   }
@@ -272,6 +334,9 @@ fn Employment.free_paychecks(edit self) {
 fn Job.take_back_paychecks(edit self) -> List<Credit> {
   claim @deposited() + cents(result) == (old self).deposited()
   claim stubs_of(@pays) == stubs_of(old @pays)
+  claim every left: Leftovers {
+    if (old self).is_settled(left) { @is_settled(left) and are_among(result, left.credits) }
+  }
 
   on_stubs = @pays.filter(pay => not pay.stub.is_all_bonus()).flat_map(pay => pay.deposits)
   @paychecks = Set.of((on_stubs + @without_stub).map(credit => credit.amount))
@@ -324,4 +389,52 @@ spec fn stands_for(pay: Pay, earner: Int, stub: Stub) -> Bool {
     and pay.employer == payers.identify(stub.employer)
     and has_same_figures(pay.stub, stub)
     and pay.stub.bonus >= stub.bonus
+}
+
+pub spec fn is_exact(pay: Pay) -> Bool {
+  not pay.deposits.is_empty() and cents(pay.deposits) == pay.stub.net.units
+}
+
+pub spec fn is_not_in(credits: [Credit], stub: Stub, days_late: Int) -> Bool {
+  every credit in credits { not matching.looks_like(credit, stub, days_late) }
+}
+
+pub spec fn Employment.has_nothing_like(self, stub: Stub, days_late: Int) -> Bool {
+  is_not_in(@unclear, stub, days_late)
+    and is_not_in(@unrelated, stub, days_late)
+    and every job in @jobs { is_not_in(job.without_stub, stub, days_late) }
+}
+
+// The deposits that exact matching left over. They're the only ones that move afterward.
+spec data Leftovers { credits: List<Credit>, days_late: Int }
+
+spec fn is_open(pay: Pay, left: Leftovers) -> Bool {
+  are_among(pay.deposits, left.credits) and is_not_in(left.credits, pay.stub, left.days_late)
+}
+
+spec fn Job.is_new(self) -> Bool {
+  @without_stub.is_empty()
+    and every n in @unmatched { n < @pays.size and @pays[n].deposits.is_empty() }
+}
+
+spec fn Job.is_settled(self, left: Leftovers) -> Bool {
+  are_among(@without_stub, left.credits)
+    and (every n in @unmatched { n < @pays.size and is_open(@pays[n], left) })
+    and every pay in @pays { is_exact(pay) or is_open(pay, left) }
+}
+
+spec fn Employment.is_settled(self, left: Leftovers) -> Bool {
+  are_among(@unclear, left.credits)
+    and are_among(@unrelated, left.credits)
+    and every job in @jobs { job.is_settled(left) }
+}
+
+proof fn leaves_nothing_alike(found: Employment, left: Leftovers) {
+  require found.is_settled(left)
+
+  claim every job in found.jobs {
+    every pay in job.pays {
+      is_exact(pay) or found.has_nothing_like(pay.stub, left.days_late)
+    }
+  }
 }
