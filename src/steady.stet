@@ -42,6 +42,8 @@ pub fn measure(
 ) -> Finding {
   require payments.all(paid => is_in_review(paid.date, today, rules))
 
+  claim result.accounts_for(cents(payments))
+
   all = by_day(payments)
   odd = split_odd(all, rules)?.odd else []
   paydays = all.filter(paid => not odd.has(paid) and not extra_days.has(paid.date))
@@ -63,6 +65,7 @@ pub fn measure(
 // every two weeks, that stands even if some are odd, so that no part of them counts as the other.
 pub fn frequency_of(payments: [Paid], rules: Evidence) -> Frequency? {
   claim if schedule_of(by_day(payments))?.frequency == :semimonthly { result == :semimonthly }
+  claim if schedule_of(by_day(payments))?.frequency == :biweekly { result == :biweekly }
 
   paydays = by_day(payments)
   apparent = schedule_of(paydays)?.frequency
@@ -83,10 +86,15 @@ pub fn extra_days_of(payments: [Paid], rules: Evidence) -> List<Date> {
 }
 
 fn by_day(payments: [Paid]) -> List<Paid> {
+  claim cents(result) == cents(payments)
+
   in_order = payments.sorted_by(paid => paid.date)
-  in_order
-    .chunks_by(paid => paid.date)
-    .map(day => Paid { date: day[0].date, amount: day.sum(paid => paid.amount) })
+  days = in_order.chunks_by(paid => paid.date)
+  proof sum_by_pieces(in_order, days, paid => paid.amount.units)
+  paydays = days.map(day => Paid { date: day[0].date, amount: day.sum(paid => paid.amount) })
+  prove every at, day in days { paydays[at].amount.units == cents(day) }
+  prove cents(paydays) == days.sum(day => cents(day))
+  paydays
 }
 
 fn schedule_of(paydays: [Paid]) -> Schedule? { schedule.recognize(paydays.map(paid => paid.date)) }
@@ -144,6 +152,8 @@ fn on_schedule(
   today: Date,
   rules: Evidence,
 ) -> Finding {
+  claim result.accounts_for(cents(paydays) + extra.units)
+
   found = apparent.as_part_of(whole, paydays.map(paid => paid.date))
   if is_overdue(paydays[paydays.size - 1].date, found.frequency, today, rules) { return :stopped }
   regular = average(paydays.map(paid => paid.amount), found.frequency, found.periods, rules)
@@ -152,10 +162,14 @@ fn on_schedule(
 
 // Irregular pay is averaged over every month since it began, counting back from today.
 fn by_month(paydays: [Paid], extra: Total, today: Date, rules: Evidence) -> Finding {
+  claim result.accounts_for(cents(paydays) + extra.units)
+
   if is_overdue(paydays[paydays.size - 1].date, :monthly, today, rules) { return :stopped }
-  months: List<Total> = paydays
-    .chunks_by(paid => paid.date.months_until(today))
-    .map(month => month.sum(paid => paid.amount))
+  in_months = paydays.chunks_by(paid => paid.date.months_until(today))
+  proof sum_by_pieces(paydays, in_months, paid => paid.amount.units)
+  months: List<Total> = in_months.map(month => month.sum(paid => paid.amount))
+  prove every at, month in in_months { months[at].units == cents(month) }
+  prove months.sum(amount => amount.units) == in_months.sum(month => cents(month))
   if months.size < rules.irregular_months { return :too_few_months }
   regular = average(months, none, paydays[0].date.months_until(today) + 1, rules)
   :steady(Average { ..regular, one_time: regular.one_time + extra })
@@ -168,6 +182,7 @@ fn average(amounts: [Total], frequency: Frequency?, periods: Int, rules: Evidenc
   // more than the steady money would bring.
   claim result.total + result.one_time == amounts.sum()
   claim result.monthly.units * 12 * periods <= result.total.units * (frequency?.per_year else 12)
+  claim result.is_monthly_rate()
 
   one_time = windfalls(amounts, rules)
   total = amounts.sum() - one_time
@@ -189,4 +204,26 @@ fn usual_amount(amounts: [Total]) -> Total {
   require amounts.size >= 2
 
   amounts.sorted()[min(amounts.size / 2, amounts.size - 2)]
+}
+
+pub spec fn cents(payments: [Paid]) -> Int { payments.sum(paid => paid.amount.units) }
+
+// Each cent of a steady income is either in its total or one-time, and only the total is averaged.
+pub spec fn Finding.accounts_for(self, paid: Int) -> Bool {
+  if self is :steady(found) {
+    found.total.units + found.one_time.units == paid and found.is_monthly_rate()
+  } else {
+    true
+  }
+}
+
+pub spec fn Average.is_monthly_rate(self) -> Bool {
+  per_year = match @frequency {
+    some(:weekly) => 52
+    some(:biweekly) => 26
+    some(:semimonthly) => 24
+    some(:monthly) | none => 12
+  }
+
+  @periods >= 2 and @monthly.units == @total.units * per_year / (12 * @periods)
 }
