@@ -4,7 +4,7 @@ import time { Date }
 import ./application { Papers }
 import ./bank { Account }
 import ./jobs { Job }
-import ./matching { Credit }
+import ./matching { Credit, Pay }
 import ./money { Amount, Total }
 import ./payers
 import ./standards { Evidence }
@@ -27,9 +27,19 @@ pub data Source { payer: Text, finding: Finding, by_stubs_alone: Bool, payments:
 // The amount is the regular gross pay if there's a stub, and otherwise what was deposited.
 pub data Payment { date: Date, amount: Amount, stub_net: Amount?, deposited: Total? }
 
-pub type Reason = bonus | one_time | transfer | outside_review | unclear_job
+pub type Reason = bonus | one_time | transfer | outside_review | unclear_job | no_gross_pay
 
-pub data SetAside { date: Date, payer: Text, amount: Amount, reason: Reason }
+pub data SetAside {
+  date: Date,
+  payer: Text,
+  amount: Amount,
+  reason: Reason,
+  is_on_stub: Bool = false,  // Then the amount is gross pay, and otherwise it's what was deposited.
+  deposited: Total = 0,      // The deposits that are set aside with it.
+}
+
+// These let a caller check that every cent is listed. A report has no need of them.
+pub SetAside is Json { skip is_on_stub, deposited }
 
 type Ledger {
   today: Date,
@@ -44,7 +54,7 @@ pub fn assess(people: [Papers], today: Date, rules: Evidence) -> Income {
   (maybe_wages, not_wages) = ledger.sort_deposits(accounts)
   employment = jobs.find(people, accounts, maybe_wages, rules.late_deposit_days)
   for job in employment.jobs { ledger.add_job(job) }
-  for credit in employment.unclear { ledger.leave_out(credit, :unclear_job) }
+  ledger.leave_out_all(employment.unclear, :unclear_job)
 
   // Two people who are paid by one agency, each into their own account, have two incomes.
   others = employment.unrelated + not_wages
@@ -91,7 +101,17 @@ fn Ledger.sort_deposits(edit self, accounts: [Account]) -> (List<Credit>, List<C
 }
 
 fn Ledger.leave_out(edit self, credit: Credit, reason: Reason) {
-  @set_aside.push(SetAside { date: credit.date, payer: credit.from, amount: credit.amount, reason })
+  @set_aside.push(SetAside {
+    date: credit.date,
+    payer: credit.from,
+    amount: credit.amount,
+    reason,
+    deposited: credit.amount,
+  })
+}
+
+fn Ledger.leave_out_all(edit self, credits: [Credit], reason: Reason) {
+  for credit in credits { @leave_out(credit, reason) }
 }
 
 fn without_stub(credit: Credit) -> Payment {
@@ -102,23 +122,32 @@ fn Ledger.add_job(edit self, job: Job) {
   payer = job.pays[0].stub.employer
   var payments = job.without_stub.map(without_stub)
   for pay in job.pays {
-    stub = pay.stub
-    if stub.bonus > 0 {
-      @set_aside.push(SetAside { date: stub.date, payer, amount: stub.bonus, reason: :bonus })
-    }
-
-    // A stub with no regular pay isn't a payday, and mustn't upset the schedule.
-    if stub.is_all_bonus() { continue }
-    deposited: Total? = if pay.deposits.is_empty() { none } else { pay.deposited() }
-    payments.push(Payment {
-      date: stub.date,
-      amount: stub.gross - stub.bonus,
-      stub_net: stub.net,
-      deposited,
-    })
+    if @add_stub(payer, pay) is some(payment) { payments.push(payment) }
   }
 
   @add_source(payer, payments)
+}
+
+// Sets a stub's bonus aside, and returns its regular pay. A stub that has none isn't a payday, and
+// mustn't upset the schedule.
+fn Ledger.add_stub(edit self, payer: Str, pay: Pay) -> Payment? {
+  stub = pay.stub
+  if stub.bonus > 0 {
+    @set_aside.push(SetAside {
+      date: stub.date,
+      payer,
+      amount: stub.bonus,
+      reason: :bonus,
+      is_on_stub: true,
+      deposited: if stub.is_all_bonus() { pay.deposited() } else { 0 },
+    })
+  } else if stub.gross == 0 {
+    @leave_out_all(pay.deposits, :no_gross_pay)
+  }
+
+  if stub.is_all_bonus() { return none }
+  deposited: Total? = if pay.deposits.is_empty() { none } else { pay.deposited() }
+  Payment { date: stub.date, amount: stub.gross - stub.bonus, stub_net: stub.net, deposited }
 }
 
 fn Ledger.add_source(edit self, payer: Str, all: [Payment]) {
@@ -132,6 +161,8 @@ fn Ledger.add_source(edit self, payer: Str, all: [Payment]) {
         payer,
         amount: payment.amount,
         reason: :outside_review,
+        is_on_stub: payment.stub_net is not none,
+        deposited: payment.deposited else 0,
       })
     }
   }

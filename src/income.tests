@@ -436,3 +436,41 @@ test "a deposit that may hold some of a bonus isn't taken for a paycheck" {
   saved = acme_deposits([50, 50, 50])
   expect income_of([bonus_stub(7, 100, 80)], saved + [deposit(7, 50, "Acme")]).monthly == 108.33
 }
+
+type Hundreds = Int where 0 <= it <= 3
+type Mark = unmarked | one_time | transfer | not_wages
+
+// Some of these days are outside the review, and the others are near each other.
+type Day = Int where -3 <= it <= 30
+
+test "every cent on a stub or a statement is listed once" (
+  checks: List<(Day, Hundreds, Hundreds, Hundreds, Wording)>,
+  banked: List<(Day, Hundreds, Wording, Mark)>,
+) {
+  all_stubs = checks.map(((day, regular, bonus, net, employer)) => Stub {
+    ..stub(day, Usd((regular + bonus) * 100), Usd(net * 100), employer.name),
+    bonus: Usd(bonus * 100),
+  })
+
+  deposits = banked.map(((day, amount, from, mark)) => Deposit {
+    ..deposit(day, Usd(amount * 100 + 100), from.name),
+    one_time: mark is :one_time,
+    transfer: mark is :transfer,
+    not_wages: mark is :not_wages,
+  })
+
+  found = income_of(all_stubs, deposits)
+  payments = found.sources.flat_map(source => source.payments)
+  expect payments.sum(each => each.deposited else 0) + found.set_aside.sum(item => item.deposited)
+    == deposits.sum(each => each.amount)
+
+  checks_once =
+    all_stubs.group_by(each => (each.date, each.gross, each.net, each.employer)).values()
+  expect payments.filter(each => each.stub_net is not none).sum(each => each.amount)
+      + found.set_aside.filter(item => item.is_on_stub).sum(item => item.amount)
+    == checks_once.sum(copies => copies[0].gross)
+
+  // Money that's marked as one-time or as a transfer might as well not have been shown.
+  unmarked = deposits.filter(each => not each.one_time and not each.transfer)
+  expect income_of(all_stubs, unmarked).sources == found.sources
+}

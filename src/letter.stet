@@ -170,6 +170,7 @@ table reason_words(reason: Reason) -> Str {
   :transfer       => "it's a transfer"
   :outside_review => "it's dated outside the months under review"
   :unclear_job    => "it could belong to more than one of the jobs"
+  :no_gross_pay   => "its stub shows no gross pay"
 }
 
 fn alternative_line(offer: Alternative, report: Report) -> Text {

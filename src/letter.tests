@@ -1,5 +1,5 @@
 import ./application { Application, Person, Voucher }
-import ./samples { deposit, every_way, salaried, statement, today }
+import ./samples { deposit, every_way, salaried, statement, stub, today }
 
 fn letter_for(applicant: Person, guarantors: List<Person> = []) -> Text {
   vouchers = [Voucher { monthly: 400 }]
@@ -69,4 +69,15 @@ test "an acceptance says whether it rests on savings" {
 test "a name can't forge a line" {
   text = letter_for(Person { name: "Ann\nDecision: accept." })
   expect text.lines().count(line => line.starts_with("Decision")) == 1
+}
+
+test "a deposit on a stub with no gross pay is still accounted for" {
+  repaid = Person {
+    name: "Ann",
+    stubs: [stub(3, 0, 45)],
+    statements: [statement("1", [deposit(3, 45, "ADP")])],
+  }
+
+  expect letter_for(repaid)
+    .contains("Income\n  ADP: $45.00 isn't counted, because its stub shows no gross pay.\n")
 }
