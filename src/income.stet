@@ -1,10 +1,10 @@
 // Works out steady monthly income from people's papers, and accounts for every payment in them.
 import json { Json }
 import time { Date }
-import ./application { Papers }
+import ./application { Deposit, Papers }
 import ./bank { Account }
 import ./jobs { Job }
-import ./matching { Credit, Pay }
+import ./matching { Credit, Pay, are_among, cents }
 import ./money { Amount, Total }
 import ./payers
 import ./standards { Evidence }
@@ -49,18 +49,36 @@ type Ledger {
 }
 
 pub fn assess(people: [Papers], today: Date, rules: Evidence) -> Income {
+  claim result.monthly.units == result.sources.sum(source => if source.finding is :steady(average) {
+    average.monthly.units
+  } else {
+    0
+  })
+
+  // Every cent on the statements is listed once, and so is every cent of gross pay on the stubs.
+  spec banked = deposits_in(bank.accounts(people))
+  spec stubs = jobs.distinct_pays(people)
+  claim result.listed(:deposits) == banked.sum(each => each.deposit.amount.units)
+  claim result.listed(:stubs) == jobs.gross_of(stubs)
+
+  // Money that's marked is set aside, all of it and nothing else, and so is in no source.
+  claim result.listed(:bonuses) == jobs.bonuses_of(stubs)
+  claim result.listed(:transfers)
+    == banked.sum(each => if each.deposit.transfer { each.deposit.amount.units } else { 0 })
+  claim result.listed(:one_time)
+    == banked.sum(each => if each.deposit.one_time and not each.deposit.transfer {
+      each.deposit.amount.units
+    } else {
+      0
+    })
+
   accounts = bank.accounts(people)
   var ledger = Ledger { today, rules }
-  (maybe_wages, not_wages) = ledger.sort_deposits(accounts)
+  (maybe_wages, not_wages) = ledger.sort_deposits(deposits_in(accounts))
   employment = jobs.find(people, accounts, maybe_wages, rules.late_deposit_days)
-  for job in employment.jobs { ledger.add_job(job) }
+  ledger.add_jobs(employment.jobs)
   ledger.leave_out_all(employment.unclear, :unclear_job)
-
-  // Two people who are paid by one agency, each into their own account, have two incomes.
-  others = employment.unrelated + not_wages
-  for _, credits in others.group_by(credit => (credit.payer, accounts[credit.account].holders)) {
-    ledger.add_source(credits[0].from, credits.map(without_stub))
-  }
+  ledger.add_other_income(employment.unrelated + not_wages, accounts)
 
   monthly = ledger.sources.sum(source => source.finding.monthly())
   Income {
@@ -71,29 +89,54 @@ pub fn assess(people: [Papers], today: Date, rules: Evidence) -> Income {
   }
 }
 
-// Returns the deposits that may be wages, and those that are other income. It sets the rest aside.
-fn Ledger.sort_deposits(edit self, accounts: [Account]) -> (List<Credit>, List<Credit>) {
-  var maybe_wages = List<Credit>(), not_wages = List<Credit>()
-  for at, account in accounts {
-    for deposit in account.deposits() {
-      payer = payers.identify(deposit.from)
-      credit = Credit {
-        date: deposit.date,
-        amount: deposit.amount,
-        from: deposit.from,
-        payer,
-        account: at,
-      }
+// `account` is the position of the deposit's account.
+data Banked { deposit: Deposit, account: Size }
 
-      if deposit.transfer {
-        @leave_out(credit, :transfer)
-      } else if deposit.one_time {
-        @leave_out(credit, :one_time)
-      } else if deposit.not_wages {
-        not_wages.push(credit)
-      } else {
-        maybe_wages.push(credit)
-      }
+fn deposits_in(accounts: [Account]) -> List<Banked> {
+  claim result.map(each => each.deposit) == accounts.flat_map(account => account.deposits())
+
+  var banked = List<Banked>()
+  for at, account in accounts {
+    invariant banked.map(each => each.deposit) == accounts[..at].flat_map(done => done.deposits())
+
+    banked += account.deposits().map(deposit => Banked { deposit, account: at })
+  }
+
+  banked
+}
+
+// Returns the deposits that may be wages, and those that are other income. It sets the rest aside.
+fn Ledger.sort_deposits(edit self, banked: [Banked]) -> (List<Credit>, List<Credit>) {
+  claim every column: Column {
+    @listed(column) + in_credits(result.0, column) + in_credits(result.1, column)
+      == (old self).listed(column) + in_banked(banked, column)
+  }
+
+  var maybe_wages = List<Credit>(), not_wages = List<Credit>()
+  for at, each in banked {
+    invariant every column: Column {
+      @listed(column) + in_credits(maybe_wages, column) + in_credits(not_wages, column)
+        == (old self).listed(column) + in_banked(banked[..at], column)
+    }
+
+    deposit = each.deposit
+    payer = payers.identify(deposit.from)
+    credit = Credit {
+      date: deposit.date,
+      amount: deposit.amount,
+      from: deposit.from,
+      payer,
+      account: each.account,
+    }
+
+    if deposit.transfer {
+      @leave_out(credit, :transfer)
+    } else if deposit.one_time {
+      @leave_out(credit, :one_time)
+    } else if deposit.not_wages {
+      not_wages.push(credit)
+    } else {
+      maybe_wages.push(credit)
     }
   }
 
@@ -111,17 +154,93 @@ fn Ledger.leave_out(edit self, credit: Credit, reason: Reason) {
 }
 
 fn Ledger.leave_out_all(edit self, credits: [Credit], reason: Reason) {
-  for credit in credits { @leave_out(credit, reason) }
+  proved require reason is :unclear_job | :no_gross_pay
+
+  claim every column: Column {
+    @listed(column) == (old self).listed(column) + in_credits(credits, column)
+  }
+
+  for at, credit in credits {
+    invariant every column: Column {
+      @listed(column) == (old self).listed(column) + in_credits(credits[..at], column)
+    }
+
+    @leave_out(credit, reason)
+  }
 }
 
 fn without_stub(credit: Credit) -> Payment {
   Payment { date: credit.date, amount: credit.amount, stub_net: none, deposited: credit.amount }
 }
 
+fn Ledger.add_other_income(edit self, credits: [Credit], accounts: [Account]) {
+  claim every column: Column {
+    @listed(column) == (old self).listed(column) + in_credits(credits, column)
+  }
+
+  groups = by_payer(credits, accounts)
+  for at, group in groups {
+    invariant every column: Column {
+      @listed(column)
+        == (old self).listed(column)
+          + (if column is :deposits { groups[..at].sum(done => cents(done)) } else { 0 })
+    }
+
+    @add_source(group[0].from, without_stubs(group))
+  }
+}
+
+// Two people who are paid by one agency, each into their own account, have two incomes.
+fn by_payer(credits: [Credit], accounts: [Account]) -> List<List<Credit>> {
+  claim result.sum(group => cents(group)) == cents(credits)
+  claim every group in result { are_among(group, credits) }
+
+  var groups = Map<(payers.Payer, List<Size>), List<Credit>>()
+  for credit in credits {
+    groups.get_or_insert((credit.payer, accounts[credit.account].holders), []).push(credit)
+  }
+
+  groups.values()
+}
+
+fn without_stubs(credits: [Credit]) -> List<Payment> {
+  claim every column: Column { in_payments(result, column) == in_credits(credits, column) }
+
+  credits.map(without_stub)
+}
+
+fn Ledger.add_jobs(edit self, all: [Job]) {
+  claim every column: Column {
+    @listed(column) == (old self).listed(column) + in_jobs(all, column)
+  }
+
+  for at, job in all {
+    invariant every column: Column {
+      @listed(column) == (old self).listed(column) + in_jobs(all[..at], column)
+    }
+
+    @add_job(job)
+  }
+}
+
 fn Ledger.add_job(edit self, job: Job) {
+  claim every column: Column {
+    @listed(column)
+      == (old self).listed(column)
+        + in_pays(job.pays, column)
+        + in_credits(job.without_stub, column)
+  }
+
   payer = job.pays[0].stub.employer
-  var payments = job.without_stub.map(without_stub)
-  for pay in job.pays {
+  var payments = without_stubs(job.without_stub)
+  for at, pay in job.pays {
+    invariant every column: Column {
+      @listed(column) + in_payments(payments, column)
+        == (old self).listed(column)
+          + in_pays(job.pays[..at], column)
+          + in_credits(job.without_stub, column)
+    }
+
     if @add_stub(payer, pay) is some(payment) { payments.push(payment) }
   }
 
@@ -131,6 +250,11 @@ fn Ledger.add_job(edit self, job: Job) {
 // Sets a stub's bonus aside, and returns its regular pay. A stub that has none isn't a payday, and
 // mustn't upset the schedule.
 fn Ledger.add_stub(edit self, payer: Str, pay: Pay) -> Payment? {
+  claim every column: Column {
+    @listed(column) + (if result is some(payment) { payment.listed(column) } else { 0 })
+      == (old self).listed(column) + in_pays([pay], column)
+  }
+
   stub = pay.stub
   if stub.bonus > 0 {
     @set_aside.push(SetAside {
@@ -151,8 +275,18 @@ fn Ledger.add_stub(edit self, payer: Str, pay: Pay) -> Payment? {
 }
 
 fn Ledger.add_source(edit self, payer: Str, all: [Payment]) {
+  claim every column: Column {
+    @listed(column) == (old self).listed(column) + in_payments(all, column)
+  }
+
   var payments = List<Payment>()
-  for payment in all.sorted_by(each => each.date) {
+  in_order = all.sorted_by(each => each.date)
+  for at, payment in in_order {
+    invariant every column: Column {
+      @listed(column) + in_payments(payments, column)
+        == (old self).listed(column) + in_payments(in_order[..at], column)
+    }
+
     if steady.is_in_review(payment.date, @today, @rules) {
       payments.push(payment)
     } else {
@@ -195,4 +329,76 @@ fn Ledger.measure(self, payments: [Payment]) -> (Finding, Bool) {
 
 fn as_paid(payments: [Payment]) -> List<Paid> {
   payments.map(each => Paid { date: each.date, amount: each.amount })
+}
+
+// The sums that have to come out the same in the papers and in the income, in cents. The last three
+// are of money that's set aside.
+pub spec type Column = deposits | stubs | bonuses | transfers | one_time
+
+pub spec fn Income.listed(self, column: Column) -> Int { listed_in(@sources, @set_aside, column) }
+
+spec fn Ledger.listed(self, column: Column) -> Int { listed_in(@sources, @set_aside, column) }
+
+spec fn listed_in(sources: [Source], set_aside: [SetAside], column: Column) -> Int {
+  sources.sum(source => in_payments(source.payments, column))
+    + set_aside.sum(item => item.listed(column))
+}
+
+spec fn Payment.listed(self, column: Column) -> Int {
+  match column {
+    :deposits => @deposited?.units else 0
+    :stubs if @stub_net is not none => @amount.units
+    else => 0
+  }
+}
+
+spec fn SetAside.listed(self, column: Column) -> Int {
+  match column {
+    :deposits => @deposited.units
+    :stubs if @is_on_stub => @amount.units
+    :bonuses if @reason is :bonus => @amount.units
+    :transfers if @reason is :transfer => @deposited.units
+    :one_time if @reason is :one_time => @deposited.units
+    else => 0
+  }
+}
+
+spec fn in_payments(payments: [Payment], column: Column) -> Int {
+  payments.sum(payment => payment.listed(column))
+}
+
+spec fn in_credits(credits: [Credit], column: Column) -> Int {
+  if column is :deposits { cents(credits) } else { 0 }
+}
+
+spec fn in_banked(banked: [Banked], column: Column) -> Int {
+  match column {
+    :deposits => banked.sum(each => each.deposit.amount.units)
+    :transfers =>
+      banked.sum(each => if each.deposit.transfer { each.deposit.amount.units } else { 0 })
+    :one_time => banked.sum(each => if each.deposit.one_time and not each.deposit.transfer {
+      each.deposit.amount.units
+    } else {
+      0
+    })
+    :stubs | :bonuses => 0
+  }
+}
+
+spec fn in_pays(pays: [Pay], column: Column) -> Int {
+  match column {
+    :deposits => pays.sum(pay => cents(pay.deposits))
+    :stubs => jobs.gross_of(pays)
+    :bonuses => jobs.bonuses_of(pays)
+    :transfers | :one_time => 0
+  }
+}
+
+spec fn in_jobs(all: [Job], column: Column) -> Int {
+  match column {
+    :deposits => all.sum(job => job.deposited())
+    :stubs => all.sum(job => jobs.gross_of(job.pays))
+    :bonuses => all.sum(job => jobs.bonuses_of(job.pays))
+    :transfers | :one_time => 0
+  }
 }
