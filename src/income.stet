@@ -26,6 +26,7 @@ pub data Source { payer: Text, finding: Finding, by_stubs_alone: Bool, payments:
 
 // The amount is the regular gross pay if there's a stub, and otherwise what was deposited.
 pub data Payment { date: Date, amount: Amount, stub_net: Amount?, deposited: Total? }
+  where stub_net is not none or deposited == amount
 
 pub type Reason = bonus | one_time | transfer | outside_review | unclear_job | no_gross_pay
 
@@ -47,6 +48,13 @@ type Ledger {
   sources: List<Source> = [],
   set_aside: List<SetAside> = [],
 }
+  claim every source in @sources { source.is_sound(@today, @rules) }
+  claim every source in @sources {
+    if steady.frequency_of(as_paid(source.payments), @rules) returns shown {
+      source.finding.keeps_to(shown)
+    }
+  }
+  claim every item in @set_aside { item.is_sound(@today, @rules) }
 
 pub fn assess(people: [Papers], today: Date, rules: Evidence) -> Income {
   claim result.monthly.units == result.sources.sum(source => if source.finding is :steady(average) {
@@ -54,6 +62,18 @@ pub fn assess(people: [Papers], today: Date, rules: Evidence) -> Income {
   } else {
     0
   })
+
+  // Each source's figure comes from its own payments, and those are the ones under review.
+  claim every source in result.sources { source.is_sound(today, rules) }
+  claim every item in result.set_aside { item.is_sound(today, rules) }
+
+  // Pay that all its paydays show to be twice a month never counts 26 times a year, nor the
+  // reverse.
+  claim every source in result.sources {
+    if steady.frequency_of(as_paid(source.payments), rules) returns shown {
+      source.finding.keeps_to(shown)
+    }
+  }
 
   // Every cent on the statements is listed once, and so is every cent of gross pay on the stubs.
   spec banked = deposits_in(bank.accounts(people))
@@ -144,6 +164,8 @@ fn Ledger.sort_deposits(edit self, banked: [Banked]) -> (List<Credit>, List<Cred
 }
 
 fn Ledger.leave_out(edit self, credit: Credit, reason: Reason) {
+  proved require reason is not :outside_review
+
   @set_aside.push(SetAside {
     date: credit.date,
     payer: credit.from,
@@ -309,13 +331,8 @@ fn Ledger.add_source(edit self, payer: Str, all: [Payment]) {
 
 // Returns the finding, and whether it goes by the stubs alone.
 fn Ledger.measure(self, payments: [Payment]) -> (Finding, Bool) {
-  // Pay that all its paydays show to be twice a month never counts 26 times a year, nor the
-  // reverse.
-  spec shown = steady.frequency_of(as_paid(payments), @rules)
-  claim if result.0 is :steady(average) and average.frequency is some(counted) {
-    (if shown is some(:semimonthly) { counted.per_year != 26 })
-      and (if shown is some(:biweekly) { counted.per_year != 24 })
-  }
+  claim result.0.accounts_for(counted(payments, result.1))
+  claim result.0.keeps_to(steady.frequency_of(as_paid(payments), @rules))
 
   all = as_paid(payments)
   stubs = as_paid(payments.filter(payment => payment.stub_net is not none))
@@ -401,4 +418,25 @@ spec fn in_jobs(all: [Job], column: Column) -> Int {
     :bonuses => all.sum(job => jobs.bonuses_of(job.pays))
     :transfers | :one_time => 0
   }
+}
+
+spec fn counted(payments: [Payment], by_stubs_alone: Bool) -> Int {
+  if by_stubs_alone {
+    in_payments(payments, :stubs)
+  } else {
+    payments.sum(payment => payment.amount.units)
+  }
+}
+
+spec fn is_under_review(date: Date, today: Date, rules: Evidence) -> Bool {
+  not date > today and date.months_until(today) < rules.review_months
+}
+
+pub spec fn Source.is_sound(self, today: Date, rules: Evidence) -> Bool {
+  @finding.accounts_for(counted(@payments, @by_stubs_alone))
+    and every payment in @payments { is_under_review(payment.date, today, rules) }
+}
+
+pub spec fn SetAside.is_sound(self, today: Date, rules: Evidence) -> Bool {
+  @reason is not :outside_review or not is_under_review(@date, today, rules)
 }

@@ -43,6 +43,7 @@ pub fn measure(
   require payments.all(paid => is_in_review(paid.date, today, rules))
 
   claim result.accounts_for(cents(payments))
+  claim result.keeps_to(whole)
 
   all = by_day(payments)
   odd = split_odd(all, rules)?.odd else []
@@ -153,6 +154,7 @@ fn on_schedule(
   rules: Evidence,
 ) -> Finding {
   claim result.accounts_for(cents(paydays) + extra.units)
+  claim result.keeps_to(whole)
 
   found = apparent.as_part_of(whole, paydays.map(paid => paid.date))
   if is_overdue(paydays[paydays.size - 1].date, found.frequency, today, rules) { return :stopped }
@@ -163,6 +165,7 @@ fn on_schedule(
 // Irregular pay is averaged over every month since it began, counting back from today.
 fn by_month(paydays: [Paid], extra: Total, today: Date, rules: Evidence) -> Finding {
   claim result.accounts_for(cents(paydays) + extra.units)
+  claim if result is :steady(found) { found.frequency is none }
 
   if is_overdue(paydays[paydays.size - 1].date, :monthly, today, rules) { return :stopped }
   in_months = paydays.chunks_by(paid => paid.date.months_until(today))
@@ -182,7 +185,7 @@ fn average(amounts: [Total], frequency: Frequency?, periods: Int, rules: Evidenc
   // more than the steady money would bring.
   claim result.total + result.one_time == amounts.sum()
   claim result.monthly.units * 12 * periods <= result.total.units * (frequency?.per_year else 12)
-  claim result.is_monthly_rate()
+  claim result.is_monthly_rate() and result.frequency == frequency
 
   one_time = windfalls(amounts, rules)
   total = amounts.sum() - one_time
@@ -212,6 +215,16 @@ pub spec fn cents(payments: [Paid]) -> Int { payments.sum(paid => paid.amount.un
 pub spec fn Finding.accounts_for(self, paid: Int) -> Bool {
   if self is :steady(found) {
     found.total.units + found.one_time.units == paid and found.is_monthly_rate()
+  } else {
+    true
+  }
+}
+
+// Pay that's known to come twice a month never counts 26 times a year, nor the reverse.
+pub spec fn Finding.keeps_to(self, known: Frequency?) -> Bool {
+  if self is :steady(found) and found.frequency is some(counted) {
+    (if known is some(:semimonthly) { counted.per_year != 26 })
+      and (if known is some(:biweekly) { counted.per_year != 24 })
   } else {
     true
   }
