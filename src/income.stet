@@ -3,9 +3,9 @@ import json { Json }
 import time { Date }
 import ./application { Deposit, Papers }
 import ./bank { Account }
-import ./jobs { Job }
+import ./jobs { Employment, Job }
 import ./matching { Credit, Pay, are_among, cents }
-import ./money { Amount, Total }
+import ./money { Amount, Total, Usd }
 import ./payers
 import ./standards { Evidence }
 import ./steady { Finding, Paid }
@@ -81,6 +81,14 @@ pub fn assess(people: [Papers], today: Date, rules: Evidence) -> Income {
   claim result.listed(:deposits) == banked.sum(each => each.deposit.amount.units)
   claim result.listed(:stubs) == jobs.gross_of(stubs)
 
+  // A stub and a deposit that look like one payment never both count, unless the stub has its exact
+  // deposits already, or the deposit is marked as other income.
+  claim every one in result.sources {
+    every other in result.sources {
+      are_apart(one.payments, other.payments, banked, rules.late_deposit_days)
+    }
+  }
+
   // Money that's marked is set aside, all of it and nothing else, and so is in no source.
   claim result.listed(:bonuses) == jobs.bonuses_of(stubs)
   claim result.listed(:transfers)
@@ -98,8 +106,11 @@ pub fn assess(people: [Papers], today: Date, rules: Evidence) -> Income {
   employment = jobs.find(people, accounts, maybe_wages, rules.late_deposit_days)
   ledger.add_jobs(employment.jobs)
   ledger.leave_out_all(employment.unclear, :unclear_job)
+  spec found = employment
+  spec other_income = not_wages
   ledger.add_other_income(employment.unrelated + not_wages, accounts)
 
+  proof never_both(ledger, found, other_income, banked, rules.late_deposit_days)
   monthly = ledger.sources.sum(source => source.finding.monthly())
   Income {
     monthly,
@@ -127,6 +138,8 @@ fn deposits_in(accounts: [Account]) -> List<Banked> {
 
 // Returns the deposits that may be wages, and those that are other income. It sets the rest aside.
 fn Ledger.sort_deposits(edit self, banked: [Banked]) -> (List<Credit>, List<Credit>) {
+  claim @sources == old @sources
+  claim every credit in result.1 { is_other_income(banked, credit.date, credit.amount) }
   claim every column: Column {
     @listed(column) + in_credits(result.0, column) + in_credits(result.1, column)
       == (old self).listed(column) + in_banked(banked, column)
@@ -134,6 +147,7 @@ fn Ledger.sort_deposits(edit self, banked: [Banked]) -> (List<Credit>, List<Cred
 
   var maybe_wages = List<Credit>(), not_wages = List<Credit>()
   for at, each in banked {
+    invariant every credit in not_wages { is_other_income(banked, credit.date, credit.amount) }
     invariant every column: Column {
       @listed(column) + in_credits(maybe_wages, column) + in_credits(not_wages, column)
         == (old self).listed(column) + in_banked(banked[..at], column)
@@ -178,6 +192,7 @@ fn Ledger.leave_out(edit self, credit: Credit, reason: Reason) {
 fn Ledger.leave_out_all(edit self, credits: [Credit], reason: Reason) {
   proved require reason is :unclear_job | :no_gross_pay
 
+  claim @sources == old @sources
   claim every column: Column {
     @listed(column) == (old self).listed(column) + in_credits(credits, column)
   }
@@ -196,12 +211,20 @@ fn without_stub(credit: Credit) -> Payment {
 }
 
 fn Ledger.add_other_income(edit self, credits: [Credit], accounts: [Account]) {
+  claim every sign: Sign {
+    if @shows(sign) { (old self).shows(sign) or credits_show(credits, sign) }
+  }
+
   claim every column: Column {
     @listed(column) == (old self).listed(column) + in_credits(credits, column)
   }
 
   groups = by_payer(credits, accounts)
   for at, group in groups {
+    invariant every sign: Sign {
+      if @shows(sign) { (old self).shows(sign) or credits_show(credits, sign) }
+    }
+
     invariant every column: Column {
       @listed(column)
         == (old self).listed(column)
@@ -226,17 +249,33 @@ fn by_payer(credits: [Credit], accounts: [Account]) -> List<List<Credit>> {
 }
 
 fn without_stubs(credits: [Credit]) -> List<Payment> {
+  claim every sign: Sign {
+    if payments_show(result, sign) { credits_show(credits, sign) }
+  }
+
   claim every column: Column { in_payments(result, column) == in_credits(credits, column) }
 
   credits.map(without_stub)
 }
 
 fn Ledger.add_jobs(edit self, all: [Job]) {
+  claim every sign: Sign {
+    if @shows(sign) {
+      (old self).shows(sign) or any job in all { job_shows(job, sign) }
+    }
+  }
+
   claim every column: Column {
     @listed(column) == (old self).listed(column) + in_jobs(all, column)
   }
 
   for at, job in all {
+    invariant every sign: Sign {
+      if @shows(sign) {
+        (old self).shows(sign) or any job in all { job_shows(job, sign) }
+      }
+    }
+
     invariant every column: Column {
       @listed(column) == (old self).listed(column) + in_jobs(all[..at], column)
     }
@@ -246,6 +285,10 @@ fn Ledger.add_jobs(edit self, all: [Job]) {
 }
 
 fn Ledger.add_job(edit self, job: Job) {
+  claim every sign: Sign {
+    if @shows(sign) { (old self).shows(sign) or job_shows(job, sign) }
+  }
+
   claim every column: Column {
     @listed(column)
       == (old self).listed(column)
@@ -256,6 +299,11 @@ fn Ledger.add_job(edit self, job: Job) {
   payer = job.pays[0].stub.employer
   var payments = without_stubs(job.without_stub)
   for at, pay in job.pays {
+    invariant @sources == old @sources
+    invariant every sign: Sign {
+      if payments_show(payments, sign) { job_shows(job, sign) }
+    }
+
     invariant every column: Column {
       @listed(column) + in_payments(payments, column)
         == (old self).listed(column)
@@ -272,6 +320,11 @@ fn Ledger.add_job(edit self, job: Job) {
 // Sets a stub's bonus aside, and returns its regular pay. A stub that has none isn't a payday, and
 // mustn't upset the schedule.
 fn Ledger.add_stub(edit self, payer: Str, pay: Pay) -> Payment? {
+  claim @sources == old @sources
+  claim every sign: Sign {
+    if result is some(payment) and payment.shows(sign) { pay_shows(pay, sign) }
+  }
+
   claim every column: Column {
     @listed(column) + (if result is some(payment) { payment.listed(column) } else { 0 })
       == (old self).listed(column) + in_pays([pay], column)
@@ -297,6 +350,10 @@ fn Ledger.add_stub(edit self, payer: Str, pay: Pay) -> Payment? {
 }
 
 fn Ledger.add_source(edit self, payer: Str, all: [Payment]) {
+  claim every sign: Sign {
+    if @shows(sign) { (old self).shows(sign) or payments_show(all, sign) }
+  }
+
   claim every column: Column {
     @listed(column) == (old self).listed(column) + in_payments(all, column)
   }
@@ -304,6 +361,8 @@ fn Ledger.add_source(edit self, payer: Str, all: [Payment]) {
   var payments = List<Payment>()
   in_order = all.sorted_by(each => each.date)
   for at, payment in in_order {
+    invariant @sources == old @sources
+    invariant every each in payments { all.has(each) }
     invariant every column: Column {
       @listed(column) + in_payments(payments, column)
         == (old self).listed(column) + in_payments(in_order[..at], column)
@@ -439,4 +498,103 @@ pub spec fn Source.is_sound(self, today: Date, rules: Evidence) -> Bool {
 
 pub spec fn SetAside.is_sound(self, today: Date, rules: Evidence) -> Bool {
   @reason is not :outside_review or not is_under_review(@date, today, rules)
+}
+
+// A source could count one payment twice only by having both of these, for the same money.
+spec type Sign = unmatched_stub(date: Date, net: Usd) | bare_deposit(date: Date, amount: Usd)
+
+spec fn Payment.shows(self, sign: Sign) -> Bool {
+  match sign {
+    :unmatched_stub(date, net) => @date == date and @stub_net == net and @deposited != net
+    :bare_deposit(date, amount) => @date == date and @stub_net is none and @amount == amount
+  }
+}
+
+spec fn payments_show(payments: [Payment], sign: Sign) -> Bool {
+  any payment in payments { payment.shows(sign) }
+}
+
+spec fn Ledger.shows(self, sign: Sign) -> Bool {
+  any source in @sources { payments_show(source.payments, sign) }
+}
+
+spec fn credits_show(credits: [Credit], sign: Sign) -> Bool {
+  sign is :bare_deposit(date, amount)
+    and any credit in credits { credit.date == date and credit.amount == amount }
+}
+
+spec fn pay_shows(pay: Pay, sign: Sign) -> Bool {
+  sign is :unmatched_stub(date, net)
+    and pay.stub.date == date
+    and pay.stub.net == net
+    and not jobs.is_exact(pay)
+}
+
+spec fn job_shows(job: Job, sign: Sign) -> Bool {
+  credits_show(job.without_stub, sign) or any pay in job.pays { pay_shows(pay, sign) }
+}
+
+spec fn is_other_income(banked: [Banked], date: Date, amount: Usd) -> Bool {
+  any each in banked {
+    each.deposit.not_wages and each.deposit.date == date and each.deposit.amount == amount
+  }
+}
+
+spec fn are_apart(stubs: [Payment], deposits: [Payment], banked: [Banked], days_late: Int) -> Bool {
+  every stub in stubs {
+    every deposit in deposits {
+      if could_be_one(stub, deposit, days_late) {
+        is_other_income(banked, deposit.date, deposit.amount)
+      }
+    }
+  }
+}
+
+spec fn could_be_one(stub: Payment, deposit: Payment, days_late: Int) -> Bool {
+  stub.stub_net == deposit.amount
+    and stub.deposited != deposit.amount
+    and deposit.stub_net is none
+    and -2 <= time.days_between(stub.date, deposit.date) <= days_late
+}
+
+proof fn never_both(
+  ledger: Ledger,
+  employment: Employment,
+  not_wages: [Credit],
+  banked: [Banked],
+  days_late: Int,
+) {
+  require every sign: Sign {
+    if ledger.shows(sign) {
+      credits_show(not_wages, sign)
+        or credits_show(employment.unrelated, sign)
+        or any job in employment.jobs { job_shows(job, sign) }
+    }
+  }
+
+  require every job in employment.jobs {
+    every pay in job.pays {
+      jobs.is_exact(pay) or employment.has_nothing_like(pay.stub, days_late)
+    }
+  }
+
+  require every credit in not_wages { is_other_income(banked, credit.date, credit.amount) }
+
+  claim every one in ledger.sources {
+    every other in ledger.sources { are_apart(one.payments, other.payments, banked, days_late) }
+  }
+
+  prove every one in ledger.sources {
+    every stub in one.payments {
+      if stub.stub_net is some(net) and stub.deposited != net {
+        ledger.shows(:unmatched_stub(stub.date, net))
+      }
+    }
+  }
+
+  prove every one in ledger.sources {
+    every deposit in one.payments {
+      if deposit.stub_net is none { ledger.shows(:bare_deposit(deposit.date, deposit.amount)) }
+    }
+  }
 }
