@@ -95,7 +95,6 @@ pub fn Account.deposits(self) -> List<Deposit> {
   var found = Map<(Entry, Size), Deposit>()
   in_order = @statements.sorted()
   for at, statement in in_order {
-    invariant is_numbered(found)
     invariant every entry: Entry {
       is_most_shown(copies(found.values(), entry), in_order[..at], entry)
     }

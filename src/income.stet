@@ -128,8 +128,6 @@ fn deposits_in(accounts: [Account]) -> List<Banked> {
 
   var banked = List<Banked>()
   for at, account in accounts {
-    invariant banked.map(each => each.deposit) == accounts[..at].flat_map(done => done.deposits())
-
     banked += account.deposits().map(deposit => Banked { deposit, account: at })
   }
 
@@ -197,13 +195,7 @@ fn Ledger.leave_out_all(edit self, credits: [Credit], reason: Reason) {
     @listed(column) == (old self).listed(column) + in_credits(credits, column)
   }
 
-  for at, credit in credits {
-    invariant every column: Column {
-      @listed(column) == (old self).listed(column) + in_credits(credits[..at], column)
-    }
-
-    @leave_out(credit, reason)
-  }
+  for credit in credits { @leave_out(credit, reason) }
 }
 
 fn without_stub(credit: Credit) -> Payment {
@@ -270,12 +262,6 @@ fn Ledger.add_jobs(edit self, all: [Job]) {
   }
 
   for at, job in all {
-    invariant every sign: Sign {
-      if @shows(sign) {
-        (old self).shows(sign) or any job in all { job_shows(job, sign) }
-      }
-    }
-
     invariant every column: Column {
       @listed(column) == (old self).listed(column) + in_jobs(all[..at], column)
     }
@@ -299,7 +285,6 @@ fn Ledger.add_job(edit self, job: Job) {
   payer = job.pays[0].stub.employer
   var payments = without_stubs(job.without_stub)
   for at, pay in job.pays {
-    invariant @sources == old @sources
     invariant every sign: Sign {
       if payments_show(payments, sign) { job_shows(job, sign) }
     }
@@ -361,7 +346,6 @@ fn Ledger.add_source(edit self, payer: Str, all: [Payment]) {
   var payments = List<Payment>()
   in_order = all.sorted_by(each => each.date)
   for at, payment in in_order {
-    invariant @sources == old @sources
     invariant every each in payments { all.has(each) }
     invariant every column: Column {
       @listed(column) + in_payments(payments, column)

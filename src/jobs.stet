@@ -130,7 +130,6 @@ fn all_pays(people: [Papers]) -> List<Pay> {
 
   var pays = List<Pay>()
   for earner, papers in people {
-    invariant every pay in pays { is_handed_in(pay, people) }
     invariant every who in 0..earner {
       every stub in people[who].stubs {
         any pay in pays { stands_for(pay, who, stub) }
@@ -188,10 +187,6 @@ fn Employment.place_all(edit self, credits: [Credit]) {
 
   for at, credit in credits {
     invariant @deposited() == (old self).deposited() + cents(credits[..at])
-    invariant same_stubs(@jobs, old @jobs)
-    invariant every left: Leftovers {
-      if (old self).is_settled(left) and are_among(credits, left.credits) { @is_settled(left) }
-    }
 
     @place(credit)
   }
@@ -230,19 +225,7 @@ fn Employment.guess_pay(edit self) {
   }
 
   for at in 0..@jobs.size {
-    invariant @deposited() == (old self).deposited()
-    invariant same_stubs(@jobs, old @jobs)
-    invariant every left: Leftovers {
-      if (old self).is_settled(left) { @is_settled(left) }
-    }
-
     for credit in @jobs[at].guess_pay(edit @unrelated) {
-      invariant @deposited() == (old self).deposited()
-      invariant same_stubs(@jobs, old @jobs)
-      invariant every left: Leftovers {
-        if (old self).is_settled(left) { @is_settled(left) }
-      }
-
       if not @guessed.has(credit.payer) { @guessed[credit.payer] = credit.from }
     }
   }
@@ -266,7 +249,6 @@ fn Job.guess_pay(edit self, edit unrelated: List<Credit>) -> List<Credit> {
   var taken = List<Credit>()
   for at in 0..@pays.size {
     invariant @deposited() + cents(unrelated) == (old self).deposited() + cents(old unrelated)
-    invariant stubs_of(@pays) == stubs_of(old @pays)
     invariant every left: Leftovers {
       if (old self).is_settled(left) and are_among(old unrelated, left.credits) {
         @is_settled(left)
@@ -296,7 +278,6 @@ fn Employment.place_again(edit self) {
   var loose = List<Credit>()
   for at in 0..@jobs.size {
     invariant @deposited() + cents(loose) == (old self).deposited()
-    invariant same_stubs(@jobs, old @jobs)
     invariant every left: Leftovers {
       if (old self).is_settled(left) { @is_settled(left) and are_among(loose, left.credits) }
     }
@@ -319,8 +300,6 @@ fn Employment.free_paychecks(edit self) {
 
   var freed = List<Credit>()
   for at in 0..@jobs.size {
-    invariant @deposited() + cents(freed) == (old self).deposited()
-    invariant same_stubs(@jobs, old @jobs)
     invariant every left: Leftovers {
       if (old self).is_settled(left) { @is_settled(left) and are_among(freed, left.credits) }
     }

@@ -159,7 +159,6 @@ pub proof fn order_never_matters(standards: Standards, a: Application, b: Applic
 
   claim if decide(standards, a) returns one and decide(standards, b) returns other { one == other }
 
-  permutation_map(a.applicants, b.applicants, person => person.papers())
   one_sorted_order(sorted_papers(a.applicants), sorted_papers(b.applicants))
   prove identical(anonymize(a), anonymize(b))
 }

@@ -172,7 +172,6 @@ fn by_month(paydays: [Paid], extra: Total, today: Date, rules: Evidence) -> Find
   proof sum_by_pieces(paydays, in_months, paid => paid.amount.units)
   months: List<Total> = in_months.map(month => month.sum(paid => paid.amount))
   prove every at, month in in_months { months[at].units == cents(month) }
-  prove months.sum(amount => amount.units) == in_months.sum(month => cents(month))
   if months.size < rules.irregular_months { return :too_few_months }
   regular = average(months, none, paydays[0].date.months_until(today) + 1, rules)
   :steady(Average { ..regular, one_time: regular.one_time + extra })
