@@ -1,4 +1,4 @@
-import ./samples { deposit, statement, today }
+import ./samples { ago, deposit, statement, today }
 
 fn savings_of(statements: [Statement]) -> Savings {
   savings(accounts([Papers { statements }]), today(), Evidence {})
@@ -47,4 +47,27 @@ test "a balance that's old, or dated after the review, doesn't count" {
     statement("2", [], 20, 42),
     statement("3", [], 300, -1),
   ]) == Savings { total: 1, out_of_date: ["2", "3"] }
+}
+
+type Day = Int where 0 <= it <= 2
+type Wording = acme | adp
+
+fn merged(statements: [Statement]) -> List<Deposit> {
+  accounts([Papers { statements }]).flat_map(account => account.deposits())
+}
+
+test "the order of statements changes nothing, nor does that of one statement's deposits" (
+  given: List<List<(Day, Wording, Bool)>>,
+) {
+  statements = given.map(lines => statement("1", lines.map(((day, from, one_time)) => Deposit {
+    ..deposit(day, 50, from.name),
+    one_time,
+  })))
+
+  expect merged(statements).is_sorted() and merged(statements) == merged(statements.reversed())
+
+  // Of statements with the same date and balance, their deposits decide whose wording is kept.
+  dated = List.filled_by(statements.size, n => Statement { ..statements[n], date: ago(n) })
+  expect merged(dated)
+    == merged(dated.map(each => Statement { ..each, deposits: each.deposits.reversed() }))
 }

@@ -474,3 +474,35 @@ test "every cent on a stub or a statement is listed once" (
   unmarked = deposits.filter(each => not each.one_time and not each.transfer)
   expect income_of(all_stubs, unmarked).sources == found.sources
 }
+
+test "one payer is one income in one person's accounts, and two in two people's" {
+  first = statement("1", [0, 28, 56].map(days => deposit(days, 900, "Agency")))
+  second = statement("2", [14, 42, 70].map(days => deposit(days, 900, "Agency")))
+  one = assess([Papers { statements: [first, second] }], today(), Evidence {})
+  two = assess(
+    [Papers { statements: [first] }, Papers { statements: [second] }],
+    today(),
+    Evidence {},
+  )
+  expect one.sources.map(source => source.finding.monthly()) == [1950]
+  expect two.sources.map(source => source.finding.monthly()) == [900, 900]
+}
+
+test "a check counts once if it's banked as late as the standards allow, and no later" {
+  late_deposit_days = each(4, 10, 20)
+  sources = [0, 1].map(extra => {
+    banked = deposit(30 - late_deposit_days - extra, 900, "Branch")
+    papers = Papers { stubs: [stub(30, 1200, 900)], statements: [statement("1", [banked])] }
+    assess([papers], today(), Evidence { late_deposit_days }).sources.size
+  })
+
+  expect sources == [1, 2]
+}
+
+test "what's set aside is in order of date" {
+  found = income_of(
+    [bonus_stub(20, 100, 80)],
+    [Deposit { ..deposit(3, 50, "Aunt"), one_time: true }, deposit(200, 50, "Rides")],
+  )
+  expect found.set_aside.map(item => item.reason) == [:outside_review, :bonus, :one_time]
+}

@@ -143,3 +143,33 @@ test "every deposit ends up in just one place" (
 fn in_order(credits: [Credit]) -> List<Credit> {
   credits.sorted_by(each => (each.date, each.amount, each.from, each.account))
 }
+
+test "pay that's found in a partner's account brings its other deposits there into the job" {
+  earlier = credit(14, 790, "ADP", account: 1)
+  found = employment(
+    [worker(), Papers { statements: [statement("2", [])] }],
+    [credit(0, 800, "ADP", account: 1), earlier],
+  )
+  expect found.jobs[0].without_stub == [earlier]
+}
+
+test "an employer's inexact deposit is a stub's pay from two days before it to four days after" {
+  taken = [3, 2, -4, -5].map(
+    days => employment([worker()], [credit(days, 801, "ACME")]).jobs[0].pays[0].deposits.size
+  )
+  expect taken == [0, 1, 1, 0]
+}
+
+// Whether a stub takes a deposit of $900 on its day, when the job has paid that amount before.
+fn takes_paycheck(gross: Usd, net: Usd, bonus: Usd) -> Bool {
+  papers = Papers { ..worker(), stubs: [Stub { ..stub(0, gross, net), bonus }] }
+  found = employment([papers], [credit(0, 900, "ACME"), credit(14, 900, "ACME")])
+  not found.jobs[0].pays[0].deposits.is_empty()
+}
+
+test takes_paycheck {
+  899.99, 800, 899.99 => false
+  900, 800, 900       => true
+  800, 950, 800       => true
+  899.99, 800, 899.98 => true
+}

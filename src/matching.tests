@@ -63,3 +63,18 @@ test "however checks overlap, each deposited one finds a stub" (checks: List<(Da
   found = matched(stubs, credits.sorted_by(each => each.date))
   expect found.sum(deposits => deposits.size) == credits.size
 }
+
+test "split pay is matched whichever way the other checks pair off" {
+  other_part = each(credit(39, 100), credit(40, 100, "ADP", account: 1))
+  parts: List<Credit> = [credit(40, 700), other_part]
+  split = stub(40, 1000, 800)
+
+  // Here the late checks only all find a stub if they pair off in turn.
+  (first, second) = (credit(13, 800), credit(5, 800))
+  expect matched([split, stub(20, 1000, 800), stub(12, 1000, 800)], parts + [first, second])
+    == [parts, [first], [second]]
+
+  // Here pairing off in turn would give the second check to the wrong week.
+  expect matched([split, stub(20, 1000, 800), stub(13, 1000, 800)], parts + [first])
+    == [parts, [], [first]]
+}

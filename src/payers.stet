@@ -28,6 +28,7 @@ pub fn mentions(description: Payer, employer: Payer) -> Bool {
 
 expect identify("ACME PAYROLL 01/08 ID:99120") == identify("Acme  payroll 12/25")
 expect identify("7-Eleven, Inc.") == ["7", "eleven"]
+expect identify("Store 114") != identify("Store 115")
 expect identify("1800") != identify("1900")
 expect mentions(identify("DIR DEP JOES DINER"), identify("Joe's Diner LLC"))
 expect not mentions(identify("ACMEVILLE TAXI"), identify("Acme"))
