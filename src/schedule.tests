@@ -53,3 +53,14 @@ test "no other frequency is changed by the whole's" {
   paydays = [2, 1, 0].map(n => ago(n * days_apart))
   expect recognize(paydays) is some(alone) and alone.as_part_of(whole, paydays) == alone
 }
+
+test "a payday may be only so far off its schedule" {
+  expect of_days([0, 7, 17, 21, 28])?.frequency == :weekly
+  expect of_days([0, 7, 15, 23, 31, 39]) is none
+  expect of_days([0, 14, 28, 46, 56, 70, 84, 98, 112, 126])?.frequency == :biweekly
+  expect of_days([0, 14, 28, 47, 56, 70, 84, 98, 112, 126]) is none
+  expect of_days([0, 15, 30, 52, 61, 76, 91])?.frequency == :semimonthly
+  expect of_days([0, 15, 30, 53, 61, 76, 91]) is none
+  expect of_days([0, 30, 69, 91, 122])?.frequency == :monthly
+  expect of_days([0, 30, 70, 91, 122]) is none
+}

@@ -124,3 +124,43 @@ test "an odd payday that keeps the schedule is one-time money only beside one th
 test "one extra check near the usual size is one-time money if it fits no schedule" {
   expect reading(even_pay(3, 14) + [(3, 1000)]) == (:biweekly, 1000)
 }
+
+test "the standards say how many paydays and months it takes, and how late pay may be" {
+  expect finding(even_pay(4, 14), Evidence { min_paydays: 5 }) == :too_few_paydays
+  expect finding(even_pay(5, 14), Evidence { min_paydays: 5 }).monthly() == 2600
+
+  in_two_months: List<(Int, Usd)> = [(2, 500), (5, 500), (50, 1000)]
+  expect finding(in_two_months) == :too_few_months
+  expect finding(in_two_months, Evidence { irregular_months: 2 }).monthly() == 1000
+  expect finding(in_two_months + [(75, 1000)], Evidence { irregular_months: 4 }) == :too_few_months
+
+  expect finding(even_pay(3, 14, days_ago: 15), Evidence { grace_days: 0 }) == :stopped
+  expect finding(even_pay(3, 14, days_ago: 44), Evidence { grace_days: 30 }).monthly() == 2600
+}
+
+test "irregular pay stops when monthly pay would" {
+  expect finding([(41, 500), (45, 100), (80, 900), (125, 300)]).monthly() == 360
+}
+
+test "a payday counts in full up to twice the median" {
+  expect reading(even_pay(3, 14) + [(42, 2400)]) == (:biweekly, 0)
+  expect reading(even_pay(3, 14) + [(42, 2400.01)]) == (:biweekly, 1200.01)
+}
+
+test "large paydays have to come as often as the standards ask, to count in full" {
+  pay = even_pay(4, 14) + [(56, 3000), (70, 3000), (84, 3000)]
+  expect reading(pay) == (:biweekly, 0)
+  expect reading(pay, Evidence { min_paydays: 4 }) == (:biweekly, 5400)
+}
+
+test "an extra check is set aside only if it differs from pay that's even and unbroken" {
+  expect reading(even_pay(6, 14) + [(3, 1000)]) == (:biweekly, 1000)
+  expect reading(even_pay(6, 14) + [(3, 1200)]).0 is none
+  expect reading(even_pay(6, 14) + [(3, 1000), (98, 1200)]).0 is none
+  expect reading(even_pay(6, 14) + [(3, 400), (84, 500), (98, 500)]).0 is none
+}
+
+test "an extra check near the usual size doesn't hide a job's frequency from its stubs" {
+  paydays = [0, 14, 29, 45, 60, 77, 91].map(days => Paid { date: ago(days), amount: 900 })
+  expect frequency_of(paydays + [Paid { date: ago(48), amount: 800 }], Evidence {}) == :semimonthly
+}
