@@ -1,5 +1,5 @@
-import ./application { Application, Person, Voucher }
-import ./samples { deposit, every_way, salaried, statement, stub, today }
+import ./application { Application, Deposit, Person, Stub, Voucher }
+import ./samples { ago, deposit, every_way, salaried, statement, stub, today }
 
 fn letter_for(applicant: Person, guarantors: List<Person> = []) -> Text {
   vouchers = [Voucher { monthly: 400 }]
@@ -80,4 +80,89 @@ test "a deposit on a stub with no gross pay is still accounted for" {
 
   expect letter_for(repaid)
     .contains("Income\n  ADP: $45.00 isn't counted, because its stub shows no gross pay.\n")
+}
+
+test "conditions come with each guarantor's own income, and with what would lift them" {
+  application = Application {
+    date: today(),
+    rent: 1000,
+    applicants: [salaried("Ann", 2000), Person { name: "Bo" }],
+    guarantors: [salaried("Cy", 5000)],
+  }
+
+  expect write(report.review(every_way, application)) == """
+    Application of Ann, Bo, reviewed on 2027-01-08
+
+    Decision: accept with conditions. Income falls short, so meet any one of these:
+      Cy signs as guarantor.
+
+    The test
+      The rent is $1,000.00 a month.
+      The standards ask for an income of 3 times that: $3,000.00 a month.
+      The household's steady income is $2,000.00 a month.
+      That is $1,000.00 short.
+      Covering it for 12 months takes savings of $12,000.00, and $0.00 was shown.
+
+    Income
+      Acme Inc.: $2,000.00 a month.
+        Paid every month: $6,000.00 over 3 paydays.
+
+    Guarantor Cy: steady income of $5,000.00 a month
+      Acme Inc.: $5,000.00 a month.
+        Paid every month: $15,000.00 over 3 paydays.
+
+    Any one of these would lift the conditions
+      Stubs or deposits that show another $1,000.00 a month of steady income.
+      A voucher that pays another $333.34 of the rent each month.
+      Bank statements that show another $12,000.00 of savings.
+
+    """
+}
+
+test "the letter says why money isn't counted, and which papers could change that" {
+  stubs: List<Stub> = [
+    Stub { ..stub(0, 1300, 900), bonus: 100 },
+    stub(200, 1200, 900),
+    stub(7, 500, 400, "Bolt"),
+  ] + [60, 67, 74].map(days => stub(days, 100, 90, "Old"))
+  deposits = [
+    deposit(0, 900, "ADP"),
+    deposit(7, 400, "ADP"),
+    deposit(40, 650, "ADP"),
+    Deposit { ..deposit(30, 250, "Aunt"), one_time: true },
+    Deposit { ..deposit(20, 75, "Savings"), transfer: true },
+  ] + [11, 12, 14].map(days => deposit(days, 40, "Rides"))
+  statements = [statement("1", deposits), statement("2", [], 500, 90)]
+  application = Application {
+    date: today(),
+    rent: 1000,
+    vouchers: [Voucher { monthly: 900, expires: ago(1) }],
+    applicants: [Person { name: "Ann", stubs, statements }],
+  }
+
+  text = write(report.review(every_way, application))
+  expect text.contains("""
+    Income
+      Acme Inc.: $1,200.00 isn't counted, because it came on fewer than 3 days.
+      Old: $300.00 isn't counted, because it seems to have stopped.
+      Bolt: $500.00 isn't counted, because it came on fewer than 3 days.
+      Rides: $120.00 isn't counted, because it's irregular, and came in fewer than 3 months.
+      Acme Inc.: $1,200.00 isn't counted, because it's dated outside the months under review.
+      ADP: $650.00 isn't counted, because it could belong to more than one of the jobs.
+      Aunt: $250.00 isn't counted, because it's one-time money.
+      Savings: $75.00 isn't counted, because it's a transfer.
+      Acme Inc.: $100.00 isn't counted, because it's a bonus.
+    """)
+  expect text.ends_with("""
+    Papers that could help
+      Acme Inc.: stubs or deposits for at least 3 paydays.
+      Old: the latest stubs or deposits.
+      Bolt: stubs or deposits for at least 3 paydays.
+      Rides: stubs or deposits from at least 3 months.
+      Rides: stubs or benefit statements, so that the gross amount can count.
+      ADP: stubs or benefit statements, so that the gross amount can count.
+      Account 2: a recent statement, so that its balance can count.
+      A renewal of the voucher that expired on 2027-01-07.
+
+    """)
 }
