@@ -1,20 +1,22 @@
 # Notes
 
 ## Open questions
+Rules 2 and 9 below are the owner's, and the program falls short of them in these cases. src/limits.tests and src/income.tests have today's answer for each.
+- **Should the guess at partly deposited pay reach further, or should rule 2 name exceptions?** The owner has said that it reaches no further. So part of a paycheck, under a name that isn't known to be the employer's, counts a second time if another of the job's stubs matches to the cent, if a larger deposit was taken in its place, or if another job accounts for it. That can overstate an income: four stubs worth $2,600.00 a month give $3,900.00 if one is deposited in full and the others in part.
 - **Should a gross stub be compared with net deposits to say what's odd?** We take each payday as it's shown. So if over a third of the pay is withheld or banked elsewhere, regular paydays can be odd too, and rule 9 below can fail. Two stubs of $1,200, two earlier deposits of $750 and $45 between the stubs give $2,442.14 a month, and $2,112.50 without the $45. The owner's rule leaves such answers as they are.
-- **Should a small stub with no deposit take a whole paycheck as its pay?** It does if it's near a payday that only a deposit shows. Marking it as a bonus helps only if the job paid that same amount another time. That payday then looks skipped, which is also against rule 9: a $100 stub turns $1,950.00 a month into $1,661.11. We leave matching alone, since the deposit might include that stub's pay.
+- **Should an extra stub with no deposit take a whole paycheck as its pay?** It does if it's near a payday that only a deposit shows. That payday then looks skipped, which is also against rule 9: an unmarked $100 stub turns $1,950.00 a month into $1,661.11. A stub that's all bonus now leaves the paycheck alone, but only if that's larger than the stub and equals another paycheck. Otherwise the deposit might include the stub's pay, so we keep the lower income.
 - **Should two small payments on one day each be odd?** The owner's rule goes by paydays, so we add them up, and together they can mislead as an extra check near the usual size does. A stub takes the earliest deposit of its net pay, which can also put two equal payments on one day.
 
 ## Rules that must always hold
 1. A payment shown on both a stub and a bank statement counts once, to the cent.
-2. A paycheck on a stub counts once, even when only part of it shows in its owner's accounts from two days before to four days after, whatever the bank calls it.
+2. A paycheck on a stub counts once, even when only part of it shows in its owner's accounts from two days before to four days after, whatever the bank calls it. (Not met in the cases of the first open question.)
 3. The income test uses only the rent left after a voucher.
 4. Names and the order of applicants never affect the decision.
 5. One-time money that's marked, or that stands out from a payer's usual pay, isn't taken for steady income.
 6. A household that meets the written standards is accepted, and one that meets none is declined.
 7. Each alternative that we offer really would qualify the household, and asks for no more than it takes.
 8. Pay that all its paydays show to be twice a month is never counted 26 times a year.
-9. One or two odd payments between the paydays of an otherwise steady, even and unbroken income neither raise nor lower it.
+9. One or two odd payments between the paydays of an otherwise steady, even and unbroken income neither raise nor lower it. (Not met in the cases of the other three open questions.)
 
 ## Other rules
 - Required income is rounded up to a cent, and each source's monthly income is rounded down.

@@ -1,0 +1,72 @@
+// The known cases in which pay counts twice, or an odd payment changes an income. These are today's
+// answers, and not the right ones. If one changes, so do the open questions in NOTES.md and the
+// limits in README.md.
+import ./application { Deposit, Papers, Stub }
+import ./income
+import ./money { Usd }
+import ./samples { deposit, statement, stub, today }
+import ./standards { Evidence }
+
+fn monthly(people: [Papers]) -> Usd { income.assess(people, today(), Evidence {}).monthly }
+
+fn earned(stubs: [Stub], deposits: [Deposit]) -> Usd {
+  monthly([Papers { stubs, statements: [statement("1", deposits)] }])
+}
+
+// These come to $2,600.00 a month.
+fn acme_stubs() -> List<Stub> { [0, 14, 28].map(days => stub(days, 1200, 900)) }
+
+fn every_two_weeks(amounts: [Usd], from: Str) -> List<Deposit> {
+  List.filled_by(amounts.size, n => deposit(n * 14, amounts[n], from))
+}
+
+test "part of a paycheck counts again if another of the job's stubs matches to the cent" {
+  stubs = acme_stubs() + [stub(42, 1200, 900)]
+  parts = every_two_weeks([600, 600, 600], "BRANCH")
+  expect earned(stubs, parts) == 2600
+  expect earned(stubs, parts + [deposit(42, 900, "ADP")]) == 3900
+}
+
+test "part of a paycheck counts again if a larger deposit has taken its place" {
+  parts = every_two_weeks([300, 300, 300], "ADP")
+  rent = every_two_weeks([800, 800, 800], "LODGER")
+  expect earned(acme_stubs(), parts + rent) == 3250  // The lodger was taken for the employer.
+  expect earned(acme_stubs(), parts + rent.map(each => Deposit { ..each, not_wages: true }))
+    == 4333.33
+}
+
+test "a paycheck counts again if it's deposited with something more" {
+  expect earned(acme_stubs(), every_two_weeks([945, 945, 945], "ADP")) == 4647.50
+}
+
+test "part of a paycheck counts again in an account that its owner didn't hand in" {
+  partner = Papers { statements: [statement("1", every_two_weeks([600, 600, 600], "ADP"))] }
+  expect monthly([Papers { stubs: acme_stubs() }, partner]) == 3900
+}
+
+test "part of a paycheck counts again if another job accounts for it" {
+  stubs = acme_stubs() + [7, 21, 35].map(days => stub(days, 600, 450, "Bolt"))
+  bolt = [7, 21, 35].map(days => deposit(days, 450, "ADP"))
+  expect earned(stubs, bolt) == 3900
+  expect earned(stubs, bolt + every_two_weeks([600, 600, 600], "ADP")) == 5200
+}
+
+test "an odd payment changes an income if regular stubs look odd among net deposits" {
+  stubs = [stub(0, 1200, 750), stub(14, 1200, 750)]
+  deposits = every_two_weeks([750, 750, 750, 750], "Acme")
+  expect earned(stubs, deposits) == 2112.50
+  expect earned(stubs, deposits + [deposit(7, 45, "Acme")]) == 2442.14
+}
+
+test "an extra stub hides a paycheck unless it's a marked bonus that couldn't be in it" {
+  deposits = every_two_weeks([900, 900, 900, 900, 900, 900], "Acme")
+  expect earned([], deposits) == 1950
+  expect earned([stub(29, 100, 80)], deposits) == 1661.11
+  expect earned([Stub { ..stub(29, 2000, 1400), bonus: 2000 }], deposits) == 1625
+
+  uneven = every_two_weeks([900, 900, 910, 900, 900, 900], "Acme")
+  expect earned([Stub { ..stub(29, 100, 80), bonus: 100 }], uneven) == 1625
+
+  // Showing that payday's own stub cures it.
+  expect earned([Stub { ..stub(29, 100, 80), bonus: 100 }, stub(28, 910, 910)], uneven) == 1953.61
+}
