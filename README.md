@@ -88,13 +88,35 @@ pub fn is_declined(application_json: Str) -> Bool {
 
 ## What's proved
 These hold for every call that returns.
+
+**The decision**
 - Renaming applicants or guarantors, or reordering the applicants, changes nothing in the decision.
 - Every unexpired voucher comes off the rent, and the income test uses only what's left. A household whose vouchers cover the rent is accepted.
-- Given the figures for income, savings and the best guarantor, the verdict is the one in the table above, and higher figures never make it worse.
-- Each alternative's amount, once it's in those figures, gets at least the verdict that it promises, and a cent less doesn't. Every way to a better verdict that the standards allow is offered, except an extra deposit for an income that wouldn't need one.
-- Exact matching neither loses nor doubles a cent of the deposits. What it gives to a stub is near the stub's date and adds up to its net pay. It never leaves over both a stub and a deposit of that net pay near that date.
-- A stub's guess neither loses nor doubles a cent of the deposits. It takes only deposits from two days before the stub to four days after, and never brings the stub's deposits above its net pay. That it takes the right ones, or any, is only tested, and so is adding a guessed payer's other deposits.
-- If a job's paydays in the months under review are read as twice a month, it's never found to be paid every two weeks, nor the reverse. Reading the paydays is only tested.
+- Income and savings are worked out, as below, from all of the applicants' papers and nobody else's. The best guarantor is the one who earns the most, and each is credited with the income that they'd have if they applied alone.
+- Given those figures, the verdict is the one in the table above, and higher figures never make it worse. An extra deposit in the conditions is `months` times the share.
+- The report says that a guarantor qualifies just if their own income meets the standards. The conditions offer a guarantor's signature just if one qualifies, and a household that has one is never declined.
+- Each alternative's amount, once it's in the figures, gets at least the verdict that it promises, and a cent less doesn't. Every way to a better verdict that the standards allow is offered, except an extra deposit for an income that wouldn't need one.
+
+**Papers that repeat**
+- Statements with one account number make one account. Deposits with one date and amount count as often as on the statement that shows the most of them. The account has such a deposit with a mark just if some statement does.
+- One person's stubs with the same employer, date, gross and net count once, with the largest bonus. No other stub is lost.
+- Savings are the sum of each account's latest balance, if that's recent, and never less than nothing.
+
+**From payments to an income**
+- The deposits that an income lists, in its sources or set aside, add up to those in the accounts, to the cent. The gross pay that it lists adds up to the stubs'.
+- A stub, and a deposit of its net pay from two days before it to `late_deposit_days` after, never count as two payments. The exceptions are a stub whose own deposits already add up to its net pay, and a date and amount that's marked `not_wages`.
+- The money that's set aside as `bonus`, `one_time` or `transfer` adds up to just what was marked so, and the sources have no more than the rest. Sources have only payments in the months under review, and nothing in those months is set aside as outside them.
+- The income is the sum of its steady sources. A steady source's total and its one-time money add up to its payments, or to its stubs if it goes by those alone. Its monthly figure is that total, averaged over the periods that it reports, at its frequency, and rounded down.
+- If a source's paydays are read as twice a month, it's never found to be paid every two weeks, nor the reverse.
+- What exact matching gives to a stub is near the stub's date and adds up to its net pay. A stub's guess takes only deposits from two days before the stub to four days after, and never brings the stub's deposits above its net pay.
 
 ## What's only tested
-Getting from the papers to the figures is otherwise only tested: merging statements, dropping repeated stubs, finding split, partial or mistyped deposits, recognizing frequencies, setting one-time money aside, and adding up income and savings. So "a payment counts once" is proved of exact matching, and tested from end to end on generated households whose real pay is known. That odd payments between paydays change no income is tested on generated calendars of each frequency. The size of an extra deposit, the papers that could help, the letter and the JSON are tested too. Overflow is checked at run time.
+The proofs follow the money, and stop at the judgments about it. These are only tested:
+- Which spellings mean one payer, and which job or source a deposit joins, if any.
+- Finding split, partial or mistyped deposits. If one isn't found, it counts beside its stub, even if that stub is a bonus. So "a payment counts once" is proved of a deposit of the whole net pay, and otherwise tested on generated households whose real pay is known.
+- Whether a source is steady at all, how often it pays and over how many periods, and which unmarked money is one-time. That odd payments between paydays change no income is tested on generated calendars of each frequency.
+- The papers that could help, the letter and the JSON.
+
+The known cases in which pay counts twice, or an odd payment changes an income, are under "Pay that's only partly deposited" and "Odd payments". Tests hold them at today's answers.
+
+Overflow, and the limits on each amount and setting, are checked at run time.

@@ -416,7 +416,7 @@ spec fn SetAside.listed(self, column: Column) -> Int {
   match column {
     :deposits => @deposited.units
     :stubs if @is_on_stub => @amount.units
-    :bonuses if @reason is :bonus => @amount.units
+    :bonuses if @reason is :bonus and @is_on_stub => @amount.units
     :transfers if @reason is :transfer => @deposited.units
     :one_time if @reason is :one_time => @deposited.units
     else => 0
@@ -481,7 +481,8 @@ pub spec fn Source.is_sound(self, today: Date, rules: Evidence) -> Bool {
 }
 
 pub spec fn SetAside.is_sound(self, today: Date, rules: Evidence) -> Bool {
-  @reason is not :outside_review or not is_under_review(@date, today, rules)
+  (@is_on_stub or @amount == @deposited)
+    and (@reason is not :outside_review or not is_under_review(@date, today, rules))
 }
 
 // A source could count one payment twice only by having both of these, for the same money.
