@@ -61,6 +61,8 @@ test "a payday may be only so far off its schedule" {
   expect of_days([0, 14, 28, 47, 56, 70, 84, 98, 112, 126]) is none
   expect of_days([0, 15, 30, 52, 61, 76, 91])?.frequency == :semimonthly
   expect of_days([0, 15, 30, 53, 61, 76, 91]) is none
+  expect of_days([0, 15, 34, 52, 67, 82])?.frequency == :semimonthly
+  expect of_days([0, 15, 34, 53, 68, 83]) is none
   expect of_days([0, 30, 69, 91, 122])?.frequency == :monthly
   expect of_days([0, 30, 70, 91, 122]) is none
 }

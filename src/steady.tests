@@ -155,7 +155,7 @@ test "large paydays have to come as often as the standards ask, to count in full
 
 test "an extra check is set aside only if it differs from pay that's even and unbroken" {
   expect reading(even_pay(6, 14) + [(3, 1000)]) == (:biweekly, 1000)
-  expect reading(even_pay(6, 14) + [(3, 1200)]).0 is none
+  expect reading(even_pay(6, 14) + [(each(3, 73), 1200)]).0 is none
   expect reading(even_pay(6, 14) + [(3, 1000), (98, 1200)]).0 is none
   expect reading(even_pay(6, 14) + [(3, 400), (84, 500), (98, 500)]).0 is none
 }
