@@ -122,3 +122,14 @@ test "a guess about a guarantor can be answered too" {
   expect decide(every_way, application).leads.map(lead => "{lead.paper} {lead.about}")
     == ["not_wages ADP 0101", "not_wages PENSION"]
 }
+
+test "an overdrawn household is accepted once it shows the savings that it was asked for" {
+  applicant = Person { ..salaried("Ann", 2000), statements: [statement("1", [], -500)] }
+  var application = Application { date: today(), rent: 1000, applicants: [applicant] }
+  offers = decide(every_way, application).alternatives
+  offer = offers.first_where(each => each.way is :more_savings) else panic("savings are allowed")
+
+  application.applicants[0].statements.push(statement("2", [], offer.amount))
+  expect decide(every_way, application).verdict is :accept(_)
+  expect offer.amount == 12_500
+}
