@@ -183,8 +183,7 @@ fn Account.balance(self, today: Date, rules: Evidence) -> Usd? {
 
 // An overdraft comes off the other accounts. A household that owes more than it has has no savings.
 pub fn savings(held: [Account], today: Date, rules: Evidence) -> Savings {
-  claim result.total.units
-    == max(held.sum(account => account.balance(today, rules)?.units else 0), 0)
+  claim result.total.units == max(net_balance(held, today, rules), 0)
 
   var total = Usd(0), out_of_date = List<Text>()
   for account in held {
@@ -195,6 +194,10 @@ pub fn savings(held: [Account], today: Date, rules: Evidence) -> Savings {
   }
 
   Savings { total: max(total, 0), out_of_date }
+}
+
+pub spec fn net_balance(held: [Account], today: Date, rules: Evidence) -> Int {
+  held.sum(account => account.balance(today, rules)?.units else 0)
 }
 
 spec fn number_on(statement: Statement) -> Text { unicode.name_key(statement.account_number) }

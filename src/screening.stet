@@ -50,6 +50,14 @@ pub fn decide(standards: Standards, application: Application) -> Decision {
     guarantor_income(standards, person.papers(), today).monthly == result.figures.guarantor_income
   }
 
+  // The savings that are asked for bring the balances, overdrafts and all, to just what it takes.
+  claim every offer in result.alternatives {
+    if offer.way is :more_savings and standards.savings_months is some(months) {
+      bank.net_balance(bank.accounts(papers), today, standards.evidence) + offer.amount.units
+        == months * (result.required_income.units - result.figures.income.units)
+    }
+  }
+
   // Every voucher that hasn't expired comes off the rent before the income is tested.
   spec help = application.vouchers.sum(
     voucher => if voucher.expires is some(last) and last < application.date {
