@@ -35,7 +35,7 @@ Rules 2 and 9 below are the owner's, and the program falls short of them in thes
 - A payday that's odd and one-time for the whole job is so for its stubs alone too, however few they are. But one that keeps the job's schedule is judged among the stubs, since it may only be gross pay among net deposits.
 - If a job counts by its stubs alone, the "out of the ordinary" line gives only the money on stubs.
 - Papers dated after the review don't count. A voucher counts through the day that it expires.
-- Savings are each account's latest balance, if it's recent. Overdrafts come off the total.
+- Savings are each account's latest balance, if it's recent. Overdrafts come off the total. What's still owed after that is added to the savings that we ask for, and the JSON gives it as `overdraft`.
 - Guarantors' incomes aren't added together, and their savings don't count.
 - A guarantor's pay is guessed at as an applicant's is. Those payers get a `not_wages` lead after the applicants', though nothing else about a guarantor gets a lead.
 - A household with conditions is offered only the alternatives that would lift them. An extra deposit isn't offered for an income that would be accepted without one.

@@ -95,7 +95,7 @@ These hold for every call that returns.
 - Income and savings are worked out, as below, from all of the applicants' papers and nobody else's. The best guarantor is the one who earns the most, and each is credited with the income that they'd have if they applied alone.
 - Given those figures, the verdict is the one in the table above, and higher figures never make it worse. An extra deposit in the conditions is `months` times the share.
 - The report says that a guarantor qualifies just if their own income meets the standards. The conditions offer a guarantor's signature just if one qualifies, and a household that has one is never declined.
-- Each alternative's amount, once it's in the figures, gets at least the verdict that it promises, and a cent less doesn't. Every way to a better verdict that the standards allow is offered, except an extra deposit for an income that wouldn't need one.
+- Each alternative's amount, once it's in the figures, gets at least the verdict that it promises, and a cent less doesn't. The savings that are asked for also make up any overdraft. Every way to a better verdict that the standards allow is offered, except an extra deposit for an income that wouldn't need one.
 
 **Papers that repeat**
 - Statements with one account number make one account. Deposits with one date and amount count as often as on the statement that shows the most of them. The account has such a deposit with a mark just if some statement does.

@@ -3,12 +3,13 @@
 import ./money { Amount, Total, Usd }
 import ./standards { ExtraDeposit, Multiple, Standards }
 
-// All of these are monthly, except savings.
+// All of these are monthly, except savings and the overdraft.
 pub data Figures {
   rent: Amount,
   vouchers: Total = 0,
   income: Total = 0,
   savings: Total = 0,
+  overdraft: Total? = none,     // What the accounts owe, if that's more than they hold.
   guarantor_income: Total = 0,  // That of the guarantor who earns the most.
 }
 

@@ -10,8 +10,11 @@ import ./steady
 // The holders are the positions of the people who handed in its statements.
 pub data Account { number: Text, holders: List<Size>, statements: List<Statement> }
 
-// `out_of_date` has the numbers of the accounts that have no recent statement.
-pub data Savings { total: Total, out_of_date: List<Text> }
+pub data Savings {
+  total: Total,
+  overdraft: Total? = none,
+  out_of_date: List<Text>,  // The numbers of the accounts that have no recent statement.
+}
 
 pub fn accounts(people: [Papers]) -> List<Account> {
   // There's one account for each number, so a joint account can't count twice.
@@ -184,6 +187,7 @@ fn Account.balance(self, today: Date, rules: Evidence) -> Usd? {
 // An overdraft comes off the other accounts. A household that owes more than it has has no savings.
 pub fn savings(held: [Account], today: Date, rules: Evidence) -> Savings {
   claim result.total.units == max(net_balance(held, today, rules), 0)
+  claim result.total.units - (result.overdraft?.units else 0) == net_balance(held, today, rules)
 
   var total = Usd(0), out_of_date = List<Text>()
   for account in held {
@@ -193,7 +197,7 @@ pub fn savings(held: [Account], today: Date, rules: Evidence) -> Savings {
     }
   }
 
-  Savings { total: max(total, 0), out_of_date }
+  Savings { total: max(total, 0), overdraft: if total < 0 { -total } else { none }, out_of_date }
 }
 
 pub spec fn net_balance(held: [Account], today: Date, rules: Evidence) -> Int {

@@ -94,6 +94,9 @@ fn test_lines(report: Report) -> List<Text> {
         "Covering it for {months.with_noun("month", "months")} takes savings of {dollars(shortfall * months)}, "
           + "and {dollars(figures.savings)} was shown."
       )
+      if figures.overdraft is some(owed) {
+        lines.push("An overdraft of {dollars(owed)} has to be made up first.")
+      }
     }
   }
 

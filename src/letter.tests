@@ -166,3 +166,10 @@ test "the letter says why money isn't counted, and which papers could change tha
 
     """)
 }
+
+test "an overdraft is explained, since it adds to the savings that are asked for" {
+  statements = [statement("1", [], -700), statement("2", [], 200)]
+  text = letter_for(Person { ..salaried("Ann", 2000), statements })
+  expect text.contains("and $0.00 was shown.\n  An overdraft of $500.00 has to be made up first.\n")
+  expect text.contains("another $12,500.00 of savings")
+}

@@ -113,6 +113,7 @@ fn judge(standards: Standards, household: Anonymous) -> Decision {
     }),
     income: earned.monthly,
     savings: savings.total,
+    overdraft: savings.overdraft,
     guarantor_income: guarantors.map(each => each.monthly).max() else 0,
   }
 
