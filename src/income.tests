@@ -506,3 +506,24 @@ test "what's set aside is in order of date" {
   )
   expect found.set_aside.map(item => item.reason) == [:outside_review, :bonus, :one_time]
 }
+
+// The second statement repeats some of the first.
+fn with_excerpt(whole: [Deposit], excerpt: [Deposit]) -> Usd {
+  statements = [statement("1", whole), statement("1", excerpt, days_ago: 5)]
+  assess([Papers { statements }], today(), Evidence {}).monthly
+}
+
+fn pension() -> List<Deposit> { [5, 36, 66].map(days => deposit(days, 500, "Pension")) }
+
+test "a gift that's shown twice doesn't pass its mark to an equal deposit" {
+  gift = Deposit { ..deposit(5, 500, "Aunt"), one_time: true }
+  expect with_excerpt(pension() + [gift], [gift]) == 500
+}
+
+test "a payment that's shown twice doesn't take the place of an equal deposit" {
+  expect with_excerpt(pension() + [deposit(5, 500, "Aunt")], pension()[..1]) == 500
+}
+
+test "an excerpt that words a payer differently doesn't split an income" {
+  expect with_excerpt(pension(), [deposit(66, 500, "STATE RETIREMENT")]) == 500
+}
