@@ -65,9 +65,40 @@ test "the order of statements changes nothing, nor does that of one statement's 
   })))
 
   expect merged(statements).is_sorted() and merged(statements) == merged(statements.reversed())
+  expect merged(statements)
+    == merged(statements.map(each => Statement { ..each, deposits: each.deposits.reversed() }))
+}
 
-  // Of statements with the same date and balance, their deposits decide whose wording is kept.
-  dated = List.filled_by(statements.size, n => Statement { ..statements[n], date: ago(n) })
-  expect merged(dated)
-    == merged(dated.map(each => Statement { ..each, deposits: each.deposits.reversed() }))
+data Line { day: Day, from: Wording, one_time: Bool, transfer: Bool, not_wages: Bool }
+
+fn Line.deposit(self) -> Deposit {
+  Deposit {
+    ..deposit(@day, 50, @from.name),
+    one_time: @one_time,
+    transfer: @transfer,
+    not_wages: @not_wages,
+  }
+}
+
+test "a statement that only repeats some of another's lines changes nothing" (
+  lines: List<(Line, Bool)>,
+  excerpt_day: Day,
+) {
+  whole = statement(
+    "1",
+    lines.map(((line, _)) => line.deposit()) + [deposit(9, 1, "Interest")],
+    days_ago: 1,
+  )
+  repeated = lines.filter(((_, is_repeated)) => is_repeated).map(((line, _)) => line.deposit())
+
+  // The excerpt may spell a payer differently, leave marks off, or use other words altogether.
+  for excerpt in [
+    repeated,
+    repeated.map(each => Deposit { ..each, from: "{each.from}, Inc." }),
+    repeated.map(each => Deposit { date: each.date, amount: each.amount, from: each.from }),
+    repeated.map(each => Deposit { ..each, from: "Deposit" }),
+  ] {
+    expect merged([statement("1", excerpt, days_ago: excerpt_day), whole])
+      == whole.deposits.sorted()
+  }
 }
