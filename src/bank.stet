@@ -4,6 +4,7 @@ import time { Date }
 import unicode
 import ./application { Deposit, Papers, Statement }
 import ./money { Total, Usd }
+import ./payers
 import ./standards { Evidence }
 import ./steady
 
@@ -85,7 +86,7 @@ pub fn accounts(people: [Papers]) -> List<Account> {
 }
 
 // Returns each deposit once, in order. Two of one amount on one day are both real only if a single
-// statement shows both. Descriptions aren't compared, since two people may copy one differently.
+// statement shows both, since two people may describe one differently.
 pub fn Account.deposits(self) -> List<Deposit> {
   // A deposit counts as often as on the statement that shows it most, so none is lost or doubled.
   claim every entry: Entry { is_most_shown(copies(result, entry), @statements, entry) }
@@ -95,74 +96,116 @@ pub fn Account.deposits(self) -> List<Deposit> {
     is_marked(result, mark) == @statements.any(statement => is_marked(statement.deposits, mark))
   }
 
-  var found = Map<(Entry, Size), Deposit>()
-  in_order = @statements.sorted()
-  for at, statement in in_order {
+  // The first wording of a deposit is kept, so an excerpt can't rename part of a payer's series.
+  longest_first = @statements
+    .sorted_by(statement => statement.deposits.sorted())
+    .sorted_by(statement => -statement.deposits.size)
+
+  var found = List<Deposit>()
+  for at, statement in longest_first {
     invariant every entry: Entry {
-      is_most_shown(copies(found.values(), entry), in_order[..at], entry)
+      is_most_shown(copies(found, entry), longest_first[..at], entry)
     }
 
     invariant every mark: Mark {
-      is_marked(found.values(), mark) == in_order[..at].any(done => is_marked(done.deposits, mark))
+      is_marked(found, mark) == longest_first[..at].any(done => is_marked(done.deposits, mark))
     }
 
-    merge(edit found, statement.deposits.sorted())
+    found = merge(found, statement.deposits.sorted())
   }
 
-  found.values().sorted()
+  found.sorted()
 }
 
-// What two copies of a deposit have in common.
-data Entry { date: Date, amount: Usd }
+// What two deposits with one date and amount have in common, with the surest first.
+type Likeness = payer_and_marks | payer | marks | nothing_else
 
-// Adds one statement's deposits. Those with the same entry are numbered from 0.
-fn merge(edit found: Map<(Entry, Size), Deposit>, deposits: [Deposit]) {
-  proved require is_numbered(found)
+fn could_be_copies(a: Deposit, b: Deposit, likeness: Likeness) -> Bool {
+  a.date == b.date and a.amount == b.amount and match likeness {
+    :payer_and_marks => has_same_marks(a, b) and has_same_payer(a, b)
+    :payer => has_same_payer(a, b)
+    :marks => has_same_marks(a, b)
+    :nothing_else => true
+  }
+}
 
-  spec before = (old found).values()
-  claim is_numbered(found)
+fn has_same_payer(a: Deposit, b: Deposit) -> Bool {
+  payers.identify(a.from) == payers.identify(b.from)
+}
+
+fn has_same_marks(a: Deposit, b: Deposit) -> Bool {
+  a.one_time == b.one_time and a.transfer == b.transfer and a.not_wages == b.not_wages
+}
+
+// Adds one statement's deposits to those that are known already.
+fn merge(take known: List<Deposit>, take shown: List<Deposit>) -> List<Deposit> {
   claim every entry: Entry {
-    copies(found.values(), entry) == max(copies(before, entry), copies(deposits, entry))
+    copies(result, entry) == max(copies(old known, entry), copies(old shown, entry))
   }
 
   claim every mark: Mark {
-    is_marked(found.values(), mark) == (is_marked(before, mark) or is_marked(deposits, mark))
+    is_marked(result, mark) == (is_marked(old known, mark) or is_marked(old shown, mark))
   }
 
-  var seen = Map<Entry, Size>()
-  for at, deposit in deposits {
-    invariant is_numbered(found)
-    invariant every entry: Entry { (seen.get(entry) else 0) == copies(deposits[..at], entry) }
+  var on_both = take_copies(:payer_and_marks, edit known, edit shown)
+  on_both += take_copies(:payer, edit known, edit shown)
+  on_both += take_copies(:marks, edit known, edit shown)
+  on_both += take_copies(:nothing_else, edit known, edit shown)
+  on_both + known + shown
+}
+
+// Takes out the deposits that are in both lists, and returns each with the marks of either copy.
+fn take_copies(
+  likeness: Likeness,
+  edit known: List<Deposit>,
+  edit shown: List<Deposit>,
+) -> List<Deposit> {
+  claim every entry: Entry {
+    copies(result, entry) + copies(known, entry) == copies(old known, entry)
+      and copies(result, entry) + copies(shown, entry) == copies(old shown, entry)
+  }
+
+  claim if likeness is :nothing_else {
+    every entry: Entry { copies(known, entry) == 0 or copies(shown, entry) == 0 }
+  }
+
+  claim every mark: Mark {
+    (is_marked(result, mark) or is_marked(known, mark) or is_marked(shown, mark))
+      == (is_marked(old known, mark) or is_marked(old shown, mark))
+  }
+
+  var taken = List<Deposit>()
+  all = replace(edit known, [])
+  for at, deposit in all {
     invariant every entry: Entry {
-      copies(found.values(), entry) == max(copies(before, entry), copies(deposits[..at], entry))
+      copies(taken, entry) + copies(known, entry) == copies(all[..at], entry)
+        and copies(taken, entry) + copies(shown, entry) == copies(old shown, entry)
+    }
+
+    invariant if likeness is :nothing_else {
+      every entry: Entry { copies(known, entry) == 0 or copies(shown, entry) == 0 }
     }
 
     invariant every mark: Mark {
-      is_marked(found.values(), mark)
-        == (is_marked(before, mark) or is_marked(deposits[..at], mark))
+      (is_marked(taken, mark) or is_marked(known, mark) or is_marked(shown, mark))
+        == (is_marked(all[..at], mark) or is_marked(old shown, mark))
     }
 
-    entry = Entry { date: deposit.date, amount: deposit.amount }
-    nth = seen.get(entry) else 0
-    seen[entry] = nth + 1
-    spec earlier = found
-    edit kept = found.get_or_insert((entry, nth), deposit)
-    kept.one_time = kept.one_time or deposit.one_time
-    kept.transfer = kept.transfer or deposit.transfer
-    kept.not_wages = kept.not_wages or deposit.not_wages
-    prove every key, was in earlier {
-      found.get(key) is some(now) and every mark: Mark {
-        if has_mark(was, mark) { has_mark(now, mark) }
-      }
+    match shown.find_where(other => could_be_copies(deposit, other, likeness)) {
+      some(n) => taken.push(with_marks_of(deposit, shown.remove(n)))
+      none => known.push(deposit)
     }
+  }
 
-    prove every mark: Mark {
-      if has_mark(deposit, mark) { has_mark(found[(entry, nth)], mark) }
-    }
+  taken
+}
 
-    prove every mark: Mark {
-      if is_marked(earlier.values(), mark) { is_marked(found.values(), mark) }
-    }
+fn with_marks_of(deposit: Deposit, other: Deposit) -> Deposit {
+  Deposit {
+    ..deposit,
+    one_time: deposit.one_time or other.one_time,
+    transfer: deposit.transfer or other.transfer,
+    not_wages: deposit.not_wages or other.not_wages,
   }
 }
 
@@ -225,6 +268,9 @@ spec fn is_recent(statement: Statement, today: Date, rules: Evidence) -> Bool {
   0 <= time.days_between(statement.date, today) <= 31 + rules.grace_days
 }
 
+// What two copies of a deposit have in common.
+spec data Entry { date: Date, amount: Usd }
+
 spec fn is_copy(deposit: Deposit, entry: Entry) -> Bool {
   deposit.date == entry.date and deposit.amount == entry.amount
 }
@@ -250,9 +296,4 @@ spec fn has_mark(deposit: Deposit, mark: Mark) -> Bool {
 
 spec fn is_marked(deposits: [Deposit], mark: Mark) -> Bool {
   any deposit in deposits { has_mark(deposit, mark) }
-}
-
-spec fn is_numbered(found: Map<(Entry, Size), Deposit>) -> Bool {
-  (every key, kept in found { is_copy(kept, key.0) })
-    and every key: (Entry, Size) { found.has(key) == (key.1 < copies(found.values(), key.0)) }
 }
