@@ -527,3 +527,18 @@ test "a payment that's shown twice doesn't take the place of an equal deposit" {
 test "an excerpt that words a payer differently doesn't split an income" {
   expect with_excerpt(pension(), [deposit(66, 500, "STATE RETIREMENT")]) == 500
 }
+
+test "a stub counts once if a second copy punctuates its employer differently" {
+  (one, other) =
+    each(("Acme LLC", "Acme L.L.C."), ("Walmart", "Wal-Mart"), ("Acme Inc.", "Acme\u{a0}Inc."))
+  stubs = [0, 14, 28].flat_map(days => [stub(days, 1200, 900, one), stub(days, 1200, 900, other)])
+  expect income_of(stubs, []).monthly == 2600
+}
+
+test "a date that the bank adds doesn't split an income" {
+  wordings = each(
+    ["ACME 1/8", "ACME 12/25", "ACME 12/11"],
+    ["ACME-20270108", "ACME-20261225", "ACME-20261211"],
+  )
+  expect income_of([], List.filled_by(3, n => deposit(n * 14, 900, wordings[n]))).monthly == 1950
+}
