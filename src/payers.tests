@@ -1,0 +1,62 @@
+type Word = acme | wal | mart | joe | s | j | eleven
+
+const gaps: List<Text> = [
+  "",
+  " ",
+  "  ",
+  "-",
+  ".",
+  ". ",
+  ", ",
+  "'",
+  "’",
+  " & ",
+  "*",
+  "\u{a0}",
+  "\u{200b}",
+]
+
+const legal_forms: List<Text> = [
+  "",
+  " Inc",
+  ", Inc.",
+  ",Inc",
+  " LLC",
+  " L.L.C.",
+  ",L.L.C",
+  "\u{a0}Co.",
+]
+
+fn spell(name: [(Word, u8)]) -> Text {
+  name.map(((word, gap)) => "{gaps[Int(gap) % gaps.size]}{word.name}").join("")
+}
+
+fn plainly(name: [(Word, u8)]) -> Text { name.map(((word, _)) => word.name).join(" ") }
+
+test "a name is one payer, and a deposit mentions it, however it's spaced or punctuated" (
+  name: [(Word, u8); 3],
+) {
+  for form in legal_forms {
+    typed = spell(name).upper_ascii() + form
+    expect identify(typed) == identify(plainly(name))
+    expect identify(typed) != identify("{plainly(name)} Foods")
+    expect mentions(identify("DIR DEP {typed}"), identify(spell(name)))
+    expect mentions(identify("{plainly(name)} PAYROLL"), identify(typed))
+  }
+}
+
+type Month = Int where 1 <= it <= 12
+type Day = Int where 1 <= it <= 31
+
+test "no date in figures changes a payer" (name: [(Word, u8); 2], month: Month, day: Day) {
+  padded = "{month.zero_pad(2)}{day.zero_pad(2)}"
+  for date in [
+    " {month}/{day}",
+    " {month}/{day}/27",
+    "\u{a0}{padded}",
+    "-2027{padded}",
+    " ID:{padded}",
+  ] {
+    expect identify(plainly(name).replace(" ", "") + date) == identify(spell(name))
+  }
+}
