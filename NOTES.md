@@ -25,7 +25,7 @@ Rules 2 and 9 below are the owner's, and the program falls short of them in thes
 - But a stub that's all bonus leaves alone a deposit that's above both its gross and its net, if another of the job's paychecks was deposited in that same amount. Deposits that such stubs took don't count as those other paychecks.
 - Jobs guess at their pay in the order of their oldest stubs. A guessed payer's other deposits join a job only after every job has guessed.
 - An employer's other deposits join the same job. The job counts by its stubs alone if that gives more. A deposit that could belong to two jobs isn't counted.
-- Payers are compared without case, punctuation, words such as "Inc.", or words that have four or more digits.
+- Payers are compared without case, spacing, punctuation, words such as "Inc.", dates such as 1/8, or words that have four or more digits. If that leaves nothing, as in ACME-20270108, the parts that have no digits are compared.
 - One person's stubs with the same employer, date, gross and net are one stub. Deposits with the same date and amount on two statements of an account are one deposit. If there are several, those with the same payer pair off first, and then those with the same marks. The statement with the most deposits gives the wording.
 - A stub with no gross pay isn't a payday. The deposits that it takes aren't counted, and the letter says so. In the JSON, their reason is `no_gross_pay`.
 - Pay is weekly, every two weeks, twice a month, monthly or irregular. A skipped payday counts as zero.

@@ -152,15 +152,7 @@ fn Ledger.sort_deposits(edit self, banked: [Banked]) -> (List<Credit>, List<Cred
     }
 
     deposit = each.deposit
-    payer = payers.identify(deposit.from)
-    credit = Credit {
-      date: deposit.date,
-      amount: deposit.amount,
-      from: deposit.from,
-      payer,
-      account: each.account,
-    }
-
+    credit = Credit.new(deposit, each.account)
     if deposit.transfer {
       @leave_out(credit, :transfer)
     } else if deposit.one_time {

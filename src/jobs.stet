@@ -164,7 +164,7 @@ fn Job.new(pays: [Pay], accounts: [Account]) -> Job {
 
 fn Job.could_have_paid(self, credit: Credit) -> Bool {
   @accounts.has(credit.account)
-    and (@known_as.has(credit.payer) or payers.mentions(credit.payer, @pays[0].employer))
+    and (@known_as.has(credit.payer) or payers.mentions(credit.words, @pays[0].employer))
 }
 
 // The employer's deposit on a stub's payday is that stub's pay, even if a figure was mistyped.

@@ -1,9 +1,9 @@
 import ./bank
 import ./money { Usd }
-import ./samples { ago, statement, stub }
+import ./samples { ago, deposit, statement, stub }
 
 fn credit(days_ago: Int, amount: Usd, from: Str, account: Size = 0) -> Credit {
-  Credit { date: ago(days_ago), amount, from, payer: payers.identify(from), account }
+  Credit.new(deposit(days_ago, amount, from), account)
 }
 
 fn employment(people: [Papers], credits: [Credit]) -> Employment {

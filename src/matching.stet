@@ -1,12 +1,30 @@
 // Finds the deposits that add up to each stub's net pay, to the cent, or that could be part of it.
 import time { Date }
-import ./application { Stub }
+import ./application { Deposit, Stub }
 import ./money { Amount, Usd }
 import ./payers { Payer }
 import ./standards { LateDays }
 
 // A deposit that may be wages. `account` is the position of its account.
-pub data Credit { date: Date, amount: Amount, from: Text, payer: Payer, account: Size }
+pub data Credit {
+  date: Date,
+  amount: Amount,
+  from: Text,
+  payer: Payer,
+  words: List<Text>,
+  account: Size,
+}
+
+pub fn Credit.new(deposit: Deposit, account: Size) -> Credit {
+  Credit {
+    date: deposit.date,
+    amount: deposit.amount,
+    from: deposit.from,
+    payer: payers.identify(deposit.from),
+    words: payers.words_of(deposit.from),
+    account,
+  }
+}
 
 // A stub and the deposits that show the same payment. `earner` is the position of its owner.
 pub data Pay { stub: Stub, earner: Size, employer: Payer, deposits: List<Credit> = [] }
@@ -105,7 +123,7 @@ fn take_whole(
   at = credits.find_where(
     credit => credit.amount == pay.stub.net
       and pay.is_near(credit, days_late)
-      and (not needs_name or payers.mentions(credit.payer, pay.employer))
+      and (not needs_name or payers.mentions(credit.words, pay.employer))
   ) else return []
   [credits.remove(at)]
 }

@@ -1,7 +1,7 @@
-import ./samples { ago, stub }
+import ./samples { ago, deposit, stub }
 
 fn credit(days_ago: Int, amount: Usd, from: Str = "PAYROLL", account: Size = 0) -> Credit {
-  Credit { date: ago(days_ago), amount, from, payer: payers.identify(from), account }
+  Credit.new(deposit(days_ago, amount, from), account)
 }
 
 fn matched(stubs: [Stub], given: [Credit]) -> List<List<Credit>> {

@@ -40,8 +40,8 @@ test "a name is one payer, and a deposit mentions it, however it's spaced or pun
     typed = spell(name).upper_ascii() + form
     expect identify(typed) == identify(plainly(name))
     expect identify(typed) != identify("{plainly(name)} Foods")
-    expect mentions(identify("DIR DEP {typed}"), identify(spell(name)))
-    expect mentions(identify("{plainly(name)} PAYROLL"), identify(typed))
+    expect mentions(words_of("DIR DEP {typed}"), identify(spell(name)))
+    expect mentions(words_of("{plainly(name)} PAYROLL"), identify(typed))
   }
 }
 
