@@ -173,3 +173,18 @@ test "an overdraft is explained, since it adds to the savings that are asked for
   expect text.contains("and $0.00 was shown.\n  An overdraft of $500.00 has to be made up first.\n")
   expect text.contains("another $12,500.00 of savings")
 }
+
+test "a joint account counts once if its holders punctuate its number differently" {
+  deposits = [7, 38, 68].map(days => deposit(days, 2000, "ADP"))
+  applicants = [
+    Person { ..salaried("Ann", 2000), statements: [statement("1234 5678", deposits, 5000)] },
+    Person { name: "Bo", statements: [statement("1234-5678", deposits, 5000)] },
+  ]
+  text = write(report.review(every_way, Application { date: today(), rent: 1000, applicants }))
+  expect text.contains("steady income is $2,000.00") and text.contains("$5,000.00 was shown")
+}
+
+test "an account is named as its statement has it" {
+  applicant = Person { name: "Ann", statements: [statement("CU 4471", [], 500, 90)] }
+  expect letter_for(applicant).contains("Account CU 4471: a recent statement")
+}
