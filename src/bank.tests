@@ -102,3 +102,22 @@ test "a statement that only repeats some of another's lines changes nothing" (
       == whole.deposits.sorted()
   }
 }
+
+type Digit = Int where 0 <= it <= 1
+
+// Each digit comes with the choice of what's typed before it.
+fn typed(number: [(Digit, u8)]) -> Text {
+  gaps = ["", " ", "-", ".", "/", "#", " – ", "\u{a0}"]
+  number.map(((digit, gap)) => "{gaps[Int(gap) % gaps.size]}{digit}").join("")
+}
+
+test "two statements are of one account just if their numbers have the same letters and digits" (
+  one: [(Digit, u8); 3],
+  other: [(Digit, u8); 3],
+) {
+  is_same = one.map(each => each.0) == other.map(each => each.0)
+  first = statement("CU{typed(one)}", [], 100)
+  expect savings_of([first, statement("cu{typed(other)}", [], 100)]).total
+    == if is_same { 100 } else { 200 }
+  expect savings_of([first, statement("FN{typed(other)}", [], 100)]).total == 200
+}
