@@ -30,7 +30,7 @@ An optional `evidence` record says what it takes to show an income.
 See [samples/application.json](samples/application.json). Amounts are dollars and cents, up to a billion.
 - `date` is the day of the review.
 - A stub's `bonus` is the part of its gross that won't come again.
-- Statements with the same `account_number` are of one account, so give different accounts different numbers.
+- Statements with the same `account_number` are of one account, so give different accounts different numbers. Only its letters and digits are compared, in either case.
 - Income that's shown only by deposits isn't grossed up, and a balance counts as it stands.
 - List a joint account under each of its holders. It still counts once.
 - Mark a deposit `one_time` if it's a gift, a loan or a refund, and `transfer` if it's the household's own money. Regular transfers that aren't marked look like income.

@@ -8,7 +8,8 @@ import ./payers
 import ./standards { Evidence }
 import ./steady
 
-// The holders are the positions of the people who handed in its statements.
+// The number is only for comparing. The holders are the positions of the people who handed in its
+// statements.
 pub data Account { number: Text, holders: List<Size>, statements: List<Statement> }
 
 pub data Savings {
@@ -75,7 +76,7 @@ pub fn accounts(people: [Papers]) -> List<Account> {
         found.get(number_on(each)) is some(account) and account.holders.has(holder)
       }
 
-      number = unicode.name_key(statement.account_number)
+      number = letters_and_digits(statement.account_number)
       edit account = found.get_or_insert(number, Account { number, holders: [], statements: [] })
       account.holders.push_unique(holder)
       account.statements.push(statement)
@@ -83,6 +84,11 @@ pub fn accounts(people: [Papers]) -> List<Account> {
   }
 
   found.values().sorted_by(account => account.number)
+}
+
+fn letters_and_digits(number: Str) -> Text {
+  folded = unicode.name_key(number)
+  unicode.split_where(folded, c => not unicode.is_letter(c) and not unicode.is_digit(c)).join("")
 }
 
 // Returns each deposit once, in order. Two of one amount on one day are both real only if a single
@@ -236,7 +242,7 @@ pub fn savings(held: [Account], today: Date, rules: Evidence) -> Savings {
   for account in held {
     match account.balance(today, rules) {
       some(balance) => total += balance
-      none => out_of_date.push(account.number)
+      none => out_of_date.push(account.statements[0].account_number)
     }
   }
 
@@ -247,7 +253,7 @@ pub spec fn net_balance(held: [Account], today: Date, rules: Evidence) -> Int {
   held.sum(account => account.balance(today, rules)?.units else 0)
 }
 
-spec fn number_on(statement: Statement) -> Text { unicode.name_key(statement.account_number) }
+spec fn number_on(statement: Statement) -> Text { letters_and_digits(statement.account_number) }
 
 spec fn all_statements(people: [Papers]) -> [Statement] {
   people.flat_map(papers => papers.statements)
