@@ -542,3 +542,11 @@ test "a date that the bank adds doesn't split an income" {
   )
   expect income_of([], List.filled_by(3, n => deposit(n * 14, 900, wordings[n]))).monthly == 1950
 }
+
+test "a stub takes its owner's deposit before a housemate's equal one" {
+  (hers, his) = each(("1", "2"), ("2", "1"))
+  ann = Papers { stubs: biweekly_stubs(3), statements: [statement(hers, biweekly_deposits(6))] }
+  bo = Papers { statements: [statement(his, [0, 31, 61].map(days => deposit(days, 900, "SSA")))] }
+  found = assess([ann, bo], today(), Evidence {})
+  expect found.sources.map(source => source.finding.monthly()) == [2600, 900]
+}
