@@ -550,3 +550,32 @@ test "a stub takes its owner's deposit before a housemate's equal one" {
   found = assess([ann, bo], today(), Evidence {})
   expect found.sources.map(source => source.finding.monthly()) == [2600, 900]
 }
+
+type AnyLag = Int where -2 <= it <= 10
+data Banking { has_stub: Bool, is_split: Bool, lag: AnyLag }
+
+// Every paycheck is deposited in the earner's own accounts.
+fn banked_alone(number: Str, wording: Wording, checks: [Banking]) -> Papers {
+  var papers = Papers { statements: [statement("{number}C", []), statement("{number}S", [])] }
+  for nth, check in checks {
+    days_ago = 10 + nth * 14
+    if check.has_stub { papers.stubs.push(stub(days_ago, 1200, 900)) }
+    parts: List<Usd> = if check.is_split { [850, 50] } else { [900] }
+    lag = if check.is_split { min(check.lag, 4) } else { check.lag }
+    for at, part in parts {
+      papers.statements[at].deposits.push(deposit(days_ago - lag, part, wording.name))
+    }
+  }
+
+  papers
+}
+
+test "people who bank their own pay earn together what they earn apart" (
+  checks: [[Banking; 5]; 2],
+  wordings: [Wording; 2],
+) {
+  people = List.filled_by(2, n => banked_alone("{n}", wordings[n], checks[n]))
+  apart = people.flat_map(papers => assess([papers], today(), Evidence {}).sources)
+  together = assess(people, today(), Evidence {}).sources
+  expect together == apart or together == apart.reversed()
+}
