@@ -21,6 +21,7 @@ Rules 2 and 9 below are the owner's, and the program falls short of them in thes
 ## Other rules
 - Required income is rounded up to a cent, and each source's monthly income is rounded down.
 - A deposit may come two days before its stub. Split pay has to arrive within four days after it, either from one payer or as two deposits into two accounts on one day.
+- A stub's exact deposits are looked for in its owner's accounts, and only then in the other applicants'.
 - If a stub has no exact match, its employer's deposits in those same days are taken as that pay, even beyond its net pay. That goes for a payer that was guessed to be the employer, too.
 - But a stub that's all bonus leaves alone a deposit that's above both its gross and its net, if another of the job's paychecks was deposited in that same amount. Deposits that such stubs took don't count as those other paychecks.
 - Jobs guess at their pay in the order of their oldest stubs. A guessed payer's other deposits join a job only after every job has guessed.

@@ -108,7 +108,7 @@ pub fn assess(people: [Papers], today: Date, rules: Evidence) -> Income {
   ledger.leave_out_all(employment.unclear, :unclear_job)
   spec found = employment
   spec other_income = not_wages
-  ledger.add_other_income(employment.unrelated + not_wages, accounts)
+  ledger.add_other_income(employment.unrelated + not_wages)
 
   proof never_both(ledger, found, other_income, banked, rules.late_deposit_days)
   monthly = ledger.sources.sum(source => source.finding.monthly())
@@ -120,15 +120,16 @@ pub fn assess(people: [Papers], today: Date, rules: Evidence) -> Income {
   }
 }
 
-// `account` is the position of the deposit's account.
-data Banked { deposit: Deposit, account: Size }
+// The deposit's account and that account's holders are given by position.
+data Banked { deposit: Deposit, account: Size, holders: List<Size> }
 
 fn deposits_in(accounts: [Account]) -> List<Banked> {
   claim result.map(each => each.deposit) == accounts.flat_map(account => account.deposits())
 
   var banked = List<Banked>()
   for at, account in accounts {
-    banked += account.deposits().map(deposit => Banked { deposit, account: at })
+    banked += account.deposits()
+      .map(deposit => Banked { deposit, account: at, holders: account.holders })
   }
 
   banked
@@ -152,7 +153,7 @@ fn Ledger.sort_deposits(edit self, banked: [Banked]) -> (List<Credit>, List<Cred
     }
 
     deposit = each.deposit
-    credit = Credit.new(deposit, each.account)
+    credit = Credit.new(deposit, each.account, each.holders)
     if deposit.transfer {
       @leave_out(credit, :transfer)
     } else if deposit.one_time {
@@ -194,7 +195,7 @@ fn without_stub(credit: Credit) -> Payment {
   Payment { date: credit.date, amount: credit.amount, stub_net: none, deposited: credit.amount }
 }
 
-fn Ledger.add_other_income(edit self, credits: [Credit], accounts: [Account]) {
+fn Ledger.add_other_income(edit self, credits: [Credit]) {
   claim every sign: Sign {
     if @shows(sign) { (old self).shows(sign) or credits_show(credits, sign) }
   }
@@ -203,7 +204,7 @@ fn Ledger.add_other_income(edit self, credits: [Credit], accounts: [Account]) {
     @listed(column) == (old self).listed(column) + in_credits(credits, column)
   }
 
-  groups = by_payer(credits, accounts)
+  groups = by_payer(credits)
   for at, group in groups {
     invariant every sign: Sign {
       if @shows(sign) { (old self).shows(sign) or credits_show(credits, sign) }
@@ -220,13 +221,13 @@ fn Ledger.add_other_income(edit self, credits: [Credit], accounts: [Account]) {
 }
 
 // Two people who are paid by one agency, each into their own account, have two incomes.
-fn by_payer(credits: [Credit], accounts: [Account]) -> List<List<Credit>> {
+fn by_payer(credits: [Credit]) -> List<List<Credit>> {
   claim result.sum(group => cents(group)) == cents(credits)
   claim every group in result { are_among(group, credits) }
 
   var groups = Map<(payers.Payer, List<Size>), List<Credit>>()
   for credit in credits {
-    groups.get_or_insert((credit.payer, accounts[credit.account].holders), []).push(credit)
+    groups.get_or_insert((credit.payer, credit.holders), []).push(credit)
   }
 
   groups.values()

@@ -3,7 +3,7 @@ import ./money { Usd }
 import ./samples { ago, deposit, statement, stub }
 
 fn credit(days_ago: Int, amount: Usd, from: Str, account: Size = 0) -> Credit {
-  Credit.new(deposit(days_ago, amount, from), account)
+  Credit.new(deposit(days_ago, amount, from), account, holders: [account])
 }
 
 fn employment(people: [Papers], credits: [Credit]) -> Employment {

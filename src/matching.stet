@@ -5,7 +5,7 @@ import ./money { Amount, Usd }
 import ./payers { Payer }
 import ./standards { LateDays }
 
-// A deposit that may be wages. `account` is the position of its account.
+// A deposit that may be wages. Its account and that account's holders are given by position.
 pub data Credit {
   date: Date,
   amount: Amount,
@@ -13,9 +13,10 @@ pub data Credit {
   payer: Payer,
   words: List<Text>,
   account: Size,
+  holders: List<Size>,
 }
 
-pub fn Credit.new(deposit: Deposit, account: Size) -> Credit {
+pub fn Credit.new(deposit: Deposit, account: Size, holders: [Size]) -> Credit {
   Credit {
     date: deposit.date,
     amount: deposit.amount,
@@ -23,6 +24,7 @@ pub fn Credit.new(deposit: Deposit, account: Size) -> Credit {
     payer: payers.identify(deposit.from),
     words: payers.words_of(deposit.from),
     account,
+    holders,
   }
 }
 
@@ -45,6 +47,12 @@ pub fn Pay.is_near(self, credit: Credit, days_late: LateDays) -> Bool {
   -days_early <= @days_until(credit) <= days_late
 }
 
+type Reach = own_accounts | any_account
+
+fn Pay.reaches(self, credit: Credit, reach: Reach) -> Bool {
+  reach is :any_account or credit.holders.has(@earner)
+}
+
 // The surer kinds of match are made for every stub before the next kind is tried.
 type Pass = named | unnamed | split | pair | late
 
@@ -64,44 +72,80 @@ pub fn match_up(edit pays: List<Pay>, edit credits: List<Credit>, days_late: Lat
   // No stub and deposit that look like one payment are both left over, to be counted twice.
   claim every pay in pays { is_settled(pay, credits, days_late) }
 
+  unmatched = copy pays
+  all_credits = copy credits
+
+  // A housemate's equal deposit mustn't take the place of the earner's own.
+  match_surest_first(:own_accounts, edit pays, edit credits, days_late)
+  match_surest_first(:any_account, edit pays, edit credits, days_late)
+
   // Among equal checks that were banked late, prompt matches can take the wrong ones and strand the
   // last. Pairing them off in turn can't, so we try that too, and keep it if it explains more.
-  var in_turn = copy pays, left = copy credits
-  run_pass(:split, edit in_turn, edit left, days_late)
-  run_pass(:pair, edit in_turn, edit left, days_late)
-  run_pass(:late, edit in_turn, edit left, days_late)
+  for first in Reach.all {
+    var in_turn = copy unmatched, left = copy all_credits
+    match_in_turn(first, edit in_turn, edit left, days_late)
+    if first is :own_accounts {
+      match_in_turn(:any_account, edit in_turn, edit left, days_late)
+    }
 
-  run_pass(:named, edit pays, edit credits, days_late)
-  run_pass(:unnamed, edit pays, edit credits, days_late)
-  run_pass(:split, edit pays, edit credits, days_late)
-  run_pass(:pair, edit pays, edit credits, days_late)
-  run_pass(:late, edit pays, edit credits, days_late)
-
-  if left.sum(credit => credit.amount) < credits.sum(credit => credit.amount) {
-    pays = in_turn
-    credits = left
+    if left.sum(credit => credit.amount) < credits.sum(credit => credit.amount) {
+      pays = in_turn
+      credits = left
+    }
   }
 }
 
-fn run_pass(pass: Pass, edit pays: List<Pay>, edit credits: List<Credit>, days_late: LateDays) {
+fn match_surest_first(
+  reach: Reach,
+  edit pays: List<Pay>,
+  edit credits: List<Credit>,
+  days_late: LateDays,
+) {
+  proved require every pay in pays { is_sound(pay, days_late) }
+
+  run_pass(:named, reach, edit pays, edit credits, days_late)
+  run_pass(:unnamed, reach, edit pays, edit credits, days_late)
+  match_in_turn(reach, edit pays, edit credits, days_late)
+}
+
+fn match_in_turn(
+  reach: Reach,
+  edit pays: List<Pay>,
+  edit credits: List<Credit>,
+  days_late: LateDays,
+) {
+  proved require every pay in pays { is_sound(pay, days_late) }
+
+  run_pass(:split, reach, edit pays, edit credits, days_late)
+  run_pass(:pair, reach, edit pays, edit credits, days_late)
+  run_pass(:late, reach, edit pays, edit credits, days_late)
+}
+
+fn run_pass(
+  pass: Pass,
+  reach: Reach,
+  edit pays: List<Pay>,
+  edit credits: List<Credit>,
+  days_late: LateDays,
+) {
   proved require every pay in pays { is_sound(pay, days_late) }
 
   claim cents_in(pays, credits) == cents_in(old pays, old credits)
   claim same_stubs(pays, old pays)
   claim are_among(credits, old credits)
   claim every pay in pays { is_sound(pay, days_late) }
-  claim if pass is :late {
+  claim if pass is :late and reach is :any_account {
     every pay in pays { is_settled(pay, credits, days_late) }
   }
 
   for at in 0..pays.size {
     if not pays[at].deposits.is_empty() { continue }
     found = match pass {
-      :named => take_whole(pays[at], edit credits, usual_days_late, needs_name: true)
-      :unnamed => take_whole(pays[at], edit credits, usual_days_late)
-      :split => take_split(pays[at], edit credits)
-      :pair => take_pair(pays[at], edit credits)
-      :late => take_whole(pays[at], edit credits, days_late)
+      :named => take_whole(pays[at], reach, edit credits, usual_days_late, needs_name: true)
+      :unnamed => take_whole(pays[at], reach, edit credits, usual_days_late)
+      :split => take_split(pays[at], reach, edit credits)
+      :pair => take_pair(pays[at], reach, edit credits)
+      :late => take_whole(pays[at], reach, edit credits, days_late)
     }
 
     pays[at].deposits = found
@@ -110,26 +154,28 @@ fn run_pass(pass: Pass, edit pays: List<Pay>, edit credits: List<Credit>, days_l
 
 fn take_whole(
   pay: Pay,
+  reach: Reach,
   edit credits: List<Credit>,
   days_late: LateDays,
   needs_name: Bool = false,
 ) -> List<Credit> {
   claim is_taken(result, old credits, credits)
   claim pays_for(result, pay.stub, days_late)
-  claim if result.is_empty() and not needs_name {
+  claim if result.is_empty() and reach is :any_account and not needs_name {
     every credit in credits { not looks_like(credit, pay.stub, days_late) }
   }
 
   at = credits.find_where(
     credit => credit.amount == pay.stub.net
       and pay.is_near(credit, days_late)
+      and pay.reaches(credit, reach)
       and (not needs_name or payers.mentions(credit.words, pay.employer))
   ) else return []
   [credits.remove(at)]
 }
 
 // Pay that's split between accounts shows as all of one payer's deposits near the stub's date.
-fn take_split(pay: Pay, edit credits: List<Credit>) -> List<Credit> {
+fn take_split(pay: Pay, reach: Reach, edit credits: List<Credit>) -> List<Credit> {
   claim is_taken(result, old credits, credits)
   claim pays_for(result, pay.stub, usual_days_late)
 
@@ -139,11 +185,11 @@ fn take_split(pay: Pay, edit credits: List<Credit>) -> List<Credit> {
     invariant credits == old credits
 
     if group.size < 2 { continue }
-    parts = credits[start..end].filter(credit => is_part(credit, pay, payer))
+    parts = credits[start..end].filter(credit => is_part(credit, pay, reach, payer))
     if parts.sum(credit => credit.amount.units) == pay.stub.net.units {
       later = credits.split_off(end)
       near = credits.split_off(start)
-      credits.append(near.filter(credit => not is_part(credit, pay, payer)))
+      credits.append(near.filter(credit => not is_part(credit, pay, reach, payer)))
       credits.append(later)
       return parts
     }
@@ -163,21 +209,21 @@ fn usual_window(pay: Pay, credits: [Credit]) -> (Size, Size) {
   )
 }
 
-fn is_part(credit: Credit, pay: Pay, payer: Payer) -> Bool {
-  credit.payer == payer and pay.is_near(credit, usual_days_late)
+fn is_part(credit: Credit, pay: Pay, reach: Reach, payer: Payer) -> Bool {
+  credit.payer == payer and pay.reaches(credit, reach) and pay.is_near(credit, usual_days_late)
 }
 
 // Two banks may describe a payer differently, so any deposits on one day into two accounts will do.
-fn take_pair(pay: Pay, edit credits: List<Credit>) -> List<Credit> {
+fn take_pair(pay: Pay, reach: Reach, edit credits: List<Credit>) -> List<Credit> {
   claim is_taken(result, old credits, credits)
   claim pays_for(result, pay.stub, usual_days_late)
 
-  (first, second) = find_pair(pay, credits) else return []
+  (first, second) = find_pair(pay, reach, credits) else return []
   later = credits.remove(second)
   [credits.remove(first), later]
 }
 
-fn find_pair(pay: Pay, credits: [Credit]) -> (Size, Size)? {
+fn find_pair(pay: Pay, reach: Reach, credits: [Credit]) -> (Size, Size)? {
   claim if result is some((first, second)) {
     first < second < credits.size
       and credits[first].amount + credits[second].amount == pay.stub.net
@@ -188,11 +234,13 @@ fn find_pair(pay: Pay, credits: [Credit]) -> (Size, Size)? {
   (start, end) = usual_window(pay, credits)
   for first in start..end {
     one = credits[first]
-    if not pay.is_near(one, usual_days_late) { continue }
+    if not pay.is_near(one, usual_days_late) or not pay.reaches(one, reach) { continue }
     for second in first + 1..end {
       other = credits[second]
       if other.date != one.date { break }
-      if other.account != one.account and one.amount + other.amount == pay.stub.net {
+      if other.account != one.account
+          and one.amount + other.amount == pay.stub.net
+          and pay.reaches(other, reach) {
         return (first, second)
       }
     }

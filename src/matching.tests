@@ -1,7 +1,13 @@
 import ./samples { ago, deposit, stub }
 
-fn credit(days_ago: Int, amount: Usd, from: Str = "PAYROLL", account: Size = 0) -> Credit {
-  Credit.new(deposit(days_ago, amount, from), account)
+fn credit(
+  days_ago: Int,
+  amount: Usd,
+  from: Str = "PAYROLL",
+  account: Size = 0,
+  holder: Size = 0,
+) -> Credit {
+  Credit.new(deposit(days_ago, amount, from), account, holders: [holder])
 }
 
 fn matched(stubs: [Stub], given: [Credit]) -> List<List<Credit>> {
@@ -57,9 +63,15 @@ type Day = Int where 0 <= it <= 40
 type Lag = Int where -2 <= it <= 10
 type Net = Int where 800 <= it <= 801
 
-test "however checks overlap, each deposited one finds a stub" (checks: List<(Day, Net, Lag?)>) {
-  stubs = checks.map(((day, net, _)) => stub(day, 1000, Usd(net))).sorted()
-  credits = checks.filter_map(((day, net, lag)) => lag.map(days => credit(day - days, Usd(net))))
+test "however checks overlap, each deposited one finds a stub" (
+  checks: List<(Day, Net, Lag?, Bool)>,
+) {
+  stubs = checks.map(((day, net, _, _)) => stub(day, 1000, Usd(net))).sorted()
+  credits = checks.filter_map(
+    ((day, net, lag, is_own)) => lag.map(
+      days => credit(day - days, Usd(net), holder: if is_own { 0 } else { 1 })
+    )
+  )
   found = matched(stubs, credits.sorted_by(each => each.date))
   expect found.sum(deposits => deposits.size) == credits.size
 }
@@ -77,4 +89,12 @@ test "split pay is matched whichever way the other checks pair off" {
   // Here pairing off in turn would give the second check to the wrong week.
   expect matched([split, stub(20, 1000, 800), stub(13, 1000, 800)], parts + [first])
     == [parts, [], [first]]
+}
+
+test "checks that pair off in turn do so in their owner's accounts first" {
+  (theirs, first, second) = (credit(14, 800, holder: 1), credit(13, 800), credit(5, 800))
+  (early, late) = (credit(33, 700), credit(25, 700))
+  stubs = [stub(40, 1000, 700), stub(32, 1000, 700), stub(13, 1000, 800), stub(5, 1000, 800)]
+  expect matched(stubs, [early, late, theirs, first, second])
+    == [[early], [late], [first], [second]]
 }
