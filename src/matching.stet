@@ -180,17 +180,23 @@ fn take_split(pay: Pay, reach: Reach, edit credits: List<Credit>) -> List<Credit
   claim pays_for(result, pay.stub, usual_days_late)
 
   (start, end) = usual_window(pay, credits)
-  groups = credits[start..end].group_by(credit => credit.payer)
-  for payer, group in groups {
+  var totals = Map<Payer, Usd>()
+  for credit in credits[start..end] {
+    if pay.reaches(credit, reach) { totals.get_or_insert(credit.payer, 0) += credit.amount }
+  }
+
+  for payer, total in totals {
     invariant credits == old credits
 
-    if group.size < 2 { continue }
+    if total != pay.stub.net { continue }
     parts = credits[start..end].filter(credit => is_part(credit, pay, reach, payer))
-    if parts.sum(credit => credit.amount.units) == pay.stub.net.units {
+    if parts.size >= 2 and parts.sum(credit => credit.amount.units) == pay.stub.net.units {
       later = credits.split_off(end)
       near = credits.split_off(start)
       credits.append(near.filter(credit => not is_part(credit, pay, reach, payer)))
       credits.append(later)
+      prove cents(parts) + cents(near.filter(credit => not is_part(credit, pay, reach, payer)))
+        == cents(near)
       return parts
     }
   }
@@ -232,17 +238,29 @@ fn find_pair(pay: Pay, reach: Reach, credits: [Credit]) -> (Size, Size)? {
   }
 
   (start, end) = usual_window(pay, credits)
+  var by_amount = Map<(Date, Usd), List<Size>>()
+  for at in start..end {
+    invariant every key, positions in by_amount {
+      every n in positions {
+        n < end and credits[n].date == key.0 and credits[n].amount == key.1
+      }
+    }
+
+    credit = credits[at]
+    if pay.reaches(credit, reach) {
+      by_amount.get_or_insert((credit.date, credit.amount), []).push(at)
+    }
+  }
+
+  // If a deposit has no partner, nor has an equal one in the same account.
+  var tried = Set<(Date, Usd, Size)>()
   for first in start..end {
     one = credits[first]
     if not pay.is_near(one, usual_days_late) or not pay.reaches(one, reach) { continue }
-    for second in first + 1..end {
-      other = credits[second]
-      if other.date != one.date { break }
-      if other.account != one.account
-          and one.amount + other.amount == pay.stub.net
-          and pay.reaches(other, reach) {
-        return (first, second)
-      }
+    partners = by_amount.get((one.date, pay.stub.net - one.amount)) else continue
+    if not tried.add((one.date, one.amount, one.account)) { continue }
+    for second in partners {
+      if second > first and credits[second].account != one.account { return (first, second) }
     }
   }
 

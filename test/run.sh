@@ -25,16 +25,17 @@ sed 's/"from": "Job/"from": "ADP/g; s/"amount": 2/"amount": 1.5/g' application.j
 "$PROGRAM" standards.json partial.json > out
 grep -qF 'steady income is $4,600.00 a month' out
 
-# 3,000 stubs and deposits on one day take a few seconds, and minutes if the work grows with the cube
-# of the papers. The arguments are the net pay, and how many amounts and accounts the deposits have.
+# 3,000 stubs and deposits on one day take a few seconds, and minutes if the work grows with the
+# cube of the papers. The arguments are the net pay, and how many different amounts, accounts and
+# payers the deposits have.
 crowd() {
   python3 - "$@" > crowd.json <<'END'
 import json, sys
 
-net, amounts, accounts = map(int, sys.argv[1:])
+net, amounts, accounts, payers = map(int, sys.argv[1:])
 day = "2027-01-08"
 stubs = [{"employer": "Acme", "date": day, "gross": 5000 + n, "net": net} for n in range(3000)]
-deposits = [{"from": "ADP", "date": day, "amount": 1 + n % amounts} for n in range(3000)]
+deposits = [{"from": f"ADP {n % payers}", "date": day, "amount": 1 + n % amounts} for n in range(3000)]
 statements = [
     {"account_number": str(n), "date": day, "balance": 0, "deposits": deposits[n::accounts]}
     for n in range(accounts)
@@ -46,10 +47,11 @@ END
   grep -qF 'steady income is $0.00 a month' out
 }
 
-crowd 3 1 2
-crowd 2 1 1
-crowd 3001 3000 1
-crowd 3 1 3000
+crowd 3 1 2 1
+crowd 2 1 1 1
+crowd 3001 3000 1 1
+crowd 3 1 3000 1
+crowd 5 1 1 999
 
 code=0
 "$PROGRAM" standards.json missing.json 2> err || code=$?
