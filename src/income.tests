@@ -579,3 +579,14 @@ test "people who bank their own pay earn together what they earn apart" (
   together = assess(people, today(), Evidence {}).sources
   expect together == apart or together == apart.reversed()
 }
+
+test "pay that always reaches the bank four days after its stub isn't taken for weekly" {
+  stubs = [4, 18].map(days => stub(days, 1200, 900))
+  expect income_of(stubs, biweekly_deposits(3)).monthly == 2383.33
+}
+
+test "a check that's banked a week late isn't added to the next week's stub" {
+  stubs = [1, 2, 3].map(week => stub(week * 7, 600, Usd(480 + week)))
+  deposits = [1, 2, 3, 4].map(week => deposit(week * 7 - 7, Usd(480 + week), "Branch"))
+  expect income_of(stubs, deposits).monthly == 2600
+}
