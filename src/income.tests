@@ -590,3 +590,50 @@ test "a check that's banked a week late isn't added to the next week's stub" {
   deposits = [1, 2, 3, 4].map(week => deposit(week * 7 - 7, Usd(480 + week), "Branch"))
   expect income_of(stubs, deposits).monthly == 2600
 }
+
+// Each check differs by a dollar, so that it's plain which deposit is whose.
+fn banked_after(lag: Int, paydays: [Date], has_stub: [Bool], review: Date) -> Source {
+  var papers = Papers { statements: [statement("1", [])] }
+  for n, date in paydays {
+    check = Stub { date, gross: Usd(1200 + n), net: Usd(900 + n), employer: "Acme" }
+    if has_stub[n] { papers.stubs.push(check) }
+    papers.statements[0].deposits.push(Deposit {
+      date: later(date, lag),
+      amount: check.net,
+      from: "ADP",
+    })
+  }
+
+  assess([papers], review, Evidence { review_months: 24 }).sources[0]
+}
+
+fn later(date: Date, days: Int) -> Date { date.plus_days(days) else panic("it's in range") }
+
+test "how long pay always takes to reach the bank changes no income, whichever stubs are shown" (
+  start: u8,
+  count: PaydayCount,
+  has_stub: [Bool; 12],
+  lag: AnyLag,
+) {
+  for frequency in Frequency.all {
+    // A few paydays twice a month can be misread even with no lag, so these have half a year.
+    paydays = match frequency {
+      :weekly | :biweekly => List.filled_by(count, n => ago(-n * frequency.days()))
+      :semimonthly => calendar(frequency, start, 12)
+      :monthly => calendar(frequency, start, count)
+    }
+
+    last = paydays[paydays.size - 1]
+    expected = banked_after(0, paydays, has_stub, later(last, 10)).finding.monthly()
+    found = banked_after(lag, paydays, has_stub, later(last, 10))
+
+    // By the owner's rule, the dates as they're shown choose between these two frequencies.
+    as_shown = found.payments.map(each => Paid { date: each.date, amount: each.amount })
+    if steady.frequency_of(as_shown, Evidence {}) is some(shown)
+        and (frequency, shown) is (:biweekly, :semimonthly) | (:semimonthly, :biweekly) {
+      expect found.finding is :steady(average) and average.frequency == shown
+    } else {
+      expect expected > 0 and found.finding.monthly() == expected
+    }
+  }
+}
