@@ -29,6 +29,7 @@ Rules 2 and 9 below are the owner's, and the program falls short of them in thes
 - Payers are compared without case, spacing, punctuation, words such as "Inc.", dates such as 1/8, or words that have four or more digits. If that leaves nothing, as in ACME-20270108, the parts that have no digits are compared.
 - One person's stubs with the same employer, date, gross and net are one stub. Deposits with the same date and amount on two statements of an account are one deposit. If there are several, those with the same payer pair off first, and then those with the same marks. The statement with the most deposits gives the wording.
 - A stub with no gross pay isn't a payday. The deposits that it takes aren't counted, and the letter says so. In the JSON, their reason is `no_gross_pay`.
+- A job's deposits that have no stub are dated back by the median delay from its stubs to their deposits. That's done only if the paydays then keep an unbroken schedule, and either keep it better or are more in number. It never makes fewer paydays, and never turns twice a month into every two weeks or the reverse. The letter still gives the bank's dates.
 - Pay is weekly, every two weeks, twice a month, monthly or irregular. A skipped payday counts as zero.
 - Irregular pay is averaged over the months since its first payment, counted back from the review. It stops as monthly pay does.
 - A payday (or a month of irregular pay) over twice the median counts as the median, unless there are `min_paydays` such.

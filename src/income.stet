@@ -292,7 +292,7 @@ fn Ledger.add_job(edit self, job: Job) {
     if @add_stub(payer, pay) is some(payment) { payments.push(payment) }
   }
 
-  @add_source(payer, payments)
+  @add_source(payer, payments, job.usual_lag())
 }
 
 // Sets a stub's bonus aside, and returns its regular pay. A stub that has none isn't a payday, and
@@ -327,7 +327,7 @@ fn Ledger.add_stub(edit self, payer: Str, pay: Pay) -> Payment? {
   Payment { date: stub.date, amount: stub.gross - stub.bonus, stub_net: stub.net, deposited }
 }
 
-fn Ledger.add_source(edit self, payer: Str, all: [Payment]) {
+fn Ledger.add_source(edit self, payer: Str, all: [Payment], usual_lag: Int = 0) {
   claim every sign: Sign {
     if @shows(sign) { (old self).shows(sign) or payments_show(all, sign) }
   }
@@ -361,28 +361,48 @@ fn Ledger.add_source(edit self, payer: Str, all: [Payment]) {
 
   if payments.is_empty() { return }
 
-  (finding, by_stubs_alone) = @measure(payments)
+  (finding, by_stubs_alone) = @measure(payments, usual_lag)
   @sources.push(Source { payer, finding, by_stubs_alone, payments })
 }
 
 // Returns the finding, and whether it goes by the stubs alone.
-fn Ledger.measure(self, payments: [Payment]) -> (Finding, Bool) {
+fn Ledger.measure(self, payments: [Payment], usual_lag: Int) -> (Finding, Bool) {
   claim result.0.accounts_for(counted(payments, result.1))
   claim result.0.keeps_to(steady.frequency_of(as_paid(payments), @rules))
 
-  all = as_paid(payments)
+  // A stub has its payday's date and a deposit has the bank's, which can make even pay look uneven.
+  as_shown = as_paid(payments)
+  is_lagging = steady.is_better_dating(as_shown, as_paid(payments, usual_lag), @rules)
+  lag = if is_lagging { usual_lag } else { 0 }
+  all = as_paid(payments, lag)
   stubs = as_paid(payments.filter(payment => payment.stub_net is not none))
-  whole = steady.frequency_of(all, @rules)
-  by_all = steady.measure(all, @today, @rules, whole)
+
+  // The lag is only an estimate, so it never chooses between these two frequencies.
+  shown = steady.frequency_of(as_shown, @rules)
+  whole = if shown is some(:biweekly | :semimonthly) {
+    shown
+  } else {
+    steady.frequency_of(all, @rules)
+  }
+
+  // Pay isn't overdue while it's on its way to the bank.
+  by_all = steady.measure(all, days_before(@today, max(lag, 0)), @rules, whole)
   by_stubs = steady.measure(stubs, @today, @rules, whole, steady.extra_days_of(all, @rules))
 
   // Deposits are net of tax, so averaging them in could punish someone for showing more statements.
   if by_stubs.monthly() > by_all.monthly() { (by_stubs, true) } else { (by_all, false) }
 }
 
-fn as_paid(payments: [Payment]) -> List<Paid> {
-  payments.map(each => Paid { date: each.date, amount: each.amount })
+// A deposit with no stub is taken to have come `lag` days after its payday.
+fn as_paid(payments: [Payment], lag: Int = 0) -> List<Paid> {
+  payments.map(each => Paid {
+    date: if each.stub_net is none { days_before(each.date, lag) } else { each.date },
+    amount: each.amount,
+  })
 }
+
+// A date that would fall off either end of the calendar stays as it is.
+fn days_before(date: Date, days: Int) -> Date { date.plus_days(-days) else date }
 
 // The sums that have to come out the same in the papers and in the income, in cents. The last three
 // are of money that's set aside.

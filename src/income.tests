@@ -288,9 +288,12 @@ test "two small payments that are dated together make a payday that isn't odd" {
   deposits = pay + [deposit(27, 407.51, "ADP")]
   expect income_of(stubs, deposits + [deposit(28, 407.50, "ADP")]).monthly == 3973.66
 
-  source = income_of(stubs, deposits + [deposit(each(27, 28), 407.51, "ADP")]).sources[0]
+  // If the stub takes the earlier deposit, allowing for that lag parts the two again.
+  (days_ago, monthly): (Int, Usd) = each((27, 0), (28, 3973.66))
+  source = income_of(stubs, deposits + [deposit(days_ago, 407.51, "ADP")]).sources[0]
   expect source.payments.count(payment => payment.date == ago(27)) == 2
-  expect source.finding == :too_few_months
+  expect source.finding.monthly() == monthly
+  expect (source.finding == :too_few_months) == (days_ago == 27)
 }
 
 test "one or two odd payments between paydays neither raise nor lower an income" (
@@ -636,4 +639,23 @@ test "how long pay always takes to reach the bank changes no income, whichever s
       expect expected > 0 and found.finding.monthly() == expected
     }
   }
+}
+
+test "one check that was banked late doesn't move the paydays of those that weren't" {
+  deposits = [0, 14, 21].map(days => deposit(days, 900, "ADP"))
+  expect income_of([stub(28, 1200, 900)], deposits).monthly == 2166.66
+}
+
+test "allowing for the bank's delay doesn't add an extra check to a payday" {
+  stubs = [3, 17, 31].map(days => stub(days, 1200, 900))
+  expect income_of(stubs, biweekly_deposits(3) + [deposit(14, 1000, "ADP WAGES")]).monthly == 2600
+}
+
+test "pay that's slow to reach the bank stops when its deposits do" {
+  incomes = [17, 18].map(last => {
+    deposits = [0, 7, 14].map(days => deposit(last + days, 900, "ADP"))
+    income_of([stub(last + 18, 1200, 900)], deposits).monthly
+  })
+
+  expect incomes == [4333.33, 0]
 }

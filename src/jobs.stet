@@ -162,6 +162,14 @@ fn Job.new(pays: [Pay], accounts: [Account]) -> Job {
   job
 }
 
+// The median of the days from a stub to its deposit.
+pub fn Job.usual_lag(self) -> Int {
+  deposited = @pays.filter(pay => not pay.deposits.is_empty() and not pay.stub.is_all_bonus())
+  if deposited.is_empty() { return 0 }
+  lags = deposited.map(pay => pay.days_until(pay.deposits[0]))
+  lags.sorted()[lags.size / 2]
+}
+
 fn Job.could_have_paid(self, credit: Credit) -> Bool {
   @accounts.has(credit.account)
     and (@known_as.has(credit.payer) or payers.mentions(credit.words, @pays[0].employer))

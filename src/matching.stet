@@ -41,7 +41,7 @@ pub fn Pay.matches_to_the_cent(self) -> Bool {
 const days_early = 2
 pub const usual_days_late = 4
 
-fn Pay.days_until(self, credit: Credit) -> Int { time.days_between(@stub.date, credit.date) }
+pub fn Pay.days_until(self, credit: Credit) -> Int { time.days_between(@stub.date, credit.date) }
 
 pub fn Pay.is_near(self, credit: Credit, days_late: LateDays) -> Bool {
   -days_early <= @days_until(credit) <= days_late

@@ -22,12 +22,20 @@ pub data Schedule { frequency: Frequency, periods: Int }
 data Fit { schedule: Schedule, spread: Int }
 
 // Returns the schedule that fits the paydays best, or none if they're irregular.
-pub fn recognize(paydays: [Date]) -> Schedule? {
+pub fn recognize(paydays: [Date]) -> Schedule? { best_fit(paydays)?.schedule }
+
+// How far the paydays stray from their schedule, if they keep one with none skipped.
+pub fn spread_if_unbroken(paydays: [Date]) -> Int? {
+  found = try best_fit(paydays)
+  if found.schedule.periods == paydays.size { found.spread } else { none }
+}
+
+fn best_fit(paydays: [Date]) -> Fit? {
   require paydays.is_sorted()
 
   if paydays.size < 2 { return none }
   fits = Frequency.all.filter_map(frequency => fit(paydays, frequency))
-  fits.min_by(found => found.spread)?.schedule
+  fits.min_by(found => found.spread)
 }
 
 // A few paydays can't tell every two weeks from twice a month. So if they're part of a series that

@@ -40,8 +40,6 @@ pub fn measure(
   whole: Frequency? = none,
   extra_days: [Date] = [],
 ) -> Finding {
-  require payments.all(paid => is_in_review(paid.date, today, rules))
-
   claim result.accounts_for(cents(payments))
   claim result.keeps_to(whole)
 
@@ -84,6 +82,20 @@ pub fn extra_days_of(payments: [Paid], rules: Evidence) -> List<Date> {
   split.odd
     .filter(paid => obscures(by_day([paid] + copy split.others), split.frequency))
     .map(paid => paid.date)
+}
+
+// Compares two ways of dating the same payments. The second is better only if it keeps an unbroken
+// schedule, and never by making two paydays into one.
+pub fn is_better_dating(given: [Paid], moved: [Paid], rules: Evidence) -> Bool {
+  (before, after) = (by_day(given), by_day(moved))
+  spread = spread_of(after, rules) else return false
+  if after.size != before.size { return after.size > before.size }
+  spread < (spread_of(before, rules) else return true)
+}
+
+fn spread_of(paydays: [Paid], rules: Evidence) -> Int? {
+  odd = split_odd(paydays, rules)?.odd else []
+  schedule.spread_if_unbroken(paydays.filter(paid => not odd.has(paid)).map(paid => paid.date))
 }
 
 fn by_day(payments: [Paid]) -> List<Paid> {
