@@ -1,4 +1,5 @@
 import ./application { Deposit }
+import ./money { Usd }
 import ./samples { ago, deposit, every_way, income_only, salaried, statement, stub, today }
 
 test "applicants' incomes add up" {
@@ -132,4 +133,40 @@ test "an overdrawn household is accepted once it shows the savings that it was a
   application.applicants[0].statements.push(statement("2", [], offer.amount))
   expect decide(every_way, application).verdict is :accept(_)
   expect offer.amount == 12_500
+}
+
+// They're paid this much a month into account 1.
+fn joint_holders(pay: [(Str, Usd)]) -> List<Person> {
+  deposits = pay.flat_map(
+    ((name, amount)) => [7, 38, 68].map(days => deposit(days, amount, "{name}'s employer"))
+  )
+  pay.map(((name, amount)) => Person {
+    ..salaried(name, amount),
+    statements: [statement("1", deposits)],
+  })
+}
+
+test "a guarantor's pay in a joint account isn't the household's income too" {
+  [ann, cy] = joint_holders([("Ann", 1000), ("Cy", 4000)]) else panic("there are two")
+  decision = decide(every_way, Application {
+    date: today(),
+    rent: 1000,
+    applicants: [ann],
+    guarantors: [cy],
+  })
+
+  expect (decision.figures.income, decision.figures.guarantor_income) == (1000, 4000)
+  expect decision.verdict == :decline
+}
+
+test "a joint account doesn't add two guarantors' pay together" {
+  guarantors = joint_holders([("Cy", 3000), ("Di", 2500)])
+  decision = decide(every_way, Application {
+    date: today(),
+    rent: 1000,
+    applicants: [Person { name: "Ann" }],
+    guarantors,
+  })
+
+  expect decision.figures.guarantor_income == 3000 and decision.verdict == :decline
 }
