@@ -1,5 +1,6 @@
 import ./application { Deposit }
 import ./money { Usd }
+import ./report
 import ./samples { ago, deposit, every_way, income_only, salaried, statement, stub, today }
 
 test "applicants' incomes add up" {
@@ -169,4 +170,50 @@ test "a joint account doesn't add two guarantors' pay together" {
   })
 
   expect decision.figures.guarantor_income == 3000 and decision.verdict == :decline
+}
+
+type Number = Int where 0 <= it <= 2
+
+// Each has a stub for the newest paycheck, and for any of the older ones.
+data Earner { is_guarantor: Bool, has_stub: [Bool; 4] }
+
+// If one payroll company pays them all, only stubs can tell their pay apart, so they show them all.
+fn application_of(earners: [Earner], accounts: [Number], share_payroll: Bool) -> Application {
+  var people = List<Person>(), banked = Map<Number, List<Deposit>>()
+  for who, earner in earners {
+    var person = Person { name: "Earner {who}" }
+    net = Usd(900 + who)
+    for nth in 0..4 {
+      if nth == 0 or share_payroll or earner.has_stub[nth] {
+        person.stubs.push(stub(nth * 14, net + 300, net, "Firm {who}"))
+      }
+
+      from = if share_payroll { "ADP" } else { "Payroll {who}" }
+      banked.get_or_insert(accounts[who], []).push(deposit(nth * 14, net, from))
+    }
+
+    people.push(person)
+  }
+
+  var applicants: List<Person> = [Person { name: "Ann" }], guarantors = List<Person>()
+  for who, person in people {
+    holder = Person { ..person, statements: [statement("{accounts[who]}", banked[accounts[who]])] }
+    if earners[who].is_guarantor { guarantors.push(holder) } else { applicants.push(holder) }
+  }
+
+  Application { date: today(), rent: 1000, applicants, guarantors }
+}
+
+fn incomes_in(application: Application) -> (Usd, List<Total>) {
+  reviewed = report.review(every_way, application)
+  (reviewed.decision.figures.income, reviewed.guarantors.map(each => each.income.monthly))
+}
+
+test "who shares an account changes nobody's pay, whether they apply or guarantee" (
+  earners: [Earner; 3],
+  accounts: [Number; 3],
+  share_payroll: Bool,
+) {
+  expect incomes_in(application_of(earners, accounts, share_payroll))
+    == incomes_in(application_of(earners, [0, 1, 2], share_payroll))
 }
