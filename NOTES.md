@@ -39,5 +39,6 @@ Rules 2 and 9 below are the owner's, and the program falls short of them in thes
 - Papers dated after the review don't count. A voucher counts through the day that it expires.
 - Savings are each account's latest balance, if it's recent. Overdrafts come off the total. What's still owed after that is added to the savings that we ask for, and the JSON gives it as `overdraft`.
 - Guarantors' incomes aren't added together, and their savings don't count.
+- If a guarantor shares an account with an applicant or another guarantor, its deposits are matched and guessed at as if they all applied together. Those that go to someone else's job aren't counted, and their reason in the JSON is `someone_elses`.
 - A guarantor's pay is guessed at as an applicant's is. Those payers get a `not_wages` lead after the applicants', though nothing else about a guarantor gets a lead.
 - A household with conditions is offered only the alternatives that would lift them. An extra deposit isn't offered for an income that would be accepted without one.

@@ -32,7 +32,7 @@ See [samples/application.json](samples/application.json). Amounts are dollars an
 - A stub's `bonus` is the part of its gross that won't come again.
 - Statements with the same `account_number` are of one account, so give different accounts different numbers. Only its letters and digits are compared, in either case.
 - Income that's shown only by deposits isn't grossed up, and a balance counts as it stands.
-- List a joint account under each of its holders. It still counts once.
+- List a joint account under each of its holders, guarantors too. It still counts once. If a holder's stubs show that a deposit is their pay, it counts only for them.
 - Mark a deposit `one_time` if it's a gift, a loan or a refund, and `transfer` if it's the household's own money. Regular transfers that aren't marked look like income.
 - Mark it `not_wages` if it's other income that happens to equal someone's net pay, or that could be taken for part of it.
 
@@ -92,7 +92,7 @@ These hold for every call that returns.
 **The decision**
 - Renaming applicants or guarantors, or reordering the applicants, changes nothing in the decision.
 - Every unexpired voucher comes off the rent, and the income test uses only what's left. A household whose vouchers cover the rent is accepted.
-- Income and savings are worked out, as below, from all of the applicants' papers and nobody else's. The best guarantor is the one who earns the most, and each is credited with the income that they'd have if they applied alone.
+- Income and savings are worked out, as below, from all of the applicants' papers. A guarantor's papers can affect that income only if they share an account. The best guarantor is the one who earns the most, and one who shares no account is credited with the income that they'd have if they applied alone.
 - Given those figures, the verdict is the one in the table above, and higher figures never make it worse. An extra deposit in the conditions is `months` times the share.
 - The report says that a guarantor qualifies just if their own income meets the standards. The conditions offer a guarantor's signature just if one qualifies, and a household that has one is never declined.
 - Each alternative's amount, once it's in the figures, gets at least the verdict that it promises, and a cent less doesn't. The savings that are asked for also make up any overdraft. Every way to a better verdict that the standards allow is offered, except an extra deposit for an income that wouldn't need one.
@@ -113,6 +113,7 @@ These hold for every call that returns.
 ## What's only tested
 The proofs follow the money, and stop at the judgments about it. These are only tested:
 - Which spellings mean one payer, and which job or source a deposit joins, if any.
+- Which deposits are whose, in an account that a guarantor shares. That sharing one changes nobody's pay is tested on generated households.
 - Finding split, partial or mistyped deposits. If one isn't found, it counts beside its stub, even if that stub is a bonus. So "a payment counts once" is proved of a deposit of the whole net pay, and otherwise tested on generated households whose real pay is known.
 - Whether a source is steady at all, how often it pays and over how many periods, and which unmarked money is one-time. That odd payments between paydays change no income is tested on generated calendars of each frequency.
 - The papers that could help, the letter and the JSON.

@@ -86,6 +86,24 @@ pub fn accounts(people: [Papers]) -> List<Account> {
   found.values().sorted_by(account => account.number)
 }
 
+// Finds who else in `everyone` has handed in a statement of one of these people's accounts.
+pub fn joint_holders(people: [Papers], everyone: [Papers]) -> List<Papers> {
+  claim every other in result {
+    any papers in people {
+      any statement in other.statements { shows(papers.statements, number_on(statement)) }
+    }
+  }
+
+  everyone.filter(
+    other => not people.has(other) and people.any(papers => share_an_account(papers, other))
+  )
+}
+
+fn share_an_account(a: Papers, b: Papers) -> Bool {
+  numbers = Set.of(a.statements.map(statement => letters_and_digits(statement.account_number)))
+  b.statements.any(statement => numbers.has(letters_and_digits(statement.account_number)))
+}
+
 fn letters_and_digits(number: Str) -> Text {
   folded = unicode.name_key(number)
   unicode.split_where(folded, c => not unicode.is_letter(c) and not unicode.is_digit(c)).join("")

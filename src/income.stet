@@ -4,6 +4,7 @@ import time { Date }
 import ./application { Deposit, Papers }
 import ./bank { Account }
 import ./jobs { Employment, Job }
+import ./joint
 import ./matching { Credit, Pay, are_among, cents }
 import ./money { Amount, Total, Usd }
 import ./payers
@@ -28,7 +29,14 @@ pub data Source { payer: Text, finding: Finding, by_stubs_alone: Bool, payments:
 pub data Payment { date: Date, amount: Amount, stub_net: Amount?, deposited: Total? }
   where stub_net is not none or deposited == amount
 
-pub type Reason = bonus | one_time | transfer | outside_review | unclear_job | no_gross_pay
+pub type Reason =
+  | bonus
+  | one_time
+  | transfer
+  | outside_review
+  | unclear_job
+  | no_gross_pay
+  | someone_elses
 
 pub data SetAside {
   date: Date,
@@ -56,7 +64,8 @@ type Ledger {
   }
   claim every item in @set_aside { item.is_sound(@today, @rules) }
 
-pub fn assess(people: [Papers], today: Date, rules: Evidence) -> Income {
+// `others` share accounts with these people. Their papers only show which deposits are their pay.
+pub fn assess(people: [Papers], today: Date, rules: Evidence, others: [Papers] = []) -> Income {
   claim result.monthly.units == result.sources.sum(source => if source.finding is :steady(average) {
     average.monthly.units
   } else {
@@ -102,7 +111,12 @@ pub fn assess(people: [Papers], today: Date, rules: Evidence) -> Income {
 
   accounts = bank.accounts(people)
   var ledger = Ledger { today, rules }
-  (maybe_wages, not_wages) = ledger.sort_deposits(deposits_in(accounts))
+  (unmarked, not_wages) = ledger.sort_deposits(deposits_in(accounts))
+  var maybe_wages = unmarked
+  others_pay = joint.take_others_pay(people, others, edit maybe_wages, rules.late_deposit_days)
+  ledger.leave_out_all(others_pay.theirs, :someone_elses)
+  ledger.leave_out_all(others_pay.unclear, :unclear_job)
+
   employment = jobs.find(people, accounts, maybe_wages, rules.late_deposit_days)
   ledger.add_jobs(employment.jobs)
   ledger.leave_out_all(employment.unclear, :unclear_job)
@@ -181,7 +195,7 @@ fn Ledger.leave_out(edit self, credit: Credit, reason: Reason) {
 }
 
 fn Ledger.leave_out_all(edit self, credits: [Credit], reason: Reason) {
-  proved require reason is :unclear_job | :no_gross_pay
+  proved require reason is :unclear_job | :no_gross_pay | :someone_elses
 
   claim @sources == old @sources
   claim every column: Column {

@@ -174,6 +174,7 @@ table reason_words(reason: Reason) -> Str {
   :outside_review => "it's dated outside the months under review"
   :unclear_job    => "it could belong to more than one of the jobs"
   :no_gross_pay   => "its stub shows no gross pay"
+  :someone_elses  => "it's the pay of someone else who shares the account"
 }
 
 fn alternative_line(offer: Alternative, report: Report) -> Text {

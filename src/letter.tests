@@ -188,3 +188,10 @@ test "an account is named as its statement has it" {
   applicant = Person { name: "Ann", statements: [statement("CU 4471", [], 500, 90)] }
   expect letter_for(applicant).contains("Account CU 4471: a recent statement")
 }
+
+test "a guarantor's pay in a joint account is accounted for" {
+  statements = [statement("1", [7, 38, 68].map(days => deposit(days, 5000, "ADP")))]
+  expect letter_for(Person { name: "Ann", statements }, [
+    Person { ..salaried("Cy", 5000), statements },
+  ]).contains("ADP: $15,000.00 isn't counted, because it's the pay of someone else who shares")
+}

@@ -26,8 +26,7 @@ pub fn review(standards: Standards, application: Application) -> Report {
   claim result.guarantors.size == application.guarantors.size
   claim every at, person in application.guarantors {
     result.guarantors[at].name == person.name
-      and result.guarantors[at].income
-        == screening.guarantor_income(standards, person.papers(), application.date)
+      and result.guarantors[at].income == screening.guarantor_income(standards, application, person)
   }
 
   claim every guarantor in result.guarantors {
@@ -47,7 +46,7 @@ pub fn review(standards: Standards, application: Application) -> Report {
 
   decision = screening.decide(standards, application)
   guarantors = application.guarantors.map(person => {
-    income = screening.guarantor_income(standards, person.papers(), application.date)
+    income = screening.guarantor_income(standards, application, person)
     qualifies = decision.figures.can_be_guaranteed_by(income.monthly, standards)
     Guarantor { name: person.name, qualifies, income }
   })

@@ -35,19 +35,24 @@ pub fn decide(standards: Standards, application: Application) -> Decision {
   claim result.alternatives == alternatives.alternatives(standards, result.figures)
   claim result.figures.income == result.income.monthly
 
-  // The figures come from the papers: income and savings from all of the applicants' and nobody
-  // else's, and a guarantor's income from that one person's.
+  // The figures come from the papers: income and savings from all of the applicants', and a
+  // guarantor's income from that one person's. Others' papers matter only if they share an account.
   spec papers = sorted_papers(application.applicants)
   spec today = application.date
-  claim result.income == income.assess(papers, today, standards.evidence)
+  claim result.income == income.assess(
+    papers,
+    today,
+    standards.evidence,
+    bank.joint_holders(papers, papers_of(application.guarantors)),
+  )
   claim result.figures.savings
     == bank.savings(bank.accounts(papers), today, standards.evidence).total
   claim every person in application.guarantors {
-    guarantor_income(standards, person.papers(), today).monthly <= result.figures.guarantor_income
+    guarantor_income(standards, application, person).monthly <= result.figures.guarantor_income
   }
 
   claim result.figures.guarantor_income == 0 or any person in application.guarantors {
-    guarantor_income(standards, person.papers(), today).monthly == result.figures.guarantor_income
+    guarantor_income(standards, application, person).monthly == result.figures.guarantor_income
   }
 
   // The savings that are asked for bring the balances, overdrafts and all, to just what it takes.
@@ -101,9 +106,10 @@ fn sorted_papers(people: [Person]) -> List<Papers> {
 
 fn judge(standards: Standards, household: Anonymous) -> Decision {
   today = household.date
-  earned = income.assess(household.applicants, today, standards.evidence)
+  sharers = bank.joint_holders(household.applicants, household.guarantors)
+  earned = income.assess(household.applicants, today, standards.evidence, sharers)
   savings = bank.savings(bank.accounts(household.applicants), today, standards.evidence)
-  guarantors = household.guarantors.map(papers => guarantor_income(standards, papers, today))
+  guarantors = household.guarantors.map(papers => household.income_alone(papers, standards))
   figures = Figures {
     rent: household.rent,
     vouchers: household.vouchers.sum(voucher => if voucher.has_expired(today) {
@@ -135,21 +141,40 @@ fn judge(standards: Standards, household: Anonymous) -> Decision {
 }
 
 // Each guarantor stands alone, and shows an income in the same way that applicants do.
-pub fn guarantor_income(standards: Standards, papers: Papers, today: Date) -> Income {
-  income.assess([papers], today, standards.evidence)
+pub fn guarantor_income(
+  standards: Standards,
+  application: Application,
+  guarantor: Person,
+) -> Income {
+  anonymize(application).income_alone(guarantor.papers(), standards)
 }
 
-// A guarantor is credited with the income that they'd have if they applied alone.
-pub proof fn guarantors_are_assessed_alike(standards: Standards, application: Application) {
-  require application.applicants.size == 1
+fn Anonymous.income_alone(self, papers: Papers, standards: Standards) -> Income {
+  income.assess([papers], @date, standards.evidence, @sharing_with(papers))
+}
 
-  spec papers = application.applicants[0].papers()
-  claim if decide(standards, application) returns alone
-      and guarantor_income(standards, papers, application.date) returns earned {
-    earned == alone.income
+fn Anonymous.sharing_with(self, papers: Papers) -> List<Papers> {
+  bank.joint_holders([papers], @applicants + @guarantors)
+}
+
+// A guarantor who shares no account is credited with the income that they'd have if they applied
+// alone.
+pub proof fn guarantors_are_assessed_alike(
+  standards: Standards,
+  given: Application,
+  alone: Application,
+) {
+  require alone.applicants.size == 1, alone.guarantors.is_empty(), alone.date == given.date
+
+  spec guarantor = alone.applicants[0]
+  claim if decide(standards, alone) returns decision
+      and guarantor_income(standards, given, guarantor) returns earned
+      and anonymize(given).sharing_with(guarantor.papers()) returns sharers
+      and sharers.is_empty() {
+    earned == decision.income
   }
 
-  prove identical(sorted_papers(application.applicants), [papers])
+  prove identical(sorted_papers(alone.applicants), [guarantor.papers()])
 }
 
 pub proof fn names_never_matter(standards: Standards, a: Application, b: Application) {

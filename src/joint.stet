@@ -1,0 +1,75 @@
+// Finds the pay of people who share an account but not an income, as a guarantor and an applicant
+// may. Without this, one's paycheck would count by its stub, and again for the other as a deposit.
+import ./application { Papers }
+import ./bank { Account }
+import ./jobs
+import ./matching { Credit, cents }
+import ./standards { LateDays }
+
+// An unclear deposit could come from either of two jobs.
+pub data OthersPay { theirs: List<Credit> = [], unclear: List<Credit> = [] }
+
+// Takes out of `people`'s credits those that the jobs of `others` account for.
+pub fn take_others_pay(
+  people: [Papers],
+  others: [Papers],
+  edit credits: List<Credit>,
+  days_late: LateDays,
+) -> OthersPay {
+  claim cents(result.theirs) + cents(result.unclear) + cents(credits) == cents(old credits)
+
+  if others.is_empty() { return OthersPay {} }
+
+  // Each side sorts the holders alike, so that they agree on whose a deposit is.
+  holders = (people + others).sorted()
+  accounts = bank.accounts(holders)
+  found = jobs.find(holders, accounts, unmarked_credits(accounts), days_late)
+
+  var theirs = List<Credit>()
+  for job in found.jobs {
+    earner = job.pays[0].earner
+    if people.has(holders[earner]) { continue }
+    deposits = job.pays.flat_map(pay => pay.deposits) + job.without_stub
+    theirs += deposits.filter(credit => credit.holders.has(earner))
+  }
+
+  unclear = found.unclear.filter(credit => credit.holders.any(who => not people.has(holders[who])))
+  own = bank.accounts(people)
+  positions = accounts.map(account => own.find_where(each => each.number == account.number))
+  OthersPay {
+    theirs: take_copies(theirs, positions, edit credits),
+    unclear: take_copies(unclear, positions, edit credits),
+  }
+}
+
+fn unmarked_credits(accounts: [Account]) -> List<Credit> {
+  var credits = List<Credit>()
+  for at, account in accounts {
+    credits += account.deposits()
+      .filter(deposit => not (deposit.one_time or deposit.transfer or deposit.not_wages))
+      .map(deposit => Credit.new(deposit, at, account.holders))
+  }
+
+  credits
+}
+
+// `positions` turns a wanted credit's account into the position that it has in `credits`, if any.
+// Another holder's statements may word a deposit differently, or cover other months.
+fn take_copies(wanted: [Credit], positions: [Int?], edit credits: List<Credit>) -> List<Credit> {
+  claim cents(result) + cents(credits) == cents(old credits)
+
+  var taken = List<Credit>()
+  for each in wanted {
+    account = positions[each.account] else continue
+    at = credits.find_where(credit => is_copy(credit, each, account) and credit.payer == each.payer)
+      else credits.find_where(credit => is_copy(credit, each, account))
+      else continue
+    taken.push(credits.remove(at))
+  }
+
+  taken
+}
+
+fn is_copy(credit: Credit, wanted: Credit, account: Int) -> Bool {
+  credit.account == account and credit.date == wanted.date and credit.amount == wanted.amount
+}

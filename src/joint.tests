@@ -1,0 +1,48 @@
+import ./application { Deposit }
+import ./income
+import ./money { Usd }
+import ./samples { deposit, statement, stub, today }
+import ./standards { Evidence }
+
+fn biweekly(amount: Usd, from: Str) -> List<Deposit> {
+  [0, 14, 28].map(days => deposit(days, amount, from))
+}
+
+fn holder(deposits: [Deposit]) -> Papers { Papers { statements: [statement("Joint", deposits)] } }
+
+// Cy has one stub, for $900 net.
+fn cy(deposits: [Deposit]) -> Papers { Papers { ..holder(deposits), stubs: [stub(0, 1200, 900)] } }
+
+fn income_beside(papers: Papers, other: Papers) -> income.Income {
+  income.assess([papers], today(), Evidence {}, [other])
+}
+
+test "another holder's pay is found even if their statement words it differently" {
+  found = income_beside(holder(biweekly(900, "Wages")), cy(biweekly(900, "ADP")))
+  expect found.sources == [] and found.set_aside.count(item => item.reason is :someone_elses) == 3
+}
+
+test "an equal deposit from another payer is left alone" {
+  deposits = biweekly(900, "ACME") + biweekly(900, each("A Pension", "Support"))
+  expect income_beside(holder(deposits), cy(deposits)).sources.map(source => source.payer)
+    == [deposits[3].from]
+}
+
+test "a guess at another holder's pay can be answered by marking the deposits" {
+  not_wages = each(false, true)
+  deposits = biweekly(600, "Support").map(each => Deposit { ..each, not_wages })
+  expect income_beside(holder(deposits), cy(deposits)).monthly == if not_wages { 1300 } else { 0 }
+}
+
+test "nothing is taken from an account that the other holder didn't hand in" {
+  ann = Papers { statements: [statement("Joint", []), statement("Own", biweekly(900, "ACME"))] }
+  expect income_beside(ann, cy([])).monthly == 1950
+}
+
+test "a deposit that either holder could have earned counts for neither" {
+  deposits = biweekly(900, "ADP") + [deposit(0, 400, "ADP")]
+  ann = Papers { ..holder(deposits), stubs: [stub(0, 500, 400, "Bolt")] }
+  for found in [income_beside(ann, cy(deposits)), income_beside(cy(deposits), ann)] {
+    expect found.set_aside.map(item => item.reason) == [:unclear_job, :unclear_job, :someone_elses]
+  }
+}
