@@ -21,6 +21,8 @@ const legal_forms: List<Text> = [
   " Inc",
   ", Inc.",
   ",Inc",
+  " Incorporated",
+  " Limited",
   " LLC",
   " L.L.C.",
   ",L.L.C",
