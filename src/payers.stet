@@ -4,7 +4,9 @@ import unicode
 // A payer's words, run together, so that Wal-Mart is Walmart.
 pub type Payer = Text
 
-const filler: List<Text> = ["the", "co", "company", "corp", "corporation", "inc", "llc", "ltd"]
+const filler: List<Text> = [
+  "the", "co", "company", "corp", "corporation", "inc", "incorporated", "llc", "ltd", "limited",
+]
 
 pub fn identify(description: Str) -> Payer { words_of(description).join("") }
 
