@@ -1,22 +1,31 @@
 # Notes
 
 ## Open questions
-Rules 2 and 9 below are the owner's, and the program falls short of them in these cases. src/limits.tests and src/income.tests have today's answer for each.
-- **Should the guess at partly deposited pay reach further, or should rule 2 name exceptions?** The owner has said that it reaches no further. So part of a paycheck, under a name that isn't known to be the employer's, counts a second time if another of the job's stubs matches to the cent, if a larger deposit was taken in its place, or if another job accounts for it. That can overstate an income: four stubs worth $2,600.00 a month give $3,900.00 if one is deposited in full and the others in part.
+Rules 1, 2 and 9 below are the owner's, and the program falls short of them in these cases. Tests have today's answer to each question, mostly in src/limits.tests.
+- **Should one deposit be able to match several stubs?** The owner has settled that a deposit of another amount, under an unknown name, is a payment of its own. So paper checks that are banked two at a time count twice: $2,600.00 a month becomes $4,680.00. We could match a deposit that equals several nearby stubs' net pay to the cent.
+- **Should one person's stubs with the same date, gross and net be one stub, whatever the employer?** We take "Acme" and "Acme Stores" for two jobs, so stubs that are handed in under both names count twice. Merging them would lose a real second job that pays just the same.
+- **Should the guess at partly deposited pay reach further, or should rule 2 name exceptions?** The owner has said that it reaches no further. So part of a paycheck, under a name that isn't known to be the employer's, counts a second time if another of the job's stubs matches to the cent, if a larger deposit was taken in its place, or if another job accounts for it. That can overstate an income: four stubs worth $2,600.00 a month give $3,900.00 if one is deposited in full and the others in part. A small bonus that matches to the cent does the same.
 - **Should a gross stub be compared with net deposits to say what's odd?** We take each payday as it's shown. So if over a third of the pay is withheld or banked elsewhere, regular paydays can be odd too, and rule 9 below can fail. Two stubs of $1,200, two earlier deposits of $750 and $45 between the stubs give $2,442.14 a month, and $2,112.50 without the $45. The owner's rule leaves such answers as they are.
 - **Should an extra stub with no deposit take a whole paycheck as its pay?** It does if it's near a payday that only a deposit shows. That payday then looks skipped, which is also against rule 9: an unmarked $100 stub turns $1,950.00 a month into $1,661.11. A stub that's all bonus now leaves the paycheck alone, but only if that's larger than the stub and equals another paycheck. Otherwise the deposit might include the stub's pay, so we keep the lower income.
 - **Should two small payments on one day each be odd?** The owner's rule goes by paydays, so we add them up, and together they can mislead as an extra check near the usual size does. A stub takes the earliest deposit of its net pay, which can also put two equal payments on one day.
 
+The spec doesn't settle these:
+- **Whose is income that's on nobody's stub, in an account that a guarantor shares?** It counts for each holder, so a guarantor's pension can get the household accepted outright. We could count it for neither. For now, the holder it doesn't belong to can mark it `transfer` on their own copy.
+- **Should the bank's delay help choose between twice a month and every two weeks?** For rule 8 we go by the dates as they're shown. So three Friday stubs and four Monday deposits give $2,400.00 for $2,600.00. Allowing for the delay would cure most such cases, and now and then count pay twice a month 26 times a year.
+- **Should a deposit on a stub's own day always be that stub's?** We take equal weekly checks as all banked a week late if that matches more of them. The newest payday is then lost, and $3,900.00 a month can seem to have stopped. The other reading would count a late check twice.
+- **Should two benefits from one agency into a joint account be two incomes?** We see one payer with no schedule, and average it by month. A couple's $2,700.00 gives $2,025.00 if the newest month isn't on a statement yet. We could tell the two apart by their amounts.
+- **Should the name of a month be left out of a payer?** We keep it, since it may be part of a name, so "ACME DEC 25" and "ACME JAN 08" are two payers, and neither is steady.
+
 ## Rules that must always hold
-1. A payment shown on both a stub and a bank statement counts once, to the cent.
-2. A paycheck on a stub counts once, even when only part of it shows in its owner's accounts from two days before to four days after, whatever the bank calls it. (Not met in the cases of the first open question.)
+1. A payment shown on both a stub and a bank statement counts once, to the cent. (Not met in the cases of the first two open questions.)
+2. A paycheck on a stub counts once, even when only part of it shows in its owner's accounts from two days before to four days after, whatever the bank calls it. (Not met in the cases of the third open question.)
 3. The income test uses only the rent left after a voucher.
 4. Names and the order of applicants never affect the decision.
 5. One-time money that's marked, or that stands out from a payer's usual pay, isn't taken for steady income.
 6. A household that meets the written standards is accepted, and one that meets none is declined.
 7. Each alternative that we offer really would qualify the household, and asks for no more than it takes.
 8. Pay that all its paydays show to be twice a month is never counted 26 times a year.
-9. One or two odd payments between the paydays of an otherwise steady, even and unbroken income neither raise nor lower it. (Not met in the cases of the other three open questions.)
+9. One or two odd payments between the paydays of an otherwise steady, even and unbroken income neither raise nor lower it. (Not met in the cases of the fourth to sixth open questions.)
 
 ## Other rules
 - Required income is rounded up to a cent, and each source's monthly income is rounded down.
@@ -36,7 +45,7 @@ Rules 2 and 9 below are the owner's, and the program falls short of them in thes
 - One extra payment that's near the usual size, but not equal to it, is one-time money if it leaves otherwise even, unbroken paydays with no schedule.
 - A payday that's odd and one-time for the whole job is so for its stubs alone too, however few they are. But one that keeps the job's schedule is judged among the stubs, since it may only be gross pay among net deposits.
 - If a job counts by its stubs alone, the "out of the ordinary" line gives only the money on stubs.
-- Papers dated after the review don't count. A voucher counts through the day that it expires.
+- Payments and balances dated after the review don't count, though a later statement's earlier deposits do. A voucher counts through the day that it expires.
 - Savings are each account's latest balance, if it's recent. Overdrafts come off the total. What's still owed after that is added to the savings that we ask for, and the JSON gives it as `overdraft`.
 - Guarantors' incomes aren't added together, and their savings don't count.
 - If a guarantor shares an account with an applicant or another guarantor, its deposits are matched and guessed at as if they all applied together. Those that go to someone else's job aren't counted, and their reason in the JSON is `someone_elses`.

@@ -31,6 +31,7 @@ See [samples/application.json](samples/application.json). Amounts are dollars an
 - `date` is the day of the review.
 - A stub's `bonus` is the part of its gross that won't come again.
 - Statements with the same `account_number` are of one account, so give different accounts different numbers. Only its letters and digits are compared, in either case.
+- Name a payer in the same words each time. Case, spacing, punctuation, legal forms and dates in figures don't matter.
 - Income that's shown only by deposits isn't grossed up, and a balance counts as it stands.
 - List a joint account under each of its holders, guarantors too. It still counts once. If a holder's stubs show that a deposit is their pay, it counts only for them.
 - Mark a deposit `one_time` if it's a gift, a loan or a refund, and `transfer` if it's the household's own money. Regular transfers that aren't marked look like income.
@@ -47,7 +48,7 @@ The guess can be wrong. Other income that arrives near a payday may be taken for
 The guess can also miss. Unless its payer is already known to be the employer, a deposit of pay counts a second time if:
 - another of the job's stubs matches to the cent, so that there's no guess
 - it's in an account that the stub's owner didn't hand in
-- it's more than the net pay, or than what's left of it after larger deposits
+- it's more than the net pay, as when two checks are banked together, or than what's left of it after larger deposits
 - another job accounts for it, as when two jobs pay into one account through the same payroll company, and only one matches to the cent
 
 Part of a check that's banked outside those days is a payment of its own, and so is a whole one that's banked later than `late_deposit_days`. `--payments` shows what each stub was given.
@@ -55,7 +56,7 @@ Part of a check that's banked outside those days is a payment of its own, and so
 ## How often someone is paid
 A job counts by its stubs alone if that gives more than its stubs and deposits together. But if all its paydays are read as twice a month or as every two weeks, and the stubs alone look like the other, they count at the job's frequency.
 
-Three paydays are enough, but so few can still be misread. Pay twice a month can fall about 14 days apart, and is then read as every two weeks, which is 8% more. That gets rarer with more paydays, though it can happen with eight, so ask for a longer statement or raise `min_paydays`.
+Three paydays are enough, but so few can still be misread. Pay twice a month can fall about 14 days apart, and is then read as every two weeks, which is 8% more. Mixing stubs' dates with a slower bank's can do that too, or the reverse. That gets rarer with more paydays, though it can happen with eight, so ask for a longer statement or raise `min_paydays`.
 
 ## Odd payments
 One payer's payments on one day make a payday. It's *odd* if it brings under half, or over one and a half times, the median payday. Of two middle paydays, the median is the larger. For any payer, and for a job's stubs alone, the odd paydays are one-time money, in full, if:
@@ -107,17 +108,18 @@ These hold for every call that returns.
 - A stub, and a deposit of its net pay from two days before it to `late_deposit_days` after, never count as two payments. The exceptions are a stub whose own deposits already add up to its net pay, and a date and amount that's marked `not_wages`.
 - The money that's set aside as `bonus`, `one_time` or `transfer` adds up to just what was marked so, and the sources have no more than the rest. Sources have only payments in the months under review, and nothing in those months is set aside as outside them.
 - The income is the sum of its steady sources. A steady source's total and its one-time money add up to its payments, or to its stubs if it goes by those alone. Its monthly figure is that total, averaged over the periods that it reports, at its frequency, and rounded down.
-- If a source's paydays are read as twice a month, it's never found to be paid every two weeks, nor the reverse.
+- If a source's paydays, as they're dated, are read as twice a month, it's never found to be paid every two weeks, nor the reverse.
 - What exact matching gives to a stub is near the stub's date and adds up to its net pay. A stub's guess takes only deposits from two days before the stub to four days after, and never brings the stub's deposits above its net pay.
 
 ## What's only tested
 The proofs follow the money, and stop at the judgments about it. These are only tested:
-- Which spellings mean one payer, and which job or source a deposit joins, if any.
+- Which spellings mean one payer or one account, and which job or source a deposit joins, if any.
+- Which of several equal deposits a stub takes, and which of them another statement repeats.
 - Which deposits are whose, in an account that a guarantor shares. That sharing one changes nobody's pay is tested on generated households.
 - Finding split, partial or mistyped deposits. If one isn't found, it counts beside its stub, even if that stub is a bonus. So "a payment counts once" is proved of a deposit of the whole net pay, and otherwise tested on generated households whose real pay is known.
-- Whether a source is steady at all, how often it pays and over how many periods, and which unmarked money is one-time. That odd payments between paydays change no income is tested on generated calendars of each frequency.
+- Whether a source is steady at all, how often it pays and over how many periods, and which unmarked money is one-time. That odd payments between paydays change no income is tested on generated calendars of each frequency, and so is allowing for the bank's delay.
 - The papers that could help, the letter and the JSON.
 
-The known cases in which pay counts twice, or an odd payment changes an income, are under "Pay that's only partly deposited" and "Odd payments". Tests hold them at today's answers.
+The known cases in which pay counts twice, or an odd payment changes an income, are under "Pay that's only partly deposited" and "Odd payments", and in NOTES.md's open questions. Tests hold them at today's answers.
 
 Overflow, and the limits on each amount and setting, are checked at run time.

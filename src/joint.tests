@@ -46,3 +46,9 @@ test "a deposit that either holder could have earned counts for neither" {
     expect found.set_aside.map(item => item.reason) == [:unclear_job, :unclear_job, :someone_elses]
   }
 }
+
+test "income that's on nobody's stub counts for each holder" {
+  deposits = biweekly(900, "ACME") + biweekly(600, "Pension")
+  expect income_beside(holder(deposits), cy(deposits)).monthly == 1300
+  expect income_beside(cy(deposits), holder(deposits)).monthly == 3466.66
+}

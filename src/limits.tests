@@ -1,6 +1,6 @@
-// The known cases in which pay counts twice, or an odd payment changes an income. These are today's
-// answers, and not the right ones. If one changes, so do the open questions in NOTES.md and the
-// limits in README.md.
+// The known cases in which an income isn't what was really earned. These are today's answers, and
+// not the right ones. If one changes, so do the open questions in NOTES.md and the limits in
+// README.md.
 import ./application { Deposit, Papers, Stub }
 import ./income
 import ./money { Usd }
@@ -69,4 +69,48 @@ test "an extra stub hides a paycheck unless it's a marked bonus that couldn't be
 
   // Showing that payday's own stub cures it.
   expect earned([Stub { ..stub(29, 100, 80), bonus: 100 }, stub(28, 910, 910)], uneven) == 1953.61
+}
+
+test "two checks that are banked as one deposit count again" {
+  stubs = List.filled_by(6, week => stub(week * 7, 600, 480))
+  expect earned(stubs, every_two_weeks([960, 960, 960], "ACME")) == 2600
+  expect earned(stubs, every_two_weeks([960, 960, 960], "BRANCH")) == 4680
+}
+
+test "a bonus that matches to the cent turns the guess off" {
+  stubs = acme_stubs() + [Stub { ..stub(7, 100, 80), bonus: 100 }]
+  parts = every_two_weeks([800, 800, 800], "ADP")
+  expect earned(stubs, parts) == 2600
+  expect earned(stubs, parts + [deposit(7, 80, "BRANCH")]) == 4333.33
+}
+
+test "a payer that's named in other words is two payers" {
+  again = acme_stubs().map(each => Stub { ..each, employer: "Acme Stores" })
+  expect earned(acme_stubs() + again, []) == 5200
+
+  dated = [
+    deposit(0, 900, "ACME JAN 08"),
+    deposit(14, 900, "ACME DEC 25"),
+    deposit(28, 900, "ACME DEC 11"),
+  ]
+  expect earned([], dated) == 0
+}
+
+test "Friday's pay that's banked on Monday can be read as twice a month" {
+  stubs = [21, 35, 49].map(days => stub(days, 1200, 900))
+  expect earned(stubs, []) == 2600
+  expect earned(stubs, [4, 18, 32, 46].map(days => deposit(days, 900, "ADP"))) == 2400
+}
+
+test "equal weekly checks can all be taken as a week late, and so as having stopped" {
+  deposits = [11, 18, 25].map(days => deposit(days, 900, "Acme"))
+  expect earned([], deposits) == 3900
+  expect earned([18, 25, 32].map(days => stub(days, 1200, 900)), deposits) == 0
+}
+
+test "two benefits from one agency in a joint account are one irregular income" {
+  deposits =
+    [36, 66, 97].flat_map(days => [deposit(days, 1500, "SSA"), deposit(days - 7, 1200, "SSA")])
+  holder = Papers { statements: [statement("1", deposits)] }
+  expect monthly([holder, holder]) == 2025
 }
