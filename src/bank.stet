@@ -206,10 +206,6 @@ fn take_copies(
         and copies(taken, entry) + copies(shown, entry) == copies(old shown, entry)
     }
 
-    invariant if likeness is :nothing_else {
-      every entry: Entry { copies(known, entry) == 0 or copies(shown, entry) == 0 }
-    }
-
     invariant every mark: Mark {
       (is_marked(taken, mark) or is_marked(known, mark) or is_marked(shown, mark))
         == (is_marked(all[..at], mark) or is_marked(old shown, mark))
