@@ -310,3 +310,35 @@ test "a small check that keeps the schedule is a payday" {
 
     """
 }
+
+test "weekly checks that are banked two at a time count once" {
+  stubs = List.filled_by(6, week => stub(week * 7, 600, 480))
+  applicant = Person { ..ann(biweekly(960, "BRANCH DEPOSIT")), stubs }
+  expect explain_decline(household([applicant])) == """
+    Income
+      Acme Inc.: $2,600.00 a month.
+        Paid every week: $3,600.00 over 6 paydays.
+
+    Any one of these would be enough
+      Stubs or deposits that show another $1,600.00 a month of steady income.
+      A voucher that pays another $533.34 of the rent each month.
+
+    """
+}
+
+test "a couple's checks in one deposit count once" {
+  applicant = ann(biweekly(1543.53, "BRANCH DEPOSIT"), days_ago: 1)
+  stubs = [0, 14, 28].map(days => stub(days, 700, 582.35, "Bolt Cleaning"))
+  expect explain_decline(household([applicant, Person { ..applicant, name: "Bo", stubs }])) == """
+    Income
+      Acme Inc.: $2,600.00 a month.
+        Paid every two weeks: $3,600.00 over 3 paydays.
+      Bolt Cleaning: $1,516.66 a month.
+        Paid every two weeks: $2,100.00 over 3 paydays.
+
+    Any one of these would be enough
+      Stubs or deposits that show another $83.34 a month of steady income.
+      A voucher that pays another $27.78 of the rent each month.
+
+    """
+}
