@@ -659,3 +659,37 @@ test "pay that's slow to reach the bank stops when its deposits do" {
 
   expect incomes == [4333.33, 0]
 }
+
+// Checks are banked in order of `turn`, so any two may be neighbors.
+data PaperCheck { turn: u8, goes_with_next: Bool, lag: AnyLag }
+
+// Two people have four weekly stubs each, all within 31 days.
+test "a check counts once, at its own net pay, whichever other it's banked with" (
+  checks: [PaperCheck; 8],
+  share_account: Bool,
+) {
+  // No two of these have the same sum as any others.
+  stubs = List.filled_by(
+    8,
+    n => stub((n % 4) * 7 + (n / 4) * 10, 600, Usd.units(48_000 + 2.pow(n)), "Firm {n / 4}"),
+  )
+
+  var waiting = List.filled_by(8, n => n).sorted_by(n => checks[n].turn), deposits = List<Deposit>()
+  while waiting.pop() is some(n) {
+    var date = stubs[n].date, amount = stubs[n].net
+    if checks[n].goes_with_next and waiting.pop() is some(other) {
+      date = max(date, stubs[other].date)
+      amount += stubs[other].net
+    }
+
+    deposits.push(Deposit { date: later(date, checks[n].lag), amount, from: "BRANCH" })
+  }
+
+  ann = Papers { stubs: stubs[..4], statements: [statement("1", deposits)] }
+  bo = Papers { stubs: stubs[4..], statements: if share_account { ann.statements } else { [] } }
+  found = assess([ann, bo], today(), Evidence {})
+  expect found.monthly == 5200 and found.set_aside == [] and found.guessed_payers == []
+
+  payments = found.sources.flat_map(source => source.payments)
+  expect payments.size == 8 and payments.all(payment => payment.deposited == payment.stub_net)
+}
