@@ -2,7 +2,6 @@
 
 ## Open questions
 Rules 1, 2 and 9 below are the owner's, and the program falls short of them in these cases. Tests have today's answer to each question, mostly in src/limits.tests.
-- **Should one deposit be able to match several stubs?** The owner has settled that a deposit of another amount, under an unknown name, is a payment of its own. So paper checks that are banked two at a time count twice: $2,600.00 a month becomes $4,680.00. We could match a deposit that equals several nearby stubs' net pay to the cent.
 - **Should one person's stubs with the same date, gross and net be one stub, whatever the employer?** We take "Acme" and "Acme Stores" for two jobs, so stubs that are handed in under both names count twice. Merging them would lose a real second job that pays just the same.
 - **Should the guess at partly deposited pay reach further, or should rule 2 name exceptions?** The owner has said that it reaches no further. So part of a paycheck, under a name that isn't known to be the employer's, counts a second time if another of the job's stubs matches to the cent, if a larger deposit was taken in its place, or if another job accounts for it. That can overstate an income: four stubs worth $2,600.00 a month give $3,900.00 if one is deposited in full and the others in part. A small bonus that matches to the cent does the same.
 - **Should a gross stub be compared with net deposits to say what's odd?** We take each payday as it's shown. So if over a third of the pay is withheld or banked elsewhere, regular paydays can be odd too, and rule 9 below can fail. Two stubs of $1,200, two earlier deposits of $750 and $45 between the stubs give $2,442.14 a month, and $2,112.50 without the $45. The owner's rule leaves such answers as they are.
@@ -26,11 +25,13 @@ The spec doesn't settle these:
 7. Each alternative that we offer really would qualify the household, and asks for no more than it takes.
 8. Pay that all its paydays show to be twice a month is never counted 26 times a year.
 9. One or two odd payments between the paydays of an otherwise steady, even and unbroken income neither raise nor lower it. (Not met in the cases of the fourth to sixth open questions.)
+10. Two checks that are banked as one deposit count once, to the cent, if the newer is near enough for an exact match and the older is at most 31 days before it.
 
 ## Other rules
 - Required income is rounded up to a cent, and each source's monthly income is rounded down.
 - A deposit may come two days before its stub. Split pay has to arrive within four days after it, either from one payer or as two deposits into two accounts on one day.
 - A stub's exact deposits are looked for in its owner's accounts, and only then in the other applicants'.
+- The oldest pair of checks is the one whose older stub is oldest, and then whose newer one is. Their deposit may be in any applicant's account.
 - If a stub has no exact match, its employer's deposits in those same days are taken as that pay, even beyond its net pay. That goes for a payer that was guessed to be the employer, too.
 - But a stub that's all bonus leaves alone a deposit that's above both its gross and its net, if another of the job's paychecks was deposited in that same amount. Deposits that such stubs took don't count as those other paychecks.
 - Jobs guess at their pay in the order of their oldest stubs. A guessed payer's other deposits join a job only after every job has guessed.
@@ -48,6 +49,6 @@ The spec doesn't settle these:
 - Payments and balances dated after the review don't count, though a later statement's earlier deposits do. A voucher counts through the day that it expires.
 - Savings are each account's latest balance, if it's recent. Overdrafts come off the total. What's still owed after that is added to the savings that we ask for, and the JSON gives it as `overdraft`.
 - Guarantors' incomes aren't added together, and their savings don't count.
-- If a guarantor shares an account with an applicant or another guarantor, its deposits are matched and guessed at as if they all applied together. Those that go to someone else's job aren't counted, and their reason in the JSON is `someone_elses`.
+- If a guarantor shares an account with an applicant or another guarantor, its deposits are matched and guessed at as if they all applied together. Those that go to someone else's job aren't counted, and their reason in the JSON is `someone_elses`. That goes for all of a deposit of two checks, even if only one is someone else's, and each check then counts by its stub.
 - A guarantor's pay is guessed at as an applicant's is. Those payers get a `not_wages` lead after the applicants', though nothing else about a guarantor gets a lead.
 - A household with conditions is offered only the alternatives that would lift them. An extra deposit isn't offered for an income that would be accepted without one.

@@ -37,6 +37,11 @@ See [samples/application.json](samples/application.json). Amounts are dollars an
 - Mark a deposit `one_time` if it's a gift, a loan or a refund, and `transfer` if it's the household's own money. Regular transfers that aren't marked look like income.
 - Mark it `not_wages` if it's other income that happens to equal someone's net pay, or that could be taken for part of it.
 
+## Two checks in one deposit
+After exact matching, each unmarked deposit that's left, oldest first, looks for two unmatched stubs whose net pay adds up to it to the cent. They may be from any of the applicants' jobs, or from one guarantor's. The deposit has to come from two days before the newer stub to `late_deposit_days` after, and the older stub may be up to 31 days before the newer. Of several pairs, it takes the oldest. That's an exact match for both, and each shows as deposited at its own net pay.
+
+It doesn't find three checks in one deposit, two with cash added or taken back, or two of which one has no stub or was matched to another deposit. Such a deposit can count a second time. Other income that happens to equal two checks is taken for them, unless it's marked `not_wages`.
+
 ## Pay that's only partly deposited
 A deposit that equals a nearby stub's net pay is that pay. If none of a job's stubs matches deposits to the cent, the program makes a cautious guess:
 - Each of its stubs, oldest first, looks at the unmarked deposits that no job accounts for, in the accounts that its owner handed in, from two days before it to four days after.
@@ -48,7 +53,7 @@ The guess can be wrong. Other income that arrives near a payday may be taken for
 The guess can also miss. Unless its payer is already known to be the employer, a deposit of pay counts a second time if:
 - another of the job's stubs matches to the cent, so that there's no guess
 - it's in an account that the stub's owner didn't hand in
-- it's more than the net pay, as when two checks are banked together, or than what's left of it after larger deposits
+- it's more than the net pay, as when three checks are banked together, or than what's left of it after larger deposits
 - another job accounts for it, as when two jobs pay into one account through the same payroll company, and only one matches to the cent
 
 Part of a check that's banked outside those days is a payment of its own, and so is a whole one that's banked later than `late_deposit_days`. `--payments` shows what each stub was given.

@@ -48,6 +48,7 @@ pub fn find(
   var pays = distinct_pays(people)
   credits.sort_by(credit => credit.date)
   matching.match_up(edit pays, edit credits, days_late)
+  matching.match_two_checks(edit pays, edit credits, days_late)
 
   var found = Employment { jobs: gather(pays, accounts) }
 

@@ -137,7 +137,14 @@ test "every deposit ends up in just one place" (
   placed = found.unclear
     + found.unrelated
     + found.jobs.flat_map(job => job.without_stub + job.pays.flat_map(pay => pay.deposits))
-  expect in_order(placed) == in_order(credits)
+  var rejoined = placed.filter(each => each.part_of is none)
+  for id, parts in placed.group_by(each => each.part_of?.id) {
+    if id is none { continue }
+    expect parts.size == 2 and parts[0] == Credit { ..parts[1], amount: parts[0].amount }
+    rejoined.push(Credit { ..parts[0], amount: parts[0].amount + parts[1].amount, part_of: none })
+  }
+
+  expect in_order(rejoined) == in_order(credits)
 }
 
 fn in_order(credits: [Credit]) -> List<Credit> {
@@ -172,4 +179,11 @@ test takes_paycheck {
   900, 800, 900       => true
   800, 950, 800       => true
   899.99, 800, 899.98 => true
+}
+
+test "two checks in one deposit are an exact match, which names the payer and stops the guess" {
+  papers = Papers { ..worker(), stubs: [0, 7, 14].map(days => stub(days, 1000, 800)) }
+  (earlier, other) = (credit(21, 790, "BRANCH"), credit(0, 400, "CHILD SUPPORT"))
+  found = employment([papers], [credit(7, 1600, "BRANCH"), earlier, other])
+  expect found.jobs[0].without_stub == [earlier] and found.unrelated == [other]
 }

@@ -37,7 +37,7 @@ pub fn take_others_pay(
   own = bank.accounts(people)
   positions = accounts.map(account => own.find_where(each => each.number == account.number))
   OthersPay {
-    theirs: take_copies(theirs, positions, edit credits),
+    theirs: take_copies(as_deposited(theirs), positions, edit credits),
     unclear: take_copies(unclear, positions, edit credits),
   }
 }
@@ -51,6 +51,15 @@ fn unmarked_credits(accounts: [Account]) -> List<Credit> {
   }
 
   credits
+}
+
+// Replaces the checks that were banked together with their deposit, even if just one is given.
+fn as_deposited(credits: [Credit]) -> List<Credit> {
+  var seen = Set<Size>()
+  credits.filter_map(credit => {
+    whole = credit.part_of else return some(credit)
+    if seen.add(whole.id) { Credit { ..credit, amount: whole.amount, part_of: none } } else { none }
+  })
 }
 
 // `positions` turns a wanted credit's account into the position that it has in `credits`, if any.

@@ -52,3 +52,20 @@ test "income that's on nobody's stub counts for each holder" {
   expect income_beside(holder(deposits), cy(deposits)).monthly == 1300
   expect income_beside(cy(deposits), holder(deposits)).monthly == 3466.66
 }
+
+test "another holder's two checks take their one deposit with them, and no other" {
+  deposits = [deposit(0, 1700, "BRANCH"), deposit(0, 1700, "Pension"), deposit(0, 800, "Rides")]
+  other = Papers { ..holder(deposits), stubs: [stub(0, 1200, 900), stub(14, 1100, 800)] }
+  found = income_beside(holder(deposits), other)
+  expect found.sources.map(source => source.payer) == ["Rides", "Pension"]
+  expect found.set_aside.map(item => (item.amount, item.reason)) == [(1700, :someone_elses)]
+}
+
+test "a deposit of two holders' checks is left out for both, who count by their stubs" {
+  deposits = [deposit(0, 1300, "BRANCH")]
+  ann = Papers { ..holder(deposits), stubs: [stub(each(0, 31), 500, 400, "Bolt")] }
+  for found in [income_beside(ann, cy(deposits)), income_beside(cy(deposits), ann)] {
+    expect found.sources.map(source => source.payments.size) == [1]
+    expect found.set_aside.map(item => (item.amount, item.reason)) == [(1300, :someone_elses)]
+  }
+}

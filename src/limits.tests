@@ -71,12 +71,6 @@ test "an extra stub hides a paycheck unless it's a marked bonus that couldn't be
   expect earned([Stub { ..stub(29, 100, 80), bonus: 100 }, stub(28, 910, 910)], uneven) == 1953.61
 }
 
-test "two checks that are banked as one deposit count again" {
-  stubs = List.filled_by(6, week => stub(week * 7, 600, 480))
-  expect earned(stubs, every_two_weeks([960, 960, 960], "ACME")) == 2600
-  expect earned(stubs, every_two_weeks([960, 960, 960], "BRANCH")) == 4680
-}
-
 test "a bonus that matches to the cent turns the guess off" {
   stubs = acme_stubs() + [Stub { ..stub(7, 100, 80), bonus: 100 }]
   parts = every_two_weeks([800, 800, 800], "ADP")
@@ -113,4 +107,11 @@ test "two benefits from one agency in a joint account are one irregular income" 
     [36, 66, 97].flat_map(days => [deposit(days, 1500, "SSA"), deposit(days - 7, 1200, "SSA")])
   holder = Papers { statements: [statement("1", deposits)] }
   expect monthly([holder, holder]) == 2025
+}
+
+test "checks that are banked together count again if there are three, or cash is taken back" {
+  stubs = List.filled_by(12, week => stub(week * 7, 600, 480))
+  expect earned(stubs, every_two_weeks([960, 960, 960], "BRANCH")) == 2600
+  expect earned(stubs, every_two_weeks([900, 900, 900], "BRANCH")) == 4550
+  expect earned(stubs, [0, 21, 42, 63].map(days => deposit(days, 1440, "BRANCH"))) == 4520
 }

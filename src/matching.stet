@@ -14,7 +14,11 @@ pub data Credit {
   words: List<Text>,
   account: Size,
   holders: List<Size>,
+  part_of: Whole? = none,  // This is set if the credit is one of two checks in a deposit.
 }
+
+// A deposit of two checks. The id tells it from an equal one.
+pub data Whole { id: Size, amount: Amount }
 
 pub fn Credit.new(deposit: Deposit, account: Size, holders: [Size]) -> Credit {
   Credit {
@@ -265,6 +269,53 @@ fn find_pair(pay: Pay, reach: Reach, credits: [Credit]) -> (Size, Size)? {
   }
 
   none
+}
+
+// Two checks that are banked together may be dated this far apart.
+const days_apart = 31
+
+// Shares out each deposit that's the net pay of two unmatched stubs between them. The credits are
+// in order of date, so the oldest chooses first.
+pub fn match_two_checks(edit pays: List<Pay>, edit credits: List<Credit>, days_late: LateDays) {
+  for id, credit in replace(edit credits, []) {
+    match find_two_checks(pays, credit, days_late) {
+      some((older, newer)) => {
+        pays[older].take_share(credit, id)
+        pays[newer].take_share(credit, id)
+      }
+      none => credits.push(credit)
+    }
+  }
+}
+
+fn Pay.take_share(edit self, credit: Credit, id: Size) {
+  @deposits = [Credit { ..credit, amount: @stub.net, part_of: Whole { id, amount: credit.amount } }]
+}
+
+// Of several pairs, this finds the one with the oldest first stub, and then the oldest second.
+fn find_two_checks(pays: [Pay], credit: Credit, days_late: LateDays) -> (Size, Size)? {
+  start = pays.partition_point(pay => pay.days_until(credit) - days_apart > days_late)
+  end = pays.partition_point(pay => pay.days_until(credit) >= -days_early)
+
+  // For each net pay, this has the oldest stub so far that's near the deposit.
+  var near = Map<Usd, Size>(), found: (Size, Size)? = none
+  for at in reverse start..end {
+    pay = pays[at]
+    if not pay.deposits.is_empty() { continue }
+    if near.get(credit.amount - pay.stub.net) is some(newer)
+        and time.days_between(pay.stub.date, pays[newer].stub.date) <= days_apart
+        and not (found is some(other) and dates_of(pays, other) < dates_of(pays, (at, newer))) {
+      found = (at, newer)
+    }
+
+    if pay.is_near(credit, days_late) { near[pay.stub.net] = at }
+  }
+
+  found
+}
+
+fn dates_of(pays: [Pay], pair: (Size, Size)) -> (Date, Date) {
+  (pays[pair.0].stub.date, pays[pair.1].stub.date)
 }
 
 // Guesses which deposits into these accounts are part of a stub's pay, whatever they're called. It

@@ -15,6 +15,7 @@ fn matched(stubs: [Stub], given: [Credit]) -> List<List<Credit>> {
     stubs.map(each => Pay { stub: each, earner: 0, employer: payers.identify(each.employer) })
   var credits = copy given
   match_up(edit pays, edit credits, 10)
+  match_two_checks(edit pays, edit credits, 10)
   pays.map(pay => pay.deposits)
 }
 
@@ -97,4 +98,68 @@ test "checks that pair off in turn do so in their owner's accounts first" {
   stubs = [stub(40, 1000, 700), stub(32, 1000, 700), stub(13, 1000, 800), stub(5, 1000, 800)]
   expect matched(stubs, [early, late, theirs, first, second])
     == [[early], [late], [first], [second]]
+}
+
+fn deposited(stubs: [Stub], given: [Credit]) -> List<Usd> {
+  matched(stubs, given).map(deposits => deposits.sum(each => each.amount))
+}
+
+// Whether a deposit of 20 days ago is these checks of $300 and $500.
+fn are_banked_together(older_days_ago: Int, newer_days_ago: Int, amount: Usd) -> Bool {
+  stubs = [stub(older_days_ago, 400, 300), stub(newer_days_ago, 600, 500)]
+  deposited(stubs, [credit(20, amount)]) == [300, 500]
+}
+
+test are_banked_together {
+  20, 20, 800    => true
+  20, 20, 800.01 => false
+  20, 20, 799.99 => false
+  20, 18, 800    => true
+  20, 17, 800    => false
+  61, 30, 800    => true
+  31, 31, 800    => false
+  51, 20, 800    => true
+  52, 20, 800    => false
+}
+
+test "a deposit that's one stub's net pay isn't taken for two, and no stub pairs with itself" {
+  stubs = [stub(20, 400, 300), stub(20, 600, 500), stub(20, 900, 800)]
+  expect deposited(stubs, [credit(20, 800), credit(20, 1000), credit(20, 1100)]) == [0, 0, 800]
+}
+
+type Fifth = Int where 0 <= it <= 9
+type Cents = Int where 0 <= it <= 3
+
+// No deposit is as small as one check, so none is matched in any other way.
+test "each deposit in turn takes the oldest two checks that add up to it" (
+  checks: List<(Fifth, Cents)>,
+  banked: List<(Day, Cents)>,
+) {
+  stubs = checks.map(((fifth, cents)) => stub(fifth * 5, 600, Usd.units(40_000 + cents))).sorted()
+  credits = banked
+    .map(((day, cents)) => credit(day, Usd.units(80_001 + cents)))
+    .sorted_by(each => each.date)
+
+  var expected = stubs.map(_ => List<(Date, Usd)>())
+  for each in credits {
+    var pairs = List<(Date, Date, Int, Int)>()
+    for j, newer in stubs {
+      for i, older in stubs[..j] {
+        if expected[i].is_empty()
+            and expected[j].is_empty()
+            and older.net + newer.net == each.amount
+            and -2 <= time.days_between(newer.date, each.date) <= 10
+            and time.days_between(older.date, newer.date) <= 31 {
+          pairs.push((older.date, newer.date, i, j))
+        }
+      }
+    }
+
+    (_, _, i, j) = pairs.min() else continue
+    for at in [i, j] { expected[at].push((each.date, stubs[at].net)) }
+  }
+
+  for at, deposits in matched(stubs, credits) {
+    expect deposits.map(each => (each.date, Usd(each.amount))) == expected[at]
+  }
 }

@@ -52,6 +52,7 @@ crowd 2 1 1 1
 crowd 3001 3000 1 1
 crowd 3 1 3000 1
 crowd 5 1 1 999
+crowd 1 3 1 1
 
 code=0
 "$PROGRAM" standards.json missing.json 2> err || code=$?
