@@ -4,6 +4,7 @@ import ./letter
 import ./money { Usd }
 import ./report
 import ./samples { date, deposit, income_only, statement, stub, today }
+import ./standards { Standards }
 
 fn explain(verdict: Str, application: Application, lists_payments: Bool = false) -> Text {
   text = letter.write(report.review(income_only, application), lists_payments)
@@ -341,4 +342,37 @@ test "a couple's checks in one deposit count once" {
       A voucher that pays another $27.78 of the rent each month.
 
     """
+}
+
+test "a guarantor's pension in a shared account isn't the household's" {
+  pension = [5, 36, 66].map(days => deposit(days, 2000, "STATE PENSION"))
+  applicant = ann(biweekly(961.18, "ACME PAYROLL") + pension)
+  application = Application {
+    ..household([applicant]),
+    guarantors: [Person { name: "Gus", statements: applicant.statements }],
+  }
+
+  text =
+    letter.write(report.review(Standards { ..income_only, guarantor_multiple: 5 }, application))
+  expect text.contains("Decision: decline.")
+  expect text.ends_with("""
+    Income
+      Acme Inc.: $2,600.00 a month.
+        Paid every two weeks: $3,600.00 over 3 paydays.
+      STATE PENSION: $6,000.00 isn't counted, because it may belong to a guarantor who shares the account.
+
+    Guarantor Gus: steady income of $2,000.00 a month
+      STATE PENSION: $2,000.00 a month.
+        Paid every month: $6,000.00 over 3 paydays.
+      ACME PAYROLL: $2,883.54 isn't counted, because it's the pay of someone else who shares the account.
+
+    Any one of these would be enough
+      Stubs or deposits that show another $1,600.00 a month of steady income.
+      A voucher that pays another $533.34 of the rent each month.
+      A guarantor who signs, and shows a steady income of $7,000.00 a month.
+
+    Papers that could help
+      STATE PENSION: stubs or benefit statements, so that the gross amount can count.
+
+    """)
 }
