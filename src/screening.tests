@@ -217,3 +217,54 @@ test "who shares an account changes nobody's pay, whether they apply or guarante
   expect incomes_in(application_of(earners, accounts, share_payroll))
     == incomes_in(application_of(earners, [0, 1, 2], share_payroll))
 }
+
+// How one holder's statement shows a deposit.
+type Marking = unmarked | not_wages | one_time | transfer
+data Copied { marking: Marking, is_missing: Bool, is_reworded: Bool }
+
+// Equal deposits can only be told apart if each statement shows them all, in the same words.
+fn holder_of(copies: [Copied], are_equal: Bool) -> Person {
+  var deposits = List<Deposit>()
+  for n, shown in copies {
+    if shown.is_missing and not are_equal { continue }
+    from = if shown.is_reworded and not are_equal { "Credit" } else { "Payer {n}" }
+    deposits.push(Deposit {
+      ..deposit(5, if are_equal { 500 } else { Usd(500 + n) }, from),
+      not_wages: shown.marking is :not_wages,
+      one_time: shown.marking is :one_time,
+      transfer: shown.marking is :transfer,
+    })
+  }
+
+  Person { name: "Holder", statements: [statement("1", deposits)] }
+}
+
+// Ann shares an account with two guarantors, and nobody has a stub.
+test "a deposit is the household's just if each guarantor gives it up, and so never counts twice" (
+  hers: [Marking; 3],
+  theirs: [[Copied; 3]; 2],
+  are_equal: Bool,
+) {
+  shown = hers.map(marking => Copied { marking, is_missing: false, is_reworded: false })
+  for copies in [[shown], theirs[..1].map(one => copy one[..]), theirs.map(one => copy one[..])] {
+    reviewed = report.review(every_way, Application {
+      date: today(),
+      rent: 1000,
+      applicants: [holder_of(shown, are_equal)],
+      guarantors: copies.map(one => holder_of(one, are_equal)),
+    })
+
+    for n, marking in hers {
+      is_given_up =
+        copies.all(one => one[n].marking is :transfer and (are_equal or not one[n].is_missing))
+      expect reviewed.decision.income.sources.any(source => source.payer == "Payer {n}")
+        == (is_given_up and marking is :unmarked | :not_wages)
+    }
+
+    for guarantor in reviewed.guarantors {
+      expect not guarantor.income.sources.any(
+        source => reviewed.decision.income.sources.has(source)
+      )
+    }
+  }
+}
