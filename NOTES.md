@@ -9,7 +9,6 @@ Rules 1, 2 and 9 below are the owner's, and the program falls short of them in t
 - **Should two small payments on one day each be odd?** The owner's rule goes by paydays, so we add them up, and together they can mislead as an extra check near the usual size does. A stub takes the earliest deposit of its net pay, which can also put two equal payments on one day.
 
 The spec doesn't settle these:
-- **Whose is income that's on nobody's stub, in an account that a guarantor shares?** It counts for each holder, so a guarantor's pension can get the household accepted outright. We could count it for neither. For now, the holder it doesn't belong to can mark it `transfer` on their own copy.
 - **Should the bank's delay help choose between twice a month and every two weeks?** For rule 8 we go by the dates as they're shown. So three Friday stubs and four Monday deposits give $2,400.00 for $2,600.00. Allowing for the delay would cure most such cases, and now and then count pay twice a month 26 times a year.
 - **Should a deposit on a stub's own day always be that stub's?** We take equal weekly checks as all banked a week late if that matches more of them. The newest payday is then lost, and $3,900.00 a month can seem to have stopped. The other reading would count a late check twice.
 - **Should two benefits from one agency into a joint account be two incomes?** We see one payer with no schedule, and average it by month. A couple's $2,700.00 gives $2,025.00 if the newest month isn't on a statement yet. We could tell the two apart by their amounts.
@@ -26,6 +25,7 @@ The spec doesn't settle these:
 8. Pay that all its paydays show to be twice a month is never counted 26 times a year.
 9. One or two odd payments between the paydays of an otherwise steady, even and unbroken income neither raise nor lower it. (Not met in the cases of the fourth to sixth open questions.)
 10. Two checks that are banked as one deposit count once, to the cent, if the newer is near enough for an exact match and the older is at most 31 days before it.
+11. A deposit that joins nobody's job never counts for both the household and a guarantor.
 
 ## Other rules
 - Required income is rounded up to a cent, and each source's monthly income is rounded down.
@@ -50,5 +50,6 @@ The spec doesn't settle these:
 - Savings are each account's latest balance, if it's recent. Overdrafts come off the total. What's still owed after that is added to the savings that we ask for, and the JSON gives it as `overdraft`.
 - Guarantors' incomes aren't added together, and their savings don't count.
 - If a guarantor shares an account with an applicant or another guarantor, its deposits are matched and guessed at as if they all applied together. Those that go to someone else's job aren't counted, and their reason in the JSON is `someone_elses`. That goes for all of a deposit of two checks, even if only one is someone else's, and each check then counts by its stub.
+- A guarantor's `transfer` mark gives up just the one deposit that it's a copy of. A deposit that their statements don't show isn't given up, and nor is one that's only marked `not_wages`.
 - A guarantor's pay is guessed at as an applicant's is. Those payers get a `not_wages` lead after the applicants', though nothing else about a guarantor gets a lead.
 - A household with conditions is offered only the alternatives that would lift them. An extra deposit isn't offered for an income that would be accepted without one.

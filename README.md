@@ -58,6 +58,13 @@ The guess can also miss. Unless its payer is already known to be the employer, a
 
 Part of a check that's banked outside those days is a payment of its own, and so is a whole one that's banked later than `late_deposit_days`. `--payments` shows what each stub was given.
 
+## An account that a guarantor shares
+If an applicant and a guarantor both hand in an account, a deposit there that joins nobody's job isn't the household's income, unless each such guarantor marks it `transfer` on their own copy. Its reason in the JSON is `shared_account`, and its payer gets the `stubs` lead. It still counts for the guarantor, and the balance is still the household's savings.
+
+So an applicant's own pension there counts only once it has stubs or that mark. Some money can still count for two people:
+- A deposit that joins no job counts for each of two guarantors who share the account.
+- A job's deposit also counts for a guarantor if its earner didn't hand the account in, or if the guarantor's statements mark or word it so that it no longer looks like that pay.
+
 ## How often someone is paid
 A job counts by its stubs alone if that gives more than its stubs and deposits together. But if all its paydays are read as twice a month or as every two weeks, and the stubs alone look like the other, they count at the job's frequency.
 

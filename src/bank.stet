@@ -86,7 +86,7 @@ pub fn accounts(people: [Papers]) -> List<Account> {
   found.values().sorted_by(account => account.number)
 }
 
-// Finds who else in `everyone` has handed in a statement of one of these people's accounts.
+// Finds who in `everyone` has handed in a statement of one of these people's accounts.
 pub fn joint_holders(people: [Papers], everyone: [Papers]) -> List<Papers> {
   claim every other in result {
     any papers in people {
@@ -94,9 +94,7 @@ pub fn joint_holders(people: [Papers], everyone: [Papers]) -> List<Papers> {
     }
   }
 
-  everyone.filter(
-    other => not people.has(other) and people.any(papers => share_an_account(papers, other))
-  )
+  everyone.filter(other => people.any(papers => share_an_account(papers, other)))
 }
 
 fn share_an_account(a: Papers, b: Papers) -> Bool {
@@ -227,6 +225,21 @@ fn with_marks_of(deposit: Deposit, other: Deposit) -> Deposit {
     transfer: deposit.transfer or other.transfer,
     not_wages: deposit.not_wages or other.not_wages,
   }
+}
+
+// Returns the deposits whose copies on another holder's statements are marked as transfers.
+pub fn Account.transfers_on(self, other: Account) -> List<Deposit> {
+  var unpaired = @deposits(), shown = other.deposits(), found = List<Deposit>()
+  for likeness in Likeness.all {
+    for deposit in replace(edit unpaired, []) {
+      match shown.find_where(each => could_be_copies(deposit, each, likeness)) {
+        some(n) => if shown.remove(n).transfer { found.push(deposit) }
+        none => unpaired.push(deposit)
+      }
+    }
+  }
+
+  found
 }
 
 // The latest balance, if it's recent. Where statements of one day disagree, the lower one counts.

@@ -37,6 +37,7 @@ pub type Reason =
   | unclear_job
   | no_gross_pay
   | someone_elses
+  | shared_account
 
 pub data SetAside {
   date: Date,
@@ -64,8 +65,17 @@ type Ledger {
   }
   claim every item in @set_aside { item.is_sound(@today, @rules) }
 
-// `others` share accounts with these people. Their papers only show which deposits are their pay.
-pub fn assess(people: [Papers], today: Date, rules: Evidence, others: [Papers] = []) -> Income {
+pub type Role = household | guarantor
+
+// `others` share accounts with these people, and for a household they're its guarantors. Their
+// papers only show which deposits may be theirs.
+pub fn assess(
+  people: [Papers],
+  today: Date,
+  rules: Evidence,
+  others: [Papers] = [],
+  role: Role = :household,
+) -> Income {
   claim result.monthly.units == result.sources.sum(source => if source.finding is :steady(average) {
     average.monthly.units
   } else {
@@ -121,10 +131,17 @@ pub fn assess(people: [Papers], today: Date, rules: Evidence, others: [Papers] =
   ledger.add_jobs(employment.jobs)
   ledger.leave_out_all(employment.unclear, :unclear_job)
   spec found = employment
-  spec other_income = not_wages
-  ledger.add_other_income(employment.unrelated + not_wages)
+  spec marked = not_wages
 
-  proof never_both(ledger, found, other_income, banked, rules.late_deposit_days)
+  var other_income = employment.unrelated + not_wages
+  if role is :household {
+    contested = joint.take_contested(accounts, others, edit other_income, today, rules)
+    ledger.leave_out_all(contested, :shared_account)
+  }
+
+  ledger.add_other_income(other_income)
+
+  proof never_both(ledger, found, marked, banked, rules.late_deposit_days)
   monthly = ledger.sources.sum(source => source.finding.monthly())
   Income {
     monthly,
@@ -195,7 +212,7 @@ fn Ledger.leave_out(edit self, credit: Credit, reason: Reason) {
 }
 
 fn Ledger.leave_out_all(edit self, credits: [Credit], reason: Reason) {
-  proved require reason is :unclear_job | :no_gross_pay | :someone_elses
+  proved require reason is :unclear_job | :no_gross_pay | :someone_elses | :shared_account
 
   claim @sources == old @sources
   claim every column: Column {

@@ -1,10 +1,12 @@
-// Finds the pay of people who share an account but not an income, as a guarantor and an applicant
-// may. Without this, one's paycheck would count by its stub, and again for the other as a deposit.
+// Tells apart the money of people who share an account but not an income, as a guarantor and an
+// applicant may. Without this, one's paycheck or pension would count for the other too.
+import time { Date }
 import ./application { Papers }
 import ./bank { Account }
 import ./jobs
 import ./matching { Credit, cents }
-import ./standards { LateDays }
+import ./standards { Evidence, LateDays }
+import ./steady
 
 // An unclear deposit could come from either of two jobs.
 pub data OthersPay { theirs: List<Credit> = [], unclear: List<Credit> = [] }
@@ -21,7 +23,7 @@ pub fn take_others_pay(
   if others.is_empty() { return OthersPay {} }
 
   // Each side sorts the holders alike, so that they agree on whose a deposit is.
-  holders = (people + others).sorted()
+  holders = (people + others.filter(other => not people.has(other))).sorted()
   accounts = bank.accounts(holders)
   found = jobs.find(holders, accounts, unmarked_credits(accounts), days_late)
 
@@ -81,4 +83,32 @@ fn take_copies(wanted: [Credit], positions: [Int?], edit credits: List<Credit>) 
 
 fn is_copy(credit: Credit, wanted: Credit, account: Int) -> Bool {
   credit.account == account and credit.date == wanted.date and credit.amount == wanted.amount
+}
+
+// Takes out of the household's credits those that could be a guarantor's. It leaves any that are
+// outside the review, which don't count anyway.
+pub fn take_contested(
+  accounts: [Account],
+  guarantors: [Papers],
+  edit credits: List<Credit>,
+  today: Date,
+  rules: Evidence,
+) -> List<Credit> {
+  var taken = List<Credit>()
+  for theirs in guarantors.flat_map(guarantor => bank.accounts([guarantor])) {
+    at = accounts.find_where(ours => ours.number == theirs.number) else continue
+    var given_up = accounts[at].transfers_on(theirs)
+      .map(deposit => Credit.new(deposit, at, accounts[at].holders))
+    for credit in replace(edit credits, []) {
+      if credit.account != at or not steady.is_in_review(credit.date, today, rules) {
+        credits.push(credit)
+      } else if given_up.find(credit) is some(n) {
+        credits.push(given_up.remove(n))
+      } else {
+        taken.push(credit)
+      }
+    }
+  }
+
+  taken
 }

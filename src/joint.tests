@@ -13,12 +13,13 @@ fn holder(deposits: [Deposit]) -> Papers { Papers { statements: [statement("Join
 // Cy has one stub, for $900 net.
 fn cy(deposits: [Deposit]) -> Papers { Papers { ..holder(deposits), stubs: [stub(0, 1200, 900)] } }
 
-fn income_beside(papers: Papers, other: Papers) -> income.Income {
-  income.assess([papers], today(), Evidence {}, [other])
+fn income_beside(papers: Papers, other: Papers, role: income.Role = :guarantor) -> income.Income {
+  income.assess([papers], today(), Evidence {}, [other], role)
 }
 
 test "another holder's pay is found even if their statement words it differently" {
-  found = income_beside(holder(biweekly(900, "Wages")), cy(biweekly(900, "ADP")))
+  found =
+    income_beside(holder(biweekly(900, "Wages")), cy(biweekly(900, "ADP")), each(income.Role.all))
   expect found.sources == [] and found.set_aside.count(item => item.reason is :someone_elses) == 3
 }
 
@@ -36,7 +37,7 @@ test "a guess at another holder's pay can be answered by marking the deposits" {
 
 test "nothing is taken from an account that the other holder didn't hand in" {
   ann = Papers { statements: [statement("Joint", []), statement("Own", biweekly(900, "ACME"))] }
-  expect income_beside(ann, cy([])).monthly == 1950
+  expect income_beside(ann, cy([]), each(income.Role.all)).monthly == 1950
 }
 
 test "a deposit that either holder could have earned counts for neither" {
@@ -47,10 +48,12 @@ test "a deposit that either holder could have earned counts for neither" {
   }
 }
 
-test "income that's on nobody's stub counts for each holder" {
+test "income that's on nobody's stub counts for a guarantor, and not for the household" {
   deposits = biweekly(900, "ACME") + biweekly(600, "Pension")
   expect income_beside(holder(deposits), cy(deposits)).monthly == 1300
   expect income_beside(cy(deposits), holder(deposits)).monthly == 3466.66
+  expect income_beside(holder(deposits), cy(deposits), :household).monthly == 0
+  expect income_beside(cy(deposits), holder(deposits), :household).monthly == 2166.66
 }
 
 test "another holder's two checks take their one deposit with them, and no other" {
@@ -68,4 +71,26 @@ test "a deposit of two holders' checks is left out for both, who count by their 
     expect found.sources.map(source => source.payments.size) == [1]
     expect found.set_aside.map(item => (item.amount, item.reason)) == [(1300, :someone_elses)]
   }
+}
+
+test "money in a shared account that's set aside for another reason keeps it" {
+  deposits = [
+    deposit(200, 600, "Pension"),
+    Deposit { ..deposit(40, 50, "Aunt"), one_time: true },
+    Deposit { ..deposit(30, 60, "Savings"), transfer: true },
+    deposit(20, 600, "Pension"),
+    deposit(0, 900, "ACME"),
+    deposit(-10, 600, "Pension"),
+  ]
+  expect income_beside(holder(deposits), cy(deposits), :household).set_aside
+      .map(item => item.reason)
+    == [:outside_review, :one_time, :transfer, :shared_account, :someone_elses, :outside_review]
+}
+
+test "a guarantor who gives up a paycheck or a transfer doesn't give up an equal deposit" {
+  his = Deposit { ..deposit(0, 900, each("BRANCH", "Pension")), not_wages: true }
+  hers = Deposit { ..deposit(0, 900, "BRANCH"), transfer: each(false, true) }
+  found =
+    income_beside(cy([hers, his]), holder([Deposit { ..hers, transfer: true }, his]), :household)
+  expect found.set_aside.count(item => item.reason is :shared_account) == 1
 }

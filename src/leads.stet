@@ -34,7 +34,9 @@ pub fn find(
   }
 
   for item in income.set_aside {
-    if item.reason is :unclear_job { leads.add(Lead { paper: :stubs, about: item.payer }) }
+    if item.reason is :unclear_job | :shared_account {
+      leads.add(Lead { paper: :stubs, about: item.payer })
+    }
   }
 
   for number in old_accounts { leads.add(Lead { paper: :recent_statement, about: number }) }

@@ -175,6 +175,7 @@ table reason_words(reason: Reason) -> Str {
   :unclear_job    => "it could belong to more than one of the jobs"
   :no_gross_pay   => "its stub shows no gross pay"
   :someone_elses  => "it's the pay of someone else who shares the account"
+  :shared_account => "it may belong to a guarantor who shares the account"
 }
 
 fn alternative_line(offer: Alternative, report: Report) -> Text {

@@ -5,13 +5,14 @@ import ./money { Amount, Usd }
 import ./payers { Payer }
 import ./standards { LateDays }
 
-// A deposit that may be wages. Its account and that account's holders are given by position.
+// A deposit that may be income. Its account and that account's holders are given by position.
 pub data Credit {
   date: Date,
   amount: Amount,
   from: Text,
   payer: Payer,
   words: List<Text>,
+  not_wages: Bool,
   account: Size,
   holders: List<Size>,
   part_of: Whole? = none,  // This is set if the credit is one of two checks in a deposit.
@@ -27,6 +28,7 @@ pub fn Credit.new(deposit: Deposit, account: Size, holders: [Size]) -> Credit {
     from: deposit.from,
     payer: payers.identify(deposit.from),
     words: payers.words_of(deposit.from),
+    not_wages: deposit.not_wages,
     account,
     holders,
   }

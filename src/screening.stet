@@ -150,11 +150,11 @@ pub fn guarantor_income(
 }
 
 fn Anonymous.income_alone(self, papers: Papers, standards: Standards) -> Income {
-  income.assess([papers], @date, standards.evidence, @sharing_with(papers))
+  income.assess([papers], @date, standards.evidence, @sharing_with(papers), :guarantor)
 }
 
 fn Anonymous.sharing_with(self, papers: Papers) -> List<Papers> {
-  bank.joint_holders([papers], @applicants + @guarantors)
+  bank.joint_holders([papers], (@applicants + @guarantors).filter(other => other != papers))
 }
 
 // A guarantor who shares no account is credited with the income that they'd have if they applied
