@@ -376,3 +376,55 @@ test "a guarantor's pension in a shared account isn't the household's" {
 
     """)
 }
+
+// Ann and Bo share an account, and have no stubs.
+fn retirees(benefits: [(Str, Usd)]) -> List<Person> {
+  deposits =
+    benefits.map(((day, amount)) => Deposit { date: date(day), amount, from: "SSA TREAS 310" })
+  ["Ann", "Bo"].map(name => Person { name, statements: [statement("1", deposits)] })
+}
+
+test "a couple's benefits from one agency are two incomes" {
+  applicants = retirees([
+    ("2026-10-14", 1500),
+    ("2026-10-21", 1200),
+    ("2026-11-10", 1500),
+    ("2026-11-18", 1200),
+    ("2026-12-09", 1500),
+    ("2026-12-16", 1200),
+  ])
+  expect explain("accept", household(applicants, rent: 900)) == """
+    Income
+      SSA TREAS 310: $1,500.00 a month.
+        Paid every month: $4,500.00 over 3 paydays.
+      SSA TREAS 310: $1,200.00 a month.
+        Paid every month: $3,600.00 over 3 paydays.
+
+    """
+}
+
+test "a couple's benefits aren't taken for weekly pay with gaps" {
+  applicants = retirees([
+    ("2026-11-18", 1500),
+    ("2026-11-25", 1200),
+    ("2026-12-16", 1500),
+    ("2026-12-23", 1200),
+    ("2027-01-20", 1545),
+    ("2027-01-27", 1236),
+  ])
+  expect explain_decline(Application { date: date("2027-01-29"), rent: 1000, applicants }) == """
+    Income
+      SSA TREAS 310: $1,515.00 a month.
+        Paid every month: $4,545.00 over 3 paydays.
+      SSA TREAS 310: $1,212.00 a month.
+        Paid every month: $3,636.00 over 3 paydays.
+
+    Any one of these would be enough
+      Stubs or deposits that show another $273.00 a month of steady income.
+      A voucher that pays another $91.00 of the rent each month.
+
+    Papers that could help
+      SSA TREAS 310: stubs or benefit statements, so that the gross amount can count.
+
+    """
+}
