@@ -693,3 +693,32 @@ test "a check counts once, at its own net pay, whichever other it's banked with"
   payments = found.sources.flat_map(source => source.payments)
   expect payments.size == 8 and payments.all(payment => payment.deposited == payment.stub_net)
 }
+
+type BenefitDay = Int where 1 <= it <= 21
+type DaysApart = Int where 3 <= it <= 7
+type BenefitCount = Int where 6 <= it <= 12
+
+// These are too close together to pass for one income that's paid twice a month.
+test "two monthly benefits are judged alike from one agency and from two" (
+  start: u8,
+  day: BenefitDay,
+  apart: DaysApart,
+  count: BenefitCount,
+  amounts: [Cents; 2],
+  days_since: DayInSeries,
+) {
+  findings = [["SSA", "SSA"], ["SSA", "VA"]].map(agencies => {
+    deposits = List.filled_by(count, n => Deposit {
+      date: payday(start + n / 2, day + (n % 2) * apart),
+      amount: Usd.units(amounts[n % 2]),
+      from: agencies[n % 2],
+    })
+
+    holder = Papers { statements: [statement("1", deposits)] }
+    review = later(deposits[count - 1].date, days_since)
+    assess([holder, holder], review, Evidence { review_months: 12 }).sources
+      .map(source => source.finding)
+  })
+
+  expect findings[0] == findings[1]
+}
