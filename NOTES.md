@@ -11,7 +11,6 @@ Rules 1, 2 and 9 below are the owner's, and the program falls short of them in t
 The spec doesn't settle these:
 - **Should the bank's delay help choose between twice a month and every two weeks?** For rule 8 we go by the dates as they're shown. So three Friday stubs and four Monday deposits give $2,400.00 for $2,600.00. Allowing for the delay would cure most such cases, and now and then count pay twice a month 26 times a year.
 - **Should a deposit on a stub's own day always be that stub's?** We take equal weekly checks as all banked a week late if that matches more of them. The newest payday is then lost, and $3,900.00 a month can seem to have stopped. The other reading would count a late check twice.
-- **Should two benefits from one agency into a joint account be two incomes?** We see one payer with no schedule, and average it by month. A couple's $2,700.00 gives $2,025.00 if the newest month isn't on a statement yet. We could tell the two apart by their amounts.
 - **Should the name of a month be left out of a payer?** We keep it, since it may be part of a name, so "ACME DEC 25" and "ACME JAN 08" are two payers, and neither is steady.
 
 ## Rules that must always hold
@@ -42,6 +41,7 @@ The spec doesn't settle these:
 - A job's deposits that have no stub are dated back by the median delay from its stubs to their deposits. That's done only if the paydays then keep an unbroken schedule, and either keep it better or are more in number. It never makes fewer paydays, and never turns twice a month into every two weeks or the reverse. The letter still gives the bank's dates.
 - Pay is weekly, every two weeks, twice a month, monthly or irregular. A skipped payday counts as zero.
 - Irregular pay is averaged over the months since its first payment, counted back from the review. It stops as monthly pay does.
+- Only the paydays under review are dealt into two benefits. Odd paydays are left out of the question of one schedule just when they'd be one-time money, so a benefit that's under half of the other is still found.
 - A payday (or a month of irregular pay) over twice the median counts as the median, unless there are `min_paydays` such.
 - One extra payment that's near the usual size, but not equal to it, is one-time money if it leaves otherwise even, unbroken paydays with no schedule.
 - A payday that's odd and one-time for the whole job is so for its stubs alone too, however few they are. But one that keeps the job's schedule is judged among the stubs, since it may only be gross pay among net deposits.

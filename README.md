@@ -70,6 +70,11 @@ A job counts by its stubs alone if that gives more than its stubs and deposits t
 
 Three paydays are enough, but so few can still be misread. Pay twice a month can fall about 14 days apart, and is then read as every two weeks, which is 8% more. Mixing stubs' dates with a slower bank's can do that too, or the reverse. That gets rarer with more paydays, though it can happen with eight, so ask for a longer statement or raise `min_paydays`.
 
+## Two benefits from one payer
+If a payer is no job, and keeps no unbroken schedule even without one or two odd paydays, its paydays are dealt alternately into two sets. If each keeps an unbroken monthly schedule, with at least three paydays and at least `min_paydays`, they're two sources. The earlier comes first, and each is judged as usual.
+
+Two benefits stay one income if together they keep an unbroken schedule, such as twice a month. They also do if a missing or an extra payment upsets the deal, or if they fall on one day in some months, and that income can be too high, too low or nothing. Marking an extra payment `one_time` cures it. Three benefits aren't told apart.
+
 ## Odd payments
 One payer's payments on one day make a payday. It's *odd* if it brings under half, or over one and a half times, the median payday. Of two middle paydays, the median is the larger. For any payer, and for a job's stubs alone, the odd paydays are one-time money, in full, if:
 - there are just one or two of them

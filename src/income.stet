@@ -247,8 +247,24 @@ fn Ledger.add_other_income(edit self, credits: [Credit]) {
           + (if column is :deposits { groups[..at].sum(done => cents(done)) } else { 0 })
     }
 
-    @add_source(group[0].from, without_stubs(group))
+    @add_payer(group[0].from, without_stubs(group))
   }
+}
+
+// Adds a payer that's no job, as one source or as two benefits.
+fn Ledger.add_payer(edit self, payer: Str, all: [Payment]) {
+  claim every sign: Sign {
+    if @shows(sign) { (old self).shows(sign) or payments_show(all, sign) }
+  }
+
+  claim every column: Column {
+    @listed(column) == (old self).listed(column) + in_payments(all, column)
+  }
+
+  in_review = all.filter(payment => steady.is_in_review(payment.date, @today, @rules))
+  second = steady.second_benefit_days(as_paid(in_review), @rules)
+  @add_source(payer, all.filter(payment => not second.has(payment.date)))
+  @add_source(payer, all.filter(payment => second.has(payment.date)))
 }
 
 // Two people who are paid by one agency, each into their own account, have two incomes.

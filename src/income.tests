@@ -722,3 +722,31 @@ test "two monthly benefits are judged alike from one agency and from two" (
 
   expect findings[0] == findings[1]
 }
+
+// Two payments a month, a week apart, with the newest first.
+fn benefits(count: Size) -> List<Deposit> {
+  List.filled_by(count, n => deposit((n / 2) * 30 + (n % 2) * 7, 900, "SSA"))
+}
+
+fn source_count(deposits: [Deposit], min_paydays: Int = 3) -> Int {
+  papers = Papers { statements: [statement("1", deposits)] }
+  assess([papers], today(), Evidence { min_paydays }).sources.size
+}
+
+test "each of two benefits needs three paydays, as many as the standards ask for, and no gap" {
+  expect [5, 6].map(count => source_count(benefits(count), min_paydays: 2)) == [1, 2]
+  expect [7, 8].map(count => source_count(benefits(count), min_paydays: 4)) == [1, 2]
+  expect source_count(benefits(4) + benefits(10)[6..]) == 1
+}
+
+test "benefits are dealt by the paydays under review" {
+  expect source_count(benefits(6) + [deposit(each(-1, 7, 200), 50, "SSA")]) == 2
+}
+
+test "a job isn't two benefits, and nor is pay that keeps a schedule without its odd paydays" {
+  expect income_of([stub(0, 900, 900)], benefits(6)).sources.size == 1
+
+  // With the odd one, these would deal into two monthly sets.
+  pay = [8, 23, 38, 53, 68, 84, 99].map(days => deposit(days, 900, "SSA"))
+  expect [900, 50].map(amount => source_count(pay + [deposit(1, Usd(amount), "SSA")])) == [2, 1]
+}

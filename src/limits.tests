@@ -102,16 +102,23 @@ test "equal weekly checks can all be taken as a week late, and so as having stop
   expect earned([18, 25, 32].map(days => stub(days, 1200, 900)), deposits) == 0
 }
 
-test "two benefits from one agency in a joint account are one irregular income" {
-  deposits =
-    [36, 66, 97].flat_map(days => [deposit(days, 1500, "SSA"), deposit(days - 7, 1200, "SSA")])
-  holder = Papers { statements: [statement("1", deposits)] }
-  expect monthly([holder, holder]) == 2025
-}
-
 test "checks that are banked together count again if there are three, or cash is taken back" {
   stubs = List.filled_by(12, week => stub(week * 7, 600, 480))
   expect earned(stubs, every_two_weeks([960, 960, 960], "BRANCH")) == 2600
   expect earned(stubs, every_two_weeks([900, 900, 900], "BRANCH")) == 4550
   expect earned(stubs, [0, 21, 42, 63].map(days => deposit(days, 1440, "BRANCH"))) == 4520
+}
+
+fn two_benefits(days_apart: Int) -> List<Deposit> {
+  [36, 66, 97, 127].flat_map(days => [
+    deposit(days, 1500, "SSA"),
+    deposit(days - days_apart, 1200, "SSA"),
+  ])
+}
+
+test "two benefits are one income if there's an extra payment, or they keep a schedule together" {
+  expect earned([], two_benefits(7)) == 2700
+  expect earned([], two_benefits(7) + [deposit(50, 250, "SSA")]) == 2210
+  expect earned([], two_benefits(15)) == 2700
+  expect earned([], two_benefits(15) + [deposit(5, 1500, "SSA")]) == 2733.33
 }

@@ -98,6 +98,26 @@ fn spread_of(paydays: [Paid], rules: Evidence) -> Int? {
   schedule.spread_if_unbroken(paydays.filter(paid => not odd.has(paid)).map(paid => paid.date))
 }
 
+// One agency may pay a couple two monthly benefits, which keep no schedule together. This returns
+// the paydays of the later one, or no days if the payments are one income.
+pub fn second_benefit_days(payments: [Paid], rules: Evidence) -> List<Date> {
+  paydays = by_day(payments)
+  if spread_of(paydays, rules) is not none { return [] }
+
+  var dealt = [List<Paid>(), List<Paid>()]
+  for at, paid in paydays { dealt[at % 2].push(paid) }
+  if dealt.all(set => is_monthly_benefit(set, rules)) {
+    dealt[1].map(paid => paid.date)
+  } else {
+    []
+  }
+}
+
+fn is_monthly_benefit(paydays: [Paid], rules: Evidence) -> Bool {
+  paydays.size >= fewest_to_keep(rules)
+    and schedule_of(paydays) == Schedule { frequency: :monthly, periods: paydays.size }
+}
+
 fn by_day(payments: [Paid]) -> List<Paid> {
   claim cents(result) == cents(payments)
 
