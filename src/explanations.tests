@@ -428,3 +428,21 @@ test "a couple's benefits aren't taken for weekly pay with gaps" {
 
     """
 }
+
+test "a month's name doesn't split a pension, or hide an employer" {
+  pension = [
+    deposit(97, 1500, "STATE PENSION October"),
+    deposit(66, 1500, "STATE PENSION NOV"),
+    deposit(36, 1500, "STATE PENSION DEC 3"),
+    deposit(5, 1500, "STATE PENSION 03 JAN"),
+  ]
+  applicant = ann(pension + biweekly(1006.18, "MAY TRUCKING PAYROLL"), employer: "May Trucking")
+  expect explain("accept", household([applicant], rent: 1300)) == """
+    Income
+      May Trucking: $2,600.00 a month.
+        Paid every two weeks: $3,600.00 over 3 paydays.
+      STATE PENSION October: $1,500.00 a month.
+        Paid every month: $6,000.00 over 4 paydays.
+
+    """
+}
