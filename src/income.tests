@@ -750,3 +750,30 @@ test "a job isn't two benefits, and nor is pay that keeps a schedule without its
   pay = [8, 23, 38, 53, 68, 84, 99].map(days => deposit(days, 900, "SSA"))
   expect [900, 50].map(amount => source_count(pay + [deposit(1, Usd(amount), "SSA")])) == [2, 1]
 }
+
+const month_names: List<Text> = [
+  "January", "February", "March", "April", "May", "June", "July", "August", "September", "October",
+  "November", "December",
+]
+
+type DayOfMonth = Int where 1 <= it <= 31
+type Layout = month_only | month_day | day_month | leading | in_full
+data Dated { day: DayOfMonth, is_short: Bool, layout: Layout }
+
+fn Dated.describe(self, payer: Str, month_name: Str) -> Text {
+  month = if @is_short { month_name.first_bytes(3).upper_ascii() } else { "{month_name}" }
+  match @layout {
+    :month_only => "{payer} {month}"
+    :month_day => "{payer} {month}. {@day}"
+    :day_month => "{payer} {@day.zero_pad(2)}-{month}"
+    :leading => "{month} {@day} {payer}"
+    :in_full => "{payer} {month} {@day}, 2026"
+  }
+}
+
+test "no date in words changes an income" (dates: [Dated; 12]) {
+  deposits = ["Fund 32", "Fund 33"].flat_map(
+    payer => List.filled_by(12, n => deposit(n * 14, 900, dates[n].describe(payer, month_names[n])))
+  )
+  expect income_of([], deposits).sources.map(source => source.finding.monthly()) == [1950, 1950]
+}
