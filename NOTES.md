@@ -11,7 +11,6 @@ Rules 1, 2 and 9 below are the owner's, and the program falls short of them in t
 The spec doesn't settle these:
 - **Should the bank's delay help choose between twice a month and every two weeks?** For rule 8 we go by the dates as they're shown. So three Friday stubs and four Monday deposits give $2,400.00 for $2,600.00. Allowing for the delay would cure most such cases, and now and then count pay twice a month 26 times a year.
 - **Should a deposit on a stub's own day always be that stub's?** We take equal weekly checks as all banked a week late if that matches more of them. The newest payday is then lost, and $3,900.00 a month can seem to have stopped. The other reading would count a late check twice.
-- **Should the name of a month be left out of a payer?** We keep it, since it may be part of a name, so "ACME DEC 25" and "ACME JAN 08" are two payers, and neither is steady.
 
 ## Rules that must always hold
 1. A payment shown on both a stub and a bank statement counts once, to the cent. (Not met in the cases of the first two open questions.)
@@ -35,7 +34,7 @@ The spec doesn't settle these:
 - But a stub that's all bonus leaves alone a deposit that's above both its gross and its net, if another of the job's paychecks was deposited in that same amount. Deposits that such stubs took don't count as those other paychecks.
 - Jobs guess at their pay in the order of their oldest stubs. A guessed payer's other deposits join a job only after every job has guessed.
 - An employer's other deposits join the same job. The job counts by its stubs alone if that gives more. A deposit that could belong to two jobs isn't counted.
-- Payers are compared without case, spacing, punctuation, words such as "Inc.", dates such as 1/8, or words that have four or more digits. If that leaves nothing, as in ACME-20270108, the parts that have no digits are compared.
+- Payers are compared without case, spacing, punctuation, words such as "Inc.", dates such as 1/8, or words that have four or more digits. If that leaves nothing, as in ACME-20270108, the parts that have no digits are compared. A deposit's months are left out after that, with a number from 1 to 31 on either side or both.
 - One person's stubs with the same employer, date, gross and net are one stub. Deposits with the same date and amount on two statements of an account are one deposit. If there are several, those with the same payer pair off first, and then those with the same marks. The statement with the most deposits gives the wording.
 - A stub with no gross pay isn't a payday. The deposits that it takes aren't counted, and the letter says so. In the JSON, their reason is `no_gross_pay`.
 - A job's deposits that have no stub are dated back by the median delay from its stubs to their deposits. That's done only if the paydays then keep an unbroken schedule, and either keep it better or are more in number. It never makes fewer paydays, and never turns twice a month into every two weeks or the reverse. The letter still gives the bank's dates.

@@ -32,6 +32,7 @@ See [samples/application.json](samples/application.json). Amounts are dollars an
 - A stub's `bonus` is the part of its gross that won't come again.
 - Statements with the same `account_number` are of one account, so give different accounts different numbers. Only its letters and digits are compared, in either case.
 - Name a payer in the same words each time. Case, spacing, punctuation, legal forms and dates in figures don't matter.
+- Nor does an English month in a deposit's payer, whole or as its first three letters, or a number from 1 to 31 beside it, unless nothing else is there. So deposits from "April Lee" and "June Lee" are one payer's, while "SEPT", "DEC3" and "3RD" still split one. Employers on stubs keep such words, and a deposit can still mention "May Trucking".
 - Income that's shown only by deposits isn't grossed up, and a balance counts as it stands.
 - List a joint account under each of its holders, guarantors too. It still counts once. If a holder's stubs show that a deposit is their pay, it counts only for them.
 - Mark a deposit `one_time` if it's a gift, a loan or a refund, and `transfer` if it's the household's own money. Regular transfers that aren't marked look like income.

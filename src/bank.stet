@@ -152,7 +152,7 @@ fn could_be_copies(a: Deposit, b: Deposit, likeness: Likeness) -> Bool {
 }
 
 fn has_same_payer(a: Deposit, b: Deposit) -> Bool {
-  payers.identify(a.from) == payers.identify(b.from)
+  payers.identify_on_deposit(a.from) == payers.identify_on_deposit(b.from)
 }
 
 fn has_same_marks(a: Deposit, b: Deposit) -> Bool {

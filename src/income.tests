@@ -777,3 +777,9 @@ test "no date in words changes an income" (dates: [Dated; 12]) {
   )
   expect income_of([], deposits).sources.map(source => source.finding.monthly()) == [1950, 1950]
 }
+
+test "a gift that's shown twice keeps its mark if one statement adds the month" {
+  gift = deposit(5, 500, "Uncle")
+  expect with_excerpt(pension() + [gift], [Deposit { ..gift, from: "Uncle JAN", one_time: true }])
+    == 500
+}

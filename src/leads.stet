@@ -48,7 +48,7 @@ pub fn find(
 
   // A wrong guess about a guarantor can cost the household the apartment too.
   guessed = income.guessed_payers + guarantors.flat_map(each => each.guessed_payers)
-  for _, spellings in guessed.group_by(payer => payers.identify(payer)) {
+  for _, spellings in guessed.group_by(payer => payers.identify_on_deposit(payer)) {
     leads.add(Lead { paper: :not_wages, about: spellings[0] })
   }
 

@@ -83,9 +83,9 @@ test "a payer that's named in other words is two payers" {
   expect earned(acme_stubs() + again, []) == 5200
 
   dated = [
-    deposit(0, 900, "ACME JAN 08"),
-    deposit(14, 900, "ACME DEC 25"),
-    deposit(28, 900, "ACME DEC 11"),
+    deposit(0, 900, "ACME JAN 8TH"),
+    deposit(14, 900, "ACME DEC 25TH"),
+    deposit(28, 900, "ACME DEC 11TH"),
   ]
   expect earned([], dated) == 0
 }

@@ -26,7 +26,7 @@ pub fn Credit.new(deposit: Deposit, account: Size, holders: [Size]) -> Credit {
     date: deposit.date,
     amount: deposit.amount,
     from: deposit.from,
-    payer: payers.identify(deposit.from),
+    payer: payers.identify_on_deposit(deposit.from),
     words: payers.words_of(deposit.from),
     not_wages: deposit.not_wages,
     account,

@@ -8,7 +8,33 @@ const filler: List<Text> = [
   "the", "co", "company", "corp", "corporation", "inc", "incorporated", "llc", "ltd", "limited",
 ]
 
-pub fn identify(description: Str) -> Payer { words_of(description).join("") }
+const months: List<Text> = [
+  "january", "february", "march", "april", "may", "june", "july", "august", "september", "october",
+  "november", "december",
+]
+
+// This is for an employer on a stub, whose name may have a month in it.
+pub fn identify(name: Str) -> Payer { words_of(name).join("") }
+
+// A bank may add a month and a day to a deposit's payer. They're left out, unless that's all of it.
+pub fn identify_on_deposit(description: Str) -> Payer {
+  words = words_of(description)
+  var undated = ""
+  for at, word in words {
+    if not is_part_of_date(words, at) { undated.add(word) }
+  }
+
+  if undated.is_empty() { words.join("") } else { undated }
+}
+
+fn is_part_of_date(words: [Text], at: Size) -> Bool {
+  if words[at].to_int() is not some(1..=31) { return is_month(words[at]) }
+  [at - 1, at + 1].any(beside => words.get(beside) is some(word) and is_month(word))
+}
+
+fn is_month(word: Str) -> Bool {
+  months.any(month => word == month or word == month.first_bytes(3))
+}
 
 // The words that name a payer, in lower case. This leaves out punctuation, legal forms, and the
 // dates and reference numbers that banks add, unless nothing else is there.

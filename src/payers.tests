@@ -62,3 +62,18 @@ test "no date in figures changes a payer" (name: [(Word, u8); 2], month: Month, 
     expect identify(plainly(name).replace(" ", "") + date) == identify(spell(name))
   }
 }
+
+test identify_on_deposit {
+  "PENSION 1 dec 31"    => "pension"
+  "PENSION 0 DEC 32"    => "pension032"
+  "LOCAL 12 FUND DEC"   => "local12fund"
+  "MAYFIELD DECOR SEPT" => "mayfielddecorsept"
+  "April"               => "april"
+  "June 5, Inc."        => "june5"
+}
+
+test "an employer keeps a month in its name, and a deposit can mention it" {
+  expect identify("May Trucking") != identify("June Trucking")
+  expect mentions(words_of("MAY TRUCKING DEC 3"), identify("May Trucking"))
+  expect not mentions(words_of("ACE TRUCKING"), identify("May Trucking"))
+}

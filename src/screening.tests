@@ -118,7 +118,9 @@ test "a guess about a guarantor can be answered too" {
     date: today(),
     rent: 2000,
     applicants: [paid_by("Ann", [deposit(7, 900, "ADP 0101")])],
-    guarantors: [paid_by("Cy", [deposit(38, 900, "ADP 1201"), deposit(7, 500, "PENSION")])],
+    guarantors: [
+      paid_by("Cy", [deposit(38, 900, each("ADP 1201", "ADP DEC 1")), deposit(7, 500, "PENSION")]),
+    ],
   }
 
   expect decide(every_way, application).leads.map(lead => "{lead.paper} {lead.about}")
