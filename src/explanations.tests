@@ -446,3 +446,20 @@ test "a month's name doesn't split a pension, or hide an employer" {
 
     """
 }
+
+test "stubs that begin a week before their deposits don't make pay seem to have stopped" {
+  applicant = Person {
+    name: "Ann",
+    stubs: [18, 25, 32].map(days => stub(days, 600, 480)),
+    statements: [
+      statement("1", [11, 18, 25].map(days => deposit(days, 480, "ACME PAYROLL")), days_ago: 8),
+    ],
+  }
+
+  expect explain("accept", household([applicant], rent: 850)) == """
+    Income
+      Acme Inc.: $2,600.00 a month.
+        Paid every week: $1,800.00 over 3 paydays.
+
+    """
+}
