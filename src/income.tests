@@ -783,3 +783,27 @@ test "a gift that's shown twice keeps its mark if one statement adds the month" 
   expect with_excerpt(pension() + [gift], [Deposit { ..gift, from: "Uncle JAN", one_time: true }])
     == 500
 }
+
+test "pay has stopped just if its stubs and their deposits are all too old" (
+  start: u8,
+  lags: [AnyLag; 4],
+) {
+  irregular: List<Date> = [125, 80, 45, 41].map(ago)
+  calendars = Frequency.all.map(frequency => calendar(frequency, start, 4))
+  for paydays in calendars + [irregular] {
+    stubs = List.filled_by(4, n => Stub { ..stub(0, 1200, Usd(900 + n)), date: paydays[n] })
+    deposits = List.filled_by(4, n => Deposit {
+      date: later(paydays[n], lags[n]),
+      amount: stubs[n].net,
+      from: "ADP",
+    })
+
+    papers = Papers { stubs, statements: [statement("1", deposits)] }
+    last_seen = (paydays + deposits.map(each => each.date)).sorted()[7]
+    allowed = (schedule.recognize(paydays)?.frequency else :monthly).days() + 10
+    findings = [allowed, allowed + 1].map(
+      days => assess([papers], later(last_seen, days), Evidence {}).sources[0].finding
+    )
+    expect findings[0] is :steady(_) and findings[1] == :stopped
+  }
+}
