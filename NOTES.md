@@ -10,7 +10,6 @@ Rules 1, 2 and 9 below are the owner's, and the program falls short of them in t
 
 The spec doesn't settle these:
 - **Should the bank's delay help choose between twice a month and every two weeks?** For rule 8 we go by the dates as they're shown. So three Friday stubs and four Monday deposits give $2,400.00 for $2,600.00. Allowing for the delay would cure most such cases, and now and then count pay twice a month 26 times a year.
-- **Should a deposit on a stub's own day always be that stub's?** We take equal weekly checks as all banked a week late if that matches more of them. The newest payday is then lost, and $3,900.00 a month can seem to have stopped. The other reading would count a late check twice.
 
 ## Rules that must always hold
 1. A payment shown on both a stub and a bank statement counts once, to the cent. (Not met in the cases of the first two open questions.)
@@ -39,6 +38,7 @@ The spec doesn't settle these:
 - A stub with no gross pay isn't a payday. The deposits that it takes aren't counted, and the letter says so. In the JSON, their reason is `no_gross_pay`.
 - A job's deposits that have no stub are dated back by the median delay from its stubs to their deposits. That's done only if the paydays then keep an unbroken schedule, and either keep it better or are more in number. It never makes fewer paydays, and never turns twice a month into every two weeks or the reverse. The letter still gives the bank's dates.
 - Pay is weekly, every two weeks, twice a month, monthly or irregular. A skipped payday counts as zero.
+- In judging whether pay has stopped, a stub with several deposits has the date of the last, however they were matched, and even if that's after the review.
 - Irregular pay is averaged over the months since its first payment, counted back from the review. It stops as monthly pay does.
 - Only the paydays under review are dealt into two benefits. Odd paydays are left out of the question of one schedule just when they'd be one-time money, so a benefit that's under half of the other is still found.
 - A payday (or a month of irregular pay) over twice the median counts as the median, unless there are `min_paydays` such.

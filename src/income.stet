@@ -26,8 +26,15 @@ pub Income is Json { skip guessed_payers }
 pub data Source { payer: Text, finding: Finding, by_stubs_alone: Bool, payments: List<Payment> }
 
 // The amount is the regular gross pay if there's a stub, and otherwise what was deposited.
-pub data Payment { date: Date, amount: Amount, stub_net: Amount?, deposited: Total? }
-  where stub_net is not none or deposited == amount
+pub data Payment {
+  date: Date,
+  amount: Amount,
+  stub_net: Amount?,
+  deposited: Total?,
+  banked: Date? = none,  // The day of a stub's last deposit.
+} where stub_net is not none or deposited == amount
+
+pub Payment is Json { skip banked }
 
 pub type Reason =
   | bonus
@@ -371,7 +378,14 @@ fn Ledger.add_stub(edit self, payer: Str, pay: Pay) -> Payment? {
 
   if stub.is_all_bonus() { return none }
   deposited: Total? = if pay.deposits.is_empty() { none } else { pay.deposited() }
-  Payment { date: stub.date, amount: stub.gross - stub.bonus, stub_net: stub.net, deposited }
+  banked = pay.deposits.map(credit => credit.date).max()
+  Payment {
+    date: stub.date,
+    amount: stub.gross - stub.bonus,
+    stub_net: stub.net,
+    deposited,
+    banked,
+  }
 }
 
 fn Ledger.add_source(edit self, payer: Str, all: [Payment], usual_lag: Int = 0) {
@@ -440,11 +454,13 @@ fn Ledger.measure(self, payments: [Payment], usual_lag: Int) -> (Finding, Bool) 
   if by_stubs.monthly() > by_all.monthly() { (by_stubs, true) } else { (by_all, false) }
 }
 
-// A deposit with no stub is taken to have come `lag` days after its payday.
+// A deposit with no stub is taken to have come `lag` days after its payday. The day that a stub was
+// banked moves back as far as the review does, or the lag would be allowed for twice.
 fn as_paid(payments: [Payment], lag: Int = 0) -> List<Paid> {
   payments.map(each => Paid {
     date: if each.stub_net is none { days_before(each.date, lag) } else { each.date },
     amount: each.amount,
+    banked: each.banked.map(date => days_before(date, max(lag, 0))),
   })
 }
 

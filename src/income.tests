@@ -807,3 +807,9 @@ test "pay has stopped just if its stubs and their deposits are all too old" (
     expect findings[0] is :steady(_) and findings[1] == :stopped
   }
 }
+
+test "split pay stops by its last part, and an odd payment's deposit doesn't keep pay going" {
+  stubs = [25, 39, 53].map(days => stub(days, 1200, 900))
+  expect income_of(stubs, [deposit(25, 800, "ADP"), deposit(24, 100, "ADP")]).monthly == 2600
+  expect income_of(stubs + [stub(30, 50, 45)], [deposit(20, 45, "ADP")]).monthly == 0
+}

@@ -96,12 +96,6 @@ test "Friday's pay that's banked on Monday can be read as twice a month" {
   expect earned(stubs, [4, 18, 32, 46].map(days => deposit(days, 900, "ADP"))) == 2400
 }
 
-test "equal weekly checks can all be taken as a week late, and so as having stopped" {
-  deposits = [11, 18, 25].map(days => deposit(days, 900, "Acme"))
-  expect earned([], deposits) == 3900
-  expect earned([18, 25, 32].map(days => stub(days, 1200, 900)), deposits) == 0
-}
-
 test "checks that are banked together count again if there are three, or cash is taken back" {
   stubs = List.filled_by(12, week => stub(week * 7, 600, 480))
   expect earned(stubs, every_two_weeks([960, 960, 960], "BRANCH")) == 2600

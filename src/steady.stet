@@ -4,7 +4,8 @@ import ./money { Total, Usd }
 import ./schedule { Frequency, Schedule }
 import ./standards { Evidence }
 
-pub data Paid { date: Date, amount: Total }
+// `banked` is when a stub's pay reached the bank. It only bears on whether the pay has stopped.
+pub data Paid { date: Date, amount: Total, banked: Date? = none }
 
 pub type Finding = steady(Average) | too_few_paydays | too_few_months | stopped
 
@@ -29,6 +30,12 @@ pub fn is_in_review(date: Date, today: Date, rules: Evidence) -> Bool {
 // Whether the next in a series is later than the standards allow.
 pub fn is_overdue(last: Date, frequency: Frequency, today: Date, rules: Evidence) -> Bool {
   time.days_between(last, today) > frequency.days() + rules.grace_days
+}
+
+fn has_stopped(paydays: [Paid], frequency: Frequency, today: Date, rules: Evidence) -> Bool {
+  paydays.all(
+    paid => is_overdue(max(paid.date, paid.banked else paid.date), frequency, today, rules)
+  )
 }
 
 // Takes the payments in any order. Those of one day make one payday. If they're only some of a
@@ -124,7 +131,12 @@ fn by_day(payments: [Paid]) -> List<Paid> {
   in_order = payments.sorted_by(paid => paid.date)
   days = in_order.chunks_by(paid => paid.date)
   proof sum_by_pieces(in_order, days, paid => paid.amount.units)
-  paydays = days.map(day => Paid { date: day[0].date, amount: day.sum(paid => paid.amount) })
+  paydays = days.map(day => Paid {
+    date: day[0].date,
+    amount: day.sum(paid => paid.amount),
+    banked: day.filter_map(paid => paid.banked).max(),
+  })
+
   prove every at, day in days { paydays[at].amount.units == cents(day) }
   prove cents(paydays) == days.sum(day => cents(day))
   paydays
@@ -189,7 +201,7 @@ fn on_schedule(
   claim result.keeps_to(whole)
 
   found = apparent.as_part_of(whole, paydays.map(paid => paid.date))
-  if is_overdue(paydays[paydays.size - 1].date, found.frequency, today, rules) { return :stopped }
+  if has_stopped(paydays, found.frequency, today, rules) { return :stopped }
   regular = average(paydays.map(paid => paid.amount), found.frequency, found.periods, rules)
   :steady(Average { ..regular, one_time: regular.one_time + extra })
 }
@@ -199,7 +211,7 @@ fn by_month(paydays: [Paid], extra: Total, today: Date, rules: Evidence) -> Find
   claim result.accounts_for(cents(paydays) + extra.units)
   claim if result is :steady(found) { found.frequency is none }
 
-  if is_overdue(paydays[paydays.size - 1].date, :monthly, today, rules) { return :stopped }
+  if has_stopped(paydays, :monthly, today, rules) { return :stopped }
   in_months = paydays.chunks_by(paid => paid.date.months_until(today))
   proof sum_by_pieces(paydays, in_months, paid => paid.amount.units)
   months: List<Total> = in_months.map(month => month.sum(paid => paid.amount))
