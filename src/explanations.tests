@@ -463,3 +463,20 @@ test "stubs that begin a week before their deposits don't make pay seem to have 
 
     """
 }
+
+test "a bonus that's marked on its stub and on its deposit doesn't hide a paycheck" {
+  marked = Deposit { ..deposit(28, 1400, "ACME PAYROLL"), one_time: true }
+  applicant = Person {
+    ..ann(biweekly(900, "ACME PAYROLL", count: 6) + [marked]),
+    stubs: [Stub { ..stub(29, 2000, 1400), bonus: 2000 }],
+  }
+
+  expect explain("accept", household([applicant], rent: 650)) == """
+    Income
+      Acme Inc.: $1,950.00 a month.
+        Paid every two weeks: $5,400.00 over 6 paydays.
+      Acme Inc.: $2,000.00 isn't counted, because it's a bonus.
+      ACME PAYROLL: $1,400.00 isn't counted, because it's one-time money.
+
+    """
+}
