@@ -813,3 +813,30 @@ test "split pay stops by its last part, and an odd payment's deposit doesn't kee
   expect income_of(stubs, [deposit(25, 800, "ADP"), deposit(24, 100, "ADP")]).monthly == 2600
   expect income_of(stubs + [stub(30, 50, 45)], [deposit(20, 45, "ADP")]).monthly == 0
 }
+
+// These could be taken for a paycheck, for part of two checks, for other income or for none of
+// them.
+const bonus_nets: List<Usd> = [900, 450, 300, 80, 1400]
+
+test "a bonus that's marked twice takes no other deposit, whatever its size and day" (
+  days_ago: DayInSeries,
+  lag: AnyLag,
+  has_stub: [Bool; 6],
+  is_named: Bool,
+) {
+  // The first stub has no deposit, and makes sure that there's a job.
+  var stubs: List<Stub> = [stub(35, 500, 450)]
+  for n, is_shown in has_stub {
+    if is_shown { stubs.push(stub(n * 14, 1200, 900)) }
+  }
+
+  deposits = (if is_named { acme_deposits(List.filled(6, Usd(900))) } else { biweekly_deposits(6) })
+    + [8, 38, 68].map(days => deposit(days, 300, "Pension"))
+  expected = income_of(stubs, deposits).sources
+  for net in bonus_nets {
+    marked = Deposit { ..deposit(days_ago - lag, net, "Acme"), one_time: true }
+    found = income_of(stubs + [bonus_stub(days_ago, 2000, net)], deposits + [marked])
+    expect found.sources == expected
+    expect found.set_aside.map(item => item.amount).sorted() == [net, 2000]
+  }
+}
