@@ -31,6 +31,7 @@ The spec doesn't settle these:
 - The oldest pair of checks is the one whose older stub is oldest, and then whose newer one is. Their deposit may be in any applicant's account.
 - If a stub has no exact match, its employer's deposits in those same days are taken as that pay, even beyond its net pay. That goes for a payer that was guessed to be the employer, too.
 - But a stub that's all bonus leaves alone a deposit that's above both its gross and its net, if another of the job's paychecks was deposited in that same amount. Deposits that such stubs took don't count as those other paychecks.
+- If equal bonus stubs outnumber the deposits that are marked `one_time` for them, the rest can still match other deposits to the cent, though in no other way.
 - Jobs guess at their pay in the order of their oldest stubs. A guessed payer's other deposits join a job only after every job has guessed.
 - An employer's other deposits join the same job. The job counts by its stubs alone if that gives more. A deposit that could belong to two jobs isn't counted.
 - Payers are compared without case, spacing, punctuation, words such as "Inc.", dates such as 1/8, or words that have four or more digits. If that leaves nothing, as in ACME-20270108, the parts that have no digits are compared. A deposit's months are left out after that, with a number from 1 to 31 on either side or both.

@@ -88,6 +88,8 @@ The others then give the frequency, the income and whether the pay has stopped. 
 
 Three odd payments, an extra check near the usual size, or one that lands about when a payday is due can still mislead the program. Marking them cures that: give a stub's `bonus`, or mark a deposit `one_time` if it has no stub.
 
+A bonus may be marked on both its stub and its deposit, and the letter then lists both. A stub that's all bonus takes no other deposit if one that's marked `one_time` equals its net pay, and is near enough for an exact match. But of two equal bonuses with one marked deposit, the second can still match its own to the cent. If the marked deposit is split, a cent off or too late, or the stub is only partly bonus, the stub can still take a nearby paycheck.
+
 A job with stubs for only some paydays has two more limits, and showing every stub cures both:
 - Stubs count at gross and deposits at net, so regular pay can itself be odd if less than two thirds of it is deposited.
 - An extra stub with no deposit of its own takes its employer's unmatched deposits from two days before it to four days after. A payday can then look skipped. Marking all of the stub as `bonus` prevents that if the paycheck is more than the stub, and equals another that the job deposited.

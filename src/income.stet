@@ -127,14 +127,16 @@ pub fn assess(
     })
 
   accounts = bank.accounts(people)
+  deposits = deposits_in(accounts)
   var ledger = Ledger { today, rules }
-  (unmarked, not_wages) = ledger.sort_deposits(deposits_in(accounts))
+  (unmarked, not_wages) = ledger.sort_deposits(deposits)
   var maybe_wages = unmarked
   others_pay = joint.take_others_pay(people, others, edit maybe_wages, rules.late_deposit_days)
   ledger.leave_out_all(others_pay.theirs, :someone_elses)
   ledger.leave_out_all(others_pay.unclear, :unclear_job)
 
-  employment = jobs.find(people, accounts, maybe_wages, rules.late_deposit_days)
+  one_time = deposits.filter(each => each.deposit.one_time).map(each => each.credit())
+  employment = jobs.find(people, accounts, maybe_wages, rules.late_deposit_days, one_time)
   ledger.add_jobs(employment.jobs)
   ledger.leave_out_all(employment.unclear, :unclear_job)
   spec found = employment
@@ -160,6 +162,8 @@ pub fn assess(
 
 // The deposit's account and that account's holders are given by position.
 data Banked { deposit: Deposit, account: Size, holders: List<Size> }
+
+fn Banked.credit(self) -> Credit { Credit.new(@deposit, @account, @holders) }
 
 fn deposits_in(accounts: [Account]) -> List<Banked> {
   claim result.map(each => each.deposit) == accounts.flat_map(account => account.deposits())
@@ -191,7 +195,7 @@ fn Ledger.sort_deposits(edit self, banked: [Banked]) -> (List<Credit>, List<Cred
     }
 
     deposit = each.deposit
-    credit = Credit.new(deposit, each.account, each.holders)
+    credit = each.credit()
     if deposit.transfer {
       @leave_out(credit, :transfer)
     } else if deposit.one_time {

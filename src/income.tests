@@ -473,9 +473,19 @@ test "every cent on a stub or a statement is listed once" (
       + found.set_aside.filter(item => item.is_on_stub).sum(item => item.amount)
     == checks_once.sum(copies => copies[0].gross)
 
-  // Money that's marked as one-time or as a transfer might as well not have been shown.
-  unmarked = deposits.filter(each => not each.one_time and not each.transfer)
-  expect income_of(all_stubs, unmarked).sources == found.sources
+  // Money that's marked as one-time or as a transfer might as well not have been shown, unless
+  // it's the deposit of a bonus.
+  needed = deposits.filter(each => if each.one_time {
+    all_stubs.any(
+      check => check.is_all_bonus()
+        and check.net == each.amount
+        and -2 <= time.days_between(check.date, each.date) <= 10
+    )
+  } else {
+    not each.transfer
+  })
+
+  expect income_of(all_stubs, needed).sources == found.sources
 }
 
 test "one payer is one income in one person's accounts, and two in two people's" {
@@ -839,4 +849,26 @@ test "a bonus that's marked twice takes no other deposit, whatever its size and 
     expect found.sources == expected
     expect found.set_aside.map(item => item.amount).sorted() == [net, 2000]
   }
+}
+
+test "a marked deposit is a bonus's only if it's one-time, to the cent and near enough" {
+  (days_ago, amount, one_time, monthly): (Int, Usd, Bool, Usd) = each(
+    (31, 1400, true, 1950),
+    (32, 1400, true, 1625),
+    (19, 1400, true, 1950),
+    (18, 1400, true, 1625),
+    (29, 1400.01, true, 1625),
+    (29, 1400, false, 1625),
+  )
+  marked = Deposit { ..deposit(days_ago, amount, "Acme"), one_time, transfer: not one_time }
+  deposits = acme_deposits([900, 900, 900, 900, 900, 900]) + [marked]
+  expect income_of([bonus_stub(29, 2000, 1400)], deposits).monthly == monthly
+}
+
+test "of two equal bonuses with one marked deposit, neither hides a paycheck or counts as one" {
+  bonuses = [bonus_stub(29, 2000, 800), bonus_stub(30, 2000, 800)]
+  banked = deposit(28, 800, "Acme")
+  deposits = acme_deposits([900, 900, 900, 900, 900, 900]) + [Deposit { ..banked, one_time: true }]
+  expect income_of(bonuses, deposits).monthly == 1950
+  expect income_of(bonuses, deposits + [banked]).monthly == 1950
 }

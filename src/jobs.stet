@@ -12,7 +12,7 @@ import ./standards { LateDays }
 pub type Job {
   pub readonly pays: List<Pay>,
   pub readonly without_stub: List<Credit> = [],
-  unmatched: List<Size>,  // The positions of the pays that no deposits added up to.
+  unmatched: List<Size>,  // The positions of the pays that may take an inexact deposit.
   known_as: Set<Payer>,   // What the bank calls the employer.
   accounts: Set<Size>,    // The earner's own, and any others that this pay was found in.
   // The amounts of its deposits that no bonus stub took, once all are placed.
@@ -27,11 +27,13 @@ pub data Employment {
   guessed: Map<Payer, Text> = Map(),  // Each payer that a guess took, as it was first spelled.
 }
 
+// The deposits that are marked `one_time` aren't placed. They only show which bonuses were banked.
 pub fn find(
   people: [Papers],
   accounts: [Account],
   take credits: List<Credit>,
   days_late: LateDays,
+  one_time: [Credit] = [],
 ) -> Employment {
   // Every cent that was deposited ends up in one place, and so does every stub.
   claim result.deposited() == cents(old credits)
@@ -47,6 +49,7 @@ pub fn find(
 
   var pays = distinct_pays(people)
   credits.sort_by(credit => credit.date)
+  matching.match_bonuses(edit pays, one_time, days_late)
   matching.match_up(edit pays, edit credits, days_late)
   matching.match_two_checks(edit pays, edit credits, days_late)
 
@@ -153,7 +156,7 @@ fn Job.new(pays: [Pay], accounts: [Account]) -> Job {
   }
 
   for at, pay in pays {
-    if pay.deposits.is_empty() { job.unmatched.push(at) }
+    if pay.deposits.is_empty() and pay.takes is :any_deposit { job.unmatched.push(at) }
     for credit in pay.deposits {
       job.known_as.add(credit.payer)
       job.accounts.add(credit.account)
@@ -265,6 +268,8 @@ fn Job.guess_pay(edit self, edit unrelated: List<Credit>) -> List<Credit> {
           and every pay in @pays { is_open(pay, left) }
       }
     }
+
+    if @pays[at].takes is not :any_deposit { continue }
 
     // With no match, the job's accounts are just the earner's own.
     likely = matching.take_likely(@pays[at], edit unrelated, @accounts)

@@ -25,7 +25,8 @@ pub fn take_others_pay(
   // Each side sorts the holders alike, so that they agree on whose a deposit is.
   holders = (people + others.filter(other => not people.has(other))).sorted()
   accounts = bank.accounts(holders)
-  found = jobs.find(holders, accounts, unmarked_credits(accounts), days_late)
+  (unmarked, one_time) = credits_in(accounts)
+  found = jobs.find(holders, accounts, unmarked, days_late, one_time)
 
   var theirs = List<Credit>()
   for job in found.jobs {
@@ -44,15 +45,21 @@ pub fn take_others_pay(
   }
 }
 
-fn unmarked_credits(accounts: [Account]) -> List<Credit> {
-  var credits = List<Credit>()
+// Returns the deposits that have no mark, and those that are marked `one_time`.
+fn credits_in(accounts: [Account]) -> (List<Credit>, List<Credit>) {
+  var unmarked = List<Credit>(), one_time = List<Credit>()
   for at, account in accounts {
-    credits += account.deposits()
-      .filter(deposit => not (deposit.one_time or deposit.transfer or deposit.not_wages))
-      .map(deposit => Credit.new(deposit, at, account.holders))
+    for deposit in account.deposits() {
+      credit = Credit.new(deposit, at, account.holders)
+      if deposit.one_time {
+        one_time.push(credit)
+      } else if not deposit.transfer and not deposit.not_wages {
+        unmarked.push(credit)
+      }
+    }
   }
 
-  credits
+  (unmarked, one_time)
 }
 
 // Replaces the checks that were banked together with their deposit, even if just one is given.

@@ -1,4 +1,4 @@
-import ./application { Deposit }
+import ./application { Deposit, Stub }
 import ./income
 import ./money { Usd }
 import ./samples { deposit, statement, stub, today }
@@ -93,4 +93,10 @@ test "a guarantor who gives up a paycheck or a transfer doesn't give up an equal
   found =
     income_beside(cy([hers, his]), holder([Deposit { ..hers, transfer: true }, his]), :household)
   expect found.set_aside.count(item => item.reason is :shared_account) == 1
+}
+
+test "another holder's bonus that's marked twice takes nothing else in the account" {
+  deposits = biweekly(600, "Pension") + [Deposit { ..deposit(0, 900, "ADP"), one_time: true }]
+  other = Papers { ..holder(deposits), stubs: [Stub { ..stub(0, 1200, 900), bonus: 1200 }] }
+  expect income_beside(holder(deposits), other).monthly == 1300
 }

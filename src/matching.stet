@@ -35,7 +35,18 @@ pub fn Credit.new(deposit: Deposit, account: Size, holders: [Size]) -> Credit {
 }
 
 // A stub and the deposits that show the same payment. `earner` is the position of its owner.
-pub data Pay { stub: Stub, earner: Size, employer: Payer, deposits: List<Credit> = [] }
+pub data Pay {
+  stub: Stub,
+  earner: Size,
+  employer: Payer,
+  deposits: List<Credit> = [],
+  takes: Takes = :any_deposit,
+}
+
+// A bonus takes less if its deposit is, or may be, among those that are marked `one_time`.
+pub type Takes = any_deposit | exact_match | nothing
+
+fn Pay.needs_match(self) -> Bool { @deposits.is_empty() and @takes is not :nothing }
 
 pub fn Pay.deposited(self) -> Usd { @deposits.sum(credit => credit.amount) }
 
@@ -57,6 +68,28 @@ type Reach = own_accounts | any_account
 
 fn Pay.reaches(self, credit: Credit, reach: Reach) -> Bool {
   reach is :any_account or credit.holders.has(@earner)
+}
+
+// Keeps a stub that's all bonus from taking another deposit, if its own is marked `one_time`. Where
+// equal bonuses outnumber such deposits, the rest still need a match, or theirs would count as pay.
+pub fn match_bonuses(edit pays: List<Pay>, one_time: [Credit], days_late: LateDays) {
+  for edit pay in pays {
+    if pay.stub.is_all_bonus()
+        and one_time.any(
+          credit => credit.amount == pay.stub.net and pay.is_near(credit, days_late)
+        ) {
+      pay.takes = :exact_match
+    }
+  }
+
+  var left = one_time.sorted_by(credit => credit.date)
+  for reach in Reach.all {
+    for edit pay in pays {
+      if pay.takes is :exact_match and not take_whole(pay, reach, edit left, days_late).is_empty() {
+        pay.takes = :nothing
+      }
+    }
+  }
 }
 
 // The surer kinds of match are made for every stub before the next kind is tried.
@@ -145,7 +178,7 @@ fn run_pass(
   }
 
   for at in 0..pays.size {
-    if not pays[at].deposits.is_empty() { continue }
+    if not pays[at].needs_match() { continue }
     found = match pass {
       :named => take_whole(pays[at], reach, edit credits, usual_days_late, needs_name: true)
       :unnamed => take_whole(pays[at], reach, edit credits, usual_days_late)
@@ -303,7 +336,7 @@ fn find_two_checks(pays: [Pay], credit: Credit, days_late: LateDays) -> (Size, S
   var near = Map<Usd, Size>(), found: (Size, Size)? = none
   for at in reverse start..end {
     pay = pays[at]
-    if not pay.deposits.is_empty() { continue }
+    if not pay.needs_match() { continue }
     if near.get(credit.amount - pay.stub.net) is some(newer)
         and time.days_between(pay.stub.date, pays[newer].stub.date) <= days_apart
         and not (found is some(other) and dates_of(pays, other) < dates_of(pays, (at, newer))) {
