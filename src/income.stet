@@ -72,16 +72,14 @@ type Ledger {
   }
   claim every item in @set_aside { item.is_sound(@today, @rules) }
 
-pub type Role = household | guarantor
-
-// `others` share accounts with these people, and for a household they're its guarantors. Their
-// papers only show which deposits may be theirs.
+// `others` share accounts with these people. Their papers only show which deposits are their pay. A
+// household also gives way to its `guarantors` on what joins no job, in accounts that they share.
 pub fn assess(
   people: [Papers],
   today: Date,
   rules: Evidence,
   others: [Papers] = [],
-  role: Role = :household,
+  guarantors: [Papers] = [],
 ) -> Income {
   claim result.monthly.units == result.sources.sum(source => if source.finding is :steady(average) {
     average.monthly.units
@@ -143,11 +141,8 @@ pub fn assess(
   spec marked = not_wages
 
   var other_income = employment.unrelated + not_wages
-  if role is :household {
-    contested = joint.take_contested(accounts, others, edit other_income, today, rules)
-    ledger.leave_out_all(contested, :shared_account)
-  }
-
+  contested = joint.take_contested(accounts, guarantors, edit other_income, today, rules)
+  ledger.leave_out_all(contested, :shared_account)
   ledger.add_other_income(other_income)
 
   proof never_both(ledger, found, marked, banked, rules.late_deposit_days)

@@ -13,13 +13,20 @@ fn holder(deposits: [Deposit]) -> Papers { Papers { statements: [statement("Join
 // Cy has one stub, for $900 net.
 fn cy(deposits: [Deposit]) -> Papers { Papers { ..holder(deposits), stubs: [stub(0, 1200, 900)] } }
 
-fn income_beside(papers: Papers, other: Papers, role: income.Role = :guarantor) -> income.Income {
-  income.assess([papers], today(), Evidence {}, [other], role)
+type Role = household | guarantor
+
+fn income_beside(papers: Papers, other: Papers, role: Role = :guarantor) -> income.Income {
+  income.assess(
+    [papers],
+    today(),
+    Evidence {},
+    [other],
+    if role is :household { [other] } else { [] },
+  )
 }
 
 test "another holder's pay is found even if their statement words it differently" {
-  found =
-    income_beside(holder(biweekly(900, "Wages")), cy(biweekly(900, "ADP")), each(income.Role.all))
+  found = income_beside(holder(biweekly(900, "Wages")), cy(biweekly(900, "ADP")), each(Role.all))
   expect found.sources == [] and found.set_aside.count(item => item.reason is :someone_elses) == 3
 }
 
@@ -37,7 +44,7 @@ test "a guess at another holder's pay can be answered by marking the deposits" {
 
 test "nothing is taken from an account that the other holder didn't hand in" {
   ann = Papers { statements: [statement("Joint", []), statement("Own", biweekly(900, "ACME"))] }
-  expect income_beside(ann, cy([]), each(income.Role.all)).monthly == 1950
+  expect income_beside(ann, cy([]), each(Role.all)).monthly == 1950
 }
 
 test "a deposit that either holder could have earned counts for neither" {

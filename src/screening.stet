@@ -39,12 +39,8 @@ pub fn decide(standards: Standards, application: Application) -> Decision {
   // guarantor's income from that one person's. Others' papers matter only if they share an account.
   spec papers = sorted_papers(application.applicants)
   spec today = application.date
-  claim result.income == income.assess(
-    papers,
-    today,
-    standards.evidence,
-    bank.joint_holders(papers, papers_of(application.guarantors)),
-  )
+  spec sharers = bank.joint_holders(papers, papers_of(application.guarantors))
+  claim result.income == income.assess(papers, today, standards.evidence, sharers, sharers)
   claim result.figures.savings
     == bank.savings(bank.accounts(papers), today, standards.evidence).total
   claim every person in application.guarantors {
@@ -107,7 +103,13 @@ fn sorted_papers(people: [Person]) -> List<Papers> {
 fn judge(standards: Standards, household: Anonymous) -> Decision {
   today = household.date
   sharers = bank.joint_holders(household.applicants, household.guarantors)
-  earned = income.assess(household.applicants, today, standards.evidence, sharers)
+  earned = income.assess(
+    household.applicants,
+    today,
+    standards.evidence,
+    others: sharers,
+    guarantors: sharers,
+  )
   savings = bank.savings(bank.accounts(household.applicants), today, standards.evidence)
   guarantors = household.guarantors.map(papers => household.income_alone(papers, standards))
   figures = Figures {
@@ -150,7 +152,7 @@ pub fn guarantor_income(
 }
 
 fn Anonymous.income_alone(self, papers: Papers, standards: Standards) -> Income {
-  income.assess([papers], @date, standards.evidence, @sharing_with(papers), :guarantor)
+  income.assess([papers], @date, standards.evidence, @sharing_with(papers))
 }
 
 fn Anonymous.sharing_with(self, papers: Papers) -> List<Papers> {
