@@ -587,6 +587,7 @@ spec fn pay_shows(pay: Pay, sign: Sign) -> Bool {
   sign is :unmatched_stub(date, net)
     and pay.stub.date == date
     and pay.stub.net == net
+    and not pay.stub.is_all_bonus()
     and not jobs.is_exact(pay)
 }
 
@@ -634,7 +635,9 @@ proof fn never_both(
 
   require every job in employment.jobs {
     every pay in job.pays {
-      jobs.is_exact(pay) or employment.has_nothing_like(pay.stub, days_late)
+      jobs.is_exact(pay)
+        or pay.takes is :nothing
+        or employment.has_nothing_like(pay.stub, days_late)
     }
   }
 

@@ -40,22 +40,23 @@ pub fn find(
   claim result.jobs.sum(job => gross_of(job.pays)) == gross_of(distinct_pays(people))
   claim result.jobs.sum(job => bonuses_of(job.pays)) == bonuses_of(distinct_pays(people))
 
-  // No stub that lacks its exact deposits is left beside a deposit that looks like its pay.
+  // No stub that lacks its exact deposits is left beside a deposit that looks like its pay,
+  // unless it's a bonus whose own deposit is marked.
   claim every job in result.jobs {
     every pay in job.pays {
-      is_exact(pay) or result.has_nothing_like(pay.stub, days_late)
+      is_exact(pay) or pay.takes is :nothing or result.has_nothing_like(pay.stub, days_late)
     }
   }
 
   var pays = distinct_pays(people)
   credits.sort_by(credit => credit.date)
-  matching.match_bonuses(edit pays, one_time, days_late)
-  matching.match_up(edit pays, edit credits, days_late)
-  matching.match_two_checks(edit pays, edit credits, days_late)
+  matching.match_up(edit pays, edit credits, days_late, one_time)
 
   var found = Employment { jobs: gather(pays, accounts) }
 
-  // This step makes the proof much quicker.
+  // These steps make the proof much quicker.
+  prove gross_of(pays) == gross_of(distinct_pays(people))
+  prove bonuses_of(pays) == bonuses_of(distinct_pays(people))
   prove found.deposited() + cents(credits) == cents(old credits)
   spec left = Leftovers { credits, days_late }
   prove every pay in pays { is_exact(pay) or is_open(pay, left) }
@@ -101,6 +102,8 @@ pub fn distinct_pays(people: [Papers]) -> List<Pay> {
       any pay in result { stands_for(pay, earner, stub) }
     }
   }
+
+  claim matching.are_in_order(result)
 
   all = all_pays(people)
   var found = Map<Check, Pay>()
@@ -402,7 +405,8 @@ pub spec fn Employment.has_nothing_like(self, stub: Stub, days_late: Int) -> Boo
 spec data Leftovers { credits: List<Credit>, days_late: Int }
 
 spec fn is_open(pay: Pay, left: Leftovers) -> Bool {
-  are_among(pay.deposits, left.credits) and is_not_in(left.credits, pay.stub, left.days_late)
+  are_among(pay.deposits, left.credits)
+    and (pay.takes is :nothing or is_not_in(left.credits, pay.stub, left.days_late))
 }
 
 spec fn Job.is_new(self) -> Bool {
@@ -427,7 +431,7 @@ proof fn leaves_nothing_alike(found: Employment, left: Leftovers) {
 
   claim every job in found.jobs {
     every pay in job.pays {
-      is_exact(pay) or found.has_nothing_like(pay.stub, left.days_late)
+      is_exact(pay) or pay.takes is :nothing or found.has_nothing_like(pay.stub, left.days_late)
     }
   }
 }

@@ -4,7 +4,7 @@ import time { Date }
 import ./application { Papers }
 import ./bank { Account }
 import ./jobs
-import ./matching { Credit, cents }
+import ./matching { Credit, are_among, cents }
 import ./standards { Evidence, LateDays }
 import ./steady
 
@@ -101,12 +101,21 @@ pub fn take_contested(
   today: Date,
   rules: Evidence,
 ) -> List<Credit> {
+  claim cents(result) + cents(credits) == cents(old credits)
+  claim are_among(credits, old credits)
+
   var taken = List<Credit>()
   for theirs in guarantors.flat_map(guarantor => bank.accounts([guarantor])) {
+    invariant cents(taken) + cents(credits) == cents(old credits)
+
     at = accounts.find_where(ours => ours.number == theirs.number) else continue
     var given_up = accounts[at].transfers_on(theirs)
       .map(deposit => Credit.new(deposit, at, accounts[at].holders))
-    for credit in replace(edit credits, []) {
+    all = replace(edit credits, [])
+    for done, credit in all {
+      invariant cents(taken) + cents(credits) + cents(all)
+        == cents(old credits) + cents(all[..done])
+
       if credit.account != at or not steady.is_in_review(credit.date, today, rules) {
         credits.push(credit)
       } else if given_up.find(credit) is some(n) {

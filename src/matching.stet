@@ -41,7 +41,7 @@ pub data Pay {
   employer: Payer,
   deposits: List<Credit> = [],
   takes: Takes = :any_deposit,
-}
+} where takes is :any_deposit or stub.is_all_bonus()
 
 // A bonus takes less if its deposit is, or may be, among those that are marked `one_time`.
 pub type Takes = any_deposit | exact_match | nothing
@@ -70,9 +70,45 @@ fn Pay.reaches(self, credit: Credit, reach: Reach) -> Bool {
   reach is :any_account or credit.holders.has(@earner)
 }
 
+// The surer kinds of match are made for every stub before the next kind is tried.
+type Pass = named | unnamed | split | pair | late
+
+// Moves each deposit that's on a stub out of `credits` and into its pay. Both lists are in order of
+// date, so that equal paychecks pair off in turn.
+pub fn match_up(
+  edit pays: List<Pay>,
+  edit credits: List<Credit>,
+  days_late: LateDays,
+  one_time: [Credit] = [],
+) {
+  proved require every pay in pays { pay.deposits.is_empty() }
+  proved require are_in_order(pays)
+
+  // No cent is lost or doubled, and no stub changes.
+  claim cents_in(pays, credits) == cents_in(old pays, old credits)
+  claim same_stubs(pays, old pays)
+  claim are_among(credits, old credits)
+
+  // A match is exact. Only one of two checks in a deposit can be later than the standards allow.
+  claim every pay in pays { is_sound(pay, days_late) or is_paired(pay, days_late) }
+
+  // No deposit is left over beside one stub, or two, that look like it, to be counted twice.
+  claim every pay in pays { is_settled(pay, credits, days_late) }
+  claim every credit in credits { has_no_pair(pays, credit, days_late) }
+
+  match_bonuses(edit pays, one_time, days_late)
+  match_single_checks(edit pays, edit credits, days_late)
+  match_two_checks(edit pays, edit credits, days_late)
+}
+
 // Keeps a stub that's all bonus from taking another deposit, if its own is marked `one_time`. Where
 // equal bonuses outnumber such deposits, the rest still need a match, or theirs would count as pay.
-pub fn match_bonuses(edit pays: List<Pay>, one_time: [Credit], days_late: LateDays) {
+fn match_bonuses(edit pays: List<Pay>, one_time: [Credit], days_late: LateDays) {
+  proved require every pay in pays { pay.deposits.is_empty() }
+
+  claim same_stubs(pays, old pays)
+  claim every pay in pays { pay.deposits.is_empty() }
+
   for edit pay in pays {
     if pay.stub.is_all_bonus()
         and one_time.any(
@@ -92,12 +128,7 @@ pub fn match_bonuses(edit pays: List<Pay>, one_time: [Credit], days_late: LateDa
   }
 }
 
-// The surer kinds of match are made for every stub before the next kind is tried.
-type Pass = named | unnamed | split | pair | late
-
-// Moves each deposit that's on a stub out of `credits` and into its pay. Both lists are in order of
-// date, so that equal paychecks pair off in turn.
-pub fn match_up(edit pays: List<Pay>, edit credits: List<Credit>, days_late: LateDays) {
+fn match_single_checks(edit pays: List<Pay>, edit credits: List<Credit>, days_late: LateDays) {
   proved require every pay in pays { pay.deposits.is_empty() }
 
   // No cent is lost or doubled, and no stub changes.
@@ -311,8 +342,27 @@ const days_apart = 31
 
 // Shares out each deposit that's the net pay of two unmatched stubs between them. The credits are
 // in order of date, so the oldest chooses first.
-pub fn match_two_checks(edit pays: List<Pay>, edit credits: List<Credit>, days_late: LateDays) {
-  for id, credit in replace(edit credits, []) {
+fn match_two_checks(edit pays: List<Pay>, edit credits: List<Credit>, days_late: LateDays) {
+  proved require are_in_order(pays)
+
+  // No cent is lost or doubled, and no stub changes.
+  claim cents_in(pays, credits) == cents_in(old pays, old credits)
+  claim same_stubs(pays, old pays)
+  claim are_among(credits, old credits)
+
+  // A stub gets its own net pay or nothing, and only if it had no match.
+  claim every at, pay in pays { is_same_or_paired(pay, (old pays)[at], days_late) }
+
+  // No deposit is left over beside two stubs that look like its checks, to be counted twice.
+  claim every credit in credits { has_no_pair(pays, credit, days_late) }
+
+  all = replace(edit credits, [])
+  for id, credit in all {
+    invariant every left in credits { has_no_pair(pays, left, days_late) }
+    invariant cents_in(pays, credits) == cents_in(old pays, all[..id])
+    invariant same_stubs(pays, old pays)
+    invariant every at, pay in pays { is_same_or_paired(pay, (old pays)[at], days_late) }
+
     match find_two_checks(pays, credit, days_late) {
       some((older, newer)) => {
         pays[older].take_share(credit, id)
@@ -329,12 +379,40 @@ fn Pay.take_share(edit self, credit: Credit, id: Size) {
 
 // Of several pairs, this finds the one with the oldest first stub, and then the oldest second.
 fn find_two_checks(pays: [Pay], credit: Credit, days_late: LateDays) -> (Size, Size)? {
+  proved require are_in_order(pays)
+
+  claim if result is none { has_no_pair(pays, credit, days_late) }
+  claim if result is some((older, newer)) {
+    older < newer < pays.size and are_both_in(credit, pays[older], pays[newer], days_late)
+  }
+
   start = pays.partition_point(pay => pay.days_until(credit) - days_apart > days_late)
   end = pays.partition_point(pay => pay.days_until(credit) >= -days_early)
 
   // For each net pay, this has the oldest stub so far that's near the deposit.
   var near = Map<Usd, Size>(), found: (Size, Size)? = none
   for at in reverse start..end {
+    invariant every net, n in near {
+      at <= n < end
+        and pays[n].stub.net == net
+        and is_waiting(pays[n])
+        and is_in_time(credit, pays[n].stub, days_late)
+    }
+
+    invariant every j in at..end {
+      if is_waiting(pays[j]) and is_in_time(credit, pays[j].stub, days_late) {
+        near.get(pays[j].stub.net) is some(n) and n <= j
+      }
+    }
+
+    invariant found is not none or every i in at..end {
+      every j in i + 1..end { not are_both_in(credit, pays[i], pays[j], days_late) }
+    }
+
+    invariant if found is some((older, newer)) {
+      older < newer < pays.size and are_both_in(credit, pays[older], pays[newer], days_late)
+    }
+
     pay = pays[at]
     if not pay.needs_match() { continue }
     if near.get(credit.amount - pay.stub.net) is some(newer)
@@ -421,9 +499,44 @@ spec fn pays_for(deposits: [Credit], stub: Stub, days_late: Int) -> Bool {
 
 spec fn is_sound(pay: Pay, days_late: Int) -> Bool { pays_for(pay.deposits, pay.stub, days_late) }
 
+spec fn is_waiting(pay: Pay) -> Bool { pay.deposits.is_empty() and pay.takes is not :nothing }
+
+pub spec fn looks_like_both(credit: Credit, older: Stub, newer: Stub, days_late: Int) -> Bool {
+  credit.amount.units == older.net.units + newer.net.units
+    and is_in_time(credit, newer, days_late)
+    and 0 <= time.days_between(older.date, newer.date) <= 31
+}
+
+spec fn are_both_in(credit: Credit, older: Pay, newer: Pay, days_late: Int) -> Bool {
+  is_waiting(older)
+    and is_waiting(newer)
+    and looks_like_both(credit, older.stub, newer.stub, days_late)
+}
+
+spec fn has_no_pair(pays: [Pay], credit: Credit, days_late: Int) -> Bool {
+  every i, older in pays {
+    every j, newer in pays { i == j or not are_both_in(credit, older, newer, days_late) }
+  }
+}
+
+spec fn is_paired(pay: Pay, days_late: Int) -> Bool {
+  pay.deposits.size == 1 and pay.deposits[0].part_of is not none and is_sound(pay, days_late + 31)
+}
+
+spec fn is_same_or_paired(pay: Pay, before: Pay, days_late: Int) -> Bool {
+  pay == before or (is_waiting(before) and is_paired(pay, days_late))
+}
+
+pub spec fn are_in_order(pays: [Pay]) -> Bool {
+  every i, one in pays {
+    every j, other in pays {
+      i > j or time.days_between(one.stub.date, other.stub.date) >= 0
+    }
+  }
+}
+
 spec fn is_settled(pay: Pay, credits: [Credit], days_late: Int) -> Bool {
-  not pay.deposits.is_empty()
-    or every credit in credits { not looks_like(credit, pay.stub, days_late) }
+  not is_waiting(pay) or every credit in credits { not looks_like(credit, pay.stub, days_late) }
 }
 
 spec fn is_taken(taken: [Credit], before: [Credit], after: [Credit]) -> Bool {

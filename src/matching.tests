@@ -15,7 +15,6 @@ fn matched(stubs: [Stub], given: [Credit]) -> List<List<Credit>> {
     stubs.map(each => Pay { stub: each, earner: 0, employer: payers.identify(each.employer) })
   var credits = copy given
   match_up(edit pays, edit credits, 10)
-  match_two_checks(edit pays, edit credits, 10)
   pays.map(pay => pay.deposits)
 }
 
