@@ -229,9 +229,25 @@ fn with_marks_of(deposit: Deposit, other: Deposit) -> Deposit {
 
 // Returns the deposits whose copies on another holder's statements are marked as transfers.
 pub fn Account.transfers_on(self, other: Account) -> List<Deposit> {
+  claim every deposit in result { other.marks_transfer(deposit.date, deposit.amount) }
+
   var unpaired = @deposits(), shown = other.deposits(), found = List<Deposit>()
+  prove every each in shown {
+    if each.transfer {
+      is_marked(shown, :transfer(Entry { date: each.date, amount: each.amount }))
+    }
+  }
+
   for likeness in Likeness.all {
+    invariant every each in shown {
+      not each.transfer or other.marks_transfer(each.date, each.amount)
+    }
+
     for deposit in replace(edit unpaired, []) {
+      invariant every each in shown {
+        not each.transfer or other.marks_transfer(each.date, each.amount)
+      }
+
       match shown.find_where(each => could_be_copies(deposit, each, likeness)) {
         some(n) => if shown.remove(n).transfer { found.push(deposit) }
         none => unpaired.push(deposit)
@@ -329,4 +345,8 @@ spec fn has_mark(deposit: Deposit, mark: Mark) -> Bool {
 
 spec fn is_marked(deposits: [Deposit], mark: Mark) -> Bool {
   any deposit in deposits { has_mark(deposit, mark) }
+}
+
+pub spec fn Account.marks_transfer(self, date: Date, amount: Usd) -> Bool {
+  @statements.any(statement => is_marked(statement.deposits, :transfer(Entry { date, amount })))
 }

@@ -101,11 +101,38 @@ pub fn take_contested(
   today: Date,
   rules: Evidence,
 ) -> List<Credit> {
+  proved require every i, one in accounts {
+    every j, other in accounts { i == j or one.number != other.number }
+  }
+
   claim cents(result) + cents(credits) == cents(old credits)
   claim are_among(credits, old credits)
 
+  // What the household keeps in a guarantor's account, that guarantor has marked as a transfer.
+  claim every credit in credits {
+    every theirs in accounts_of(guarantors) {
+      if is_at_stake(credit, accounts, theirs, today, rules) {
+        theirs.marks_transfer(credit.date, credit.amount)
+      }
+    }
+  }
+
+  // It loses nothing in any other account.
+  claim every credit in result {
+    any theirs in accounts_of(guarantors) { is_at_stake(credit, accounts, theirs, today, rules) }
+  }
+
   var taken = List<Credit>()
-  for theirs in guarantors.flat_map(guarantor => bank.accounts([guarantor])) {
+  held = accounts_of(guarantors)
+  for nth, theirs in held {
+    invariant every credit in credits {
+      every each in held[..nth] {
+        if is_at_stake(credit, accounts, each, today, rules) {
+          each.marks_transfer(credit.date, credit.amount)
+        }
+      }
+    }
+
     invariant cents(taken) + cents(credits) == cents(old credits)
 
     at = accounts.find_where(ours => ours.number == theirs.number) else continue
@@ -113,6 +140,14 @@ pub fn take_contested(
       .map(deposit => Credit.new(deposit, at, accounts[at].holders))
     all = replace(edit credits, [])
     for done, credit in all {
+      invariant every each in given_up { theirs.marks_transfer(each.date, each.amount) }
+      invariant are_among(credits, all)
+      invariant every kept in credits {
+        if is_at_stake(kept, accounts, theirs, today, rules) {
+          theirs.marks_transfer(kept.date, kept.amount)
+        }
+      }
+
       invariant cents(taken) + cents(credits) + cents(all)
         == cents(old credits) + cents(all[..done])
 
@@ -127,4 +162,21 @@ pub fn take_contested(
   }
 
   taken
+}
+
+// Each guarantor has to give a deposit up, so their statements aren't merged with each other's.
+fn accounts_of(guarantors: [Papers]) -> List<Account> {
+  guarantors.flat_map(guarantor => bank.accounts([guarantor]))
+}
+
+spec fn is_at_stake(
+  credit: Credit,
+  accounts: [Account],
+  theirs: Account,
+  today: Date,
+  rules: Evidence,
+) -> Bool {
+  credit.account < accounts.size
+    and accounts[credit.account].number == theirs.number
+    and steady.is_in_review(credit.date, today, rules)
 }
