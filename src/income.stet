@@ -113,6 +113,12 @@ pub fn assess(
     }
   }
 
+  // Nor do two stubs and a deposit that looks like both. This leaves out two stubs with one date
+  // and one net pay, which only `matching.match_up` claims it of.
+  claim every trio: Trio {
+    not counts_twice(result.sources, trio, banked, rules.late_deposit_days)
+  }
+
   // Money that's marked is set aside, all of it and nothing else, and so is in no source.
   claim result.listed(:bonuses) == jobs.bonuses_of(stubs)
   claim result.listed(:transfers)
@@ -146,6 +152,12 @@ pub fn assess(
   ledger.add_other_income(other_income)
 
   proof never_both(ledger, found, marked, banked, rules.late_deposit_days)
+  prove every trio: Trio {
+    not counts_twice(ledger.sources, trio, banked, rules.late_deposit_days)
+  } by {
+    never_all_three(trio, ledger, found, marked, banked, rules.late_deposit_days)
+  }
+
   monthly = ledger.sources.sum(source => source.finding.monthly())
   Income {
     monthly,
@@ -574,8 +586,10 @@ spec fn payments_show(payments: [Payment], sign: Sign) -> Bool {
   any payment in payments { payment.shows(sign) }
 }
 
-spec fn Ledger.shows(self, sign: Sign) -> Bool {
-  any source in @sources { payments_show(source.payments, sign) }
+spec fn Ledger.shows(self, sign: Sign) -> Bool { sources_show(@sources, sign) }
+
+spec fn sources_show(sources: [Source], sign: Sign) -> Bool {
+  any source in sources { payments_show(source.payments, sign) }
 }
 
 spec fn credits_show(credits: [Credit], sign: Sign) -> Bool {
@@ -618,6 +632,32 @@ spec fn could_be_one(stub: Payment, deposit: Payment, days_late: Int) -> Bool {
     and -2 <= time.days_between(stub.date, deposit.date) <= days_late
 }
 
+// Two stubs' net pay and a deposit, each with its date.
+spec data Trio { older: Entry, newer: Entry, deposit: Entry }
+spec data Entry { date: Date, amount: Usd }
+
+spec fn counts_twice(sources: [Source], trio: Trio, banked: [Banked], days_late: Int) -> Bool {
+  Trio { older, newer, deposit } = trio
+  older != newer
+    and older.amount.units + newer.amount.units == deposit.amount.units
+    and 0 <= time.days_between(older.date, newer.date) <= 31
+    and -2 <= time.days_between(newer.date, deposit.date) <= days_late
+    and sources_show(sources, :unmatched_stub(older.date, older.amount))
+    and sources_show(sources, :unmatched_stub(newer.date, newer.amount))
+    and sources_show(sources, :bare_deposit(deposit.date, deposit.amount))
+    and not is_other_income(banked, deposit.date, deposit.amount)
+}
+
+spec fn comes_from(ledger: Ledger, employment: Employment, not_wages: [Credit]) -> Bool {
+  every sign: Sign {
+    if ledger.shows(sign) {
+      credits_show(not_wages, sign)
+        or credits_show(employment.unrelated, sign)
+        or any job in employment.jobs { job_shows(job, sign) }
+    }
+  }
+}
+
 proof fn never_both(
   ledger: Ledger,
   employment: Employment,
@@ -625,14 +665,7 @@ proof fn never_both(
   banked: [Banked],
   days_late: Int,
 ) {
-  require every sign: Sign {
-    if ledger.shows(sign) {
-      credits_show(not_wages, sign)
-        or credits_show(employment.unrelated, sign)
-        or any job in employment.jobs { job_shows(job, sign) }
-    }
-  }
-
+  require comes_from(ledger, employment, not_wages)
   require every job in employment.jobs {
     every pay in job.pays {
       jobs.is_exact(pay)
@@ -659,5 +692,31 @@ proof fn never_both(
     every deposit in one.payments {
       if deposit.stub_net is none { ledger.shows(:bare_deposit(deposit.date, deposit.amount)) }
     }
+  }
+}
+
+proof fn never_all_three(
+  trio: Trio,
+  ledger: Ledger,
+  employment: Employment,
+  not_wages: [Credit],
+  banked: [Banked],
+  days_late: Int,
+) {
+  require comes_from(ledger, employment, not_wages)
+  require employment.has_no_pair(days_late)
+  require every credit in not_wages { is_other_income(banked, credit.date, credit.amount) }
+
+  claim not counts_twice(ledger.sources, trio, banked, days_late)
+
+  prove every job in employment.jobs {
+    every pay in job.pays {
+      jobs.is_exact(pay) or pay.stub.is_all_bonus() or employment.has_unmatched(pay.stub)
+    }
+  }
+
+  prove every credit in employment.unrelated { employment.has_loose(credit) }
+  prove every job in employment.jobs {
+    every credit in job.without_stub { employment.has_loose(credit) }
   }
 }

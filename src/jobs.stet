@@ -48,6 +48,9 @@ pub fn find(
     }
   }
 
+  // Nor are two such stubs left beside a deposit that looks like both.
+  claim result.has_no_pair(days_late)
+
   var pays = distinct_pays(people)
   credits.sort_by(credit => credit.date)
   matching.match_up(edit pays, edit credits, days_late, one_time)
@@ -58,7 +61,7 @@ pub fn find(
   prove gross_of(pays) == gross_of(distinct_pays(people))
   prove bonuses_of(pays) == bonuses_of(distinct_pays(people))
   prove found.deposited() + cents(credits) == cents(old credits)
-  spec left = Leftovers { credits, days_late }
+  spec left = Leftovers { credits, pays, days_late }
   prove every pay in pays { is_exact(pay) or is_open(pay, left) }
   prove every pay in pays {
     if pay.deposits.is_empty() { is_open(pay, left) }
@@ -71,6 +74,7 @@ pub fn find(
   prove found.is_settled(left)
   found.free_paychecks()
   proof leaves_nothing_alike(found, left)
+  proof leaves_no_pair(found, left)
   found
 }
 
@@ -401,12 +405,39 @@ pub spec fn Employment.has_nothing_like(self, stub: Stub, days_late: Int) -> Boo
     and every job in @jobs { is_not_in(job.without_stub, stub, days_late) }
 }
 
-// The deposits that exact matching left over. They're the only ones that move afterward.
-spec data Leftovers { credits: List<Credit>, days_late: Int }
+pub spec fn Employment.has_unmatched(self, stub: Stub) -> Bool {
+  any job in @jobs {
+    any pay in job.pays {
+      pay.stub == stub and not is_exact(pay) and pay.takes is not :nothing
+    }
+  }
+}
+
+pub spec fn Employment.has_loose(self, credit: Credit) -> Bool {
+  @unclear.has(credit)
+    or @unrelated.has(credit)
+    or any job in @jobs { job.without_stub.has(credit) }
+}
+
+pub spec fn Employment.has_no_pair(self, days_late: Int) -> Bool {
+  every older: Stub, newer: Stub, credit: Credit {
+    if older != newer and @has_unmatched(older) and @has_unmatched(newer) and @has_loose(credit) {
+      not matching.looks_like_both(credit, older, newer, days_late)
+    }
+  }
+}
+
+// The deposits that exact matching left over, which are the only ones that move afterward, and the
+// pays as it left them.
+spec data Leftovers { credits: List<Credit>, pays: List<Pay>, days_late: Int }
+
+spec fn Leftovers.has_stub(self, stub: Stub) -> Bool {
+  is_not_in(@credits, stub, @days_late)
+    and any pay in @pays { pay.stub == stub and matching.is_waiting(pay) }
+}
 
 spec fn is_open(pay: Pay, left: Leftovers) -> Bool {
-  are_among(pay.deposits, left.credits)
-    and (pay.takes is :nothing or is_not_in(left.credits, pay.stub, left.days_late))
+  are_among(pay.deposits, left.credits) and (pay.takes is :nothing or left.has_stub(pay.stub))
 }
 
 spec fn Job.is_new(self) -> Bool {
@@ -433,5 +464,20 @@ proof fn leaves_nothing_alike(found: Employment, left: Leftovers) {
     every pay in job.pays {
       is_exact(pay) or pay.takes is :nothing or found.has_nothing_like(pay.stub, left.days_late)
     }
+  }
+}
+
+proof fn leaves_no_pair(found: Employment, left: Leftovers) {
+  require found.is_settled(left)
+  require every credit in left.credits { matching.has_no_pair(left.pays, credit, left.days_late) }
+
+  claim found.has_no_pair(left.days_late)
+
+  prove every stub: Stub {
+    if found.has_unmatched(stub) { left.has_stub(stub) }
+  }
+
+  prove every credit: Credit {
+    if found.has_loose(credit) { left.credits.has(credit) }
   }
 }

@@ -499,7 +499,7 @@ spec fn pays_for(deposits: [Credit], stub: Stub, days_late: Int) -> Bool {
 
 spec fn is_sound(pay: Pay, days_late: Int) -> Bool { pays_for(pay.deposits, pay.stub, days_late) }
 
-spec fn is_waiting(pay: Pay) -> Bool { pay.deposits.is_empty() and pay.takes is not :nothing }
+pub spec fn is_waiting(pay: Pay) -> Bool { pay.deposits.is_empty() and pay.takes is not :nothing }
 
 pub spec fn looks_like_both(credit: Credit, older: Stub, newer: Stub, days_late: Int) -> Bool {
   credit.amount.units == older.net.units + newer.net.units
@@ -513,7 +513,7 @@ spec fn are_both_in(credit: Credit, older: Pay, newer: Pay, days_late: Int) -> B
     and looks_like_both(credit, older.stub, newer.stub, days_late)
 }
 
-spec fn has_no_pair(pays: [Pay], credit: Credit, days_late: Int) -> Bool {
+pub spec fn has_no_pair(pays: [Pay], credit: Credit, days_late: Int) -> Bool {
   every i, older in pays {
     every j, newer in pays { i == j or not are_both_in(credit, older, newer, days_late) }
   }
