@@ -232,6 +232,7 @@ pub fn Account.transfers_on(self, other: Account) -> List<Deposit> {
   claim every deposit in result { other.marks_transfer(deposit.date, deposit.amount) }
 
   var unpaired = @deposits(), shown = other.deposits(), found = List<Deposit>()
+  if not shown.any(each => each.transfer) { return [] }
   prove every each in shown {
     if each.transfer {
       is_marked(shown, :transfer(Entry { date: each.date, amount: each.amount }))

@@ -33,7 +33,7 @@ fn is_part_of_date(words: [Text], at: Size) -> Bool {
 }
 
 fn is_month(word: Str) -> Bool {
-  months.any(month => word == month or word == month.first_bytes(3))
+  months.any(month => (word.size == 3 or word.size == month.size) and month.starts_with(word))
 }
 
 // The words that name a payer, in lower case. This leaves out punctuation, legal forms, and the
