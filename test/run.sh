@@ -25,6 +25,18 @@ sed 's/"from": "Job/"from": "ADP/g; s/"amount": 2/"amount": 1.5/g' application.j
 "$PROGRAM" standards.json partial.json > out
 grep -qF 'steady income is $4,600.00 a month' out
 
+# The same pay, banked two checks at a time.
+python3 - > pairs.json <<'END'
+import json
+
+application = json.load(open("application.json"))
+statement = application["applicants"][0]["statements"][0]
+statement["deposits"] = [{**each, "from": "BRANCH", "amount": 4} for each in statement["deposits"][::2]]
+print(json.dumps(application))
+END
+"$PROGRAM" standards.json pairs.json > out
+grep -qF 'steady income is $4,600.00 a month' out
+
 # 3,000 stubs and deposits on one day take a few seconds, and minutes if the work grows with the
 # cube of the papers. The arguments are the net pay, and how many different amounts, accounts and
 # payers the deposits have.
