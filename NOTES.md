@@ -1,27 +1,33 @@
 # Notes
 
 ## Open questions
-Rules 1, 2 and 9 below are the owner's, and the program falls short of them in these cases. Tests have today's answer to each question, mostly in src/limits.tests.
-- **Should one person's stubs with the same date, gross and net be one stub, whatever the employer?** We take "Acme" and "Acme Stores" for two jobs, so stubs that are handed in under both names count twice. Merging them would lose a real second job that pays just the same.
-- **Should the guess at partly deposited pay reach further, or should rule 2 name exceptions?** The owner has said that it reaches no further. So part of a paycheck, under a name that isn't known to be the employer's, counts a second time if another of the job's stubs matches to the cent, if a larger deposit was taken in its place, or if another job accounts for it. That can overstate an income: four stubs worth $2,600.00 a month give $3,900.00 if one is deposited in full and the others in part. A small bonus that matches to the cent does the same.
-- **Should a gross stub be compared with net deposits to say what's odd?** We take each payday as it's shown. So if over a third of the pay is withheld or banked elsewhere, regular paydays can be odd too, and rule 9 below can fail. Two stubs of $1,200, two earlier deposits of $750 and $45 between the stubs give $2,442.14 a month, and $2,112.50 without the $45. The owner's rule leaves such answers as they are.
-- **Should an extra stub with no deposit take a whole paycheck as its pay?** It does if it's near a payday that only a deposit shows. That payday then looks skipped, which is also against rule 9: an unmarked $100 stub turns $1,950.00 a month into $1,661.11. A stub that's all bonus now leaves the paycheck alone, but only if that's larger than the stub and equals another paycheck. Otherwise the deposit might include the stub's pay, so we keep the lower income.
-- **Should two small payments on one day each be odd?** The owner's rule goes by paydays, so we add them up, and together they can mislead as an extra check near the usual size does. A stub takes the earliest deposit of its net pay, which can also put two equal payments on one day.
-
-The spec doesn't settle these:
-- **Should the bank's delay help choose between twice a month and every two weeks?** For rule 8 we go by the dates as they're shown. So three Friday stubs and four Monday deposits give $2,400.00 for $2,600.00. Allowing for the delay would cure most such cases, and now and then count pay twice a month 26 times a year.
+Tests have today's answer to each of these.
+- **Should two checks in a deposit be able to undo an exact match?** They're looked for afterward, as the owner asks. If equal weekly checks are banked late, some alone and some in twos, a single one can take a stub that a pair needed. That pair's deposit is then a payment of its own, which is why rule 10 has an exception.
+- **May an applicant's check and a guarantor's be the two in one deposit?** The owner names the applicants' stubs, and one guarantor's. We also pair those of people who share an account, since the deposit would otherwise count for the guarantor on top of their stub.
+- **Does one marked deposit stand for two equal bonuses?** By the owner's words, neither stub would take another deposit. We let the second match its own to the cent, since that could otherwise count as steady pay, against rule 5.
+- **Is a benefit that's under half of the other just odd paydays?** We say not. In asking whether a payer keeps one schedule, we leave out only the one or two odd paydays that would be one-time money. So $1,500 and $600 are two benefits.
 
 ## Rules that must always hold
-1. A payment shown on both a stub and a bank statement counts once, to the cent. (Not met in the cases of the first two open questions.)
-2. A paycheck on a stub counts once, even when only part of it shows in its owner's accounts from two days before to four days after, whatever the bank calls it. (Not met in the cases of the third open question.)
+1. A payment shown on both a stub and a bank statement counts once, to the cent, if its net pay is deposited from two days before the stub to `late_deposit_days` after, or as rule 2 or 10 says. This holds unless:
+   - the deposit has more in it, such as cash or a third check, or is marked `not_wages`
+   - the stub is also handed in under another name, as with "Acme" and "Acme Stores"
+   - a guarantor hands in the account, and either the earner doesn't, or the guarantor's copy no longer looks like that pay
+2. A paycheck on a stub counts once, even when only part of it shows, unmarked, in its owner's accounts from two days before to four days after. Under a name that isn't known to be the employer's, this holds unless:
+   - one of the job's stubs, even a bonus, matches to the cent, alone or as one of two checks
+   - larger deposits were taken in its place
+   - another job accounts for it
 3. The income test uses only the rent left after a voucher.
 4. Names and the order of applicants never affect the decision.
 5. One-time money that's marked, or that stands out from a payer's usual pay, isn't taken for steady income.
 6. A household that meets the written standards is accepted, and one that meets none is declined.
 7. Each alternative that we offer really would qualify the household, and asks for no more than it takes.
 8. Pay that all its paydays show to be twice a month is never counted 26 times a year.
-9. One or two odd payments between the paydays of an otherwise steady, even and unbroken income neither raise nor lower it. (Not met in the cases of the fourth to sixth open questions.)
-10. Two checks that are banked as one deposit count once, to the cent, if the newer is near enough for an exact match and the older is at most 31 days before it.
+9. One or two odd payments between the paydays of an otherwise steady, even and unbroken income, with at least three paydays, neither raise nor lower it. This holds unless:
+   - regular paydays are odd too, as gross stubs can be among deposits of under two thirds of the pay
+   - an extra stub with no deposit of its own takes a paycheck that has no stub
+   - two of them are dated on one day, and together aren't odd, or one lands about when a payday is due
+   - the income is one of two benefits from one payer
+10. Two checks that are banked as one unmarked deposit count once, to the cent, if the newer is near enough for an exact match and the older is at most 31 days before it. This holds unless another deposit has taken one of their stubs.
 11. A deposit that joins nobody's job never counts for both the household and a guarantor.
 
 ## Other rules
@@ -41,7 +47,7 @@ The spec doesn't settle these:
 - Pay is weekly, every two weeks, twice a month, monthly or irregular. A skipped payday counts as zero.
 - In judging whether pay has stopped, a stub with several deposits has the date of the last, however they were matched, and even if that's after the review.
 - Irregular pay is averaged over the months since its first payment, counted back from the review. It stops as monthly pay does.
-- Only the paydays under review are dealt into two benefits. Odd paydays are left out of the question of one schedule just when they'd be one-time money, so a benefit that's under half of the other is still found.
+- Only the paydays under review are dealt into two benefits, and odd ones are dealt too.
 - A payday (or a month of irregular pay) over twice the median counts as the median, unless there are `min_paydays` such.
 - One extra payment that's near the usual size, but not equal to it, is one-time money if it leaves otherwise even, unbroken paydays with no schedule.
 - A payday that's odd and one-time for the whole job is so for its stubs alone too, however few they are. But one that keeps the job's schedule is judged among the stubs, since it may only be gross pay among net deposits.

@@ -31,7 +31,7 @@ See [samples/application.json](samples/application.json). Amounts are dollars an
 - `date` is the day of the review.
 - A stub's `bonus` is the part of its gross that won't come again.
 - Statements with the same `account_number` are of one account, so give different accounts different numbers. Only its letters and digits are compared, in either case.
-- Name a payer in the same words each time. Case, spacing, punctuation, legal forms and dates in figures don't matter.
+- Name a payer in the same words each time. Case, spacing, punctuation, legal forms and dates in figures don't matter. Other words do, so stubs that are handed in under both "Acme" and "Acme Stores" count twice.
 - Nor does an English month in a deposit's payer, whole or as its first three letters, or a number from 1 to 31 beside it, unless nothing else is there. So deposits from "April Lee" and "June Lee" are one payer's, while "SEPT", "DEC3" and "3RD" still split one. Employers on stubs keep such words, and a deposit can still mention "May Trucking".
 - Income that's shown only by deposits isn't grossed up, and a balance counts as it stands.
 - List a joint account under each of its holders, guarantors too. It still counts once. If a holder's stubs show that a deposit is their pay, it counts only for them.
@@ -41,7 +41,7 @@ See [samples/application.json](samples/application.json). Amounts are dollars an
 ## Two checks in one deposit
 After exact matching, each unmarked deposit that's left, oldest first, looks for two unmatched stubs whose net pay adds up to it to the cent. They may be from any of the applicants' jobs, or from one guarantor's. The deposit has to come from two days before the newer stub to `late_deposit_days` after, and the older stub may be up to 31 days before the newer. Of several pairs, it takes the oldest. That's an exact match for both, and each shows as deposited at its own net pay.
 
-It doesn't find three checks in one deposit, two with cash added or taken back, or two of which one has no stub or was matched to another deposit. Such a deposit can count a second time. Other income that happens to equal two checks is taken for them, unless it's marked `not_wages`.
+It doesn't find three checks in one deposit, two with cash added or taken back, or two of which one has no stub or was matched to another deposit. That last can happen by mistake, if equal weekly checks are banked late, some alone and some in twos. Such a deposit can count a second time. Other income that happens to equal two checks is taken for them, unless it's marked `not_wages`.
 
 ## Pay that's only partly deposited
 A deposit that equals a nearby stub's net pay is that pay. If none of a job's stubs matches deposits to the cent, the program makes a cautious guess:
@@ -52,7 +52,7 @@ A deposit that equals a nearby stub's net pay is that pay. If none of a job's st
 The guess can be wrong. Other income that arrives near a payday may be taken for pay, and that payer's other deposits then count as the job's paydays. That usually understates income, but it can also give a new job enough paydays to count. Marking them `not_wages` undoes that. So unless the household is accepted outright, "Papers that could help" ends with a line for each payer that was taken. In the JSON, that lead's paper is `not_wages`.
 
 The guess can also miss. Unless its payer is already known to be the employer, a deposit of pay counts a second time if:
-- another of the job's stubs matches to the cent, so that there's no guess
+- another of the job's stubs, even a small bonus, matches to the cent, so that there's no guess
 - it's in an account that the stub's owner didn't hand in
 - it's more than the net pay, as when three checks are banked together, or than what's left of it after larger deposits
 - another job accounts for it, as when two jobs pay into one account through the same payroll company, and only one matches to the cent
@@ -71,7 +71,7 @@ A job counts by its stubs alone if that gives more than its stubs and deposits t
 
 Pay has stopped if its next payday is more than `grace_days` overdue. Just for this, a stub has its deposit's date, if that's later. So equal weekly checks may all be matched as a week late, and still not seem to have stopped. A check that was banked late also keeps a job that has ended counting for that much longer.
 
-Three paydays are enough, but so few can still be misread. Pay twice a month can fall about 14 days apart, and is then read as every two weeks, which is 8% more. Mixing stubs' dates with a slower bank's can do that too, or the reverse. That gets rarer with more paydays, though it can happen with eight, so ask for a longer statement or raise `min_paydays`.
+Three paydays are enough, but so few can still be misread. Pay twice a month can fall about 14 days apart, and is then read as every two weeks, which is 8% more. Mixing stubs' dates with a slower bank's can do that too, or the reverse: three Friday stubs and four Monday deposits give $2,400.00 for $2,600.00. That gets rarer with more paydays, though it can happen with eight, so ask for a longer statement or raise `min_paydays`.
 
 ## Two benefits from one payer
 If a payer is no job, and keeps no unbroken schedule even without one or two odd paydays, its paydays are dealt alternately into two sets. If each keeps an unbroken monthly schedule, with at least three paydays and at least `min_paydays`, they're two sources. The earlier comes first, and each is judged as usual.
@@ -86,7 +86,7 @@ One payer's payments on one day make a payday. It's *odd* if it brings under hal
 
 The others then give the frequency, the income and whether the pay has stopped. The letter calls that money "out of the ordinary".
 
-Three odd payments, an extra check near the usual size, or one that lands about when a payday is due can still mislead the program. Marking them cures that: give a stub's `bonus`, or mark a deposit `one_time` if it has no stub.
+Three odd payments, two on one day that together aren't odd, an extra check near the usual size, or one that lands about when a payday is due can still mislead the program. Marking them cures that: give a stub's `bonus`, or mark a deposit `one_time` if it has no stub. A stub takes the earliest deposit of its net pay, which can also put two equal payments on one day.
 
 A bonus may be marked on both its stub and its deposit, and the letter then lists both. A stub that's all bonus takes no other deposit if one that's marked `one_time` equals its net pay, and is near enough for an exact match. But of two equal bonuses with one marked deposit, the second can still match its own to the cent. If the marked deposit is split, a cent off or too late, or the stub is only partly bonus, the stub can still take a nearby paycheck.
 
@@ -128,20 +128,23 @@ These hold for every call that returns.
 **From payments to an income**
 - The deposits that an income lists, in its sources or set aside, add up to those in the accounts, to the cent. The gross pay that it lists adds up to the stubs'.
 - A stub, and a deposit of its net pay from two days before it to `late_deposit_days` after, never count as two payments. The exceptions are a stub whose own deposits already add up to its net pay, and a date and amount that's marked `not_wages`.
+- Nor do two stubs and a deposit of both their net pay, in the days given above, with the same exceptions. For two stubs with the same date and net pay, it's only proved that matching never leaves both beside such a deposit.
+- In an account that a guarantor shares, a deposit under review that's found to join no job is kept for the household only if each such guarantor marks one of its date and amount `transfer`. That step takes nothing from any other account.
 - The money that's set aside as `bonus`, `one_time` or `transfer` adds up to just what was marked so, and the sources have no more than the rest. Sources have only payments in the months under review, and nothing in those months is set aside as outside them.
 - The income is the sum of its steady sources. A steady source's total and its one-time money add up to its payments, or to its stubs if it goes by those alone. Its monthly figure is that total, averaged over the periods that it reports, at its frequency, and rounded down.
 - If a source's paydays, as they're dated, are read as twice a month, it's never found to be paid every two weeks, nor the reverse.
-- What exact matching gives to a stub is near the stub's date and adds up to its net pay. A stub's guess takes only deposits from two days before the stub to four days after, and never brings the stub's deposits above its net pay.
+- What exact matching gives to a stub adds up to its net pay. It's near the stub's date, or up to 31 days later than that for one of two checks. A stub's guess takes only deposits from two days before the stub to four days after, and never brings the stub's deposits above its net pay.
 
 ## What's only tested
 The proofs follow the money, and stop at the judgments about it. These are only tested:
 - Which spellings mean one payer or one account, and which job or source a deposit joins, if any.
-- Which of several equal deposits a stub takes, and which of them another statement repeats.
-- Which deposits are whose, in an account that a guarantor shares. That sharing one changes nobody's pay is tested on generated households.
+- Which of several equal deposits a stub takes, and which of them another statement repeats. That a deposit takes the oldest pair of checks is tested against a slow model.
+- That a bonus whose deposit is marked takes no other.
+- Which deposits are whose, in an account that a guarantor shares. That sharing one changes nobody's pay is tested on generated households. So is that a deposit on no job never counts for both the household and a guarantor, even among equal deposits.
 - Finding split, partial or mistyped deposits. If one isn't found, it counts beside its stub, even if that stub is a bonus. So "a payment counts once" is proved of a deposit of the whole net pay, and otherwise tested on generated households whose real pay is known.
-- Whether a source is steady at all, how often it pays and over how many periods, and which unmarked money is one-time. That odd payments between paydays change no income is tested on generated calendars of each frequency, and so is allowing for the bank's delay.
+- Whether a payer is one source or two, whether a source is steady at all or has stopped, how often it pays and over how many periods, and which unmarked money is one-time. That odd payments between paydays change no income is tested on generated calendars of each frequency, and so is allowing for the bank's delay.
 - The papers that could help, the letter and the JSON.
 
-The known cases in which pay counts twice, or an odd payment changes an income, are under "Pay that's only partly deposited" and "Odd payments", and in NOTES.md's open questions. Tests hold them at today's answers.
+The sections above give the known cases in which an income is wrong. Tests hold most of them at today's answers, in src/limits.tests.
 
 Overflow, and the limits on each amount and setting, are checked at run time.

@@ -1,10 +1,10 @@
 // The known cases in which an income isn't what was really earned. These are today's answers, and
-// not the right ones. If one changes, so do the open questions in NOTES.md and the limits in
-// README.md.
-import ./application { Deposit, Papers, Stub }
+// not the right ones. If one changes, so do the limits in NOTES.md and README.md.
+import ./application { Application, Deposit, Papers, Person, Stub }
 import ./income
 import ./money { Usd }
-import ./samples { deposit, statement, stub, today }
+import ./samples { deposit, every_way, statement, stub, today }
+import ./screening
 import ./standards { Evidence }
 
 fn monthly(people: [Papers]) -> Usd { income.assess(people, today(), Evidence {}).monthly }
@@ -115,4 +115,25 @@ test "two benefits are one income if there's an extra payment, or they keep a sc
   expect earned([], two_benefits(7) + [deposit(50, 250, "SSA")]) == 2210
   expect earned([], two_benefits(15)) == 2700
   expect earned([], two_benefits(15) + [deposit(5, 1500, "SSA")]) == 2733.33
+}
+
+test "two checks' deposit is a payment of its own if an equal check has taken one's stub" {
+  stubs = [45, 38, 31, 24, 17, 10].map(days => stub(days, 600, 480))
+  deposits =
+    [deposit(35, 960, "BRANCH")] + [29, 17, 11, 10].map(days => deposit(days, 480, "BRANCH"))
+  papers = Papers { stubs, statements: [statement("1", deposits)] }
+  found = income.assess([papers], today(), Evidence {})
+  expect found.sources[0].payments.size == 7 and found.monthly == 2600
+}
+
+test "a paycheck counts for a guarantor too, in an account that its owner didn't hand in" {
+  statements = [statement("1", every_two_weeks([900, 900, 900], "ACME"))]
+  decision = screening.decide(every_way, Application {
+    date: today(),
+    rent: 1000,
+    applicants: [Person { name: "Ann", statements }, Person { name: "Bo", stubs: acme_stubs() }],
+    guarantors: [Person { name: "Gus", statements }],
+  })
+
+  expect (decision.figures.income, decision.figures.guarantor_income) == (2600, 1950)
 }
