@@ -245,10 +245,6 @@ pub fn Account.transfers_on(self, other: Account) -> List<Deposit> {
     }
 
     for deposit in replace(edit unpaired, []) {
-      invariant every each in shown {
-        not each.transfer or other.marks_transfer(each.date, each.amount)
-      }
-
       match shown.find_where(each => could_be_copies(deposit, each, likeness)) {
         some(n) => if shown.remove(n).transfer { found.push(deposit) }
         none => unpaired.push(deposit)

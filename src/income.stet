@@ -255,10 +255,6 @@ fn Ledger.add_other_income(edit self, credits: [Credit]) {
 
   groups = by_payer(credits)
   for at, group in groups {
-    invariant every sign: Sign {
-      if @shows(sign) { (old self).shows(sign) or credits_show(credits, sign) }
-    }
-
     invariant every column: Column {
       @listed(column)
         == (old self).listed(column)

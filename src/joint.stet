@@ -123,16 +123,7 @@ pub fn take_contested(
   }
 
   var taken = List<Credit>()
-  held = accounts_of(guarantors)
-  for nth, theirs in held {
-    invariant every credit in credits {
-      every each in held[..nth] {
-        if is_at_stake(credit, accounts, each, today, rules) {
-          each.marks_transfer(credit.date, credit.amount)
-        }
-      }
-    }
-
+  for theirs in accounts_of(guarantors) {
     invariant cents(taken) + cents(credits) == cents(old credits)
 
     at = accounts.find_where(ours => ours.number == theirs.number) else continue

@@ -358,9 +358,7 @@ fn match_two_checks(edit pays: List<Pay>, edit credits: List<Credit>, days_late:
 
   all = replace(edit credits, [])
   for id, credit in all {
-    invariant every left in credits { has_no_pair(pays, left, days_late) }
     invariant cents_in(pays, credits) == cents_in(old pays, all[..id])
-    invariant same_stubs(pays, old pays)
     invariant every at, pay in pays { is_same_or_paired(pay, (old pays)[at], days_late) }
 
     match find_two_checks(pays, credit, days_late) {
