@@ -636,8 +636,9 @@ test "how long pay always takes to reach the bank changes no income, whichever s
       :monthly => calendar(frequency, start, count)
     }
 
+    // The stubs alone stop counting by their deposits' dates, so the review moves with those.
     last = paydays[paydays.size - 1]
-    expected = banked_after(0, paydays, has_stub, later(last, 10)).finding.monthly()
+    expected = banked_after(0, paydays, has_stub, later(last, 10 - max(lag, 0))).finding.monthly()
     found = banked_after(lag, paydays, has_stub, later(last, 10))
 
     // By the owner's rule, the dates as they're shown choose between these two frequencies.
