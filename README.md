@@ -41,7 +41,7 @@ See [samples/application.json](samples/application.json). Amounts are dollars an
 ## Two checks in one deposit
 After exact matching, each unmarked deposit that's left, oldest first, looks for two unmatched stubs whose net pay adds up to it to the cent. They may be from any of the applicants' jobs, or from one guarantor's. The deposit has to come from two days before the newer stub to `late_deposit_days` after, and the older stub may be up to 31 days before the newer. Of several pairs, it takes the oldest. That's an exact match for both, and each shows as deposited at its own net pay.
 
-It doesn't find three checks in one deposit, two with cash added or taken back, or two of which one has no stub or was matched to another deposit. That last can happen by mistake, if equal weekly checks are banked late, some alone and some in twos. Such a deposit can count a second time. Other income that happens to equal two checks is taken for them, unless it's marked `not_wages`.
+It doesn't find three checks in one deposit, two with cash added or taken back, or two of which one has no stub or was matched to another deposit. That last can happen by mistake, if equal weekly checks are banked late, some alone and some in twos. Such a deposit can count a second time. Other income that happens to equal two checks is taken for them, unless it's marked `not_wages`. So is a paycheck with no stub, if two bonuses with no deposits add up to it.
 
 ## Pay that's only partly deposited
 A deposit that equals a nearby stub's net pay is that pay. If none of a job's stubs matches deposits to the cent, the program makes a cautious guess:

@@ -419,7 +419,14 @@ test "marked bonuses that are smaller than the paychecks change no income, on an
     }
 
     expected = income_of(stubs, deposits).monthly
+    var unbanked = List<Usd>()
     for (days_ago, amount, is_deposited) in bonuses {
+      // Two that add up to a paycheck are an exact match for it, as limits.tests shows.
+      if not is_deposited {
+        if unbanked.has(banked - amount) { continue }
+        unbanked.push(amount)
+      }
+
       // Equal stubs are one stub that was handed in twice, so it was paid once.
       bonus = bonus_stub(days_ago, amount, amount)
       is_new = not stubs.has(bonus)

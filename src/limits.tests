@@ -137,3 +137,10 @@ test "a paycheck counts for a guarantor too, in an account that its owner didn't
 
   expect (decision.figures.income, decision.figures.guarantor_income) == (2600, 1950)
 }
+
+test "two bonuses with no deposits take a paycheck that they add up to" {
+  deposits = every_two_weeks(List.filled(6, Usd(861.18)), "Acme")
+  bonuses = [Usd(861.16), 0.02].map(amount => Stub { ..stub(0, amount, amount), bonus: amount })
+  expect earned([stub(70, 1200, 961.18)], deposits) == 1988.24
+  expect earned([stub(70, 1200, 961.18)] + bonuses, deposits) == 2012.71
+}
