@@ -2,10 +2,10 @@
 
 ## Open questions
 Tests have today's answer to each of these.
-- **Should two checks in a deposit be able to undo an exact match?** They're looked for afterward, as the owner asks. If equal weekly checks are banked late, some alone and some in twos, a single one can take a stub that a pair needed. That pair's deposit is then a payment of its own, which is why rule 10 has an exception.
-- **May an applicant's check and a guarantor's be the two in one deposit?** The owner names the applicants' stubs, and one guarantor's. We also pair those of people who share an account, since the deposit would otherwise count for the guarantor on top of their stub.
-- **Does one marked deposit stand for two equal bonuses?** By the owner's words, neither stub would take another deposit. We let the second match its own to the cent, since that could otherwise count as steady pay, against rule 5.
-- **Is a benefit that's under half of the other just odd paydays?** We say not. In asking whether a payer keeps one schedule, we leave out only the one or two odd paydays that would be one-time money. So $1,500 and $600 are two benefits.
+- **Does an ending reach the income of someone who shares the account?** We say yes, by rule 13. An applicant's ending also ends a guarantor's source that's no job, in an account that both handed in, and the reverse, and so between two guarantors. It's still reported as unmatched if it matches nothing in its own person's income.
+- **Does an offer?** We say no: it's judged by the sources of the income that it would join. So an applicant's new award can count while the same payer's deposits in a shared account count for a guarantor.
+- **Is an ending reported if all that it matches is a later offer?** We say yes, and read "such an offer" as one that starts by the last day. If a raise's ending and offer both misspell the employer, that line is the only sign that the job counts twice. An ending on or after the cutoff is reported in the same way.
+- **Does a job that has ended, or whose offer counts, lose its `not_wages` lead?** We keep it. It's about a payer that may not be that job at all, and whose money could still count.
 
 ## Rules that must always hold
 1. A payment shown on both a stub and a bank statement counts once, to the cent, if its net pay is deposited from two days before the stub to `late_deposit_days` after, or as rule 2 or 10 says. This holds unless:
@@ -29,12 +29,15 @@ Tests have today's answer to each of these.
    - the income is one of two benefits from one payer
 10. Two checks that are banked as one unmarked deposit count once, to the cent, if the newer is near enough for an exact match and the older is at most 31 days before it. This holds unless another deposit has taken one of their stubs.
 11. A deposit that joins nobody's job never counts for both the household and a guarantor.
+12. An offer and its own sources never both count.
+13. Nothing that's shown to end before the cutoff counts, for a household or a guarantor.
 
 ## Other rules
 - Required income is rounded up to a cent, and each source's monthly income is rounded down.
 - A deposit may come two days before its stub. Split pay has to arrive within four days after it, either from one payer or as two deposits into two accounts on one day.
 - A stub's exact deposits are looked for in its owner's accounts, and only then in the other applicants'.
 - The oldest pair of checks is the one whose older stub is oldest, and then whose newer one is. Their deposit may be in any applicant's account.
+- Two checks in a deposit never undo an exact match. They may be an applicant's and a guarantor's, if those two share the account.
 - If a stub has no exact match, its employer's deposits in those same days are taken as that pay, even beyond its net pay. That goes for a payer that was guessed to be the employer, too.
 - But a stub that's all bonus leaves alone a deposit that's above both its gross and its net, if another of the job's paychecks was deposited in that same amount. Deposits that such stubs took don't count as those other paychecks.
 - If equal bonus stubs outnumber the deposits that are marked `one_time` for them, the rest can still match other deposits to the cent, though in no other way.
@@ -47,12 +50,17 @@ Tests have today's answer to each of these.
 - Pay is weekly, every two weeks, twice a month, monthly or irregular. A skipped payday counts as zero.
 - In judging whether pay has stopped, a stub with several deposits has the date of the last, however they were matched, and even if that's after the review.
 - Irregular pay is averaged over the months since its first payment, counted back from the review. It stops as monthly pay does.
-- Only the paydays under review are dealt into two benefits, and odd ones are dealt too.
+- Only the paydays under review are dealt into two benefits, and odd ones are dealt too. A benefit that's under half of the other, as $600 is of $1,500, is still a benefit and not odd paydays.
 - A payday (or a month of irregular pay) over twice the median counts as the median, unless there are `min_paydays` such.
 - One extra payment that's near the usual size, but not equal to it, is one-time money if it leaves otherwise even, unbroken paydays with no schedule.
 - A payday that's odd and one-time for the whole job is so for its stubs alone too, however few they are. But one that keeps the job's schedule is judged among the stubs, since it may only be gross pay among net deposits.
 - If a job counts by its stubs alone, the "out of the ordinary" line gives only the money on stubs.
-- Payments and balances dated after the review don't count, though a later statement's earlier deposits do. A voucher counts through the day that it expires.
+- Payments and balances dated after the review don't count, though a later statement's earlier deposits do.
+- The *cutoff* is `must_last_days` after `lease_start`. A voucher or an income whose last day is the cutoff still counts. A cutoff past the year 9999 is given as so many days after `lease_start`.
+- A deposit is from an offer's or ending's payer if the two are the same when compared as deposits' payers are, without months. Only deposits under review make a source theirs, and a job with no payment under review is no source.
+- Any payment of an offer's sources can keep it from being overdue, even an odd one or one of an ended source. A stub has its deposit's date for that, if it's later.
+- Offers and unmatched endings with one date are listed by their payers as they're spelled, with capitals first.
+- Offers and endings have no part in matching, nor in telling whether two people handed in the same papers.
 - Savings are each account's latest balance, if it's recent. Overdrafts come off the total. What's still owed after that is added to the savings that we ask for, and the JSON gives it as `overdraft`.
 - Guarantors' incomes aren't added together, and their savings don't count.
 - If a guarantor shares an account with an applicant or another guarantor, its deposits are matched and guessed at as if they all applied together. Those that go to someone else's job aren't counted, and their reason in the JSON is `someone_elses`. That goes for all of a deposit of two checks, even if only one is someone else's, and each check then counts by its stub.
