@@ -1,19 +1,30 @@
 // What a household hands in.
 import json { Json }
 import time { Date }
+import ./lease { Terms }
 import ./money { Amount, Usd }
+import ./standards { Standards }
 
 pub data Application {
   date: Date,  // The day of the review, which nothing here takes from a clock.
+  lease_start: Date? = none,
   rent: Amount,
   applicants: List<Person>,
   vouchers: List<Voucher> = [],
   guarantors: List<Person> = [],
-} where applicants.size > 0, "an application needs at least one applicant"
+}
+  where applicants.size > 0, "an application needs at least one applicant",
+    (lease_start else date) >= date, "lease_start can't be before the review's date"
+
+pub fn Application.terms(self, standards: Standards) -> Terms {
+  Terms { today: @date, lease_start: @lease_start else @date, standards }
+}
 
 pub data Voucher { monthly: Amount, expires: Date? = none }
 
-pub fn Voucher.has_expired(self, today: Date) -> Bool { @expires is some(last) and last < today }
+pub fn Voucher.ends_too_soon(self, terms: Terms) -> Bool {
+  @expires is some(last) and terms.is_before_cutoff(last)
+}
 
 pub data Person { name: Text, stubs: List<Stub> = [], statements: List<Statement> = [] }
 

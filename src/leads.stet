@@ -1,8 +1,8 @@
 // Names the papers that could make more of a household's money count. An alternative says how much
 // it takes, and a lead says where that might be found.
-import time { Date }
 import ./application { Voucher }
 import ./income { Income, Source }
+import ./lease { Terms }
 import ./payers
 
 pub type Paper =
@@ -15,7 +15,7 @@ pub type Paper =
   | voucher_renewal
   | not_wages
 
-// `about` is a payer, an account's number, or the day that a voucher expired.
+// `about` is a payer, an account's number, or a voucher's last day.
 pub data Lead { paper: Paper, about: Text }
 
 pub fn find(
@@ -23,7 +23,7 @@ pub fn find(
   guarantors: [Income],
   old_accounts: [Text],
   vouchers: [Voucher],
-  today: Date,
+  terms: Terms,
 ) -> List<Lead> {
   var leads = Set<Lead>()
   for source in income.sources {
@@ -41,7 +41,7 @@ pub fn find(
 
   for number in old_accounts { leads.add(Lead { paper: :recent_statement, about: number }) }
   for voucher in vouchers {
-    if voucher.has_expired(today) and voucher.expires is some(last) {
+    if voucher.ends_too_soon(terms) and voucher.expires is some(last) {
       leads.add(Lead { paper: :voucher_renewal, about: "{last}" })
     }
   }

@@ -1,5 +1,6 @@
 // Explains a decision in plain words.
 import printf
+import time { Date }
 import ./affordability { Conditions }
 import ./alternatives { Alternative }
 import ./income { Income, Payment, Reason, Source }
@@ -30,7 +31,7 @@ pub fn write(report: Report, lists_payments: Bool = false) -> Text {
   outcome = if decision.verdict is :decline { "be enough" } else { "lift the conditions" }
   sections.push(section("Any one of these would {outcome}", offers))
   sections.push(
-    section("Papers that could help", decision.leads.map(lead => lead_line(lead, rules)))
+    section("Papers that could help", decision.leads.map(lead => lead_line(lead, report)))
   )
   sections.retain(lines => not lines.is_empty())
 
@@ -77,7 +78,13 @@ fn test_lines(report: Report) -> List<Text> {
   decision = report.decision
   figures = decision.figures
   multiple = report.standards.income_multiple.text().without_trailing_zeros()
-  var lines: List<Text> = ["The rent is {dollars(figures.rent)} a month."]
+  terms = report.terms()
+  var lines = List<Text>()
+  if terms.is_before_cutoff(report.date) {
+    lines.push("Income and vouchers have to last through {terms.cutoff_words()}.")
+  }
+
+  lines.push("The rent is {dollars(figures.rent)} a month.")
   if figures.vouchers > 0 {
     lines.push("Vouchers of {dollars(figures.vouchers)} leave {dollars(decision.share)} to pay.")
   }
@@ -193,7 +200,8 @@ fn alternative_line(offer: Alternative, report: Report) -> Text {
   }
 }
 
-fn lead_line(lead: Lead, rules: Evidence) -> Text {
+fn lead_line(lead: Lead, report: Report) -> Text {
+  rules = report.standards.evidence
   about = lead.about
   match lead.paper {
     :more_paydays => "{about}: stubs or deposits for at least {rules.min_paydays} paydays."
@@ -202,7 +210,10 @@ fn lead_line(lead: Lead, rules: Evidence) -> Text {
     :missing_payments => "{about}: any stubs or deposits that are missing."
     :stubs => "{about}: stubs or benefit statements, so that the gross amount can count."
     :recent_statement => "Account {about}: a recent statement, so that its balance can count."
-    :voucher_renewal => "A renewal of the voucher that expired on {about}."
+    :voucher_renewal => {
+      last = Date.read(about) else panic("this lead is about a day")
+      "A renewal of the voucher that {if last < report.date { "expired" } else { "expires" }} on {last}."
+    }
     :not_wages => "{about}: proof that it's other income, if it isn't the pay on a stub."
   }
 }

@@ -1,5 +1,6 @@
 import ./application { Application, Deposit, Person, Stub, Voucher }
-import ./samples { ago, deposit, every_way, salaried, statement, stub, today }
+import ./samples { ago, date, deposit, every_way, salaried, statement, stub, today }
+import ./standards { Standards }
 
 fn letter_for(applicant: Person, guarantors: List<Person> = []) -> Text {
   vouchers = [Voucher { monthly: 400 }]
@@ -194,4 +195,33 @@ test "a guarantor's pay in a joint account is accounted for" {
   expect letter_for(Person { name: "Ann", statements }, [
     Person { ..salaried("Cy", 5000), statements },
   ]).contains("ADP: $15,000.00 isn't counted, because it's the pay of someone else who shares")
+}
+
+fn letter_from(lease_start: Date?, must_last_days: Int, expires: Date) -> Text {
+  write(
+    report.review(
+      Standards { ..every_way, must_last_days },
+      Application {
+        date: today(),
+        lease_start,
+        rent: 1000,
+        vouchers: [Voucher { monthly: 1000, expires }],
+        applicants: [Person { name: "Ann" }],
+      },
+    )
+  )
+}
+
+test "the test begins with the cutoff, if that's after the review" {
+  expect letter_from(each(none, some(today())), 0, ago(1)).contains("The test\n  The rent is")
+  for text in [letter_from(none, 1, today()), letter_from(ago(-1), 0, today())] {
+    expect text.contains("The test\n  Income and vouchers have to last through 2027-01-09.\n")
+    expect text.ends_with("A renewal of the voucher that expires on 2027-01-08.\n")
+  }
+}
+
+test "a cutoff may be past the end of the calendar" {
+  last = date("9999-12-31")
+  text = letter_from(last, 2, last)
+  expect text.contains("last through 2 days after 9999-12-31.\n") and text.contains("decline")
 }

@@ -56,3 +56,23 @@ test "a mistake in the input is refused, and located" with scenarios {
     expect refusal(": 500", ": 5000").contains("a stub's bonus can't be more than its gross")
   })
 }
+
+test "a lease can't start before the review" with scenarios {
+  with_tool(() => {
+    expect refusal(`"rent"`, `"lease_start": "2027-01-07", "rent"`).contains("lease_start")
+  })
+}
+
+test "a number of days in the standards is from 0 to 1000" with scenarios {
+  with_tool(() => {
+    field = "must_last_days"
+    days = each(-1, 0, 1000, 1001)
+    scenarios.write_file("strict", `{"income_multiple": 3, "` + "{field}\": {days}}")
+    ran = run_command("strict application --json")
+    if days is 0..=1000 {
+      expect ran.exit_code == 0
+    } else {
+      expect ran.exit_code == 2 and ran.stderr.contains(field)
+    }
+  })
+}

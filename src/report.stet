@@ -4,11 +4,13 @@ import time { Date }
 import ./affordability
 import ./application { Application }
 import ./income { Income }
+import ./lease { Terms }
 import ./screening { Decision }
 import ./standards { Standards }
 
 pub data Report {
   date: Date,
+  lease_start: Date? = none,
   applicants: List<Text>,
   decision: Decision,
   guarantors: List<Guarantor>,
@@ -17,7 +19,11 @@ pub data Report {
 
 pub data Guarantor { name: Text, qualifies: Bool, income: Income }
 
-pub Report is Json
+pub Report is Json { skip lease_start }
+
+pub fn Report.terms(self) -> Terms {
+  Terms { today: @date, lease_start: @lease_start else @date, standards: @standards }
+}
 
 pub fn review(standards: Standards, application: Application) -> Report {
   claim result.decision == screening.decide(standards, application)
@@ -52,5 +58,12 @@ pub fn review(standards: Standards, application: Application) -> Report {
   })
 
   applicants = application.applicants.map(person => person.name)
-  Report { date: application.date, applicants, decision, guarantors, standards }
+  Report {
+    date: application.date,
+    lease_start: application.lease_start,
+    applicants,
+    decision,
+    guarantors,
+    standards,
+  }
 }

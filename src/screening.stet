@@ -1,11 +1,12 @@
 // The library's entry point: from standards and an application to a decision.
-import time { Date }
+import time
 import ./affordability { Figures, Verdict }
 import ./alternatives { Alternative }
 import ./application { Application, Papers, Person, Voucher }
 import ./bank
 import ./income { Income }
 import ./leads { Lead }
+import ./lease { Terms }
 import ./money { Amount, Total }
 import ./standards { Standards }
 
@@ -22,7 +23,7 @@ pub data Decision {
 
 // An application with the names taken off, and the applicants in an order that their papers decide.
 data Anonymous {
-  date: Date,
+  terms: Terms,
   rent: Amount,
   vouchers: List<Voucher>,
   applicants: List<Papers>,
@@ -59,9 +60,11 @@ pub fn decide(standards: Standards, application: Application) -> Decision {
     }
   }
 
-  // Every voucher that hasn't expired comes off the rent before the income is tested.
+  // Every voucher that lasts through the cutoff comes off the rent before the income is tested.
+  spec start = application.lease_start else today
   spec help = application.vouchers.sum(
-    voucher => if voucher.expires is some(last) and last < application.date {
+    voucher => if voucher.expires is some(last)
+        and time.days_between(start, last) < standards.must_last_days {
       0
     } else {
       voucher.monthly.units
@@ -72,12 +75,12 @@ pub fn decide(standards: Standards, application: Application) -> Decision {
   claim result.required_income.units
     == (result.share.units * standards.income_multiple.units).ceil_div(100)
 
-  judge(standards, anonymize(application))
+  judge(anonymize(standards, application))
 }
 
-fn anonymize(application: Application) -> Anonymous {
+fn anonymize(standards: Standards, application: Application) -> Anonymous {
   Anonymous {
-    date: application.date,
+    terms: application.terms(standards),
     rent: application.rent,
     vouchers: application.vouchers,
     applicants: sorted_papers(application.applicants),
@@ -100,8 +103,9 @@ fn sorted_papers(people: [Person]) -> List<Papers> {
   papers.sorted()
 }
 
-fn judge(standards: Standards, household: Anonymous) -> Decision {
-  today = household.date
+fn judge(household: Anonymous) -> Decision {
+  terms = household.terms
+  Terms { today, standards, .. } = terms
   sharers = bank.joint_holders(household.applicants, household.guarantors)
   earned = income.assess(
     household.applicants,
@@ -111,10 +115,10 @@ fn judge(standards: Standards, household: Anonymous) -> Decision {
     guarantors: sharers,
   )
   savings = bank.savings(bank.accounts(household.applicants), today, standards.evidence)
-  guarantors = household.guarantors.map(papers => household.income_alone(papers, standards))
+  guarantors = household.guarantors.map(papers => household.income_alone(papers))
   figures = Figures {
     rent: household.rent,
-    vouchers: household.vouchers.sum(voucher => if voucher.has_expired(today) {
+    vouchers: household.vouchers.sum(voucher => if voucher.ends_too_soon(terms) {
       0
     } else {
       voucher.monthly
@@ -136,7 +140,7 @@ fn judge(standards: Standards, household: Anonymous) -> Decision {
     leads: if verdict is :accept(_) {
       []
     } else {
-      leads.find(earned, guarantors, old_accounts, household.vouchers, today)
+      leads.find(earned, guarantors, old_accounts, household.vouchers, terms)
     },
     income: earned,
   }
@@ -148,11 +152,11 @@ pub fn guarantor_income(
   application: Application,
   guarantor: Person,
 ) -> Income {
-  anonymize(application).income_alone(guarantor.papers(), standards)
+  anonymize(standards, application).income_alone(guarantor.papers())
 }
 
-fn Anonymous.income_alone(self, papers: Papers, standards: Standards) -> Income {
-  income.assess([papers], @date, standards.evidence, @sharing_with(papers))
+fn Anonymous.income_alone(self, papers: Papers) -> Income {
+  income.assess([papers], @terms.today, @terms.standards.evidence, @sharing_with(papers))
 }
 
 fn Anonymous.sharing_with(self, papers: Papers) -> List<Papers> {
@@ -167,11 +171,12 @@ pub proof fn guarantors_are_assessed_alike(
   alone: Application,
 ) {
   require alone.applicants.size == 1, alone.guarantors.is_empty(), alone.date == given.date
+  require alone.lease_start == given.lease_start
 
   spec guarantor = alone.applicants[0]
   claim if decide(standards, alone) returns decision
       and guarantor_income(standards, given, guarantor) returns earned
-      and anonymize(given).sharing_with(guarantor.papers()) returns sharers
+      and anonymize(standards, given).sharing_with(guarantor.papers()) returns sharers
       and sharers.is_empty() {
     earned == decision.income
   }
@@ -181,22 +186,24 @@ pub proof fn guarantors_are_assessed_alike(
 
 pub proof fn names_never_matter(standards: Standards, a: Application, b: Application) {
   require a.date == b.date, a.rent == b.rent, a.vouchers == b.vouchers
+  require a.lease_start == b.lease_start
   require differ_only_in_name(a.applicants, b.applicants)
   require differ_only_in_name(a.guarantors, b.guarantors)
 
   claim if decide(standards, a) returns one and decide(standards, b) returns other { one == other }
 
-  prove identical(anonymize(a), anonymize(b))
+  prove identical(anonymize(standards, a), anonymize(standards, b))
 }
 
 pub proof fn order_never_matters(standards: Standards, a: Application, b: Application) {
   require a.date == b.date, a.rent == b.rent, a.vouchers == b.vouchers, a.guarantors == b.guarantors
+  require a.lease_start == b.lease_start
   require is_permutation(a.applicants, b.applicants)
 
   claim if decide(standards, a) returns one and decide(standards, b) returns other { one == other }
 
   one_sorted_order(sorted_papers(a.applicants), sorted_papers(b.applicants))
-  prove identical(anonymize(a), anonymize(b))
+  prove identical(anonymize(standards, a), anonymize(standards, b))
 }
 
 spec fn differ_only_in_name(a: [Person], b: [Person]) -> Bool {

@@ -270,3 +270,26 @@ test "a deposit is the household's just if each guarantor gives it up, and so ne
     }
   }
 }
+
+test "a voucher counts only if it lasts through the cutoff, and otherwise gets a lead" {
+  (days_to_lease, must_last_days) = (each(0, 24), each(0, 90, 1000))
+  days_to_spare = each(-1, 0, 1)
+  expires = ago(-(days_to_lease + must_last_days + days_to_spare))
+  decision = decide(
+    Standards { ..income_only, must_last_days },
+    Application {
+      date: today(),
+      lease_start: ago(-days_to_lease),
+      rent: 1000,
+      vouchers: [Voucher { monthly: 1000, expires }],
+      applicants: [Person { name: "Ann" }],
+    },
+  )
+
+  if days_to_spare < 0 {
+    expect decision.verdict == :decline and decision.share == 1000
+    expect decision.leads == [Lead { paper: :voucher_renewal, about: "{expires}" }]
+  } else {
+    expect decision.verdict is :accept(_)
+  }
+}

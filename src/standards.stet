@@ -6,12 +6,15 @@ pub type Multiple = Decimal(2) where 0.01 <= it <= 1000
 
 pub type Months = Int where 1 <= it <= 1200
 
+pub type Days = Int where 0 <= it <= 1000
+
 // A way to qualify that's left out isn't offered.
 pub data Standards {
   income_multiple: Multiple,
   savings_months: Months? = none,  // Savings have to cover the income shortfall for this long.
   guarantor_multiple: Multiple? = none,
   extra_deposit: ExtraDeposit? = none,
+  must_last_days: Days = 0,  // How far into the lease income and vouchers have to last.
   evidence: Evidence = Evidence {},
 }
 
@@ -34,4 +37,4 @@ pub data Evidence {
   late_deposit_days: LateDays = 10,  // How long after its stub a paycheck may be deposited.
 } where irregular_months <= review_months, "irregular_months can't be more than review_months"
 
-pub Standards is Json
+pub Standards is Json { omits_defaults = true }
