@@ -23,7 +23,20 @@ pub data Income {
 pub Income is Json { skip guessed_payers }
 
 // If `by_stubs_alone` is set, the finding leaves out the payments that have no stub.
-pub data Source { payer: Text, finding: Finding, by_stubs_alone: Bool, payments: List<Payment> }
+pub data Source {
+  payer: Text,
+  finding: Finding,
+  by_stubs_alone: Bool,
+  payments: List<Payment>,
+  origin: Origin = :deposits([]),
+}
+
+pub Source is Json { skip origin }
+
+// A job's earner is given by position. Any other source has each way that its deposits are shown.
+pub type Origin = job(earner: Size, employer: payers.Payer) | deposits(List<Description>)
+
+pub data Description { account_number: Text, payer: payers.Payer, words: List<Text> }
 
 // The amount is the regular gross pay if there's a stub, and otherwise what was deposited.
 pub data Payment {
@@ -149,7 +162,7 @@ pub fn assess(
   var other_income = employment.unrelated + not_wages
   contested = joint.take_contested(accounts, guarantors, edit other_income, today, rules)
   ledger.leave_out_all(contested, :shared_account)
-  ledger.add_other_income(other_income)
+  ledger.add_other_income(other_income, accounts)
 
   proof never_both(ledger, found, marked, banked, rules.late_deposit_days)
   prove every trio: Trio {
@@ -244,7 +257,7 @@ fn without_stub(credit: Credit) -> Payment {
   Payment { date: credit.date, amount: credit.amount, stub_net: none, deposited: credit.amount }
 }
 
-fn Ledger.add_other_income(edit self, credits: [Credit]) {
+fn Ledger.add_other_income(edit self, credits: [Credit], accounts: [Account]) {
   claim every sign: Sign {
     if @shows(sign) { (old self).shows(sign) or credits_show(credits, sign) }
   }
@@ -261,24 +274,40 @@ fn Ledger.add_other_income(edit self, credits: [Credit]) {
           + (if column is :deposits { groups[..at].sum(done => cents(done)) } else { 0 })
     }
 
-    @add_payer(group[0].from, without_stubs(group))
+    @add_payer(group, accounts)
   }
 }
 
 // Adds a payer that's no job, as one source or as two benefits.
-fn Ledger.add_payer(edit self, payer: Str, all: [Payment]) {
+fn Ledger.add_payer(edit self, credits: [Credit], accounts: [Account]) {
   claim every sign: Sign {
-    if @shows(sign) { (old self).shows(sign) or payments_show(all, sign) }
+    if @shows(sign) { (old self).shows(sign) or credits_show(credits, sign) }
   }
 
   claim every column: Column {
-    @listed(column) == (old self).listed(column) + in_payments(all, column)
+    @listed(column) == (old self).listed(column) + in_credits(credits, column)
   }
 
-  in_review = all.filter(payment => steady.is_in_review(payment.date, @today, @rules))
-  second = steady.second_benefit_days(as_paid(in_review), @rules)
-  @add_source(payer, all.filter(payment => not second.has(payment.date)))
-  @add_source(payer, all.filter(payment => second.has(payment.date)))
+  payer = credits[0].from
+  days = steady.second_benefit_days(as_paid(without_stubs(@in_review(credits))), @rules)
+  first = credits.filter(credit => not days.has(credit.date))
+  second = credits.filter(credit => days.has(credit.date))
+  @add_source(payer, origin_of(@in_review(first), accounts), without_stubs(first))
+  @add_source(payer, origin_of(@in_review(second), accounts), without_stubs(second))
+}
+
+fn Ledger.in_review(self, credits: [Credit]) -> List<Credit> {
+  credits.filter(credit => steady.is_in_review(credit.date, @today, @rules))
+}
+
+fn origin_of(credits: [Credit], accounts: [Account]) -> Origin {
+  descriptions = credits.map(credit => Description {
+    account_number: accounts[credit.account].number,
+    payer: credit.payer,
+    words: credit.words,
+  })
+
+  :deposits(Set.of(descriptions).keys())
 }
 
 // Two people who are paid by one agency, each into their own account, have two incomes.
@@ -353,7 +382,7 @@ fn Ledger.add_job(edit self, job: Job) {
     if @add_stub(payer, pay) is some(payment) { payments.push(payment) }
   }
 
-  @add_source(payer, payments, job.usual_lag())
+  @add_source(payer, :job(job.pays[0].earner, job.pays[0].employer), payments, job.usual_lag())
 }
 
 // Sets a stub's bonus aside, and returns its regular pay. A stub that has none isn't a payday, and
@@ -395,7 +424,7 @@ fn Ledger.add_stub(edit self, payer: Str, pay: Pay) -> Payment? {
   }
 }
 
-fn Ledger.add_source(edit self, payer: Str, all: [Payment], usual_lag: Int = 0) {
+fn Ledger.add_source(edit self, payer: Str, origin: Origin, all: [Payment], usual_lag: Int = 0) {
   claim every sign: Sign {
     if @shows(sign) { (old self).shows(sign) or payments_show(all, sign) }
   }
@@ -430,7 +459,7 @@ fn Ledger.add_source(edit self, payer: Str, all: [Payment], usual_lag: Int = 0) 
   if payments.is_empty() { return }
 
   (finding, by_stubs_alone) = @measure(payments, usual_lag)
-  @sources.push(Source { payer, finding, by_stubs_alone, payments })
+  @sources.push(Source { payer, finding, by_stubs_alone, payments, origin })
 }
 
 // Returns the finding, and whether it goes by the stubs alone.

@@ -595,7 +595,11 @@ test "people who bank their own pay earn together what they earn apart" (
   wordings: [Wording; 2],
 ) {
   people = List.filled_by(2, n => banked_alone("{n}", wordings[n], checks[n]))
-  apart = people.flat_map(papers => assess([papers], today(), Evidence {}).sources)
+  var apart = people.flat_map(papers => assess([papers], today(), Evidence {}).sources)
+  for who, edit source in apart {
+    if source.origin is :job(_, employer) { source.origin = :job(who, employer) }
+  }
+
   together = assess(people, today(), Evidence {}).sources
   expect together == apart or together == apart.reversed()
 }
@@ -879,4 +883,17 @@ test "of two equal bonuses with one marked deposit, neither hides a paycheck or 
   deposits = acme_deposits([900, 900, 900, 900, 900, 900]) + [Deposit { ..banked, one_time: true }]
   expect income_of(bonuses, deposits).monthly == 1950
   expect income_of(bonuses, deposits + [banked]).monthly == 1950
+}
+
+test "a source says whose job it is, or how its deposits under review are shown" {
+  deposits = [deposit(200, 50, "Aunt April"), deposit(40, 50, "Aunt"), deposit(9, 50, "AUNT 12/30")]
+  people = [
+    Papers { statements: [statement("CU-1", deposits)] },
+    Papers { stubs: [stub(0, 1200, 900)] },
+  ]
+
+  expect assess(people, today(), Evidence {}).sources.map(source => source.origin) == [
+    :job(1, "acme"),
+    :deposits([Description { account_number: "cu1", payer: "aunt", words: ["aunt"] }]),
+  ]
 }
