@@ -3,6 +3,7 @@ import json { Json }
 import time { Date }
 import ./lease { Terms }
 import ./money { Amount, Usd }
+import ./payers
 import ./standards { Standards }
 
 pub data Application {
@@ -26,12 +27,23 @@ pub fn Voucher.ends_too_soon(self, terms: Terms) -> Bool {
   @expires is some(last) and terms.is_before_cutoff(last)
 }
 
-pub data Person { name: Text, stubs: List<Stub> = [], statements: List<Statement> = [] }
+pub data Person {
+  name: Text,
+  stubs: List<Stub> = [],
+  statements: List<Statement> = [],
+  endings: Endings = [],
+}
 
 // What one person hands in, without their name.
-pub data Papers { stubs: List<Stub> = [], statements: List<Statement> = [] }
+pub data Papers {
+  stubs: List<Stub> = [],
+  statements: List<Statement> = [],
+  endings: List<Ending> = [],
+}
 
-pub fn Person.papers(self) -> Papers { Papers { stubs: @stubs, statements: @statements } }
+pub fn Person.papers(self) -> Papers {
+  Papers { stubs: @stubs, statements: @statements, endings: @endings }
+}
 
 pub type Label = Text where not it.is_blank(), "can't be blank"
 
@@ -64,6 +76,15 @@ pub data Deposit {
   from: Label,
 } where amount > 0, "a deposit has to be more than nothing"
 
+pub data Ending { payer: Label, last_day: Date }
+
+pub type Endings = List<Ending>
+  where are_distinct(it.map(ending => ending.payer)), "can't have two from one payer"
+
+fn are_distinct(names: [Label]) -> Bool {
+  Set.of(names.map(name => payers.identify(name))).size == names.size
+}
+
 pub Application is Json
 
 // Sorting is what makes the order in which things were handed in irrelevant.
@@ -71,3 +92,4 @@ Papers is Ordered
 Stub is Ordered
 Statement is Ordered
 Deposit is Ordered
+Ending is Ordered

@@ -98,8 +98,12 @@ pub fn joint_holders(people: [Papers], everyone: [Papers]) -> List<Papers> {
 }
 
 fn share_an_account(a: Papers, b: Papers) -> Bool {
-  numbers = Set.of(a.statements.map(statement => letters_and_digits(statement.account_number)))
+  numbers = account_numbers(a)
   b.statements.any(statement => numbers.has(letters_and_digits(statement.account_number)))
+}
+
+pub fn account_numbers(papers: Papers) -> Set<Text> {
+  Set.of(papers.statements.map(statement => letters_and_digits(statement.account_number)))
 }
 
 fn letters_and_digits(number: Str) -> Text {

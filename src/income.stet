@@ -15,12 +15,16 @@ import ./steady { Finding, Paid }
 pub data Income {
   monthly: Total,
   sources: List<Source>,
+  unmatched_endings: List<UnmatchedEnding> = [],
   set_aside: List<SetAside>,
   guessed_payers: List<Text> = [],  // Those that were taken for an employer without an exact match.
 }
 
 // A report gives the guesses as leads.
-pub Income is Json { skip guessed_payers }
+pub Income is Json {
+  skip guessed_payers
+  omits_defaults = true
+}
 
 // If `by_stubs_alone` is set, the finding leaves out the payments that have no stub.
 pub data Source {
@@ -29,9 +33,10 @@ pub data Source {
   by_stubs_alone: Bool,
   payments: List<Payment>,
   origin: Origin = :deposits([]),
+  last_day: Date? = none,  // This is set if the source has ended.
 }
 
-pub Source is Json { skip origin }
+pub Source is Json { skip origin, last_day }
 
 // A job's earner is given by position. Any other source has each way that its deposits are shown.
 pub type Origin = job(earner: Size, employer: payers.Payer) | deposits(List<Description>)
@@ -48,6 +53,14 @@ pub data Payment {
 } where stub_net is not none or deposited == amount
 
 pub Payment is Json { skip banked }
+
+// The JSON has only the payer.
+pub data UnmatchedEnding { payer: Text, last_day: Date? = none }
+
+pub UnmatchedEnding is StandIn {
+  fn stand_in(self) -> Text { @payer }
+  fn from_stand_in(take payer: Text) -> UnmatchedEnding? { UnmatchedEnding { payer } }
+}
 
 pub type Reason =
   | bonus

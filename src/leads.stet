@@ -27,6 +27,7 @@ pub fn find(
 ) -> List<Lead> {
   var leads = Set<Lead>()
   for source in income.sources {
+    if source.finding is :ended { continue }
     if gap_in(source) is some(paper) { leads.add(Lead { paper, about: source.payer }) }
     if source.payments.any(payment => payment.stub_net is none) {
       leads.add(Lead { paper: :stubs, about: source.payer })
@@ -60,6 +61,7 @@ fn gap_in(source: Source) -> Paper? {
     :too_few_paydays => :more_paydays
     :too_few_months => :more_months
     :stopped => :recent_payment
+    :ended => none
     :steady(average) => if average.unpaid_periods > 0 { :missing_payments } else { none }
   }
 }

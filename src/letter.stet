@@ -117,6 +117,10 @@ fn income_lines(income: Income, rules: Evidence, lists_payments: Bool) -> List<T
     if lists_payments { lines += indented(source.payments.map(payment_line)) }
   }
 
+  for ending in income.unmatched_endings {
+    lines.push("{ending.payer}: its ending on {known(ending.last_day)} matches no income.")
+  }
+
   for (payer, reason), items in income.set_aside.group_by(item => (item.payer, item.reason)) {
     amount = dollars(items.sum(item => item.amount))
     lines.push("{payer}: {amount} isn't counted, because {reason_words(reason)}.")
@@ -124,6 +128,8 @@ fn income_lines(income: Income, rules: Evidence, lists_payments: Bool) -> List<T
 
   lines
 }
+
+fn known(last_day: Date?) -> Date { last_day else panic("only the JSON leaves out a last day") }
 
 fn source_lines(source: Source, rules: Evidence) -> List<Text> {
   why = match source.finding {
@@ -134,6 +140,7 @@ fn source_lines(source: Source, rules: Evidence) -> List<Text> {
     :too_few_paydays => "it came on fewer than {rules.min_paydays} days"
     :too_few_months => "it's irregular, and came in fewer than {rules.irregular_months} months"
     :stopped => "it seems to have stopped"
+    :ended => "its last day is {known(source.last_day)}"
   }
 
   amount = dollars(source.payments.sum(payment => payment.amount))

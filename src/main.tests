@@ -76,3 +76,32 @@ test "a number of days in the standards is from 0 to 1000" with scenarios {
     }
   })
 }
+
+fn with_ann(fields: Str) -> Text {
+  sample_application.replace(`"name": "Ann Okafor",`, `"name": "Ann Okafor", ` + "{fields},")
+}
+
+fn endings_from(one: Str, other: Str) -> Text {
+  endings = [one, other].map(payer => `{"last_day": "2027-01-07", "payer": "` + "{payer}\"}")
+  "\"endings\": [{endings.join(", ")}]"
+}
+
+test "one person can't have two endings from one payer" with scenarios {
+  with_tool(() => {
+    ran = run_command("standards -", with_ann(endings_from("Wal-Mart", "WALMART, Inc.")))
+    expect ran.exit_code == 2 and ran.stderr.contains("applicants[0].endings")
+  })
+}
+
+test "the JSON gives an ended source's finding, and each unmatched ending's payer" with scenarios {
+  with_tool(() => {
+    printed = run_command("standards - --json", with_ann(endings_from("Acme", "Bolt"))).stdout
+    income = json.parse(printed).at("decision").at("income")
+    expect income.at("sources").item(0).at("finding").text() == "ended"
+    expect income.at("unmatched_endings").decode<List<Text>>() == ["Bolt"]
+    expect not printed.contains("last_day") and not printed.contains("origin")
+
+    plain = run_command("standards application --json").stdout
+    expect not plain.contains("endings") and plain.contains(`"set_aside": []`)
+  })
+}

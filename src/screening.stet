@@ -8,6 +8,7 @@ import ./income { Income }
 import ./leads { Lead }
 import ./lease { Terms }
 import ./money { Amount, Total }
+import ./outlook
 import ./standards { Standards }
 
 // A decision doesn't name the applicants, so all of it is the same whoever applies.
@@ -41,7 +42,11 @@ pub fn decide(standards: Standards, application: Application) -> Decision {
   spec papers = sorted_papers(application.applicants)
   spec today = application.date
   spec sharers = bank.joint_holders(papers, papers_of(application.guarantors))
-  claim result.income == income.assess(papers, today, standards.evidence, sharers, sharers)
+  claim result.income == outlook.as_of_lease(
+    income.assess(papers, today, standards.evidence, sharers, sharers),
+    papers,
+    application.terms(standards),
+  )
   claim result.figures.savings
     == bank.savings(bank.accounts(papers), today, standards.evidence).total
   claim every person in application.guarantors {
@@ -94,6 +99,7 @@ fn sorted_papers(people: [Person]) -> List<Papers> {
   claim is_permutation(result, people.map(person => Papers {
     stubs: person.stubs,
     statements: person.statements,
+    endings: person.endings,
   }))
 
   claim result.sorted((a, b) => a < b)
@@ -107,13 +113,14 @@ fn judge(household: Anonymous) -> Decision {
   terms = household.terms
   Terms { today, standards, .. } = terms
   sharers = bank.joint_holders(household.applicants, household.guarantors)
-  earned = income.assess(
+  shown = income.assess(
     household.applicants,
     today,
     standards.evidence,
     others: sharers,
     guarantors: sharers,
   )
+  earned = outlook.as_of_lease(shown, household.applicants, terms)
   savings = bank.savings(bank.accounts(household.applicants), today, standards.evidence)
   guarantors = household.guarantors.map(papers => household.income_alone(papers))
   figures = Figures {
@@ -156,7 +163,8 @@ pub fn guarantor_income(
 }
 
 fn Anonymous.income_alone(self, papers: Papers) -> Income {
-  income.assess([papers], @terms.today, @terms.standards.evidence, @sharing_with(papers))
+  shown = income.assess([papers], @terms.today, @terms.standards.evidence, @sharing_with(papers))
+  outlook.as_of_lease(shown, [papers], @terms)
 }
 
 fn Anonymous.sharing_with(self, papers: Papers) -> List<Papers> {
@@ -208,7 +216,7 @@ pub proof fn order_never_matters(standards: Standards, a: Application, b: Applic
 
 spec fn differ_only_in_name(a: [Person], b: [Person]) -> Bool {
   a.size == b.size and every i in 0..a.size {
-    a[i].stubs == b[i].stubs and a[i].statements == b[i].statements
+    a[i].stubs == b[i].stubs and a[i].statements == b[i].statements and a[i].endings == b[i].endings
   }
 }
 

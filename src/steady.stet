@@ -7,7 +7,8 @@ import ./standards { Evidence }
 // `banked` is when a stub's pay reached the bank. It only bears on whether the pay has stopped.
 pub data Paid { date: Date, amount: Total, banked: Date? = none }
 
-pub type Finding = steady(Average) | too_few_paydays | too_few_months | stopped
+// Payments never show that a source has `ended`. Only an ending does.
+pub type Finding = steady(Average) | too_few_paydays | too_few_months | stopped | ended
 
 // The periods are paydays, or months if the pay has no frequency. `total` leaves out `one_time`.
 pub data Average {

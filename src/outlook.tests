@@ -1,0 +1,93 @@
+import ./application { Application, Deposit, Ending, Person, Stub }
+import ./money { Usd }
+import ./report
+import ./samples { ago, deposit, every_way, salaried, statement, stub, today }
+import ./screening { Decision }
+import ./standards { Standards }
+
+// The lease starts in 20 days, and the cutoff is in 50.
+const lasting = Standards { ..every_way, must_last_days: 30 }
+
+fn application_of(applicants: [Person], guarantors: [Person] = []) -> Application {
+  Application { date: today(), lease_start: ago(-20), rent: 9000, applicants, guarantors }
+}
+
+fn decision_for(applicants: [Person]) -> Decision {
+  screening.decide(lasting, application_of(applicants))
+}
+
+fn ending(payer: Str, in_days: Int = 0) -> Ending { Ending { payer, last_day: ago(-in_days) } }
+
+fn monthly(amount: Usd, from: Str) -> List<Deposit> {
+  [7, 38, 68].map(days => deposit(days, amount, from))
+}
+
+fn banking(deposits: [Deposit], endings: [Ending] = [], account: Str = "1") -> Person {
+  Person { name: "Holder", statements: [statement(account, deposits)], endings }
+}
+
+test "a job counts just if it lasts through the cutoff" {
+  in_days = each(-400, 0, 49, 50, 51)
+  found = decision_for([Person { ..salaried("Ann", 2000), endings: [ending("ACME", in_days)] }])
+  expect found.income.monthly == if in_days < 50 { 0 } else { 2000 }
+  expect found.income.unmatched_endings == []
+}
+
+test "an ending takes only its own person's job with just that employer" {
+  stubs: List<Stub> = [7, 38, 68].map(days => stub(days, 500, 400, "Acme Stores"))
+  ann = Person {
+    name: "Ann",
+    stubs: salaried("Ann", 2000).stubs + stubs,
+    endings: [ending("Acme")],
+  }
+
+  expect decision_for([ann, salaried("Bo", 1000)]).income.monthly == 1500
+}
+
+test "an ending takes the deposits that are from its payer or mention it, in its person's accounts" {
+  endings = [ending(each("SSA", "treas, ssa", "SSA TREAS 310 MAY 3"))]
+  ann = banking(monthly(900, "SSA TREAS 310") + monthly(50, "TESSA"), endings)
+  expect decision_for([ann, banking(monthly(700, "SSA TREAS 310"), [], "2")]).income.monthly == 750
+}
+
+test "of two benefits from one payer, an ending takes those whose own deposits mention it" {
+  deposits = monthly(900, "April Lee") + [14, 45, 75].map(days => deposit(days, 700, "Lee April"))
+  expect decision_for([banking(deposits, [ending("April Lee")])]).income.monthly == 0
+
+  joined = monthly(900, "STATE AID") + [14, 45, 75].map(days => deposit(days, 700, "STATEAID"))
+  expect decision_for([banking(joined, [ending("State")])]).income.monthly == 700
+}
+
+test "a source ends whatever its finding was, gets no leads, and shows its earliest ending" {
+  deposits =
+    each([1, 2], [1, 2, 4], [90, 97, 104], [0, 7, 21]).map(days => deposit(days, 40, "City Rides"))
+  endings = [ending("City", 9), ending("Rides", 3), ending("City Rides", 6)]
+  found = decision_for([banking(deposits, endings)])
+  expect found.income.sources.map(source => (source.finding, source.last_day))
+    == [(:ended, ago(-3))]
+  expect found.leads == []
+}
+
+test "a payer that was guessed to be an ended job can still be shown to be other income" {
+  ann = Person {
+    ..banking(monthly(600, "Support"), [ending("Acme")]),
+    stubs: salaried("Ann", 2000).stubs,
+  }
+
+  expect decision_for([ann]).leads.map(lead => "{lead.paper} {lead.about}") == ["not_wages Support"]
+}
+
+test "endings with no source are listed by last day and then payer, even after the cutoff" {
+  ann = Person { ..salaried("Ann", 2000), endings: [ending("Zed", 1), ending("Acme Stores", 99)] }
+  bo = banking([deposit(200, 50, "Old")], [ending("Old", 1), ending("Acme", 2)])
+  found = decision_for([ann, bo]).income
+  expect found.unmatched_endings.map(each => each.payer) == ["Old", "Zed", "Acme", "Acme Stores"]
+  expect found.monthly == 2000
+}
+
+test "a guarantor's income ends too" {
+  cy = Person { ..salaried("Cy", 50_000), endings: [ending("Acme", 49)] }
+  reviewed = report.review(lasting, application_of([salaried("Ann", 2000)], [cy]))
+  expect reviewed.decision.verdict == :decline and reviewed.guarantors[0].income.monthly == 0
+  expect reviewed.decision.income.monthly == 2000
+}
