@@ -45,6 +45,9 @@ pub fn Person.papers(self) -> Papers {
   Papers { stubs: @stubs, statements: @statements, endings: @endings }
 }
 
+// Leaves out what's starting or ending, which has no part in matching.
+pub fn Papers.of_payments(self) -> Papers { Papers { stubs: @stubs, statements: @statements } }
+
 pub type Label = Text where not it.is_blank(), "can't be blank"
 
 pub data Stub {

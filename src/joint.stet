@@ -23,7 +23,9 @@ pub fn take_others_pay(
   if others.is_empty() { return OthersPay {} }
 
   // Each side sorts the holders alike, so that they agree on whose a deposit is.
-  holders = (people + others.filter(other => not people.has(other))).sorted()
+  ours = people.map(papers => papers.of_payments())
+  outsiders = others.map(papers => papers.of_payments()).filter(other => not ours.has(other))
+  holders = (ours + outsiders).sorted()
   accounts = bank.accounts(holders)
   (unmarked, one_time) = credits_in(accounts)
   found = jobs.find(holders, accounts, unmarked, days_late, one_time)
@@ -31,12 +33,12 @@ pub fn take_others_pay(
   var theirs = List<Credit>()
   for job in found.jobs {
     earner = job.pays[0].earner
-    if people.has(holders[earner]) { continue }
+    if ours.has(holders[earner]) { continue }
     deposits = job.pays.flat_map(pay => pay.deposits) + job.without_stub
     theirs += deposits.filter(credit => credit.holders.has(earner))
   }
 
-  unclear = found.unclear.filter(credit => credit.holders.any(who => not people.has(holders[who])))
+  unclear = found.unclear.filter(credit => credit.holders.any(who => not ours.has(holders[who])))
   own = bank.accounts(people)
   positions = accounts.map(account => own.find_where(each => each.number == account.number))
   OthersPay {

@@ -7,9 +7,10 @@ import ./income { Income, Source, UnmatchedEnding }
 import ./lease { Terms }
 import ./payers { Payer }
 
-// `shown` is what `income.assess` found for these people.
-pub fn as_of_lease(shown: Income, people: [Papers], terms: Terms) -> Income {
-  sources = end_sources(shown.sources, people, terms)
+// `shown` is what `income.assess` found for these people. `others` share accounts with them, and
+// can show that money there is ending.
+pub fn as_of_lease(shown: Income, people: [Papers], others: [Papers], terms: Terms) -> Income {
+  sources = end_sources(shown.sources, people + others, terms)
   Income {
     ..shown,
     monthly: sources.sum(source => source.finding.monthly()),

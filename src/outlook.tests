@@ -91,3 +91,41 @@ test "a guarantor's income ends too" {
   expect reviewed.decision.verdict == :decline and reviewed.guarantors[0].income.monthly == 0
   expect reviewed.decision.income.monthly == 2000
 }
+
+fn incomes_of(applicants: [Person], guarantors: [Person]) -> List<Usd> {
+  reviewed = report.review(lasting, application_of(applicants, guarantors))
+  [reviewed.decision.income.monthly] + reviewed.guarantors.map(each => each.income.monthly)
+}
+
+test "what one holder of an account shows to end counts for no guarantor who shares it" {
+  holder = banking(monthly(900, "Pension"))
+  knowing = Person { ..holder, endings: [ending("Pension")] }
+  apart = banking(monthly(700, "Pension"), [], "2")
+  expect incomes_of([holder], [holder, apart]) == [0, 900, 700]
+  expect incomes_of([knowing], [holder, apart]) == [0, 0, 700]
+  expect incomes_of([apart], [holder, knowing]) == [700, 0, 0]
+
+  // It's no source of the household's own.
+  found = screening.decide(lasting, application_of([knowing], [holder])).income
+  expect found.unmatched_endings.map(each => each.payer) == ["Pension"]
+}
+
+test "what a guarantor gives up and shows to end doesn't count for the household" {
+  given_up = monthly(900, "Pension").map(each => Deposit { ..each, transfer: true })
+  ann = banking(monthly(900, "Pension"))
+  expect incomes_of([ann], [banking(given_up)]) == [900, 0]
+  expect incomes_of([ann], [banking(given_up, [ending("Pension")])]) == [0, 0]
+}
+
+test "sharing an account doesn't let an ending take someone else's job, or their other accounts" {
+  ann = banking([], [ending("Acme"), ending("Pension")])
+  statements = [statement("1", monthly(2000, "ACME")), statement("2", monthly(700, "Pension"))]
+  expect incomes_of([ann], [Person { ..salaried("Cy", 2000), statements }]) == [0, 2700]
+}
+
+test "an ending doesn't change matching, even for two who hand in the same papers" {
+  twin = Person { ..banking(monthly(900, "ACME")), stubs: [stub(7, 900, 900)] }
+  other = Person { ..twin, endings: [ending("Bolt")] }
+  expect incomes_of([twin], [twin]) == [900, 900]
+  expect incomes_of([twin], [other]) == [900, 900] and incomes_of([other], [twin]) == [900, 900]
+}

@@ -45,6 +45,7 @@ pub fn decide(standards: Standards, application: Application) -> Decision {
   claim result.income == outlook.as_of_lease(
     income.assess(papers, today, standards.evidence, sharers, sharers),
     papers,
+    sharers,
     application.terms(standards),
   )
   claim result.figures.savings
@@ -120,7 +121,7 @@ fn judge(household: Anonymous) -> Decision {
     others: sharers,
     guarantors: sharers,
   )
-  earned = outlook.as_of_lease(shown, household.applicants, terms)
+  earned = outlook.as_of_lease(shown, household.applicants, sharers, terms)
   savings = bank.savings(bank.accounts(household.applicants), today, standards.evidence)
   guarantors = household.guarantors.map(papers => household.income_alone(papers))
   figures = Figures {
@@ -163,8 +164,9 @@ pub fn guarantor_income(
 }
 
 fn Anonymous.income_alone(self, papers: Papers) -> Income {
-  shown = income.assess([papers], @terms.today, @terms.standards.evidence, @sharing_with(papers))
-  outlook.as_of_lease(shown, [papers], @terms)
+  sharers = @sharing_with(papers)
+  shown = income.assess([papers], @terms.today, @terms.standards.evidence, sharers)
+  outlook.as_of_lease(shown, [papers], sharers, @terms)
 }
 
 fn Anonymous.sharing_with(self, papers: Papers) -> List<Papers> {
