@@ -4,6 +4,7 @@ import time { Date }
 import ./lease { Terms }
 import ./money { Amount, Usd }
 import ./payers
+import ./schedule { Cadence }
 import ./standards { Standards }
 
 pub data Application {
@@ -31,6 +32,7 @@ pub data Person {
   name: Text,
   stubs: List<Stub> = [],
   statements: List<Statement> = [],
+  offers: Offers = [],
   endings: Endings = [],
 }
 
@@ -38,11 +40,12 @@ pub data Person {
 pub data Papers {
   stubs: List<Stub> = [],
   statements: List<Statement> = [],
+  offers: List<Offer> = [],
   endings: List<Ending> = [],
 }
 
 pub fn Person.papers(self) -> Papers {
-  Papers { stubs: @stubs, statements: @statements, endings: @endings }
+  Papers { stubs: @stubs, statements: @statements, offers: @offers, endings: @endings }
 }
 
 // Leaves out what's starting or ending, which has no part in matching.
@@ -79,6 +82,12 @@ pub data Deposit {
   from: Label,
 } where amount > 0, "a deposit has to be more than nothing"
 
+// A job offer or a benefit award. The gross is that of each payday.
+pub data Offer { payer: Label, gross: Amount, frequency: Cadence, first_payday: Date }
+
+pub type Offers = List<Offer>
+  where are_distinct(it.map(offer => offer.payer)), "can't have two from one payer"
+
 pub data Ending { payer: Label, last_day: Date }
 
 pub type Endings = List<Ending>
@@ -95,4 +104,5 @@ Papers is Ordered
 Stub is Ordered
 Statement is Ordered
 Deposit is Ordered
+Offer is Ordered
 Ending is Ordered

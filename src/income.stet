@@ -1,13 +1,14 @@
 // Works out steady monthly income from people's papers, and accounts for every payment in them.
 import json { Json }
 import time { Date }
-import ./application { Deposit, Papers }
+import ./application { Deposit, Offer, Papers }
 import ./bank { Account }
 import ./jobs { Employment, Job }
 import ./joint
 import ./matching { Credit, Pay, are_among, cents }
 import ./money { Amount, Total, Usd }
 import ./payers
+import ./schedule { Frequency }
 import ./standards { Evidence }
 import ./steady { Finding, Paid }
 
@@ -15,6 +16,7 @@ import ./steady { Finding, Paid }
 pub data Income {
   monthly: Total,
   sources: List<Source>,
+  offers: List<JudgedOffer> = [],
   unmatched_endings: List<UnmatchedEnding> = [],
   set_aside: List<SetAside>,
   guessed_payers: List<Text> = [],  // Those that were taken for an employer without an exact match.
@@ -53,6 +55,20 @@ pub data Payment {
 } where stub_net is not none or deposited == amount
 
 pub Payment is Json { skip banked }
+
+// `monthly` is what's offered, whether or not it counts. The person is given by position.
+pub data JudgedOffer {
+  payer: Text,
+  monthly: Total,
+  status: Status,
+  person: Size = 0,
+  offer: Offer? = none,
+  last_day: Date? = none,  // This is set if an ending of its own is before the cutoff.
+}
+
+pub JudgedOffer is Json { skip person, offer, last_day }
+
+pub type Status = counted | not_allowed | ended | paid | too_late | overdue
 
 // The JSON has only the payer.
 pub data UnmatchedEnding { payer: Text, last_day: Date? = none }
@@ -501,6 +517,10 @@ fn Ledger.measure(self, payments: [Payment], usual_lag: Int) -> (Finding, Bool) 
 
   // Deposits are net of tax, so averaging them in could punish someone for showing more statements.
   if by_stubs.monthly() > by_all.monthly() { (by_stubs, true) } else { (by_all, false) }
+}
+
+pub fn Source.has_stopped(self, frequency: Frequency, today: Date, rules: Evidence) -> Bool {
+  steady.has_stopped(as_paid(@payments), frequency, today, rules)
 }
 
 // A deposit with no stub is taken to have come `lag` days after its payday. The day that a stub was

@@ -10,10 +10,8 @@ pub fn Terms.is_before_cutoff(self, day: Date) -> Bool {
   time.days_between(@lease_start, day) < @standards.must_last_days
 }
 
-pub fn Terms.cutoff_words(self) -> Text { @day_words(@standards.must_last_days) }
-
 // Names the day that's this long after the lease starts.
-fn Terms.day_words(self, days: Int) -> Text {
+pub fn Terms.day_words(self, days: Int) -> Text {
   day = @lease_start.plus_days(days)
     else return "{days.with_noun("day", "days")} after {@lease_start}"
   "{day}"

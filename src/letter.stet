@@ -3,8 +3,9 @@ import printf
 import time { Date }
 import ./affordability { Conditions }
 import ./alternatives { Alternative }
-import ./income { Income, Payment, Reason, Source }
+import ./income { Income, JudgedOffer, Payment, Reason, Source }
 import ./leads { Lead }
+import ./lease { Terms }
 import ./money { dollars }
 import ./report { Report }
 import ./standards { Evidence }
@@ -13,18 +14,18 @@ import ./steady { Average }
 // With `lists_payments`, each source of income is followed by its payments and what shows them.
 pub fn write(report: Report, lists_payments: Bool = false) -> Text {
   decision = report.decision
-  rules = report.standards.evidence
+  terms = report.terms()
   var sections: List<List<Text>> = [
     ["Application of {report.applicants.join(", ")}, reviewed on {report.date}"],
     verdict_lines(report),
     test_lines(report),
-    section("Income", income_lines(decision.income, rules, lists_payments)),
+    section("Income", income_lines(decision.income, terms, lists_payments)),
   ]
 
   for guarantor in report.guarantors {
     title =
       "Guarantor {guarantor.name}: steady income of {dollars(guarantor.income.monthly)} a month"
-    sections.push([title] + indented(income_lines(guarantor.income, rules, lists_payments)))
+    sections.push([title] + indented(income_lines(guarantor.income, terms, lists_payments)))
   }
 
   offers = decision.alternatives.map(offer => alternative_line(offer, report))
@@ -81,7 +82,8 @@ fn test_lines(report: Report) -> List<Text> {
   terms = report.terms()
   var lines = List<Text>()
   if terms.is_before_cutoff(report.date) {
-    lines.push("Income and vouchers have to last through {terms.cutoff_words()}.")
+    cutoff = terms.day_words(report.standards.must_last_days)
+    lines.push("Income and vouchers have to last through {cutoff}.")
   }
 
   lines.push("The rent is {dollars(figures.rent)} a month.")
@@ -110,13 +112,14 @@ fn test_lines(report: Report) -> List<Text> {
   section("The test", lines)
 }
 
-fn income_lines(income: Income, rules: Evidence, lists_payments: Bool) -> List<Text> {
+fn income_lines(income: Income, terms: Terms, lists_payments: Bool) -> List<Text> {
   var lines = List<Text>()
   for source in income.sources {
-    lines += source_lines(source, rules)
+    lines += source_lines(source, terms.standards.evidence)
     if lists_payments { lines += indented(source.payments.map(payment_line)) }
   }
 
+  for offer in income.offers { lines += offer_lines(offer, terms) }
   for ending in income.unmatched_endings {
     lines.push("{ending.payer}: its ending on {known(ending.last_day)} matches no income.")
   }
@@ -129,7 +132,7 @@ fn income_lines(income: Income, rules: Evidence, lists_payments: Bool) -> List<T
   lines
 }
 
-fn known(last_day: Date?) -> Date { last_day else panic("only the JSON leaves out a last day") }
+fn known<T>(take detail: T?) -> T { detail else panic("only the JSON leaves this out") }
 
 fn source_lines(source: Source, rules: Evidence) -> List<Text> {
   why = match source.finding {
@@ -145,6 +148,26 @@ fn source_lines(source: Source, rules: Evidence) -> List<Text> {
 
   amount = dollars(source.payments.sum(payment => payment.amount))
   ["{source.payer}: {amount} isn't counted, because {why}."]
+}
+
+fn offer_lines(judged: JudgedOffer, terms: Terms) -> List<Text> {
+  offer = known(judged.offer)
+  monthly = "{dollars(judged.monthly)} a month"
+  why = match judged.status {
+    :counted => return section("{offer.payer}: {monthly}.", [
+      "Offered {dollars(offer.gross)} {offer.frequency.frequency().words}, from {offer.first_payday}.",
+    ])
+    :not_allowed => "the standards don't take offers"
+    :ended => "its last day is {known(judged.last_day)}"
+    :paid => "its payments count instead"
+    :too_late => {
+      days = terms.standards.offer_days else panic("the standards take offers")
+      "its first payday is after {terms.day_words(days)}"
+    }
+    :overdue => "its pay is overdue"
+  }
+
+  ["{offer.payer}: an offer of {monthly} isn't counted, because {why}."]
 }
 
 fn average_lines(average: Average, by_stubs_alone: Bool) -> List<Text> {

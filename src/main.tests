@@ -65,7 +65,7 @@ test "a lease can't start before the review" with scenarios {
 
 test "a number of days in the standards is from 0 to 1000" with scenarios {
   with_tool(() => {
-    field = "must_last_days"
+    field = each("must_last_days", "offer_days")
     days = each(-1, 0, 1000, 1001)
     scenarios.write_file("strict", `{"income_multiple": 3, "` + "{field}\": {days}}")
     ran = run_command("strict application --json")
@@ -103,5 +103,33 @@ test "the JSON gives an ended source's finding, and each unmatched ending's paye
 
     plain = run_command("standards application --json").stdout
     expect not plain.contains("endings") and plain.contains(`"set_aside": []`)
+  })
+}
+
+fn offers_from(one: Str, other: Str) -> Text {
+  start = `{"gross": 100, "frequency": "weekly", "first_payday": "2027-01-15", "payer": "`
+  "\"offers\": [{start}{one}\"}, {start}{other}\"}]"
+}
+
+test "an offer is refused if it repeats a payer, or has no known frequency" with scenarios {
+  with_tool(() => {
+    twice = run_command("standards -", with_ann(offers_from("Wal-Mart", "WALMART, Inc.")))
+    expect twice.exit_code == 2 and twice.stderr.contains("applicants[0].offers")
+
+    daily =
+      run_command("standards -", with_ann(offers_from("Acme", "Bolt").replace("weekly", "daily")))
+    expect daily.exit_code == 2 and daily.stderr.contains("offers[0].frequency")
+  })
+}
+
+test "the JSON gives each offer's payer, monthly amount and status, if there are any"
+    with scenarios {
+  with_tool(() => {
+    printed = run_command("standards - --json", with_ann(offers_from("May Co", "June Co"))).stdout
+    expect printed.words()
+      .list()
+      .join("")
+      .contains(`"offers":[{"payer":"JuneCo","monthly":433.33,"status":"not_allowed"},`)
+    expect not run_command("standards application --json").stdout.contains("offer")
   })
 }

@@ -1,12 +1,13 @@
-import ./application { Application, Deposit, Ending, Person, Stub }
+import ./application { Application, Deposit, Person, Stub }
 import ./money { Usd }
 import ./report
 import ./samples { ago, deposit, every_way, salaried, statement, stub, today }
+import ./schedule { Cadence, Frequency }
 import ./screening { Decision }
 import ./standards { Standards }
 
-// The lease starts in 20 days, and the cutoff is in 50.
-const lasting = Standards { ..every_way, must_last_days: 30 }
+// The lease starts in 20 days, an offer has to pay within 35, and the cutoff is in 50.
+const lasting = Standards { ..every_way, must_last_days: 30, offer_days: 15 }
 
 fn application_of(applicants: [Person], guarantors: [Person] = []) -> Application {
   Application { date: today(), lease_start: ago(-20), rent: 9000, applicants, guarantors }
@@ -128,4 +129,85 @@ test "an ending doesn't change matching, even for two who hand in the same paper
   other = Person { ..twin, endings: [ending("Bolt")] }
   expect incomes_of([twin], [twin]) == [900, 900]
   expect incomes_of([twin], [other]) == [900, 900] and incomes_of([other], [twin]) == [900, 900]
+}
+
+fn offer(payer: Str, in_days: Int = 0, frequency: Frequency = :monthly) -> Offer {
+  Offer { payer, gross: 1000.01, frequency: Cadence(frequency), first_payday: ago(-in_days) }
+}
+
+fn status_for(applicant: Person) -> Status { decision_for([applicant]).income.offers[0].status }
+
+test "an offer counts at its paydays a year, rounded down, for a household or a guarantor" {
+  expected: List<Usd> = [4333.37, 2166.68, 2000.02, 1000.01]
+  for at, frequency in Frequency.all {
+    hired = Person { name: "Ann", offers: [offer("Bolt", 0, frequency)] }
+    expect incomes_of([hired], [hired]) == [expected[at], expected[at]]
+  }
+}
+
+test "an offer gets the first reason that applies" {
+  var ann = Person {
+    ..salaried("Ann", 2000),
+    offers: [offer("Acme", 36)],
+    endings: [ending("Acme", 36)],
+  }
+
+  expect screening.decide(every_way, application_of([ann])).income.offers[0].status == :not_allowed
+  expect status_for(ann) == :ended
+
+  ann.endings = [ending("Acme", 50)]
+  expect status_for(ann) == :paid and decision_for([ann]).income.monthly == 2000
+
+  ann.endings = [ending("Acme", 35)]
+  expect status_for(ann) == :too_late
+
+  ann.offers = [offer("Acme", 35)]
+  expect status_for(ann) == :ended
+
+  // This is a raise.
+  ann.endings = [ending("Acme", 34)]
+  expect status_for(ann) == :counted and decision_for([ann]).income.monthly == 1000.01
+}
+
+test "an offer is overdue once its grace is up, unless a payment is recent at its frequency" {
+  expect status_for(Person { name: "Ann", offers: [offer("Acme", -10)] }) == :counted
+  expect status_for(Person { name: "Ann", offers: [offer("Acme", -11)] }) == :overdue
+
+  (frequency, limit) =
+    each((Frequency.weekly, 17), (:biweekly, 24), (:semimonthly, 26), (:monthly, 41))
+  days_ago = limit + each(0, 1)
+  banked = banking([deposit(days_ago, 900, "ACME PAYROLL")])
+  for ann in [
+    banked,
+    Person { name: "Ann", stubs: [stub(days_ago, 1000, 900)] },
+    Person { ..banked, stubs: [stub(days_ago + 9, 1000, 900)] },
+  ] {
+    expect status_for(Person { ..ann, offers: [offer("Acme", -60, frequency)] })
+      == if days_ago > limit { :overdue } else { :counted }
+  }
+}
+
+test "someone else's job or ending has no bearing on an offer" {
+  bo = Person { ..salaried("Bo", 2000), endings: [ending("Acme", each(49, 50))] }
+  found = decision_for([Person { name: "Ann", offers: [offer("Acme")] }, bo]).income
+  expect found.offers[0].status == :counted
+}
+
+test "an ending is matched by an offer that starts by its last day" {
+  last_day = each(20, 60)
+  first_payday = last_day + each(0, 1)
+  ann = Person {
+    name: "Ann",
+    offers: [offer("Acme", first_payday)],
+    endings: [ending("ACME", last_day)],
+  }
+
+  expect decision_for([ann]).income.unmatched_endings.is_empty() == (first_payday == last_day)
+}
+
+test "offers are listed by first payday and then payer, whoever has them" {
+  ann = Person { name: "Ann", offers: [offer("Acme", 2), offer("Zed", 1)] }
+  bo = Person { name: "Bo", offers: [offer("Elm", 3), offer("Bolt", 1)] }
+  expect decision_for([ann, bo]).income.offers.map(each => each.payer)
+    == ["Bolt", "Zed", "Acme", "Elm"]
 }

@@ -14,6 +14,23 @@ pub table Frequency | per_year: Int | period: Int | slack: Int | words: Str {
 
 pub fn Frequency.days(self) -> Int { @period.ceil_div(day) }
 
+// A frequency in a form that can be sorted. It's read and written as the frequency.
+pub data Cadence { per_year: Int } where per_year is 12 | 24 | 26 | 52
+
+pub fn Cadence.new(frequency: Frequency) -> Cadence { Cadence { per_year: frequency.per_year } }
+
+pub fn Cadence.frequency(self) -> Frequency {
+  Frequency.all.first_where(each => each.per_year == @per_year)
+    else panic("each cadence is a frequency's")
+}
+
+Cadence is Ordered
+
+pub Cadence is StandIn {
+  fn stand_in(self) -> Frequency { @frequency() }
+  fn from_stand_in(take frequency: Frequency) -> Cadence? { Cadence(frequency) }
+}
+
 fn Frequency.periods_in(self, gap: Int) -> Int { (gap + @period / 2) / @period }
 
 // `periods` counts the paydays from the first to the last, including any that show no pay.

@@ -100,6 +100,7 @@ fn sorted_papers(people: [Person]) -> List<Papers> {
   claim is_permutation(result, people.map(person => Papers {
     stubs: person.stubs,
     statements: person.statements,
+    offers: person.offers,
     endings: person.endings,
   }))
 
@@ -218,7 +219,10 @@ pub proof fn order_never_matters(standards: Standards, a: Application, b: Applic
 
 spec fn differ_only_in_name(a: [Person], b: [Person]) -> Bool {
   a.size == b.size and every i in 0..a.size {
-    a[i].stubs == b[i].stubs and a[i].statements == b[i].statements and a[i].endings == b[i].endings
+    a[i].stubs == b[i].stubs
+      and a[i].statements == b[i].statements
+      and a[i].offers == b[i].offers
+      and a[i].endings == b[i].endings
   }
 }
 

@@ -15,6 +15,7 @@ pub data Standards {
   guarantor_multiple: Multiple? = none,
   extra_deposit: ExtraDeposit? = none,
   must_last_days: Days = 0,  // How far into the lease income and vouchers have to last.
+  offer_days: Days? = none,  // How far into the lease an offer may first pay.
   evidence: Evidence = Evidence {},
 }
 

@@ -33,7 +33,7 @@ pub fn is_overdue(last: Date, frequency: Frequency, today: Date, rules: Evidence
   time.days_between(last, today) > frequency.days() + rules.grace_days
 }
 
-fn has_stopped(paydays: [Paid], frequency: Frequency, today: Date, rules: Evidence) -> Bool {
+pub fn has_stopped(paydays: [Paid], frequency: Frequency, today: Date, rules: Evidence) -> Bool {
   paydays.all(
     paid => is_overdue(max(paid.date, paid.banked else paid.date), frequency, today, rules)
   )
