@@ -63,10 +63,11 @@ pub data JudgedOffer {
   status: Status,
   person: Size = 0,
   offer: Offer? = none,
-  last_day: Date? = none,  // This is set if an ending of its own is before the cutoff.
+  last_day: Date? = none,    // This is set if an ending of its own is before the cutoff.
+  sources: List<Size> = [],  // The positions of its own, among the income's.
 }
 
-pub JudgedOffer is Json { skip person, offer, last_day }
+pub JudgedOffer is Json { skip person, offer, last_day, sources }
 
 pub type Status = counted | not_allowed | ended | paid | too_late | overdue
 

@@ -11,6 +11,7 @@ pub type Paper =
   | recent_payment
   | missing_payments
   | stubs
+  | offer
   | recent_statement
   | voucher_renewal
   | not_wages
@@ -26,11 +27,23 @@ pub fn find(
   terms: Terms,
 ) -> List<Lead> {
   var leads = Set<Lead>()
-  for source in income.sources {
-    if source.finding is :ended { continue }
+  for at, source in income.sources {
+    offers = income.offers.filter(offer => offer.sources.has(at))
+    if source.finding is :ended or offers.any(offer => offer.status is :counted) { continue }
     if gap_in(source) is some(paper) { leads.add(Lead { paper, about: source.payer }) }
     if source.payments.any(payment => payment.stub_net is none) {
       leads.add(Lead { paper: :stubs, about: source.payer })
+    }
+
+    is_new_job = source.origin is :job(_, _) and source.finding is :too_few_paydays
+    if is_new_job and offers.is_empty() and terms.standards.offer_days is not none {
+      leads.add(Lead { paper: :offer, about: source.payer })
+    }
+  }
+
+  for offer in income.offers {
+    if offer.status is :overdue {
+      leads.add(Lead { paper: :recent_payment, about: offer.payer })
     }
   }
 

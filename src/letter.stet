@@ -239,6 +239,7 @@ fn lead_line(lead: Lead, report: Report) -> Text {
     :recent_payment => "{about}: the latest stubs or deposits."
     :missing_payments => "{about}: any stubs or deposits that are missing."
     :stubs => "{about}: stubs or benefit statements, so that the gross amount can count."
+    :offer => "{about}: an offer that gives its pay and first payday."
     :recent_statement => "Account {about}: a recent statement, so that its balance can count."
     :voucher_renewal => {
       last = Date.read(about) else panic("this lead is about a day")

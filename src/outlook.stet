@@ -78,8 +78,13 @@ fn judge(offer: Offer, person: Size, papers: Papers, all: [Source], terms: Terms
   )?.last_day
   monthly = offer.gross.mul_div(offer.frequency.per_year, 12, :down)
     else panic("a month of pay fits in a Usd")
-  status = status_of(offer, last_day is not none, all.filter(source => tie.has(source)), terms)
-  JudgedOffer { payer: offer.payer, monthly, status, person, offer, last_day }
+  var sources = List<Size>()
+  for at, source in all {
+    if tie.has(source) { sources.push(at) }
+  }
+
+  status = status_of(offer, last_day is not none, sources.map(at => all[at]), terms)
+  JudgedOffer { payer: offer.payer, monthly, status, person, offer, last_day, sources }
 }
 
 // An offer that starts after the last day is a new one, as with a raise.

@@ -211,3 +211,31 @@ test "offers are listed by first payday and then payer, whoever has them" {
   expect decision_for([ann, bo]).income.offers.map(each => each.payer)
     == ["Bolt", "Zed", "Acme", "Elm"]
 }
+
+fn leads_in(decision: Decision) -> List<Text> {
+  decision.leads.map(lead => "{lead.paper} {lead.about}")
+}
+
+test "a job with too few paydays is asked for an offer, if it has none and one could count" {
+  deposits = [deposit(0, 900, "ACME"), deposit(7, 900, "ACME"), deposit(3, 50, "Rides")]
+  var ann = Person { ..banking(deposits), stubs: [stub(0, 1000, 900, "Acme")] }
+  rides: List<Text> = ["more_paydays Rides", "stubs Rides"]
+  acme: List<Text> = ["more_paydays Acme", "stubs Acme"]
+  expect leads_in(decision_for([ann])) == acme + ["offer Acme"] + rides
+  expect leads_in(screening.decide(every_way, application_of([ann]))) == acme + rides
+
+  ann.offers = [offer("Acme", 36)]
+  expect leads_in(decision_for([ann])) == acme + rides
+
+  // A counted offer's sources get no leads, whether or not they're jobs.
+  ann.offers = [offer("Acme"), offer("Rides")]
+  expect leads_in(decision_for([ann])) == []
+}
+
+test "an overdue offer's lead follows the sources', and guarantors get no new leads" {
+  shared = banking([deposit(3, 50, "Rides")])
+  ann = Person { ..shared, stubs: [stub(0, 1000, 900, "Elm")], offers: [offer("Cedar", -11)] }
+  cy = Person { ..shared, stubs: [stub(0, 800, 700, "Fir")], offers: [offer("Oak", -11)] }
+  expect leads_in(screening.decide(lasting, application_of([ann], [cy])))
+    == ["more_paydays Elm", "offer Elm", "recent_payment Cedar", "stubs Rides"]
+}
