@@ -239,3 +239,104 @@ test "an overdue offer's lead follows the sources', and guarantors get no new le
   expect leads_in(screening.decide(lasting, application_of([ann], [cy])))
     == ["more_paydays Elm", "offer Elm", "recent_payment Cedar", "stubs Rides"]
 }
+
+// A slow model of the rules. Days are counted from the review, and are drawn from those on either
+// side of each limit.
+type Nth = Int where 0 <= it <= 9
+type Count = Int where 0 <= it <= 3
+
+const near_limits: List<Int> = [-11, -10, 0, 20, 21, 35, 36, 49, 50, 51]
+const names: List<Text> = ["Acme", "Bolt"]
+
+// Weekly payments of $300, which come to $1,300 a month. The last was 17 or 18 days ago.
+data Series { count: Count, is_recent: Bool }
+
+fn Series.days_ago(self) -> List<Int> {
+  List.filled_by(@count, n => n * 7 + if @is_recent { 17 } else { 18 })
+}
+
+fn Series.is_steady(self) -> Bool { @count == 3 and @is_recent }
+
+// What one person shows about one payer.
+data Dealings { job: Series, first_payday: Nth?, last_day: Nth? }
+data Member { dealings: [Dealings; 2], has_second_account: Bool }
+
+// Each of two accounts has other income from each payer.
+data World { members: [Member; 2], accounts: [[Series; 2]; 2] }
+
+fn World.account_of(self, who: Int) -> Int {
+  if @members[who].has_second_account { 1 } else { 0 }
+}
+
+fn World.person(self, who: Int) -> Person {
+  var person = Person { name: "Member {who}" }, deposits = List<Deposit>()
+  for payer, shown in @members[who].dealings {
+    name = names[payer]
+    person.stubs += shown.job.days_ago().map(day => stub(day, 300, 250, "{name} Inc."))
+    if shown.first_payday is some(n) { person.offers += [offer(name, near_limits[n], :weekly)] }
+    if shown.last_day is some(n) {
+      person.endings += [ending(name.upper_ascii(), near_limits[n])]
+    }
+
+    deposits += @accounts[@account_of(who)][payer].days_ago()
+      .map(day => Deposit { ..deposit(day, 300, "{name} benefit"), not_wages: true })
+  }
+
+  Person { ..person, statements: [statement("{@account_of(who)}", deposits)] }
+}
+
+fn Dealings.ends_early(self) -> Bool { @last_day is some(n) and near_limits[n] < 50 }
+
+// The income of these members, and how many of their endings match nothing.
+fn World.expected(self, group: [Int], has_accounts: Bool) -> (Usd, Int) {
+  var total = Usd(0), unmatched = 0
+  for payer in 0..2 {
+    var seen = Set<Int>()
+    for who in group {
+      account = @account_of(who)
+      own = @members[who].dealings[payer]
+      benefit = if has_accounts {
+        @accounts[account][payer]
+      } else {
+        Series { count: 0, is_recent: false }
+      }
+
+      has_job = own.job.is_steady() and not own.ends_early()
+      has_benefit = benefit.is_steady()
+        and not [0, 1].any(
+          holder => @account_of(holder) == account and @members[holder].dealings[payer].ends_early()
+        )
+
+      if has_job { total += 1300 }
+      if seen.add(account) and has_benefit { total += 1300 }
+
+      is_within = own.first_payday is some(first) and own.last_day is some(last) and first <= last
+      if own.last_day is not none and own.job.count + benefit.count == 0 and not is_within {
+        unmatched += 1
+      }
+
+      first = own.first_payday else continue
+      was_paid = [own.job, benefit].any(series => series.count > 0 and series.is_recent)
+      is_timely = near_limits[first] <= 35 and (near_limits[first] >= -10 or was_paid)
+      if is_timely and not (is_within and own.ends_early()) and not has_job and not has_benefit {
+        total += 4333.37
+      }
+    }
+  }
+
+  (total, unmatched)
+}
+
+fn summary(found: Income) -> (Usd, Int) { (found.monthly, found.unmatched_endings.size) }
+
+test "offers and endings agree with a slow model, for a household and a guarantor" (world: World) {
+  (ann, bo) = (world.person(0), world.person(1))
+  together = decision_for([ann, bo])
+  expect summary(together.income) == world.expected([0, 1], true)
+  expect together == decision_for([Person { ..bo, name: "Al" }, ann])
+
+  reviewed = report.review(lasting, application_of([ann], [bo]))
+  is_shared = world.account_of(0) == world.account_of(1)
+  expect summary(reviewed.decision.income) == world.expected([0], not is_shared)
+  expect summary(reviewed.guarantors[0].income) == world.expected([1], true)
+}
