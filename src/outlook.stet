@@ -10,25 +10,30 @@ import ./payers { Payer }
 // `shown` is what `income.assess` found for these people. `others` share accounts with them, and
 // can show that money there is ending.
 pub fn as_of_lease(shown: Income, people: [Papers], others: [Papers], terms: Terms) -> Income {
-  sources = end_sources(shown.sources, people + others, terms)
-  offers = judge_offers(sources, people, terms)
+  endings = endings_of(people + others)
+  sources = shown.sources.map(source => after_endings(source, endings, terms))
+  offered = offers_of(people)
+  offers = offered.map(each => judge(each, endings, sources, terms))
   Income {
     ..shown,
     monthly: sources.sum(source => source.finding.monthly())
       + offers.sum(each => if each.status is :counted { each.monthly } else { 0 }),
     sources,
     offers,
-    unmatched_endings: unmatched_endings(sources, people),
+    unmatched_endings: unmatched(endings_of(people), offered, sources),
   }
 }
 
 // One person's tie to the payer that their offer or ending names. The person is given by position.
-data Tie { person: Size, account_numbers: Set<Text>, employer: Payer, on_deposit: Payer }
+data Tie { person: Size, account_numbers: Frozen<Set<Text>>, employer: Payer, on_deposit: Payer }
 
-fn Tie.new(person: Size, papers: Papers, payer: Str) -> Tie {
+data TiedOffer { tie: Tie, offer: Offer }
+data TiedEnding { tie: Tie, ending: Ending }
+
+fn Tie.new(person: Size, account_numbers: Frozen<Set<Text>>, payer: Str) -> Tie {
   Tie {
     person,
-    account_numbers: bank.account_numbers(papers),
+    account_numbers,
     employer: payers.identify(payer),
     on_deposit: payers.identify_on_deposit(payer),
   }
@@ -44,53 +49,68 @@ fn Tie.has(self, source: Source) -> Bool {
   }
 }
 
-fn end_sources(take sources: List<Source>, people: [Papers], terms: Terms) -> List<Source> {
+fn offers_of(people: [Papers]) -> List<TiedOffer> {
+  var all = List<TiedOffer>()
   for who, papers in people {
-    for ending in papers.endings {
-      if not terms.is_before_cutoff(ending.last_day) { continue }
-      tie = Tie(who, papers, ending.payer)
-      for edit source in sources {
-        if tie.has(source) { end(edit source, ending.last_day) }
-      }
-    }
+    numbers = Frozen.of(bank.account_numbers(papers))
+    all += papers.offers.map(offer => TiedOffer { tie: Tie(who, numbers, offer.payer), offer })
   }
 
-  sources
+  all.sorted_by(each => (each.offer.first_payday, each.offer.payer[..]))
 }
 
-fn end(edit source: Source, last_day: Date) {
-  source.finding = :ended
-  source.by_stubs_alone = false
-  source.last_day = min(last_day, source.last_day else last_day)
-}
-
-fn judge_offers(sources: [Source], people: [Papers], terms: Terms) -> List<JudgedOffer> {
-  var offers = List<(Offer, Size)>()
-  for who, papers in people { offers += papers.offers.map(offer => (offer, who)) }
-  offers.sort_by(((offer, _)) => (offer.first_payday, offer.payer[..]))
-  offers.map(((offer, who)) => judge(offer, who, people[who], sources, terms))
-}
-
-fn judge(offer: Offer, person: Size, papers: Papers, all: [Source], terms: Terms) -> JudgedOffer {
-  tie = Tie(person, papers, offer.payer)
-  last_day = papers.endings.first_where(
-    ending => terms.is_before_cutoff(ending.last_day) and is_about(ending, offer)
-  )?.last_day
-  monthly = offer.gross.mul_div(offer.frequency.per_year, 12, :down)
-    else panic("a month of pay fits in a Usd")
-  var sources = List<Size>()
-  for at, source in all {
-    if tie.has(source) { sources.push(at) }
+fn endings_of(people: [Papers]) -> List<TiedEnding> {
+  var all = List<TiedEnding>()
+  for who, papers in people {
+    numbers = Frozen.of(bank.account_numbers(papers))
+    all += papers.endings.map(ending => TiedEnding { tie: Tie(who, numbers, ending.payer), ending })
   }
 
-  status = status_of(offer, last_day is not none, sources.map(at => all[at]), terms)
-  JudgedOffer { payer: offer.payer, monthly, status, person, offer, last_day, sources }
+  all
 }
 
 // An offer that starts after the last day is a new one, as with a raise.
-fn is_about(ending: Ending, offer: Offer) -> Bool {
-  offer.first_payday <= ending.last_day
-    and payers.identify(offer.payer) == payers.identify(ending.payer)
+fn TiedEnding.is_about(self, offered: TiedOffer) -> Bool {
+  @tie.person == offered.tie.person
+    and @tie.employer == offered.tie.employer
+    and offered.offer.first_payday <= @ending.last_day
+}
+
+// The earliest last day of the endings that apply, if it's before the cutoff.
+fn early_end(endings: [TiedEnding], terms: Terms, applies: fn(TiedEnding) -> Bool) -> Date? {
+  endings
+    .filter(each => applies(each) and terms.is_before_cutoff(each.ending.last_day))
+    .map(each => each.ending.last_day)
+    .min()
+}
+
+fn after_endings(source: Source, endings: [TiedEnding], terms: Terms) -> Source {
+  last_day = early_end(endings, terms, each => each.tie.has(source)) else return source
+  Source { ..source, finding: :ended, by_stubs_alone: false, last_day }
+}
+
+fn judge(offered: TiedOffer, endings: [TiedEnding], all: [Source], terms: Terms) -> JudgedOffer {
+  TiedOffer { tie, offer } = offered
+  last_day = early_end(endings, terms, each => each.is_about(offered))
+  JudgedOffer {
+    payer: offer.payer,
+    monthly: offer.gross.mul_div(offer.frequency.per_year, 12, :down)
+      else panic("a month of pay fits in a Usd"),
+    status: status_of(offer, last_day is not none, all.filter(source => tie.has(source)), terms),
+    person: tie.person,
+    offer,
+    last_day,
+    sources: tie.positions_in(all),
+  }
+}
+
+fn Tie.positions_in(self, sources: [Source]) -> List<Size> {
+  var positions = List<Size>()
+  for at, source in sources {
+    if @has(source) { positions.push(at) }
+  }
+
+  positions
 }
 
 fn status_of(offer: Offer, has_ended: Bool, sources: [Source], terms: Terms) -> Status {
@@ -109,16 +129,14 @@ fn status_of(offer: Offer, has_ended: Bool, sources: [Source], terms: Terms) -> 
   :counted
 }
 
-fn unmatched_endings(sources: [Source], people: [Papers]) -> List<UnmatchedEnding> {
-  var found = List<Ending>()
-  for who, papers in people {
-    for ending in papers.endings {
-      if papers.offers.any(offer => is_about(ending, offer)) { continue }
-      tie = Tie(who, papers, ending.payer)
-      if not sources.any(source => tie.has(source)) { found.push(ending) }
-    }
-  }
-
-  found.sort_by(ending => (ending.last_day, ending.payer[..]))
-  found.map(ending => UnmatchedEnding { payer: ending.payer, last_day: ending.last_day })
+fn unmatched(
+  endings: [TiedEnding],
+  offers: [TiedOffer],
+  sources: [Source],
+) -> List<UnmatchedEnding> {
+  endings
+    .filter(each => not offers.any(offer => each.is_about(offer)))
+    .filter(each => not sources.any(source => each.tie.has(source)))
+    .sorted_by(each => (each.ending.last_day, each.ending.payer[..]))
+    .map(each => UnmatchedEnding { payer: each.ending.payer, last_day: each.ending.last_day })
 }

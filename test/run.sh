@@ -37,6 +37,29 @@ END
 "$PROGRAM" standards.json pairs.json > out
 grep -qF 'steady income is $4,600.00 a month' out
 
+# The same jobs end, and each has a raise. There are also 3,000 payers of one deposit, each with an
+# offer and an ending, and as many endings that match nothing.
+echo '{"income_multiple": 3, "offer_days": 0, "must_last_days": 1000}' > lasting.json
+python3 - > changes.json <<'END'
+import itertools, json
+
+application = json.load(open("application.json"))
+applicant = application["applicants"][0]
+today = application["date"]
+jobs = [f"Job {job}" for job in range(50)]
+codes = ["".join(letters) for letters in itertools.product("bcdfghkxpqrtvwz", repeat=3)][:3000]
+funds, unknown = [f"Fund {code}" for code in codes], [f"Trust {code}" for code in codes]
+applicant["statements"][0]["deposits"] += [{"from": fund, "date": today, "amount": 9} for fund in funds]
+applicant["endings"] = [{"payer": payer, "last_day": "2027-01-07"} for payer in jobs + funds + unknown]
+applicant["offers"] = [
+    {"payer": payer, "gross": 2, "frequency": "monthly", "first_payday": today} for payer in jobs + funds
+]
+print(json.dumps(application))
+END
+timeout 60 "$PROGRAM" lasting.json changes.json > out
+grep -qF 'steady income is $6,100.00 a month' out
+test "$(grep -c 'matches no income' out)" = 3000
+
 # 3,000 stubs and deposits on one day take a few seconds, and minutes if the work grows with the
 # cube of the papers. The arguments are the net pay, and how many different amounts, accounts and
 # payers the deposits have.
