@@ -103,6 +103,8 @@ fn share_an_account(a: Papers, b: Papers) -> Bool {
 }
 
 pub fn account_numbers(papers: Papers) -> Set<Text> {
+  claim every number: Text { result.has(number) == shows(papers.statements, number) }
+
   Set.of(papers.statements.map(statement => letters_and_digits(statement.account_number)))
 }
 
@@ -303,7 +305,7 @@ spec fn all_statements(people: [Papers]) -> [Statement] {
   people.flat_map(papers => papers.statements)
 }
 
-spec fn shows(statements: [Statement], number: Text) -> Bool {
+pub spec fn shows(statements: [Statement], number: Text) -> Bool {
   any statement in statements { number_on(statement) == number }
 }
 

@@ -48,6 +48,8 @@ pub fn decide(standards: Standards, application: Application) -> Decision {
     sharers,
     application.terms(standards),
   )
+  claim outlook.counts_nothing_twice(result.income, papers)
+  claim outlook.counts_nothing_ended(result.income, papers + sharers, application.terms(standards))
   claim result.figures.savings
     == bank.savings(bank.accounts(papers), today, standards.evidence).total
   claim every person in application.guarantors {
@@ -161,6 +163,11 @@ pub fn guarantor_income(
   application: Application,
   guarantor: Person,
 ) -> Income {
+  spec papers = guarantor.papers()
+  spec sharers = anonymize(standards, application).sharing_with(papers)
+  claim outlook.counts_nothing_twice(result, [papers])
+  claim outlook.counts_nothing_ended(result, [papers] + sharers, application.terms(standards))
+
   anonymize(standards, application).income_alone(guarantor.papers())
 }
 
