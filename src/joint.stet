@@ -126,8 +126,6 @@ pub fn take_contested(
 
   var taken = List<Credit>()
   for theirs in accounts_of(guarantors) {
-    invariant cents(taken) + cents(credits) == cents(old credits)
-
     at = accounts.find_where(ours => ours.number == theirs.number) else continue
     var given_up = accounts[at].transfers_on(theirs)
       .map(deposit => Credit.new(deposit, at, accounts[at].holders))

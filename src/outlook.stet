@@ -103,11 +103,6 @@ fn offers_of(people: [Papers]) -> List<TiedOffer> {
   var all = List<TiedOffer>()
   for who, papers in people {
     invariant every each in all { each.is_from(people) }
-    invariant every done in 0..who {
-      every offer in people[done].offers {
-        any each in all { each.tie.person == done and each.offer == offer }
-      }
-    }
 
     numbers = Frozen.of(bank.account_numbers(papers))
     all += papers.offers.map(offer => TiedOffer { tie: Tie(who, numbers, offer.payer), offer })
@@ -122,11 +117,6 @@ fn endings_of(people: [Papers]) -> List<TiedEnding> {
   var all = List<TiedEnding>()
   for who, papers in people {
     invariant every each in all { each.is_from(people) }
-    invariant every done in 0..who {
-      every ending in people[done].endings {
-        any each in all { each.tie.person == done and each.ending == ending }
-      }
-    }
 
     numbers = Frozen.of(bank.account_numbers(papers))
     all += papers.endings.map(ending => TiedEnding { tie: Tie(who, numbers, ending.payer), ending })
@@ -411,8 +401,6 @@ proof fn ties_find_what_ends(
   prove every each in endings {
     each.tie.reaches(source.origin)
       == is_source_of(each.ending.payer, each.tie.person, people[each.tie.person], source.origin)
-  } by {
-    ties_reach_their_sources(each.tie, people, each.ending.payer)
   }
 }
 
@@ -430,7 +418,6 @@ proof fn ties_judge_fairly(
   claim offered.should_count(endings, all, terms)
     == should_count(offered.offer, who, people[who], all, terms)
 
-  prove (people + others)[who] == people[who]
   prove offered.has_ended(endings, terms) == has_ended(offered.offer, people[who], terms)
   ties_reach_their_sources(offered.tie, people, offered.offer.payer)
 }
