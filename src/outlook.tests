@@ -75,7 +75,9 @@ test "a payer that was guessed to be an ended job can still be shown to be other
     stubs: salaried("Ann", 2000).stubs,
   }
 
-  expect decision_for([ann]).leads.map(lead => "{lead.paper} {lead.about}") == ["not_wages Support"]
+  expect leads_in(decision_for([ann])) == ["not_wages Support"]
+  expect leads_in(decision_for([Person { ..ann, offers: [offer("Acme", 1)] }]))
+    == ["not_wages Support"]
 }
 
 test "endings with no source are listed by last day and then payer, even after the cutoff" {
@@ -339,4 +341,37 @@ test "offers and endings agree with a slow model, for a household and a guaranto
   is_shared = world.account_of(0) == world.account_of(1)
   expect summary(reviewed.decision.income) == world.expected([0], not is_shared)
   expect summary(reviewed.guarantors[0].income) == world.expected([1], true)
+}
+
+// These are known limits, with today's answers and not the right ones.
+test "a payer whom the bank names differently isn't ended, and counts beside its award" {
+  ann = banking(monthly(900, "SSA TREAS 310"), [ending("Social Security")])
+  found = decision_for([ann]).income
+  expect found.monthly == 900 and found.unmatched_endings.size == 1
+
+  awarded = Person { ..ann, offers: [offer("Social Security", 25)], endings: [] }
+  expect decision_for([awarded]).income.monthly == 1900.01
+}
+
+test "in an account that two applicants share, one's offer or ending is about both benefits" {
+  bo = banking(monthly(900, "SSA") + [14, 45, 75].map(days => deposit(days, 700, "SSA")))
+  expect incomes_of([bo, bo], []) == [1600]
+  expect incomes_of([bo, Person { ..bo, endings: [ending("SSA")] }], []) == [0]
+  expect incomes_of([bo, Person { ..bo, offers: [offer("SSA")] }], []) == [1600]
+}
+
+test "an award counts for each applicant who lists it" {
+  holder = Person { ..banking([]), offers: [offer("SSA")] }
+  expect incomes_of([holder, holder], []) == [2000.02]
+}
+
+test "an applicant's new award counts while a guarantor counts that payer's deposits" {
+  holder = banking(monthly(900, "SSA"))
+  expect incomes_of([Person { ..holder, offers: [offer("SSA")] }], [holder]) == [1000.01, 900]
+}
+
+test "deposits that have joined a job don't end with their own payer" {
+  ann = banking(monthly(600, "Support"), [ending("Support")])
+  found = decision_for([Person { ..ann, stubs: [stub(7, 900, 900)] }]).income
+  expect found.monthly == 700 and found.unmatched_endings.size == 1
 }
