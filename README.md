@@ -1,5 +1,5 @@
 # Rental application standards
-A library, with a small command, that applies a landlord's written standards to a household's pay stubs, bank statements, vouchers and guarantors. It answers accept, accept with conditions or decline. It shows its arithmetic, the least that would do in each other way of qualifying, and which papers could make more money count.
+A library, with a small command, that applies a landlord's written standards to a household's pay stubs, bank statements, offers, vouchers and guarantors. It answers accept, accept with conditions or decline. It shows its arithmetic, the least that would do in each other way of qualifying, and which papers could make more money count.
 
     stet build
     tmp/main samples/standards.json samples/application.json
@@ -16,6 +16,13 @@ The *share* is the rent that's left after vouchers. Only `income_multiple` is re
 | `guarantor_multiple` | one guarantor earns this many times the share | accept, if that guarantor signs |
 | `extra_deposit` | its income is this record's lower `income_multiple` times the share | accept, if it pays `months` of the share as an extra deposit |
 
+Two more fields, each from 0 to 1000, look ahead to the lease.
+
+| Field | Default | Meaning |
+|-|-|-|
+| `must_last_days` | 0 | Income and vouchers have to last through the *cutoff*, this many days after the lease starts. |
+| `offer_days` | offers don't count | An offer's first payday may be this many days after the lease starts. |
+
 An optional `evidence` record says what it takes to show an income.
 
 | Field | Default | Meaning |
@@ -28,7 +35,7 @@ An optional `evidence` record says what it takes to show an income.
 
 ## Applications
 See [samples/application.json](samples/application.json). Amounts are dollars and cents, up to a billion.
-- `date` is the day of the review.
+- `date` is the day of the review. `lease_start` is that day by default, and can't be earlier.
 - A stub's `bonus` is the part of its gross that won't come again.
 - Statements with the same `account_number` are of one account, so give different accounts different numbers. Only its letters and digits are compared, in either case.
 - Name a payer in the same words each time. Case, spacing, punctuation, legal forms and dates in figures don't matter. Other words do, so stubs that are handed in under both "Acme" and "Acme Stores" count twice.
@@ -37,6 +44,35 @@ See [samples/application.json](samples/application.json). Amounts are dollars an
 - List a joint account under each of its holders, guarantors too. It still counts once. If a holder's stubs show that a deposit is their pay, it counts only for them.
 - Mark a deposit `one_time` if it's a gift, a loan or a refund, and `transfer` if it's the household's own money. Regular transfers that aren't marked look like income.
 - Mark it `not_wages` if it's other income that happens to equal someone's net pay, or that could be taken for part of it.
+
+## Income that's starting or ending
+Any applicant or guarantor may list `offers`, for job offers and benefit awards, and `endings`. They may have one of each from a payer, compared as employers are.
+
+    "offers": [{ "payer": "Bolt", "gross": 650, "frequency": "weekly", "first_payday": "2027-01-22" }],
+    "endings": [{ "payer": "Acme", "last_day": "2027-01-15" }]
+
+The frequency is `weekly`, `biweekly`, `semimonthly` or `monthly`. An offer's or ending's *sources* are that person's job with that employer, and each source that's no job, is in an account that they handed in, and has a deposit that's from that payer or mentions it. Neither affects matching.
+
+A voucher that expires before the cutoff doesn't count, and gets the renewal lead. An ending before the cutoff ends its sources, which count for nothing and get no leads. That includes those that a guarantor or the household would count in a shared account. It also ends that person's offer from that payer, unless the first payday is after the last day. So a raise is an ending and a later offer. An ending with no source in its person's income, and no offer that starts by its last day, is reported.
+
+An offer counts at its gross times its paydays a year over 12, rounded down, unless one of these applies. The first is its status.
+
+| Status | Why it doesn't count |
+|-|-|
+| `not_allowed` | The standards have no `offer_days`. |
+| `ended` | Its own ending is before the cutoff. |
+| `paid` | One of its sources is steady, and counts instead. |
+| `too_late` | Its first payday is more than `offer_days` after `lease_start`. |
+| `overdue` | The review is more than `grace_days` after its first payday, and its sources' payments, if any, have stopped at its frequency. |
+
+A counted offer's sources get no leads, and an overdue offer gets `recent_payment`. If the standards take offers, an applicant's job with too few paydays and no offer gets the lead `offer`. In the JSON, an ended source's finding is `ended`, and an income has `offers` and `unmatched_endings` unless they're empty.
+
+These go by the payer's name, so they have limits:
+- If the stubs or the bank name a payer differently, as with "Social Security" and "SSA TREAS 310", those payments aren't its source. They keep counting, even beside its offer, or the offer looks overdue. An ending is then reported, but an offer isn't, so use the words on the papers.
+- A short name, such as "State", takes every source that's no job and mentions it.
+- Deposits that have joined a job, even by a guess, go by that job's employer and earner alone. Marking them `not_wages` frees them.
+- Nothing tells whose a benefit is in an account that two people share. One holder's ending ends every source there from that payer, and one applicant's benefit makes the other's offer `paid`. An award that two applicants both list counts twice.
+- An offer is judged by the sources of its own income. So an applicant's new award can count while that payer's deposits, in a shared account, count for a guarantor.
 
 ## Two checks in one deposit
 After exact matching, each unmarked deposit that's left, oldest first, looks for two unmatched stubs whose net pay adds up to it to the cent. They may be from any of the applicants' jobs, or from one guarantor's. The deposit has to come from two days before the newer stub to `late_deposit_days` after, and the older stub may be up to 31 days before the newer. Of several pairs, it takes the oldest. That's an exact match for both, and each shows as deposited at its own net pay.
@@ -114,7 +150,7 @@ These hold for every call that returns.
 
 **The decision**
 - Renaming applicants or guarantors, or reordering the applicants, changes nothing in the decision.
-- Every unexpired voucher comes off the rent, and the income test uses only what's left. A household whose vouchers cover the rent is accepted.
+- Just the vouchers that last through the cutoff come off the rent, and the income test uses only what's left. A household whose vouchers cover the rent is accepted.
 - Income and savings are worked out, as below, from all of the applicants' papers. A guarantor's papers can affect that income only if they share an account. The best guarantor is the one who earns the most, and one who shares no account is credited with the income that they'd have if they applied alone.
 - Given those figures, the verdict is the one in the table above, and higher figures never make it worse. An extra deposit in the conditions is `months` times the share.
 - The report says that a guarantor qualifies just if their own income meets the standards. The conditions offer a guarantor's signature just if one qualifies, and a household that has one is never declined.
@@ -131,9 +167,17 @@ These hold for every call that returns.
 - Nor do two stubs and a deposit of both their net pay, in the days given above, with the same exceptions. For two stubs with the same date and net pay, it's only proved that matching never leaves both beside such a deposit.
 - In an account that a guarantor shares, a deposit under review that's found to join no job is kept for the household only if each such guarantor marks one of its date and amount `transfer`. That step takes nothing from any other account.
 - The money that's set aside as `bonus`, `one_time` or `transfer` adds up to just what was marked so, and the sources have no more than the rest. Sources have only payments in the months under review, and nothing in those months is set aside as outside them.
-- The income is the sum of its steady sources. A steady source's total and its one-time money add up to its payments, or to its stubs if it goes by those alone. Its monthly figure is that total, averaged over the periods that it reports, at its frequency, and rounded down.
+- The income is the sum of its steady sources and its counted offers. A steady source's total and its one-time money add up to its payments, or to its stubs if it goes by those alone. Its monthly figure is that total, averaged over the periods that it reports, at its frequency, and rounded down.
 - If a source's paydays, as they're dated, are read as twice a month, it's never found to be paid every two weeks, nor the reverse.
 - What exact matching gives to a stub adds up to its net pay. It's near the stub's date, or up to 31 days later than that for one of two checks. A stub's guess takes only deposits from two days before the stub to four days after, and never brings the stub's deposits above its net pay.
+
+**What's starting or ending**
+
+These take each source's word for whose job it is, or which deposits it has.
+- An offer never counts while one of its sources in that income does, for a household or a guarantor.
+- No source counts if an ending before the cutoff applies to it, from its own people or from someone who's found to share their accounts. No offer counts if its person's ending from that payer is before the cutoff, and not before its first payday.
+- No other source is changed, and no payment is moved.
+- Each offer that's handed in is listed, and no other, at its gross times its paydays a year over 12, rounded down. It counts just if none of the five reasons applies.
 
 ## What's only tested
 The proofs follow the money, and stop at the judgments about it. These are only tested:
@@ -143,8 +187,9 @@ The proofs follow the money, and stop at the judgments about it. These are only 
 - Which deposits are whose, in an account that a guarantor shares. That sharing one changes nobody's pay is tested on generated households. So is that a deposit on no job never counts for both the household and a guarantor, even among equal deposits.
 - Finding split, partial or mistyped deposits. If one isn't found, it counts beside its stub, even if that stub is a bonus. So "a payment counts once" is proved of a deposit of the whole net pay, and otherwise tested on generated households whose real pay is known.
 - Whether a payer is one source or two, whether a source is steady at all or has stopped, how often it pays and over how many periods, and which unmarked money is one-time. That odd payments between paydays change no income is tested on generated calendars of each frequency, and so is allowing for the bank's delay.
+- Whether a source is labeled with the right job or deposits, whether everyone who shares an account is found, and when a deposit mentions a payer. Also an offer's paydays a year, whether its payments are recent, which reason or last day is shown, and which endings are reported. Incomes with offers and endings are tested against a slow model.
 - The papers that could help, the letter and the JSON.
 
-The sections above give the known cases in which an income is wrong. Tests hold most of them at today's answers, in src/limits.tests.
+The sections above give the known cases in which an income is wrong. Tests hold most of them at today's answers, in src/limits.tests and at the end of src/outlook.tests.
 
 Overflow, and the limits on each amount and setting, are checked at run time.
