@@ -2,10 +2,8 @@
 
 ## Open questions
 Tests have today's answer to each of these.
-- **Does an ending reach the income of someone who shares the account?** We say yes, by rule 13. An applicant's ending also ends a guarantor's source that's no job, in an account that both handed in, and the reverse, and so between two guarantors. It's still reported as unmatched if it matches nothing in its own person's income.
-- **Does an offer?** We say no: it's judged by the sources of the income that it would join. So an applicant's new award can count while the same payer's deposits in a shared account count for a guarantor.
-- **Is an ending reported if all that it matches is a later offer?** We say yes, and read "such an offer" as one that starts by the last day. If a raise's ending and offer both misspell the employer, that line is the only sign that the job counts twice. An ending on or after the cutoff is reported in the same way.
-- **Does a job that has ended, or whose offer counts, lose its `not_wages` lead?** We keep it. It's about a payer that may not be that job at all, and whose money could still count.
+- **What savings do we ask for if the new money is more than the accounts hold?** Savings are then $0.00, but the rest of the new money would come off any more that's shown. So by rule 7 we ask for that too: with $1,000 left of a $5,000 loan, a household that needs $12,000 is asked for $16,000. It isn't called an overdraft, and neither the letter nor the JSON gives the $4,000 by itself.
+- **Is a deposit new money if its copies are marked differently?** We go by the marks that its income goes by. So it is if any applicant's copy says `one_time` and none says `transfer`. A guarantor's copy has no say.
 
 ## Rules that must always hold
 1. A payment shown on both a stub and a bank statement counts once, to the cent, if its net pay is deposited from two days before the stub to `late_deposit_days` after, or as rule 2 or 10 says. This holds unless:
@@ -31,6 +29,9 @@ Tests have today's answer to each of these.
 11. A deposit that joins nobody's job never counts for both the household and a guarantor.
 12. An offer and its own sources never both count.
 13. Nothing that's shown to end before the cutoff counts, for a household or a guarantor.
+14. New money never counts as savings.
+15. A deposit comes off the savings at most once, however many statements show it.
+16. `new_money_days` changes no income, for a household or a guarantor.
 
 ## Other rules
 - Required income is rounded up to a cent, and each source's monthly income is rounded down.
@@ -59,9 +60,15 @@ Tests have today's answer to each of these.
 - The *cutoff* is `must_last_days` after `lease_start`. A voucher or an income whose last day is the cutoff still counts. A cutoff past the year 9999 is given as so many days after `lease_start`.
 - A deposit is from an offer's or ending's payer if the two are the same when compared as deposits' payers are, without months. Only deposits under review make a source theirs, and a job with no payment under review is no source.
 - Any payment of an offer's sources can keep it from being overdue, even an odd one or one of an ended source. A stub has its deposit's date for that, if it's later.
+- An applicant's ending also ends a guarantor's source that's no job, in an account that both handed in, and the reverse, and so between two guarantors. It's still reported as unmatched if it matches nothing in its own person's income.
+- An offer is judged only by the sources of the income that it would join, even in a shared account.
+- An ending is reported if all that it matches is an offer that starts after its last day, and even if it's on or after the cutoff.
+- A job that has ended, or whose offer counts, keeps the `not_wages` lead for a payer that was guessed to be it.
 - Offers and unmatched endings with one date are listed by their payers as they're spelled, with capitals first.
 - Offers and endings have no part in matching, nor in telling whether two people handed in the same papers.
 - Savings are each account's latest balance, if it's recent. Overdrafts come off the total. What's still owed after that is added to the savings that we ask for, and the JSON gives it as `overdraft`.
+- *New money* is each deposit on the applicants' statements that's marked `one_time` and not `transfer`, is dated fewer than `new_money_days` days before the review, and is no later than its account's latest balance, if that's recent. It comes off the savings as a whole, down to $0.00.
+- The letter and the JSON give all of the new money, even if it's more than the accounts hold. `overdraft` is only what the accounts themselves owe.
 - Guarantors' incomes aren't added together, and their savings don't count.
 - If a guarantor shares an account with an applicant or another guarantor, its deposits are matched and guessed at as if they all applied together. Those that go to someone else's job aren't counted, and their reason in the JSON is `someone_elses`. That goes for all of a deposit of two checks, even if only one is someone else's, and each check then counts by its stub.
 - A guarantor's `transfer` mark gives up just the one deposit that it's a copy of. A deposit that their statements don't show isn't given up, and nor is one that's only marked `not_wages`.
