@@ -5,7 +5,7 @@ import unicode
 import ./application { Deposit, Papers, Statement }
 import ./money { Total, Usd }
 import ./payers
-import ./standards { Evidence }
+import ./standards { Days, Evidence, Standards }
 import ./steady
 
 // The number is only for comparing. The holders are the positions of the people who handed in its
@@ -15,6 +15,7 @@ pub data Account { number: Text, holders: List<Size>, statements: List<Statement
 pub data Savings {
   total: Total,
   overdraft: Total? = none,
+  new_money: Total = 0,
   out_of_date: List<Text>,  // The numbers of the accounts that have no recent statement.
 }
 
@@ -261,42 +262,67 @@ pub fn Account.transfers_on(self, other: Account) -> List<Deposit> {
   found
 }
 
+data DatedBalance { date: Date, amount: Usd }
+
 // The latest balance, if it's recent. Where statements of one day disagree, the lower one counts.
-fn Account.balance(self, today: Date, rules: Evidence) -> Usd? {
+fn Account.balance(self, today: Date, rules: Evidence) -> DatedBalance? {
   claim (result is not none) == @statements.any(statement => is_recent(statement, today, rules))
   claim if result is some(balance) {
     any latest in @statements {
-      latest.balance == balance and is_recent(latest, today, rules) and every other in @statements {
-        other.date > today
-          or other.date < latest.date
-          or (other.date == latest.date and other.balance >= balance)
-      }
+      latest.balance == balance.amount
+        and latest.date == balance.date
+        and is_recent(latest, today, rules)
+        and every other in @statements {
+          other.date > today
+            or other.date < latest.date
+            or (other.date == latest.date and other.balance >= balance.amount)
+        }
     }
   }
 
   issued = @statements.filter(statement => statement.date <= today)
   latest = try issued.max_by(statement => (statement.date, -statement.balance))
-  if steady.is_overdue(latest.date, :monthly, today, rules) { none } else { latest.balance }
+  if steady.is_overdue(latest.date, :monthly, today, rules) { return none }
+  DatedBalance { date: latest.date, amount: latest.balance }
 }
 
-// An overdraft comes off the other accounts. A household that owes more than it has has no savings.
-pub fn savings(held: [Account], today: Date, rules: Evidence) -> Savings {
-  claim result.total.units == max(net_balance(held, today, rules), 0)
-  claim result.total.units - (result.overdraft?.units else 0) == net_balance(held, today, rules)
+// The one-time money that came in lately, and by the day of the balance.
+fn Account.new_money(self, balance: DatedBalance, today: Date, days: Days) -> Total {
+  if days == 0 { return 0 }  // This spares merging the statements.
+  @deposits().sum(deposit => {
+    is_new = deposit.date <= balance.date and time.days_between(deposit.date, today) < days
+    if is_new and deposit.one_time and not deposit.transfer { deposit.amount } else { 0 }
+  })
+}
 
-  var total = Usd(0), out_of_date = List<Text>()
+// An overdraft comes off the other accounts, and so does new money, which may have been moved to
+// them. A household that's left with less than nothing has no savings.
+pub fn savings(held: [Account], today: Date, standards: Standards) -> Savings {
+  spec net = net_balance(held, today, standards.evidence)
+  claim result.total.units == max(net - result.new_money.units, 0)
+  claim (result.overdraft?.units else 0) == max(-net, 0)
+
+  var total = Usd(0), new_money = Usd(0), out_of_date = List<Text>()
   for account in held {
-    match account.balance(today, rules) {
-      some(balance) => total += balance
+    match account.balance(today, standards.evidence) {
+      some(balance) => {
+        total += balance.amount
+        new_money += account.new_money(balance, today, standards.new_money_days)
+      }
       none => out_of_date.push(account.statements[0].account_number)
     }
   }
 
-  Savings { total: max(total, 0), overdraft: if total < 0 { -total } else { none }, out_of_date }
+  Savings {
+    total: max(total - new_money, 0),
+    overdraft: if total < 0 { -total } else { none },
+    new_money,
+    out_of_date,
+  }
 }
 
 pub spec fn net_balance(held: [Account], today: Date, rules: Evidence) -> Int {
-  held.sum(account => account.balance(today, rules)?.units else 0)
+  held.sum(account => account.balance(today, rules)?.amount.units else 0)
 }
 
 spec fn number_on(statement: Statement) -> Text { letters_and_digits(statement.account_number) }

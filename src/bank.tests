@@ -1,7 +1,7 @@
-import ./samples { ago, deposit, statement, today }
+import ./samples { ago, deposit, gift, income_only, statement, today }
 
-fn savings_of(statements: [Statement]) -> Savings {
-  savings(accounts([Papers { statements }]), today(), Evidence {})
+fn savings_of(statements: [Statement], new_money_days: Days = 0) -> Savings {
+  savings(accounts([Papers { statements }]), today(), Standards { ..income_only, new_money_days })
 }
 
 test "a joint account that both people hand in counts once" {
@@ -10,7 +10,7 @@ test "a joint account that both people hand in counts once" {
     Papers { statements: [statement(" cu-77", [deposit(3, 900, "Social Security")], 5000)] },
   ])
   expect joint.size == 1 and joint[0].holders == [0, 1] and joint[0].deposits().size == 1
-  expect savings(joint, today(), Evidence {}).total == 5000
+  expect savings(joint, today(), income_only).total == 5000
 }
 
 test "statements may overlap, and twins on one statement are both kept" {
@@ -47,6 +47,53 @@ test "a balance that's old, or dated after the review, doesn't count" {
     statement("2", [], 20, 42),
     statement("3", [], 300, -1),
   ]) == Savings { total: 1, out_of_date: ["2", "3"] }
+}
+
+test "one-time money is left out of savings until it's old enough, even before the months under review" {
+  (days, age) = (each(0, 1, 60, 1000), each(-1, 0, 1, 59, 60, 999, 1000))
+  expect savings_of([statement("1", [gift(age, 300)], 1000)], days).total
+    == if 0 <= age < days { 700 } else { 1000 }
+}
+
+test "only what's marked one-time, and not as a transfer, is new money" {
+  (one_time, transfer, not_wages) = (each(false, true), each(false, true), each(false, true))
+  marked = Deposit { ..deposit(1, 300, "Aunt"), one_time, transfer, not_wages }
+  expect savings_of([statement("1", [marked], 1000)], 60).new_money
+    == if one_time and not transfer { 300 } else { 0 }
+}
+
+test "new money has to be in a balance that counts, whichever statement shows it" {
+  expect savings_of(
+    [
+      statement("1", [gift(50, 1)], 5000, 42),
+      statement("2", [gift(55, 2)], 5000, 50),
+      statement("2", [], 1000, 10),
+      statement("2", [gift(10, 4), gift(9, 8)], 5000, -1),
+    ],
+    60,
+  ) == Savings { total: 994, new_money: 6, out_of_date: ["1"] }
+}
+
+test "new money comes off the other accounts too, down to nothing, and makes no overdraft" {
+  moved = statement("1", [gift(5, 300)], 0)
+  expect savings_of([moved, statement("2", [], 1000)], 60).total == 700
+  expect savings_of([moved, statement("2", [], 100)], 60).total == 0
+  expect savings_of([moved, statement("2", [], 100)], 60).overdraft is none
+  expect savings_of([moved, statement("2", [], -100)], 60).overdraft == 100
+}
+
+test "new money that several statements show comes off once, and twins on one statement both do" {
+  twins = statement("1", [gift(5, 300), gift(5, 300)], 1000)
+  reworded = statement("1", [Deposit { ..gift(5, 300), from: "Deposit" }], 1000)
+  expect savings_of([reworded, twins, twins], 60).total == 400
+}
+
+test "a mark on any copy of a deposit settles whether it's new money" {
+  plain = deposit(5, 300, "Aunt")
+  copies = [plain, gift(5, 300), Deposit { ..plain, transfer: true }]
+  statements = copies.map(shown => statement("1", [shown], 1000))
+  expect savings_of(statements[..2], 60).total == 700
+  expect savings_of(statements, 60).total == 1000
 }
 
 type Day = Int where 0 <= it <= 2

@@ -65,7 +65,7 @@ test "a lease can't start before the review" with scenarios {
 
 test "a number of days in the standards is from 0 to 1000" with scenarios {
   with_tool(() => {
-    field = each("must_last_days", "offer_days")
+    field = each("must_last_days", "offer_days", "new_money_days")
     days = each(-1, 0, 1000, 1001)
     scenarios.write_file("strict", `{"income_multiple": 3, "` + "{field}\": {days}}")
     ran = run_command("strict application --json")

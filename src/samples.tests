@@ -32,6 +32,10 @@ pub fn deposit(days_ago: Int, amount: Usd, from: Str) -> Deposit {
   Deposit { date: ago(days_ago), amount, from }
 }
 
+pub fn gift(days_ago: Int, amount: Usd, from: Str = "Gift") -> Deposit {
+  Deposit { ..deposit(days_ago, amount, from), one_time: true }
+}
+
 pub fn statement(
   number: Str,
   deposits: [Deposit],

@@ -50,8 +50,7 @@ pub fn decide(standards: Standards, application: Application) -> Decision {
   )
   claim outlook.counts_nothing_twice(result.income, papers)
   claim outlook.counts_nothing_ended(result.income, papers + sharers, application.terms(standards))
-  claim result.figures.savings
-    == bank.savings(bank.accounts(papers), today, standards.evidence).total
+  claim result.figures.savings == bank.savings(bank.accounts(papers), today, standards).total
   claim every person in application.guarantors {
     guarantor_income(standards, application, person).monthly <= result.figures.guarantor_income
   }
@@ -125,7 +124,7 @@ fn judge(household: Anonymous) -> Decision {
     guarantors: sharers,
   )
   earned = outlook.as_of_lease(shown, household.applicants, sharers, terms)
-  savings = bank.savings(bank.accounts(household.applicants), today, standards.evidence)
+  savings = bank.savings(bank.accounts(household.applicants), today, standards)
   guarantors = household.guarantors.map(papers => household.income_alone(papers))
   figures = Figures {
     rent: household.rent,

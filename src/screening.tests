@@ -1,7 +1,7 @@
 import ./application { Deposit }
 import ./money { Usd }
 import ./report
-import ./samples { ago, deposit, every_way, income_only, salaried, statement, stub, today }
+import ./samples { ago, deposit, every_way, gift, income_only, salaried, statement, stub, today }
 
 test "applicants' incomes add up" {
   applicants = [salaried("Ann", 1800), salaried("Bo", 1200)]
@@ -292,4 +292,26 @@ test "a voucher counts only if it lasts through the cutoff, and otherwise gets a
   } else {
     expect decision.verdict is :accept(_)
   }
+}
+
+const seasoned = Standards { ..every_way, new_money_days: 60 }
+
+test "a loan that was just banked doesn't get a household accepted" {
+  ann = Person { name: "Ann", statements: [statement("1", [gift(1, 51_000, "Loan")], 51_000)] }
+  application = Application { date: today(), rent: 1400, applicants: [ann] }
+  expect decide(every_way, application).verdict is :accept(_)
+  expect decide(seasoned, application).verdict == :decline
+}
+
+test "a guarantor's copy of a shared account has no say in what's new money" {
+  hers = [gift(1, 100), deposit(2, 20, "Aunt")]
+  theirs = [Deposit { ..hers[0], transfer: true }, gift(2, 20), gift(3, 4)]
+  decision = decide(seasoned, Application {
+    date: today(),
+    rent: 1000,
+    applicants: [Person { name: "Ann", statements: [statement("1", hers, 1000)] }],
+    guarantors: [Person { name: "Gus", statements: [statement("1", theirs, 1000)] }],
+  })
+
+  expect decision.figures.savings == 900
 }

@@ -12,6 +12,7 @@ pub type Days = Int where 0 <= it <= 1000
 pub data Standards {
   income_multiple: Multiple,
   savings_months: Months? = none,  // Savings have to cover the income shortfall for this long.
+  new_money_days: Days = 0,        // One-time money is savings only once it's this old.
   guarantor_multiple: Multiple? = none,
   extra_deposit: ExtraDeposit? = none,
   must_last_days: Days = 0,  // How far into the lease income and vouchers have to last.
