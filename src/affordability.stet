@@ -1,17 +1,21 @@
 // Applies the standards to a household's figures. Nothing here knows who is applying, or where
 // their money comes from.
+import json { Json }
 import ./money { Amount, Total, Usd }
 import ./standards { ExtraDeposit, Multiple, Standards }
 
-// All of these are monthly, except savings and the overdraft.
+// All of these are monthly, except savings, the overdraft and new money.
 pub data Figures {
   rent: Amount,
   vouchers: Total = 0,
   income: Total = 0,
   savings: Total = 0,
   overdraft: Total? = none,     // What the accounts owe, if that's more than they hold.
+  spent_new_money: Total = 0,   // The new money that the accounts are too low to cover.
   guarantor_income: Total = 0,  // That of the guarantor who earns the most.
 }
+
+pub Figures is Json { skip spent_new_money }
 
 pub type Verdict = accept(Acceptance) | accept_with_conditions(Conditions) | decline
 
@@ -22,6 +26,9 @@ pub data Conditions { guarantor_signs: Bool, extra_deposit: Usd? }
 
 // The rent that's left for the household to pay.
 pub fn Figures.share(self) -> Amount { max(@rent - @vouchers, 0) }
+
+// What has to be made up before any more money counts as savings.
+pub fn Figures.deficit(self) -> Total { (@overdraft else 0) + @spent_new_money }
 
 // The least monthly income, in whole cents, that's `multiple` times the household's share.
 pub fn Figures.income_for(self, multiple: Multiple) -> Total {

@@ -46,7 +46,7 @@ fn alternative(standards: Standards, figures: Figures, way: Way) -> Alternative?
       figures.share() - Usd.units(means.units * 100 / standards.income_multiple.units)
     :more_savings => (required - figures.income) * (try standards.savings_months)
       - figures.savings
-      + (figures.overdraft else 0)
+      + figures.deficit()
     :guarantor => figures.income_for(try standards.guarantor_multiple)
     :more_income_and_deposit =>
       figures.income_for((try standards.extra_deposit).income_multiple) - figures.income
@@ -86,7 +86,7 @@ fn after_showing(figures: Figures, way: Way, amount: Total) -> Figures {
     :more_vouchers => Figures { ..figures, vouchers: figures.vouchers + amount }
     :more_savings => Figures {
       ..figures,
-      savings: max(figures.savings + amount - (figures.overdraft else 0), 0),
+      savings: max(figures.savings + amount - figures.deficit(), 0),
     }
     :guarantor => Figures { ..figures, guarantor_income: amount }
   }

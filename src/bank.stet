@@ -16,7 +16,8 @@ pub data Savings {
   total: Total,
   overdraft: Total? = none,
   new_money: Total = 0,
-  out_of_date: List<Text>,  // The numbers of the accounts that have no recent statement.
+  spent_new_money: Total = 0,  // The part of it that the accounts are too low to cover.
+  out_of_date: List<Text>,     // The numbers of the accounts that have no recent statement.
 }
 
 pub fn accounts(people: [Papers]) -> List<Account> {
@@ -301,6 +302,8 @@ pub fn savings(held: [Account], today: Date, standards: Standards) -> Savings {
   spec net = net_balance(held, today, standards.evidence)
   claim result.total.units == max(net - result.new_money.units, 0)
   claim (result.overdraft?.units else 0) == max(-net, 0)
+  claim result.total.units - (result.overdraft?.units else 0) - result.spent_new_money.units
+    == net - result.new_money.units
 
   var total = Usd(0), new_money = Usd(0), out_of_date = List<Text>()
   for account in held {
@@ -317,6 +320,7 @@ pub fn savings(held: [Account], today: Date, standards: Standards) -> Savings {
     total: max(total - new_money, 0),
     overdraft: if total < 0 { -total } else { none },
     new_money,
+    spent_new_money: max(new_money - max(total, 0), 0),
     out_of_date,
   }
 }

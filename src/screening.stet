@@ -59,10 +59,13 @@ pub fn decide(standards: Standards, application: Application) -> Decision {
     guarantor_income(standards, application, person).monthly == result.figures.guarantor_income
   }
 
-  // The savings that are asked for bring the balances, overdrafts and all, to just what it takes.
+  // The savings that are asked for bring the balances, less overdrafts and new money, to just what
+  // it takes.
   claim every offer in result.alternatives {
     if offer.way is :more_savings and standards.savings_months is some(months) {
-      bank.net_balance(bank.accounts(papers), today, standards.evidence) + offer.amount.units
+      bank.net_balance(bank.accounts(papers), today, standards.evidence)
+          + offer.amount.units
+          - bank.savings(bank.accounts(papers), today, standards).new_money.units
         == months * (result.required_income.units - result.figures.income.units)
     }
   }
@@ -136,6 +139,7 @@ fn judge(household: Anonymous) -> Decision {
     income: earned.monthly,
     savings: savings.total,
     overdraft: savings.overdraft,
+    spent_new_money: savings.spent_new_money,
     guarantor_income: guarantors.map(each => each.monthly).max() else 0,
   }
 

@@ -315,3 +315,18 @@ test "a guarantor's copy of a shared account has no say in what's new money" {
 
   expect decision.figures.savings == 900
 }
+
+test "the savings that are asked for are just enough, even if the new money has been spent" {
+  balance = Usd(each(-500, 0, 1000, 5000, 6000))
+  ann = Person { ..salaried("Ann", 2000), statements: [statement("1", [gift(9, 5000)], balance)] }
+  var application = Application { date: today(), rent: 1000, applicants: [ann] }
+  offers = decide(seasoned, application).alternatives
+  offer = offers.first_where(each => each.way is :more_savings) else panic("savings are allowed")
+  expect offer.amount == 17_000 - balance
+
+  application.applicants[0].statements.push(statement("2", [], offer.amount))
+  expect decide(seasoned, application).verdict is :accept(_)
+
+  application.applicants[0].statements[1].balance -= 0.01
+  expect decide(seasoned, application).verdict == :decline
+}
