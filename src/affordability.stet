@@ -11,6 +11,7 @@ pub data Figures {
   income: Total = 0,
   savings: Total = 0,
   overdraft: Total? = none,     // What the accounts owe, if that's more than they hold.
+  new_money: Total? = none,     // The one-time money that's too new to be in the savings.
   spent_new_money: Total = 0,   // The new money that the accounts are too low to cover.
   guarantor_income: Total = 0,  // That of the guarantor who earns the most.
 }

@@ -103,6 +103,11 @@ fn test_lines(report: Report) -> List<Text> {
         "Covering it for {months.with_noun("month", "months")} takes savings of {dollars(shortfall * months)}, "
           + "and {dollars(figures.savings)} was shown."
       )
+      if figures.new_money is some(amount) {
+        days = report.standards.new_money_days.with_noun("day", "days")
+        lines.push("That leaves out {dollars(amount)} of one-time money from the last {days}.")
+      }
+
       if figures.overdraft is some(owed) {
         lines.push("An overdraft of {dollars(owed)} has to be made up first.")
       }

@@ -1,5 +1,5 @@
 import ./application { Application, Deposit, Person, Stub, Voucher }
-import ./samples { ago, date, deposit, every_way, salaried, statement, stub, today }
+import ./samples { ago, date, deposit, every_way, gift, salaried, statement, stub, today }
 import ./standards { Standards }
 
 fn letter_for(applicant: Person, guarantors: List<Person> = []) -> Text {
@@ -173,6 +173,18 @@ test "an overdraft is explained, since it adds to the savings that are asked for
   text = letter_for(Person { ..salaried("Ann", 2000), statements })
   expect text.contains("and $0.00 was shown.\n  An overdraft of $500.00 has to be made up first.\n")
   expect text.contains("another $12,500.00 of savings")
+}
+
+test "all of the new money is given, before any overdraft, even if it has been spent" {
+  ann = Person { ..salaried("Ann", 2000), statements: [statement("1", [gift(9, 5000)], -500)] }
+  application = Application { date: today(), rent: 1000, applicants: [ann] }
+  text = write(report.review(Standards { ..every_way, new_money_days: 1000 }, application))
+  expect text.contains("""
+    and $0.00 was shown.
+      That leaves out $5,000.00 of one-time money from the last 1,000 days.
+      An overdraft of $500.00 has to be made up first.
+    """)
+  expect text.contains("another $17,500.00 of savings")
 }
 
 test "a joint account counts once if its holders punctuate its number differently" {

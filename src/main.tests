@@ -133,3 +133,23 @@ test "the JSON gives each offer's payer, monthly amount and status, if there are
     expect not run_command("standards application --json").stdout.contains("offer")
   })
 }
+
+test "the JSON gives the savings that are left, and the new money if there's any" with scenarios {
+  with_tool(() => {
+    input = """
+      \{"date": "2027-01-08", "rent": 1000, "applicants": [\{"name": "Ann", "statements": [
+        \{"account_number": "1", "date": "2027-01-08", "balance": 500, "deposits": [
+          \{"from": "Gift", "date": "2027-01-07", "amount": 200, "one_time": true},
+          \{"from": "Loan", "date": "2027-01-06", "amount": 900, "one_time": true}]}]}]}
+      """
+    (days, expected) = each(
+      (1, `"savings":500.00,`),
+      (2, `"savings":300.00,"new_money":200.00,`),
+      (3, `"savings":0.00,"new_money":1100.00,`),
+    )
+    scenarios.write_file("strict", `{"income_multiple": 3, "new_money_days": ` + "{days}}")
+    printed = run_command("strict - --json", input).stdout.words().list().join("")
+    expect printed.contains("\"income\":0.00,{expected}\"guarantor_income\":0.00}")
+    expect not run_command("standards - --json", input).stdout.contains("new_money")
+  })
+}

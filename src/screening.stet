@@ -139,6 +139,7 @@ fn judge(household: Anonymous) -> Decision {
     income: earned.monthly,
     savings: savings.total,
     overdraft: savings.overdraft,
+    new_money: if savings.new_money > 0 { savings.new_money } else { none },
     spent_new_money: savings.spent_new_money,
     guarantor_income: guarantors.map(each => each.monthly).max() else 0,
   }
