@@ -1,0 +1,250 @@
+// The owner's own cases of new money, with the whole letter.
+import ./application { Application, Deposit, Person, Statement, Stub }
+import ./letter
+import ./money { Usd }
+import ./report
+import ./samples { deposit, every_way, gift, statement, stub, today }
+import ./standards { Days, ExtraDeposit, Standards }
+
+fn letter_for(new_money_days: Days, applicants: [Person], guarantors: [Person] = []) -> Text {
+  extra_deposit = ExtraDeposit { income_multiple: 2.5, months: 1 }
+  application = Application { date: today(), rent: 1400, applicants, guarantors }
+  letter.write(report.review(Standards { ..every_way, extra_deposit, new_money_days }, application))
+}
+
+fn stubs_of(gross: Usd, net: Usd, employer: Str = "Acme Inc.") -> List<Stub> {
+  [0, 14, 28].map(days => stub(days, gross, net, employer))
+}
+
+fn ann_with(statements: [Statement], gross: Usd = 1200, net: Usd = 961.18) -> Person {
+  Person { name: "Ann", stubs: stubs_of(gross, net), statements }
+}
+
+test "a loan from the day before isn't savings" {
+  ann = Person { name: "Ann", statements: [statement("1", [gift(1, 51_000, "Loan")], 51_000)] }
+  expect letter_for(60, [ann]) == """
+    Application of Ann, reviewed on 2027-01-08
+
+    Decision: decline. Income falls short, and nothing else shown makes up for it.
+
+    The test
+      The rent is $1,400.00 a month.
+      The standards ask for an income of 3 times that: $4,200.00 a month.
+      The household's steady income is $0.00 a month.
+      That is $4,200.00 short.
+      Covering it for 12 months takes savings of $50,400.00, and $0.00 was shown.
+      That leaves out $51,000.00 of one-time money from the last 60 days.
+
+    Income
+      Loan: $51,000.00 isn't counted, because it's one-time money.
+
+    Any one of these would be enough
+      Stubs or deposits that show another $4,200.00 a month of steady income.
+      A voucher that pays another $1,400.00 of the rent each month.
+      Bank statements that show another $50,400.00 of savings.
+      A guarantor who signs, and shows a steady income of $7,000.00 a month.
+      Another $3,500.00 a month of steady income, with an extra deposit of $1,400.00.
+
+    """
+}
+
+test "older, unmarked and transferred money is still savings" {
+  deposits = [
+    gift(60, 4000, "Tax refund"),
+    gift(59, 2500, "Gift from Mom"),
+    deposit(20, 700, "Sold a bike"),
+    Deposit { ..gift(10, 300, "Closed account"), transfer: true },
+  ]
+  ann = ann_with([statement("1", deposits, 21_700)])
+  expect letter_for(60, [ann]) == """
+    Application of Ann, reviewed on 2027-01-08
+
+    Decision: accept. Savings make up for the shortfall in income.
+
+    The test
+      The rent is $1,400.00 a month.
+      The standards ask for an income of 3 times that: $4,200.00 a month.
+      The household's steady income is $2,600.00 a month.
+      That is $1,600.00 short.
+      Covering it for 12 months takes savings of $19,200.00, and $19,200.00 was shown.
+      That leaves out $2,500.00 of one-time money from the last 60 days.
+
+    Income
+      Acme Inc.: $2,600.00 a month.
+        Paid every two weeks: $3,600.00 over 3 paydays.
+      Sold a bike: $700.00 isn't counted, because it came on fewer than 3 days.
+      Tax refund: $4,000.00 isn't counted, because it's one-time money.
+      Gift from Mom: $2,500.00 isn't counted, because it's one-time money.
+      Closed account: $300.00 isn't counted, because it's a transfer.
+
+    """
+}
+
+test "a gift that three statements show comes off once, though it has been moved" {
+  moved = Deposit { ..deposit(29, 5000.25, "From checking"), transfer: true }
+  ann = ann_with([statement("CU 4471", [gift(30, 5000.25)], 300), statement("88", [moved], 12_000)])
+  bo = Person {
+    name: "Bo",
+    statements: [
+      statement("cu-4471", [deposit(30, 5000.25, "Gift")], 300),
+      statement("CU 4471", [gift(30, 5000.25)], 5200, 28),
+    ],
+  }
+
+  expect letter_for(60, [ann, bo]) == """
+    Application of Ann, Bo, reviewed on 2027-01-08
+
+    Decision: decline. Income falls short, and nothing else shown makes up for it.
+
+    The test
+      The rent is $1,400.00 a month.
+      The standards ask for an income of 3 times that: $4,200.00 a month.
+      The household's steady income is $2,600.00 a month.
+      That is $1,600.00 short.
+      Covering it for 12 months takes savings of $19,200.00, and $7,299.75 was shown.
+      That leaves out $5,000.25 of one-time money from the last 60 days.
+
+    Income
+      Acme Inc.: $2,600.00 a month.
+        Paid every two weeks: $3,600.00 over 3 paydays.
+      Gift: $5,000.25 isn't counted, because it's one-time money.
+      From checking: $5,000.25 isn't counted, because it's a transfer.
+
+    Any one of these would be enough
+      Stubs or deposits that show another $991.69 a month of steady income.
+      A voucher that pays another $330.57 of the rent each month.
+      Bank statements that show another $11,900.25 of savings.
+      A guarantor who signs, and shows a steady income of $7,000.00 a month.
+      Another $900.00 a month of steady income, with an extra deposit of $1,400.00.
+
+    """
+}
+
+test "money that's in no balance that counts isn't new, and nor is a guarantor's" {
+  ann = ann_with([
+    statement("1", [gift(50, 1000, "Old gift")], 2000, 42),
+    statement("2", [gift(27, 600, "Refund")], 9000, 27),
+    statement("2", [gift(26, 800, "Later gift")], 9800, -3),
+  ])
+  gus = Person {
+    name: "Gus",
+    stubs: stubs_of(3500, 2600, "Cedar"),
+    statements: [statement("9", [gift(2, 9000, "Inheritance")], 9000)],
+  }
+
+  expect letter_for(60, [ann], [gus]) == """
+    Application of Ann, reviewed on 2027-01-08
+
+    Decision: accept with conditions. Income falls short, so meet any one of these:
+      Gus signs as guarantor.
+
+    The test
+      The rent is $1,400.00 a month.
+      The standards ask for an income of 3 times that: $4,200.00 a month.
+      The household's steady income is $2,600.00 a month.
+      That is $1,600.00 short.
+      Covering it for 12 months takes savings of $19,200.00, and $8,400.00 was shown.
+      That leaves out $600.00 of one-time money from the last 60 days.
+
+    Income
+      Acme Inc.: $2,600.00 a month.
+        Paid every two weeks: $3,600.00 over 3 paydays.
+      Old gift: $1,000.00 isn't counted, because it's one-time money.
+      Refund: $600.00 isn't counted, because it's one-time money.
+      Later gift: $800.00 isn't counted, because it's one-time money.
+
+    Guarantor Gus: steady income of $7,583.33 a month
+      Cedar: $7,583.33 a month.
+        Paid every two weeks: $10,500.00 over 3 paydays.
+      Inheritance: $9,000.00 isn't counted, because it's one-time money.
+
+    Any one of these would lift the conditions
+      Stubs or deposits that show another $900.00 a month of steady income.
+      A voucher that pays another $300.00 of the rent each month.
+      Bank statements that show another $10,800.00 of savings.
+
+    Papers that could help
+      Account 1: a recent statement, so that its balance can count.
+
+    """
+}
+
+test "money can be new though it's older than the months under review" {
+  statements = [statement("1", [gift(200, 3000, "Loan")], 8500), statement("2", [], -200)]
+  ann = ann_with(statements, 1700, 1300)
+  expect letter_for(365, [ann]) == """
+    Application of Ann, reviewed on 2027-01-08
+
+    Decision: accept with conditions. Income falls short, so meet any one of these:
+      The household pays an extra deposit of $1,400.00.
+
+    The test
+      The rent is $1,400.00 a month.
+      The standards ask for an income of 3 times that: $4,200.00 a month.
+      The household's steady income is $3,683.33 a month.
+      That is $516.67 short.
+      Covering it for 12 months takes savings of $6,200.04, and $5,300.00 was shown.
+      That leaves out $3,000.00 of one-time money from the last 365 days.
+
+    Income
+      Acme Inc.: $3,683.33 a month.
+        Paid every two weeks: $5,100.00 over 3 paydays.
+      Loan: $3,000.00 isn't counted, because it's one-time money.
+
+    Any one of these would lift the conditions
+      Stubs or deposits that show another $75.01 a month of steady income.
+      A voucher that pays another $25.01 of the rent each month.
+      Bank statements that show another $900.04 of savings.
+
+    """
+}
+
+test "one day leaves out just the day of the review" {
+  ann = ann_with([statement("1", [gift(1, 400), gift(0, 0.01, "Rebate")], 19_200)])
+  expect letter_for(1, [ann]) == """
+    Application of Ann, reviewed on 2027-01-08
+
+    Decision: decline. Income falls short, and nothing else shown makes up for it.
+
+    The test
+      The rent is $1,400.00 a month.
+      The standards ask for an income of 3 times that: $4,200.00 a month.
+      The household's steady income is $2,600.00 a month.
+      That is $1,600.00 short.
+      Covering it for 12 months takes savings of $19,200.00, and $19,199.99 was shown.
+      That leaves out $0.01 of one-time money from the last 1 day.
+
+    Income
+      Acme Inc.: $2,600.00 a month.
+        Paid every two weeks: $3,600.00 over 3 paydays.
+      Gift: $400.00 isn't counted, because it's one-time money.
+      Rebate: $0.01 isn't counted, because it's one-time money.
+
+    Any one of these would be enough
+      Stubs or deposits that show another $0.01 a month of steady income.
+      A voucher that pays another $0.01 of the rent each month.
+      Bank statements that show another $0.01 of savings.
+      A guarantor who signs, and shows a steady income of $7,000.00 a month.
+
+    """
+}
+
+test "new money isn't mentioned if the income is enough" {
+  ann = ann_with([statement("1", [gift(1, 1000)], 3000)], 2000, 1500)
+  expect letter_for(60, [ann]) == """
+    Application of Ann, reviewed on 2027-01-08
+
+    Decision: accept. The income test is met.
+
+    The test
+      The rent is $1,400.00 a month.
+      The standards ask for an income of 3 times that: $4,200.00 a month.
+      The household's steady income is $4,333.33 a month.
+
+    Income
+      Acme Inc.: $4,333.33 a month.
+        Paid every two weeks: $6,000.00 over 3 paydays.
+      Gift: $1,000.00 isn't counted, because it's one-time money.
+
+    """
+}
