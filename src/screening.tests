@@ -1,4 +1,4 @@
-import ./application { Deposit }
+import ./application { Deposit, Statement }
 import ./money { Usd }
 import ./report
 import ./samples { ago, deposit, every_way, gift, income_only, salaried, statement, stub, today }
@@ -329,4 +329,74 @@ test "the savings that are asked for are just enough, even if the new money has 
 
   application.applicants[0].statements[1].balance -= 0.01
   expect decide(seasoned, application).verdict == :decline
+}
+
+// A slow model of savings, from what really happened in two accounts. Its days are drawn from those
+// on either side of each limit.
+type Nth = Int where 0 <= it <= 7
+
+const ages: List<Int> = [-1, 0, 1, 41, 42, 59, 60, 200]
+
+data Receipt { age: Nth, is_large: Bool, one_time: Bool, transfer: Bool }
+data Printout { age: Nth, thousands: Nth, is_bos: Bool, shows_day: [Bool; 8] }
+data History { receipts: [Receipt; 4], printouts: [Printout; 3] }
+
+fn Receipt.amount(self) -> Usd {
+  if @is_large { 3000 } else { 100.01 }
+}
+
+fn Printout.balance(self) -> Usd { Usd(1000 * (@thousands - 2)) }
+
+fn History.statements(self, number: Str, is_bos: Bool) -> List<Statement> {
+  @printouts.filter(printout => printout.is_bos == is_bos).map(printout => {
+    var deposits = List<Deposit>()
+    for n, receipt in @receipts {
+      if not printout.has(receipt) { continue }
+      deposits.push(Deposit {
+        ..deposit(ages[receipt.age], receipt.amount(), "Payer {n}"),
+        one_time: receipt.one_time,
+        transfer: receipt.transfer,
+      })
+    }
+
+    statement(number, deposits, printout.balance(), ages[printout.age])
+  })
+}
+
+// A statement shows all of a day's deposits or none.
+fn Printout.has(self, receipt: Receipt) -> Bool { @shows_day[receipt.age] }
+
+// The balance that counts, and the new money in it.
+fn History.expected(self, days: Int) -> (Usd, Usd) {
+  recent = @printouts.filter(printout => 0 <= ages[printout.age] <= 41)
+  latest = recent.min_by(printout => (printout.age, printout.thousands)) else return (0, 0)
+  var new_money = Usd(0)
+  for receipt in @receipts {
+    is_shown = @printouts.any(printout => printout.has(receipt))
+    is_new = ages[latest.age] <= ages[receipt.age] < days
+    if is_shown and is_new and receipt.one_time and not receipt.transfer {
+      new_money += receipt.amount()
+    }
+  }
+
+  (latest.balance(), new_money)
+}
+
+test "savings agree with a slow model, and new money changes no income" (accounts: [History; 2]) {
+  [ann, bo] = [false, true].map(is_bos => Person {
+    ..salaried("Holder", 1000),
+    statements: accounts[0].statements("1", is_bos) + accounts[1].statements("2", is_bos),
+  }) else panic("there are two")
+
+  gus = Person { ..salaried("Gus", 4000), statements: accounts[0].statements("1", true) }
+  application = Application { date: today(), rent: 1000, applicants: [ann, bo], guarantors: [gus] }
+  before = report.review(every_way, application)
+  for new_money_days in [0, 1, 60, 1000] {
+    after = report.review(Standards { ..every_way, new_money_days }, application)
+    balances = accounts.sum(history => history.expected(new_money_days).0)
+    new_money = accounts.sum(history => history.expected(new_money_days).1)
+    expect after.decision.figures.savings == max(balances - new_money, 0)
+    expect (after.decision.figures.new_money else 0) == new_money
+    expect after.decision.income == before.decision.income and after.guarantors == before.guarantors
+  }
 }
