@@ -287,19 +287,42 @@ fn Account.balance(self, today: Date, rules: Evidence) -> DatedBalance? {
   DatedBalance { date: latest.date, amount: latest.balance }
 }
 
-// The one-time money that came in lately, and by the day of the balance.
-fn Account.new_money(self, balance: DatedBalance, today: Date, days: Days) -> Total {
-  if days == 0 { return 0 }  // This spares merging the statements.
-  @deposits().sum(deposit => {
-    is_new = deposit.date <= balance.date and time.days_between(deposit.date, today) < days
-    if is_new and deposit.one_time and not deposit.transfer { deposit.amount } else { 0 }
-  })
+// The one-time deposits that came in lately, and by the day of the balance.
+fn Account.new_money(self, balance: DatedBalance, today: Date, days: Days) -> List<Deposit> {
+  proved require balance.date <= today
+
+  claim result == @deposits()
+    .filter(each => each.one_time and not each.transfer and is_new(each.date, balance, today, days))
+
+  // No deposit is taken more often than one statement shows it.
+  claim every entry: Entry {
+    copies(result, entry) == 0
+      or any statement in @statements { copies(result, entry) <= copies(statement.deposits, entry) }
+  }
+
+  // No other statement can hide a one-time deposit, except by calling it a transfer.
+  claim every entry: Entry {
+    if is_new(entry.date, balance, today, days)
+        and @statements.any(statement => is_marked(statement.deposits, :one_time(entry)))
+        and not @marks_transfer(entry.date, entry.amount) {
+      any each in result { is_copy(each, entry) }
+    }
+  }
+
+  if days == 0 { return [] }  // This spares merging the statements.
+  @deposits().filter(
+    deposit => deposit.one_time
+      and not deposit.transfer
+      and deposit.date <= balance.date
+      and time.days_between(deposit.date, today) < days
+  )
 }
 
 // An overdraft comes off the other accounts, and so does new money, which may have been moved to
 // them. A household that's left with less than nothing has no savings.
 pub fn savings(held: [Account], today: Date, standards: Standards) -> Savings {
   spec net = net_balance(held, today, standards.evidence)
+  claim result.new_money.units == all_new_money(held, today, standards)
   claim result.total.units == max(net - result.new_money.units, 0)
   claim (result.overdraft?.units else 0) == max(-net, 0)
   claim result.total.units - (result.overdraft?.units else 0) - result.spent_new_money.units
@@ -310,7 +333,8 @@ pub fn savings(held: [Account], today: Date, standards: Standards) -> Savings {
     match account.balance(today, standards.evidence) {
       some(balance) => {
         total += balance.amount
-        new_money += account.new_money(balance, today, standards.new_money_days)
+        deposits = account.new_money(balance, today, standards.new_money_days)
+        new_money += deposits.sum(deposit => deposit.amount)
       }
       none => out_of_date.push(account.statements[0].account_number)
     }
@@ -327,6 +351,18 @@ pub fn savings(held: [Account], today: Date, standards: Standards) -> Savings {
 
 pub spec fn net_balance(held: [Account], today: Date, rules: Evidence) -> Int {
   held.sum(account => account.balance(today, rules)?.amount.units else 0)
+}
+
+pub spec fn all_new_money(held: [Account], today: Date, standards: Standards) -> Int {
+  held.sum(account => if account.balance(today, standards.evidence) is some(balance) {
+    account.new_money(balance, today, standards.new_money_days).sum(each => each.amount.units)
+  } else {
+    0
+  })
+}
+
+spec fn is_new(day: Date, balance: DatedBalance, today: Date, days: Int) -> Bool {
+  today.day_number() - days < day.day_number() <= balance.date.day_number()
 }
 
 spec fn number_on(statement: Statement) -> Text { letters_and_digits(statement.account_number) }

@@ -9,7 +9,7 @@ import ./leads { Lead }
 import ./lease { Terms }
 import ./money { Amount, Total }
 import ./outlook
-import ./standards { Standards }
+import ./standards { Days, Standards }
 
 // A decision doesn't name the applicants, so all of it is the same whoever applies.
 pub data Decision {
@@ -50,7 +50,10 @@ pub fn decide(standards: Standards, application: Application) -> Decision {
   )
   claim outlook.counts_nothing_twice(result.income, papers)
   claim outlook.counts_nothing_ended(result.income, papers + sharers, application.terms(standards))
-  claim result.figures.savings == bank.savings(bank.accounts(papers), today, standards).total
+  spec balances = bank.net_balance(bank.accounts(papers), today, standards.evidence)
+  spec new_money = bank.all_new_money(bank.accounts(papers), today, standards)
+  claim result.figures.savings.units == max(balances - new_money, 0)
+  claim (result.figures.new_money?.units else 0) == new_money
   claim every person in application.guarantors {
     guarantor_income(standards, application, person).monthly <= result.figures.guarantor_income
   }
@@ -63,9 +66,7 @@ pub fn decide(standards: Standards, application: Application) -> Decision {
   // it takes.
   claim every offer in result.alternatives {
     if offer.way is :more_savings and standards.savings_months is some(months) {
-      bank.net_balance(bank.accounts(papers), today, standards.evidence)
-          + offer.amount.units
-          - bank.savings(bank.accounts(papers), today, standards).new_money.units
+      balances - new_money + offer.amount.units
         == months * (result.required_income.units - result.figures.income.units)
     }
   }
@@ -204,6 +205,20 @@ pub proof fn guarantors_are_assessed_alike(
   }
 
   prove identical(sorted_papers(alone.applicants), [guarantor.papers()])
+}
+
+pub proof fn new_money_changes_no_income(standards: Standards, days: Days, given: Application) {
+  spec other = Standards { ..standards, new_money_days: days }
+  claim if decide(standards, given) returns before and decide(other, given) returns after {
+    before.income == after.income
+  }
+
+  claim every person in given.guarantors {
+    if guarantor_income(standards, given, person) returns before
+        and guarantor_income(other, given, person) returns after {
+      before == after
+    }
+  }
 }
 
 pub proof fn names_never_matter(standards: Standards, a: Application, b: Application) {
