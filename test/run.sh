@@ -60,6 +60,22 @@ timeout 60 "$PROGRAM" lasting.json changes.json > out
 grep -qF 'steady income is $6,100.00 a month' out
 test "$(grep -c 'matches no income' out)" = 3000
 
+# The same deposits are all one-time money, and a second holder's statement words them differently.
+echo '{"income_multiple": 4, "savings_months": 12, "new_money_days": 1000}' > seasoned.json
+python3 - > gifts.json <<'END'
+import json
+
+application = json.load(open("application.json"))
+statement = application["applicants"][0]["statements"][0]
+statement["balance"] = 20000
+gifts = [{**each, "from": "Gift", "one_time": True} for each in statement["deposits"]]
+application["applicants"].append({"name": "Bo", "statements": [{**statement, "deposits": gifts}]})
+print(json.dumps(application))
+END
+timeout 60 "$PROGRAM" seasoned.json gifts.json > out
+grep -qF 'and $1,600.00 was shown' out
+grep -qF 'That leaves out $18,400.00 of one-time money' out
+
 # 3,000 stubs and deposits on one day take a few seconds, and minutes if the work grows with the
 # cube of the papers. The arguments are the net pay, and how many different amounts, accounts and
 # payers the deposits have.
