@@ -4,6 +4,7 @@
 Tests have today's answer to each of these.
 - **What savings do we ask for if the new money is more than the accounts hold?** Savings are then $0.00, but the rest of the new money would come off any more that's shown. So by rule 7 we ask for that too: with $1,000 left of a $5,000 loan, a household that needs $12,000 is asked for $16,000. It isn't called an overdraft, and neither the letter nor the JSON gives the $4,000 by itself.
 - **Is a deposit new money if its copies are marked differently?** We go by the marks that its income goes by. So it is if any applicant's copy says `one_time` and none says `transfer`. A guarantor's copy has no say.
+- **Which of two equal deposits on one day does a reworded copy mark?** We pair them as for income, which mustn't change. So if two statements mark the same gift in different words, and one is paired with the other deposit, both come off. The papers can't tell that from two gifts.
 
 ## Rules that must always hold
 1. A payment shown on both a stub and a bank statement counts once, to the cent, if its net pay is deposited from two days before the stub to `late_deposit_days` after, or as rule 2 or 10 says. This holds unless:

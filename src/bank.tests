@@ -96,6 +96,14 @@ test "a mark on any copy of a deposit settles whether it's new money" {
   expect savings_of(statements, 60).total == 1000
 }
 
+test "of two equal deposits, a copy that's worded like neither may mark the wrong one as new" {
+  both = statement("1", [deposit(5, 300, "Acme"), deposit(5, 300, "Mom")], 1000)
+  vague = statement("1", [gift(5, 300, "Deposit")], 1000)
+  named = statement("1", [gift(5, 300, "Mom")], 1000)
+  expect savings_of([both, each(vague, named)], 60).new_money == 300
+  expect savings_of([both, vague, named], 60).new_money == 600
+}
+
 type Day = Int where 0 <= it <= 2
 type Wording = acme | adp
 
