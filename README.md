@@ -23,6 +23,8 @@ Two more fields, each from 0 to 1000, look ahead to the lease.
 | `must_last_days` | 0 | Income and vouchers have to last through the *cutoff*, this many days after the lease starts. |
 | `offer_days` | offers don't count | An offer's first payday may be this many days after the lease starts. |
 
+`new_money_days`, also from 0 to 1000, leaves one-time money out of savings until it's that many days old. It's 0 by default.
+
 An optional `evidence` record says what it takes to show an income.
 
 | Field | Default | Meaning |
@@ -40,10 +42,20 @@ See [samples/application.json](samples/application.json). Amounts are dollars an
 - Statements with the same `account_number` are of one account, so give different accounts different numbers. Only its letters and digits are compared, in either case.
 - Name a payer in the same words each time. Case, spacing, punctuation, legal forms and dates in figures don't matter. Other words do, so stubs that are handed in under both "Acme" and "Acme Stores" count twice.
 - Nor does an English month in a deposit's payer, whole or as its first three letters, or a number from 1 to 31 beside it, unless nothing else is there. So deposits from "April Lee" and "June Lee" are one payer's, while "SEPT", "DEC3" and "3RD" still split one. Employers on stubs keep such words, and a deposit can still mention "May Trucking".
-- Income that's shown only by deposits isn't grossed up, and a balance counts as it stands.
+- Income that's shown only by deposits isn't grossed up, and a balance counts as it stands, less any new money.
 - List a joint account under each of its holders, guarantors too. It still counts once. If a holder's stubs show that a deposit is their pay, it counts only for them.
 - Mark a deposit `one_time` if it's a gift, a loan or a refund, and `transfer` if it's the household's own money. Regular transfers that aren't marked look like income.
 - Mark it `not_wages` if it's other income that happens to equal someone's net pay, or that could be taken for part of it.
+
+## New money
+A deposit on the applicants' statements is *new money* if all of these are true:
+- It's marked `one_time`, and not `transfer`. A mark on any applicant's copy holds, and a guarantor's copy has no say.
+- It's dated fewer than `new_money_days` days before the review, even if that's outside the months under review.
+- Its account's latest balance is recent enough to count, and the deposit is dated no later than that balance.
+
+Money moves between accounts, so new money comes off the household's savings as a whole, down to $0.00. If it's more than the accounts hold, the savings that are asked for make up the difference too. The letter gives it after the savings that are left. In the JSON, `savings` is what's left, and the figures have `new_money` unless it's zero. No income changes.
+
+**Money that isn't marked still counts** as savings, however new or large it is. So does a loan that was moved in as a `transfer`, from an account that has no recent statement or wasn't handed in. Mark a gift `one_time` where it arrives and `transfer` where it's moved to, or it comes off for each. If a day has two equal deposits, word a marked one the same on every statement, or the other may be taken for new money too.
 
 ## Income that's starting or ending
 Any applicant or guarantor may list `offers`, for job offers and benefit awards, and `endings`. They may have one of each from a payer, compared as employers are.
@@ -150,16 +162,18 @@ These hold for every call that returns.
 
 **The decision**
 - Renaming applicants or guarantors, or reordering the applicants, changes nothing in the decision.
+- `new_money_days` changes no income, for the household or a guarantor.
 - Just the vouchers that last through the cutoff come off the rent, and the income test uses only what's left. A household whose vouchers cover the rent is accepted.
 - Income and savings are worked out, as below, from all of the applicants' papers. A guarantor's papers can affect that income only if they share an account. The best guarantor is the one who earns the most, and one who shares no account is credited with the income that they'd have if they applied alone.
 - Given those figures, the verdict is the one in the table above, and higher figures never make it worse. An extra deposit in the conditions is `months` times the share.
 - The report says that a guarantor qualifies just if their own income meets the standards. The conditions offer a guarantor's signature just if one qualifies, and a household that has one is never declined.
-- Each alternative's amount, once it's in the figures, gets at least the verdict that it promises, and a cent less doesn't. The savings that are asked for also make up any overdraft. Every way to a better verdict that the standards allow is offered, except an extra deposit for an income that wouldn't need one.
+- Each alternative's amount, once it's in the figures, gets at least the verdict that it promises, and a cent less doesn't. The savings that are asked for also make up any overdraft, and any new money that's more than the accounts hold. Every way to a better verdict that the standards allow is offered, except an extra deposit for an income that wouldn't need one.
 
 **Papers that repeat**
 - Statements with one account number make one account. Deposits with one date and amount count as often as on the statement that shows the most of them. The account has such a deposit with a mark just if some statement does.
 - One person's stubs with the same employer, date, gross and net count once, with the largest bonus. No other stub is lost.
-- Savings are the sum of each account's latest balance, if that's recent, and never less than nothing.
+- Savings are the sum of each account's latest balance, if that's recent, less the new money, and never less than nothing.
+- The new money is just those of the accounts' deposits that meet its three conditions. Deposits with one date and amount come off no more often than a single statement shows them. If they're in those days, and some statement marks one `one_time` and none marks one `transfer`, at least one comes off.
 
 **From payments to an income**
 - The deposits that an income lists, in its sources or set aside, add up to those in the accounts, to the cent. The gross pay that it lists adds up to the stubs'.
@@ -182,7 +196,7 @@ These take each source's word for whose job it is, or which deposits it has.
 ## What's only tested
 The proofs follow the money, and stop at the judgments about it. These are only tested:
 - Which spellings mean one payer or one account, and which job or source a deposit joins, if any.
-- Which of several equal deposits a stub takes, and which of them another statement repeats. That a deposit takes the oldest pair of checks is tested against a slow model.
+- Which of several equal deposits a stub takes, and which of them another statement repeats, and so how many of them are new money. Savings are tested against a slow model. That a deposit takes the oldest pair of checks is tested against a slow model.
 - That a bonus whose deposit is marked takes no other.
 - Which deposits are whose, in an account that a guarantor shares. That sharing one changes nobody's pay is tested on generated households. So is that a deposit on no job never counts for both the household and a guarantor, even among equal deposits.
 - Finding split, partial or mistyped deposits. If one isn't found, it counts beside its stub, even if that stub is a bonus. So "a payment counts once" is proved of a deposit of the whole net pay, and otherwise tested on generated households whose real pay is known.
