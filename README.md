@@ -158,36 +158,44 @@ pub fn is_declined(application_json: Str) -> Bool {
 ```
 
 ## What's proved
-These hold for every call that returns.
+These hold for every call that returns. Three gaps run through them:
+- Whether two spellings mean one payer or one account is only tested. If one is taken for two, its money can count twice, or past its ending.
+- "Counts once" is proved within one income: the household's, or one guarantor's. Keeping a payment from counting for both is only tested.
+- Which deposit is whose pay is only tested. If a stub is given someone else's deposit of the same amount, its own can count as well.
 
 **The decision**
 - Renaming applicants or guarantors, or reordering the applicants, changes nothing in the decision.
 - `new_money_days` changes no income, for the household or a guarantor.
 - Just the vouchers that last through the cutoff come off the rent, and the income test uses only what's left. A household whose vouchers cover the rent is accepted.
 - Income and savings are worked out, as below, from all of the applicants' papers. A guarantor's papers can affect that income only if they share an account. The best guarantor is the one who earns the most, and one who shares no account is credited with the income that they'd have if they applied alone.
-- Given those figures, the verdict is the one in the table above, and higher figures never make it worse. An extra deposit in the conditions is `months` times the share.
+- Given those figures, the verdict is the one in the table above, and more income, savings or vouchers, or a better guarantor, never makes it worse. An extra deposit in the conditions is `months` times the share.
 - The report says that a guarantor qualifies just if their own income meets the standards. The conditions offer a guarantor's signature just if one qualifies, and a household that has one is never declined.
 - Each alternative's amount, once it's in the figures, gets at least the verdict that it promises, and a cent less doesn't. The savings that are asked for also make up any overdraft, and any new money that's more than the accounts hold. Every way to a better verdict that the standards allow is offered, except an extra deposit for an income that wouldn't need one.
 
 **Papers that repeat**
 - Statements with one account number make one account. Deposits with one date and amount count as often as on the statement that shows the most of them. The account has such a deposit with a mark just if some statement does.
 - One person's stubs with the same employer, date, gross and net count once, with the largest bonus. No other stub is lost.
-- Savings are the sum of each account's latest balance, if that's recent, less the new money, and never less than nothing.
-- The new money is just those of the accounts' deposits that meet its three conditions. Deposits with one date and amount come off no more often than a single statement shows them. If they're in those days, and some statement marks one `one_time` and none marks one `transfer`, at least one comes off.
+
+**Savings**
+- Savings are the sum of each account's latest balance, if that's recent, less the new money, and never less than nothing. The balances may be from different days, so money that was moved between accounts can be in two of them. Even new money then counts as savings.
+- Once an account's statements are merged, its new money is just the deposits that meet the three conditions above.
+- A deposit comes off at most once, however many statements show it, if its account has no other of that amount on that day. If it has, no more come off than one statement shows, but that can be more than were marked.
+- A deposit that any applicant marks `one_time`, and that meets the other two conditions, does come off, unless one of that amount and day in its account is marked `transfer`.
 
 **From payments to an income**
 - The deposits that an income lists, in its sources or set aside, add up to those in the accounts, to the cent. The gross pay that it lists adds up to the stubs'.
 - A stub, and a deposit of its net pay from two days before it to `late_deposit_days` after, never count as two payments. The exceptions are a stub whose own deposits already add up to its net pay, and a date and amount that's marked `not_wages`.
-- Nor do two stubs and a deposit of both their net pay, in the days given above, with the same exceptions. For two stubs with the same date and net pay, it's only proved that matching never leaves both beside such a deposit.
-- In an account that a guarantor shares, a deposit under review that's found to join no job is kept for the household only if each such guarantor marks one of its date and amount `transfer`. That step takes nothing from any other account.
+- Nor does a deposit of two stubs' net pay count beside them, if its date fits "Two checks in one deposit". The exceptions are the same. If the two have the same date and net pay, that's proved of matching, but not of the final income.
+- In an account that a guarantor shares, the household keeps a deposit that joins no job only if each such guarantor marks one of its date and amount `transfer`. The step that sets these aside is proved to do that, and to leave other accounts alone. That it's given every such deposit and guarantor is only tested.
 - The money that's set aside as `bonus`, `one_time` or `transfer` adds up to just what was marked so, and the sources have no more than the rest. Sources have only payments in the months under review, and nothing in those months is set aside as outside them.
 - The income is the sum of its steady sources and its counted offers. A steady source's total and its one-time money add up to its payments, or to its stubs if it goes by those alone. Its monthly figure is that total, averaged over the periods that it reports, at its frequency, and rounded down.
 - If a source's paydays, as they're dated, are read as twice a month, it's never found to be paid every two weeks, nor the reverse.
-- What exact matching gives to a stub adds up to its net pay. It's near the stub's date, or up to 31 days later than that for one of two checks. A stub's guess takes only deposits from two days before the stub to four days after, and never brings the stub's deposits above its net pay.
+- An exact match adds up to the stub's net pay. It's from two days before the stub to `late_deposit_days` after, or up to 31 days more for one of two checks.
+- A guess takes only deposits from two days before the stub to four days after, and stops at the stub's net pay. But a payer that it takes is then the employer, whose other deposits in those days can bring the stub above its net pay.
 
 **What's starting or ending**
 
-These take each source's word for whose job it is, or which deposits it has.
+These assume that each source is labeled with the right job or deposits, which is only tested.
 - An offer never counts while one of its sources in that income does, for a household or a guarantor.
 - No source counts if an ending before the cutoff applies to it, from its own people or from someone who's found to share their accounts. No offer counts if its person's ending from that payer is before the cutoff, and not before its first payday.
 - No other source is changed, and no payment is moved.
@@ -204,6 +212,6 @@ The proofs follow the money, and stop at the judgments about it. These are only 
 - Whether a source is labeled with the right job or deposits, whether everyone who shares an account is found, and when a deposit mentions a payer. Also an offer's paydays a year, whether its payments are recent, which reason or last day is shown, and which endings are reported. Incomes with offers and endings are tested against a slow model.
 - The papers that could help, the letter and the JSON.
 
-The sections above give the known cases in which an income is wrong. Tests hold most of them at today's answers, in src/limits.tests and at the end of src/outlook.tests.
+The sections above give known cases in which an income is wrong. Tests hold most of them at today's answers, in src/limits.tests and at the end of src/outlook.tests. [REVIEWS.md](REVIEWS.md) has more.
 
 Overflow, and the limits on each amount and setting, are checked at run time.
