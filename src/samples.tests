@@ -36,6 +36,10 @@ pub fn gift(days_ago: Int, amount: Usd, from: Str = "Gift") -> Deposit {
   Deposit { ..deposit(days_ago, amount, from), one_time: true }
 }
 
+pub fn transfer(days_ago: Int, amount: Usd, from: Str = "Transfer") -> Deposit {
+  Deposit { ..deposit(days_ago, amount, from), transfer: true }
+}
+
 pub fn statement(
   number: Str,
   deposits: [Deposit],
