@@ -1,9 +1,11 @@
 // Money that's moved between accounts, beginning with the owner's own cases.
-import ./application { Application, Person }
+import arrays
+import ./application { Application, Deposit, Person }
 import ./letter
 import ./money { Usd }
 import ./report
 import ./samples { deposit, gift, statement, stub, today, transfer }
+import ./screening
 import ./standards { Standards }
 
 const with_savings = Standards { income_multiple: 3, savings_months: 12 }
@@ -114,4 +116,60 @@ test "a transfer comes off only as far as two balances could hold it, whoever ma
       Account 4: a recent statement, so that its balance can count.
 
     """
+}
+
+// A household's money goes around three accounts, and none comes in or is spent.
+type Which = Int where 0 <= it <= 2
+type Age = Int where 0 <= it <= 4
+type Thousands = Int where 0 <= it <= 3
+
+data Move { age: Age, from: Which, to: Which, thousands: Thousands }
+data Holding { thousands: Thousands, statement_age: Age, is_bos: Bool }
+
+// Each statement has its account's balance at the end of its day, and even the later deposits.
+fn savers(holdings: [Holding; 3], moves: [Move]) -> List<Person> {
+  var held = holdings.map(each => Usd(1000 * each.thousands))
+  var shown = copy held, deposits = List.filled(3, List<Deposit>())
+  for move in moves.sorted_by(each => -each.age) {
+    amount = min(Usd(1000 * move.thousands), held[move.from])
+    if amount == 0 or move.from == move.to { continue }
+    held[move.from] -= amount
+    held[move.to] += amount
+    deposits[move.to].push(transfer(move.age, amount))
+    for at, holding in holdings {
+      if holding.statement_age <= move.age { shown[at] = held[at] }
+    }
+  }
+
+  var people: List<Person> = [Person { name: "Ann" }, Person { name: "Bo" }]
+  for at, holding in holdings {
+    people[if holding.is_bos { 1 } else { 0 }].statements.push(
+      statement("{at}", deposits[at], shown[at], holding.statement_age)
+    )
+  }
+
+  people
+}
+
+fn savings_of(applicants: [Person]) -> Usd {
+  application = Application { date: today(), rent: 1000, applicants }
+  screening.decide(with_savings, application).figures.savings
+}
+
+test "savings are never more than a household has, however its money is moved" (
+  holdings: [Holding; 3],
+  moves: [Move; 6],
+) {
+  real = Usd(1000 * holdings.sum(each => each.thousands))
+  people = savers(holdings, moves)
+  expect savings_of(people) <= real
+
+  reversed =
+    people.reversed().map(person => Person { ..person, statements: person.statements.reversed() })
+  expect savings_of(reversed) == savings_of(people)
+
+  // Statements of one day show all of it.
+  statement_age = holdings[0].statement_age
+  expect savings_of(savers(arrays.map(holdings, each => Holding { ..each, statement_age }), moves))
+    == real
 }
