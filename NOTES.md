@@ -33,6 +33,7 @@ Tests have today's answer to each of these.
 14. New money never counts as savings.
 15. A deposit comes off the savings at most once, however many statements show it.
 16. `new_money_days` changes no income, for a household or a guarantor.
+17. Money that's marked as moved between the household's accounts never counts twice in savings. A balance is taken to be from the end of its day, and money to leave one account by the day that it reaches the other.
 
 ## Other rules
 - Required income is rounded up to a cent, and each source's monthly income is rounded down.
@@ -67,9 +68,9 @@ Tests have today's answer to each of these.
 - A job that has ended, or whose offer counts, keeps the `not_wages` lead for a payer that was guessed to be it.
 - Offers and unmatched endings with one date are listed by their payers as they're spelled, with capitals first.
 - Offers and endings have no part in matching, nor in telling whether two people handed in the same papers.
-- Savings are each account's latest balance, if it's recent. Overdrafts come off the total. What's still owed after that is added to the savings that we ask for, and the JSON gives it as `overdraft`.
+- Savings are each account's latest balance, if it's recent, less the moved money. Overdrafts come off the total. What's still owed after that is added to the savings that we ask for, and the JSON gives it as `overdraft`.
 - *New money* is each deposit on the applicants' statements that's marked `one_time` and not `transfer`, is dated fewer than `new_money_days` days before the review, and is no later than its account's latest balance, if that's recent. It comes off the savings as a whole, down to $0.00.
-- The letter and the JSON give all of the new money, even if it's more than the accounts hold. `overdraft` is only what the accounts themselves owe.
+- The letter and the JSON give all of the new money, even if it's more than the accounts hold. `overdraft` is only what the accounts themselves owe, once moved money is off.
 - Guarantors' incomes aren't added together, and their savings don't count.
 - If a guarantor shares an account with an applicant or another guarantor, its deposits are matched and guessed at as if they all applied together. Those that go to someone else's job aren't counted, and their reason in the JSON is `someone_elses`. That goes for all of a deposit of two checks, even if only one is someone else's, and each check then counts by its stub.
 - A guarantor's `transfer` mark gives up just the one deposit that it's a copy of. A deposit that their statements don't show isn't given up, and nor is one that's only marked `not_wages`.

@@ -42,10 +42,15 @@ See [samples/application.json](samples/application.json). Amounts are dollars an
 - Statements with the same `account_number` are of one account, so give different accounts different numbers. Only its letters and digits are compared, in either case.
 - Name a payer in the same words each time. Case, spacing, punctuation, legal forms and dates in figures don't matter. Other words do, so stubs that are handed in under both "Acme" and "Acme Stores" count twice.
 - Nor does an English month in a deposit's payer, whole or as its first three letters, or a number from 1 to 31 beside it, unless nothing else is there. So deposits from "April Lee" and "June Lee" are one payer's, while "SEPT", "DEC3" and "3RD" still split one. Employers on stubs keep such words, and a deposit can still mention "May Trucking".
-- Income that's shown only by deposits isn't grossed up, and a balance counts as it stands, less any new money.
+- Income that's shown only by deposits isn't grossed up, and a balance counts as it stands, less any moved or new money.
 - List a joint account under each of its holders, guarantors too. It still counts once. If a holder's stubs show that a deposit is their pay, it counts only for them.
 - Mark a deposit `one_time` if it's a gift, a loan or a refund, and `transfer` if it's the household's own money. Regular transfers that aren't marked look like income.
 - Mark it `not_wages` if it's other income that happens to equal someone's net pay, or that could be taken for part of it.
+
+## Moved money
+Balances may be from different days, so money that was moved can be in two of them. Each deposit that any applicant marks `transfer` is taken, oldest first, if its account's balance is recent and no earlier than it. It's added to the *moved money*, which never goes above the sum of the positive, recent balances that are dated before that deposit. Moved money comes off the balances, and overdrafts and new money apply after that. The letter gives it with the savings. In the JSON, the figures have `moved_money` unless it's zero.
+
+A transfer doesn't say where it came from. So it comes off any earlier balance, even if it left an account that has a later statement or wasn't handed in, or was withdrawn before that balance. Money still counts twice if it isn't marked, or if it arrives by the day of a balance that it hasn't yet left. Statements that all have one date need no allowance.
 
 ## New money
 A deposit on the applicants' statements is *new money* if all of these are true:

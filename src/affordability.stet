@@ -4,7 +4,7 @@ import json { Json }
 import ./money { Amount, Total, Usd }
 import ./standards { ExtraDeposit, Multiple, Standards }
 
-// All of these are monthly, except savings, the overdraft and new money.
+// All of these are monthly, except savings, the overdraft, and new and moved money.
 pub data Figures {
   rent: Amount,
   vouchers: Total = 0,
@@ -12,6 +12,7 @@ pub data Figures {
   savings: Total = 0,
   overdraft: Total? = none,     // What the accounts owe, if that's more than they hold.
   new_money: Total? = none,     // The one-time money that's too new to be in the savings.
+  moved_money: Total? = none,   // The transfers that may be in two balances, and count once.
   spent_new_money: Total = 0,   // The new money that the accounts are too low to cover.
   guarantor_income: Total = 0,  // That of the guarantor who earns the most.
 }

@@ -15,6 +15,7 @@ pub data Account { number: Text, holders: List<Size>, statements: List<Statement
 pub data Savings {
   total: Total,
   overdraft: Total? = none,
+  moved_money: Total = 0,
   new_money: Total = 0,
   spent_new_money: Total = 0,  // The part of it that the accounts are too low to cover.
   out_of_date: List<Text>,     // The numbers of the accounts that have no recent statement.
@@ -318,10 +319,67 @@ fn Account.new_money(self, balance: DatedBalance, today: Date, days: Days) -> Li
   )
 }
 
+// The transfers that came in by the day of a recent balance.
+fn Account.moved_in(self, today: Date, rules: Evidence) -> List<Deposit> {
+  // No transfer is taken more often than one statement shows it, and no statement can hide one.
+  claim every entry: Entry {
+    copies(result, entry) == 0
+      or any statement in @statements { copies(result, entry) <= copies(statement.deposits, entry) }
+  }
+
+  claim every entry: Entry {
+    (any each in result { is_copy(each, entry) })
+      == (@marks_transfer(entry.date, entry.amount)
+        and @balance(today, rules) is some(latest)
+        and not entry.date > latest.date)
+  }
+
+  balance = @balance(today, rules) else return []
+
+  // This spares merging the statements.
+  if not @statements.any(statement => statement.deposits.any(each => each.transfer)) { return [] }
+  @deposits().filter(deposit => deposit.transfer and deposit.date <= balance.date)
+}
+
+// The money that may be in the balance of the account that it left, as well as where it went.
+pub fn moved_money(held: [Account], today: Date, rules: Evidence) -> Total {
+  transfers = held.flat_map(account => account.moved_in(today, rules))
+  balances = held.filter_map(account => account.balance(today, rules))
+  in_two_balances(transfers.sorted_by(each => each.date), balances)
+}
+
+// A transfer doesn't say where it came from, so any balance from an earlier day may hold it.
+fn in_two_balances(transfers: [Deposit], balances: [DatedBalance]) -> Total {
+  // Every transfer comes off in full, unless the balances before one of them run out. And through
+  // each, no more comes off than those balances hold.
+  claim result.units <= cents(transfers)
+  claim every at in 0..transfers.size { result.units <= if_emptied_by(at, transfers, balances) }
+  claim result.units == cents(transfers)
+    or any at in 0..transfers.size { result.units == if_emptied_by(at, transfers, balances) }
+
+  var moved = Usd(0)
+  for done, transfer in transfers {
+    invariant 0 <= moved.units <= cents(transfers[..done])
+    invariant every at in 0..done {
+      moved.units <= if_emptied_by(at, transfers[..done], balances)
+    }
+
+    invariant moved.units == cents(transfers[..done]) or any at in 0..done {
+      moved.units == if_emptied_by(at, transfers[..done], balances)
+    }
+
+    earlier = balances.sum(each => if each.date < transfer.date { max(each.amount, 0) } else { 0 })
+    moved = min(moved + transfer.amount, earlier)
+  }
+
+  moved
+}
+
 // An overdraft comes off the other accounts, and so does new money, which may have been moved to
 // them. A household that's left with less than nothing has no savings.
 pub fn savings(held: [Account], today: Date, standards: Standards) -> Savings {
-  spec net = net_balance(held, today, standards.evidence)
+  claim result.moved_money == moved_money(held, today, standards.evidence)
+  spec net = net_balance(held, today, standards.evidence) - result.moved_money.units
   claim result.new_money.units == all_new_money(held, today, standards)
   claim result.total.units == max(net - result.new_money.units, 0)
   claim (result.overdraft?.units else 0) == max(-net, 0)
@@ -340,9 +398,12 @@ pub fn savings(held: [Account], today: Date, standards: Standards) -> Savings {
     }
   }
 
+  moved = moved_money(held, today, standards.evidence)
+  total -= moved
   Savings {
     total: max(total - new_money, 0),
     overdraft: if total < 0 { -total } else { none },
+    moved_money: moved,
     new_money,
     spent_new_money: max(new_money - max(total, 0), 0),
     out_of_date,
@@ -359,6 +420,17 @@ pub spec fn all_new_money(held: [Account], today: Date, standards: Standards) ->
   } else {
     0
   })
+}
+
+spec fn cents(deposits: [Deposit]) -> Int { deposits.sum(each => each.amount.units) }
+
+// The moved money, if the transfers through this one took all that was in the balances before it.
+spec fn if_emptied_by(at: Int, transfers: [Deposit], balances: [DatedBalance]) -> Int {
+  held_before(transfers[at].date, balances) + cents(transfers) - cents(transfers[..at + 1])
+}
+
+spec fn held_before(day: Date, balances: [DatedBalance]) -> Int {
+  balances.sum(each => if each.amount > 0 and day > each.date { each.amount.units } else { 0 })
 }
 
 spec fn is_new(day: Date, balance: DatedBalance, today: Date, days: Int) -> Bool {

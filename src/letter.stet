@@ -108,6 +108,10 @@ fn test_lines(report: Report) -> List<Text> {
         lines.push("That leaves out {dollars(amount)} of one-time money from the last {days}.")
       }
 
+      if figures.moved_money is some(amount) {
+        lines.push("Transfers of {dollars(amount)} may be in two balances, and count once.")
+      }
+
       if figures.overdraft is some(owed) {
         lines.push("An overdraft of {dollars(owed)} has to be made up first.")
       }

@@ -153,3 +153,17 @@ test "the JSON gives the savings that are left, and the new money if there's any
     expect not run_command("standards - --json", input).stdout.contains("new_money")
   })
 }
+
+test "the JSON gives the moved money if there's any" with scenarios {
+  with_tool(() => {
+    input = """
+      \{"date": "2027-01-08", "rent": 1000, "applicants": [\{"name": "Ann", "statements": [
+        \{"account_number": "1", "date": "2026-12-31", "balance": 500},
+        \{"account_number": "2", "date": "2027-01-08", "balance": 200, "deposits": [
+          \{"from": "Checking", "date": "2027-01-07", "amount": 200, "transfer": true}]}]}]}
+      """
+    printed = run_command("standards - --json", input).stdout.words().list().join("")
+    expect printed.contains(`"savings":500.00,"moved_money":200.00,"guarantor_income":0.00}`)
+    expect not run_command("standards application --json").stdout.contains("moved_money")
+  })
+}

@@ -118,6 +118,16 @@ test "a transfer comes off only as far as two balances could hold it, whoever ma
     """
 }
 
+test "moved money comes off before an overdraft and new money, and its line is between theirs" {
+  statements = [statement("1", [gift(9, 50)], 1000, 8), statement("2", [transfer(4, 1000)], -200)]
+  rules = Standards { ..with_savings, new_money_days: 60 }
+  expect letter_for(rules, 1000, [Person { name: "Ann", statements }]).contains(
+    "  That leaves out $50.00 of one-time money from the last 60 days.\n"
+      + "  Transfers of $1,000.00 may be in two balances, and count once.\n"
+      + "  An overdraft of $200.00 has to be made up first.\n"
+  )
+}
+
 // A household's money goes around three accounts, and none comes in or is spent.
 type Which = Int where 0 <= it <= 2
 type Age = Int where 0 <= it <= 4

@@ -50,10 +50,12 @@ pub fn decide(standards: Standards, application: Application) -> Decision {
   )
   claim outlook.counts_nothing_twice(result.income, papers)
   claim outlook.counts_nothing_ended(result.income, papers + sharers, application.terms(standards))
-  spec balances = bank.net_balance(bank.accounts(papers), today, standards.evidence)
+  spec moved = bank.moved_money(bank.accounts(papers), today, standards.evidence).units
+  spec balances = bank.net_balance(bank.accounts(papers), today, standards.evidence) - moved
   spec new_money = bank.all_new_money(bank.accounts(papers), today, standards)
   claim result.figures.savings.units == max(balances - new_money, 0)
   claim (result.figures.new_money?.units else 0) == new_money
+  claim (result.figures.moved_money?.units else 0) == moved
   claim every person in application.guarantors {
     guarantor_income(standards, application, person).monthly <= result.figures.guarantor_income
   }
@@ -62,8 +64,8 @@ pub fn decide(standards: Standards, application: Application) -> Decision {
     guarantor_income(standards, application, person).monthly == result.figures.guarantor_income
   }
 
-  // The savings that are asked for bring the balances, less overdrafts and new money, to just what
-  // it takes.
+  // The savings that are asked for bring the balances, less overdrafts, moved money and new money,
+  // to just what it takes.
   claim every offer in result.alternatives {
     if offer.way is :more_savings and standards.savings_months is some(months) {
       balances - new_money + offer.amount.units
@@ -141,6 +143,7 @@ fn judge(household: Anonymous) -> Decision {
     savings: savings.total,
     overdraft: savings.overdraft,
     new_money: if savings.new_money > 0 { savings.new_money } else { none },
+    moved_money: if savings.moved_money > 0 { savings.moved_money } else { none },
     spent_new_money: savings.spent_new_money,
     guarantor_income: guarantors.map(each => each.monthly).max() else 0,
   }

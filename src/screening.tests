@@ -366,20 +366,46 @@ fn History.statements(self, number: Str, is_bos: Bool) -> List<Statement> {
 // A statement shows all of a day's deposits or none.
 fn Printout.has(self, receipt: Receipt) -> Bool { @shows_day[receipt.age] }
 
+fn History.is_shown(self, receipt: Receipt) -> Bool {
+  @printouts.any(printout => printout.has(receipt))
+}
+
+fn History.latest(self) -> Printout? {
+  recent = @printouts.filter(printout => 0 <= ages[printout.age] <= 41)
+  recent.min_by(printout => (printout.age, printout.thousands))
+}
+
 // The balance that counts, and the new money in it.
 fn History.expected(self, days: Int) -> (Usd, Usd) {
-  recent = @printouts.filter(printout => 0 <= ages[printout.age] <= 41)
-  latest = recent.min_by(printout => (printout.age, printout.thousands)) else return (0, 0)
+  latest = @latest() else return (0, 0)
   var new_money = Usd(0)
   for receipt in @receipts {
-    is_shown = @printouts.any(printout => printout.has(receipt))
     is_new = ages[latest.age] <= ages[receipt.age] < days
-    if is_shown and is_new and receipt.one_time and not receipt.transfer {
+    if @is_shown(receipt) and is_new and receipt.one_time and not receipt.transfer {
       new_money += receipt.amount()
     }
   }
 
   (latest.balance(), new_money)
+}
+
+// The transfers of this age that are in the balance that counts.
+fn History.moved_in(self, age: Nth) -> Usd {
+  if not (@latest() is some(latest) and latest.age <= age) { return 0 }
+  @receipts
+    .filter(each => each.transfer and each.age == age and @is_shown(each))
+    .sum(each => each.amount())
+}
+
+fn expected_moved_money(accounts: [History]) -> Usd {
+  var moved = Usd(0)
+  for age in reverse 0..ages.size {
+    earlier = accounts.filter_map(history => history.latest()).filter(latest => latest.age > age)
+    room = earlier.sum(latest => max(latest.balance(), 0)) - moved
+    moved += min(accounts.sum(history => history.moved_in(age)), room)
+  }
+
+  moved
 }
 
 test "savings agree with a slow model, and new money changes no income" (accounts: [History; 2]) {
@@ -391,11 +417,14 @@ test "savings agree with a slow model, and new money changes no income" (account
   gus = Person { ..salaried("Gus", 4000), statements: accounts[0].statements("1", true) }
   application = Application { date: today(), rent: 1000, applicants: [ann, bo], guarantors: [gus] }
   before = report.review(every_way, application)
+  moved = expected_moved_money(accounts)
   for new_money_days in [0, 1, 60, 1000] {
     after = report.review(Standards { ..every_way, new_money_days }, application)
     balances = accounts.sum(history => history.expected(new_money_days).0)
     new_money = accounts.sum(history => history.expected(new_money_days).1)
-    expect after.decision.figures.savings == max(balances - new_money, 0)
+    expect after.decision.figures.savings == max(balances - moved - new_money, 0)
+    expect (after.decision.figures.overdraft else 0) == max(moved - balances, 0)
+    expect (after.decision.figures.moved_money else 0) == moved
     expect (after.decision.figures.new_money else 0) == new_money
     expect after.decision.income == before.decision.income and after.guarantors == before.guarantors
   }
