@@ -236,6 +236,21 @@ type OddAmount = small(Small) | large(Large)
 // `gap` picks two neighboring paydays, and `day` picks a day between them.
 data Extra { gap: u8, day: u8, amount: OddAmount, has_stub: Bool }
 
+fn Extra.on(self, date: Date) -> (Stub, Bool) {
+  amount: Amount = match @amount {
+    :small(small) => small
+    :large(large) => large
+  }
+
+  (Stub { ..stub(0, amount, amount), date }, @has_stub)
+}
+
+fn Extra.between(self, paydays: [Date]) -> (Stub, Bool) {
+  gap = Int(@gap) % (paydays.size - 1)
+  days = paydays[gap].through(paydays[gap + 1])
+  @on(days[1 + Int(@day) % (days.size - 2)])
+}
+
 type Proof = stubs | deposits | deposits_and_some_stubs
 type Raise = Int where 0 <= it <= 100
 
@@ -310,18 +325,7 @@ test "one or two odd payments between paydays neither raise nor lower an income"
       (Stub { ..stub(0, Usd(1200 + raise), Usd(900 + raise)), date: paydays[n] }, has_stub)
     })
 
-    odd = extras.map(extra => {
-      gap = Int(extra.gap) % (count - 1)
-      days = paydays[gap].through(paydays[gap + 1])
-      amount: Amount = match extra.amount {
-        :small(small) => small
-        :large(large) => large
-      }
-
-      date = days[1 + Int(extra.day) % (days.size - 2)]
-      (Stub { ..stub(0, amount, amount), date }, extra.has_stub)
-    })
-
+    odd = extras.map(extra => extra.between(paydays))
     for shown in Proof.all {
       most = if are_one_payday(odd, shown) { 1 } else { 2 }
       expected = income_from(regular, shown, review).monthly
@@ -896,4 +900,35 @@ test "a source says whose job it is, or how its deposits under review are shown"
     :job(1, "acme"),
     :deposits([Description { account_number: "cu1", payer: "aunt", words: ["aunt"] }]),
   ]
+}
+
+// Paydays that keep no schedule at all are irregular pay, which has rules of its own.
+test "an early payday is never taken for more frequent pay with some of it skipped" (
+  start: u8,
+  extra: Extra,
+) {
+  for (frequency, most_early) in [(Frequency.monthly, 10), (:biweekly, 4)] {
+    for count in 3..=5 {
+      for early in 0..count {
+        for days in 0..=most_early {
+          var paydays = calendar(frequency, start, count)
+          paydays[early] = later(paydays[early], -days)
+          expect_no_skips(paydays, frequency, extra)
+        }
+      }
+    }
+  }
+}
+
+// If the paydays keep a schedule, an odd payment between two of them mustn't change it either.
+fn expect_no_skips(paydays: [Date], real: Frequency, extra: Extra) {
+  review = paydays[paydays.size - 1]
+  checks = paydays.map(date => (Stub { ..stub(0, 1200, 1200), date }, true))
+  for shown in [Proof.stubs, :deposits] {
+    found = income_from(checks, shown, review)
+    :steady(average) = found.sources[0].finding else continue
+    if average.frequency is none { continue }
+    expect average.unpaid_periods == 0 and found.monthly <= Usd(100 * real.per_year)
+    expect income_from(checks + [extra.between(paydays)], shown, review).monthly == found.monthly
+  }
 }
