@@ -51,6 +51,7 @@ Tests have today's answer to each of these.
 - A stub with no gross pay isn't a payday. The deposits that it takes aren't counted, and the letter says so. In the JSON, their reason is `no_gross_pay`.
 - A job's deposits that have no stub are dated back by the median delay from its stubs to their deposits. That's done only if the paydays then keep an unbroken schedule, and either keep it better or are more in number. It never makes fewer paydays, and never turns twice a month into every two weeks or the reverse. The letter still gives the bank's dates.
 - Pay is weekly, every two weeks, twice a month, monthly or irregular. A skipped payday counts as zero.
+- Paydays whose best fit skips some are monthly if every gap is 18 to 45 days, and every two weeks if every gap is 9 to 20. They're then unbroken for the rule on odd payments, but not for two benefits, the bank's delay or an extra payment near the usual size.
 - In judging whether pay has stopped, a stub with several deposits has the date of the last, however they were matched, and even if that's after the review.
 - Irregular pay is averaged over the months since its first payment, counted back from the review. It stops as monthly pay does.
 - Only the paydays under review are dealt into two benefits, and odd ones are dealt too. A benefit that's under half of the other, as $600 is of $1,500, is still a benefit and not odd paydays.

@@ -122,6 +122,8 @@ So an applicant's own pension there counts only once it has stubs or that mark. 
 ## How often someone is paid
 A job counts by its stubs alone if that gives more than its stubs and deposits together. But if all its paydays are read as twice a month or as every two weeks, and the stubs alone look like the other, they count at the job's frequency.
 
+An early payday can make pay look more frequent, with some of it skipped. So if the schedule that best fits the paydays, without the odd ones, skips some, they count as monthly if every gap is 18 to 45 days, and as every two weeks if every gap is 9 to 20. None is then skipped. Pay that really did skip one can have such gaps, and then counts for less. Pay twice a month can have them too, and then counts 8% more. Paydays that fit no schedule at all are still irregular, which can give more or less than the real pay.
+
 Pay has stopped if its next payday is more than `grace_days` overdue. Just for this, a stub has its deposit's date, if that's later. So equal weekly checks may all be matched as a week late, and still not seem to have stopped. A check that was banked late also keeps a job that has ended counting for that much longer.
 
 Three paydays are enough, but so few can still be misread. Pay twice a month can fall about 14 days apart, and is then read as every two weeks, which is 8% more. Mixing stubs' dates with a slower bank's can do that too, or the reverse: three Friday stubs and four Monday deposits give $2,400.00 for $2,600.00. That gets rarer with more paydays, though it can happen with eight, so ask for a longer statement or raise `min_paydays`.

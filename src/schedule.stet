@@ -55,6 +55,20 @@ fn best_fit(paydays: [Date]) -> Fit? {
   fits.min_by(found => found.spread)
 }
 
+// An early payday can make pay look twice as frequent, with some of it skipped. So if these paydays
+// skip any of their schedule, but are all about a month or two weeks apart, none was skipped.
+pub fn Schedule.allowing_early_pay(self, paydays: [Date]) -> Schedule {
+  if @periods == paydays.size { return self }
+  gaps = List.filled_by(paydays.size - 1, at => time.days_between(paydays[at], paydays[at + 1]))
+  if gaps.all(gap => gap is 18..=45) {
+    Schedule { frequency: :monthly, periods: paydays.size }
+  } else if gaps.all(gap => gap is 9..=20) {
+    Schedule { frequency: :biweekly, periods: paydays.size }
+  } else {
+    self
+  }
+}
+
 // A few paydays can't tell every two weeks from twice a month. So if they're part of a series that
 // has one of those frequencies, and seem to have the other, this counts them at the whole series's.
 pub fn Schedule.as_part_of(self, whole: Frequency?, paydays: [Date]) -> Schedule {

@@ -57,7 +57,7 @@ pub fn measure(
   extra = all.sum(paid => paid.amount) - paydays.sum(paid => paid.amount)
 
   if paydays.size < rules.min_paydays { return :too_few_paydays }
-  if schedule_of(paydays) is some(found) {
+  if counted_schedule(paydays) is some(found) {
     return on_schedule(paydays, found, whole, extra, today, rules)
   }
 
@@ -68,8 +68,9 @@ pub fn measure(
   by_month(paydays, extra, today, rules)
 }
 
-// How often these payments come, even if they've stopped. If all the paydays fit twice a month or
-// every two weeks, that stands even if some are odd, so that no part of them counts as the other.
+// How often these payments come, even if they've stopped. It doesn't allow for early pay, which is
+// only a guess. If all the paydays fit twice a month or every two weeks, that stands even if some
+// are odd, so that no part of them counts as the other.
 pub fn frequency_of(payments: [Paid], rules: Evidence) -> Frequency? {
   claim if schedule_of(by_day(payments))?.frequency == :semimonthly { result == :semimonthly }
   claim if schedule_of(by_day(payments))?.frequency == :biweekly { result == :biweekly }
@@ -77,7 +78,7 @@ pub fn frequency_of(payments: [Paid], rules: Evidence) -> Frequency? {
   paydays = by_day(payments)
   apparent = schedule_of(paydays)?.frequency
   if apparent is some(:biweekly | :semimonthly) { return apparent }
-  if split_odd(paydays, rules) is some(split) { return split.frequency }
+  if split_odd(paydays, rules) is some(split) { return schedule_of(split.others)?.frequency }
   if apparent is not none { return apparent }
   (_, found) = try off_cycle(paydays, rules)
   found.frequency
@@ -145,6 +146,12 @@ fn by_day(payments: [Paid]) -> List<Paid> {
 
 fn schedule_of(paydays: [Paid]) -> Schedule? { schedule.recognize(paydays.map(paid => paid.date)) }
 
+// This is for paydays whose odd ones are left out, since those can pass for early ones.
+fn counted_schedule(paydays: [Paid]) -> Schedule? {
+  dates = paydays.map(paid => paid.date)
+  (try schedule.recognize(dates)).allowing_early_pay(dates)
+}
+
 fn without(paydays: [Paid], at: Size) -> List<Paid> { paydays[..at] + paydays[at + 1..] }
 
 // Any two dates may fit a schedule by chance, so at least three have to remain.
@@ -160,7 +167,7 @@ fn split_odd(paydays: [Paid], rules: Evidence) -> Split? {
   odd = paydays.filter(paid => is_odd(paid.amount, usual))
   others = paydays.filter(paid => not is_odd(paid.amount, usual))
   if odd.size is not 1..=2 or others.size < fewest_to_keep(rules) { return none }
-  found = try schedule_of(others)
+  found = try counted_schedule(others)
   if found.periods != others.size or not obscures(paydays, found.frequency) { return none }
   Split { odd, others, frequency: found.frequency }
 }

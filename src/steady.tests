@@ -164,3 +164,12 @@ test "an extra check near the usual size doesn't hide a job's frequency from its
   paydays = [0, 14, 29, 45, 60, 77, 91].map(days => Paid { date: ago(days), amount: 900 })
   expect frequency_of(paydays + [Paid { date: ago(48), amount: 800 }], Evidence {}) == :semimonthly
 }
+
+test "odd payments aren't taken for early paydays" {
+  expect reading(even_pay(3, 30, days_ago: 18) + [(0, 45), (96, 45)]) == (:monthly, 90)
+}
+
+test "pay with an early payday stops at the frequency that it counts at" {
+  findings = [41, 42].map(last => finding([(last, 2400), (last + 18, 2400), (last + 49, 2400)]))
+  expect findings[0].monthly() == 2400 and findings[1] == :stopped
+}
