@@ -932,3 +932,48 @@ fn expect_no_skips(paydays: [Date], real: Frequency, extra: Extra) {
     expect income_from(checks + [extra.between(paydays)], shown, review).monthly == found.monthly
   }
 }
+
+// Any of these may have happened while the pay lasted.
+data Upsets { skips_a_payday: Bool, ends_short: Bool, extra: Extra? }
+
+test "an odd payment long before or after scheduled pay neither restarts nor changes it" (
+  start: u8,
+  count: PaydayCount,
+  has_stub: [Bool; 9],
+  upsets: Upsets,
+  stray: Extra,
+) {
+  for frequency in Frequency.all {
+    var paydays = calendar(frequency, start, count)
+    if upsets.skips_a_payday and count > 3 { _ = paydays.remove(1) }
+    (first, last) = (paydays[0], paydays[paydays.size - 1])
+    var checks = List.filled_by(
+      paydays.size,
+      n => (Stub { ..stub(0, 1200, 900), date: paydays[n] }, has_stub[n]),
+    )
+    if upsets.extra is some(extra) {
+      checks.push(extra.between(paydays))
+    } else if upsets.ends_short {
+      checks[paydays.size - 1].0 = Stub { ..stub(0, 400, 300), date: last }
+    }
+
+    // A few paydays may be read at either of the middle frequencies, and pay stops as it's read.
+    read_as = schedule.recognize(paydays)?.frequency else panic("these keep a schedule")
+    days = read_as.days() + 11 + Int(stray.day) % 40
+    (before, after) = (stray.on(later(first, -days)), stray.on(later(last, days)))
+    for shown in Proof.all {
+      for (odd, review) in [(before, last), (after, after.0.date)] {
+        expect income_from(checks + [odd], shown, review).monthly
+          == income_from(checks, shown, review).monthly
+      }
+    }
+  }
+}
+
+test "an odd payment doesn't restart two benefits, or pay that's slow to reach the bank" {
+  ended = benefits(6).map(each => Deposit { ..each, date: later(each.date, -80) })
+  slow = [80, 87, 94, 101].map(days => deposit(days, 900, "SSA"))
+  odd = deposit(each(0..=38), Usd(each(15, 5000)), "SSA")
+  expect income_of([], ended + [odd]).monthly == 0
+  expect income_of([stub(105, 1200, 900)], slow + [odd]).monthly == 0
+}

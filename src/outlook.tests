@@ -189,6 +189,13 @@ test "an offer is overdue once its grace is up, unless a payment is recent at it
   }
 }
 
+test "an odd payment doesn't restart an offer whose pay has stopped, but may be a rehire's first" {
+  pay = List.filled_by(6, n => deposit(56 + n * 7, 800, "ACME"))
+  ann = banking(pay + [deposit(each(0..=17), Usd(each(15, 5000)), "ACME")])
+  expect status_for(Person { ..ann, offers: [offer("Acme", -91, :weekly)] }) == :overdue
+  expect status_for(Person { ..ann, offers: [offer("Acme", -17, :weekly)] }) == :counted
+}
+
 test "someone else's job or ending has no bearing on an offer" {
   bo = Person { ..salaried("Bo", 2000), endings: [ending("Acme", each(49, 50))] }
   found = decision_for([Person { name: "Ann", offers: [offer("Acme")] }, bo]).income
