@@ -20,7 +20,7 @@ Tests have today's answer to each of these.
 5. One-time money that's marked, or that stands out from a payer's usual pay, isn't taken for steady income.
 6. A household that meets the written standards is accepted, and one that meets none is declined.
 7. Each alternative that we offer really would qualify the household, and asks for no more than it takes.
-8. Pay that all its paydays show to be twice a month is never counted 26 times a year.
+8. Pay that all its paydays show to be twice a month is never counted 26 times a year. A stray isn't one of its paydays.
 9. One or two odd payments between the paydays of an otherwise steady, even and unbroken income, with at least three paydays, neither raise nor lower it. This holds unless:
    - regular paydays are odd too, as gross stubs can be among deposits of under two thirds of the pay
    - an extra stub with no deposit of its own takes a paycheck that has no stub
@@ -34,6 +34,7 @@ Tests have today's answer to each of these.
 15. A deposit comes off the savings at most once, however many statements show it.
 16. `new_money_days` changes no income, for a household or a guarantor.
 17. Money that's marked as moved between the household's accounts never counts twice in savings. A balance is taken to be from the end of its day, and money to leave one account by the day that it reaches the other.
+18. One odd payment never restarts scheduled pay that has stopped, nor its offer. The pay has to have three paydays under review, and to have stopped by the day of that payment.
 
 ## Other rules
 - Required income is rounded up to a cent, and each source's monthly income is rounded down.
@@ -54,15 +55,16 @@ Tests have today's answer to each of these.
 - Paydays whose best fit skips some are monthly if every gap is 18 to 45 days, and every two weeks if every gap is 9 to 20. They're then unbroken for the rule on odd payments, but not for two benefits, the bank's delay or an extra payment near the usual size.
 - In judging whether pay has stopped, a stub with several deposits has the date of the last, however they were matched, and even if that's after the review.
 - Irregular pay is averaged over the months since its first payment, counted back from the review. It stops as monthly pay does.
-- Only the paydays under review are dealt into two benefits, and odd ones are dealt too. A benefit that's under half of the other, as $600 is of $1,500, is still a benefit and not odd paydays.
+- Only the paydays under review are dealt into two benefits, and odd ones are dealt too. If that fails, they're dealt again without any strays. A benefit that's under half of the other, as $600 is of $1,500, is still a benefit and not odd paydays.
 - A payday (or a month of irregular pay) over twice the median counts as the median, unless there are `min_paydays` such.
 - One extra payment that's near the usual size, but not equal to it, is one-time money if it leaves otherwise even, unbroken paydays with no schedule.
-- A payday that's odd and one-time for the whole job is so for its stubs alone too, however few they are. But one that keeps the job's schedule is judged among the stubs, since it may only be gross pay among net deposits.
+- A *stray* is one of one or two odd paydays, before or after all the others, that the pay would have stopped between. Each is judged by the gap on its own side, so a short last check doesn't hide a later stray. The others may keep their schedule by leaving out an odd or extra payday of their own, or as two benefits.
+- A payday that's odd and one-time for the whole job is so for its stubs alone too, however few they are. But one that keeps the job's schedule, and is no stray, is judged among the stubs, since it may only be gross pay among net deposits.
 - If a job counts by its stubs alone, the "out of the ordinary" line gives only the money on stubs.
 - Payments and balances dated after the review don't count, though a later statement's earlier deposits do.
 - The *cutoff* is `must_last_days` after `lease_start`. A voucher or an income whose last day is the cutoff still counts. A cutoff past the year 9999 is given as so many days after `lease_start`.
 - A deposit is from an offer's or ending's payer if the two are the same when compared as deposits' payers are, without months. Only deposits under review make a source theirs, and a job with no payment under review is no source.
-- Any payment of an offer's sources can keep it from being overdue, even an odd one or one of an ended source. A stub has its deposit's date for that, if it's later.
+- Any payment of an offer's sources can keep it from being overdue, even an odd one or one of an ended source. But an odd one can't if its source has stopped, and had a usual payday on or after the offer's first. A stub has its deposit's date for that, if it's later.
 - An applicant's ending also ends a guarantor's source that's no job, in an account that both handed in, and the reverse, and so between two guarantors. It's still reported as unmatched if it matches nothing in its own person's income.
 - An offer is judged only by the sources of the income that it would join, even in a shared account.
 - An ending is reported if all that it matches is an offer that starts after its last day, and even if it's on or after the cutoff.

@@ -141,6 +141,8 @@ One payer's payments on one day make a payday. It's *odd* if it brings under hal
 
 The others then give the frequency, the income and whether the pay has stopped. The letter calls that money "out of the ordinary".
 
+One or two odd paydays before or after all the others are *strays*, and are one-time money too, if the pay would have counted as stopped in between. The others have to be at least three and keep a schedule, though they may skip paydays. So a refund neither restarts a job, or the offer that it began with, nor backdates a new one. An odd payment can still restart irregular pay, or pay with just two paydays under review, and so can a third stray. One that comes before the pay has stopped can keep it counting for longer. And a real first check is a stray if it's odd and follows such a gap, as after unpaid leave.
+
 Three odd payments, two on one day that together aren't odd, an extra check near the usual size, or one that lands about when a payday is due can still mislead the program. Marking them cures that: give a stub's `bonus`, or mark a deposit `one_time` if it has no stub. A stub takes the earliest deposit of its net pay, which can also put two equal payments on one day.
 
 A bonus may be marked on both its stub and its deposit, and the letter then lists both. A stub that's all bonus takes no other deposit if one that's marked `one_time` equals its net pay, and is near enough for an exact match. But of two equal bonuses with one marked deposit, the second can still match its own to the cent. If the marked deposit is split, a cent off or too late, or the stub is only partly bonus, the stub can still take a nearby paycheck.

@@ -520,8 +520,18 @@ fn Ledger.measure(self, payments: [Payment], usual_lag: Int) -> (Finding, Bool) 
   if by_stubs.monthly() > by_all.monthly() { (by_stubs, true) } else { (by_all, false) }
 }
 
-pub fn Source.has_stopped(self, frequency: Frequency, today: Date, rules: Evidence) -> Bool {
-  steady.has_stopped(as_paid(@payments), frequency, today, rules)
+// Whether none of these payments is recent enough to be this offer's pay. An odd one may be its
+// first check, but not if its pay has already begun and stopped.
+pub fn Source.has_stopped(self, offer: Offer, today: Date, rules: Evidence) -> Bool {
+  all = as_paid(@payments)
+  stopped = if @finding is :stopped { steady.even_paydays(all) } else { [] }
+  had_begun = stopped.any(paid => paid.date >= offer.first_payday)
+  steady.has_stopped(
+    if had_begun { stopped } else { all },
+    offer.frequency.frequency(),
+    today,
+    rules,
+  )
 }
 
 // A deposit with no stub is taken to have come `lag` days after its payday. The day that a stub was

@@ -933,38 +933,47 @@ fn expect_no_skips(paydays: [Date], real: Frequency, extra: Extra) {
   }
 }
 
-// Any of these may have happened while the pay lasted.
-data Upsets { skips_a_payday: Bool, ends_short: Bool, extra: Extra? }
+// What may have happened while the pay lasted. An extra payment beside a skip or a short check can
+// leave pay with no schedule, so it's drawn alone.
+type Upset = nothing | skip | extra(Extra)
 
 test "an odd payment long before or after scheduled pay neither restarts nor changes it" (
   start: u8,
   count: PaydayCount,
   has_stub: [Bool; 9],
-  upsets: Upsets,
+  upset: Upset,
   stray: Extra,
 ) {
   for frequency in Frequency.all {
     var paydays = calendar(frequency, start, count)
-    if upsets.skips_a_payday and count > 3 { _ = paydays.remove(1) }
+    if upset is :skip and count > 3 { _ = paydays.remove(1) }
     (first, last) = (paydays[0], paydays[paydays.size - 1])
     var checks = List.filled_by(
       paydays.size,
       n => (Stub { ..stub(0, 1200, 900), date: paydays[n] }, has_stub[n]),
     )
-    if upsets.extra is some(extra) {
-      checks.push(extra.between(paydays))
-    } else if upsets.ends_short {
-      checks[paydays.size - 1].0 = Stub { ..stub(0, 400, 300), date: last }
+    if upset is :extra(extra) { checks.push(extra.between(paydays)) }
+
+    // A stray may take a short last check with it, by the rule for two odd paydays.
+    var ended = copy checks
+    if upset is not :extra(_) {
+      ended[paydays.size - 1].0 = Stub { ..stub(0, 400, 300), date: last }
     }
 
-    // A few paydays may be read at either of the middle frequencies, and pay stops as it's read.
-    read_as = schedule.recognize(paydays)?.frequency else panic("these keep a schedule")
-    days = read_as.days() + 11 + Int(stray.day) % 40
+    // A few paydays may be read at another frequency, and pay stops as it's read.
+    readings = [paydays, checks.map(check => check.0.date).sorted()].filter_map(
+      dates => (try schedule.recognize(dates)).allowing_early_pay(dates).frequency.days()
+    )
+    days = (readings.max() else panic("the paydays keep a schedule")) + 11 + Int(stray.day) % 40
     (before, after) = (stray.on(later(first, -days)), stray.on(later(last, days)))
     for shown in Proof.all {
       for (odd, review) in [(before, last), (after, after.0.date)] {
         expect income_from(checks + [odd], shown, review).monthly
           == income_from(checks, shown, review).monthly
+      }
+
+      if income_from(ended, shown, after.0.date).monthly == 0 {
+        expect income_from(ended + [after], shown, after.0.date).monthly == 0
       }
     }
   }
@@ -976,4 +985,11 @@ test "an odd payment doesn't restart two benefits, or pay that's slow to reach t
   odd = deposit(each(0..=38), Usd(each(15, 5000)), "SSA")
   expect income_of([], ended + [odd]).monthly == 0
   expect income_of([stub(105, 1200, 900)], slow + [odd]).monthly == 0
+}
+
+test "a stray doesn't make a regular stub look like one" {
+  stubs = [stub(46, 1200, 900), stub(42, 2400.01, 2400.01), stub(0, 1200, 900)]
+  deposits = [0, 18, 32, 46, 75].map(days => deposit(days, 900, "ADP"))
+  expect income_of(stubs + [stub(102, 2400.01, 2400.01)], deposits).monthly
+    == income_of(stubs, deposits).monthly
 }

@@ -144,3 +144,9 @@ test "two bonuses with no deposits take a paycheck that they add up to" {
   expect earned([stub(70, 1200, 961.18)], deposits) == 1988.24
   expect earned([stub(70, 1200, 961.18)] + bonuses, deposits) == 2012.71
 }
+
+test "a stray counts if the paydays happen to deal into two benefits with it" {
+  pay = [0, 14, 29, 56].map(days => deposit(days, 900, "ADP")) + [deposit(53, 1950, "ADP")]
+  expect earned([], pay) == 0
+  expect earned([], pay + [deposit(81, 1950, "ADP")]) == 2500
+}

@@ -195,8 +195,7 @@ fn status_of(offer: Offer, has_ended: Bool, sources: [Source], terms: Terms) -> 
 
   rules = terms.standards.evidence
   is_due = time.days_between(offer.first_payday, terms.today) > rules.grace_days
-  frequency = offer.frequency.frequency()
-  if is_due and sources.all(source => source.has_stopped(frequency, terms.today, rules)) {
+  if is_due and sources.all(source => source.has_stopped(offer, terms.today, rules)) {
     return :overdue
   }
 
@@ -309,7 +308,7 @@ spec fn should_count(offer: Offer, who: Int, papers: Papers, all: [Source], term
 
 spec fn is_recent(source: Source, offer: Offer, terms: Terms) -> Bool {
   opaque
-  not source.has_stopped(offer.frequency.frequency(), terms.today, terms.standards.evidence)
+  not source.has_stopped(offer, terms.today, terms.standards.evidence)
 }
 
 spec fn is_timely(offer: Offer, has_recent_payment: Bool, terms: Terms) -> Bool {

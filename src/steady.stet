@@ -52,7 +52,7 @@ pub fn measure(
   claim result.keeps_to(whole)
 
   all = by_day(payments)
-  odd = split_odd(all, rules)?.odd else []
+  odd = find_odd(all, rules, extra_days)
   paydays = all.filter(paid => not odd.has(paid) and not extra_days.has(paid.date))
   extra = all.sum(paid => paid.amount) - paydays.sum(paid => paid.amount)
 
@@ -69,13 +69,14 @@ pub fn measure(
 }
 
 // How often these payments come, even if they've stopped. It doesn't allow for early pay, which is
-// only a guess. If all the paydays fit twice a month or every two weeks, that stands even if some
-// are odd, so that no part of them counts as the other.
+// only a guess. If all the paydays but the strays fit twice a month or every two weeks, that stands
+// even if some are odd, so that no part of them counts as the other.
 pub fn frequency_of(payments: [Paid], rules: Evidence) -> Frequency? {
-  claim if schedule_of(by_day(payments))?.frequency == :semimonthly { result == :semimonthly }
-  claim if schedule_of(by_day(payments))?.frequency == :biweekly { result == :biweekly }
+  spec shown = schedule_of(without_strays(by_day(payments), rules))?.frequency
+  claim if shown == :semimonthly { result == :semimonthly }
+  claim if shown == :biweekly { result == :biweekly }
 
-  paydays = by_day(payments)
+  paydays = without_strays(by_day(payments), rules)
   apparent = schedule_of(paydays)?.frequency
   if apparent is some(:biweekly | :semimonthly) { return apparent }
   if split_odd(paydays, rules) is some(split) { return schedule_of(split.others)?.frequency }
@@ -85,12 +86,16 @@ pub fn frequency_of(payments: [Paid], rules: Evidence) -> Frequency? {
 }
 
 // The days of odd, one-time payments, which a few of these payments couldn't tell from paydays.
-// It leaves out one that keeps the schedule, since gross pay can look odd among net deposits.
+// Unless it's a stray, it leaves out one that keeps the schedule, since gross pay can look odd
+// among net deposits.
 pub fn extra_days_of(payments: [Paid], rules: Evidence) -> List<Date> {
-  split = split_odd(by_day(payments), rules) else return []
-  split.odd
-    .filter(paid => obscures(by_day([paid] + copy split.others), split.frequency))
-    .map(paid => paid.date)
+  odd = find_odd(by_day(payments), rules)
+  var extra = odd.strays
+  if odd.split is some(split) {
+    extra += split.odd.filter(paid => obscures(by_day([paid] + copy split.others), split.frequency))
+  }
+
+  extra.map(paid => paid.date)
 }
 
 // Compares two ways of dating the same payments. The second is better only if it keeps an unbroken
@@ -103,7 +108,7 @@ pub fn is_better_dating(given: [Paid], moved: [Paid], rules: Evidence) -> Bool {
 }
 
 fn spread_of(paydays: [Paid], rules: Evidence) -> Int? {
-  odd = split_odd(paydays, rules)?.odd else []
+  odd = find_odd(paydays, rules)
   schedule.spread_if_unbroken(paydays.filter(paid => not odd.has(paid)).map(paid => paid.date))
 }
 
@@ -112,14 +117,16 @@ fn spread_of(paydays: [Paid], rules: Evidence) -> Int? {
 pub fn second_benefit_days(payments: [Paid], rules: Evidence) -> List<Date> {
   paydays = by_day(payments)
   if spread_of(paydays, rules) is not none { return [] }
+  second = second_benefit(paydays, rules)
+    else second_benefit(without_strays(paydays, rules), rules)
+    else return []
+  second.map(paid => paid.date)
+}
 
+fn second_benefit(paydays: [Paid], rules: Evidence) -> List<Paid>? {
   var dealt = [List<Paid>(), List<Paid>()]
   for at, paid in paydays { dealt[at % 2].push(paid) }
-  if dealt.all(set => is_monthly_benefit(set, rules)) {
-    dealt[1].map(paid => paid.date)
-  } else {
-    []
-  }
+  if dealt.all(set => is_monthly_benefit(set, rules)) { dealt[1] } else { none }
 }
 
 fn is_monthly_benefit(paydays: [Paid], rules: Evidence) -> Bool {
@@ -157,6 +164,66 @@ fn without(paydays: [Paid], at: Size) -> List<Paid> { paydays[..at] + paydays[at
 // Any two dates may fit a schedule by chance, so at least three have to remain.
 fn fewest_to_keep(rules: Evidence) -> Int { max(rules.min_paydays, 3) }
 
+// The paydays that are one-time money in full.
+data Odd { strays: List<Paid>, split: Split? }
+
+fn Odd.has(self, paid: Paid) -> Bool {
+  @strays.has(paid) or (@split is some(split) and split.odd.has(paid))
+}
+
+fn find_odd(paydays: [Paid], rules: Evidence, extra_days: [Date] = []) -> Odd {
+  rest = paydays.filter(paid => not extra_days.has(paid.date))
+  strays = strays_in(rest, rules)
+  split = split_odd(paydays, rules) else split_odd(rest.filter(paid => not strays.has(paid)), rules)
+  Odd { strays, split }
+}
+
+fn without_strays(paydays: [Paid], rules: Evidence) -> List<Paid> {
+  strays = strays_in(paydays, rules)
+  paydays.filter(paid => not strays.has(paid))
+}
+
+// Strays are one or two odd paydays that come so long before or after scheduled pay that it would
+// have stopped in between.
+fn strays_in(paydays: [Paid], rules: Evidence) -> List<Paid> {
+  if paydays.size <= 3 { return [] }
+  usual = usual_amount(paydays.map(paid => paid.amount))
+  for (before, after) in [(2, 0), (1, 1), (0, 2), (1, 0), (0, 1)] {
+    end = paydays.size - after
+    (early, others, late) = (paydays[..before], paydays[before..end], paydays[end..])
+    strays = early + late
+    if others.size < 3 or not strays.all(paid => is_odd(paid.amount, usual)) { continue }
+    pay = scheduled_pay(others, rules) else continue
+    if has_stopped(early, pay.frequency, others[0].date, rules)
+        and late.all(paid => has_stopped(pay.paydays, pay.frequency, paid.date, rules)) {
+      return strays
+    }
+  }
+
+  []
+}
+
+data ScheduledPay { paydays: List<Paid>, frequency: Frequency }
+
+// The paydays that keep a schedule, in any of the ways that pay may. They may also skip some of it
+// beside one odd payday.
+fn scheduled_pay(paydays: [Paid], rules: Evidence) -> ScheduledPay? {
+  even = even_paydays(paydays)
+  if split_odd(paydays, rules) is some(split) {
+    ScheduledPay { paydays: split.others, frequency: split.frequency }
+  } else if counted_schedule(paydays) is some(found) {
+    ScheduledPay { paydays, frequency: found.frequency }
+  } else if off_cycle(paydays, rules) is some((at, found)) {
+    ScheduledPay { paydays: without(paydays, at), frequency: found.frequency }
+  } else if even.size >= max(paydays.size - 1, 3) and counted_schedule(even) is some(found) {
+    ScheduledPay { paydays: even, frequency: found.frequency }
+  } else if second_benefit(paydays, rules) is not none {
+    ScheduledPay { paydays, frequency: :monthly }
+  } else {
+    none
+  }
+}
+
 // The others come at this frequency, with none skipped.
 data Split { odd: List<Paid>, others: List<Paid>, frequency: Frequency }
 
@@ -170,6 +237,14 @@ fn split_odd(paydays: [Paid], rules: Evidence) -> Split? {
   found = try counted_schedule(others)
   if found.periods != others.size or not obscures(paydays, found.frequency) { return none }
   Split { odd, others, frequency: found.frequency }
+}
+
+// The paydays of a usual size.
+pub fn even_paydays(payments: [Paid]) -> List<Paid> {
+  paydays = by_day(payments)
+  if paydays.size < 2 { return paydays }
+  usual = usual_amount(paydays.map(paid => paid.amount))
+  paydays.filter(paid => not is_odd(paid.amount, usual))
 }
 
 // Under half of the usual, or over one and a half times it.

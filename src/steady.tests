@@ -173,3 +173,50 @@ test "pay with an early payday stops at the frequency that it counts at" {
   findings = [41, 42].map(last => finding([(last, 2400), (last + 18, 2400), (last + 49, 2400)]))
   expect findings[0].monthly() == 2400 and findings[1] == :stopped
 }
+
+test "an odd payday is a stray only if the pay would have stopped in between" {
+  pay = even_pay(4, 7, days_ago: 17)
+  expect finding(pay + [(0, 15)]) is :steady(_)
+  expect finding(even_pay(4, 7, days_ago: 18) + [(0, 15)]) == :stopped
+  expect reading(pay + [(55, 15)]) == (:weekly, 0)
+  expect reading(pay + [(56, 15)]) == (:weekly, 15)
+}
+
+test "there may be two strays, on either side, but not three" {
+  pay = even_pay(5, 7)
+  expect reading(pay + [(70, 15), (77, 5000)]) == (:weekly, 5015)
+  expect reading(pay + [(70, 15), (77, 15), (84, 15)]) == (:weekly, 0)
+  expect finding(even_pay(4, 7, days_ago: 56) + [(0, 15), (each(7, 140), 15)]) == :stopped
+}
+
+test "a stray needs three other paydays that keep a schedule, whatever the standards ask for" {
+  expect finding(even_pay(2, 7, days_ago: 56) + [(0, 15)]) is :steady(_)
+  expect finding(even_pay(4, 7, days_ago: 56) + [(0, 15)], Evidence { min_paydays: 5 })
+    == :too_few_paydays
+  expect finding([(60, 900), (63, 900), (100, 900), (125, 900), (0, 15)]) is :steady(_)
+}
+
+test "odd paydays that go on at the usual frequency aren't strays" {
+  expect reading(even_pay(4, 14, days_ago: 28) + [(14, 500), (0, 500)]) == (:biweekly, 0)
+}
+
+test "a stray has no say in whether pay comes twice a month or every two weeks" {
+  paydays = [89, 28, 14, 0].map(days => Paid {
+    date: ago(days),
+    amount: if days == 89 { 15 } else { 1200 },
+  })
+
+  expect schedule_of(paydays)?.frequency == :semimonthly
+  expect frequency_of(paydays, Evidence {}) == :biweekly
+}
+
+test "a short check is one-time money beside a stray only if the two hide the schedule" {
+  pay = even_pay(6, 14, days_ago: 14) + [(0, 500)]
+  expect reading(pay + [(112, 15)]) == (:biweekly, 15)
+  expect reading(pay + [(119, 15)]) == (:biweekly, 515)
+}
+
+test "a stray doesn't restart pay that skipped a payday and had another odd one" {
+  pay = even_pay(5, 7, days_ago: 56) + [(98, 1200), (each(57..=62), 45)]
+  expect finding(pay + [(each(0..=38), 15)]) == :stopped
+}
