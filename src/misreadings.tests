@@ -1,9 +1,10 @@
 // The owner's own cases of incomes that are easy to misread, with the whole letter.
-import ./application { Application, Person }
+import ./application { Application, Ending, Offer, Person, Stub }
 import ./letter
 import ./money { Usd }
 import ./report
-import ./samples { deposit, income_only, statement, stub, today }
+import ./samples { ago, deposit, income_only, statement, stub, today }
+import ./schedule { Cadence }
 import ./standards { Standards }
 
 fn letter_for(rent: Usd, applicants: [Person], rules: Standards = income_only) -> Text {
@@ -111,6 +112,60 @@ test "a small payment neither restarts a job that has stopped, nor backdates a n
       Acme: the latest stubs or deposits.
       Acme: stubs or benefit statements, so that the gross amount can count.
       BOLT: stubs or benefit statements, so that the gross amount can count.
+
+    """
+}
+
+fn three_stubs(employer: Str, gross: Usd, net: Usd) -> List<Stub> {
+  [36, 22, 8].map(days => stub(days, gross, net, employer))
+}
+
+fn offer(payer: Str, gross: Usd, days_ago: Int) -> Offer {
+  Offer { payer, gross, frequency: Cadence(:biweekly), first_payday: ago(days_ago) }
+}
+
+test "an offer or an ending finds its job without the legal form or the hyphen" {
+  ann = Person {
+    name: "Ann",
+    stubs: three_stubs("Smith Jones LLP", 1200, 900),
+    offers: [offer("Smith Jones", 1200, 8)],
+  }
+
+  bo = Person {
+    name: "Bo",
+    stubs: three_stubs("Elm Dental, P.C.", 1500, 1150),
+    endings: [Ending { payer: "Elm Dental", last_day: ago(8) }],
+  }
+
+  cy = Person {
+    name: "Cy",
+    stubs: three_stubs("Food Co-op", 300, 270),
+    offers: [offer("Food Coop", 300, 22)],
+  }
+
+  expect letter_for(1400, [ann, bo, cy], Standards { ..income_only, offer_days: 30 }) == """
+    Application of Ann, Bo, Cy, reviewed on 2027-01-08
+
+    Decision: decline. Income falls short, and nothing else shown makes up for it.
+
+    The test
+      The rent is $1,400.00 a month.
+      The standards ask for an income of 3 times that: $4,200.00 a month.
+      The household's steady income is $3,250.00 a month.
+      That is $950.00 short.
+
+    Income
+      Food Co-op: $650.00 a month.
+        Paid every two weeks: $900.00 over 3 paydays.
+      Smith Jones LLP: $2,600.00 a month.
+        Paid every two weeks: $3,600.00 over 3 paydays.
+      Elm Dental, P.C.: $4,500.00 isn't counted, because its last day is 2026-12-31.
+      Food Coop: an offer of $650.00 a month isn't counted, because its payments count instead.
+      Smith Jones: an offer of $2,600.00 a month isn't counted, because its payments count instead.
+
+    Any one of these would be enough
+      Stubs or deposits that show another $950.00 a month of steady income.
+      A voucher that pays another $316.67 of the rent each month.
 
     """
 }
