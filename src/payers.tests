@@ -47,6 +47,51 @@ test "a name is one payer, and a deposit mentions it, however it's spaced or pun
   }
 }
 
+// These are legal forms only at the end of a name.
+type Closing = llp | pllc | pc | lp | plc
+
+fn Closing.spellings(self) -> List<Text> {
+  letters = @name.upper_ascii().char_list().map(c => "{c}")
+  [letters.join(""), letters.join("."), letters.join(".") + "."]
+}
+
+test "a legal form at the end of a name changes no payer, and one elsewhere is part of it" (
+  name: [(Word, u8); 2],
+  form: Closing,
+) {
+  plain = identify(plainly(name))
+  for spelled in form.spellings() {
+    for gap in [" ", ", ", "\u{a0}"] {
+      typed = spell(name) + gap + spelled
+      expect identify(typed) == plain and identify("{typed}, Inc.") == plain
+      expect ["", " 1/8", " DEC 3", " ID:99120"].all(
+        added => identify_on_deposit(typed + added) == plain
+      )
+      expect mentions(words_of("{plainly(name)} PAYROLL"), identify(typed))
+    }
+
+    expect identify("{spelled} {plainly(name)}") == form.name + plain
+    expect identify(spelled) == form.name and identify("The {spelled} Co.") == form.name
+    expect mentions(words_of("DIR DEP {spelled}"), form.name)
+  }
+}
+
+test "a co-op is one payer, however it's spaced or punctuated" {
+  typed = "Food Co{gaps[each(0..gaps.size)]}op"
+  expect identify(typed) == "foodcoop" and identify_on_deposit("{typed} Market") == "foodcoopmarket"
+  expect mentions(words_of("{typed} PAYROLL"), "foodcoop")
+}
+
+test identify {
+  "Elm Dental P. C."    => "elmdental"
+  "Elm Dental,P.L.L.C." => "elmdental"
+  "Elm Dental PC, LLP"  => "elmdental"
+  "Project H.E.L.P."    => "projecthelp"
+  "Yelp"                => "yelp"
+  "Best PC Repair"      => "bestpcrepair"
+  "Acme Co. Optical"    => "acmeoptical"
+}
+
 type Month = Int where 1 <= it <= 12
 type Day = Int where 1 <= it <= 31
 
