@@ -48,6 +48,7 @@ Tests have today's answer to each of these.
 - Jobs guess at their pay in the order of their oldest stubs. A guessed payer's other deposits join a job only after every job has guessed.
 - An employer's other deposits join the same job. The job counts by its stubs alone if that gives more. A deposit that could belong to two jobs isn't counted.
 - Payers are compared without case, spacing, punctuation, words such as "Inc.", dates such as 1/8, or words that have four or more digits. If that leaves nothing, as in ACME-20270108, the parts that have no digits are compared. A deposit's months are left out after that, with a number from 1 to 31 on either side or both.
+- LLP, PLLC, PC, LP and PLC are left out at the end of a longer name, even before "Inc." or a bank's date. "Co" and "op" are "Coop", whatever is between them.
 - One person's stubs with the same employer, date, gross and net are one stub. Deposits with the same date and amount on two statements of an account are one deposit. If there are several, those with the same payer pair off first, and then those with the same marks. The statement with the most deposits gives the wording.
 - A stub with no gross pay isn't a payday. The deposits that it takes aren't counted, and the letter says so. In the JSON, their reason is `no_gross_pay`.
 - A job's deposits that have no stub are dated back by the median delay from its stubs to their deposits. That's done only if the paydays then keep an unbroken schedule, and either keep it better or are more in number. It never makes fewer paydays, and never turns twice a month into every two weeks or the reverse. The letter still gives the bank's dates.

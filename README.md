@@ -40,7 +40,8 @@ See [samples/application.json](samples/application.json). Amounts are dollars an
 - `date` is the day of the review. `lease_start` is that day by default, and can't be earlier.
 - A stub's `bonus` is the part of its gross that won't come again.
 - Statements with the same `account_number` are of one account, so give different accounts different numbers. Only its letters and digits are compared, in either case.
-- Name a payer in the same words each time. Case, spacing, punctuation, legal forms and dates in figures don't matter. Other words do, so stubs that are handed in under both "Acme" and "Acme Stores" count twice.
+- Name a payer in the same words each time. Case, spacing, punctuation, dates such as 1/8 and the forms Inc., Corp., Co., LLC and Ltd. don't matter, and "Co-op" is "Coop". Other words do, so stubs that are handed in under both "Acme" and "Acme Stores" count twice.
+- LLP, PLLC, PC, LP and PLC don't matter at the end of a longer name, with or without periods. So "Gamer PC" is taken for "Gamer". Other forms, such as P.A., still split a payer, and so do "Smith LLP Payroll" beside "Smith Payroll", and "Co-operative" beside "Cooperative".
 - Nor does an English month in a deposit's payer, whole or as its first three letters, or a number from 1 to 31 beside it, unless nothing else is there. So deposits from "April Lee" and "June Lee" are one payer's, while "SEPT", "DEC3" and "3RD" still split one. Employers on stubs keep such words, and a deposit can still mention "May Trucking".
 - Income that's shown only by deposits isn't grossed up, and a balance counts as it stands, less any moved or new money.
 - List a joint account under each of its holders, guarantors too. It still counts once. If a holder's stubs show that a deposit is their pay, it counts only for them.

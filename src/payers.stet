@@ -8,23 +8,38 @@ const filler: List<Text> = [
   "the", "co", "company", "corp", "corporation", "inc", "incorporated", "llc", "ltd", "limited",
 ]
 
+// These can be part of a name, as in "PC Repair", so they're left out only at its end.
+const closing_forms: List<Text> = ["llp", "pllc", "pc", "lp", "plc"]
+
 const months: List<Text> = [
   "january", "february", "march", "april", "may", "june", "july", "august", "september", "october",
   "november", "december",
 ]
 
 // This is for an employer on a stub, whose name may have a month in it.
-pub fn identify(name: Str) -> Payer { words_of(name).join("") }
+pub fn identify(name: Str) -> Payer { without_closing_form(words_of(name)).join("") }
 
 // A bank may add a month and a day to a deposit's payer. They're left out, unless that's all of it.
 pub fn identify_on_deposit(description: Str) -> Payer {
-  words = words_of(description)
-  var undated = ""
+  words = without_closing_form(words_of(description))
+  var undated = List<Text>()
   for at, word in words {
-    if not is_part_of_date(words, at) { undated.add(word) }
+    if not is_part_of_date(words, at) { undated.push(word) }
   }
 
-  if undated.is_empty() { words.join("") } else { undated }
+  without_closing_form(if undated.is_empty() { words } else { undated }).join("")
+}
+
+// The form may be the last word, or the single letters at the end. It's never the whole name.
+fn without_closing_form(take words: List<Text>) -> List<Text> {
+  while words.size > 1 {
+    initials = (words.find_last_where(word => word.size > 1) else -1) + 1
+    start = min(initials, words.size - 1)
+    if start == 0 or not closing_forms.has(words[start..].join("")) { break }
+    words.truncate(start)
+  }
+
+  words
 }
 
 fn is_part_of_date(words: [Text], at: Size) -> Bool {
@@ -36,16 +51,24 @@ fn is_month(word: Str) -> Bool {
   months.any(month => (word.size == 3 or word.size == month.size) and month.starts_with(word))
 }
 
-// The words that name a payer, in lower case. This leaves out punctuation, legal forms, and the
-// dates and reference numbers that banks add, unless nothing else is there.
+// The words that name a payer, in lower case. This leaves out punctuation, filler, and the dates
+// and reference numbers that banks add, unless nothing else is there.
 pub fn words_of(description: Str) -> List<Text> {
   folded = unicode.name_key(description)
   pieces = unicode.words(folded)
-  words = pieces.filter(piece => not is_reference(piece)).flat_map(piece => split_up(piece))
+  words = without_filler(
+    pieces.filter(piece => not is_reference(piece)).flat_map(piece => split_up(piece))
+  )
+
+  // A name with many digits, as in "1-800-Flowers LP", isn't a reference beside its form.
+  if words is [form] and closing_forms.has(form) and is_reference(pieces[0]) {
+    return words_of(pieces[0]) + words
+  }
+
   if not words.is_empty() { return words }
 
   // The name may be joined to its reference, as in ACME-20270108.
-  parts = pieces.flat_map(piece => split_up(piece))
+  parts = without_filler(pieces.flat_map(piece => split_up(piece)))
   names = parts.filter(part => not part.bytes.any(c => c.is_digit()))
   if names.is_empty() { [folded] } else { names }
 }
@@ -57,13 +80,29 @@ fn is_reference(piece: Str) -> Bool {
 }
 
 fn split_up(piece: Str) -> List<Text> {
-  joined = piece.replace("'", "").replace("’", "").replace("l.l.c", "llc")
+  joined =
+    piece.replace("'", "").replace("’", "").replace("p.l.l.c", "pllc").replace("l.l.c", "llc")
   var words = List<Text>()
   for word in unicode.split_where(joined, is_separator) {
-    if not word.is_empty() and not filler.has(word) { words.push(word) }
+    if not word.is_empty() { words.push(word) }
   }
 
-  words
+  // This keeps the form apart from an initial before it, as in "Fund I, L.P."
+  if closing_forms.has(words.join("")) { [words.join("")] } else { words }
+}
+
+// The "co" of "co-op" isn't a company.
+fn without_filler(words: [Text]) -> List<Text> {
+  var kept = List<Text>()
+  for at, word in words {
+    if word == "op" and at > 0 and words[at - 1] == "co" {
+      kept.push("coop")
+    } else if not filler.has(word) {
+      kept.push(word)
+    }
+  }
+
+  kept
 }
 
 fn is_separator(c: Char) -> Bool {

@@ -86,6 +86,10 @@ test identify {
   "Elm Dental P. C."    => "elmdental"
   "Elm Dental,P.L.L.C." => "elmdental"
   "Elm Dental PC, LLP"  => "elmdental"
+  "1-800-Flowers, L.P." => "flowers"
+  "1800 LLP"            => "1800"
+  "LP ID:99120"         => "lp"
+  "Fund I, L.P."        => "fundi"
   "Project H.E.L.P."    => "projecthelp"
   "Yelp"                => "yelp"
   "Best PC Repair"      => "bestpcrepair"
