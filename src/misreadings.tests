@@ -169,3 +169,28 @@ test "an offer or an ending finds its job without the legal form or the hyphen" 
 
     """
 }
+
+test "a pension that moves to a joint account is one income, and the other holder's is another" {
+  joint = statement("2", [38, 4].map(days => deposit(days, 3100, "PENSION")))
+  hers = statement("1", [158, 129, 99, 67].map(days => deposit(days, 3100, "PENSION")))
+  his = statement("3", [172, 141, 110, 80, 49, 19].map(days => deposit(days, 1200, "PENSION")))
+  ann = Person { name: "Ann", statements: [hers, joint] }
+  bo = Person { name: "Bo", statements: [joint, his] }
+  expect letter_for(1400, [ann, bo]) == """
+    Application of Ann, Bo, reviewed on 2027-01-08
+
+    Decision: accept. The income test is met.
+
+    The test
+      The rent is $1,400.00 a month.
+      The standards ask for an income of 3 times that: $4,200.00 a month.
+      The household's steady income is $4,300.00 a month.
+
+    Income
+      PENSION: $1,200.00 a month.
+        Paid every month: $7,200.00 over 6 paydays.
+      PENSION: $3,100.00 a month.
+        Paid every month: $18,600.00 over 6 paydays.
+
+    """
+}
