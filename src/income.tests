@@ -993,3 +993,41 @@ test "a stray doesn't make a regular stub look like one" {
   expect income_of(stubs + [stub(102, 2400.01, 2400.01)], deposits).monthly
     == income_of(stubs, deposits).monthly
 }
+
+// Ann hands in each of these accounts, and the others may too.
+data Stay { is_bos: Bool, is_cys: Bool }
+type Third = Int where 0 <= it <= 2
+
+test "an income is the same wherever it moves among one applicant's accounts, in any order" (
+  start: u8,
+  stays: [Stay; 3],
+  accounts: [Third; 8],
+  raises: [Raise; 8],
+) {
+  irregular: List<Date> = [150, 149, 110, 80, 77, 45, 20, 3].map(ago)
+  for paydays in Frequency.all.map(frequency => calendar(frequency, start, 8)) + [irregular] {
+    deposits = List.filled_by(8, n => Deposit {
+      date: paydays[n],
+      amount: Usd(900 + raises[n]),
+      from: "Pension",
+    })
+
+    var moved = List.filled_by(3, n => statement("{n}", []))
+    for n, account in accounts.sorted() { moved[account].deposits.push(deposits[n]) }
+
+    var people = List.filled(3, Papers {})
+    for n, shown in moved {
+      people[0].statements.push(shown)
+      if stays[n].is_bos { people[1].statements.push(shown) }
+      if stays[n].is_cys { people[2].statements.push(shown) }
+    }
+
+    unmoved: List<Papers> = [Papers { statements: [statement("1", deposits)] }]
+    reordered = people.reversed().map(each => Papers { statements: each.statements.reversed() })
+    findings = [unmoved, people, reordered].map(
+      household => assess(household, paydays[7], Evidence { review_months: 12 }).sources
+        .map(source => source.finding)
+    )
+    expect findings[0] is [:steady(_)] and findings[1] == findings[0] and findings[2] == findings[0]
+  }
+}
