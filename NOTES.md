@@ -56,6 +56,7 @@ Tests have today's answer to each of these.
 - Paydays whose best fit skips some are monthly if every gap is 18 to 45 days, and every two weeks if every gap is 9 to 20. They're then unbroken for the rule on odd payments, but not for two benefits, the bank's delay or an extra payment near the usual size.
 - In judging whether pay has stopped, a stub with several deposits has the date of the last, however they were matched, and even if that's after the review.
 - Irregular pay is averaged over the months since its first payment, counted back from the review. It stops as monthly pay does.
+- A payer's deposits that join no job are one income in accounts that have the same holders. So they are in two accounts that one applicant handed in, if those under review in one are all dated before those in the other. Incomes that are each joined to a third are one, and may then be dealt as two benefits.
 - Only the paydays under review are dealt into two benefits, and odd ones are dealt too. If that fails, they're dealt again without any strays. A benefit that's under half of the other, as $600 is of $1,500, is still a benefit and not odd paydays.
 - A payday (or a month of irregular pay) over twice the median counts as the median, unless there are `min_paydays` such.
 - One extra payment that's near the usual size, but not equal to it, is one-time money if it leaves otherwise even, unbroken paydays with no schedule.

@@ -113,6 +113,11 @@ The guess can also miss. Unless its payer is already known to be the employer, a
 
 Part of a check that's banked outside those days is a payment of its own, and so is a whole one that's banked later than `late_deposit_days`. `--payments` shows what each stub was given.
 
+## Income that changes accounts
+A payer's deposits that join no job are one income in accounts that have the same holders, and otherwise two. But if those under review in one account all come before those in another, they're one income as long as some applicant handed in both. So a pension can move to or from a joint account.
+
+It's still split if the two accounts' deposits overlap, even by a day, as when the other holder is already paid there by that payer. Each part can then count, or neither. And nothing tells whose a deposit is, so one person's income that stops is joined to another's that begins later in their joint account. One such deposit can join both holders' incomes from that payer, which are then judged as "Two benefits from one payer" says, and end together.
+
 ## An account that a guarantor shares
 If an applicant and a guarantor both hand in an account, a deposit there that joins nobody's job isn't the household's income, unless each such guarantor marks it `transfer` on their own copy. Its reason in the JSON is `shared_account`, and its payer gets the `stubs` lead. It still counts for the guarantor, and the balance is still the household's savings.
 

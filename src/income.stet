@@ -7,6 +7,7 @@ import ./jobs { Employment, Job }
 import ./joint
 import ./matching { Credit, Pay, are_among, cents }
 import ./money { Amount, Total, Usd }
+import ./payees
 import ./payers
 import ./schedule { Frequency }
 import ./standards { Evidence }
@@ -296,7 +297,7 @@ fn Ledger.add_other_income(edit self, credits: [Credit], accounts: [Account]) {
     @listed(column) == (old self).listed(column) + in_credits(credits, column)
   }
 
-  groups = by_payer(credits)
+  groups = by_payee(credits, payees.of(credits, @today, @rules))
   for at, group in groups {
     invariant every column: Column {
       @listed(column)
@@ -340,15 +341,12 @@ fn origin_of(credits: [Credit], accounts: [Account]) -> Origin {
   :deposits(Set.of(descriptions).keys())
 }
 
-// Two people who are paid by one agency, each into their own account, have two incomes.
-fn by_payer(credits: [Credit]) -> List<List<Credit>> {
+fn by_payee(credits: [Credit], payee_of: [Size]) -> List<List<Credit>> {
   claim result.sum(group => cents(group)) == cents(credits)
   claim every group in result { are_among(group, credits) }
 
-  var groups = Map<(payers.Payer, List<Size>), List<Credit>>()
-  for credit in credits {
-    groups.get_or_insert((credit.payer, credit.holders), []).push(credit)
-  }
+  var groups = Map<Size, List<Credit>>()
+  for at, credit in credits { groups.get_or_insert(payee_of[at], []).push(credit) }
 
   groups.values()
 }
