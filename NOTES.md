@@ -60,7 +60,7 @@ Tests have today's answer to each of these.
 - Only the paydays under review are dealt into two benefits, and odd ones are dealt too. If that fails, they're dealt again without any strays. A benefit that's under half of the other, as $600 is of $1,500, is still a benefit and not odd paydays.
 - A payday (or a month of irregular pay) over twice the median counts as the median, unless there are `min_paydays` such.
 - One extra payment that's near the usual size, but not equal to it, is one-time money if it leaves otherwise even, unbroken paydays with no schedule.
-- A *stray* is one of one or two odd paydays, before or after all the others, that the pay would have stopped between. Each is judged by the gap on its own side, so a short last check doesn't hide a later stray. The others may keep their schedule by leaving out an odd or extra payday of their own, or as two benefits.
+- A *stray* is one of one or two odd paydays, before or after all the others, that the pay would have stopped between. Each is judged by the gap on its own side, so a short last check doesn't hide a later stray. The others may keep their schedule as two benefits, and beside a lone stray, by leaving out odd or extra paydays of their own.
 - A payday that's odd and one-time for the whole job is so for its stubs alone too, however few they are. But one that keeps the job's schedule, and is no stray, is judged among the stubs, since it may only be gross pay among net deposits.
 - If a job counts by its stubs alone, the "out of the ordinary" line gives only the money on stubs.
 - Payments and balances dated after the review don't count, though a later statement's earlier deposits do.

@@ -150,3 +150,9 @@ test "a stray counts if the paydays happen to deal into two benefits with it" {
   expect earned([], pay) == 0
   expect earned([], pay + [deposit(81, 1950, "ADP")]) == 2500
 }
+
+test "a payer that's guessed to be a job can restart it" {
+  stubs = List.filled_by(8, n => stub(84 + n * 14, 2400, 1800))
+  expect earned(stubs, []) == 0
+  expect earned(stubs, [151, 120, 90, 59, 29].map(days => deposit(days, 200, "Support"))) == 3333.33
+}

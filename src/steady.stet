@@ -194,6 +194,9 @@ fn strays_in(paydays: [Paid], rules: Evidence) -> List<Paid> {
     strays = early + late
     if others.size < 3 or not strays.all(paid => is_odd(paid.amount, usual)) { continue }
     pay = scheduled_pay(others, rules) else continue
+
+    // One payment must never restart pay, but two are strays only if all the others keep to it.
+    if strays.size == 2 and pay.paydays.size < others.size { continue }
     if has_stopped(early, pay.frequency, others[0].date, rules)
         and late.all(paid => has_stopped(pay.paydays, pay.frequency, paid.date, rules)) {
       return strays
