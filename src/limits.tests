@@ -1,11 +1,11 @@
-// The known cases in which an income isn't what was really earned. These are today's answers, and
-// not the right ones. If one changes, so do the limits in NOTES.md and README.md.
-import ./application { Application, Deposit, Papers, Person, Stub }
+// The known cases in which an income or savings aren't the real ones. These are today's answers,
+// and not the right ones. If one changes, so do the limits in NOTES.md and README.md.
+import ./application { Application, Deposit, Ending, Papers, Person, Statement, Stub }
 import ./income
 import ./money { Usd }
-import ./samples { deposit, every_way, statement, stub, today }
+import ./samples { ago, deposit, every_way, gift, statement, stub, today, transfer }
 import ./screening
-import ./standards { Evidence }
+import ./standards { Evidence, Standards }
 
 fn monthly(people: [Papers]) -> Usd { income.assess(people, today(), Evidence {}).monthly }
 
@@ -155,4 +155,59 @@ test "a payer that's guessed to be a job can restart it" {
   stubs = List.filled_by(8, n => stub(84 + n * 14, 2400, 1800))
   expect earned(stubs, []) == 0
   expect earned(stubs, [151, 120, 90, 59, 29].map(days => deposit(days, 200, "Support"))) == 3333.33
+}
+
+test "support checks join a job whose paychecks are worded the same" {
+  pay = every_two_weeks([900, 900, 900], "MOBILE DEPOSIT")
+  incomes = ["SUPPORT", "MOBILE DEPOSIT"].map(
+    from => earned(acme_stubs(), pay + [7, 38, 68].map(days => deposit(days, 500, from)))
+  )
+  expect incomes == [3100, 2600]
+}
+
+test "two short weeks out of five make weekly pay look biweekly" {
+  amounts: List<Usd> = [600, 250, 600, 280, 600]
+  expect earned([], List.filled_by(5, n => deposit(n * 7, amounts[n], "Acme"))) == 1300
+}
+
+fn decision_for(ann: Person) -> screening.Decision {
+  application = Application { date: today(), rent: 1000, applicants: [ann] }
+  screening.decide(Standards { ..every_way, new_money_days: 60 }, application)
+}
+
+test "an ending that matches a job's only stub leaves its older deposits counting, unreported" {
+  found = decision_for(Person {
+    name: "Ann",
+    stubs: [stub(0, 1200, 900)],
+    statements: [statement("1", [14, 28, 42].map(days => deposit(days, 900, "ADP")))],
+    endings: [Ending { payer: "Acme", last_day: ago(1) }],
+  }).income
+
+  expect found.monthly == 1950 and found.unmatched_endings == []
+}
+
+fn saved(statements: [Statement]) -> Usd {
+  decision_for(Person { name: "Ann", statements }).figures.savings
+}
+
+test "a one-time check that was spent comes off older savings" {
+  expect saved([statement("1", [gift(20, 5000)], 0), statement("2", [], 20_000)]) == 15_000
+}
+
+test "a transfer from an account that isn't shown comes off another's earlier balance" {
+  expect saved([statement("1", [], 5000, 8), statement("2", [transfer(4, 2000)], 2000)]) == 5000
+}
+
+test "a transfer counts twice if a balance of its own day still holds it" {
+  expect saved([statement("1", [], 2000, 4), statement("2", [transfer(4, 2000)], 2000)]) == 4000
+}
+
+test "pay twice a month counts 26 times a year if an early payday makes it look weekly" {
+  expect earned([0, 9, 24].map(days => stub(days, 1200, 900)), []) == 2600
+}
+
+test "an odd payment that comes before pay has stopped can keep it counting" {
+  pay = [21, 28, 35, 42].map(days => deposit(days, 800, "Acme"))
+  expect earned([], pay) == 0
+  expect earned([], pay + [deposit(7, 15, "Acme")]) == 2321.94
 }

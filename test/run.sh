@@ -76,6 +76,28 @@ timeout 60 "$PROGRAM" seasoned.json gifts.json > out
 grep -qF 'and $1,600.00 was shown' out
 grep -qF 'That leaves out $18,400.00 of one-time money' out
 
+# The same deposits go round 3,000 accounts, each with its own holders among twelve people. The
+# first in each is a transfer.
+python3 - > moves.json <<'END'
+import json
+
+application = json.load(open("application.json"))
+deposits = sorted(application["applicants"][0]["statements"][0]["deposits"], key=lambda each: each["date"])
+people = [{"name": f"Holder {who}", "statements": []} for who in range(12)]
+for n in range(3000):
+    own = deposits[n * len(deposits) // 3000 : (n + 1) * len(deposits) // 3000]
+    own = [{**each, "from": "Fund", "transfer": at == 0} for at, each in enumerate(own)]
+    date = application["date"] if n else "2026-12-31"
+    statement = {"account_number": str(n), "date": date, "balance": 10, "deposits": own}
+    for who, person in enumerate(people):
+        if (n + 1) >> who & 1:
+            person["statements"].append(statement)
+print(json.dumps({**application, "applicants": people}))
+END
+timeout 60 "$PROGRAM" seasoned.json moves.json > out
+grep -qF 'Transfers of $10.00 may be in two balances' out
+test "$(grep -c 'Fund: .* a month' out)" = 1
+
 # 3,000 stubs and deposits on one day take a few seconds, and minutes if the work grows with the
 # cube of the papers. The arguments are the net pay, and how many different amounts, accounts and
 # payers the deposits have.
