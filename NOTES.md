@@ -2,25 +2,28 @@
 
 ## Open questions
 Tests have today's answer to each of these.
-- **What savings do we ask for if the new money is more than the accounts hold?** Savings are then $0.00, but the rest of the new money would come off any more that's shown. So by rule 7 we ask for that too: with $1,000 left of a $5,000 loan, a household that needs $12,000 is asked for $16,000. It isn't called an overdraft, and neither the letter nor the JSON gives the $4,000 by itself.
-- **Is a deposit new money if its copies are marked differently?** We go by the marks that its income goes by. So it is if any applicant's copy says `one_time` and none says `transfer`. A guarantor's copy has no say.
-- **Which of two equal deposits on one day does a reworded copy mark?** We pair them as for income, which mustn't change. So if two statements mark the same gift in different words, and one is paired with the other deposit, both come off. The papers can't tell that from two gifts.
+- **Should an odd payment keep an old offer counting?** Any recent payment keeps an offer from being overdue, so $15 would put the whole offer in a stopped job's place. By rule 18 it doesn't, if the offer's pay has begun and stopped. It still does for a later offer, as with a rehire.
+- **Should an odd payment extend pay that hasn't yet stopped?** We take "restarts" to mean that it comes afterward. So $15 two weeks after the last weekly check is a payday, and the job counts for two weeks more.
+- **Does a stray help to tell twice a month from every two weeks?** We say no, since it's one-time money. Otherwise $15 could move an income by 8%, either way.
+- **Whose income moved, if both holders' deposits come before those in their joint account?** Each is joined to it, so all three are one payer's income. Picking one would depend on the order of the papers.
 
 ## Rules that must always hold
 1. A payment shown on both a stub and a bank statement counts once, to the cent, if its net pay is deposited from two days before the stub to `late_deposit_days` after, or as rule 2 or 10 says. This holds unless:
    - the deposit has more in it, such as cash or a third check, or is marked `not_wages`
-   - the stub is also handed in under another name, as with "Acme" and "Acme Stores"
+   - the stub is also handed in under another name, as with "Acme" and "Acme Stores", or by another applicant, or the account is under two numbers
    - a guarantor hands in the account, and either the earner doesn't, or the guarantor's copy no longer looks like that pay
+   - the stub takes a guarantor's equal pay in an account that they share, and leaves its own deposit
 2. A paycheck on a stub counts once, even when only part of it shows, unmarked, in its owner's accounts from two days before to four days after. Under a name that isn't known to be the employer's, this holds unless:
    - one of the job's stubs, even a bonus, matches to the cent, alone or as one of two checks
    - larger deposits were taken in its place
    - another job accounts for it
+   - its owner shares the account with a guarantor, and marks his paychecks `transfer`, so that it counts for him too
 3. The income test uses only the rent left after a voucher.
 4. Names and the order of applicants never affect the decision.
-5. One-time money that's marked, or that stands out from a payer's usual pay, isn't taken for steady income.
-6. A household that meets the written standards is accepted, and one that meets none is declined.
-7. Each alternative that we offer really would qualify the household, and asks for no more than it takes.
-8. Pay that all its paydays show to be twice a month is never counted 26 times a year. A stray isn't one of its paydays.
+5. One-time money that's marked, or that stands out from a payer's usual pay, isn't taken for steady income. But a guarantor's income goes by his own marks alone, and unmarked money is found only within the limits of rules 9 and 18.
+6. A household that meets the written standards is accepted, and one that meets none is declined. That goes by the figures that we find, and each limit in README.md that makes one too high or too low can break it.
+7. Each alternative that we offer really would qualify the household, and asks for no more than it takes. But a further statement that's dated before a transfer can add to the moved money, and one with new money adds to that.
+8. Pay that all its paydays show to be twice a month is never counted 26 times a year. A stray isn't one of its paydays. If an early payday makes them fit weekly pay best, they may count as every two weeks.
 9. One or two odd payments between the paydays of an otherwise steady, even and unbroken income, with at least three paydays, neither raise nor lower it. This holds unless:
    - regular paydays are odd too, as gross stubs can be among deposits of under two thirds of the pay
    - an extra stub with no deposit of its own takes a paycheck that has no stub
@@ -28,13 +31,16 @@ Tests have today's answer to each of these.
    - the income is one of two benefits from one payer
 10. Two checks that are banked as one unmarked deposit count once, to the cent, if the newer is near enough for an exact match and the older is at most 31 days before it. This holds unless another deposit has taken one of their stubs.
 11. A deposit that joins nobody's job never counts for both the household and a guarantor.
-12. An offer and its own sources never both count.
-13. Nothing that's shown to end before the cutoff counts, for a household or a guarantor.
-14. New money never counts as savings.
-15. A deposit comes off the savings at most once, however many statements show it.
+12. An offer and its own sources never both count. Its pay can still count beside it under another name, as with "1-800-Flowers" and "1 800 Flowers", and an award that two applicants list counts twice.
+13. Nothing that's shown to end before the cutoff counts, for a household or a guarantor. This holds unless:
+    - the payments go by another name, as do a job's older "ADP" deposits that no stub matches
+    - they've joined another payer's job
+    - it's an offer whose first payday is after that last day
+14. New money never counts as savings. But a loan does if only a guarantor marks it, or if it's moved in from an account that has no recent balance from after it came.
+15. A deposit comes off the savings at most once, however many statements show it. But a gift comes off for each account where it's marked `one_time`, and can come off twice if its day has an equal deposit and its copies are worded or marked differently.
 16. `new_money_days` changes no income, for a household or a guarantor.
 17. Money that's marked as moved between the household's accounts never counts twice in savings. A balance is taken to be from the end of its day, and money to leave one account by the day that it reaches the other.
-18. One odd payment never restarts scheduled pay that has stopped, nor its offer. The pay has to have three paydays under review, and to have stopped by the day of that payment.
+18. One odd payment never restarts scheduled pay that has stopped, nor its offer. The pay has to have three paydays under review, and to have stopped by the day of that payment. Several can restart it, as when a payer that was guessed to be the employer goes on paying.
 
 ## Other rules
 - Required income is rounded up to a cent, and each source's monthly income is rounded down.
@@ -60,7 +66,7 @@ Tests have today's answer to each of these.
 - Only the paydays under review are dealt into two benefits, and odd ones are dealt too. If that fails, they're dealt again without any strays. A benefit that's under half of the other, as $600 is of $1,500, is still a benefit and not odd paydays.
 - A payday (or a month of irregular pay) over twice the median counts as the median, unless there are `min_paydays` such.
 - One extra payment that's near the usual size, but not equal to it, is one-time money if it leaves otherwise even, unbroken paydays with no schedule.
-- A *stray* is one of one or two odd paydays, before or after all the others, that the pay would have stopped between. Each is judged by the gap on its own side, so a short last check doesn't hide a later stray. The others may keep their schedule as two benefits, and beside a lone stray, by leaving out odd or extra paydays of their own.
+- *Strays* are one or two odd paydays, before or after all the others, if the pay would have stopped in between. Each is judged by the gap on its own side, so a short last check doesn't hide a later stray. The others may keep their schedule as two benefits, and beside a lone stray, by leaving out odd or extra paydays of their own.
 - A payday that's odd and one-time for the whole job is so for its stubs alone too, however few they are. But one that keeps the job's schedule, and is no stray, is judged among the stubs, since it may only be gross pay among net deposits.
 - If a job counts by its stubs alone, the "out of the ordinary" line gives only the money on stubs.
 - Payments and balances dated after the review don't count, though a later statement's earlier deposits do.
@@ -75,6 +81,8 @@ Tests have today's answer to each of these.
 - Offers and endings have no part in matching, nor in telling whether two people handed in the same papers.
 - Savings are each account's latest balance, if it's recent, less the moved money. Overdrafts come off the total. What's still owed after that is added to the savings that we ask for, and the JSON gives it as `overdraft`.
 - *New money* is each deposit on the applicants' statements that's marked `one_time` and not `transfer`, is dated fewer than `new_money_days` days before the review, and is no later than its account's latest balance, if that's recent. It comes off the savings as a whole, down to $0.00.
+- A deposit's marks for savings are those that its income goes by, and its copies are paired as for income. A guarantor's copy has no say.
+- If the new money is more than the accounts hold, the savings that we ask for make up the rest too, though neither the letter nor the JSON gives that part by itself.
 - The letter and the JSON give all of the new money, even if it's more than the accounts hold. `overdraft` is only what the accounts themselves owe, once moved money is off.
 - Guarantors' incomes aren't added together, and their savings don't count.
 - If a guarantor shares an account with an applicant or another guarantor, its deposits are matched and guessed at as if they all applied together. Those that go to someone else's job aren't counted, and their reason in the JSON is `someone_elses`. That goes for all of a deposit of two checks, even if only one is someone else's, and each check then counts by its stub.
