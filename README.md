@@ -174,7 +174,7 @@ A job with stubs for only some paydays has two more limits, and showing every st
 - An extra stub with no deposit of its own takes its employer's unmatched deposits from two days before it to four days after. A payday can then look skipped. Marking all of the stub as `bonus` prevents that if the paycheck is more than the stub, and equals another that the job deposited.
 
 ## The library
-`screening.decide` returns a decision. `report.review` adds the names, and `letter.write` puts that in words. None of them reads a file or a clock. Don't give `letter.write` a report that was read back from JSON: it panics on an offer or an ending, and gives the wrong cutoff for a later `lease_start`. In a module beside them:
+`screening.decide` returns a decision. `report.review` adds the names, and `letter.write` puts that in words. None of them reads a file or a clock. Don't give `letter.write` a report that was read back from JSON: it can panic if there are offers or endings, and gives the wrong cutoff for a later `lease_start`. In a module beside them:
 
 ```stet
 import json
