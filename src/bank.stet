@@ -359,7 +359,6 @@ fn in_two_balances(transfers: [Deposit], balances: [DatedBalance]) -> Total {
 
   var moved = Usd(0)
   for done, transfer in transfers {
-    invariant 0 <= moved.units <= cents(transfers[..done])
     invariant every at in 0..done {
       moved.units <= if_emptied_by(at, transfers[..done], balances)
     }

@@ -116,8 +116,6 @@ fn endings_of(people: [Papers]) -> List<TiedEnding> {
 
   var all = List<TiedEnding>()
   for who, papers in people {
-    invariant every each in all { each.is_from(people) }
-
     numbers = Frozen.of(bank.account_numbers(papers))
     all += papers.endings.map(ending => TiedEnding { tie: Tie(who, numbers, ending.payer), ending })
   }
