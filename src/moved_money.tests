@@ -1,5 +1,4 @@
 // Money that's moved between accounts, beginning with the owner's own cases.
-import arrays
 import ./application { Application, Deposit, Person }
 import ./letter
 import ./money { Usd }
@@ -137,9 +136,9 @@ data Move { age: Age, from: Which, to: Which, thousands: Thousands }
 data Holding { thousands: Thousands, statement_age: Age, is_bos: Bool }
 
 // Each statement has its account's balance at the end of its day, and even the later deposits.
-fn savers(holdings: [Holding; 3], moves: [Move]) -> List<Person> {
+fn savers(holdings: [Holding], moves: [Move]) -> List<Person> {
   var held = holdings.map(each => Usd(1000 * each.thousands))
-  var shown = copy held, deposits = List.filled(3, List<Deposit>())
+  var shown = copy held, deposits = List.filled(holdings.size, List<Deposit>())
   for move in moves.sorted_by(each => -each.age) {
     amount = min(Usd(1000 * move.thousands), held[move.from])
     if amount == 0 or move.from == move.to { continue }
@@ -180,6 +179,5 @@ test "savings are never more than a household has, however its money is moved" (
 
   // Statements of one day show all of it.
   statement_age = holdings[0].statement_age
-  expect savings_of(savers(arrays.map(holdings, each => Holding { ..each, statement_age }), moves))
-    == real
+  expect savings_of(savers(holdings.map(each => Holding { ..each, statement_age }), moves)) == real
 }
