@@ -246,6 +246,6 @@ The proofs follow the money, and stop at the judgments about it. These are only 
 - Whether a source is labeled with the right job or deposits, whether everyone who shares an account is found, and when a deposit mentions a payer. Also an offer's paydays a year, whether its payments are recent, which reason or last day is shown, and which endings are reported. Incomes with offers and endings are tested against a slow model.
 - The papers that could help, the letter and the JSON.
 
-The sections above give known cases in which an income or the savings are wrong. Tests hold many of them at today's answers, in src/limits.tests and at the end of src/outlook.tests. [REVIEWS.md](REVIEWS.md) has inputs for the rest, as they were when each review was written.
+The sections above give known cases in which an income or the savings are wrong. Tests hold many of them at today's answers, in src/limits.tests and at the end of src/outlook.tests.
 
 Overflow, and the limits on each amount and setting, are checked at run time.
