@@ -1,4 +1,7 @@
-import ./samples { ago, deposit, gift, income_only, statement, today }
+import ./application { Person }
+import ./samples {
+  ago, deposit, gift, household, income_only, letter_for, statement, stub, today, transfer,
+}
 
 fn savings_of(statements: [Statement], new_money_days: Days = 0) -> Savings {
   savings(accounts([Papers { statements }]), today(), Standards { ..income_only, new_money_days })
@@ -175,4 +178,44 @@ test "two statements are of one account just if their numbers have the same lett
   expect savings_of([first, statement("cu{typed(other)}", [], 100)]).total
     == if is_same { 100 } else { 200 }
   expect savings_of([first, statement("FN{typed(other)}", [], 100)]).total == 200
+}
+
+test "the savings that are asked for make up an overdraft that moved money leaves, and new money" {
+  ann = Person {
+    name: "Ann",
+    stubs: [36, 22, 8].map(days => stub(days, 1200, 900, "Acme")),
+    statements: [
+      statement("1", [gift(11, 300)], 1500, 8),
+      statement("2", [transfer(4, 1500, "From checking")], -250),
+    ],
+  }
+
+  rules = Standards { ..income_only, savings_months: 12, new_money_days: 60 }
+  expect letter_for(rules, household([ann], rent: 1000)) == """
+    Application of Ann, reviewed on 2027-01-08
+
+    Decision: decline. Income falls short, and nothing else shown makes up for it.
+
+    The test
+      The rent is $1,000.00 a month.
+      The standards ask for an income of 3 times that: $3,000.00 a month.
+      The household's steady income is $2,600.00 a month.
+      That is $400.00 short.
+      Covering it for 12 months takes savings of $4,800.00, and $0.00 was shown.
+      That leaves out $300.00 of one-time money from the last 60 days.
+      Transfers of $1,500.00 may be in two balances, and count once.
+      An overdraft of $250.00 has to be made up first.
+
+    Income
+      Acme: $2,600.00 a month.
+        Paid every two weeks: $3,600.00 over 3 paydays.
+      Gift: $300.00 isn't counted, because it's one-time money.
+      From checking: $1,500.00 isn't counted, because it's a transfer.
+
+    Any one of these would be enough
+      Stubs or deposits that show another $400.00 a month of steady income.
+      A voucher that pays another $133.34 of the rent each month.
+      Bank statements that show another $5,350.00 of savings.
+
+    """
 }

@@ -1,6 +1,7 @@
+import ./application { Deposit, Person }
 import ./bank
 import ./money { Usd }
-import ./samples { ago, deposit, statement, stub }
+import ./samples { ago, deposit, household, income_only, letter_for, statement, stub }
 
 fn credit(days_ago: Int, amount: Usd, from: Str, account: Size = 0) -> Credit {
   Credit.new(deposit(days_ago, amount, from), account, holders: [account])
@@ -186,4 +187,46 @@ test "two checks in one deposit are an exact match, which names the payer and st
   (earlier, other) = (credit(21, 790, "BRANCH"), credit(0, 400, "CHILD SUPPORT"))
   found = employment([papers], [credit(7, 1600, "BRANCH"), earlier, other])
   expect found.jobs[0].without_stub == [earlier] and found.unrelated == [other]
+}
+
+test "a deposit that two jobs could have paid isn't counted, nor one whose stub has no gross pay" {
+  stubs = [36, 22, 8].map(days => stub(days, 1200, 900, "Acme"))
+    + [stub(17, 0, 45, "Acme")]
+    + [29, 15, 1].map(days => stub(days, 500, 400, "Bolt"))
+  deposits = [deposit(57, 650, "ADP")]
+    + stubs.map(each => Deposit { date: each.date, amount: each.net, from: "ADP" })
+  ann = Person { name: "Ann", stubs, statements: [statement("1", deposits)] }
+  expect letter_for(income_only, household([ann], rent: 1300), lists_payments: true) == """
+    Application of Ann, reviewed on 2027-01-08
+
+    Decision: decline. Income falls short, and nothing else shown makes up for it.
+
+    The test
+      The rent is $1,300.00 a month.
+      The standards ask for an income of 3 times that: $3,900.00 a month.
+      The household's steady income is $3,683.33 a month.
+      That is $216.67 short.
+
+    Income
+      Acme: $2,600.00 a month.
+        Paid every two weeks: $3,600.00 over 3 paydays.
+        2026-12-03  $1,200.00  stub, deposited as $900.00
+        2026-12-17  $1,200.00  stub, deposited as $900.00
+        2026-12-31  $1,200.00  stub, deposited as $900.00
+      Bolt: $1,083.33 a month.
+        Paid every two weeks: $1,500.00 over 3 paydays.
+        2026-12-10  $500.00  stub, deposited as $400.00
+        2026-12-24  $500.00  stub, deposited as $400.00
+        2027-01-07  $500.00  stub, deposited as $400.00
+      ADP: $650.00 isn't counted, because it could belong to more than one of the jobs.
+      ADP: $45.00 isn't counted, because its stub shows no gross pay.
+
+    Any one of these would be enough
+      Stubs or deposits that show another $216.67 a month of steady income.
+      A voucher that pays another $72.23 of the rent each month.
+
+    Papers that could help
+      ADP: stubs or benefit statements, so that the gross amount can count.
+
+    """
 }

@@ -167,3 +167,134 @@ test "the JSON gives the moved money if there's any" with scenarios {
     expect not run_command("standards application --json").stdout.contains("moved_money")
   })
 }
+
+test "two offers are from one payer if only a legal form tells them apart" with scenarios {
+  with_tool(() => {
+    ran = run_command("standards -", with_ann(offers_from("Smith Jones, L.L.P.", "SMITH JONES")))
+    expect ran.exit_code == 2 and ran.stdout == "" and ran.stderr.contains("two from one payer")
+  })
+}
+
+test "the whole JSON of a report with savings, an offer and endings" with scenarios {
+  with_tool(() => {
+    scenarios.write_file(
+      "strict",
+      `{"income_multiple": 3, "savings_months": 12, "new_money_days": 60, "offer_days": 30}`,
+    )
+    input = """
+      \{"date": "2027-01-08", "lease_start": "2027-02-01", "rent": 1000,
+       "vouchers": [\{"monthly": 200, "expires": "2027-01-31"}],
+       "applicants": [\{"name": "Ann",
+        "stubs": [\{"employer": "Acme", "date": "2026-12-31", "gross": 1200, "net": 900}],
+        "statements": [
+          \{"account_number": "1", "date": "2026-12-31", "balance": 1500, "deposits": [
+            \{"from": "Gift", "date": "2026-12-28", "amount": 300, "one_time": true}]},
+          \{"account_number": "2", "date": "2027-01-08", "balance": -250, "deposits": [
+            \{"from": "From checking", "date": "2027-01-04", "amount": 1500, "transfer": true}]}],
+        "offers": [
+          \{"payer": "Bolt", "gross": 600, "frequency": "weekly", "first_payday": "2027-01-22"}],
+        "endings": [
+          \{"payer": "Acme", "last_day": "2027-01-15"},
+          \{"payer": "Cedar", "last_day": "2027-01-02"}]}]}
+      """
+    expect run_command("strict - --json", input).stdout == """
+      \{
+        "date": "2027-01-08",
+        "applicants": [
+          "Ann"
+        ],
+        "decision": \{
+          "verdict": "decline",
+          "figures": \{
+            "rent": 1000.00,
+            "vouchers": 0.00,
+            "income": 2600.00,
+            "savings": 0.00,
+            "overdraft": 250.00,
+            "new_money": 300.00,
+            "moved_money": 1500.00,
+            "guarantor_income": 0.00
+          },
+          "share": 1000.00,
+          "required_income": 3000.00,
+          "alternatives": [
+            \{
+              "way": "more_income",
+              "amount": 400.00
+            },
+            \{
+              "way": "more_vouchers",
+              "amount": 133.34
+            },
+            \{
+              "way": "more_savings",
+              "amount": 5350.00
+            }
+          ],
+          "leads": [
+            \{
+              "paper": "voucher_renewal",
+              "about": "2027-01-31"
+            }
+          ],
+          "income": \{
+            "monthly": 2600.00,
+            "sources": [
+              \{
+                "payer": "Acme",
+                "finding": "ended",
+                "by_stubs_alone": false,
+                "payments": [
+                  \{
+                    "date": "2026-12-31",
+                    "amount": 1200.00,
+                    "stub_net": 900.00
+                  }
+                ]
+              }
+            ],
+            "offers": [
+              \{
+                "payer": "Bolt",
+                "monthly": 2600.00,
+                "status": "counted"
+              }
+            ],
+            "unmatched_endings": [
+              "Cedar"
+            ],
+            "set_aside": [
+              \{
+                "date": "2026-12-28",
+                "payer": "Gift",
+                "amount": 300.00,
+                "reason": "one_time"
+              },
+              \{
+                "date": "2027-01-04",
+                "payer": "From checking",
+                "amount": 1500.00,
+                "reason": "transfer"
+              }
+            ]
+          }
+        },
+        "guarantors": [],
+        "standards": \{
+          "income_multiple": 3.00,
+          "savings_months": 12,
+          "new_money_days": 60,
+          "offer_days": 30,
+          "evidence": \{
+            "review_months": 6,
+            "min_paydays": 3,
+            "irregular_months": 3,
+            "grace_days": 10,
+            "late_deposit_days": 10
+          }
+        }
+      }
+
+      """
+  })
+}

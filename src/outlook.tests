@@ -1,7 +1,9 @@
 import ./application { Application, Deposit, Person, Stub }
 import ./money { Usd }
 import ./report
-import ./samples { ago, deposit, every_way, salaried, statement, stub, today }
+import ./samples {
+  ago, deposit, every_way, household, income_only, letter_for, salaried, statement, stub, today,
+}
 import ./schedule { Cadence, Frequency }
 import ./screening { Decision }
 import ./standards { Standards }
@@ -381,4 +383,51 @@ test "deposits that have joined a job don't end with their own payer" {
   ann = banking(monthly(600, "Support"), [ending("Support")])
   found = decision_for([Person { ..ann, stubs: [stub(7, 900, 900)] }]).income
   expect found.monthly == 700 and found.unmatched_endings.size == 1
+}
+
+test "a refund leaves an old offer overdue, and a rehire's short first check keeps a new one counting" {
+  weeks = [91, 84, 77, 70, 63, 56]
+  hers = weeks.map(days => deposit(days, 800, "ACME")) + [deposit(3, 15, "ACME")]
+  ann = Person {
+    name: "Ann",
+    statements: [statement("1", hers)],
+    offers: [samples.offer("Acme", 1000, :weekly, ago(91))],
+  }
+
+  his = weeks.map(days => deposit(days, 480, "BOLT")) + [deposit(11, 150, "BOLT")]
+  bo = Person {
+    name: "Bo",
+    statements: [statement("2", his)],
+    offers: [samples.offer("Bolt", 600, :weekly, ago(11))],
+  }
+
+  rules = Standards { ..income_only, offer_days: 30 }
+  expect letter_for(rules, household([ann, bo], rent: 1000)) == """
+    Application of Ann, Bo, reviewed on 2027-01-08
+
+    Decision: decline. Income falls short, and nothing else shown makes up for it.
+
+    The test
+      The rent is $1,000.00 a month.
+      The standards ask for an income of 3 times that: $3,000.00 a month.
+      The household's steady income is $2,600.00 a month.
+      That is $400.00 short.
+
+    Income
+      ACME: $4,815.00 isn't counted, because it seems to have stopped.
+      BOLT: $3,030.00 isn't counted, because it seems to have stopped.
+      Acme: an offer of $4,333.33 a month isn't counted, because its pay is overdue.
+      Bolt: $2,600.00 a month.
+        Offered $600.00 every week, from 2026-12-28.
+
+    Any one of these would be enough
+      Stubs or deposits that show another $400.00 a month of steady income.
+      A voucher that pays another $133.34 of the rent each month.
+
+    Papers that could help
+      ACME: the latest stubs or deposits.
+      ACME: stubs or benefit statements, so that the gross amount can count.
+      Acme: the latest stubs or deposits.
+
+    """
 }

@@ -1,7 +1,10 @@
 // What the tests of several modules share.
 import time { Date }
-import ./application { Deposit, Person, Statement, Stub }
+import ./application { Application, Deposit, Offer, Person, Statement, Stub }
+import ./letter
 import ./money { Usd }
+import ./report
+import ./schedule { Cadence, Frequency }
 import ./standards { ExtraDeposit, Standards }
 
 pub const income_only = Standards { income_multiple: 3 }
@@ -56,4 +59,16 @@ pub fn stub(days_ago: Int, gross: Usd, net: Usd, employer: Str = "Acme Inc.") ->
 // Someone with three months of stubs.
 pub fn salaried(name: Str, monthly: Usd) -> Person {
   Person { name, stubs: [7, 38, 68].map(days => stub(days, monthly, monthly)) }
+}
+
+pub fn household(applicants: [Person], rent: Usd = 1400, guarantors: [Person] = []) -> Application {
+  Application { date: today(), rent, applicants, guarantors }
+}
+
+pub fn letter_for(rules: Standards, given: Application, lists_payments: Bool = false) -> Text {
+  letter.write(report.review(rules, given), lists_payments)
+}
+
+pub fn offer(payer: Str, gross: Usd, frequency: Frequency, first_payday: Date) -> Offer {
+  Offer { payer, gross, frequency: Cadence(frequency), first_payday }
 }

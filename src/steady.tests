@@ -1,4 +1,6 @@
-import ./samples { ago, today }
+import ./application { Person, Stub }
+import ./samples { ago, deposit, household, income_only, letter_for, statement, stub, today }
+import ./standards { Standards }
 
 // Each payment is how many days ago it came, and its amount.
 fn finding(payments: [(Int, Usd)], rules: Evidence = Evidence {}) -> Finding {
@@ -219,4 +221,103 @@ test "a short check is one-time money beside a stray only if the two hide the sc
 test "a stray doesn't restart pay that skipped a payday and had another odd one" {
   pay = even_pay(5, 7, days_ago: 56) + [(98, 1200), (each(57..=62), 45)]
   expect finding(pay + [(each(0..=38), 15)]) == :stopped
+}
+
+test "irregular pay is averaged over the months under review, and needs three of them" {
+  rides: List<(Int, Usd)> = [(191, 400), (103, 700), (100, 900), (50, 1400), (5, 300), (2, 700)]
+  fair: List<(Int, Usd)> = [(27, 200), (26, 250), (24, 150)]
+  deposits = rides.map(((days, amount)) => deposit(days, amount, "CITY RIDES"))
+    + fair.map(((days, amount)) => deposit(days, amount, "Craft fair"))
+  ann = Person { name: "Ann", statements: [statement("1", deposits)] }
+  expect letter_for(income_only, household([ann], rent: 500)) == """
+    Application of Ann, reviewed on 2027-01-08
+
+    Decision: decline. Income falls short, and nothing else shown makes up for it.
+
+    The test
+      The rent is $500.00 a month.
+      The standards ask for an income of 3 times that: $1,500.00 a month.
+      The household's steady income is $1,000.00 a month.
+      That is $500.00 short.
+
+    Income
+      CITY RIDES: $1,000.00 a month.
+        Paid irregularly: $4,000.00 over 4 months.
+        No pay was shown for 1 of those.
+      Craft fair: $600.00 isn't counted, because it's irregular, and came in fewer than 3 months.
+      CITY RIDES: $400.00 isn't counted, because it's dated outside the months under review.
+
+    Any one of these would be enough
+      Stubs or deposits that show another $500.00 a month of steady income.
+      A voucher that pays another $166.67 of the rent each month.
+
+    Papers that could help
+      CITY RIDES: any stubs or deposits that are missing.
+      CITY RIDES: stubs or benefit statements, so that the gross amount can count.
+      Craft fair: stubs or deposits from at least 3 months.
+      Craft fair: stubs or benefit statements, so that the gross amount can count.
+
+    """
+}
+
+test "an off-cycle check is one-time money in full, and a windfall on a payday in part" {
+  stubs: List<Stub> = [42, 28, 14, 0].map(days => stub(days, 1200, 900, "Acme"))
+  ann = Person { name: "Ann", stubs: stubs + [stub(3, 1000, 780, "Acme")] }
+  pension = [99, 67, 4].map(days => deposit(days, 850, "PENSION")) + [deposit(38, 2500, "PENSION")]
+  bo = Person { name: "Bo", statements: [statement("2", pension)] }
+  expect letter_for(income_only, household([ann, bo], rent: 1100)) == """
+    Application of Ann, Bo, reviewed on 2027-01-08
+
+    Decision: accept. The income test is met.
+
+    The test
+      The rent is $1,100.00 a month.
+      The standards ask for an income of 3 times that: $3,300.00 a month.
+      The household's steady income is $3,450.00 a month.
+
+    Income
+      Acme: $2,600.00 a month.
+        Paid every two weeks: $4,800.00 over 4 paydays.
+        Another $1,000.00 is out of the ordinary, and is taken as one-time money.
+      PENSION: $850.00 a month.
+        Paid every month: $3,400.00 over 4 paydays.
+        Another $1,650.00 is out of the ordinary, and is taken as one-time money.
+
+    """
+}
+
+test "the letter follows the standards' own rules of evidence" {
+  stubs = [36, 22, 8].map(days => stub(days, 1200, 900, "Acme"))
+    + [31, 24, 17, 10].map(days => stub(days, 300, 250, "Bolt"))
+    + [98, 28, 14, 0].map(days => stub(days, 600, 500, "Cedar"))
+    + [stub(42, 600, 510, "Cedar")]
+  ann = Person { name: "Ann", stubs, statements: [statement("1", [deposit(22, 510, "BRANCH")])] }
+  evidence = Evidence { review_months: 3, min_paydays: 4, grace_days: 2, late_deposit_days: 20 }
+  expect letter_for(Standards { ..income_only, evidence }, household([ann], rent: 500)) == """
+    Application of Ann, reviewed on 2027-01-08
+
+    Decision: decline. Income falls short, and nothing else shown makes up for it.
+
+    The test
+      The rent is $500.00 a month.
+      The standards ask for an income of 3 times that: $1,500.00 a month.
+      The household's steady income is $1,300.00 a month.
+      That is $200.00 short.
+
+    Income
+      Cedar: $1,300.00 a month.
+        Paid every two weeks: $2,400.00 over 4 paydays.
+      Acme: $3,600.00 isn't counted, because it came on fewer than 4 days.
+      Bolt: $1,200.00 isn't counted, because it seems to have stopped.
+      Cedar: $600.00 isn't counted, because it's dated outside the months under review.
+
+    Any one of these would be enough
+      Stubs or deposits that show another $200.00 a month of steady income.
+      A voucher that pays another $66.67 of the rent each month.
+
+    Papers that could help
+      Acme: stubs or deposits for at least 4 paydays.
+      Bolt: the latest stubs or deposits.
+
+    """
 }
