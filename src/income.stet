@@ -512,7 +512,7 @@ fn Ledger.measure(self, payments: [Payment], usual_lag: Int) -> (Finding, Bool) 
 
   // Pay isn't overdue while it's on its way to the bank.
   by_all = steady.measure(all, days_before(@today, max(lag, 0)), @rules, whole)
-  by_stubs = steady.measure(stubs, @today, @rules, whole, steady.extra_days_of(all, @rules))
+  by_stubs = steady.measure(stubs, @today, @rules, whole, steady.one_time_days_of(all, @rules))
 
   // Deposits are net of tax, so averaging them in could punish someone for showing more statements.
   if by_stubs.monthly() > by_all.monthly() { (by_stubs, true) } else { (by_all, false) }

@@ -40,62 +40,56 @@ pub fn has_stopped(paydays: [Paid], frequency: Frequency, today: Date, rules: Ev
 }
 
 // Takes the payments in any order. Those of one day make one payday. If they're only some of a
-// payer's, `whole` is the frequency of them all, and `extra_days` is `extra_days_of` them all.
+// payer's, `whole` and `one_time_days` come from `frequency_of` and `one_time_days_of` them all.
 pub fn measure(
   payments: [Paid],
   today: Date,
   rules: Evidence,
   whole: Frequency? = none,
-  extra_days: [Date] = [],
+  one_time_days: [Date] = [],
 ) -> Finding {
   claim result.accounts_for(cents(payments))
   claim result.keeps_to(whole)
 
   all = by_day(payments)
-  odd = find_odd(all, rules, extra_days)
-  paydays = all.filter(paid => not odd.has(paid) and not extra_days.has(paid.date))
-  extra = all.sum(paid => paid.amount) - paydays.sum(paid => paid.amount)
-
+  paydays = without_one_time(all, rules, one_time_days)
   if paydays.size < rules.min_paydays { return :too_few_paydays }
-  if counted_schedule(paydays) is some(found) {
-    return on_schedule(paydays, found, whole, extra, today, rules)
-  }
 
-  if off_cycle(paydays, rules) is some((at, found)) {
-    return on_schedule(without(paydays, at), found, whole, extra + paydays[at].amount, today, rules)
+  // The odd paydays are out already. Looking for them again could take out more than two.
+  match scheduled_pay(paydays, [:as_they_are, :without_off_cycle], rules) {
+    some(pay) => on_schedule(pay, whole, sum_of(all) - sum_of(pay.paydays), today, rules)
+    none => by_month(paydays, sum_of(all) - sum_of(paydays), today, rules)
   }
-
-  by_month(paydays, extra, today, rules)
 }
 
 // How often these payments come, even if they've stopped. It doesn't allow for early pay, which is
 // only a guess. If all the paydays but the strays fit twice a month or every two weeks, that stands
 // even if some are odd, so that no part of them counts as the other.
 pub fn frequency_of(payments: [Paid], rules: Evidence) -> Frequency? {
-  spec shown = schedule_of(without_strays(by_day(payments), rules))?.frequency
+  spec shown = schedule_as_dated(without_strays(by_day(payments), rules))?.frequency
   claim if shown == :semimonthly { result == :semimonthly }
   claim if shown == :biweekly { result == :biweekly }
 
   paydays = without_strays(by_day(payments), rules)
-  apparent = schedule_of(paydays)?.frequency
+  apparent = schedule_as_dated(paydays)?.frequency
   if apparent is some(:biweekly | :semimonthly) { return apparent }
-  if split_odd(paydays, rules) is some(split) { return schedule_of(split.others)?.frequency }
-  if apparent is not none { return apparent }
-  (_, found) = try off_cycle(paydays, rules)
-  found.frequency
+  pay = try scheduled_pay(paydays, [:without_odd, :as_they_are, :without_off_cycle], rules)
+  schedule_as_dated(pay.paydays)?.frequency
 }
 
 // The days of odd, one-time payments, which a few of these payments couldn't tell from paydays.
 // Unless it's a stray, it leaves out one that keeps the schedule, since gross pay can look odd
 // among net deposits.
-pub fn extra_days_of(payments: [Paid], rules: Evidence) -> List<Date> {
-  odd = find_odd(by_day(payments), rules)
-  var extra = odd.strays
-  if odd.split is some(split) {
-    extra += split.odd.filter(paid => obscures(by_day([paid] + copy split.others), split.frequency))
+pub fn one_time_days_of(payments: [Paid], rules: Evidence) -> List<Date> {
+  found = find_one_time(by_day(payments), rules)
+  var one_time = found.strays
+  if found.without_odd is some(pay) {
+    one_time += pay.left_out.filter(
+      paid => obscures(by_day([paid] + copy pay.paydays), pay.schedule.frequency)
+    )
   }
 
-  extra.map(paid => paid.date)
+  one_time.map(paid => paid.date)
 }
 
 // Compares two ways of dating the same payments. The second is better only if it keeps an unbroken
@@ -108,8 +102,7 @@ pub fn is_better_dating(given: [Paid], moved: [Paid], rules: Evidence) -> Bool {
 }
 
 fn spread_of(paydays: [Paid], rules: Evidence) -> Int? {
-  odd = find_odd(paydays, rules)
-  schedule.spread_if_unbroken(paydays.filter(paid => not odd.has(paid)).map(paid => paid.date))
+  schedule.spread_if_unbroken(without_one_time(paydays, rules).map(paid => paid.date))
 }
 
 // One agency may pay a couple two monthly benefits, which keep no schedule together. This returns
@@ -131,7 +124,7 @@ fn second_benefit(paydays: [Paid], rules: Evidence) -> List<Paid>? {
 
 fn is_monthly_benefit(paydays: [Paid], rules: Evidence) -> Bool {
   paydays.size >= fewest_to_keep(rules)
-    and schedule_of(paydays) == Schedule { frequency: :monthly, periods: paydays.size }
+    and schedule_as_dated(paydays) == Schedule { frequency: :monthly, periods: paydays.size }
 }
 
 fn by_day(payments: [Paid]) -> List<Paid> {
@@ -151,31 +144,132 @@ fn by_day(payments: [Paid]) -> List<Paid> {
   paydays
 }
 
-fn schedule_of(paydays: [Paid]) -> Schedule? { schedule.recognize(paydays.map(paid => paid.date)) }
+fn sum_of(paydays: [Paid]) -> Total { paydays.sum(paid => paid.amount) }
+
+fn schedule_as_dated(paydays: [Paid]) -> Schedule? {
+  schedule.recognize(paydays.map(paid => paid.date))
+}
 
 // This is for paydays whose odd ones are left out, since those can pass for early ones.
-fn counted_schedule(paydays: [Paid]) -> Schedule? {
+fn schedule_allowing_early_pay(paydays: [Paid]) -> Schedule? {
   dates = paydays.map(paid => paid.date)
   (try schedule.recognize(dates)).allowing_early_pay(dates)
 }
 
-fn without(paydays: [Paid], at: Size) -> List<Paid> { paydays[..at] + paydays[at + 1..] }
-
 // Any two dates may fit a schedule by chance, so at least three have to remain.
 fn fewest_to_keep(rules: Evidence) -> Int { max(rules.min_paydays, 3) }
 
-// The paydays that are one-time money in full.
-data Odd { strays: List<Paid>, split: Split? }
+// The ways to find paydays that keep a schedule. Every caller tries them in this order, and differs
+// only in which it tries. The last two are just for finding strays, which takes no more than
+// knowing when the pay had stopped.
+type Reading =
+  | without_odd        // One or two odd paydays hide the others' schedule, which is unbroken.
+  | as_they_are        // All of the paydays keep a schedule, though they may skip some of it.
+  | without_off_cycle  // One check of any size upsets pay that's otherwise even and unbroken.
+  | without_one_odd    // One odd payday upsets the others' schedule, and they may skip some of it.
+  | as_two_benefits    // The paydays take turns, in two unbroken monthly schedules.
 
-fn Odd.has(self, paid: Paid) -> Bool {
-  @strays.has(paid) or (@split is some(split) and split.odd.has(paid))
+// The paydays that keep a schedule, and the one or two that were left out to find it.
+data ScheduledPay { paydays: List<Paid>, schedule: Schedule, left_out: List<Paid> = [] }
+
+// Goes by the first of these readings that fits.
+fn scheduled_pay(paydays: [Paid], readings: [Reading], rules: Evidence) -> ScheduledPay? {
+  for reading in readings {
+    found = match reading {
+      :without_odd => read_without_odd(paydays, rules)
+      :as_they_are => read_as_they_are(paydays)
+      :without_off_cycle => read_without_off_cycle(paydays, rules)
+      :without_one_odd => read_without_one_odd(paydays)
+      :as_two_benefits => read_as_two_benefits(paydays, rules)
+    }
+
+    if found is not none { return found }
+  }
+
+  none
 }
 
-fn find_odd(paydays: [Paid], rules: Evidence, extra_days: [Date] = []) -> Odd {
-  rest = paydays.filter(paid => not extra_days.has(paid.date))
+fn read_without_odd(paydays: [Paid], rules: Evidence) -> ScheduledPay? {
+  (even, odd) = split_by_size(paydays)
+  if odd.size is not 1..=2 or even.size < fewest_to_keep(rules) { return none }
+  found = try schedule_allowing_early_pay(even)
+  if found.periods != even.size or not obscures(paydays, found.frequency) { return none }
+  ScheduledPay { paydays: even, schedule: found, left_out: odd }
+}
+
+fn read_as_they_are(paydays: [Paid]) -> ScheduledPay? {
+  found = try schedule_allowing_early_pay(paydays)
+  ScheduledPay { paydays, schedule: found }
+}
+
+// The check needn't be of an odd size, so it's taken to be the one that's furthest from the usual.
+fn read_without_off_cycle(paydays: [Paid], rules: Evidence) -> ScheduledPay? {
+  if paydays.size <= fewest_to_keep(rules) { return none }
+  usual = usual_amount(paydays.map(paid => paid.amount))
+  at = try paydays.find_max_by(paid => (paid.amount - usual).abs())
+  rest = paydays[..at] + paydays[at + 1..]
+  found = try schedule_as_dated(rest)
+  is_even = rest.all(paid => not is_odd(paid.amount, usual))
+  if not is_even or found.periods != rest.size or paydays[at].amount == usual { return none }
+  ScheduledPay { paydays: rest, schedule: found, left_out: [paydays[at]] }
+}
+
+fn read_without_one_odd(paydays: [Paid]) -> ScheduledPay? {
+  (even, odd) = split_by_size(paydays)
+  if odd.size != 1 or even.size < 3 { return none }
+  found = try schedule_allowing_early_pay(even)
+  ScheduledPay { paydays: even, schedule: found, left_out: odd }
+}
+
+fn read_as_two_benefits(paydays: [Paid], rules: Evidence) -> ScheduledPay? {
+  if second_benefit(paydays, rules) is none { return none }
+  ScheduledPay { paydays, schedule: Schedule { frequency: :monthly, periods: paydays.size } }
+}
+
+// The paydays of a usual size.
+pub fn even_paydays(payments: [Paid]) -> List<Paid> { split_by_size(by_day(payments)).0 }
+
+// Returns the paydays of a usual size, and the odd ones.
+fn split_by_size(paydays: [Paid]) -> (List<Paid>, List<Paid>) {
+  if paydays.size < 2 { return (paydays, []) }
+  usual = usual_amount(paydays.map(paid => paid.amount))
+  (
+    paydays.filter(paid => not is_odd(paid.amount, usual)),
+    paydays.filter(paid => is_odd(paid.amount, usual)),
+  )
+}
+
+// Under half of the usual, or over one and a half times it.
+fn is_odd(amount: Total, usual: Total) -> Bool { (amount - usual).abs() * 2 > usual }
+
+// Whether these paydays fit no schedule, or one that's at least twice as frequent as the real one.
+fn obscures(paydays: [Paid], real: Frequency) -> Bool {
+  apparent = schedule_as_dated(paydays) else return true
+  apparent.frequency.per_year >= 2 * real.per_year
+}
+
+// The paydays that are one-time money in full: the strays, and any that `without_odd` leaves out.
+data OneTime { strays: List<Paid>, without_odd: ScheduledPay? }
+
+fn OneTime.has(self, paid: Paid) -> Bool {
+  @strays.has(paid) or (@without_odd is some(pay) and pay.left_out.has(paid))
+}
+
+// The paydays on `known_days` are one-time money already.
+fn find_one_time(paydays: [Paid], rules: Evidence, known_days: [Date] = []) -> OneTime {
+  rest = paydays.filter(paid => not known_days.has(paid.date))
   strays = strays_in(rest, rules)
-  split = split_odd(paydays, rules) else split_odd(rest.filter(paid => not strays.has(paid)), rules)
-  Odd { strays, split }
+
+  // Odd paydays are judged among all the paydays first. But strays and known days can make too
+  // many odd ones there, so they're then judged without those.
+  without_odd = read_without_odd(paydays, rules)
+    else read_without_odd(rest.filter(paid => not strays.has(paid)), rules)
+  OneTime { strays, without_odd }
+}
+
+fn without_one_time(paydays: [Paid], rules: Evidence, known_days: [Date] = []) -> List<Paid> {
+  one_time = find_one_time(paydays, rules, known_days)
+  paydays.filter(paid => not one_time.has(paid) and not known_days.has(paid.date))
 }
 
 fn without_strays(paydays: [Paid], rules: Evidence) -> List<Paid> {
@@ -188,113 +282,57 @@ fn without_strays(paydays: [Paid], rules: Evidence) -> List<Paid> {
 fn strays_in(paydays: [Paid], rules: Evidence) -> List<Paid> {
   if paydays.size <= 3 { return [] }
   usual = usual_amount(paydays.map(paid => paid.amount))
-  for (before, after) in [(2, 0), (1, 1), (0, 2), (1, 0), (0, 1)] {
-    end = paydays.size - after
-    (early, others, late) = (paydays[..before], paydays[before..end], paydays[end..])
-    strays = early + late
-    if others.size < 3 or not strays.all(paid => is_odd(paid.amount, usual)) { continue }
-    pay = scheduled_pay(others, rules) else continue
 
-    // One payment must never restart pay, but two are strays only if all the others keep to it.
-    if strays.size == 2 and pay.paydays.size < others.size { continue }
-    if has_stopped(early, pay.frequency, others[0].date, rules)
-        and late.all(paid => has_stopped(pay.paydays, pay.frequency, paid.date, rules)) {
-      return strays
+  // Two are tried before one, or the second could stay among the others, where its gap would pass
+  // for skipped paydays. Between choices of as many strays, the earliest only breaks the tie.
+  for count in [2, 1] {
+    for before in reverse 0..=count {
+      end = paydays.size - (count - before)
+      (early, others, late) = (paydays[..before], paydays[before..end], paydays[end..])
+      strays = early + late
+      if strays.all(paid => is_odd(paid.amount, usual))
+          and are_cut_off(early, others, late, rules) {
+        return strays
+      }
     }
   }
 
   []
 }
 
-data ScheduledPay { paydays: List<Paid>, frequency: Frequency }
+// Whether the others keep a schedule, by which pay stops after `early` and again before `late`.
+fn are_cut_off(early: [Paid], others: [Paid], late: [Paid], rules: Evidence) -> Bool {
+  if others.size < 3 { return false }
+  pay = scheduled_pay(others, Reading.all, rules) else return false
 
-// The paydays that keep a schedule, in any of the ways that pay may. They may also skip some of it
-// beside one odd payday.
-fn scheduled_pay(paydays: [Paid], rules: Evidence) -> ScheduledPay? {
-  even = even_paydays(paydays)
-  if split_odd(paydays, rules) is some(split) {
-    ScheduledPay { paydays: split.others, frequency: split.frequency }
-  } else if counted_schedule(paydays) is some(found) {
-    ScheduledPay { paydays, frequency: found.frequency }
-  } else if off_cycle(paydays, rules) is some((at, found)) {
-    ScheduledPay { paydays: without(paydays, at), frequency: found.frequency }
-  } else if even.size >= max(paydays.size - 1, 3) and counted_schedule(even) is some(found) {
-    ScheduledPay { paydays: even, frequency: found.frequency }
-  } else if second_benefit(paydays, rules) is not none {
-    ScheduledPay { paydays, frequency: :monthly }
-  } else {
-    none
-  }
+  // One payment must never restart pay, but two are strays only if all the others keep to it.
+  if early.size + late.size == 2 and not pay.left_out.is_empty() { return false }
+  frequency = pay.schedule.frequency
+  has_stopped(early, frequency, others[0].date, rules)
+    and late.all(paid => has_stopped(pay.paydays, frequency, paid.date, rules))
 }
 
-// The others come at this frequency, with none skipped.
-data Split { odd: List<Paid>, others: List<Paid>, frequency: Frequency }
-
-// Finds one or two paydays of an odd size that hide how often the others come.
-fn split_odd(paydays: [Paid], rules: Evidence) -> Split? {
-  if paydays.size <= fewest_to_keep(rules) { return none }
-  usual = usual_amount(paydays.map(paid => paid.amount))
-  odd = paydays.filter(paid => is_odd(paid.amount, usual))
-  others = paydays.filter(paid => not is_odd(paid.amount, usual))
-  if odd.size is not 1..=2 or others.size < fewest_to_keep(rules) { return none }
-  found = try counted_schedule(others)
-  if found.periods != others.size or not obscures(paydays, found.frequency) { return none }
-  Split { odd, others, frequency: found.frequency }
-}
-
-// The paydays of a usual size.
-pub fn even_paydays(payments: [Paid]) -> List<Paid> {
-  paydays = by_day(payments)
-  if paydays.size < 2 { return paydays }
-  usual = usual_amount(paydays.map(paid => paid.amount))
-  paydays.filter(paid => not is_odd(paid.amount, usual))
-}
-
-// Under half of the usual, or over one and a half times it.
-fn is_odd(amount: Total, usual: Total) -> Bool { (amount - usual).abs() * 2 > usual }
-
-// Whether these paydays fit no schedule, or one that's at least twice as frequent as the real one.
-fn obscures(paydays: [Paid], real: Frequency) -> Bool {
-  apparent = schedule_of(paydays) else return true
-  apparent.frequency.per_year >= 2 * real.per_year
-}
-
-// Finds one extra payment, which needn't be of an odd size, among even pay that otherwise never
-// misses its schedule.
-fn off_cycle(paydays: [Paid], rules: Evidence) -> (Size, Schedule)? {
-  if paydays.size <= fewest_to_keep(rules) { return none }
-  usual = usual_amount(paydays.map(paid => paid.amount))
-  at = try paydays.find_max_by(paid => (paid.amount - usual).abs())
-  rest = without(paydays, at)
-  found = try schedule_of(rest)
-  is_even = rest.all(paid => not is_odd(paid.amount, usual))
-  if is_even and found.periods == rest.size and paydays[at].amount != usual {
-    (at, found)
-  } else {
-    none
-  }
-}
-
+// `one_time` is the money on the days that were left out, here and in `by_month`.
 fn on_schedule(
-  paydays: [Paid],
-  apparent: Schedule,
+  pay: ScheduledPay,
   whole: Frequency?,
-  extra: Total,
+  one_time: Total,
   today: Date,
   rules: Evidence,
 ) -> Finding {
-  claim result.accounts_for(cents(paydays) + extra.units)
+  claim result.accounts_for(cents(pay.paydays) + one_time.units)
   claim result.keeps_to(whole)
 
-  found = apparent.as_part_of(whole, paydays.map(paid => paid.date))
+  paydays = pay.paydays
+  found = pay.schedule.as_part_of(whole, paydays.map(paid => paid.date))
   if has_stopped(paydays, found.frequency, today, rules) { return :stopped }
   regular = average(paydays.map(paid => paid.amount), found.frequency, found.periods, rules)
-  :steady(Average { ..regular, one_time: regular.one_time + extra })
+  :steady(Average { ..regular, one_time: regular.one_time + one_time })
 }
 
 // Irregular pay is averaged over every month since it began, counting back from today.
-fn by_month(paydays: [Paid], extra: Total, today: Date, rules: Evidence) -> Finding {
-  claim result.accounts_for(cents(paydays) + extra.units)
+fn by_month(paydays: [Paid], one_time: Total, today: Date, rules: Evidence) -> Finding {
+  claim result.accounts_for(cents(paydays) + one_time.units)
   claim if result is :steady(found) { found.frequency is none }
 
   if has_stopped(paydays, :monthly, today, rules) { return :stopped }
@@ -304,7 +342,7 @@ fn by_month(paydays: [Paid], extra: Total, today: Date, rules: Evidence) -> Find
   prove every at, month in in_months { months[at].units == cents(month) }
   if months.size < rules.irregular_months { return :too_few_months }
   regular = average(months, none, paydays[0].date.months_until(today) + 1, rules)
-  :steady(Average { ..regular, one_time: regular.one_time + extra })
+  :steady(Average { ..regular, one_time: regular.one_time + one_time })
 }
 
 fn average(amounts: [Total], frequency: Frequency?, periods: Int, rules: Evidence) -> Average {

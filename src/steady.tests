@@ -208,7 +208,7 @@ test "a stray has no say in whether pay comes twice a month or every two weeks" 
     amount: if days == 89 { 15 } else { 1200 },
   })
 
-  expect schedule_of(paydays)?.frequency == :semimonthly
+  expect schedule_as_dated(paydays)?.frequency == :semimonthly
   expect frequency_of(paydays, Evidence {}) == :biweekly
 }
 
