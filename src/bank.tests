@@ -1,6 +1,6 @@
 import ./application { Person }
 import ./samples {
-  ago, deposit, gift, household, income_only, letter_for, statement, stub, today, transfer,
+  deposit, gift, household, income_only, letter_for, statement, stub, today, transfer,
 }
 
 fn savings_of(statements: [Statement], new_money_days: Days = 0) -> Savings {

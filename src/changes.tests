@@ -1,36 +1,24 @@
 // The owner's own cases of income that's starting or ending, with the whole letter.
-import ./application { Application, Deposit, Ending, Offer, Person, Stub, Voucher }
-import ./letter
-import ./money { Usd }
-import ./report
-import ./samples { date, deposit, every_way, income_only, statement, stub, today }
-import ./schedule { Cadence, Frequency }
-import ./standards { ExtraDeposit, Standards }
-
-fn letter_for(rules: Standards, application: Application) -> Text {
-  letter.write(report.review(rules, application))
+import ./application { Application, Deposit, Person, Voucher }
+import ./samples {
+  biweekly_stubs, date, deposit, ending, every_way, income_only, letter_for, offer, statement, stub,
+  today,
 }
+import ./standards { ExtraDeposit, Standards }
 
 fn in_february(applicants: [Person]) -> Application {
   Application { date: today(), lease_start: date("2027-02-01"), rent: 1400, applicants }
 }
-
-fn acme(days_ago: [Int]) -> List<Stub> { days_ago.map(days => stub(days, 1200, 961.18)) }
-
-fn offer(payer: Str, gross: Usd, frequency: Frequency, first_payday: Str) -> Offer {
-  Offer { payer, gross, frequency: Cadence(frequency), first_payday: date(first_payday) }
-}
-
-fn ending(payer: Str, last_day: Str) -> Ending { Ending { payer, last_day: date(last_day) } }
 
 test "someone who has changed jobs is credited with just the new one" {
   deposits = [21, 35, 49].map(days => deposit(days, 961.18, "ACME PAYROLL"))
     + [0, 7, 14].map(days => deposit(days, 520, "BOLT PAYROLL"))
   ann = Person {
     name: "Ann",
-    stubs: acme([21, 35, 49]) + [0, 7, 14].map(days => stub(days, 650, 520, "Bolt")),
+    stubs: biweekly_stubs(net: 961.18, days_ago: 21)
+      + [0, 7, 14].map(days => stub(days, 650, 520, "Bolt")),
     statements: [statement("1", deposits, 500)],
-    endings: [ending("Acme", "2026-12-18")],
+    endings: [ending("Acme", date("2026-12-18"))],
   }
 
   rules = Standards { ..every_way, extra_deposit: ExtraDeposit { income_multiple: 2.5, months: 1 } }
@@ -67,10 +55,14 @@ test "offers count for a job with two stubs, and for one that hasn't begun" {
     name: "Ann",
     stubs: [7, 14].map(days => stub(days, 650, 520, "Bolt LLC")),
     statements: [statement("1", [7, 14].map(days => deposit(days, 520, "ADP WAGES")), 500)],
-    offers: [offer("Bolt", 650, :weekly, "2026-12-25")],
+    offers: [offer("Bolt", date("2026-12-25"), :weekly, 650)],
   }
 
-  bo = Person { name: "Bo", offers: [offer("County Schools", 1000, :semimonthly, "2027-03-03")] }
+  bo = Person {
+    name: "Bo",
+    offers: [offer("County Schools", date("2027-03-03"), :semimonthly, 1000)],
+  }
+
   rules = Standards { ..income_only, offer_days: 30 }
   application = Application { ..in_february([ann, bo]), rent: 1700 }
   expect letter_for(rules, application) == """
@@ -107,12 +99,12 @@ test "offers that are paid, overdue or too late don't count" {
     stubs: [stub(3, 300, 250, "Elm Cafe")],
     statements: [statement("1", deposits, 500)],
     offers: [
-      offer("Bolt", 650, :weekly, "2027-03-04"),
-      offer("SSA", 1500, :monthly, "2026-01-03"),
-      offer("Cedar", 800, :biweekly, "2026-12-28"),
-      offer("Delta", 500, :biweekly, "2026-12-29"),
+      offer("Bolt", date("2027-03-04"), :weekly, 650),
+      offer("SSA", date("2026-01-03"), :monthly, 1500),
+      offer("Cedar", date("2026-12-28"), :biweekly, 800),
+      offer("Delta", date("2026-12-29"), :biweekly, 500),
     ],
-    endings: [ending("Acme Stores", "2026-12-31")],
+    endings: [ending("Acme Stores", date("2026-12-31"))],
   }
 
   rules = Standards { ..income_only, offer_days: 30 }
@@ -157,8 +149,8 @@ test "offers that are paid, overdue or too late don't count" {
 test "jobs and vouchers have to last through the cutoff" {
   ann = Person {
     name: "Ann",
-    stubs: acme([0, 14, 28]) + [1, 8, 15].map(days => stub(days, 400, 340, "Bolt")),
-    endings: [ending("Acme Inc.", "2027-05-01"), ending("Bolt", "2027-05-02")],
+    stubs: biweekly_stubs(net: 961.18) + [1, 8, 15].map(days => stub(days, 400, 340, "Bolt")),
+    endings: [ending("Acme Inc.", date("2027-05-01")), ending("Bolt", date("2027-05-02"))],
   }
 
   vouchers = [
@@ -201,12 +193,12 @@ test "one guarantor is retiring, and another is starting work" {
   cy = Person {
     name: "Cy",
     stubs: [8, 39, 70].map(days => stub(days, 7400, 5310.22, "County Schools")),
-    offers: [offer("State Pension", 4100, :monthly, "2027-02-26")],
-    endings: [ending("County Schools", "2027-01-29")],
+    offers: [offer("State Pension", date("2027-02-26"), :monthly, 4100)],
+    endings: [ending("County Schools", date("2027-01-29"))],
   }
 
-  di = Person { name: "Di", offers: [offer("Harbor Bank", 3250, :biweekly, "2027-01-15")] }
-  ann = Person { name: "Ann", stubs: acme([0, 14, 28]) }
+  di = Person { name: "Di", offers: [offer("Harbor Bank", date("2027-01-15"), :biweekly, 3250)] }
+  ann = Person { name: "Ann", stubs: biweekly_stubs(net: 961.18) }
   rules = Standards { ..income_only, guarantor_multiple: 5, offer_days: 30, must_last_days: 90 }
   application = Application { ..in_february([ann]), guarantors: [cy, di] }
   expect letter_for(rules, application) == """
@@ -245,12 +237,12 @@ test "one guarantor is retiring, and another is starting work" {
 test "a raise counts, and a seasonal job doesn't" {
   ann = Person {
     name: "Ann",
-    stubs: acme([0, 14, 28]),
+    stubs: biweekly_stubs(net: 961.18),
     offers: [
-      offer("Acme", 1500, :biweekly, "2027-01-22"),
-      offer("Tax Helpers", 300, :weekly, "2027-01-29"),
+      offer("Acme", date("2027-01-22"), :biweekly, 1500),
+      offer("Tax Helpers", date("2027-01-29"), :weekly, 300),
     ],
-    endings: [ending("Acme", "2027-01-15"), ending("Tax Helpers", "2027-04-15")],
+    endings: [ending("Acme", date("2027-01-15")), ending("Tax Helpers", date("2027-04-15"))],
   }
 
   bo = Person { name: "Bo", stubs: [1, 15, 29].map(days => stub(days, 600, 500)) }
@@ -279,8 +271,8 @@ test "a raise counts, and a seasonal job doesn't" {
 }
 
 test "an offer doesn't count unless the standards take offers" {
-  offers = [offer("Acme Inc.", 1200, :biweekly, "2026-12-25")]
-  ann = Person { name: "Ann", stubs: acme([0, 14]), offers }
+  offers = [offer("Acme Inc.", date("2026-12-25"), :biweekly, 1200)]
+  ann = Person { name: "Ann", stubs: biweekly_stubs(2, net: 961.18), offers }
   rules = income_only
   application = Application { date: today(), rent: 800, applicants: [ann] }
   expect letter_for(rules, application) == """

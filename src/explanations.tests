@@ -1,13 +1,14 @@
 // The owner's own cases, with what the letter says from "Income" on.
 import ./application { Application, Deposit, Person, Stub }
-import ./letter
 import ./money { Usd }
-import ./report
-import ./samples { date, deposit, income_only, statement, stub, today }
+import ./samples {
+  biweekly_deposits, biweekly_stubs, date, deposit, household, income_only, letter_for,
+  monthly_deposits, statement, stub,
+}
 import ./standards { Standards }
 
 fn explain(verdict: Str, application: Application, lists_payments: Bool = false) -> Text {
-  text = letter.write(report.review(income_only, application), lists_payments)
+  text = letter_for(income_only, application, lists_payments)
   expect text.contains("Decision: {verdict}.")
   text[text.find_bytes("Income\n") else panic("each case has an income")..]
 }
@@ -16,27 +17,17 @@ fn explain_decline(application: Application, lists_payments: Bool = false) -> Te
   explain("decline", application, lists_payments)
 }
 
-fn household(applicants: [Person], rent: Usd = 1400) -> Application {
-  Application { date: today(), rent, applicants }
-}
-
 // Ann has three stubs, two weeks apart, and one account.
 fn ann(deposits: [Deposit], days_ago: Int = 0, employer: Str = "Acme Inc.") -> Person {
-  stubs: List<Stub> = [0, 14, 28].map(days => stub(days_ago + days, 1200, 961.18, employer))
+  stubs = biweekly_stubs(3, 1200, 961.18, employer, days_ago)
   Person { name: "Ann", stubs, statements: [statement("1", deposits)] }
 }
 
-fn biweekly(amount: Usd, from: Str, days_ago: Int = 0, count: Size = 3) -> List<Deposit> {
-  List.filled_by(count, n => deposit(days_ago + n * 14, amount, from))
-}
-
-fn monthly(amount: Usd, from: Str) -> List<Deposit> {
-  [1, 32, 62].map(days => deposit(days, amount, from))
-}
-
 test "part of each check goes to an account that isn't shown" {
-  applicant =
-    ann(biweekly(861.18, "RIVERSIDE MEDICA PAYROLL"), employer: "Riverside Medical Center")
+  applicant = ann(
+    biweekly_deposits(3, 861.18, "RIVERSIDE MEDICA PAYROLL"),
+    employer: "Riverside Medical Center",
+  )
   expect explain_decline(household([applicant]), lists_payments: true) == """
     Income
       Riverside Medical Center: $2,600.00 a month.
@@ -56,8 +47,8 @@ test "part of each check goes to an account that isn't shown" {
 }
 
 test "two banks credit split pay on different days" {
-  var applicant = ann(biweekly(861.18, "ADP WAGES", days_ago: 2))
-  applicant.statements.push(statement("2", biweekly(100, "DIRECT DEP")))
+  var applicant = ann(biweekly_deposits(3, 861.18, "ADP WAGES", days_ago: 2))
+  applicant.statements.push(statement("2", biweekly_deposits(3, 100, "DIRECT DEP")))
   expect explain_decline(household([applicant]), lists_payments: true) == """
     Income
       Acme Inc.: $2,600.00 a month.
@@ -78,7 +69,7 @@ test "two banks credit split pay on different days" {
 }
 
 test "cash is taken back from a paper check" {
-  applicant = ann(biweekly(921.18, "BRANCH DEPOSIT"), days_ago: 4)
+  applicant = ann(biweekly_deposits(3, 921.18, "BRANCH DEPOSIT"), days_ago: 4)
   expect explain_decline(household([applicant]), lists_payments: true) == """
     Income
       Acme Inc.: $2,600.00 a month.
@@ -98,7 +89,7 @@ test "cash is taken back from a paper check" {
 }
 
 test "a guessed payer's other deposits join the job" {
-  applicant = ann(biweekly(861.18, "ADP WAGES", count: 9), days_ago: 14)
+  applicant = ann(biweekly_deposits(9, 861.18, "ADP WAGES"), days_ago: 14)
   expect explain_decline(household([applicant])) == """
     Income
       Acme Inc.: $2,600.00 a month.
@@ -117,8 +108,13 @@ test "a guessed payer's other deposits join the job" {
 }
 
 test "income that doesn't fit in the net pay, or that's marked, stays separate" {
-  pension = monthly(90, "PENSION").map(each => Deposit { ..each, not_wages: true })
-  applicant = ann(biweekly(861.18, "ADP WAGES") + monthly(100.01, "CHILD SUPPORT") + pension)
+  pension =
+    monthly_deposits(90, "PENSION", days_ago: 1).map(each => Deposit { ..each, not_wages: true })
+  applicant = ann(
+    biweekly_deposits(3, 861.18, "ADP WAGES")
+      + monthly_deposits(100.01, "CHILD SUPPORT", days_ago: 1)
+      + pension
+  )
   expect explain_decline(household([applicant])) == """
     Income
       Acme Inc.: $2,600.00 a month.
@@ -141,7 +137,11 @@ test "income that doesn't fit in the net pay, or that's marked, stays separate" 
 }
 
 test "a stub doesn't guess at another person's account" {
-  bo = Person { name: "Bo", statements: [statement("2", monthly(800, "PENSION"))] }
+  bo = Person {
+    name: "Bo",
+    statements: [statement("2", monthly_deposits(800, "PENSION", days_ago: 1))],
+  }
+
   expect explain_decline(household([Person { ..ann([]), statements: [] }, bo])) == """
     Income
       Acme Inc.: $2,600.00 a month.
@@ -160,8 +160,10 @@ test "a stub doesn't guess at another person's account" {
 }
 
 test "a job with an exact match makes no guess" {
-  applicant =
-    ann(biweekly(961.18, "ADP WAGES", days_ago: 14, count: 2) + monthly(400, "CHILD SUPPORT"))
+  applicant = ann(
+    biweekly_deposits(2, 961.18, "ADP WAGES", days_ago: 14)
+      + monthly_deposits(400, "CHILD SUPPORT", days_ago: 1)
+  )
   expect explain_decline(household([applicant])) == """
     Income
       Acme Inc.: $2,600.00 a month.
@@ -207,7 +209,7 @@ test "stubs that look two weeks apart count twice a month if the deposits show t
 fn with_stubs(stubs: [Stub]) -> Person { Person { name: "Ann", stubs } }
 
 test "repaid expenses don't make biweekly pay weekly" {
-  applicant = ann(biweekly(961.18, "ACME PAYROLL") + [deposit(21, 45, "ACME PAYROLL")])
+  applicant = ann(biweekly_deposits(3, 961.18, "ACME PAYROLL") + [deposit(21, 45, "ACME PAYROLL")])
   expect explain_decline(household([applicant], rent: 1000)) == """
     Income
       Acme Inc.: $2,600.00 a month.
@@ -272,7 +274,7 @@ test "an extra payment doesn't make a monthly pension twice a month" {
 
 test "two payments under half the usual are both one-time money" {
   extras = [deposit(21, 45, "ACME PAYROLL"), deposit(7, 599.99, "ACME PAYROLL")]
-  applicant = ann(biweekly(961.18, "ACME PAYROLL") + extras)
+  applicant = ann(biweekly_deposits(3, 961.18, "ACME PAYROLL") + extras)
   expect explain_decline(household([applicant], rent: 1000)) == """
     Income
       Acme Inc.: $2,600.00 a month.
@@ -314,7 +316,7 @@ test "a small check that keeps the schedule is a payday" {
 
 test "weekly checks that are banked two at a time count once" {
   stubs = List.filled_by(6, week => stub(week * 7, 600, 480))
-  applicant = Person { ..ann(biweekly(960, "BRANCH DEPOSIT")), stubs }
+  applicant = Person { ..ann(biweekly_deposits(3, 960, "BRANCH DEPOSIT")), stubs }
   expect explain_decline(household([applicant])) == """
     Income
       Acme Inc.: $2,600.00 a month.
@@ -328,7 +330,7 @@ test "weekly checks that are banked two at a time count once" {
 }
 
 test "a couple's checks in one deposit count once" {
-  applicant = ann(biweekly(1543.53, "BRANCH DEPOSIT"), days_ago: 1)
+  applicant = ann(biweekly_deposits(3, 1543.53, "BRANCH DEPOSIT"), days_ago: 1)
   stubs = [0, 14, 28].map(days => stub(days, 700, 582.35, "Bolt Cleaning"))
   expect explain_decline(household([applicant, Person { ..applicant, name: "Bo", stubs }])) == """
     Income
@@ -346,14 +348,13 @@ test "a couple's checks in one deposit count once" {
 
 test "a guarantor's pension in a shared account isn't the household's" {
   pension = [5, 36, 66].map(days => deposit(days, 2000, "STATE PENSION"))
-  applicant = ann(biweekly(961.18, "ACME PAYROLL") + pension)
+  applicant = ann(biweekly_deposits(3, 961.18, "ACME PAYROLL") + pension)
   application = Application {
     ..household([applicant]),
     guarantors: [Person { name: "Gus", statements: applicant.statements }],
   }
 
-  text =
-    letter.write(report.review(Standards { ..income_only, guarantor_multiple: 5 }, application))
+  text = letter_for(Standards { ..income_only, guarantor_multiple: 5 }, application)
   expect text.contains("Decision: decline.")
   expect text.ends_with("""
     Income
@@ -436,7 +437,8 @@ test "a month's name doesn't split a pension, or hide an employer" {
     deposit(36, 1500, "STATE PENSION DEC 3"),
     deposit(5, 1500, "STATE PENSION 03 JAN"),
   ]
-  applicant = ann(pension + biweekly(1006.18, "MAY TRUCKING PAYROLL"), employer: "May Trucking")
+  applicant =
+    ann(pension + biweekly_deposits(3, 1006.18, "MAY TRUCKING PAYROLL"), employer: "May Trucking")
   expect explain("accept", household([applicant], rent: 1300)) == """
     Income
       May Trucking: $2,600.00 a month.
@@ -467,7 +469,7 @@ test "stubs that begin a week before their deposits don't make pay seem to have 
 test "a bonus that's marked on its stub and on its deposit doesn't hide a paycheck" {
   marked = Deposit { ..deposit(28, 1400, "ACME PAYROLL"), one_time: true }
   applicant = Person {
-    ..ann(biweekly(900, "ACME PAYROLL", count: 6) + [marked]),
+    ..ann(biweekly_deposits(6, 900, "ACME PAYROLL") + [marked]),
     stubs: [Stub { ..stub(29, 2000, 1400), bonus: 2000 }],
   }
 

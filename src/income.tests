@@ -1,16 +1,8 @@
-import ./application { Deposit, Stub }
-import ./money { Usd }
-import ./samples { ago, deposit, payday, statement, stub, today }
-import ./schedule { Frequency }
+import ./application { Stub }
+import ./samples { ago, biweekly_deposits, biweekly_stubs, deposit, payday, statement, stub, today }
 
 fn income_of(stubs: [Stub], deposits: [Deposit]) -> Income {
   assess([Papers { stubs, statements: [statement("1", deposits)] }], today(), Evidence {})
-}
-
-fn biweekly_stubs(count: Size) -> List<Stub> { List.filled_by(count, n => stub(n * 14, 1200, 900)) }
-
-fn biweekly_deposits(count: Size) -> List<Deposit> {
-  List.filled_by(count, n => deposit(n * 14, 900, "ADP WAGES 7700{n}"))
 }
 
 test "pay counts once, at gross if there are stubs" {
@@ -393,16 +385,12 @@ test "marking extra payments keeps any number of them, of any size, from mislead
     == 1950
 }
 
-fn acme_deposits(amounts: [Usd]) -> List<Deposit> {
-  List.filled_by(amounts.size, n => deposit(n * 14, amounts[n], "Acme"))
-}
-
 fn bonus_stub(days_ago: Int, gross: Usd, net: Usd) -> Stub {
   Stub { ..stub(days_ago, gross, net), bonus: gross }
 }
 
 test "a bonus with no deposit doesn't hide the paycheck of the next day" {
-  deposits = acme_deposits([900, 900, 900, 900, 900, 900])
+  deposits = biweekly_deposits(6, 900, "Acme")
   found = income_of([bonus_stub(29, 100, 80)], deposits)
   expect found.monthly == 1950 and income_of([], deposits).monthly == 1950
   expect found.set_aside.map(item => (item.amount, item.reason)) == [(100, :bonus)]
@@ -417,7 +405,7 @@ test "marked bonuses that are smaller than the paychecks change no income, on an
   has_stub: [Bool; 6],
 ) {
   for banked in [Usd(961.18), 861.18] {
-    var stubs = List<Stub>(), deposits = acme_deposits(List.filled(6, banked))
+    var stubs = List<Stub>(), deposits = biweekly_deposits(6, banked, "Acme")
     for n, is_shown in has_stub {
       if is_shown { stubs.push(stub(n * 14, 1200, 961.18)) }
     }
@@ -444,10 +432,12 @@ test "marked bonuses that are smaller than the paychecks change no income, on an
 
 test "a deposit that may hold some of a bonus isn't taken for a paycheck" {
   bonuses = [bonus_stub(28, 100, 80), bonus_stub(42, 100, 80)]
-  expect income_of(bonuses, acme_deposits([900, 900, 980, 980, 900, 900])).monthly == 1300
+  var deposits = biweekly_deposits(6, 900, "Acme")
+  for at in [2, 3] { deposits[at].amount = 980 }
+  expect income_of(bonuses, deposits).monthly == 1300
 
   // The same $50 of every check is banked here.
-  saved = acme_deposits([50, 50, 50])
+  saved = biweekly_deposits(3, 50, "Acme")
   expect income_of([bonus_stub(7, 100, 80)], saved + [deposit(7, 50, "Acme")]).monthly == 108.33
 }
 
@@ -856,7 +846,7 @@ test "a bonus that's marked twice takes no other deposit, whatever its size and 
     if is_shown { stubs.push(stub(n * 14, 1200, 900)) }
   }
 
-  deposits = (if is_named { acme_deposits(List.filled(6, Usd(900))) } else { biweekly_deposits(6) })
+  deposits = (if is_named { biweekly_deposits(6, 900, "Acme") } else { biweekly_deposits(6) })
     + [8, 38, 68].map(days => deposit(days, 300, "Pension"))
   expected = income_of(stubs, deposits).sources
   for net in bonus_nets {
@@ -877,14 +867,14 @@ test "a marked deposit is a bonus's only if it's one-time, to the cent and near 
     (29, 1400, false, 1625),
   )
   marked = Deposit { ..deposit(days_ago, amount, "Acme"), one_time, transfer: not one_time }
-  deposits = acme_deposits([900, 900, 900, 900, 900, 900]) + [marked]
+  deposits = biweekly_deposits(6, 900, "Acme") + [marked]
   expect income_of([bonus_stub(29, 2000, 1400)], deposits).monthly == monthly
 }
 
 test "of two equal bonuses with one marked deposit, neither hides a paycheck or counts as one" {
   bonuses = [bonus_stub(29, 2000, 800), bonus_stub(30, 2000, 800)]
   banked = deposit(28, 800, "Acme")
-  deposits = acme_deposits([900, 900, 900, 900, 900, 900]) + [Deposit { ..banked, one_time: true }]
+  deposits = biweekly_deposits(6, 900, "Acme") + [Deposit { ..banked, one_time: true }]
   expect income_of(bonuses, deposits).monthly == 1950
   expect income_of(bonuses, deposits + [banked]).monthly == 1950
 }

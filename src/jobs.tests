@@ -1,6 +1,4 @@
 import ./application { Deposit, Person }
-import ./bank
-import ./money { Usd }
 import ./samples { ago, deposit, household, income_only, letter_for, statement, stub }
 
 fn credit(days_ago: Int, amount: Usd, from: Str, account: Size = 0) -> Credit {

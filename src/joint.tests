@@ -1,12 +1,6 @@
 import ./application { Deposit, Stub }
 import ./income
-import ./money { Usd }
-import ./samples { deposit, statement, stub, today }
-import ./standards { Evidence }
-
-fn biweekly(amount: Usd, from: Str) -> List<Deposit> {
-  [0, 14, 28].map(days => deposit(days, amount, from))
-}
+import ./samples { biweekly_deposits, deposit, statement, stub, today }
 
 fn holder(deposits: [Deposit]) -> Papers { Papers { statements: [statement("Joint", deposits)] } }
 
@@ -26,29 +20,37 @@ fn income_beside(papers: Papers, other: Papers, role: Role = :guarantor) -> inco
 }
 
 test "another holder's pay is found even if their statement words it differently" {
-  found = income_beside(holder(biweekly(900, "Wages")), cy(biweekly(900, "ADP")), each(Role.all))
+  found = income_beside(
+    holder(biweekly_deposits(3, 900, "Wages")),
+    cy(biweekly_deposits(3, 900, "ADP")),
+    each(Role.all),
+  )
   expect found.sources == [] and found.set_aside.count(item => item.reason is :someone_elses) == 3
 }
 
 test "an equal deposit from another payer is left alone" {
-  deposits = biweekly(900, "ACME") + biweekly(900, each("A Pension", "Support"))
+  deposits =
+    biweekly_deposits(3, 900, "ACME") + biweekly_deposits(3, 900, each("A Pension", "Support"))
   expect income_beside(holder(deposits), cy(deposits)).sources.map(source => source.payer)
     == [deposits[3].from]
 }
 
 test "a guess at another holder's pay can be answered by marking the deposits" {
   not_wages = each(false, true)
-  deposits = biweekly(600, "Support").map(each => Deposit { ..each, not_wages })
+  deposits = biweekly_deposits(3, 600, "Support").map(each => Deposit { ..each, not_wages })
   expect income_beside(holder(deposits), cy(deposits)).monthly == if not_wages { 1300 } else { 0 }
 }
 
 test "nothing is taken from an account that the other holder didn't hand in" {
-  ann = Papers { statements: [statement("Joint", []), statement("Own", biweekly(900, "ACME"))] }
+  ann = Papers {
+    statements: [statement("Joint", []), statement("Own", biweekly_deposits(3, 900, "ACME"))],
+  }
+
   expect income_beside(ann, cy([]), each(Role.all)).monthly == 1950
 }
 
 test "a deposit that either holder could have earned counts for neither" {
-  deposits = biweekly(900, "ADP") + [deposit(0, 400, "ADP")]
+  deposits = biweekly_deposits(3, 900, "ADP") + [deposit(0, 400, "ADP")]
   ann = Papers { ..holder(deposits), stubs: [stub(0, 500, 400, "Bolt")] }
   for found in [income_beside(ann, cy(deposits)), income_beside(cy(deposits), ann)] {
     expect found.set_aside.map(item => item.reason) == [:unclear_job, :unclear_job, :someone_elses]
@@ -56,7 +58,7 @@ test "a deposit that either holder could have earned counts for neither" {
 }
 
 test "income that's on nobody's stub counts for a guarantor, and not for the household" {
-  deposits = biweekly(900, "ACME") + biweekly(600, "Pension")
+  deposits = biweekly_deposits(3, 900, "ACME") + biweekly_deposits(3, 600, "Pension")
   expect income_beside(holder(deposits), cy(deposits)).monthly == 1300
   expect income_beside(cy(deposits), holder(deposits)).monthly == 3466.66
   expect income_beside(holder(deposits), cy(deposits), :household).monthly == 0
@@ -103,7 +105,8 @@ test "a guarantor who gives up a paycheck or a transfer doesn't give up an equal
 }
 
 test "another holder's bonus that's marked twice takes nothing else in the account" {
-  deposits = biweekly(600, "Pension") + [Deposit { ..deposit(0, 900, "ADP"), one_time: true }]
+  deposits =
+    biweekly_deposits(3, 600, "Pension") + [Deposit { ..deposit(0, 900, "ADP"), one_time: true }]
   other = Papers { ..holder(deposits), stubs: [Stub { ..stub(0, 1200, 900), bonus: 1200 }] }
   expect income_beside(holder(deposits), other).monthly == 1300
 }

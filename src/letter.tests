@@ -1,24 +1,20 @@
 import ./application { Application, Deposit, Person, Stub, Voucher }
-import ./samples { ago, date, deposit, every_way, gift, salaried, statement, stub, today }
+import ./samples {
+  ago, date, deposit, every_way, gift, household, letter_for, salaried, statement, stub, today,
+}
 import ./standards { Standards }
 
-fn letter_for(applicant: Person, guarantors: List<Person> = []) -> Text {
+// The voucher leaves $1,000 to pay.
+fn letter_with_voucher(applicant: Person, guarantors: [Person] = []) -> Text {
   vouchers = [Voucher { monthly: 400 }]
-  application = Application {
-    date: today(),
-    rent: 1400,
-    vouchers,
-    applicants: [applicant],
-    guarantors,
-  }
-
-  write(report.review(every_way, application), lists_payments: true)
+  application = Application { ..household([applicant], 1400, guarantors), vouchers }
+  letter_for(every_way, application, lists_payments: true)
 }
 
 test "a decline shows its arithmetic, and each alternative" {
   deposits = [deposit(7, 2000, "ADP"), deposit(38, 1999.99, "ADP"), deposit(9, 75, "Rides")]
   applicant = Person { ..salaried("Ann", 2000), statements: [statement("1", deposits, 1200)] }
-  expect letter_for(applicant) == """
+  expect letter_with_voucher(applicant) == """
     Application of Ann, reviewed on 2027-01-08
 
     Decision: decline. Income falls short, and nothing else shown makes up for it.
@@ -55,20 +51,21 @@ test "a decline shows its arithmetic, and each alternative" {
 }
 
 test "the conditions name just the guarantors who qualify" {
-  text = letter_for(salaried("Ann", 2500), [salaried("Cy", 4999.99), salaried("Di", 5000)])
+  text = letter_with_voucher(salaried("Ann", 2500), [salaried("Cy", 4999.99), salaried("Di", 5000)])
   expect text.contains(
     "these:\n  Di signs as guarantor.\n  The household pays an extra deposit of $2,000.00.\n"
   )
 }
 
 test "an acceptance says whether it rests on savings" {
-  expect letter_for(salaried("Ann", 3000)).contains("Decision: accept. The income test is met.")
+  expect letter_with_voucher(salaried("Ann", 3000))
+    .contains("Decision: accept. The income test is met.")
   saver = Person { name: "Ann", statements: [statement("1", [], 36_000)] }
-  expect letter_for(saver).contains("Decision: accept. Savings make up")
+  expect letter_with_voucher(saver).contains("Decision: accept. Savings make up")
 }
 
 test "a name can't forge a line" {
-  text = letter_for(Person { name: "Ann\nDecision: accept." })
+  text = letter_with_voucher(Person { name: "Ann\nDecision: accept." })
   expect text.lines().count(line => line.starts_with("Decision")) == 1
 }
 
@@ -79,7 +76,7 @@ test "a deposit on a stub with no gross pay is still accounted for" {
     statements: [statement("1", [deposit(3, 45, "ADP")])],
   }
 
-  expect letter_for(repaid)
+  expect letter_with_voucher(repaid)
     .contains("Income\n  ADP: $45.00 isn't counted, because its stub shows no gross pay.\n")
 }
 
@@ -170,7 +167,7 @@ test "the letter says why money isn't counted, and which papers could change tha
 
 test "an overdraft is explained, since it adds to the savings that are asked for" {
   statements = [statement("1", [], -700), statement("2", [], 200)]
-  text = letter_for(Person { ..salaried("Ann", 2000), statements })
+  text = letter_with_voucher(Person { ..salaried("Ann", 2000), statements })
   expect text.contains("and $0.00 was shown.\n  An overdraft of $500.00 has to be made up first.\n")
   expect text.contains("another $12,500.00 of savings")
 }
@@ -199,12 +196,12 @@ test "a joint account counts once if its holders punctuate its number differentl
 
 test "an account is named as its statement has it" {
   applicant = Person { name: "Ann", statements: [statement("CU 4471", [], 500, 90)] }
-  expect letter_for(applicant).contains("Account CU 4471: a recent statement")
+  expect letter_with_voucher(applicant).contains("Account CU 4471: a recent statement")
 }
 
 test "a guarantor's pay in a joint account is accounted for" {
   statements = [statement("1", [7, 38, 68].map(days => deposit(days, 5000, "ADP")))]
-  expect letter_for(Person { name: "Ann", statements }, [
+  expect letter_with_voucher(Person { name: "Ann", statements }, [
     Person { ..salaried("Cy", 5000), statements },
   ]).contains("ADP: $15,000.00 isn't counted, because it's the pay of someone else who shares")
 }

@@ -1,9 +1,12 @@
 // The known cases in which an income or savings aren't the real ones. These are today's answers,
 // and not the right ones. If one changes, so do the limits in NOTES.md and README.md.
-import ./application { Application, Deposit, Ending, Papers, Person, Statement, Stub }
+import ./application { Application, Deposit, Papers, Person, Statement, Stub }
 import ./income
 import ./money { Usd }
-import ./samples { ago, deposit, every_way, gift, statement, stub, today, transfer }
+import ./samples {
+  ago, biweekly_deposits, biweekly_stubs, deposit, ending, every_way, gift, statement, stub, today,
+  transfer,
+}
 import ./screening
 import ./standards { Evidence, Standards }
 
@@ -13,58 +16,52 @@ fn earned(stubs: [Stub], deposits: [Deposit]) -> Usd {
   monthly([Papers { stubs, statements: [statement("1", deposits)] }])
 }
 
-// These come to $2,600.00 a month.
-fn acme_stubs() -> List<Stub> { [0, 14, 28].map(days => stub(days, 1200, 900)) }
-
-fn every_two_weeks(amounts: [Usd], from: Str) -> List<Deposit> {
-  List.filled_by(amounts.size, n => deposit(n * 14, amounts[n], from))
-}
-
 test "part of a paycheck counts again if another of the job's stubs matches to the cent" {
-  stubs = acme_stubs() + [stub(42, 1200, 900)]
-  parts = every_two_weeks([600, 600, 600], "BRANCH")
+  stubs = biweekly_stubs() + [stub(42, 1200, 900)]
+  parts = biweekly_deposits(3, 600, "BRANCH")
   expect earned(stubs, parts) == 2600
   expect earned(stubs, parts + [deposit(42, 900, "ADP")]) == 3900
 }
 
 test "part of a paycheck counts again if a larger deposit has taken its place" {
-  parts = every_two_weeks([300, 300, 300], "ADP")
-  rent = every_two_weeks([800, 800, 800], "LODGER")
-  expect earned(acme_stubs(), parts + rent) == 3250  // The lodger was taken for the employer.
-  expect earned(acme_stubs(), parts + rent.map(each => Deposit { ..each, not_wages: true }))
+  parts = biweekly_deposits(3, 300, "ADP")
+  rent = biweekly_deposits(3, 800, "LODGER")
+  expect earned(biweekly_stubs(), parts + rent) == 3250  // The lodger was taken for the employer.
+  expect earned(biweekly_stubs(), parts + rent.map(each => Deposit { ..each, not_wages: true }))
     == 4333.33
 }
 
 test "a paycheck counts again if it's deposited with something more" {
-  expect earned(acme_stubs(), every_two_weeks([945, 945, 945], "ADP")) == 4647.50
+  expect earned(biweekly_stubs(), biweekly_deposits(3, 945, "ADP")) == 4647.50
 }
 
 test "part of a paycheck counts again in an account that its owner didn't hand in" {
-  partner = Papers { statements: [statement("1", every_two_weeks([600, 600, 600], "ADP"))] }
-  expect monthly([Papers { stubs: acme_stubs() }, partner]) == 3900
+  partner = Papers { statements: [statement("1", biweekly_deposits(3, 600, "ADP"))] }
+  expect monthly([Papers { stubs: biweekly_stubs() }, partner]) == 3900
 }
 
 test "part of a paycheck counts again if another job accounts for it" {
-  stubs = acme_stubs() + [7, 21, 35].map(days => stub(days, 600, 450, "Bolt"))
+  stubs = biweekly_stubs() + [7, 21, 35].map(days => stub(days, 600, 450, "Bolt"))
   bolt = [7, 21, 35].map(days => deposit(days, 450, "ADP"))
   expect earned(stubs, bolt) == 3900
-  expect earned(stubs, bolt + every_two_weeks([600, 600, 600], "ADP")) == 5200
+  expect earned(stubs, bolt + biweekly_deposits(3, 600, "ADP")) == 5200
 }
 
 test "an odd payment changes an income if regular stubs look odd among net deposits" {
   stubs = [stub(0, 1200, 750), stub(14, 1200, 750)]
-  deposits = every_two_weeks([750, 750, 750, 750], "Acme")
+  deposits = biweekly_deposits(4, 750, "Acme")
   expect earned(stubs, deposits) == 2112.50
   expect earned(stubs, deposits + [deposit(7, 45, "Acme")]) == 2442.14
 }
 
 test "an extra stub hides a paycheck unless it's a marked bonus that couldn't be in it" {
-  deposits = every_two_weeks([900, 900, 900, 900, 900, 900], "Acme")
+  deposits = biweekly_deposits(6, 900, "Acme")
   expect earned([], deposits) == 1950
   expect earned([stub(29, 100, 80)], deposits) == 1661.11
   expect earned([Stub { ..stub(29, 2000, 1400), bonus: 2000 }], deposits) == 1625
 
-  uneven = every_two_weeks([900, 900, 910, 900, 900, 900], "Acme")
+  var uneven = copy deposits
+  uneven[2].amount = 910
   expect earned([Stub { ..stub(29, 100, 80), bonus: 100 }], uneven) == 1625
 
   // Showing that payday's own stub cures it.
@@ -72,15 +69,15 @@ test "an extra stub hides a paycheck unless it's a marked bonus that couldn't be
 }
 
 test "a bonus that matches to the cent turns the guess off" {
-  stubs = acme_stubs() + [Stub { ..stub(7, 100, 80), bonus: 100 }]
-  parts = every_two_weeks([800, 800, 800], "ADP")
+  stubs = biweekly_stubs() + [Stub { ..stub(7, 100, 80), bonus: 100 }]
+  parts = biweekly_deposits(3, 800, "ADP")
   expect earned(stubs, parts) == 2600
   expect earned(stubs, parts + [deposit(7, 80, "BRANCH")]) == 4333.33
 }
 
 test "a payer that's named in other words is two payers" {
-  again = acme_stubs().map(each => Stub { ..each, employer: "Acme Stores" })
-  expect earned(acme_stubs() + again, []) == 5200
+  again = biweekly_stubs().map(each => Stub { ..each, employer: "Acme Stores" })
+  expect earned(biweekly_stubs() + again, []) == 5200
 
   dated = [
     deposit(0, 900, "ACME JAN 8TH"),
@@ -98,8 +95,8 @@ test "Friday's pay that's banked on Monday can be read as twice a month" {
 
 test "checks that are banked together count again if there are three, or cash is taken back" {
   stubs = List.filled_by(12, week => stub(week * 7, 600, 480))
-  expect earned(stubs, every_two_weeks([960, 960, 960], "BRANCH")) == 2600
-  expect earned(stubs, every_two_weeks([900, 900, 900], "BRANCH")) == 4550
+  expect earned(stubs, biweekly_deposits(3, 960, "BRANCH")) == 2600
+  expect earned(stubs, biweekly_deposits(3, 900, "BRANCH")) == 4550
   expect earned(stubs, [0, 21, 42, 63].map(days => deposit(days, 1440, "BRANCH"))) == 4520
 }
 
@@ -127,11 +124,14 @@ test "two checks' deposit is a payment of its own if an equal check has taken on
 }
 
 test "a paycheck counts for a guarantor too, in an account that its owner didn't hand in" {
-  statements = [statement("1", every_two_weeks([900, 900, 900], "ACME"))]
+  statements = [statement("1", biweekly_deposits(3, 900, "ACME"))]
   decision = screening.decide(every_way, Application {
     date: today(),
     rent: 1000,
-    applicants: [Person { name: "Ann", statements }, Person { name: "Bo", stubs: acme_stubs() }],
+    applicants: [
+      Person { name: "Ann", statements },
+      Person { name: "Bo", stubs: biweekly_stubs() },
+    ],
     guarantors: [Person { name: "Gus", statements }],
   })
 
@@ -139,7 +139,7 @@ test "a paycheck counts for a guarantor too, in an account that its owner didn't
 }
 
 test "two bonuses with no deposits take a paycheck that they add up to" {
-  deposits = every_two_weeks(List.filled(6, Usd(861.18)), "Acme")
+  deposits = biweekly_deposits(6, 861.18, "Acme")
   bonuses = [Usd(861.16), 0.02].map(amount => Stub { ..stub(0, amount, amount), bonus: amount })
   expect earned([stub(70, 1200, 961.18)], deposits) == 1988.24
   expect earned([stub(70, 1200, 961.18)] + bonuses, deposits) == 2012.71
@@ -158,9 +158,9 @@ test "a payer that's guessed to be a job can restart it" {
 }
 
 test "support checks join a job whose paychecks are worded the same" {
-  pay = every_two_weeks([900, 900, 900], "MOBILE DEPOSIT")
+  pay = biweekly_deposits(3, 900, "MOBILE DEPOSIT")
   incomes = ["SUPPORT", "MOBILE DEPOSIT"].map(
-    from => earned(acme_stubs(), pay + [7, 38, 68].map(days => deposit(days, 500, from)))
+    from => earned(biweekly_stubs(), pay + [7, 38, 68].map(days => deposit(days, 500, from)))
   )
   expect incomes == [3100, 2600]
 }
@@ -180,7 +180,7 @@ test "an ending that matches a job's only stub leaves its older deposits countin
     name: "Ann",
     stubs: [stub(0, 1200, 900)],
     statements: [statement("1", [14, 28, 42].map(days => deposit(days, 900, "ADP")))],
-    endings: [Ending { payer: "Acme", last_day: ago(1) }],
+    endings: [ending("Acme", ago(1))],
   }).income
 
   expect found.monthly == 1950 and found.unmatched_endings == []

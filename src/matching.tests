@@ -1,4 +1,4 @@
-import ./samples { ago, deposit, stub }
+import ./samples { deposit, stub }
 
 fn credit(
   days_ago: Int,

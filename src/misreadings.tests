@@ -1,15 +1,9 @@
 // The owner's own cases of incomes that are easy to misread, with the whole letter.
-import ./application { Application, Ending, Offer, Person, Stub }
-import ./letter
-import ./money { Usd }
-import ./report
-import ./samples { ago, deposit, income_only, statement, stub, today }
-import ./schedule { Cadence }
-import ./standards { Standards }
-
-fn letter_for(rent: Usd, applicants: [Person], rules: Standards = income_only) -> Text {
-  letter.write(report.review(rules, Application { date: today(), rent, applicants }))
+import ./application { Person }
+import ./samples {
+  ago, biweekly_stubs, deposit, ending, household, income_only, letter_for, offer, statement, stub,
 }
+import ./standards { Standards }
 
 test "monthly pay that comes early in December is still monthly" {
   deposits = [161, 130, 100, 70, 39, 21].map(days => deposit(days, 1900, "COUNTY SCHOOLS"))
@@ -19,7 +13,7 @@ test "monthly pay that comes early in December is still monthly" {
     statements: [statement("1", deposits)],
   }
 
-  expect letter_for(1000, [ann]) == """
+  expect letter_for(income_only, household([ann], rent: 1000)) == """
     Application of Ann, reviewed on 2027-01-08
 
     Decision: decline. Income falls short, and nothing else shown makes up for it.
@@ -48,7 +42,7 @@ test "monthly pay that comes early in December is still monthly" {
 test "an early payday isn't weekly pay, and a payday that's really skipped still counts as nothing" {
   ann = Person { name: "Ann", stubs: [28, 18, 0].map(days => stub(days, 1200, 900, "Acme")) }
   bo = Person { name: "Bo", stubs: [42, 28, 0].map(days => stub(days, 600, 500, "Bolt")) }
-  expect letter_for(1300, [ann, bo]) == """
+  expect letter_for(income_only, household([ann, bo], rent: 1300)) == """
     Application of Ann, Bo, reviewed on 2027-01-08
 
     Decision: decline. Income falls short, and nothing else shown makes up for it.
@@ -87,7 +81,7 @@ test "a small payment neither restarts a job that has stopped, nor backdates a n
 
   his = List.filled_by(8, n => deposit(n * 7, 800, "BOLT")) + [deposit(156, 15, "BOLT")]
   bo = Person { name: "Bo", statements: [statement("2", his)] }
-  expect letter_for(1400, [ann, bo]) == """
+  expect letter_for(income_only, household([ann, bo])) == """
     Application of Ann, Bo, reviewed on 2027-01-08
 
     Decision: decline. Income falls short, and nothing else shown makes up for it.
@@ -116,34 +110,27 @@ test "a small payment neither restarts a job that has stopped, nor backdates a n
     """
 }
 
-fn three_stubs(employer: Str, gross: Usd, net: Usd) -> List<Stub> {
-  [36, 22, 8].map(days => stub(days, gross, net, employer))
-}
-
-fn offer(payer: Str, gross: Usd, days_ago: Int) -> Offer {
-  Offer { payer, gross, frequency: Cadence(:biweekly), first_payday: ago(days_ago) }
-}
-
 test "an offer or an ending finds its job without the legal form or the hyphen" {
   ann = Person {
     name: "Ann",
-    stubs: three_stubs("Smith Jones LLP", 1200, 900),
-    offers: [offer("Smith Jones", 1200, 8)],
+    stubs: biweekly_stubs(3, 1200, 900, "Smith Jones LLP", days_ago: 8),
+    offers: [offer("Smith Jones", ago(8), :biweekly, 1200)],
   }
 
   bo = Person {
     name: "Bo",
-    stubs: three_stubs("Elm Dental, P.C.", 1500, 1150),
-    endings: [Ending { payer: "Elm Dental", last_day: ago(8) }],
+    stubs: biweekly_stubs(3, 1500, 1150, "Elm Dental, P.C.", days_ago: 8),
+    endings: [ending("Elm Dental", ago(8))],
   }
 
   cy = Person {
     name: "Cy",
-    stubs: three_stubs("Food Co-op", 300, 270),
-    offers: [offer("Food Coop", 300, 22)],
+    stubs: biweekly_stubs(3, 300, 270, "Food Co-op", days_ago: 8),
+    offers: [offer("Food Coop", ago(22), :biweekly, 300)],
   }
 
-  expect letter_for(1400, [ann, bo, cy], Standards { ..income_only, offer_days: 30 }) == """
+  rules = Standards { ..income_only, offer_days: 30 }
+  expect letter_for(rules, household([ann, bo, cy])) == """
     Application of Ann, Bo, Cy, reviewed on 2027-01-08
 
     Decision: decline. Income falls short, and nothing else shown makes up for it.
@@ -176,7 +163,7 @@ test "a pension that moves to a joint account is one income, and the other holde
   his = statement("3", [172, 141, 110, 80, 49, 19].map(days => deposit(days, 1200, "PENSION")))
   ann = Person { name: "Ann", statements: [hers, joint] }
   bo = Person { name: "Bo", statements: [joint, his] }
-  expect letter_for(1400, [ann, bo]) == """
+  expect letter_for(income_only, household([ann, bo])) == """
     Application of Ann, Bo, reviewed on 2027-01-08
 
     Decision: accept. The income test is met.

@@ -1,45 +1,40 @@
 // Money that's moved between accounts, beginning with the owner's own cases.
 import ./application { Application, Deposit, Person }
-import ./letter
 import ./money { Usd }
-import ./report
-import ./samples { deposit, gift, statement, stub, today, transfer }
+import ./samples { deposit, gift, household, letter_for, statement, stub, today, transfer }
 import ./screening
 import ./standards { Standards }
 
 const with_savings = Standards { income_multiple: 3, savings_months: 12 }
-
-fn letter_for(rules: Standards, rent: Usd, applicants: [Person]) -> Text {
-  letter.write(report.review(rules, Application { date: today(), rent, applicants }))
-}
 
 test "money that's moved between two statements' dates counts once" {
   statements = [
     statement("1", [], 20_000, 8),
     statement("2", [transfer(4, 20_000, "From checking")], 20_000, 1),
   ]
-  expect letter_for(with_savings, 1000, [Person { name: "Ann", statements }]) == """
-    Application of Ann, reviewed on 2027-01-08
+  expect letter_for(with_savings, household([Person { name: "Ann", statements }], rent: 1000))
+    == """
+      Application of Ann, reviewed on 2027-01-08
 
-    Decision: decline. Income falls short, and nothing else shown makes up for it.
+      Decision: decline. Income falls short, and nothing else shown makes up for it.
 
-    The test
-      The rent is $1,000.00 a month.
-      The standards ask for an income of 3 times that: $3,000.00 a month.
-      The household's steady income is $0.00 a month.
-      That is $3,000.00 short.
-      Covering it for 12 months takes savings of $36,000.00, and $20,000.00 was shown.
-      Transfers of $20,000.00 may be in two balances, and count once.
+      The test
+        The rent is $1,000.00 a month.
+        The standards ask for an income of 3 times that: $3,000.00 a month.
+        The household's steady income is $0.00 a month.
+        That is $3,000.00 short.
+        Covering it for 12 months takes savings of $36,000.00, and $20,000.00 was shown.
+        Transfers of $20,000.00 may be in two balances, and count once.
 
-    Income
-      From checking: $20,000.00 isn't counted, because it's a transfer.
+      Income
+        From checking: $20,000.00 isn't counted, because it's a transfer.
 
-    Any one of these would be enough
-      Stubs or deposits that show another $1,333.34 a month of steady income.
-      A voucher that pays another $444.45 of the rent each month.
-      Bank statements that show another $16,000.00 of savings.
+      Any one of these would be enough
+        Stubs or deposits that show another $1,333.34 a month of steady income.
+        A voucher that pays another $444.45 of the rent each month.
+        Bank statements that show another $16,000.00 of savings.
 
-    """
+      """
 }
 
 test "a new loan isn't savings once it's moved" {
@@ -48,7 +43,7 @@ test "a new loan isn't savings once it's moved" {
     statement("2", [transfer(4, 51_000, "From checking")], 51_000, 1),
   ]
   rules = Standards { ..with_savings, new_money_days: 60 }
-  expect letter_for(rules, 1000, [Person { name: "Ann", statements }]) == """
+  expect letter_for(rules, household([Person { name: "Ann", statements }], rent: 1000)) == """
     Application of Ann, reviewed on 2027-01-08
 
     Decision: decline. Income falls short, and nothing else shown makes up for it.
@@ -88,7 +83,7 @@ test "a transfer comes off only as far as two balances could hold it, whoever ma
   }
 
   bo = Person { name: "Bo", statements: [statement("3", [transfer(4, 2500)], 9000, 1)] }
-  expect letter_for(with_savings, 1400, [ann, bo]) == """
+  expect letter_for(with_savings, household([ann, bo])) == """
     Application of Ann, Bo, reviewed on 2027-01-08
 
     Decision: decline. Income falls short, and nothing else shown makes up for it.
@@ -120,7 +115,7 @@ test "a transfer comes off only as far as two balances could hold it, whoever ma
 test "moved money comes off before an overdraft and new money, and its line is between theirs" {
   statements = [statement("1", [gift(9, 50)], 1000, 8), statement("2", [transfer(4, 1000)], -200)]
   rules = Standards { ..with_savings, new_money_days: 60 }
-  expect letter_for(rules, 1000, [Person { name: "Ann", statements }]).contains(
+  expect letter_for(rules, household([Person { name: "Ann", statements }], rent: 1000)).contains(
     "  That leaves out $50.00 of one-time money from the last 60 days.\n"
       + "  Transfers of $1,000.00 may be in two balances, and count once.\n"
       + "  An overdraft of $200.00 has to be made up first.\n"

@@ -1,28 +1,21 @@
 // The owner's own cases of new money, with the whole letter.
-import ./application { Application, Deposit, Person, Statement, Stub }
-import ./letter
+import ./application { Deposit, Person, Statement }
 import ./money { Usd }
-import ./report
-import ./samples { deposit, every_way, gift, statement, stub, today }
+import ./samples { biweekly_stubs, deposit, every_way, gift, household, letter_for, statement }
 import ./standards { Days, ExtraDeposit, Standards }
 
-fn letter_for(new_money_days: Days, applicants: [Person], guarantors: [Person] = []) -> Text {
+fn seasoned_for(new_money_days: Days) -> Standards {
   extra_deposit = ExtraDeposit { income_multiple: 2.5, months: 1 }
-  application = Application { date: today(), rent: 1400, applicants, guarantors }
-  letter.write(report.review(Standards { ..every_way, extra_deposit, new_money_days }, application))
-}
-
-fn stubs_of(gross: Usd, net: Usd, employer: Str = "Acme Inc.") -> List<Stub> {
-  [0, 14, 28].map(days => stub(days, gross, net, employer))
+  Standards { ..every_way, extra_deposit, new_money_days }
 }
 
 fn ann_with(statements: [Statement], gross: Usd = 1200, net: Usd = 961.18) -> Person {
-  Person { name: "Ann", stubs: stubs_of(gross, net), statements }
+  Person { name: "Ann", stubs: biweekly_stubs(3, gross, net), statements }
 }
 
 test "a loan from the day before isn't savings" {
   ann = Person { name: "Ann", statements: [statement("1", [gift(1, 51_000, "Loan")], 51_000)] }
-  expect letter_for(60, [ann]) == """
+  expect letter_for(seasoned_for(60), household([ann])) == """
     Application of Ann, reviewed on 2027-01-08
 
     Decision: decline. Income falls short, and nothing else shown makes up for it.
@@ -56,7 +49,7 @@ test "older, unmarked and transferred money is still savings" {
     Deposit { ..gift(10, 300, "Closed account"), transfer: true },
   ]
   ann = ann_with([statement("1", deposits, 21_700)])
-  expect letter_for(60, [ann]) == """
+  expect letter_for(seasoned_for(60), household([ann])) == """
     Application of Ann, reviewed on 2027-01-08
 
     Decision: accept. Savings make up for the shortfall in income.
@@ -91,7 +84,7 @@ test "a gift that three statements show comes off once, though it has been moved
     ],
   }
 
-  expect letter_for(60, [ann, bo]) == """
+  expect letter_for(seasoned_for(60), household([ann, bo])) == """
     Application of Ann, Bo, reviewed on 2027-01-08
 
     Decision: decline. Income falls short, and nothing else shown makes up for it.
@@ -128,11 +121,11 @@ test "money that's in no balance that counts isn't new, and nor is a guarantor's
   ])
   gus = Person {
     name: "Gus",
-    stubs: stubs_of(3500, 2600, "Cedar"),
+    stubs: biweekly_stubs(3, 3500, 2600, "Cedar"),
     statements: [statement("9", [gift(2, 9000, "Inheritance")], 9000)],
   }
 
-  expect letter_for(60, [ann], [gus]) == """
+  expect letter_for(seasoned_for(60), household([ann], guarantors: [gus])) == """
     Application of Ann, reviewed on 2027-01-08
 
     Decision: accept with conditions. Income falls short, so meet any one of these:
@@ -172,7 +165,7 @@ test "money that's in no balance that counts isn't new, and nor is a guarantor's
 test "money can be new though it's older than the months under review" {
   statements = [statement("1", [gift(200, 3000, "Loan")], 8500), statement("2", [], -200)]
   ann = ann_with(statements, 1700, 1300)
-  expect letter_for(365, [ann]) == """
+  expect letter_for(seasoned_for(365), household([ann])) == """
     Application of Ann, reviewed on 2027-01-08
 
     Decision: accept with conditions. Income falls short, so meet any one of these:
@@ -201,7 +194,7 @@ test "money can be new though it's older than the months under review" {
 
 test "one day leaves out just the day of the review" {
   ann = ann_with([statement("1", [gift(1, 400), gift(0, 0.01, "Rebate")], 19_200)])
-  expect letter_for(1, [ann]) == """
+  expect letter_for(seasoned_for(1), household([ann])) == """
     Application of Ann, reviewed on 2027-01-08
 
     Decision: decline. Income falls short, and nothing else shown makes up for it.
@@ -231,7 +224,7 @@ test "one day leaves out just the day of the review" {
 
 test "new money isn't mentioned if the income is enough" {
   ann = ann_with([statement("1", [gift(1, 1000)], 3000)], 2000, 1500)
-  expect letter_for(60, [ann]) == """
+  expect letter_for(seasoned_for(60), household([ann])) == """
     Application of Ann, reviewed on 2027-01-08
 
     Decision: accept. The income test is met.

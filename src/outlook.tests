@@ -2,9 +2,10 @@ import ./application { Application, Deposit, Person, Stub }
 import ./money { Usd }
 import ./report
 import ./samples {
-  ago, deposit, every_way, household, income_only, letter_for, salaried, statement, stub, today,
+  ago, ahead, deposit, ending, every_way, household, income_only, letter_for, monthly_deposits,
+  offer, salaried, statement, stub, today,
 }
-import ./schedule { Cadence, Frequency }
+import ./schedule { Frequency }
 import ./screening { Decision }
 import ./standards { Standards }
 
@@ -19,19 +20,14 @@ fn decision_for(applicants: [Person]) -> Decision {
   screening.decide(lasting, application_of(applicants))
 }
 
-fn ending(payer: Str, in_days: Int = 0) -> Ending { Ending { payer, last_day: ago(-in_days) } }
-
-fn monthly(amount: Usd, from: Str) -> List<Deposit> {
-  [7, 38, 68].map(days => deposit(days, amount, from))
-}
-
 fn banking(deposits: [Deposit], endings: [Ending] = [], account: Str = "1") -> Person {
   Person { name: "Holder", statements: [statement(account, deposits)], endings }
 }
 
 test "a job counts just if it lasts through the cutoff" {
   in_days = each(-400, 0, 49, 50, 51)
-  found = decision_for([Person { ..salaried("Ann", 2000), endings: [ending("ACME", in_days)] }])
+  found =
+    decision_for([Person { ..salaried("Ann", 2000), endings: [ending("ACME", ahead(in_days))] }])
   expect found.income.monthly == if in_days < 50 { 0 } else { 2000 }
   expect found.income.unmatched_endings == []
 }
@@ -41,30 +37,35 @@ test "an ending takes only its own person's job with just that employer" {
   ann = Person {
     name: "Ann",
     stubs: salaried("Ann", 2000).stubs + stubs,
-    endings: [ending("Acme")],
+    endings: [ending("Acme", today())],
   }
 
   expect decision_for([ann, salaried("Bo", 1000)]).income.monthly == 1500
 }
 
 test "an ending takes the deposits that are from its payer or mention it, in its person's accounts" {
-  endings = [ending(each("SSA", "treas, ssa", "SSA TREAS 310 MAY 3"))]
-  ann = banking(monthly(900, "SSA TREAS 310") + monthly(50, "TESSA"), endings)
-  expect decision_for([ann, banking(monthly(700, "SSA TREAS 310"), [], "2")]).income.monthly == 750
+  endings = [ending(each("SSA", "treas, ssa", "SSA TREAS 310 MAY 3"), today())]
+  ann = banking(monthly_deposits(900, "SSA TREAS 310") + monthly_deposits(50, "TESSA"), endings)
+  expect decision_for([
+    ann,
+    banking(monthly_deposits(700, "SSA TREAS 310"), [], "2"),
+  ]).income.monthly == 750
 }
 
 test "of two benefits from one payer, an ending takes those whose own deposits mention it" {
-  deposits = monthly(900, "April Lee") + [14, 45, 75].map(days => deposit(days, 700, "Lee April"))
-  expect decision_for([banking(deposits, [ending("April Lee")])]).income.monthly == 0
+  deposits =
+    monthly_deposits(900, "April Lee") + [14, 45, 75].map(days => deposit(days, 700, "Lee April"))
+  expect decision_for([banking(deposits, [ending("April Lee", today())])]).income.monthly == 0
 
-  joined = monthly(900, "STATE AID") + [14, 45, 75].map(days => deposit(days, 700, "STATEAID"))
-  expect decision_for([banking(joined, [ending("State")])]).income.monthly == 700
+  joined =
+    monthly_deposits(900, "STATE AID") + [14, 45, 75].map(days => deposit(days, 700, "STATEAID"))
+  expect decision_for([banking(joined, [ending("State", today())])]).income.monthly == 700
 }
 
 test "a source ends whatever its finding was, gets no leads, and shows its earliest ending" {
   deposits =
     each([1, 2], [1, 2, 4], [90, 97, 104], [0, 7, 21]).map(days => deposit(days, 40, "City Rides"))
-  endings = [ending("City", 9), ending("Rides", 3), ending("City Rides", 6)]
+  endings = [ending("City", ahead(9)), ending("Rides", ahead(3)), ending("City Rides", ahead(6))]
   found = decision_for([banking(deposits, endings)])
   expect found.income.sources.map(source => (source.finding, source.last_day))
     == [(:ended, ago(-3))]
@@ -73,25 +74,29 @@ test "a source ends whatever its finding was, gets no leads, and shows its earli
 
 test "a payer that was guessed to be an ended job can still be shown to be other income" {
   ann = Person {
-    ..banking(monthly(600, "Support"), [ending("Acme")]),
+    ..banking(monthly_deposits(600, "Support"), [ending("Acme", today())]),
     stubs: salaried("Ann", 2000).stubs,
   }
 
   expect leads_in(decision_for([ann])) == ["not_wages Support"]
-  expect leads_in(decision_for([Person { ..ann, offers: [offer("Acme", 1)] }]))
+  expect leads_in(decision_for([Person { ..ann, offers: [offer("Acme", ahead(1))] }]))
     == ["not_wages Support"]
 }
 
 test "endings with no source are listed by last day and then payer, even after the cutoff" {
-  ann = Person { ..salaried("Ann", 2000), endings: [ending("Zed", 1), ending("Acme Stores", 99)] }
-  bo = banking([deposit(200, 50, "Old")], [ending("Old", 1), ending("Acme", 2)])
+  ann = Person {
+    ..salaried("Ann", 2000),
+    endings: [ending("Zed", ahead(1)), ending("Acme Stores", ahead(99))],
+  }
+
+  bo = banking([deposit(200, 50, "Old")], [ending("Old", ahead(1)), ending("Acme", ahead(2))])
   found = decision_for([ann, bo]).income
   expect found.unmatched_endings.map(each => each.payer) == ["Old", "Zed", "Acme", "Acme Stores"]
   expect found.monthly == 2000
 }
 
 test "a guarantor's income ends too" {
-  cy = Person { ..salaried("Cy", 50_000), endings: [ending("Acme", 49)] }
+  cy = Person { ..salaried("Cy", 50_000), endings: [ending("Acme", ahead(49))] }
   reviewed = report.review(lasting, application_of([salaried("Ann", 2000)], [cy]))
   expect reviewed.decision.verdict == :decline and reviewed.guarantors[0].income.monthly == 0
   expect reviewed.decision.income.monthly == 2000
@@ -103,9 +108,9 @@ fn incomes_of(applicants: [Person], guarantors: [Person]) -> List<Usd> {
 }
 
 test "what one holder of an account shows to end counts for no guarantor who shares it" {
-  holder = banking(monthly(900, "Pension"))
-  knowing = Person { ..holder, endings: [ending("Pension")] }
-  apart = banking(monthly(700, "Pension"), [], "2")
+  holder = banking(monthly_deposits(900, "Pension"))
+  knowing = Person { ..holder, endings: [ending("Pension", today())] }
+  apart = banking(monthly_deposits(700, "Pension"), [], "2")
   expect incomes_of([holder], [holder, apart]) == [0, 900, 700]
   expect incomes_of([knowing], [holder, apart]) == [0, 0, 700]
   expect incomes_of([apart], [holder, knowing]) == [700, 0, 0]
@@ -116,27 +121,26 @@ test "what one holder of an account shows to end counts for no guarantor who sha
 }
 
 test "what a guarantor gives up and shows to end doesn't count for the household" {
-  given_up = monthly(900, "Pension").map(each => Deposit { ..each, transfer: true })
-  ann = banking(monthly(900, "Pension"))
+  given_up = monthly_deposits(900, "Pension").map(each => Deposit { ..each, transfer: true })
+  ann = banking(monthly_deposits(900, "Pension"))
   expect incomes_of([ann], [banking(given_up)]) == [900, 0]
-  expect incomes_of([ann], [banking(given_up, [ending("Pension")])]) == [0, 0]
+  expect incomes_of([ann], [banking(given_up, [ending("Pension", today())])]) == [0, 0]
 }
 
 test "sharing an account doesn't let an ending take someone else's job, or their other accounts" {
-  ann = banking([], [ending("Acme"), ending("Pension")])
-  statements = [statement("1", monthly(2000, "ACME")), statement("2", monthly(700, "Pension"))]
+  ann = banking([], [ending("Acme", today()), ending("Pension", today())])
+  statements = [
+    statement("1", monthly_deposits(2000, "ACME")),
+    statement("2", monthly_deposits(700, "Pension")),
+  ]
   expect incomes_of([ann], [Person { ..salaried("Cy", 2000), statements }]) == [0, 2700]
 }
 
 test "an ending doesn't change matching, even for two who hand in the same papers" {
-  twin = Person { ..banking(monthly(900, "ACME")), stubs: [stub(7, 900, 900)] }
-  other = Person { ..twin, endings: [ending("Bolt")] }
+  twin = Person { ..banking(monthly_deposits(900, "ACME")), stubs: [stub(7, 900, 900)] }
+  other = Person { ..twin, endings: [ending("Bolt", today())] }
   expect incomes_of([twin], [twin]) == [900, 900]
   expect incomes_of([twin], [other]) == [900, 900] and incomes_of([other], [twin]) == [900, 900]
-}
-
-fn offer(payer: Str, in_days: Int = 0, frequency: Frequency = :monthly) -> Offer {
-  Offer { payer, gross: 1000.01, frequency: Cadence(frequency), first_payday: ago(-in_days) }
 }
 
 fn status_for(applicant: Person) -> Status { decision_for([applicant]).income.offers[0].status }
@@ -144,7 +148,7 @@ fn status_for(applicant: Person) -> Status { decision_for([applicant]).income.of
 test "an offer counts at its paydays a year, rounded down, for a household or a guarantor" {
   expected: List<Usd> = [4333.37, 2166.68, 2000.02, 1000.01]
   for at, frequency in Frequency.all {
-    hired = Person { name: "Ann", offers: [offer("Bolt", 0, frequency)] }
+    hired = Person { name: "Ann", offers: [offer("Bolt", today(), frequency)] }
     expect incomes_of([hired], [hired]) == [expected[at], expected[at]]
   }
 }
@@ -152,30 +156,30 @@ test "an offer counts at its paydays a year, rounded down, for a household or a 
 test "an offer gets the first reason that applies" {
   var ann = Person {
     ..salaried("Ann", 2000),
-    offers: [offer("Acme", 36)],
-    endings: [ending("Acme", 36)],
+    offers: [offer("Acme", ahead(36))],
+    endings: [ending("Acme", ahead(36))],
   }
 
   expect screening.decide(every_way, application_of([ann])).income.offers[0].status == :not_allowed
   expect status_for(ann) == :ended
 
-  ann.endings = [ending("Acme", 50)]
+  ann.endings = [ending("Acme", ahead(50))]
   expect status_for(ann) == :paid and decision_for([ann]).income.monthly == 2000
 
-  ann.endings = [ending("Acme", 35)]
+  ann.endings = [ending("Acme", ahead(35))]
   expect status_for(ann) == :too_late
 
-  ann.offers = [offer("Acme", 35)]
+  ann.offers = [offer("Acme", ahead(35))]
   expect status_for(ann) == :ended
 
   // This is a raise.
-  ann.endings = [ending("Acme", 34)]
+  ann.endings = [ending("Acme", ahead(34))]
   expect status_for(ann) == :counted and decision_for([ann]).income.monthly == 1000.01
 }
 
 test "an offer is overdue once its grace is up, unless a payment is recent at its frequency" {
-  expect status_for(Person { name: "Ann", offers: [offer("Acme", -10)] }) == :counted
-  expect status_for(Person { name: "Ann", offers: [offer("Acme", -11)] }) == :overdue
+  expect status_for(Person { name: "Ann", offers: [offer("Acme", ago(10))] }) == :counted
+  expect status_for(Person { name: "Ann", offers: [offer("Acme", ago(11))] }) == :overdue
 
   (frequency, limit) =
     each((Frequency.weekly, 17), (:biweekly, 24), (:semimonthly, 26), (:monthly, 41))
@@ -186,7 +190,7 @@ test "an offer is overdue once its grace is up, unless a payment is recent at it
     Person { name: "Ann", stubs: [stub(days_ago, 1000, 900)] },
     Person { ..banked, stubs: [stub(days_ago + 9, 1000, 900)] },
   ] {
-    expect status_for(Person { ..ann, offers: [offer("Acme", -60, frequency)] })
+    expect status_for(Person { ..ann, offers: [offer("Acme", ago(60), frequency)] })
       == if days_ago > limit { :overdue } else { :counted }
   }
 }
@@ -194,13 +198,13 @@ test "an offer is overdue once its grace is up, unless a payment is recent at it
 test "an odd payment doesn't restart an offer whose pay has stopped, but may be a rehire's first" {
   pay = List.filled_by(6, n => deposit(56 + n * 7, 800, "ACME"))
   ann = banking(pay + [deposit(each(0..=17), Usd(each(15, 5000)), "ACME")])
-  expect status_for(Person { ..ann, offers: [offer("Acme", -91, :weekly)] }) == :overdue
-  expect status_for(Person { ..ann, offers: [offer("Acme", -17, :weekly)] }) == :counted
+  expect status_for(Person { ..ann, offers: [offer("Acme", ago(91), :weekly)] }) == :overdue
+  expect status_for(Person { ..ann, offers: [offer("Acme", ago(17), :weekly)] }) == :counted
 }
 
 test "someone else's job or ending has no bearing on an offer" {
-  bo = Person { ..salaried("Bo", 2000), endings: [ending("Acme", each(49, 50))] }
-  found = decision_for([Person { name: "Ann", offers: [offer("Acme")] }, bo]).income
+  bo = Person { ..salaried("Bo", 2000), endings: [ending("Acme", ahead(each(49, 50)))] }
+  found = decision_for([Person { name: "Ann", offers: [offer("Acme", today())] }, bo]).income
   expect found.offers[0].status == :counted
 }
 
@@ -209,16 +213,16 @@ test "an ending is matched by an offer that starts by its last day" {
   first_payday = last_day + each(0, 1)
   ann = Person {
     name: "Ann",
-    offers: [offer("Acme", first_payday)],
-    endings: [ending("ACME", last_day)],
+    offers: [offer("Acme", ahead(first_payday))],
+    endings: [ending("ACME", ahead(last_day))],
   }
 
   expect decision_for([ann]).income.unmatched_endings.is_empty() == (first_payday == last_day)
 }
 
 test "offers are listed by first payday and then payer, whoever has them" {
-  ann = Person { name: "Ann", offers: [offer("Acme", 2), offer("Zed", 1)] }
-  bo = Person { name: "Bo", offers: [offer("Elm", 3), offer("Bolt", 1)] }
+  ann = Person { name: "Ann", offers: [offer("Acme", ahead(2)), offer("Zed", ahead(1))] }
+  bo = Person { name: "Bo", offers: [offer("Elm", ahead(3)), offer("Bolt", ahead(1))] }
   expect decision_for([ann, bo]).income.offers.map(each => each.payer)
     == ["Bolt", "Zed", "Acme", "Elm"]
 }
@@ -235,18 +239,18 @@ test "a job with too few paydays is asked for an offer, if it has none and one c
   expect leads_in(decision_for([ann])) == acme + ["offer Acme"] + rides
   expect leads_in(screening.decide(every_way, application_of([ann]))) == acme + rides
 
-  ann.offers = [offer("Acme", 36)]
+  ann.offers = [offer("Acme", ahead(36))]
   expect leads_in(decision_for([ann])) == acme + rides
 
   // A counted offer's sources get no leads, whether or not they're jobs.
-  ann.offers = [offer("Acme"), offer("Rides")]
+  ann.offers = [offer("Acme", today()), offer("Rides", today())]
   expect leads_in(decision_for([ann])) == []
 }
 
 test "an overdue offer's lead follows the sources', and guarantors get no new leads" {
   shared = banking([deposit(3, 50, "Rides")])
-  ann = Person { ..shared, stubs: [stub(0, 1000, 900, "Elm")], offers: [offer("Cedar", -11)] }
-  cy = Person { ..shared, stubs: [stub(0, 800, 700, "Fir")], offers: [offer("Oak", -11)] }
+  ann = Person { ..shared, stubs: [stub(0, 1000, 900, "Elm")], offers: [offer("Cedar", ago(11))] }
+  cy = Person { ..shared, stubs: [stub(0, 800, 700, "Fir")], offers: [offer("Oak", ago(11))] }
   expect leads_in(screening.decide(lasting, application_of([ann], [cy])))
     == ["more_paydays Elm", "offer Elm", "recent_payment Cedar", "stubs Rides"]
 }
@@ -284,9 +288,12 @@ fn World.person(self, who: Int) -> Person {
   for payer, shown in @members[who].dealings {
     name = names[payer]
     person.stubs += shown.job.days_ago().map(day => stub(day, 300, 250, "{name} Inc."))
-    if shown.first_payday is some(n) { person.offers += [offer(name, near_limits[n], :weekly)] }
+    if shown.first_payday is some(n) {
+      person.offers += [offer(name, ahead(near_limits[n]), :weekly)]
+    }
+
     if shown.last_day is some(n) {
-      person.endings += [ending(name.upper_ascii(), near_limits[n])]
+      person.endings += [ending(name.upper_ascii(), ahead(near_limits[n]))]
     }
 
     deposits += @accounts[@account_of(who)][payer].days_ago()
@@ -354,33 +361,34 @@ test "offers and endings agree with a slow model, for a household and a guaranto
 
 // These are known limits, with today's answers and not the right ones.
 test "a payer whom the bank names differently isn't ended, and counts beside its award" {
-  ann = banking(monthly(900, "SSA TREAS 310"), [ending("Social Security")])
+  ann = banking(monthly_deposits(900, "SSA TREAS 310"), [ending("Social Security", today())])
   found = decision_for([ann]).income
   expect found.monthly == 900 and found.unmatched_endings.size == 1
 
-  awarded = Person { ..ann, offers: [offer("Social Security", 25)], endings: [] }
+  awarded = Person { ..ann, offers: [offer("Social Security", ahead(25))], endings: [] }
   expect decision_for([awarded]).income.monthly == 1900.01
 }
 
 test "in an account that two applicants share, one's offer or ending is about both benefits" {
-  bo = banking(monthly(900, "SSA") + [14, 45, 75].map(days => deposit(days, 700, "SSA")))
+  bo = banking(monthly_deposits(900, "SSA") + [14, 45, 75].map(days => deposit(days, 700, "SSA")))
   expect incomes_of([bo, bo], []) == [1600]
-  expect incomes_of([bo, Person { ..bo, endings: [ending("SSA")] }], []) == [0]
-  expect incomes_of([bo, Person { ..bo, offers: [offer("SSA")] }], []) == [1600]
+  expect incomes_of([bo, Person { ..bo, endings: [ending("SSA", today())] }], []) == [0]
+  expect incomes_of([bo, Person { ..bo, offers: [offer("SSA", today())] }], []) == [1600]
 }
 
 test "an award counts for each applicant who lists it" {
-  holder = Person { ..banking([]), offers: [offer("SSA")] }
+  holder = Person { ..banking([]), offers: [offer("SSA", today())] }
   expect incomes_of([holder, holder], []) == [2000.02]
 }
 
 test "an applicant's new award counts while a guarantor counts that payer's deposits" {
-  holder = banking(monthly(900, "SSA"))
-  expect incomes_of([Person { ..holder, offers: [offer("SSA")] }], [holder]) == [1000.01, 900]
+  holder = banking(monthly_deposits(900, "SSA"))
+  expect incomes_of([Person { ..holder, offers: [offer("SSA", today())] }], [holder])
+    == [1000.01, 900]
 }
 
 test "deposits that have joined a job don't end with their own payer" {
-  ann = banking(monthly(600, "Support"), [ending("Support")])
+  ann = banking(monthly_deposits(600, "Support"), [ending("Support", today())])
   found = decision_for([Person { ..ann, stubs: [stub(7, 900, 900)] }]).income
   expect found.monthly == 700 and found.unmatched_endings.size == 1
 }
@@ -391,14 +399,14 @@ test "a refund leaves an old offer overdue, and a rehire's short first check kee
   ann = Person {
     name: "Ann",
     statements: [statement("1", hers)],
-    offers: [samples.offer("Acme", 1000, :weekly, ago(91))],
+    offers: [offer("Acme", ago(91), :weekly, 1000)],
   }
 
   his = weeks.map(days => deposit(days, 480, "BOLT")) + [deposit(11, 150, "BOLT")]
   bo = Person {
     name: "Bo",
     statements: [statement("2", his)],
-    offers: [samples.offer("Bolt", 600, :weekly, ago(11))],
+    offers: [offer("Bolt", ago(11), :weekly, 600)],
   }
 
   rules = Standards { ..income_only, offer_days: 30 }

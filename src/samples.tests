@@ -1,6 +1,6 @@
 // What the tests of several modules share.
 import time { Date }
-import ./application { Application, Deposit, Offer, Person, Statement, Stub }
+import ./application { Application, Deposit, Ending, Offer, Person, Statement, Stub }
 import ./letter
 import ./money { Usd }
 import ./report
@@ -24,6 +24,8 @@ pub fn today() -> Date { date("2027-01-08") }
 pub fn ago(days: Int) -> Date {
   today().plus_days(-days) else panic("a test's date is valid")
 }
+
+pub fn ahead(days: Int) -> Date { ago(-days) }
 
 // Payroll moves a payday that falls on a weekend to the Friday before.
 pub fn payday(month: Int, day_of_month: Int) -> Date {
@@ -56,6 +58,42 @@ pub fn stub(days_ago: Int, gross: Usd, net: Usd, employer: Str = "Acme Inc.") ->
   Stub { date: ago(days_ago), gross, net, employer }
 }
 
+// By default, these come to $2,600.00 a month. The newest is first, here and among deposits.
+pub fn biweekly_stubs(
+  count: Size = 3,
+  gross: Usd = 1200,
+  net: Usd = 900,
+  employer: Str = "Acme Inc.",
+  days_ago: Int = 0,
+) -> List<Stub> {
+  List.filled_by(count, n => stub(days_ago + n * 14, gross, net, employer))
+}
+
+// With no `from`, they come through a payroll company, which adds a reference to each.
+pub fn biweekly_deposits(
+  count: Size = 3,
+  amount: Usd = 900,
+  from: Str? = none,
+  days_ago: Int = 0,
+) -> List<Deposit> {
+  List.filled_by(count, n => deposit(days_ago + n * 14, amount, from else "ADP WAGES 7700{n}"))
+}
+
+pub fn monthly_deposits(amount: Usd, from: Str, days_ago: Int = 7) -> List<Deposit> {
+  [0, 31, 61].map(days => deposit(days_ago + days, amount, from))
+}
+
+pub fn offer(
+  payer: Str,
+  first_payday: Date,
+  frequency: Frequency = :monthly,
+  gross: Usd = 1000.01,
+) -> Offer {
+  Offer { payer, gross, frequency: Cadence(frequency), first_payday }
+}
+
+pub fn ending(payer: Str, last_day: Date) -> Ending { Ending { payer, last_day } }
+
 // Someone with three months of stubs.
 pub fn salaried(name: Str, monthly: Usd) -> Person {
   Person { name, stubs: [7, 38, 68].map(days => stub(days, monthly, monthly)) }
@@ -67,8 +105,4 @@ pub fn household(applicants: [Person], rent: Usd = 1400, guarantors: [Person] = 
 
 pub fn letter_for(rules: Standards, given: Application, lists_payments: Bool = false) -> Text {
   letter.write(report.review(rules, given), lists_payments)
-}
-
-pub fn offer(payer: Str, gross: Usd, frequency: Frequency, first_payday: Date) -> Offer {
-  Offer { payer, gross, frequency: Cadence(frequency), first_payday }
 }
