@@ -1,8 +1,9 @@
 import ./application { Stub }
-import ./samples { ago, biweekly_deposits, biweekly_stubs, deposit, payday, statement, stub, today }
-
-fn income_of(stubs: [Stub], deposits: [Deposit]) -> Income {
-  assess([Papers { stubs, statements: [statement("1", deposits)] }], today(), Evidence {})
+import ./sample_pay {
+  AnyLag, Cents, DayInSeries, Extra, PaydayCount, Proof, Raise, calendar, income_from,
+}
+import ./samples {
+  ago, biweekly_deposits, biweekly_stubs, deposit, income_of, later, payday, statement, stub, today,
 }
 
 test "pay counts once, at gross if there are stubs" {
@@ -144,7 +145,6 @@ test "a paycheck counts once, whatever part of it shows and whatever the bank ca
 }
 
 type Payer = rides | aunt
-type Cents = Int where 1 <= it <= 1_000_000
 
 test "every cent that's deposited is listed once" (given: List<(u8, Cents, Payer, Bool)>) {
   deposits = given.map(((days, cents, payer, one_time)) => Deposit {
@@ -215,80 +215,6 @@ test "an odd payment among the stubs doesn't hide the job's frequency" {
   expect income_of(stubs, deposits).monthly == 2400
 }
 
-test "a bonus between just two stubs doesn't make the stubs alone weekly" {
-  stubs = biweekly_stubs(2) + [stub(7, 2000, 1400)]
-  expect income_of(stubs, biweekly_deposits(4)).monthly == 2275
-}
-
-type PaydayCount = Int where 3 <= it <= 9
-type Small = Amount where 0.01 <= it < 450
-type Large = Amount where it > 1950
-type OddAmount = small(Small) | large(Large)
-
-// `gap` picks two neighboring paydays, and `day` picks a day between them.
-data Extra { gap: u8, day: u8, amount: OddAmount, has_stub: Bool }
-
-fn Extra.on(self, date: Date) -> (Stub, Bool) {
-  amount: Amount = match @amount {
-    :small(small) => small
-    :large(large) => large
-  }
-
-  (Stub { ..stub(0, amount, amount), date }, @has_stub)
-}
-
-fn Extra.between(self, paydays: [Date]) -> (Stub, Bool) {
-  gap = Int(@gap) % (paydays.size - 1)
-  days = paydays[gap].through(paydays[gap + 1])
-  @on(days[1 + Int(@day) % (days.size - 2)])
-}
-
-type Proof = stubs | deposits | deposits_and_some_stubs
-type Raise = Int where 0 <= it <= 100
-
-fn calendar(frequency: Frequency, start: Int, count: Size) -> List<Date> {
-  List.filled_by(count, n => match frequency {
-    :weekly | :biweekly => {
-      holiday = if (start + n) % 5 == 0 { 1 } else { 0 }
-      ago(holiday - n * frequency.days())
-    }
-    :semimonthly => payday((start + n) / 2, [15, 31][(start + n) % 2])
-    :monthly => payday(start + n, 3)
-  })
-}
-
-// Each check says whether its stub is one of "some stubs".
-fn income_from(checks: [(Stub, Bool)], shown: Proof, review: Date) -> Income {
-  var papers = Papers { statements: [statement("1", [])] }
-  for (check, has_stub) in checks {
-    if shown is :stubs or (shown is :deposits_and_some_stubs and has_stub) {
-      papers.stubs.push(check)
-    }
-
-    if shown is not :stubs {
-      papers.statements[0].deposits.push(Deposit {
-        date: check.date,
-        amount: check.net,
-        from: "ADP",
-      })
-    }
-  }
-
-  assess([papers], review, Evidence { review_months: 12 })
-}
-
-// Two checks on one day are a single payday, which needn't be odd. So are two equal ones if only
-// the later has a stub, and that takes the earlier one's deposit.
-fn are_one_payday(checks: [(Stub, Bool)], shown: Proof) -> Bool {
-  [(early, early_has_stub), (late, late_has_stub)] = checks.sorted() else panic("there are two")
-  takes_early_deposit = shown is :deposits_and_some_stubs
-    and late_has_stub
-    and not early_has_stub
-    and early.net == late.net
-    and time.days_between(early.date, late.date) <= 2
-  early.date == late.date or takes_early_deposit
-}
-
 test "two small payments that are dated together make a payday that isn't odd" {
   pay = [0, 7, 14, 21, 29].map(days => deposit(days, if days == 0 { 985 } else { 900 }, "ADP"))
   stubs = [stub(27, 407.51, 407.51)]
@@ -301,57 +227,6 @@ test "two small payments that are dated together make a payday that isn't odd" {
   expect source.payments.count(payment => payment.date == ago(27)) == 2
   expect source.finding.monthly() == monthly
   expect (source.finding == :too_few_months) == (days_ago == 27)
-}
-
-test "one or two odd payments between paydays neither raise nor lower an income" (
-  start: u8,
-  count: PaydayCount,
-  paychecks: [(Raise, Bool); 9],
-  extras: [Extra; 2],
-) {
-  for frequency in Frequency.all {
-    paydays = calendar(frequency, start, count)
-    review = paydays[count - 1]
-    regular = List.filled_by(count, n => {
-      (raise, has_stub) = paychecks[n]
-      (Stub { ..stub(0, Usd(1200 + raise), Usd(900 + raise)), date: paydays[n] }, has_stub)
-    })
-
-    odd = extras.map(extra => extra.between(paydays))
-    for shown in Proof.all {
-      most = if are_one_payday(odd, shown) { 1 } else { 2 }
-      expected = income_from(regular, shown, review).monthly
-      expect expected > 0
-      for taken in 1..=most {
-        found = income_from(regular + odd[..taken], shown, review)
-        expect found.monthly == expected
-        if shown is not :deposits_and_some_stubs {
-          expect found.sources[0].finding is :steady(average)
-            and average.one_time == odd[..taken].sum(check => check.0.gross)
-        }
-      }
-    }
-  }
-}
-
-test "a bonus that's odd for the job is one-time money by the stubs alone too" {
-  stubs = biweekly_stubs(3) + [stub(7, 1500, 1100)]
-  source = income_of(stubs, biweekly_deposits(9)).sources[0]
-  expect source.by_stubs_alone
-  expect source.finding is :steady(found) and found.monthly == 2600 and found.one_time == 1500
-}
-
-test "the stubs alone set a bonus aside, even if the job's deposits skip a payday" {
-  stubs = biweekly_stubs(3) + [stub(7, 2000, 1400)]
-  deposits = [0, 14, 28, 56, 70].map(days => deposit(days, 900, "ADP"))
-  expect income_of(stubs, deposits).monthly == 2600
-}
-
-test "a regular stub that looks odd among net deposits still counts with the other stubs" {
-  stubs = [stub(0, 1400, 1000), stub(14, 1200, 900), stub(28, 1200, 900)]
-  deposits = biweekly_deposits(9)[1..] + [deposit(0, 1000, "ADP WAGES")]
-  expect income_of(stubs, deposits).monthly == 2744.44
-  expect income_of(stubs, deposits + [deposit(7, 45, "ADP WAGES")]).monthly == 2744.44
 }
 
 test "two odd deposits don't hide that a job pays twice a month" {
@@ -397,7 +272,6 @@ test "a bonus with no deposit doesn't hide the paycheck of the next day" {
 }
 
 type SmallBonus = Amount where 0.01 <= it < 861.18
-type DayInSeries = Int where 0 <= it <= 70
 
 // Each paycheck is banked in whole, and then just in part.
 test "marked bonuses that are smaller than the paychecks change no income, on any days" (
@@ -565,7 +439,6 @@ test "a stub takes its owner's deposit before a housemate's equal one" {
   expect found.sources.map(source => source.finding.monthly()) == [2600, 900]
 }
 
-type AnyLag = Int where -2 <= it <= 10
 data Banking { has_stub: Bool, is_split: Bool, lag: AnyLag }
 
 // Every paycheck is deposited in the earner's own accounts.
@@ -624,8 +497,6 @@ fn banked_after(lag: Int, paydays: [Date], has_stub: [Bool], review: Date) -> So
 
   assess([papers], review, Evidence { review_months: 24 }).sources[0]
 }
-
-fn later(date: Date, days: Int) -> Date { date.plus_days(days) else panic("it's in range") }
 
 test "how long pay always takes to reach the bank changes no income, whichever stubs are shown" (
   start: u8,
@@ -708,63 +579,6 @@ test "a check counts once, at its own net pay, whichever other it's banked with"
 
   payments = found.sources.flat_map(source => source.payments)
   expect payments.size == 8 and payments.all(payment => payment.deposited == payment.stub_net)
-}
-
-type BenefitDay = Int where 1 <= it <= 21
-type DaysApart = Int where 3 <= it <= 7
-type BenefitCount = Int where 6 <= it <= 12
-
-// These are too close together to pass for one income that's paid twice a month.
-test "two monthly benefits are judged alike from one agency and from two" (
-  start: u8,
-  day: BenefitDay,
-  apart: DaysApart,
-  count: BenefitCount,
-  amounts: [Cents; 2],
-  days_since: DayInSeries,
-) {
-  findings = [["SSA", "SSA"], ["SSA", "VA"]].map(agencies => {
-    deposits = List.filled_by(count, n => Deposit {
-      date: payday(start + n / 2, day + (n % 2) * apart),
-      amount: Usd.units(amounts[n % 2]),
-      from: agencies[n % 2],
-    })
-
-    holder = Papers { statements: [statement("1", deposits)] }
-    review = later(deposits[count - 1].date, days_since)
-    assess([holder, holder], review, Evidence { review_months: 12 }).sources
-      .map(source => source.finding)
-  })
-
-  expect findings[0] == findings[1]
-}
-
-// Two payments a month, a week apart, with the newest first.
-fn benefits(count: Size) -> List<Deposit> {
-  List.filled_by(count, n => deposit((n / 2) * 30 + (n % 2) * 7, 900, "SSA"))
-}
-
-fn source_count(deposits: [Deposit], min_paydays: Int = 3) -> Int {
-  papers = Papers { statements: [statement("1", deposits)] }
-  assess([papers], today(), Evidence { min_paydays }).sources.size
-}
-
-test "each of two benefits needs three paydays, as many as the standards ask for, and no gap" {
-  expect [5, 6].map(count => source_count(benefits(count), min_paydays: 2)) == [1, 2]
-  expect [7, 8].map(count => source_count(benefits(count), min_paydays: 4)) == [1, 2]
-  expect source_count(benefits(4) + benefits(10)[6..]) == 1
-}
-
-test "benefits are dealt by the paydays under review" {
-  expect source_count(benefits(6) + [deposit(each(-1, 7, 200), 50, "SSA")]) == 2
-}
-
-test "a job isn't two benefits, and nor is pay that keeps a schedule without its odd paydays" {
-  expect income_of([stub(0, 900, 900)], benefits(6)).sources.size == 1
-
-  // With the odd one, these would deal into two monthly sets.
-  pay = [8, 23, 38, 53, 68, 84, 99].map(days => deposit(days, 900, "SSA"))
-  expect [900, 50].map(amount => source_count(pay + [deposit(1, Usd(amount), "SSA")])) == [2, 1]
 }
 
 const month_names: List<Text> = [
@@ -921,67 +735,6 @@ fn expect_no_skips(paydays: [Date], real: Frequency, extra: Extra) {
     expect average.unpaid_periods == 0 and found.monthly <= Usd(100 * real.per_year)
     expect income_from(checks + [extra.between(paydays)], shown, review).monthly == found.monthly
   }
-}
-
-// What may have happened while the pay lasted. An extra payment beside a skip or a short check can
-// leave pay with no schedule, so it's drawn alone.
-type Upset = nothing | skip | extra(Extra)
-
-test "an odd payment long before or after scheduled pay neither restarts nor changes it" (
-  start: u8,
-  count: PaydayCount,
-  has_stub: [Bool; 9],
-  upset: Upset,
-  stray: Extra,
-) {
-  for frequency in Frequency.all {
-    var paydays = calendar(frequency, start, count)
-    if upset is :skip and count > 3 { _ = paydays.remove(1) }
-    (first, last) = (paydays[0], paydays[paydays.size - 1])
-    var checks = List.filled_by(
-      paydays.size,
-      n => (Stub { ..stub(0, 1200, 900), date: paydays[n] }, has_stub[n]),
-    )
-    if upset is :extra(extra) { checks.push(extra.between(paydays)) }
-
-    // A stray may take a short last check with it, by the rule for two odd paydays.
-    var ended = copy checks
-    if upset is not :extra(_) {
-      ended[paydays.size - 1].0 = Stub { ..stub(0, 400, 300), date: last }
-    }
-
-    // A few paydays may be read at another frequency, and pay stops as it's read.
-    readings = [paydays, checks.map(check => check.0.date).sorted()].filter_map(
-      dates => (try schedule.recognize(dates)).allowing_early_pay(dates).frequency.days()
-    )
-    days = (readings.max() else panic("the paydays keep a schedule")) + 11 + Int(stray.day) % 40
-    (before, after) = (stray.on(later(first, -days)), stray.on(later(last, days)))
-    for shown in Proof.all {
-      for (odd, review) in [(before, last), (after, after.0.date)] {
-        expect income_from(checks + [odd], shown, review).monthly
-          == income_from(checks, shown, review).monthly
-      }
-
-      if income_from(ended, shown, after.0.date).monthly == 0 {
-        expect income_from(ended + [after], shown, after.0.date).monthly == 0
-      }
-    }
-  }
-}
-
-test "an odd payment doesn't restart two benefits, or pay that's slow to reach the bank" {
-  ended = benefits(6).map(each => Deposit { ..each, date: later(each.date, -80) })
-  slow = [80, 87, 94, 101].map(days => deposit(days, 900, "SSA"))
-  odd = deposit(each(0..=38), Usd(each(15, 5000)), "SSA")
-  expect income_of([], ended + [odd]).monthly == 0
-  expect income_of([stub(105, 1200, 900)], slow + [odd]).monthly == 0
-}
-
-test "a stray doesn't make a regular stub look like one" {
-  stubs = [stub(46, 1200, 900), stub(42, 2400.01, 2400.01), stub(0, 1200, 900)]
-  deposits = [0, 18, 32, 46, 75].map(days => deposit(days, 900, "ADP"))
-  expect income_of(stubs + [stub(102, 2400.01, 2400.01)], deposits).monthly
-    == income_of(stubs, deposits).monthly
 }
 
 // Ann hands in each of these accounts, and the others may too.

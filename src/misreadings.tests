@@ -70,46 +70,6 @@ test "an early payday isn't weekly pay, and a payday that's really skipped still
     """
 }
 
-test "a small payment neither restarts a job that has stopped, nor backdates a new one" {
-  weeks = List.filled_by(19, n => 56 + n * 7)
-  deposits = weeks.map(days => deposit(days, 800, "ACME")) + [deposit(3, 15, "ACME REFUND")]
-  ann = Person {
-    name: "Ann",
-    stubs: weeks.map(days => stub(days, 1000, 800, "Acme")),
-    statements: [statement("1", deposits)],
-  }
-
-  his = List.filled_by(8, n => deposit(n * 7, 800, "BOLT")) + [deposit(156, 15, "BOLT")]
-  bo = Person { name: "Bo", statements: [statement("2", his)] }
-  expect letter_for(income_only, household([ann, bo])) == """
-    Application of Ann, Bo, reviewed on 2027-01-08
-
-    Decision: decline. Income falls short, and nothing else shown makes up for it.
-
-    The test
-      The rent is $1,400.00 a month.
-      The standards ask for an income of 3 times that: $4,200.00 a month.
-      The household's steady income is $3,466.66 a month.
-      That is $733.34 short.
-
-    Income
-      Acme: $19,015.00 isn't counted, because it seems to have stopped.
-      BOLT: $3,466.66 a month.
-        Paid every week: $6,400.00 over 8 paydays.
-        Another $15.00 is out of the ordinary, and is taken as one-time money.
-
-    Any one of these would be enough
-      Stubs or deposits that show another $733.34 a month of steady income.
-      A voucher that pays another $244.45 of the rent each month.
-
-    Papers that could help
-      Acme: the latest stubs or deposits.
-      Acme: stubs or benefit statements, so that the gross amount can count.
-      BOLT: stubs or benefit statements, so that the gross amount can count.
-
-    """
-}
-
 test "an offer or an ending finds its job without the legal form or the hyphen" {
   ann = Person {
     name: "Ann",

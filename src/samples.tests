@@ -1,11 +1,12 @@
 // What the tests of several modules share.
 import time { Date }
-import ./application { Application, Deposit, Ending, Offer, Person, Statement, Stub }
+import ./application { Application, Deposit, Ending, Offer, Papers, Person, Statement, Stub }
+import ./income { Income }
 import ./letter
 import ./money { Usd }
 import ./report
 import ./schedule { Cadence, Frequency }
-import ./standards { ExtraDeposit, Standards }
+import ./standards { Evidence, ExtraDeposit, Standards }
 
 pub const income_only = Standards { income_multiple: 3 }
 
@@ -106,3 +107,28 @@ pub fn household(applicants: [Person], rent: Usd = 1400, guarantors: [Person] = 
 pub fn letter_for(rules: Standards, given: Application, lists_payments: Bool = false) -> Text {
   letter.write(report.review(rules, given), lists_payments)
 }
+
+pub fn income_of(stubs: [Stub], deposits: [Deposit]) -> Income {
+  income.assess([Papers { stubs, statements: [statement("1", deposits)] }], today(), Evidence {})
+}
+
+pub fn later(date: Date, days: Int) -> Date { date.plus_days(days) else panic("it's in range") }
+
+// Checks the verdict under `income_only`, and returns the letter from "Income" on.
+pub fn explain(verdict: Str, application: Application, lists_payments: Bool = false) -> Text {
+  text = letter_for(income_only, application, lists_payments)
+  expect text.contains("Decision: {verdict}.")
+  text[text.find_bytes("Income\n") else panic("each case has an income")..]
+}
+
+pub fn explain_decline(application: Application, lists_payments: Bool = false) -> Text {
+  explain("decline", application, lists_payments)
+}
+
+// Ann has three stubs, two weeks apart, and one account.
+pub fn ann_banking(deposits: [Deposit], days_ago: Int = 0, employer: Str = "Acme Inc.") -> Person {
+  stubs = biweekly_stubs(3, 1200, 961.18, employer, days_ago)
+  Person { name: "Ann", stubs, statements: [statement("1", deposits)] }
+}
+
+pub fn with_stubs(stubs: [Stub]) -> Person { Person { name: "Ann", stubs } }

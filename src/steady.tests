@@ -1,11 +1,7 @@
-import ./application { Person, Stub }
+import ./application { Person }
+import ./sample_pay { DayInSeries, even_pay, finding, reading }
 import ./samples { ago, deposit, household, income_only, letter_for, statement, stub, today }
 import ./standards { Standards }
-
-// Each payment is how many days ago it came, and its amount.
-fn finding(payments: [(Int, Usd)], rules: Evidence = Evidence {}) -> Finding {
-  measure(payments.map(((days, amount)) => Paid { date: ago(days), amount }), today(), rules)
-}
 
 test "each frequency becomes a monthly figure, rounded down" {
   expect finding([(0, 500), (7, 500), (14, 500)]).monthly() == 2166.66
@@ -47,7 +43,6 @@ test "a windfall in irregular pay counts as a usual month" {
 }
 
 type Windfall = Usd where 1200 < it <= 1_000_000
-type DayInSeries = Int where 0 <= it <= 70
 
 test "a windfall of any size, on any day, adds nothing to even pay" (
   bonus: Windfall,
@@ -71,60 +66,6 @@ test "large payments that keep coming are steady" {
 test "the review goes back whole months, and not forward" {
   expect [-1, 0, 183, 184].map(days => is_in_review(ago(days), today(), Evidence {}))
     == [false, true, true, false]
-}
-
-fn even_pay(count: Size, days_apart: Int, days_ago: Int = 0) -> List<(Int, Usd)> {
-  List.filled_by(count, n => (days_ago + n * days_apart, Usd(1200)))
-}
-
-fn reading(payments: [(Int, Usd)], rules: Evidence = Evidence {}) -> (Frequency?, Usd) {
-  :steady(found) = finding(payments, rules) else panic("this pay is steady")
-  (found.frequency, found.one_time)
-}
-
-test "a payday is odd under half of the median, or over one and a half times it" {
-  pay = even_pay(3, 14)
-  expect reading(pay + [(7, 599.99)]) == (:biweekly, 599.99)
-  expect reading(pay + [(7, 600)]) == (:weekly, 0)
-  expect reading(pay + [(7, 1800)]) == (:weekly, 0)
-  expect reading(pay + [(7, 1800.01)]) == (:biweekly, 1800.01)
-  expect reading(pay + [(7, 300), (7, 300)]) == (:weekly, 0)
-}
-
-test "of two middle paydays, the larger says what's odd" {
-  expect reading([(0, 1000), (7, 550), (14, 1200), (28, 1200)]) == (:biweekly, 550)
-  expect reading([(0, 1000), (7, 1700), (14, 1000), (28, 1200)]) == (:weekly, 0)
-}
-
-test "three odd payments are paydays" {
-  expect reading(even_pay(4, 14) + [(7, 45), (21, 45), (35, 45)]) == (:weekly, 0)
-}
-
-test "an odd payment is a payday if the others skip one" {
-  expect reading(even_pay(3, 14) + [(7, 45), (56, 1200)]) == (:weekly, 0)
-}
-
-test "an odd payment needs three other paydays, and as many as the standards ask for" {
-  expect reading(even_pay(2, 14) + [(7, 45), (21, 45)], Evidence { min_paydays: 2 }) == (:weekly, 0)
-
-  pay = even_pay(3, 14) + [(7, 45), (21, 45)]
-  expect reading(pay, Evidence { min_paydays: 4 }) == (:weekly, 0)
-  expect reading(pay + [(42, 1200)], Evidence { min_paydays: 4 }) == (:biweekly, 90)
-}
-
-test "an odd payment doesn't keep pay from stopping, or make it stop" {
-  expect finding(even_pay(3, 14, days_ago: 25) + [(18, 45), (11, 45)]) == :stopped
-  expect finding(even_pay(3, 14, days_ago: 24) + [(31, 45)]).monthly() == 2600
-}
-
-test "an odd payday that keeps the schedule is one-time money only beside one that doesn't" {
-  pay = even_pay(3, 14, days_ago: 14) + [(0, 2000)]
-  expect reading(pay) == (:biweekly, 0)
-  expect reading(pay + [(17, 45)]) == (:biweekly, 2045)
-}
-
-test "one extra check near the usual size is one-time money if it fits no schedule" {
-  expect reading(even_pay(3, 14) + [(3, 1000)]) == (:biweekly, 1000)
 }
 
 test "the standards say how many paydays and months it takes, and how late pay may be" {
@@ -155,13 +96,6 @@ test "large paydays have to come as often as the standards ask, to count in full
   expect reading(pay, Evidence { min_paydays: 4 }) == (:biweekly, 5400)
 }
 
-test "an extra check is set aside only if it differs from pay that's even and unbroken" {
-  expect reading(even_pay(6, 14) + [(3, 1000)]) == (:biweekly, 1000)
-  expect reading(even_pay(6, 14) + [(each(3, 73), 1200)]).0 is none
-  expect reading(even_pay(6, 14) + [(3, 1000), (98, 1200)]).0 is none
-  expect reading(even_pay(6, 14) + [(3, 400), (84, 500), (98, 500)]).0 is none
-}
-
 test "an extra check near the usual size doesn't hide a job's frequency from its stubs" {
   paydays = [0, 14, 29, 45, 60, 77, 91].map(days => Paid { date: ago(days), amount: 900 })
   expect frequency_of(paydays + [Paid { date: ago(48), amount: 800 }], Evidence {}) == :semimonthly
@@ -174,53 +108,6 @@ test "odd payments aren't taken for early paydays" {
 test "pay with an early payday stops at the frequency that it counts at" {
   findings = [41, 42].map(last => finding([(last, 2400), (last + 18, 2400), (last + 49, 2400)]))
   expect findings[0].monthly() == 2400 and findings[1] == :stopped
-}
-
-test "an odd payday is a stray only if the pay would have stopped in between" {
-  pay = even_pay(4, 7, days_ago: 17)
-  expect finding(pay + [(0, 15)]) is :steady(_)
-  expect finding(even_pay(4, 7, days_ago: 18) + [(0, 15)]) == :stopped
-  expect reading(pay + [(55, 15)]) == (:weekly, 0)
-  expect reading(pay + [(56, 15)]) == (:weekly, 15)
-}
-
-test "there may be two strays, on either side, but not three" {
-  pay = even_pay(5, 7)
-  expect reading(pay + [(70, 15), (77, 5000)]) == (:weekly, 5015)
-  expect reading(pay + [(70, 15), (77, 15), (84, 15)]) == (:weekly, 0)
-  expect finding(even_pay(4, 7, days_ago: 56) + [(0, 15), (each(7, 140), 15)]) == :stopped
-}
-
-test "a stray needs three other paydays that keep a schedule, whatever the standards ask for" {
-  expect finding(even_pay(2, 7, days_ago: 56) + [(0, 15)]) is :steady(_)
-  expect finding(even_pay(4, 7, days_ago: 56) + [(0, 15)], Evidence { min_paydays: 5 })
-    == :too_few_paydays
-  expect finding([(60, 900), (63, 900), (100, 900), (125, 900), (0, 15)]) is :steady(_)
-}
-
-test "odd paydays that go on at the usual frequency aren't strays" {
-  expect reading(even_pay(4, 14, days_ago: 28) + [(14, 500), (0, 500)]) == (:biweekly, 0)
-}
-
-test "a stray has no say in whether pay comes twice a month or every two weeks" {
-  paydays = [89, 28, 14, 0].map(days => Paid {
-    date: ago(days),
-    amount: if days == 89 { 15 } else { 1200 },
-  })
-
-  expect schedule_as_dated(paydays)?.frequency == :semimonthly
-  expect frequency_of(paydays, Evidence {}) == :biweekly
-}
-
-test "a short check is one-time money beside a stray only if the two hide the schedule" {
-  pay = even_pay(6, 14, days_ago: 14) + [(0, 500)]
-  expect reading(pay + [(112, 15)]) == (:biweekly, 15)
-  expect reading(pay + [(119, 15)]) == (:biweekly, 515)
-}
-
-test "a stray doesn't restart pay that skipped a payday and had another odd one" {
-  pay = even_pay(5, 7, days_ago: 56) + [(98, 1200), (each(57..=62), 45)]
-  expect finding(pay + [(each(0..=38), 15)]) == :stopped
 }
 
 test "irregular pay is averaged over the months under review, and needs three of them" {
@@ -256,32 +143,6 @@ test "irregular pay is averaged over the months under review, and needs three of
       CITY RIDES: stubs or benefit statements, so that the gross amount can count.
       Craft fair: stubs or deposits from at least 3 months.
       Craft fair: stubs or benefit statements, so that the gross amount can count.
-
-    """
-}
-
-test "an off-cycle check is one-time money in full, and a windfall on a payday in part" {
-  stubs: List<Stub> = [42, 28, 14, 0].map(days => stub(days, 1200, 900, "Acme"))
-  ann = Person { name: "Ann", stubs: stubs + [stub(3, 1000, 780, "Acme")] }
-  pension = [99, 67, 4].map(days => deposit(days, 850, "PENSION")) + [deposit(38, 2500, "PENSION")]
-  bo = Person { name: "Bo", statements: [statement("2", pension)] }
-  expect letter_for(income_only, household([ann, bo], rent: 1100)) == """
-    Application of Ann, Bo, reviewed on 2027-01-08
-
-    Decision: accept. The income test is met.
-
-    The test
-      The rent is $1,100.00 a month.
-      The standards ask for an income of 3 times that: $3,300.00 a month.
-      The household's steady income is $3,450.00 a month.
-
-    Income
-      Acme: $2,600.00 a month.
-        Paid every two weeks: $4,800.00 over 4 paydays.
-        Another $1,000.00 is out of the ordinary, and is taken as one-time money.
-      PENSION: $850.00 a month.
-        Paid every month: $3,400.00 over 4 paydays.
-        Another $1,650.00 is out of the ordinary, and is taken as one-time money.
 
     """
 }
