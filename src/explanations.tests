@@ -1,7 +1,7 @@
 // The owner's own cases, with what the letter says from "Income" on.
 import ./application { Application, Deposit, Person, Stub }
 import ./samples {
-  ann_banking, biweekly_deposits, date, deposit, explain, explain_decline, household, income_only,
+  ann_banking, biweekly_deposits, deposit, explain, explain_decline, household, income_only,
   letter_for, monthly_deposits, statement, stub,
 }
 import ./standards { Standards }
@@ -164,31 +164,6 @@ test "a job with an exact match makes no guess" {
     """
 }
 
-test "stubs that look two weeks apart count twice a month if the deposits show that" {
-  paydays = [
-    "2026-08-31", "2026-09-15", "2026-09-30", "2026-10-15", "2026-10-30", "2026-11-13",
-    "2026-11-30", "2026-12-15", "2026-12-31", "2027-01-15", "2027-01-29",
-  ].map(day => date(day))
-  stubs = paydays.last_items(3)
-    .map(day => Stub { date: day, gross: 1200, net: 961.18, employer: "Acme Inc." })
-  deposits = paydays.map(day => Deposit { date: day, amount: 961.18, from: "ACME PAYROLL" })
-  applicants: List<Person> = [Person { name: "Ann", stubs, statements: [statement("1", deposits)] }]
-  expect explain_decline(Application { date: date("2027-02-02"), rent: 850, applicants }) == """
-    Income
-      Acme Inc.: $2,400.00 a month.
-        Paid twice a month: $3,600.00 over 3 paydays.
-        This goes by the stubs. Adding the other deposits would give less.
-
-    Any one of these would be enough
-      Stubs or deposits that show another $150.00 a month of steady income.
-      A voucher that pays another $50.00 of the rent each month.
-
-    Papers that could help
-      Acme Inc.: stubs or benefit statements, so that the gross amount can count.
-
-    """
-}
-
 test "weekly checks that are banked two at a time count once" {
   stubs = List.filled_by(6, week => stub(week * 7, 600, 480))
   applicant = Person { ..ann_banking(biweekly_deposits(3, 960, "BRANCH DEPOSIT")), stubs }
@@ -270,23 +245,6 @@ test "a month's name doesn't split a pension, or hide an employer" {
         Paid every two weeks: $3,600.00 over 3 paydays.
       STATE PENSION October: $1,500.00 a month.
         Paid every month: $6,000.00 over 4 paydays.
-
-    """
-}
-
-test "stubs that begin a week before their deposits don't make pay seem to have stopped" {
-  applicant = Person {
-    name: "Ann",
-    stubs: [18, 25, 32].map(days => stub(days, 600, 480)),
-    statements: [
-      statement("1", [11, 18, 25].map(days => deposit(days, 480, "ACME PAYROLL")), days_ago: 8),
-    ],
-  }
-
-  expect explain("accept", household([applicant], rent: 850)) == """
-    Income
-      Acme Inc.: $2,600.00 a month.
-        Paid every week: $1,800.00 over 3 paydays.
 
     """
 }

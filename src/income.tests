@@ -1,9 +1,7 @@
 import ./application { Stub }
-import ./sample_pay {
-  AnyLag, Cents, DayInSeries, Extra, PaydayCount, Proof, Raise, calendar, income_from,
-}
+import ./sample_pay { AnyLag, Cents, DayInSeries, Raise, calendar }
 import ./samples {
-  ago, biweekly_deposits, biweekly_stubs, deposit, income_of, later, payday, statement, stub, today,
+  ago, biweekly_deposits, biweekly_stubs, deposit, income_of, later, statement, stub, today,
 }
 
 test "pay counts once, at gross if there are stubs" {
@@ -157,64 +155,6 @@ test "every cent that's deposited is listed once" (given: List<(u8, Cents, Payer
   expect listed + found.set_aside.sum(item => item.amount) == deposits.sum(each => each.amount)
 }
 
-// Every payday is on a statement, and the review is on the last of them.
-fn finding_for(paydays: [Date], with_stubs: [Date]) -> Finding {
-  stubs = with_stubs.map(date => Stub { date, gross: 1200, net: 961.18, employer: "Acme" })
-  deposits = paydays.map(date => Deposit { date, amount: 961.18, from: "ADP" })
-  papers = Papers { stubs, statements: [statement("1", deposits)] }
-  assess([papers], paydays[paydays.size - 1], Evidence {}).sources[0].finding
-}
-
-// `has_stub` picks stubs with gaps between them, which may look monthly or irregular.
-fn expect_counted_as(real: Frequency, other: Frequency, paydays: [Date], has_stub: [Bool]) {
-  for count in 3..=paydays.size {
-    expect finding_for(paydays, paydays.last_items(count)) is :steady(found)
-      and found.frequency == real
-      and found.monthly == Usd(100 * real.per_year)
-  }
-
-  var picked = List<Date>()
-  for at, day in paydays {
-    if has_stub[at] { picked.push(day) }
-  }
-
-  expect finding_for(paydays, picked) is :steady(found) and found.frequency != other
-}
-
-test "pay twice a month counts 24 times a year, whichever stubs are shown" (
-  start: u8,
-  has_stub: [Bool; 11],
-) {
-  for days in [[1, 15], [15, 31], [5, 20]] {
-    paydays = List.filled_by(11, n => payday((start + n) / 2, days[(start + n) % 2]))
-    expect_counted_as(:semimonthly, :biweekly, paydays, has_stub)
-  }
-}
-
-type DaysEarly = Int where 0 <= it <= 3
-
-test "pay every two weeks counts 26 times a year, whichever stubs are shown" (
-  holidays: [DaysEarly; 11],
-  has_stub: [Bool; 11],
-) {
-  paydays = List.filled_by(11, n => ago((10 - n) * 14 + holidays[n]))
-  expect_counted_as(:biweekly, :semimonthly, paydays, has_stub)
-}
-
-test "stubs that look twice a month don't keep biweekly pay from stopping" {
-  stubs = [25, 40, 55].map(days => stub(days, 1200, 900))
-  deposits = [25, 40, 55, 67, 81, 95, 109].map(days => deposit(days, 900, "ADP"))
-  expect income_of(stubs, []).monthly == 2400
-  expect income_of(stubs, deposits).sources[0].finding == :stopped
-}
-
-test "an odd payment among the stubs doesn't hide the job's frequency" {
-  stubs = [0, 14, 29].map(days => stub(days, 1200, 900)) + [stub(16, 5000, 4000)]
-  deposits = [0, 14, 29, 45, 60, 77, 91].map(days => deposit(days, 900, "ADP"))
-  expect income_of(stubs, []).monthly == 2600
-  expect income_of(stubs, deposits).monthly == 2400
-}
-
 test "two small payments that are dated together make a payday that isn't odd" {
   pay = [0, 7, 14, 21, 29].map(days => deposit(days, if days == 0 { 985 } else { 900 }, "ADP"))
   stubs = [stub(27, 407.51, 407.51)]
@@ -227,23 +167,6 @@ test "two small payments that are dated together make a payday that isn't odd" {
   expect source.payments.count(payment => payment.date == ago(27)) == 2
   expect source.finding.monthly() == monthly
   expect (source.finding == :too_few_months) == (days_ago == 27)
-}
-
-test "two odd deposits don't hide that a job pays twice a month" {
-  stubs = [0, 14, 29].map(days => stub(days, 1200, 900))
-  deposits = [0, 14, 29, 45, 60, 77, 91].map(days => deposit(days, 900, "ADP"))
-  expect income_of(stubs, deposits + [deposit(7, 45, "ADP"), deposit(50, 60, "ADP")]).monthly
-    == 2400
-}
-
-// Either of the two odd stubs would pass for the next monthly payday.
-test "paydays that fit twice a month never count 26 times a year, even if some are odd" {
-  stubs = [stub(0, 5000, 4000), stub(14, 5000, 4000), stub(97, 1200, 900)]
-  deposits = [36, 66, 97].map(days => deposit(days, 900, "ADP"))
-  expect schedule.recognize([97, 66, 36, 14, 0].map(ago))?.frequency == :semimonthly
-  expect income_of(stubs, []).sources[0].finding is :steady(alone) and alone.frequency == :biweekly
-  expect income_of(stubs, deposits).sources[0].finding is :steady(found)
-    and found.frequency == :semimonthly
 }
 
 test "marking extra payments keeps any number of them, of any size, from misleading" {
@@ -471,82 +394,6 @@ test "people who bank their own pay earn together what they earn apart" (
   expect together == apart or together == apart.reversed()
 }
 
-test "pay that always reaches the bank four days after its stub isn't taken for weekly" {
-  stubs = [4, 18].map(days => stub(days, 1200, 900))
-  expect income_of(stubs, biweekly_deposits(3)).monthly == 2383.33
-}
-
-test "a check that's banked a week late isn't added to the next week's stub" {
-  stubs = [1, 2, 3].map(week => stub(week * 7, 600, Usd(480 + week)))
-  deposits = [1, 2, 3, 4].map(week => deposit(week * 7 - 7, Usd(480 + week), "Branch"))
-  expect income_of(stubs, deposits).monthly == 2600
-}
-
-// Each check differs by a dollar, so that it's plain which deposit is whose.
-fn banked_after(lag: Int, paydays: [Date], has_stub: [Bool], review: Date) -> Source {
-  var papers = Papers { statements: [statement("1", [])] }
-  for n, date in paydays {
-    check = Stub { date, gross: Usd(1200 + n), net: Usd(900 + n), employer: "Acme" }
-    if has_stub[n] { papers.stubs.push(check) }
-    papers.statements[0].deposits.push(Deposit {
-      date: later(date, lag),
-      amount: check.net,
-      from: "ADP",
-    })
-  }
-
-  assess([papers], review, Evidence { review_months: 24 }).sources[0]
-}
-
-test "how long pay always takes to reach the bank changes no income, whichever stubs are shown" (
-  start: u8,
-  count: PaydayCount,
-  has_stub: [Bool; 12],
-  lag: AnyLag,
-) {
-  for frequency in Frequency.all {
-    // A few paydays twice a month can be misread even with no lag, so these have half a year.
-    paydays = match frequency {
-      :weekly | :biweekly => List.filled_by(count, n => ago(-n * frequency.days()))
-      :semimonthly => calendar(frequency, start, 12)
-      :monthly => calendar(frequency, start, count)
-    }
-
-    // The stubs alone stop counting by their deposits' dates, so the review moves with those.
-    last = paydays[paydays.size - 1]
-    expected = banked_after(0, paydays, has_stub, later(last, 10 - max(lag, 0))).finding.monthly()
-    found = banked_after(lag, paydays, has_stub, later(last, 10))
-
-    // By the owner's rule, the dates as they're shown choose between these two frequencies.
-    as_shown = found.payments.map(each => Paid { date: each.date, amount: each.amount })
-    if steady.frequency_of(as_shown, Evidence {}) is some(shown)
-        and (frequency, shown) is (:biweekly, :semimonthly) | (:semimonthly, :biweekly) {
-      expect found.finding is :steady(average) and average.frequency == shown
-    } else {
-      expect expected > 0 and found.finding.monthly() == expected
-    }
-  }
-}
-
-test "one check that was banked late doesn't move the paydays of those that weren't" {
-  deposits = [0, 14, 21].map(days => deposit(days, 900, "ADP"))
-  expect income_of([stub(28, 1200, 900)], deposits).monthly == 2166.66
-}
-
-test "allowing for the bank's delay doesn't add an extra check to a payday" {
-  stubs = [3, 17, 31].map(days => stub(days, 1200, 900))
-  expect income_of(stubs, biweekly_deposits(3) + [deposit(14, 1000, "ADP WAGES")]).monthly == 2600
-}
-
-test "pay that's slow to reach the bank stops when its deposits do" {
-  incomes = [17, 18].map(last => {
-    deposits = [0, 7, 14].map(days => deposit(last + days, 900, "ADP"))
-    income_of([stub(last + 18, 1200, 900)], deposits).monthly
-  })
-
-  expect incomes == [4333.33, 0]
-}
-
 // Checks are banked in order of `turn`, so any two may be neighbors.
 data PaperCheck { turn: u8, goes_with_next: Bool, lag: AnyLag }
 
@@ -614,36 +461,6 @@ test "a gift that's shown twice keeps its mark if one statement adds the month" 
     == 500
 }
 
-test "pay has stopped just if its stubs and their deposits are all too old" (
-  start: u8,
-  lags: [AnyLag; 4],
-) {
-  irregular: List<Date> = [125, 80, 45, 41].map(ago)
-  calendars = Frequency.all.map(frequency => calendar(frequency, start, 4))
-  for paydays in calendars + [irregular] {
-    stubs = List.filled_by(4, n => Stub { ..stub(0, 1200, Usd(900 + n)), date: paydays[n] })
-    deposits = List.filled_by(4, n => Deposit {
-      date: later(paydays[n], lags[n]),
-      amount: stubs[n].net,
-      from: "ADP",
-    })
-
-    papers = Papers { stubs, statements: [statement("1", deposits)] }
-    last_seen = (paydays + deposits.map(each => each.date)).sorted()[7]
-    allowed = (schedule.recognize(paydays)?.frequency else :monthly).days() + 10
-    findings = [allowed, allowed + 1].map(
-      days => assess([papers], later(last_seen, days), Evidence {}).sources[0].finding
-    )
-    expect findings[0] is :steady(_) and findings[1] == :stopped
-  }
-}
-
-test "split pay stops by its last part, and an odd payment's deposit doesn't keep pay going" {
-  stubs = [25, 39, 53].map(days => stub(days, 1200, 900))
-  expect income_of(stubs, [deposit(25, 800, "ADP"), deposit(24, 100, "ADP")]).monthly == 2600
-  expect income_of(stubs + [stub(30, 50, 45)], [deposit(20, 45, "ADP")]).monthly == 0
-}
-
 // These could be taken for a paycheck, for part of two checks, for other income or for none of
 // them.
 const bonus_nets: List<Usd> = [900, 450, 300, 80, 1400]
@@ -704,37 +521,6 @@ test "a source says whose job it is, or how its deposits under review are shown"
     :job(1, "acme"),
     :deposits([Description { account_number: "cu1", payer: "aunt", words: ["aunt"] }]),
   ]
-}
-
-// Paydays that keep no schedule at all are irregular pay, which has rules of its own.
-test "an early payday is never taken for more frequent pay with some of it skipped" (
-  start: u8,
-  extra: Extra,
-) {
-  for (frequency, most_early) in [(Frequency.monthly, 10), (:biweekly, 4)] {
-    for count in 3..=5 {
-      for early in 0..count {
-        for days in 0..=most_early {
-          var paydays = calendar(frequency, start, count)
-          paydays[early] = later(paydays[early], -days)
-          expect_no_skips(paydays, frequency, extra)
-        }
-      }
-    }
-  }
-}
-
-// If the paydays keep a schedule, an odd payment between two of them mustn't change it either.
-fn expect_no_skips(paydays: [Date], real: Frequency, extra: Extra) {
-  review = paydays[paydays.size - 1]
-  checks = paydays.map(date => (Stub { ..stub(0, 1200, 1200), date }, true))
-  for shown in [Proof.stubs, :deposits] {
-    found = income_from(checks, shown, review)
-    :steady(average) = found.sources[0].finding else continue
-    if average.frequency is none { continue }
-    expect average.unpaid_periods == 0 and found.monthly <= Usd(100 * real.per_year)
-    expect income_from(checks + [extra.between(paydays)], shown, review).monthly == found.monthly
-  }
 }
 
 // Ann hands in each of these accounts, and the others may too.

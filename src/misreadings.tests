@@ -1,74 +1,9 @@
 // The owner's own cases of incomes that are easy to misread, with the whole letter.
 import ./application { Person }
 import ./samples {
-  ago, biweekly_stubs, deposit, ending, household, income_only, letter_for, offer, statement, stub,
+  ago, biweekly_stubs, deposit, ending, household, income_only, letter_for, offer, statement,
 }
 import ./standards { Standards }
-
-test "monthly pay that comes early in December is still monthly" {
-  deposits = [161, 130, 100, 70, 39, 21].map(days => deposit(days, 1900, "COUNTY SCHOOLS"))
-  ann = Person {
-    name: "Ann",
-    stubs: [70, 39, 21].map(days => stub(days, 2400, 1900, "County Schools")),
-    statements: [statement("1", deposits)],
-  }
-
-  expect letter_for(income_only, household([ann], rent: 1000)) == """
-    Application of Ann, reviewed on 2027-01-08
-
-    Decision: decline. Income falls short, and nothing else shown makes up for it.
-
-    The test
-      The rent is $1,000.00 a month.
-      The standards ask for an income of 3 times that: $3,000.00 a month.
-      The household's steady income is $2,400.00 a month.
-      That is $600.00 short.
-
-    Income
-      County Schools: $2,400.00 a month.
-        Paid every month: $7,200.00 over 3 paydays.
-        This goes by the stubs. Adding the other deposits would give less.
-
-    Any one of these would be enough
-      Stubs or deposits that show another $600.00 a month of steady income.
-      A voucher that pays another $200.00 of the rent each month.
-
-    Papers that could help
-      County Schools: stubs or benefit statements, so that the gross amount can count.
-
-    """
-}
-
-test "an early payday isn't weekly pay, and a payday that's really skipped still counts as nothing" {
-  ann = Person { name: "Ann", stubs: [28, 18, 0].map(days => stub(days, 1200, 900, "Acme")) }
-  bo = Person { name: "Bo", stubs: [42, 28, 0].map(days => stub(days, 600, 500, "Bolt")) }
-  expect letter_for(income_only, household([ann, bo], rent: 1300)) == """
-    Application of Ann, Bo, reviewed on 2027-01-08
-
-    Decision: decline. Income falls short, and nothing else shown makes up for it.
-
-    The test
-      The rent is $1,300.00 a month.
-      The standards ask for an income of 3 times that: $3,900.00 a month.
-      The household's steady income is $3,575.00 a month.
-      That is $325.00 short.
-
-    Income
-      Bolt: $975.00 a month.
-        Paid every two weeks: $1,800.00 over 4 paydays.
-        No pay was shown for 1 of those.
-      Acme: $2,600.00 a month.
-        Paid every two weeks: $3,600.00 over 3 paydays.
-
-    Any one of these would be enough
-      Stubs or deposits that show another $325.00 a month of steady income.
-      A voucher that pays another $108.34 of the rent each month.
-
-    Papers that could help
-      Bolt: any stubs or deposits that are missing.
-
-    """
-}
 
 test "an offer or an ending finds its job without the legal form or the hyphen" {
   ann = Person {

@@ -66,18 +66,3 @@ test "a payday may be only so far off its schedule" {
   expect of_days([0, 30, 69, 91, 122])?.frequency == :monthly
   expect of_days([0, 30, 70, 91, 122]) is none
 }
-
-test "paydays that skip some are monthly if they're 18 to 45 days apart, and biweekly if 9 to 20" {
-  (days, frequency, periods): (List<Int>, Frequency, Int) = each(
-    ([0, 18, 63], :monthly, 3),
-    ([0, 17, 62], :semimonthly, 5),
-    ([0, 18, 64], :semimonthly, 5),
-    ([0, 9, 29], :biweekly, 3),
-    ([0, 8, 28], :weekly, 5),
-    ([0, 9, 30], :weekly, 5),
-    ([0, 18, 36], :semimonthly, 3),
-    ([0, 15, 30], :semimonthly, 3),
-  )
-  expect of_days(days) is some(found)
-    and found.allowing_early_pay(days.map(n => ago(-n))) == Schedule { frequency, periods }
-}

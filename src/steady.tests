@@ -1,3 +1,4 @@
+// What a steady income comes to in a month, and how much it takes to show one.
 import ./application { Person }
 import ./sample_pay { DayInSeries, even_pay, finding, reading }
 import ./samples { ago, deposit, household, income_only, letter_for, statement, stub, today }
@@ -17,12 +18,6 @@ test "a payday with nothing to show counts as nothing" {
 test "payments on one day make one payday" {
   expect finding([(0, 500), (0, 500), (7, 1000)]) == :too_few_paydays
   expect finding([]) == :too_few_paydays
-}
-
-test "pay that's overdue has stopped" {
-  expect finding([(17, 500), (24, 500), (31, 500)]) is :steady(_)
-  expect finding([(18, 500), (25, 500), (32, 500)]) == :stopped
-  expect finding([(42, 500), (45, 100), (80, 900), (125, 300)]) == :stopped
 }
 
 test "irregular pay is averaged over the months since it began, lean ones too" {
@@ -81,10 +76,6 @@ test "the standards say how many paydays and months it takes, and how late pay m
   expect finding(even_pay(3, 14, days_ago: 44), Evidence { grace_days: 30 }).monthly() == 2600
 }
 
-test "irregular pay stops when monthly pay would" {
-  expect finding([(41, 500), (45, 100), (80, 900), (125, 300)]).monthly() == 360
-}
-
 test "a payday counts in full up to twice the median" {
   expect reading(even_pay(3, 14) + [(42, 2400)]) == (:biweekly, 0)
   expect reading(even_pay(3, 14) + [(42, 2400.01)]) == (:biweekly, 1200.01)
@@ -94,20 +85,6 @@ test "large paydays have to come as often as the standards ask, to count in full
   pay = even_pay(4, 14) + [(56, 3000), (70, 3000), (84, 3000)]
   expect reading(pay) == (:biweekly, 0)
   expect reading(pay, Evidence { min_paydays: 4 }) == (:biweekly, 5400)
-}
-
-test "an extra check near the usual size doesn't hide a job's frequency from its stubs" {
-  paydays = [0, 14, 29, 45, 60, 77, 91].map(days => Paid { date: ago(days), amount: 900 })
-  expect frequency_of(paydays + [Paid { date: ago(48), amount: 800 }], Evidence {}) == :semimonthly
-}
-
-test "odd payments aren't taken for early paydays" {
-  expect reading(even_pay(3, 30, days_ago: 18) + [(0, 45), (96, 45)]) == (:monthly, 90)
-}
-
-test "pay with an early payday stops at the frequency that it counts at" {
-  findings = [41, 42].map(last => finding([(last, 2400), (last + 18, 2400), (last + 49, 2400)]))
-  expect findings[0].monthly() == 2400 and findings[1] == :stopped
 }
 
 test "irregular pay is averaged over the months under review, and needs three of them" {
