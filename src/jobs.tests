@@ -1,16 +1,9 @@
+// Stubs are gathered into jobs, and an employer's other deposits join them.
 import ./application { Deposit, Person }
-import ./samples { ago, deposit, household, income_only, letter_for, statement, stub }
-
-fn credit(days_ago: Int, amount: Usd, from: Str, account: Size = 0) -> Credit {
-  Credit.new(deposit(days_ago, amount, from), account, holders: [account])
-}
-
-fn employment(people: [Papers], credits: [Credit]) -> Employment {
-  find(people, bank.accounts(people), credits, 10)
-}
-
-fn worker(account: Str = "1") -> Papers {
-  Papers { stubs: [stub(0, 1000, 800)], statements: [statement(account, [])] }
+import ./sample_matches { credit, employment, worker }
+import ./samples {
+  biweekly_deposits, biweekly_stubs, deposit, household, income_of, income_only, letter_for,
+  statement, stub,
 }
 
 test "one match shows what the bank calls an employer" {
@@ -31,7 +24,7 @@ test "a stub handed in twice counts once, but two people's equal stubs both coun
 }
 
 test "a coworker's pay in their own account is their own income" {
-  theirs = credit(0, 650, "ACME PAYROLL", account: 1)
+  theirs = credit(0, 650, "ACME PAYROLL", account: 1, holder: 1)
   expect employment([worker(), Papers { statements: [statement("2", [])] }], [theirs]).unrelated
     == [theirs]
 }
@@ -40,79 +33,6 @@ test "a deposit that either of two coworkers could have earned goes to neither" 
   earlier = credit(14, 800, "ACME PAYROLL")
   expect employment([worker(), worker()], [earlier]).unclear == [earlier]
   expect employment([worker(), worker("2")], [earlier]).jobs[0].without_stub == [earlier]
-}
-
-test "a stub with no match takes deposits from two days before it to four days after" {
-  taken = [3, 2, -4, -5].map(
-    days => employment([worker()], [credit(days, 700, "ADP")]).jobs[0].pays[0].deposits.size
-  )
-  expect taken == [0, 1, 1, 0]
-}
-
-test "a stub takes the largest first, then the earliest, and skips what doesn't fit" {
-  (over, large, skipped) = (credit(2, 800.01, "A"), credit(0, 700, "B"), credit(2, 100.01, "C"))
-  (early, late) = (credit(1, 100, "E"), credit(0, 100, "D"))
-  found = employment([worker()], [over, skipped, late, early, large])
-  expect found.jobs[0].pays[0].deposits == [large, early]
-  expect found.unrelated == [over, skipped, late]
-}
-
-test "a deposit that names the employer leaves less room for a guess" {
-  (named, other, rest) = (credit(0, 600, "ACME"), credit(0, 200.01, "Rides"), credit(0, 90, "ADP"))
-  found = employment([worker()], [named, other, rest])
-  expect found.jobs[0].pays[0].deposits == [named, rest] and found.unrelated == [other]
-}
-
-test "the oldest stub guesses first" {
-  papers = Papers { ..worker(), stubs: [stub(0, 1000, 800), stub(1, 1000, 800)] }
-  found = employment([papers], [credit(0, 700, "ADP")])
-  expect found.jobs[0].pays.map(pay => (pay.stub.date, pay.deposits.size))
-    == [(ago(1), 1), (ago(0), 0)]
-}
-
-test "a job makes no guess if any stub's deposits add up to its net pay" {
-  papers = Papers { ..worker(), stubs: [stub(0, 1000, 800), stub(14, 1000, 800)] }
-  other = credit(0, 400, "CHILD SUPPORT")
-  expect employment([papers], [credit(14, 800, "ADP"), other]).unrelated == [other]
-
-  parts: List<Credit> = [credit(15, 700, "ACME PAYROLL"), credit(14, 100, "ACME DIR DEP")]
-  expect employment([papers], parts + [other]).unrelated == [other]
-}
-
-test "a stub with no net pay isn't a match" {
-  papers = Papers { ..worker(), stubs: [stub(0, 1000, 800), stub(14, 1000, 0)] }
-  expect employment([papers], [credit(0, 700, "ADP")]).unrelated == []
-}
-
-test "a guess looks in a joint account only if the stub's owner handed it in" {
-  (part, partner) = (credit(0, 700, "ADP"), Papers { statements: [statement("1", [])] })
-  expect employment([worker(), partner], [part]).unrelated == []
-  expect employment([worker("2"), partner], [part]).unrelated == [part]
-}
-
-test "a payer that's taken is the employer, as after an exact match" {
-  papers = Papers { ..worker(), stubs: [stub(0, 1000, 800), stub(14, 1000, 800)] }
-  (part, mistyped, earlier) =
-    (credit(0, 700, "ADP"), credit(14, 800.01, "ADP"), credit(28, 700, "ADP"))
-  found = employment([papers], [part, mistyped, earlier])
-  expect found.jobs[0].pays.map(pay => pay.deposits) == [[mistyped], [part]]
-  expect found.jobs[0].without_stub == [earlier] and found.unrelated == []
-}
-
-test "two jobs may take the same payer, whose other deposits then go to neither" {
-  papers = Papers { ..worker(), stubs: [stub(0, 1000, 800), stub(0, 500, 400, "Bolt")] }
-  (large, small, earlier) = (credit(0, 700, "ADP"), credit(0, 300, "ADP"), credit(14, 700, "ADP"))
-  found = employment([papers], [large, small, earlier])
-  expect found.jobs.map(job => job.pays[0].deposits) == [[small], [large]]
-  expect found.unclear == [earlier]
-}
-
-test "a guess can show that what seemed another job's deposit is on a stub" {
-  both = Papers { ..worker(), statements: [statement("1", []), statement("2", [])] }
-  partner = Papers { ..worker(), stubs: [stub(7, 500, 400, "Bolt")] }
-  (own, joint) = (credit(0, 600, "ADP", account: 1), credit(0, 100, "ADP"))
-  found = employment([both, partner], [credit(7, 400, "ADP"), own, joint])
-  expect found.jobs[0].without_stub == [] and found.jobs[1].pays[0].deposits == [own, joint]
 }
 
 type Day = Int where 0 <= it <= 20
@@ -130,7 +50,7 @@ test "every deposit ends up in just one place" (
   }
 
   credits = deposits.map(
-    ((account, day, amount, name)) => credit(day, Usd(amount * 100), name.name, account)
+    ((account, day, amount, name)) => credit(day, Usd(amount * 100), name.name, account, account)
   )
   found = employment(people, credits)
   placed = found.unclear
@@ -151,10 +71,10 @@ fn in_order(credits: [Credit]) -> List<Credit> {
 }
 
 test "pay that's found in a partner's account brings its other deposits there into the job" {
-  earlier = credit(14, 790, "ADP", account: 1)
+  earlier = credit(14, 790, "ADP", account: 1, holder: 1)
   found = employment(
     [worker(), Papers { statements: [statement("2", [])] }],
-    [credit(0, 800, "ADP", account: 1), earlier],
+    [credit(0, 800, "ADP", account: 1, holder: 1), earlier],
   )
   expect found.jobs[0].without_stub == [earlier]
 }
@@ -164,27 +84,6 @@ test "an employer's inexact deposit is a stub's pay from two days before it to f
     days => employment([worker()], [credit(days, 801, "ACME")]).jobs[0].pays[0].deposits.size
   )
   expect taken == [0, 1, 1, 0]
-}
-
-// Whether a stub takes a deposit of $900 on its day, when the job has paid that amount before.
-fn takes_paycheck(gross: Usd, net: Usd, bonus: Usd) -> Bool {
-  papers = Papers { ..worker(), stubs: [Stub { ..stub(0, gross, net), bonus }] }
-  found = employment([papers], [credit(0, 900, "ACME"), credit(14, 900, "ACME")])
-  not found.jobs[0].pays[0].deposits.is_empty()
-}
-
-test takes_paycheck {
-  899.99, 800, 899.99 => false
-  900, 800, 900       => true
-  800, 950, 800       => true
-  899.99, 800, 899.98 => true
-}
-
-test "two checks in one deposit are an exact match, which names the payer and stops the guess" {
-  papers = Papers { ..worker(), stubs: [0, 7, 14].map(days => stub(days, 1000, 800)) }
-  (earlier, other) = (credit(21, 790, "BRANCH"), credit(0, 400, "CHILD SUPPORT"))
-  found = employment([papers], [credit(7, 1600, "BRANCH"), earlier, other])
-  expect found.jobs[0].without_stub == [earlier] and found.unrelated == [other]
 }
 
 test "a deposit that two jobs could have paid isn't counted, nor one whose stub has no gross pay" {
@@ -227,4 +126,9 @@ test "a deposit that two jobs could have paid isn't counted, nor one whose stub 
       ADP: stubs or benefit statements, so that the gross amount can count.
 
     """
+}
+
+test "deposits make up for too few stubs" {
+  expect income_of(biweekly_stubs(2), []).monthly == 0
+  expect income_of(biweekly_stubs(2), biweekly_deposits(4)).monthly == 2275
 }

@@ -1,22 +1,10 @@
-import ./samples { deposit, stub }
-
-fn credit(
-  days_ago: Int,
-  amount: Usd,
-  from: Str = "PAYROLL",
-  account: Size = 0,
-  holder: Size = 0,
-) -> Credit {
-  Credit.new(deposit(days_ago, amount, from), account, holders: [holder])
-}
-
-fn matched(stubs: [Stub], given: [Credit]) -> List<List<Credit>> {
-  var pays =
-    stubs.map(each => Pay { stub: each, earner: 0, employer: payers.identify(each.employer) })
-  var credits = copy given
-  match_up(edit pays, edit credits, 10)
-  pays.map(pay => pay.deposits)
-}
+// A stub and the deposits that add up to its net pay are one payment.
+import ./application { Papers }
+import ./income
+import ./sample_matches { UsualLag, Wording, credit, matched }
+import ./sample_pay { AnyLag }
+import ./samples { biweekly_deposits, biweekly_stubs, deposit, income_of, statement, stub, today }
+import ./standards { Evidence }
 
 // How many of these deposits go with a stub of 20 days ago, for $800 net.
 fn taken(credits: [Credit]) -> Int { matched([stub(20, 1000, 800)], credits)[0].size }
@@ -60,11 +48,10 @@ test "a late check isn't left over because the next stub took the one before it"
 }
 
 type Day = Int where 0 <= it <= 40
-type Lag = Int where -2 <= it <= 10
 type Net = Int where 800 <= it <= 801
 
 test "however checks overlap, each deposited one finds a stub" (
-  checks: List<(Day, Net, Lag?, Bool)>,
+  checks: List<(Day, Net, AnyLag?, Bool)>,
 ) {
   stubs = checks.map(((day, net, _, _)) => stub(day, 1000, Usd(net))).sorted()
   credits = checks.filter_map(
@@ -99,66 +86,106 @@ test "checks that pair off in turn do so in their owner's accounts first" {
     == [[early], [late], [first], [second]]
 }
 
-fn deposited(stubs: [Stub], given: [Credit]) -> List<Usd> {
-  matched(stubs, given).map(deposits => deposits.sum(each => each.amount))
+test "pay counts once, at gross if there are stubs" {
+  expect income_of(biweekly_stubs(3), biweekly_deposits(each(0..13))).monthly == 2600
+  expect income_of([], biweekly_deposits(3)).monthly == 1950
 }
 
-// Whether a deposit of 20 days ago is these checks of $300 and $500.
-fn are_banked_together(older_days_ago: Int, newer_days_ago: Int, amount: Usd) -> Bool {
-  stubs = [stub(older_days_ago, 400, 300), stub(newer_days_ago, 600, 500)]
-  deposited(stubs, [credit(20, amount)]) == [300, 500]
+test "income that's marked as not wages counts beside a stub of the same amount" {
+  support = biweekly_deposits(3).map(each => Deposit { ..each, not_wages: true })
+  expect income_of(biweekly_stubs(3), support).monthly == 4550
 }
 
-test are_banked_together {
-  20, 20, 800    => true
-  20, 20, 800.01 => false
-  20, 20, 799.99 => false
-  20, 18, 800    => true
-  20, 17, 800    => false
-  61, 30, 800    => true
-  31, 31, 800    => false
-  51, 20, 800    => true
-  52, 20, 800    => false
+test "a check counts once if it's banked as late as the standards allow, and no later" {
+  late_deposit_days = each(4, 10, 20)
+  sources = [0, 1].map(extra => {
+    banked = deposit(30 - late_deposit_days - extra, 900, "Branch")
+    papers = Papers { stubs: [stub(30, 1200, 900)], statements: [statement("1", [banked])] }
+    income.assess([papers], today(), Evidence { late_deposit_days }).sources.size
+  })
+
+  expect sources == [1, 2]
 }
 
-test "a deposit that's one stub's net pay isn't taken for two, and no stub pairs with itself" {
-  stubs = [stub(20, 400, 300), stub(20, 600, 500), stub(20, 900, 800)]
-  expect deposited(stubs, [credit(20, 800), credit(20, 1000), credit(20, 1100)]) == [0, 0, 800]
+test "a stub takes its owner's deposit before a housemate's equal one" {
+  (hers, his) = each(("1", "2"), ("2", "1"))
+  ann = Papers { stubs: biweekly_stubs(3), statements: [statement(hers, biweekly_deposits(6))] }
+  bo = Papers { statements: [statement(his, [0, 31, 61].map(days => deposit(days, 900, "SSA")))] }
+  found = income.assess([ann, bo], today(), Evidence {})
+  expect found.sources.map(source => source.finding.monthly()) == [2600, 900]
 }
 
-type Fifth = Int where 0 <= it <= 9
-type Cents = Int where 0 <= it <= 3
+// One real paycheck, and how it shows in the papers.
+type Showing = stub_only | stub_twice | whole | split
+type Overtime = Int where 0 <= it <= 2
+data Paycheck { overtime_cents: Overtime, showing: Showing, lag: UsualLag }
 
-// No deposit is as small as one check, so none is matched in any other way.
-test "each deposit in turn takes the oldest two checks that add up to it" (
-  checks: List<(Fifth, Cents)>,
-  banked: List<(Day, Cents)>,
+// Two people are paid nearly the same on the same days, so many false matches are on offer.
+test "a household's income is what it was really paid, however that shows" (
+  paychecks: [[Paycheck; 4]; 2],
+  share_an_employer: Bool,
+  share_accounts: Bool,
 ) {
-  stubs = checks.map(((fifth, cents)) => stub(fifth * 5, 600, Usd.units(40_000 + cents))).sorted()
-  credits = banked
-    .map(((day, cents)) => credit(day, Usd.units(80_001 + cents)))
-    .sorted_by(each => each.date)
-
-  var expected = stubs.map(_ => List<(Date, Usd)>())
-  for each in credits {
-    var pairs = List<(Date, Date, Int, Int)>()
-    for j, newer in stubs {
-      for i, older in stubs[..j] {
-        if expected[i].is_empty()
-            and expected[j].is_empty()
-            and older.net + newer.net == each.amount
-            and -2 <= time.days_between(newer.date, each.date) <= 10
-            and time.days_between(older.date, newer.date) <= 31 {
-          pairs.push((older.date, newer.date, i, j))
+  var people = List<Papers>(), checking = List<Deposit>(), savings = List<Deposit>()
+  var expected_cents = 0
+  for earner, checks in paychecks {
+    employer = if share_an_employer or earner == 0 { "Acme" } else { "Bolt" }
+    var stubs = List<Stub>(), cents = 0
+    for week, check in checks {
+      days_ago = 4 + week * 7
+      net = Usd.units(80_000 + check.overtime_cents)
+      cents += 100_000 + check.overtime_cents
+      stubs.push(stub(days_ago, net + 200, net, employer))
+      match check.showing {
+        :stub_only => {}
+        :stub_twice => stubs.push(stub(days_ago, net + 200, net, employer))
+        :whole => checking.push(deposit(days_ago - check.lag, net, "ADP WAGES"))
+        :split => {
+          checking.push(deposit(days_ago - check.lag, net - 50, "ADP WAGES"))
+          savings.push(deposit(days_ago - check.lag, 50, "DIRECT DEP"))
         }
       }
     }
 
-    (_, _, i, j) = pairs.min() else continue
-    for at in [i, j] { expected[at].push((each.date, stubs[at].net)) }
+    people.push(Papers { stubs })
+    expected_cents += cents * 52 / (4 * 12)
   }
 
-  for at, deposits in matched(stubs, credits) {
-    expect deposits.map(each => (each.date, Usd(each.amount))) == expected[at]
+  people[0].statements = [statement("1", checking), statement("2", savings)]
+  if share_accounts { people[1].statements = people[0].statements }
+  found = income.assess(people, today(), Evidence {})
+  expect found.monthly.units == expected_cents
+  expect found.sources.map(source => source.payments.size) == [4, 4] and found.set_aside == []
+}
+
+data Banking { has_stub: Bool, is_split: Bool, lag: AnyLag }
+
+// Every paycheck is deposited in the earner's own accounts.
+fn banked_alone(number: Str, wording: Wording, checks: [Banking]) -> Papers {
+  var papers = Papers { statements: [statement("{number}C", []), statement("{number}S", [])] }
+  for nth, check in checks {
+    days_ago = 10 + nth * 14
+    if check.has_stub { papers.stubs.push(stub(days_ago, 1200, 900)) }
+    parts: List<Usd> = if check.is_split { [850, 50] } else { [900] }
+    lag = if check.is_split { min(check.lag, 4) } else { check.lag }
+    for at, part in parts {
+      papers.statements[at].deposits.push(deposit(days_ago - lag, part, wording.name))
+    }
   }
+
+  papers
+}
+
+test "people who bank their own pay earn together what they earn apart" (
+  checks: [[Banking; 5]; 2],
+  wordings: [Wording; 2],
+) {
+  people = List.filled_by(2, n => banked_alone("{n}", wordings[n], checks[n]))
+  var apart = people.flat_map(papers => income.assess([papers], today(), Evidence {}).sources)
+  for who, edit source in apart {
+    if source.origin is :job(_, employer) { source.origin = :job(who, employer) }
+  }
+
+  together = income.assess(people, today(), Evidence {}).sources
+  expect together == apart or together == apart.reversed()
 }

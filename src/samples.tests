@@ -132,3 +132,7 @@ pub fn ann_banking(deposits: [Deposit], days_ago: Int = 0, employer: Str = "Acme
 }
 
 pub fn with_stubs(stubs: [Stub]) -> Person { Person { name: "Ann", stubs } }
+
+pub fn bonus_stub(days_ago: Int, gross: Usd, net: Usd) -> Stub {
+  Stub { ..stub(days_ago, gross, net), bonus: gross }
+}
