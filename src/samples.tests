@@ -6,6 +6,7 @@ import ./letter
 import ./money { Usd }
 import ./report
 import ./schedule { Cadence, Frequency }
+import ./screening { Decision }
 import ./standards { Evidence, ExtraDeposit, Standards }
 
 pub const income_only = Standards { income_multiple: 3 }
@@ -135,4 +136,8 @@ pub fn with_stubs(stubs: [Stub]) -> Person { Person { name: "Ann", stubs } }
 
 pub fn bonus_stub(days_ago: Int, gross: Usd, net: Usd) -> Stub {
   Stub { ..stub(days_ago, gross, net), bonus: gross }
+}
+
+pub fn leads_in(decision: Decision) -> List<Text> {
+  decision.leads.map(lead => "{lead.paper} {lead.about}")
 }

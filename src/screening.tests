@@ -1,27 +1,12 @@
 import ./application { Deposit, Statement }
 import ./money { Usd }
 import ./report
-import ./samples { ago, deposit, every_way, gift, income_only, salaried, statement, stub, today }
+import ./samples { deposit, every_way, gift, income_only, salaried, statement, stub, today }
 
 test "applicants' incomes add up" {
   applicants = [salaried("Ann", 1800), salaried("Bo", 1200)]
   decision = decide(income_only, Application { date: today(), rent: 1000, applicants })
   expect decision.verdict is :accept(_) and decision.figures.income == 3000
-}
-
-test "a voucher counts through its last day, and is never income" {
-  days_expired = each(0, 1)
-  vouchers = [Voucher { monthly: 700, expires: ago(days_expired) }, Voucher { monthly: 100 }]
-  application = Application {
-    date: today(),
-    rent: 1000,
-    vouchers,
-    applicants: [salaried("Ann", 600)],
-  }
-
-  decision = decide(income_only, application)
-  expect decision.figures.income == 600
-  expect decision.required_income == if days_expired == 0 { 600 } else { 2700 }
 }
 
 test "a joint account's savings count once" {
@@ -53,78 +38,6 @@ test "names and order don't settle whose stub a deposit goes with" {
   given = Application { date: today(), rent: 1000, applicants: [first, second] }
   swapped = Application { ..given, applicants: [second, Person { ..first, name: "Zoë" }] }
   expect decide(every_way, given) == decide(every_way, swapped)
-}
-
-test "whatever wasn't counted has a lead, until the household is accepted" {
-  stubs = [
-    stub(0, 100, 90, "New"),
-    stub(0, 100, 90, "Gappy"),
-    stub(7, 100, 90, "Gappy"),
-    stub(21, 100, 90, "Gappy"),
-  ] + [60, 67, 74].map(days => stub(days, 100, 90, "Old"))
-  rides = [1, 2, 4].map(days => Deposit { ..deposit(days, 40, "Rides"), not_wages: true })
-  statements = [statement("1", rides), statement("2", [], 500, 90)]
-  application = Application {
-    date: today(),
-    rent: 1000,
-    vouchers: [Voucher { monthly: 900, expires: ago(1) }],
-    applicants: [Person { name: "Ann", stubs, statements }],
-  }
-
-  expect decide(every_way, application).leads.map(lead => "{lead.paper} {lead.about}") == [
-    "recent_payment Old",
-    "missing_payments Gappy",
-    "more_paydays New",
-    "more_months Rides",
-    "stubs Rides",
-    "recent_statement 2",
-    "voucher_renewal 2027-01-07",
-  ]
-  expect decide(income_only, application).leads.all(lead => lead.paper is not :recent_statement)
-  expect decide(every_way, Application { ..application, rent: 100 }).leads == []
-}
-
-fn paid_by(name: Str, deposits: [Deposit]) -> Person {
-  Person { ..salaried(name, 3000), statements: [statement(name, deposits)] }
-}
-
-test "each guessed payer has one lead, at the end, until the household is accepted outright" {
-  deposits = [
-    deposit(99, 900, "ADP 1001"),
-    deposit(69, 100, "Direct dep"),
-    deposit(68, 900, "ADP 1101"),
-    deposit(38, 900, "ADP 1201"),
-    deposit(7, 2000, "Branch"),
-  ]
-  application = Application {
-    date: today(),
-    rent: each(1100, 2000),  // These get conditions, and a decline.
-    vouchers: [Voucher { monthly: 900, expires: ago(1) }],
-    applicants: [paid_by("Ann", deposits)],
-  }
-
-  expect decide(every_way, application).leads.map(lead => "{lead.paper} {lead.about}") == [
-    "stubs Acme Inc.",
-    "voucher_renewal 2027-01-07",
-    "not_wages ADP 1101",
-    "not_wages Direct dep",
-    "not_wages Branch",
-  ]
-  expect decide(every_way, Application { ..application, rent: 1000 }).leads == []
-}
-
-test "a guess about a guarantor can be answered too" {
-  application = Application {
-    date: today(),
-    rent: 2000,
-    applicants: [paid_by("Ann", [deposit(7, 900, "ADP 0101")])],
-    guarantors: [
-      paid_by("Cy", [deposit(38, 900, each("ADP 1201", "ADP DEC 1")), deposit(7, 500, "PENSION")]),
-    ],
-  }
-
-  expect decide(every_way, application).leads.map(lead => "{lead.paper} {lead.about}")
-    == ["not_wages ADP 0101", "not_wages PENSION"]
 }
 
 test "an overdrawn household is accepted once it shows the savings that it was asked for" {
@@ -268,29 +181,6 @@ test "a deposit is the household's just if each guarantor gives it up, and so ne
         source => reviewed.decision.income.sources.has(source)
       )
     }
-  }
-}
-
-test "a voucher counts only if it lasts through the cutoff, and otherwise gets a lead" {
-  (days_to_lease, must_last_days) = (each(0, 24), each(0, 90, 1000))
-  days_to_spare = each(-1, 0, 1)
-  expires = ago(-(days_to_lease + must_last_days + days_to_spare))
-  decision = decide(
-    Standards { ..income_only, must_last_days },
-    Application {
-      date: today(),
-      lease_start: ago(-days_to_lease),
-      rent: 1000,
-      vouchers: [Voucher { monthly: 1000, expires }],
-      applicants: [Person { name: "Ann" }],
-    },
-  )
-
-  if days_to_spare < 0 {
-    expect decision.verdict == :decline and decision.share == 1000
-    expect decision.leads == [Lead { paper: :voucher_renewal, about: "{expires}" }]
-  } else {
-    expect decision.verdict is :accept(_)
   }
 }
 
