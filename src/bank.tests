@@ -1,4 +1,5 @@
 import ./application { Person }
+import ./income
 import ./samples {
   deposit, gift, household, income_only, letter_for, statement, stub, today, transfer,
 }
@@ -218,4 +219,31 @@ test "the savings that are asked for make up an overdraft that moved money leave
       Bank statements that show another $5,350.00 of savings.
 
     """
+}
+
+// The second statement repeats some of the first.
+fn with_excerpt(whole: [Deposit], excerpt: [Deposit]) -> Usd {
+  statements = [statement("1", whole), statement("1", excerpt, days_ago: 5)]
+  income.assess([Papers { statements }], today(), Evidence {}).monthly
+}
+
+fn pension() -> List<Deposit> { [5, 36, 66].map(days => deposit(days, 500, "Pension")) }
+
+test "a gift that's shown twice doesn't pass its mark to an equal deposit" {
+  gift = Deposit { ..deposit(5, 500, "Aunt"), one_time: true }
+  expect with_excerpt(pension() + [gift], [gift]) == 500
+}
+
+test "a payment that's shown twice doesn't take the place of an equal deposit" {
+  expect with_excerpt(pension() + [deposit(5, 500, "Aunt")], pension()[..1]) == 500
+}
+
+test "an excerpt that words a payer differently doesn't split an income" {
+  expect with_excerpt(pension(), [deposit(66, 500, "STATE RETIREMENT")]) == 500
+}
+
+test "a gift that's shown twice keeps its mark if one statement adds the month" {
+  gift = deposit(5, 500, "Uncle")
+  expect with_excerpt(pension() + [gift], [Deposit { ..gift, from: "Uncle JAN", one_time: true }])
+    == 500
 }

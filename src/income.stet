@@ -9,7 +9,6 @@ import ./matching { Credit, Pay, are_among, cents }
 import ./money { Amount, Total, Usd }
 import ./payees
 import ./payers
-import ./schedule { Frequency }
 import ./standards { Evidence }
 import ./steady { Finding, Paid }
 

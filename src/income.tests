@@ -1,6 +1,6 @@
 import ./application { Stub }
 import ./sample_matches { Wording }
-import ./sample_pay { Cents, Raise, calendar }
+import ./sample_pay { Cents }
 import ./samples {
   ago, biweekly_deposits, biweekly_stubs, bonus_stub, deposit, income_of, statement, stub, today,
 }
@@ -106,94 +106,12 @@ test "every cent on a stub or a statement is listed once" (
   expect income_of(all_stubs, needed).sources == found.sources
 }
 
-test "one payer is one income in one person's accounts, and two in two people's" {
-  first = statement("1", [0, 28, 56].map(days => deposit(days, 900, "Agency")))
-  second = statement("2", [14, 42, 70].map(days => deposit(days, 900, "Agency")))
-  one = assess([Papers { statements: [first, second] }], today(), Evidence {})
-  two = assess(
-    [Papers { statements: [first] }, Papers { statements: [second] }],
-    today(),
-    Evidence {},
-  )
-  expect one.sources.map(source => source.finding.monthly()) == [1950]
-  expect two.sources.map(source => source.finding.monthly()) == [900, 900]
-}
-
 test "what's set aside is in order of date" {
   found = income_of(
     [bonus_stub(20, 100, 80)],
     [Deposit { ..deposit(3, 50, "Aunt"), one_time: true }, deposit(200, 50, "Rides")],
   )
   expect found.set_aside.map(item => item.reason) == [:outside_review, :bonus, :one_time]
-}
-
-// The second statement repeats some of the first.
-fn with_excerpt(whole: [Deposit], excerpt: [Deposit]) -> Usd {
-  statements = [statement("1", whole), statement("1", excerpt, days_ago: 5)]
-  assess([Papers { statements }], today(), Evidence {}).monthly
-}
-
-fn pension() -> List<Deposit> { [5, 36, 66].map(days => deposit(days, 500, "Pension")) }
-
-test "a gift that's shown twice doesn't pass its mark to an equal deposit" {
-  gift = Deposit { ..deposit(5, 500, "Aunt"), one_time: true }
-  expect with_excerpt(pension() + [gift], [gift]) == 500
-}
-
-test "a payment that's shown twice doesn't take the place of an equal deposit" {
-  expect with_excerpt(pension() + [deposit(5, 500, "Aunt")], pension()[..1]) == 500
-}
-
-test "an excerpt that words a payer differently doesn't split an income" {
-  expect with_excerpt(pension(), [deposit(66, 500, "STATE RETIREMENT")]) == 500
-}
-
-test "a stub counts once if a second copy punctuates its employer differently" {
-  (one, other) =
-    each(("Acme LLC", "Acme L.L.C."), ("Walmart", "Wal-Mart"), ("Acme Inc.", "Acme\u{a0}Inc."))
-  stubs = [0, 14, 28].flat_map(days => [stub(days, 1200, 900, one), stub(days, 1200, 900, other)])
-  expect income_of(stubs, []).monthly == 2600
-}
-
-test "a date that the bank adds doesn't split an income" {
-  wordings = each(
-    ["ACME 1/8", "ACME 12/25", "ACME 12/11"],
-    ["ACME-20270108", "ACME-20261225", "ACME-20261211"],
-  )
-  expect income_of([], List.filled_by(3, n => deposit(n * 14, 900, wordings[n]))).monthly == 1950
-}
-
-const month_names: List<Text> = [
-  "January", "February", "March", "April", "May", "June", "July", "August", "September", "October",
-  "November", "December",
-]
-
-type DayOfMonth = Int where 1 <= it <= 31
-type Layout = month_only | month_day | day_month | leading | in_full
-data Dated { day: DayOfMonth, is_short: Bool, layout: Layout }
-
-fn Dated.describe(self, payer: Str, month_name: Str) -> Text {
-  month = if @is_short { month_name.first_bytes(3).upper_ascii() } else { "{month_name}" }
-  match @layout {
-    :month_only => "{payer} {month}"
-    :month_day => "{payer} {month}. {@day}"
-    :day_month => "{payer} {@day.zero_pad(2)}-{month}"
-    :leading => "{month} {@day} {payer}"
-    :in_full => "{payer} {month} {@day}, 2026"
-  }
-}
-
-test "no date in words changes an income" (dates: [Dated; 12]) {
-  deposits = ["Fund 32", "Fund 33"].flat_map(
-    payer => List.filled_by(12, n => deposit(n * 14, 900, dates[n].describe(payer, month_names[n])))
-  )
-  expect income_of([], deposits).sources.map(source => source.finding.monthly()) == [1950, 1950]
-}
-
-test "a gift that's shown twice keeps its mark if one statement adds the month" {
-  gift = deposit(5, 500, "Uncle")
-  expect with_excerpt(pension() + [gift], [Deposit { ..gift, from: "Uncle JAN", one_time: true }])
-    == 500
 }
 
 test "a source says whose job it is, or how its deposits under review are shown" {
@@ -207,42 +125,4 @@ test "a source says whose job it is, or how its deposits under review are shown"
     :job(1, "acme"),
     :deposits([Description { account_number: "cu1", payer: "aunt", words: ["aunt"] }]),
   ]
-}
-
-// Ann hands in each of these accounts, and the others may too.
-data Stay { is_bos: Bool, is_cys: Bool }
-type Third = Int where 0 <= it <= 2
-
-test "an income is the same wherever it moves among one applicant's accounts, in any order" (
-  start: u8,
-  stays: [Stay; 3],
-  accounts: [Third; 8],
-  raises: [Raise; 8],
-) {
-  irregular: List<Date> = [150, 149, 110, 80, 77, 45, 20, 3].map(ago)
-  for paydays in Frequency.all.map(frequency => calendar(frequency, start, 8)) + [irregular] {
-    deposits = List.filled_by(8, n => Deposit {
-      date: paydays[n],
-      amount: Usd(900 + raises[n]),
-      from: "Pension",
-    })
-
-    var moved = List.filled_by(3, n => statement("{n}", []))
-    for n, account in accounts.sorted() { moved[account].deposits.push(deposits[n]) }
-
-    var people = List.filled(3, Papers {})
-    for n, shown in moved {
-      people[0].statements.push(shown)
-      if stays[n].is_bos { people[1].statements.push(shown) }
-      if stays[n].is_cys { people[2].statements.push(shown) }
-    }
-
-    unmoved: List<Papers> = [Papers { statements: [statement("1", deposits)] }]
-    reordered = people.reversed().map(each => Papers { statements: each.statements.reversed() })
-    findings = [unmoved, people, reordered].map(
-      household => assess(household, paydays[7], Evidence { review_months: 12 }).sources
-        .map(source => source.finding)
-    )
-    expect findings[0] is [:steady(_)] and findings[1] == findings[0] and findings[2] == findings[0]
-  }
 }

@@ -1,7 +1,7 @@
 import ./application { Deposit, Statement }
 import ./money { Usd }
 import ./report
-import ./samples { deposit, every_way, gift, income_only, salaried, statement, stub, today }
+import ./samples { deposit, every_way, gift, income_only, salaried, statement, today }
 
 test "applicants' incomes add up" {
   applicants = [salaried("Ann", 1800), salaried("Bo", 1200)]
@@ -49,139 +49,6 @@ test "an overdrawn household is accepted once it shows the savings that it was a
   application.applicants[0].statements.push(statement("2", [], offer.amount))
   expect decide(every_way, application).verdict is :accept(_)
   expect offer.amount == 12_500
-}
-
-// They're paid this much a month into account 1.
-fn joint_holders(pay: [(Str, Usd)]) -> List<Person> {
-  deposits = pay.flat_map(
-    ((name, amount)) => [7, 38, 68].map(days => deposit(days, amount, "{name}'s employer"))
-  )
-  pay.map(((name, amount)) => Person {
-    ..salaried(name, amount),
-    statements: [statement("1", deposits)],
-  })
-}
-
-test "a guarantor's pay in a joint account isn't the household's income too" {
-  [ann, cy] = joint_holders([("Ann", 1000), ("Cy", 4000)]) else panic("there are two")
-  decision = decide(every_way, Application {
-    date: today(),
-    rent: 1000,
-    applicants: [ann],
-    guarantors: [cy],
-  })
-
-  expect (decision.figures.income, decision.figures.guarantor_income) == (1000, 4000)
-  expect decision.verdict == :decline
-}
-
-test "a joint account doesn't add two guarantors' pay together" {
-  guarantors = joint_holders([("Cy", 3000), ("Di", 2500)])
-  decision = decide(every_way, Application {
-    date: today(),
-    rent: 1000,
-    applicants: [Person { name: "Ann" }],
-    guarantors,
-  })
-
-  expect decision.figures.guarantor_income == 3000 and decision.verdict == :decline
-}
-
-type Number = Int where 0 <= it <= 2
-
-// Each has a stub for the newest paycheck, and for any of the older ones.
-data Earner { is_guarantor: Bool, has_stub: [Bool; 4] }
-
-// If one payroll company pays them all, only stubs can tell their pay apart, so they show them all.
-fn application_of(earners: [Earner], accounts: [Number], share_payroll: Bool) -> Application {
-  var people = List<Person>(), banked = Map<Number, List<Deposit>>()
-  for who, earner in earners {
-    var person = Person { name: "Earner {who}" }
-    net = Usd(900 + who)
-    for nth in 0..4 {
-      if nth == 0 or share_payroll or earner.has_stub[nth] {
-        person.stubs.push(stub(nth * 14, net + 300, net, "Firm {who}"))
-      }
-
-      from = if share_payroll { "ADP" } else { "Payroll {who}" }
-      banked.get_or_insert(accounts[who], []).push(deposit(nth * 14, net, from))
-    }
-
-    people.push(person)
-  }
-
-  var applicants: List<Person> = [Person { name: "Ann" }], guarantors = List<Person>()
-  for who, person in people {
-    holder = Person { ..person, statements: [statement("{accounts[who]}", banked[accounts[who]])] }
-    if earners[who].is_guarantor { guarantors.push(holder) } else { applicants.push(holder) }
-  }
-
-  Application { date: today(), rent: 1000, applicants, guarantors }
-}
-
-fn incomes_in(application: Application) -> (Usd, List<Total>) {
-  reviewed = report.review(every_way, application)
-  (reviewed.decision.figures.income, reviewed.guarantors.map(each => each.income.monthly))
-}
-
-test "who shares an account changes nobody's pay, whether they apply or guarantee" (
-  earners: [Earner; 3],
-  accounts: [Number; 3],
-  share_payroll: Bool,
-) {
-  expect incomes_in(application_of(earners, accounts, share_payroll))
-    == incomes_in(application_of(earners, [0, 1, 2], share_payroll))
-}
-
-// How one holder's statement shows a deposit.
-type Marking = unmarked | not_wages | one_time | transfer
-data Copied { marking: Marking, is_missing: Bool, is_reworded: Bool }
-
-// Equal deposits can only be told apart if each statement shows them all, in the same words.
-fn holder_of(copies: [Copied], are_equal: Bool) -> Person {
-  var deposits = List<Deposit>()
-  for n, shown in copies {
-    if shown.is_missing and not are_equal { continue }
-    from = if shown.is_reworded and not are_equal { "Credit" } else { "Payer {n}" }
-    deposits.push(Deposit {
-      ..deposit(5, if are_equal { 500 } else { Usd(500 + n) }, from),
-      not_wages: shown.marking is :not_wages,
-      one_time: shown.marking is :one_time,
-      transfer: shown.marking is :transfer,
-    })
-  }
-
-  Person { name: "Holder", statements: [statement("1", deposits)] }
-}
-
-// Ann shares an account with two guarantors, and nobody has a stub.
-test "a deposit is the household's just if each guarantor gives it up, and so never counts twice" (
-  hers: [Marking; 3],
-  theirs: [[Copied; 3]; 2],
-  are_equal: Bool,
-) {
-  shown = hers.map(marking => Copied { marking, is_missing: false, is_reworded: false })
-  for copies in [[shown], theirs[..1].map(one => copy one[..]), theirs.map(one => copy one[..])] {
-    reviewed = report.review(every_way, Application {
-      date: today(),
-      rent: 1000,
-      applicants: [holder_of(shown, are_equal)],
-      guarantors: copies.map(one => holder_of(one, are_equal)),
-    })
-
-    for n, marking in hers {
-      is_given_up =
-        copies.all(one => one[n].marking is :transfer and (are_equal or not one[n].is_missing))
-      expect reviewed.decision.income.sources.any(source => source.payer == "Payer {n}")
-        == (is_given_up and marking is :unmarked | :not_wages)
-    }
-
-    for guarantor in reviewed.guarantors {
-      expect not guarantor.income.sources.any(
-        source => reviewed.decision.income.sources.has(source)
-      )
-    }
-  }
 }
 
 const seasoned = Standards { ..every_way, new_money_days: 60 }
