@@ -1,12 +1,9 @@
-import ./application { Person }
+// Statements are merged into accounts, so that each deposit counts once.
+import ./application { Application, Person }
 import ./income
-import ./samples {
-  deposit, gift, household, income_only, letter_for, statement, stub, today, transfer,
-}
-
-fn savings_of(statements: [Statement], new_money_days: Days = 0) -> Savings {
-  savings(accounts([Papers { statements }]), today(), Standards { ..income_only, new_money_days })
-}
+import ./letter
+import ./report
+import ./samples { deposit, every_way, gift, income_only, salaried, savings_of, statement, today }
 
 test "a joint account that both people hand in counts once" {
   joint = accounts([
@@ -32,72 +29,6 @@ test "a mark on either copy of a deposit holds" {
   gift = Deposit { ..plain, one_time: true }
   papers = Papers { statements: [statement("1", [plain]), statement("1", [gift])] }
   expect accounts([papers])[0].deposits() == [gift]
-}
-
-test "savings are each account's latest balance" {
-  expect savings_of([
-    statement("1", [], 9000, 35),
-    statement("1", [], 700, 5),
-    statement("2", [], 50),
-  ]).total == 750
-  expect savings_of([statement("1", [], 900), statement("1", [], 700)]).total == 700
-  expect savings_of([statement("1", [], 900), statement("2", [], -200)]).total == 700
-  expect savings_of([statement("1", [], -200)]).total == 0
-}
-
-test "a balance that's old, or dated after the review, doesn't count" {
-  expect savings_of([
-    statement("1", [], 1, 41),
-    statement("2", [], 20, 42),
-    statement("3", [], 300, -1),
-  ]) == Savings { total: 1, out_of_date: ["2", "3"] }
-}
-
-test "one-time money is left out of savings until it's old enough, even before the months under review" {
-  (days, age) = (each(0, 1, 60, 1000), each(-1, 0, 1, 59, 60, 999, 1000))
-  expect savings_of([statement("1", [gift(age, 300)], 1000)], days).total
-    == if 0 <= age < days { 700 } else { 1000 }
-}
-
-test "only what's marked one-time, and not as a transfer, is new money" {
-  (one_time, transfer, not_wages) = (each(false, true), each(false, true), each(false, true))
-  marked = Deposit { ..deposit(1, 300, "Aunt"), one_time, transfer, not_wages }
-  expect savings_of([statement("1", [marked], 1000)], 60).new_money
-    == if one_time and not transfer { 300 } else { 0 }
-}
-
-test "new money has to be in a balance that counts, whichever statement shows it" {
-  expect savings_of(
-    [
-      statement("1", [gift(50, 1)], 5000, 42),
-      statement("2", [gift(55, 2)], 5000, 50),
-      statement("2", [], 1000, 10),
-      statement("2", [gift(10, 4), gift(9, 8)], 5000, -1),
-    ],
-    60,
-  ) == Savings { total: 994, new_money: 6, out_of_date: ["1"] }
-}
-
-test "new money comes off the other accounts too, down to nothing, and makes no overdraft" {
-  moved = statement("1", [gift(5, 300)], 0)
-  expect savings_of([moved, statement("2", [], 1000)], 60).total == 700
-  expect savings_of([moved, statement("2", [], 100)], 60).total == 0
-  expect savings_of([moved, statement("2", [], 100)], 60).overdraft is none
-  expect savings_of([moved, statement("2", [], -100)], 60).overdraft == 100
-}
-
-test "new money that several statements show comes off once, and twins on one statement both do" {
-  twins = statement("1", [gift(5, 300), gift(5, 300)], 1000)
-  reworded = statement("1", [Deposit { ..gift(5, 300), from: "Deposit" }], 1000)
-  expect savings_of([reworded, twins, twins], 60).total == 400
-}
-
-test "a mark on any copy of a deposit settles whether it's new money" {
-  plain = deposit(5, 300, "Aunt")
-  copies = [plain, gift(5, 300), Deposit { ..plain, transfer: true }]
-  statements = copies.map(shown => statement("1", [shown], 1000))
-  expect savings_of(statements[..2], 60).total == 700
-  expect savings_of(statements, 60).total == 1000
 }
 
 test "of two equal deposits, a copy that's worded like neither may mark the wrong one as new" {
@@ -181,46 +112,6 @@ test "two statements are of one account just if their numbers have the same lett
   expect savings_of([first, statement("FN{typed(other)}", [], 100)]).total == 200
 }
 
-test "the savings that are asked for make up an overdraft that moved money leaves, and new money" {
-  ann = Person {
-    name: "Ann",
-    stubs: [36, 22, 8].map(days => stub(days, 1200, 900, "Acme")),
-    statements: [
-      statement("1", [gift(11, 300)], 1500, 8),
-      statement("2", [transfer(4, 1500, "From checking")], -250),
-    ],
-  }
-
-  rules = Standards { ..income_only, savings_months: 12, new_money_days: 60 }
-  expect letter_for(rules, household([ann], rent: 1000)) == """
-    Application of Ann, reviewed on 2027-01-08
-
-    Decision: decline. Income falls short, and nothing else shown makes up for it.
-
-    The test
-      The rent is $1,000.00 a month.
-      The standards ask for an income of 3 times that: $3,000.00 a month.
-      The household's steady income is $2,600.00 a month.
-      That is $400.00 short.
-      Covering it for 12 months takes savings of $4,800.00, and $0.00 was shown.
-      That leaves out $300.00 of one-time money from the last 60 days.
-      Transfers of $1,500.00 may be in two balances, and count once.
-      An overdraft of $250.00 has to be made up first.
-
-    Income
-      Acme: $2,600.00 a month.
-        Paid every two weeks: $3,600.00 over 3 paydays.
-      Gift: $300.00 isn't counted, because it's one-time money.
-      From checking: $1,500.00 isn't counted, because it's a transfer.
-
-    Any one of these would be enough
-      Stubs or deposits that show another $400.00 a month of steady income.
-      A voucher that pays another $133.34 of the rent each month.
-      Bank statements that show another $5,350.00 of savings.
-
-    """
-}
-
 // The second statement repeats some of the first.
 fn with_excerpt(whole: [Deposit], excerpt: [Deposit]) -> Usd {
   statements = [statement("1", whole), statement("1", excerpt, days_ago: 5)]
@@ -246,4 +137,15 @@ test "a gift that's shown twice keeps its mark if one statement adds the month" 
   gift = deposit(5, 500, "Uncle")
   expect with_excerpt(pension() + [gift], [Deposit { ..gift, from: "Uncle JAN", one_time: true }])
     == 500
+}
+
+test "a joint account counts once if its holders punctuate its number differently" {
+  deposits = [7, 38, 68].map(days => deposit(days, 2000, "ADP"))
+  applicants = [
+    Person { ..salaried("Ann", 2000), statements: [statement("1234 5678", deposits, 5000)] },
+    Person { name: "Bo", statements: [statement("1234-5678", deposits, 5000)] },
+  ]
+  text =
+    letter.write(report.review(every_way, Application { date: today(), rent: 1000, applicants }))
+  expect text.contains("steady income is $2,000.00") and text.contains("$5,000.00 was shown")
 }

@@ -184,16 +184,6 @@ test "all of the new money is given, before any overdraft, even if it has been s
   expect text.contains("another $17,500.00 of savings")
 }
 
-test "a joint account counts once if its holders punctuate its number differently" {
-  deposits = [7, 38, 68].map(days => deposit(days, 2000, "ADP"))
-  applicants = [
-    Person { ..salaried("Ann", 2000), statements: [statement("1234 5678", deposits, 5000)] },
-    Person { name: "Bo", statements: [statement("1234-5678", deposits, 5000)] },
-  ]
-  text = write(report.review(every_way, Application { date: today(), rent: 1000, applicants }))
-  expect text.contains("steady income is $2,000.00") and text.contains("$5,000.00 was shown")
-}
-
 test "an account is named as its statement has it" {
   applicant = Person { name: "Ann", statements: [statement("CU 4471", [], 500, 90)] }
   expect letter_with_voucher(applicant).contains("Account CU 4471: a recent statement")

@@ -1,4 +1,4 @@
-// Money that's moved between accounts, beginning with the owner's own cases.
+// Money that is moved between accounts counts once in savings.
 import ./application { Application, Deposit, Person }
 import ./money { Usd }
 import ./samples { deposit, gift, household, letter_for, statement, stub, today, transfer }
@@ -155,7 +155,7 @@ fn savers(holdings: [Holding], moves: [Move]) -> List<Person> {
   people
 }
 
-fn savings_of(applicants: [Person]) -> Usd {
+fn household_savings(applicants: [Person]) -> Usd {
   application = Application { date: today(), rent: 1000, applicants }
   screening.decide(with_savings, application).figures.savings
 }
@@ -166,13 +166,14 @@ test "savings are never more than a household has, however its money is moved" (
 ) {
   real = Usd(1000 * holdings.sum(each => each.thousands))
   people = savers(holdings, moves)
-  expect savings_of(people) <= real
+  expect household_savings(people) <= real
 
   reversed =
     people.reversed().map(person => Person { ..person, statements: person.statements.reversed() })
-  expect savings_of(reversed) == savings_of(people)
+  expect household_savings(reversed) == household_savings(people)
 
   // Statements of one day show all of it.
   statement_age = holdings[0].statement_age
-  expect savings_of(savers(holdings.map(each => Holding { ..each, statement_age }), moves)) == real
+  expect household_savings(savers(holdings.map(each => Holding { ..each, statement_age }), moves))
+    == real
 }

@@ -1,8 +1,97 @@
-// The owner's own cases of new money, with the whole letter.
-import ./application { Deposit, Person, Statement }
+// One-time money isn't savings until it's old enough.
+import ./application { Application, Deposit, Person, Statement }
+import ./bank { Savings }
 import ./money { Usd }
-import ./samples { biweekly_stubs, deposit, every_way, gift, household, letter_for, statement }
+import ./samples {
+  biweekly_stubs, deposit, every_way, gift, household, letter_for, salaried, savings_of, statement,
+  today,
+}
+import ./screening
 import ./standards { Days, ExtraDeposit, Standards }
+
+test "one-time money is left out of savings until it's old enough, even before the months under review" {
+  (days, age) = (each(0, 1, 60, 1000), each(-1, 0, 1, 59, 60, 999, 1000))
+  expect savings_of([statement("1", [gift(age, 300)], 1000)], days).total
+    == if 0 <= age < days { 700 } else { 1000 }
+}
+
+test "only what's marked one-time, and not as a transfer, is new money" {
+  (one_time, transfer, not_wages) = (each(false, true), each(false, true), each(false, true))
+  marked = Deposit { ..deposit(1, 300, "Aunt"), one_time, transfer, not_wages }
+  expect savings_of([statement("1", [marked], 1000)], 60).new_money
+    == if one_time and not transfer { 300 } else { 0 }
+}
+
+test "new money has to be in a balance that counts, whichever statement shows it" {
+  expect savings_of(
+    [
+      statement("1", [gift(50, 1)], 5000, 42),
+      statement("2", [gift(55, 2)], 5000, 50),
+      statement("2", [], 1000, 10),
+      statement("2", [gift(10, 4), gift(9, 8)], 5000, -1),
+    ],
+    60,
+  ) == Savings { total: 994, new_money: 6, out_of_date: ["1"] }
+}
+
+test "new money comes off the other accounts too, down to nothing, and makes no overdraft" {
+  moved = statement("1", [gift(5, 300)], 0)
+  expect savings_of([moved, statement("2", [], 1000)], 60).total == 700
+  expect savings_of([moved, statement("2", [], 100)], 60).total == 0
+  expect savings_of([moved, statement("2", [], 100)], 60).overdraft is none
+  expect savings_of([moved, statement("2", [], -100)], 60).overdraft == 100
+}
+
+test "new money that several statements show comes off once, and twins on one statement both do" {
+  twins = statement("1", [gift(5, 300), gift(5, 300)], 1000)
+  reworded = statement("1", [Deposit { ..gift(5, 300), from: "Deposit" }], 1000)
+  expect savings_of([reworded, twins, twins], 60).total == 400
+}
+
+test "a mark on any copy of a deposit settles whether it's new money" {
+  plain = deposit(5, 300, "Aunt")
+  copies = [plain, gift(5, 300), Deposit { ..plain, transfer: true }]
+  statements = copies.map(shown => statement("1", [shown], 1000))
+  expect savings_of(statements[..2], 60).total == 700
+  expect savings_of(statements, 60).total == 1000
+}
+
+const seasoned = Standards { ..every_way, new_money_days: 60 }
+
+test "a loan that was just banked doesn't get a household accepted" {
+  ann = Person { name: "Ann", statements: [statement("1", [gift(1, 51_000, "Loan")], 51_000)] }
+  application = Application { date: today(), rent: 1400, applicants: [ann] }
+  expect screening.decide(every_way, application).verdict is :accept(_)
+  expect screening.decide(seasoned, application).verdict == :decline
+}
+
+test "a guarantor's copy of a shared account has no say in what's new money" {
+  hers = [gift(1, 100), deposit(2, 20, "Aunt")]
+  theirs = [Deposit { ..hers[0], transfer: true }, gift(2, 20), gift(3, 4)]
+  decision = screening.decide(seasoned, Application {
+    date: today(),
+    rent: 1000,
+    applicants: [Person { name: "Ann", statements: [statement("1", hers, 1000)] }],
+    guarantors: [Person { name: "Gus", statements: [statement("1", theirs, 1000)] }],
+  })
+
+  expect decision.figures.savings == 900
+}
+
+test "the savings that are asked for are just enough, even if the new money has been spent" {
+  balance = Usd(each(-500, 0, 1000, 5000, 6000))
+  ann = Person { ..salaried("Ann", 2000), statements: [statement("1", [gift(9, 5000)], balance)] }
+  var application = Application { date: today(), rent: 1000, applicants: [ann] }
+  offers = screening.decide(seasoned, application).alternatives
+  offer = offers.first_where(each => each.way is :more_savings) else panic("savings are allowed")
+  expect offer.amount == 17_000 - balance
+
+  application.applicants[0].statements.push(statement("2", [], offer.amount))
+  expect screening.decide(seasoned, application).verdict is :accept(_)
+
+  application.applicants[0].statements[1].balance -= 0.01
+  expect screening.decide(seasoned, application).verdict == :decline
+}
 
 fn seasoned_for(new_money_days: Days) -> Standards {
   extra_deposit = ExtraDeposit { income_multiple: 2.5, months: 1 }

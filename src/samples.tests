@@ -1,13 +1,14 @@
 // What the tests of several modules share.
 import time { Date }
 import ./application { Application, Deposit, Ending, Offer, Papers, Person, Statement, Stub }
+import ./bank { Savings }
 import ./income { Income }
 import ./letter
 import ./money { Usd }
 import ./report
 import ./schedule { Cadence, Frequency }
 import ./screening { Decision }
-import ./standards { Evidence, ExtraDeposit, Standards }
+import ./standards { Days, Evidence, ExtraDeposit, Standards }
 
 pub const income_only = Standards { income_multiple: 3 }
 
@@ -140,4 +141,11 @@ pub fn bonus_stub(days_ago: Int, gross: Usd, net: Usd) -> Stub {
 
 pub fn leads_in(decision: Decision) -> List<Text> {
   decision.leads.map(lead => "{lead.paper} {lead.about}")
+}
+
+pub fn savings_of(statements: [Statement], new_money_days: Days = 0) -> Savings {
+  bank.savings(bank.accounts([Papers { statements }]), today(), Standards {
+    ..income_only,
+    new_money_days,
+  })
 }
