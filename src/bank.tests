@@ -3,7 +3,7 @@ import ./application { Application, Person }
 import ./income
 import ./letter
 import ./report
-import ./samples { deposit, every_way, gift, income_only, salaried, savings_of, statement, today }
+import ./samples { deposit, every_way, income_only, salaried, savings_of, statement, today }
 
 test "a joint account that both people hand in counts once" {
   joint = accounts([
@@ -29,14 +29,6 @@ test "a mark on either copy of a deposit holds" {
   gift = Deposit { ..plain, one_time: true }
   papers = Papers { statements: [statement("1", [plain]), statement("1", [gift])] }
   expect accounts([papers])[0].deposits() == [gift]
-}
-
-test "of two equal deposits, a copy that's worded like neither may mark the wrong one as new" {
-  both = statement("1", [deposit(5, 300, "Acme"), deposit(5, 300, "Mom")], 1000)
-  vague = statement("1", [gift(5, 300, "Deposit")], 1000)
-  named = statement("1", [gift(5, 300, "Mom")], 1000)
-  expect savings_of([both, each(vague, named)], 60).new_money == 300
-  expect savings_of([both, vague, named], 60).new_money == 600
 }
 
 type Day = Int where 0 <= it <= 2

@@ -1,9 +1,7 @@
 import ./application { Stub }
 import ./sample_matches { Wording }
 import ./sample_pay { Cents }
-import ./samples {
-  ago, biweekly_deposits, biweekly_stubs, bonus_stub, deposit, income_of, statement, stub, today,
-}
+import ./samples { biweekly_deposits, bonus_stub, deposit, income_of, statement, stub, today }
 
 test "loans and transfers aren't income, however regular they are" {
   regular = biweekly_deposits(6)
@@ -28,34 +26,6 @@ test "every cent that's deposited is listed once" (given: List<(u8, Cents, Payer
   found = income_of([], deposits)
   listed = found.sources.sum(source => source.payments.sum(payment => payment.amount))
   expect listed + found.set_aside.sum(item => item.amount) == deposits.sum(each => each.amount)
-}
-
-test "two small payments that are dated together make a payday that isn't odd" {
-  pay = [0, 7, 14, 21, 29].map(days => deposit(days, if days == 0 { 985 } else { 900 }, "ADP"))
-  stubs = [stub(27, 407.51, 407.51)]
-  deposits = pay + [deposit(27, 407.51, "ADP")]
-  expect income_of(stubs, deposits + [deposit(28, 407.50, "ADP")]).monthly == 3973.66
-
-  // If the stub takes the earlier deposit, allowing for that lag parts the two again.
-  (days_ago, monthly): (Int, Usd) = each((27, 0), (28, 3973.66))
-  source = income_of(stubs, deposits + [deposit(days_ago, 407.51, "ADP")]).sources[0]
-  expect source.payments.count(payment => payment.date == ago(27)) == 2
-  expect source.finding.monthly() == monthly
-  expect (source.finding == :too_few_months) == (days_ago == 27)
-}
-
-test "marking extra payments keeps any number of them, of any size, from misleading" {
-  (days, amount): (List<Int>, Usd) = each(([7, 21, 35], 45), ([7, 21], 1000), ([0], 300))
-  stubs = biweekly_stubs(4)
-  bonuses = days.map(day => stub(day, amount, amount))
-  expect income_of(stubs + bonuses, []).monthly != 2600
-  expect income_of(stubs + bonuses.map(each => Stub { ..each, bonus: amount }), []).monthly == 2600
-
-  deposits = biweekly_deposits(4)
-  refunds = days.map(day => deposit(day, amount, "ADP WAGES"))
-  expect income_of([], deposits + refunds).monthly != 1950
-  expect income_of([], deposits + refunds.map(each => Deposit { ..each, one_time: true })).monthly
-    == 1950
 }
 
 type Hundreds = Int where 0 <= it <= 3

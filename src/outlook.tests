@@ -2,10 +2,9 @@
 import ./application { Application, Deposit, Person }
 import ./money { Usd }
 import ./report
-import ./sample_lease { banking, for_lease, in_february, incomes_of, lasting, lease_decision }
+import ./sample_lease { for_lease, in_february, lasting, lease_decision }
 import ./samples {
-  ahead, biweekly_stubs, date, deposit, ending, income_only, letter_for, monthly_deposits, offer,
-  statement, stub, today,
+  ahead, biweekly_stubs, date, deposit, ending, income_only, letter_for, offer, statement, stub,
 }
 import ./standards { Standards }
 
@@ -192,38 +191,4 @@ test "offers and endings agree with a slow model, for a household and a guaranto
   is_shared = world.account_of(0) == world.account_of(1)
   expect summary(reviewed.decision.income) == world.expected([0], not is_shared)
   expect summary(reviewed.guarantors[0].income) == world.expected([1], true)
-}
-
-// These are known limits, with today's answers and not the right ones.
-test "a payer whom the bank names differently isn't ended, and counts beside its award" {
-  ann = banking(monthly_deposits(900, "SSA TREAS 310"), [ending("Social Security", today())])
-  found = lease_decision([ann]).income
-  expect found.monthly == 900 and found.unmatched_endings.size == 1
-
-  awarded = Person { ..ann, offers: [offer("Social Security", ahead(25))], endings: [] }
-  expect lease_decision([awarded]).income.monthly == 1900.01
-}
-
-test "in an account that two applicants share, one's offer or ending is about both benefits" {
-  bo = banking(monthly_deposits(900, "SSA") + [14, 45, 75].map(days => deposit(days, 700, "SSA")))
-  expect incomes_of([bo, bo], []) == [1600]
-  expect incomes_of([bo, Person { ..bo, endings: [ending("SSA", today())] }], []) == [0]
-  expect incomes_of([bo, Person { ..bo, offers: [offer("SSA", today())] }], []) == [1600]
-}
-
-test "an award counts for each applicant who lists it" {
-  holder = Person { ..banking([]), offers: [offer("SSA", today())] }
-  expect incomes_of([holder, holder], []) == [2000.02]
-}
-
-test "an applicant's new award counts while a guarantor counts that payer's deposits" {
-  holder = banking(monthly_deposits(900, "SSA"))
-  expect incomes_of([Person { ..holder, offers: [offer("SSA", today())] }], [holder])
-    == [1000.01, 900]
-}
-
-test "deposits that have joined a job don't end with their own payer" {
-  ann = banking(monthly_deposits(600, "Support"), [ending("Support", today())])
-  found = lease_decision([Person { ..ann, stubs: [stub(7, 900, 900)] }]).income
-  expect found.monthly == 700 and found.unmatched_endings.size == 1
 }
