@@ -3,6 +3,7 @@ import json { Json }
 import time { Date }
 import ./application { Deposit, Offer, Papers }
 import ./bank { Account }
+import ./earnings { Payment, as_paid }
 import ./jobs { Employment, Job }
 import ./joint
 import ./matching { Credit, Pay, are_among, cents }
@@ -10,7 +11,7 @@ import ./money { Amount, Total, Usd }
 import ./payees
 import ./payers
 import ./standards { Evidence }
-import ./steady { Finding, Paid }
+import ./steady { Finding }
 
 // Each payment is either with its source or set aside. A stub with a bonus is split between them.
 pub data Income {
@@ -44,17 +45,6 @@ pub Source is Json { skip origin, last_day }
 pub type Origin = job(earner: Size, employer: payers.Payer) | deposits(List<Description>)
 
 pub data Description { account_number: Text, payer: payers.Payer, words: List<Text> }
-
-// The amount is the regular gross pay if there's a stub, and otherwise what was deposited.
-pub data Payment {
-  date: Date,
-  amount: Amount,
-  stub_net: Amount?,
-  deposited: Total?,
-  banked: Date? = none,  // The day of a stub's last deposit.
-} where stub_net is not none or deposited == amount
-
-pub Payment is Json { skip banked }
 
 // `monthly` is what's offered, whether or not it counts. The person is given by position.
 pub data JudgedOffer {
@@ -417,11 +407,11 @@ fn Ledger.add_job(edit self, job: Job) {
 fn Ledger.add_stub(edit self, payer: Str, pay: Pay) -> Payment? {
   claim @sources == old @sources
   claim every sign: Sign {
-    if result is some(payment) and payment.shows(sign) { pay_shows(pay, sign) }
+    if result is some(payment) and payment_shows(payment, sign) { pay_shows(pay, sign) }
   }
 
   claim every column: Column {
-    @listed(column) + (if result is some(payment) { payment.listed(column) } else { 0 })
+    @listed(column) + (if result is some(payment) { in_payment(payment, column) } else { 0 })
       == (old self).listed(column) + in_pays([pay], column)
   }
 
@@ -485,36 +475,8 @@ fn Ledger.add_source(edit self, payer: Str, origin: Origin, all: [Payment], usua
 
   if payments.is_empty() { return }
 
-  (finding, by_stubs_alone) = @measure(payments, usual_lag)
+  (finding, by_stubs_alone) = earnings.measure(payments, usual_lag, @today, @rules)
   @sources.push(Source { payer, finding, by_stubs_alone, payments, origin })
-}
-
-// Returns the finding, and whether it goes by the stubs alone.
-fn Ledger.measure(self, payments: [Payment], usual_lag: Int) -> (Finding, Bool) {
-  claim result.0.accounts_for(counted(payments, result.1))
-  claim result.0.keeps_to(steady.frequency_of(as_paid(payments), @rules))
-
-  // A stub has its payday's date and a deposit has the bank's, which can make even pay look uneven.
-  as_shown = as_paid(payments)
-  is_lagging = steady.is_better_dating(as_shown, as_paid(payments, usual_lag), @rules)
-  lag = if is_lagging { usual_lag } else { 0 }
-  all = as_paid(payments, lag)
-  stubs = as_paid(payments.filter(payment => payment.stub_net is not none))
-
-  // The lag is only an estimate, so it never chooses between these two frequencies.
-  shown = steady.frequency_of(as_shown, @rules)
-  whole = if shown is some(:biweekly | :semimonthly) {
-    shown
-  } else {
-    steady.frequency_of(all, @rules)
-  }
-
-  // Pay isn't overdue while it's on its way to the bank.
-  by_all = steady.measure(all, days_before(@today, max(lag, 0)), @rules, whole)
-  by_stubs = steady.measure(stubs, @today, @rules, whole, steady.one_time_days_of(all, @rules))
-
-  // Deposits are net of tax, so averaging them in could punish someone for showing more statements.
-  if by_stubs.monthly() > by_all.monthly() { (by_stubs, true) } else { (by_all, false) }
 }
 
 // Whether none of these payments is recent enough to be this offer's pay. An odd one may be its
@@ -531,19 +493,6 @@ pub fn Source.has_stopped(self, offer: Offer, today: Date, rules: Evidence) -> B
   )
 }
 
-// A deposit with no stub is taken to have come `lag` days after its payday. The day that a stub was
-// banked moves back as far as the review does, or the lag would be allowed for twice.
-fn as_paid(payments: [Payment], lag: Int = 0) -> List<Paid> {
-  payments.map(each => Paid {
-    date: if each.stub_net is none { days_before(each.date, lag) } else { each.date },
-    amount: each.amount,
-    banked: each.banked.map(date => days_before(date, max(lag, 0))),
-  })
-}
-
-// A date that would fall off either end of the calendar stays as it is.
-fn days_before(date: Date, days: Int) -> Date { date.plus_days(-days) else date }
-
 // The sums that have to come out the same in the papers and in the income, in cents. The last three
 // are of money that's set aside.
 pub spec type Column = deposits | stubs | bonuses | transfers | one_time
@@ -557,10 +506,10 @@ spec fn listed_in(sources: [Source], set_aside: [SetAside], column: Column) -> I
     + set_aside.sum(item => item.listed(column))
 }
 
-spec fn Payment.listed(self, column: Column) -> Int {
+spec fn in_payment(payment: Payment, column: Column) -> Int {
   match column {
-    :deposits => @deposited?.units else 0
-    :stubs if @stub_net is not none => @amount.units
+    :deposits => payment.deposited?.units else 0
+    :stubs if payment.stub_net is not none => payment.amount.units
     else => 0
   }
 }
@@ -577,7 +526,7 @@ spec fn SetAside.listed(self, column: Column) -> Int {
 }
 
 spec fn in_payments(payments: [Payment], column: Column) -> Int {
-  payments.sum(payment => payment.listed(column))
+  payments.sum(payment => in_payment(payment, column))
 }
 
 spec fn in_credits(credits: [Credit], column: Column) -> Int {
@@ -616,20 +565,12 @@ spec fn in_jobs(all: [Job], column: Column) -> Int {
   }
 }
 
-spec fn counted(payments: [Payment], by_stubs_alone: Bool) -> Int {
-  if by_stubs_alone {
-    in_payments(payments, :stubs)
-  } else {
-    payments.sum(payment => payment.amount.units)
-  }
-}
-
 spec fn is_under_review(date: Date, today: Date, rules: Evidence) -> Bool {
   not date > today and date.months_until(today) < rules.review_months
 }
 
 pub spec fn Source.is_sound(self, today: Date, rules: Evidence) -> Bool {
-  @finding.accounts_for(counted(@payments, @by_stubs_alone))
+  @finding.accounts_for(earnings.counted(@payments, @by_stubs_alone))
     and every payment in @payments { is_under_review(payment.date, today, rules) }
 }
 
@@ -641,15 +582,17 @@ pub spec fn SetAside.is_sound(self, today: Date, rules: Evidence) -> Bool {
 // A source could count one payment twice only by having both of these, for the same money.
 spec type Sign = unmatched_stub(date: Date, net: Usd) | bare_deposit(date: Date, amount: Usd)
 
-spec fn Payment.shows(self, sign: Sign) -> Bool {
+spec fn payment_shows(payment: Payment, sign: Sign) -> Bool {
   match sign {
-    :unmatched_stub(date, net) => @date == date and @stub_net == net and @deposited != net
-    :bare_deposit(date, amount) => @date == date and @stub_net is none and @amount == amount
+    :unmatched_stub(date, net) =>
+      payment.date == date and payment.stub_net == net and payment.deposited != net
+    :bare_deposit(date, amount) =>
+      payment.date == date and payment.stub_net is none and payment.amount == amount
   }
 }
 
 spec fn payments_show(payments: [Payment], sign: Sign) -> Bool {
-  any payment in payments { payment.shows(sign) }
+  any payment in payments { payment_shows(payment, sign) }
 }
 
 spec fn Ledger.shows(self, sign: Sign) -> Bool { sources_show(@sources, sign) }

@@ -3,7 +3,8 @@ import printf
 import time { Date }
 import ./affordability { Conditions }
 import ./alternatives { Alternative }
-import ./income { Income, JudgedOffer, Payment, Reason, Source }
+import ./earnings { Payment }
+import ./income { Income, JudgedOffer, Reason, Source }
 import ./leads { Lead }
 import ./lease { Terms }
 import ./money { dollars }
