@@ -1,13 +1,14 @@
 // Works out steady monthly income from people's papers, and accounts for every payment in them.
 import json { Json }
 import time { Date }
-import ./application { Deposit, Offer, Papers }
+import ./application { Deposit, Papers }
 import ./bank { Account }
 import ./earnings { Payment, as_paid }
 import ./jobs { Employment, Job }
 import ./joint
 import ./matching { Credit, Pay, are_among, cents }
 import ./money { Amount, Total, Usd }
+import ./offers { JudgedOffer, UnmatchedEnding }
 import ./payees
 import ./payers
 import ./standards { Evidence }
@@ -45,29 +46,6 @@ pub Source is Json { skip origin, last_day }
 pub type Origin = job(earner: Size, employer: payers.Payer) | deposits(List<Description>)
 
 pub data Description { account_number: Text, payer: payers.Payer, words: List<Text> }
-
-// `monthly` is what's offered, whether or not it counts. The person is given by position.
-pub data JudgedOffer {
-  payer: Text,
-  monthly: Total,
-  status: Status,
-  person: Size = 0,
-  offer: Offer? = none,
-  last_day: Date? = none,    // This is set if an ending of its own is before the cutoff.
-  sources: List<Size> = [],  // The positions of its own, among the income's.
-}
-
-pub JudgedOffer is Json { skip person, offer, last_day, sources }
-
-pub type Status = counted | not_allowed | ended | paid | too_late | overdue
-
-// The JSON has only the payer.
-pub data UnmatchedEnding { payer: Text, last_day: Date? = none }
-
-pub UnmatchedEnding is StandIn {
-  fn stand_in(self) -> Text { @payer }
-  fn from_stand_in(take payer: Text) -> UnmatchedEnding? { UnmatchedEnding { payer } }
-}
 
 pub type Reason =
   | bonus
@@ -477,20 +455,6 @@ fn Ledger.add_source(edit self, payer: Str, origin: Origin, all: [Payment], usua
 
   (finding, by_stubs_alone) = earnings.measure(payments, usual_lag, @today, @rules)
   @sources.push(Source { payer, finding, by_stubs_alone, payments, origin })
-}
-
-// Whether none of these payments is recent enough to be this offer's pay. An odd one may be its
-// first check, but not if its pay has already begun and stopped.
-pub fn Source.has_stopped(self, offer: Offer, today: Date, rules: Evidence) -> Bool {
-  all = as_paid(@payments)
-  stopped = if @finding is :stopped { steady.even_paydays(all) } else { [] }
-  had_begun = stopped.any(paid => paid.date >= offer.first_payday)
-  steady.has_stopped(
-    if had_begun { stopped } else { all },
-    offer.frequency.frequency(),
-    today,
-    rules,
-  )
 }
 
 // The sums that have to come out the same in the papers and in the income, in cents. The last three

@@ -4,10 +4,11 @@ import time { Date }
 import ./affordability { Conditions }
 import ./alternatives { Alternative }
 import ./earnings { Payment }
-import ./income { Income, JudgedOffer, Reason, Source }
+import ./income { Income, Reason, Source }
 import ./leads { Lead }
 import ./lease { Terms }
 import ./money { dollars }
+import ./offers { JudgedOffer }
 import ./report { Report }
 import ./standards { Evidence }
 import ./steady { Average }

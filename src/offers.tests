@@ -1,6 +1,5 @@
 // An offer counts unless it's not allowed, ended, paid, too late or overdue.
 import ./application { Application, Deposit, Person }
-import ./income { Status }
 import ./money { Usd }
 import ./sample_lease { banking, for_lease, in_february, incomes_of, lease_decision }
 import ./samples {

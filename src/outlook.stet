@@ -3,9 +3,12 @@
 import time { Date }
 import ./application { Ending, Offer, Papers }
 import ./bank
-import ./income { Income, JudgedOffer, Origin, Source, Status, UnmatchedEnding }
+import ./earnings
+import ./income { Income, Origin, Source }
 import ./lease { Terms }
+import ./offers { JudgedOffer, Status, UnmatchedEnding }
 import ./payers { Payer }
+import ./steady
 
 // `shown` is what `income.assess` found for these people. `others` share accounts with them, and
 // can show that money there is ending.
@@ -191,13 +194,24 @@ fn status_of(offer: Offer, has_ended: Bool, sources: [Source], terms: Terms) -> 
   if sources.any(source => source.finding is :steady(_)) { return :paid }
   if time.days_between(terms.lease_start, offer.first_payday) > offer_days { return :too_late }
 
-  rules = terms.standards.evidence
-  is_due = time.days_between(offer.first_payday, terms.today) > rules.grace_days
-  if is_due and sources.all(source => source.has_stopped(offer, terms.today, rules)) {
-    return :overdue
-  }
-
+  days_since = time.days_between(offer.first_payday, terms.today)
+  is_due = days_since > terms.standards.evidence.grace_days
+  if is_due and sources.all(source => has_stopped_paying(source, offer, terms)) { return :overdue }
   :counted
+}
+
+// Whether none of a source's payments is recent enough to be this offer's pay. An odd one may be
+// its first check, but not if its pay has already begun and stopped.
+fn has_stopped_paying(source: Source, offer: Offer, terms: Terms) -> Bool {
+  all = earnings.as_paid(source.payments)
+  stopped = if source.finding is :stopped { steady.even_paydays(all) } else { [] }
+  had_begun = stopped.any(paid => paid.date >= offer.first_payday)
+  steady.has_stopped(
+    if had_begun { stopped } else { all },
+    offer.frequency.frequency(),
+    terms.today,
+    terms.standards.evidence,
+  )
 }
 
 fn unmatched(
@@ -306,7 +320,7 @@ spec fn should_count(offer: Offer, who: Int, papers: Papers, all: [Source], term
 
 spec fn is_recent(source: Source, offer: Offer, terms: Terms) -> Bool {
   opaque
-  not source.has_stopped(offer, terms.today, terms.standards.evidence)
+  not has_stopped_paying(source, offer, terms)
 }
 
 spec fn is_timely(offer: Offer, has_recent_payment: Bool, terms: Terms) -> Bool {
