@@ -9,7 +9,7 @@ import ./joint
 import ./matching { Credit, Pay, are_among, cents }
 import ./money { Amount, Total, Usd }
 import ./offers { JudgedOffer, UnmatchedEnding }
-import ./payees
+import ./other_income
 import ./payers
 import ./standards { Evidence }
 import ./steady { Finding }
@@ -157,10 +157,10 @@ pub fn assess(
   spec found = employment
   spec marked = not_wages
 
-  var other_income = employment.unrelated + not_wages
-  contested = joint.take_contested(accounts, guarantors, edit other_income, today, rules)
+  var on_no_job = employment.unrelated + not_wages
+  contested = joint.take_contested(accounts, guarantors, edit on_no_job, today, rules)
   ledger.leave_out_all(contested, :shared_account)
-  ledger.add_other_income(other_income, accounts)
+  ledger.add_other_income(on_no_job, accounts)
 
   proof never_both(ledger, found, marked, banked, rules.late_deposit_days)
   prove every trio: Trio {
@@ -264,7 +264,7 @@ fn Ledger.add_other_income(edit self, credits: [Credit], accounts: [Account]) {
     @listed(column) == (old self).listed(column) + in_credits(credits, column)
   }
 
-  groups = by_payee(credits, payees.of(credits, @today, @rules))
+  groups = other_income.group(credits, @today, @rules)
   for at, group in groups {
     invariant every column: Column {
       @listed(column)
@@ -306,16 +306,6 @@ fn origin_of(credits: [Credit], accounts: [Account]) -> Origin {
   })
 
   :deposits(Set.of(descriptions).keys())
-}
-
-fn by_payee(credits: [Credit], payee_of: [Size]) -> List<List<Credit>> {
-  claim result.sum(group => cents(group)) == cents(credits)
-  claim every group in result { are_among(group, credits) }
-
-  var groups = Map<Size, List<Credit>>()
-  for at, credit in credits { groups.get_or_insert(payee_of[at], []).push(credit) }
-
-  groups.values()
 }
 
 fn without_stubs(credits: [Credit]) -> List<Payment> {

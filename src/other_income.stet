@@ -2,43 +2,55 @@
 // into their own account, have two, but an income stays one when it moves to a joint account.
 import graph { UnionFind }
 import time { Date }
-import ./matching { Credit }
+import ./matching { Credit, are_among, cents }
 import ./payers { Payer }
 import ./standards { Evidence }
 import ./steady
 
 // One payer's deposits under review in one account.
-data Stay { payee: Size, holders: List<Size>, first: Date, last: Date }
+data Stay { income: Size, holders: List<Size>, first: Date, last: Date }
+
+// Returns the credits of each income.
+pub fn group(credits: [Credit], today: Date, rules: Evidence) -> List<List<Credit>> {
+  claim result.sum(income => cents(income)) == cents(credits)
+  claim every income in result { are_among(income, credits) }
+
+  numbers = income_numbers(credits, today, rules)
+  var incomes = Map<Size, List<Credit>>()
+  for at, credit in credits { incomes.get_or_insert(numbers[at], []).push(credit) }
+
+  incomes.values()
+}
 
 // Gives each credit a number, which is the same for those of one income.
-pub fn of(credits: [Credit], today: Date, rules: Evidence) -> List<Size> {
+fn income_numbers(credits: [Credit], today: Date, rules: Evidence) -> List<Size> {
   var numbers = Map<(Payer, List<Size>), Size>(), stays = Map<Payer, Map<Size, Stay>>()
-  var payees = List<Size>()
+  var before_moves = List<Size>()
   for credit in credits {
     Credit { payer, holders, date, .. } = credit
-    payee = numbers.get_or_insert((payer, holders), numbers.size)
-    payees.push(payee)
+    income = numbers.get_or_insert((payer, holders), numbers.size)
+    before_moves.push(income)
     if not steady.is_in_review(date, today, rules) { continue }
 
     edit stay = stays
       .get_or_insert(payer, Map())
-      .get_or_insert(credit.account, Stay { payee, holders, first: date, last: date })
+      .get_or_insert(credit.account, Stay { income, holders, first: date, last: date })
     stay.first = min(stay.first, date)
     stay.last = max(stay.last, date)
   }
 
-  // Every move joins its two payees, so that no order of accounts picks between two of them.
+  // Every move joins its two incomes, so that no order of accounts picks between two of them.
   var joined = UnionFind()
   for _, accounts in stays {
     for _, earlier in accounts {
       for _, later in accounts {
-        if earlier.moves_to(later) { _ = joined.union(earlier.payee, later.payee) }
+        if earlier.moves_to(later) { _ = joined.union(earlier.income, later.income) }
       }
     }
   }
 
   labels = joined.labels(numbers.size)
-  payees.map(payee => labels[payee])
+  before_moves.map(income => labels[income])
 }
 
 fn Stay.moves_to(self, other: Stay) -> Bool {

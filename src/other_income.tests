@@ -10,7 +10,7 @@ import ./schedule { Frequency }
 fn income_count(deposits: [(Int, Size)]) -> Int {
   holders: List<List<Size>> = [[0], [0, 1], [1]]
   credits = deposits.map(((days, at)) => Credit.new(deposit(days, 900, "Pension"), at, holders[at]))
-  Set.of(of(credits, today(), Evidence {})).size
+  group(credits, today(), Evidence {}).size
 }
 
 test "an income moves only if one account's deposits all come before the other's" {
@@ -27,7 +27,7 @@ test "an income moves only between accounts that one applicant handed in, and fo
     Credit.new(deposit(60, 900, "Pension"), 0, [0]),
     Credit.new(deposit(0, 900, "Rides"), 1, [0, 1]),
   ]
-  expect Set.of(of(credits, today(), Evidence {})).size == 2
+  expect group(credits, today(), Evidence {}).size == 2
 }
 
 test "two incomes that move to one joint account are both joined to it" {
