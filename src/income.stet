@@ -1,11 +1,12 @@
 // Works out steady monthly income from people's papers, and accounts for every payment in them.
 import json { Json }
 import time { Date }
-import ./application { Deposit, Papers }
+import ./application { Papers }
 import ./bank { Account }
 import ./earnings { Payment, as_paid }
 import ./jobs { Employment, Job }
 import ./joint
+import ./marks { Banked }
 import ./matching { Credit, Pay, are_among, cents }
 import ./money { Amount, Total, Usd }
 import ./offers { JudgedOffer, UnmatchedEnding }
@@ -111,7 +112,7 @@ pub fn assess(
   }
 
   // Every cent on the statements is listed once, and so is every cent of gross pay on the stubs.
-  spec banked = deposits_in(bank.accounts(people))
+  spec banked = marks.deposits_in(bank.accounts(people))
   spec stubs = jobs.distinct_pays(people)
   claim result.listed(:deposits) == banked.sum(each => each.deposit.amount.units)
   claim result.listed(:stubs) == jobs.gross_of(stubs)
@@ -142,15 +143,16 @@ pub fn assess(
     })
 
   accounts = bank.accounts(people)
-  deposits = deposits_in(accounts)
+  deposits = marks.deposits_in(accounts)
   var ledger = Ledger { today, rules }
-  (unmarked, not_wages) = ledger.sort_deposits(deposits)
-  var maybe_wages = unmarked
+  ledger.leave_out_marked(deposits)
+  not_wages = marks.credits_marked(deposits, :not_wages)
+  var maybe_wages = marks.credits_marked(deposits, :unmarked)
   others_pay = joint.take_others_pay(people, others, edit maybe_wages, rules.late_deposit_days)
   ledger.leave_out_all(others_pay.theirs, :someone_elses)
   ledger.leave_out_all(others_pay.unclear, :unclear_job)
 
-  one_time = deposits.filter(each => each.deposit.one_time).map(each => each.credit())
+  one_time = marks.possible_bonuses(deposits)
   employment = jobs.find(people, accounts, maybe_wages, rules.late_deposit_days, one_time)
   ledger.add_jobs(employment.jobs)
   ledger.leave_out_all(employment.unclear, :unclear_job)
@@ -178,54 +180,23 @@ pub fn assess(
   }
 }
 
-// The deposit's account and that account's holders are given by position.
-data Banked { deposit: Deposit, account: Size, holders: List<Size> }
-
-fn Banked.credit(self) -> Credit { Credit.new(@deposit, @account, @holders) }
-
-fn deposits_in(accounts: [Account]) -> List<Banked> {
-  claim result.map(each => each.deposit) == accounts.flat_map(account => account.deposits())
-
-  var banked = List<Banked>()
-  for at, account in accounts {
-    banked += account.deposits()
-      .map(deposit => Banked { deposit, account: at, holders: account.holders })
-  }
-
-  banked
-}
-
-// Returns the deposits that may be wages, and those that are other income. It sets the rest aside.
-fn Ledger.sort_deposits(edit self, banked: [Banked]) -> (List<Credit>, List<Credit>) {
+fn Ledger.leave_out_marked(edit self, banked: [Banked]) {
   claim @sources == old @sources
-  claim every credit in result.1 { is_other_income(banked, credit.date, credit.amount) }
   claim every column: Column {
-    @listed(column) + in_credits(result.0, column) + in_credits(result.1, column)
-      == (old self).listed(column) + in_banked(banked, column)
+    @listed(column) == (old self).listed(column) + in_marked(banked, column)
   }
 
-  var maybe_wages = List<Credit>(), not_wages = List<Credit>()
   for at, each in banked {
-    invariant every credit in not_wages { is_other_income(banked, credit.date, credit.amount) }
     invariant every column: Column {
-      @listed(column) + in_credits(maybe_wages, column) + in_credits(not_wages, column)
-        == (old self).listed(column) + in_banked(banked[..at], column)
+      @listed(column) == (old self).listed(column) + in_marked(banked[..at], column)
     }
 
-    deposit = each.deposit
-    credit = each.credit()
-    if deposit.transfer {
-      @leave_out(credit, :transfer)
-    } else if deposit.one_time {
-      @leave_out(credit, :one_time)
-    } else if deposit.not_wages {
-      not_wages.push(credit)
-    } else {
-      maybe_wages.push(credit)
+    match each.mark() {
+      :transfer => @leave_out(each.credit(), :transfer)
+      :one_time => @leave_out(each.credit(), :one_time)
+      :not_wages | :unmarked => {}
     }
   }
-
-  (maybe_wages, not_wages)
 }
 
 fn Ledger.leave_out(edit self, credit: Credit, reason: Reason) {
@@ -487,16 +458,11 @@ spec fn in_credits(credits: [Credit], column: Column) -> Int {
   if column is :deposits { cents(credits) } else { 0 }
 }
 
-spec fn in_banked(banked: [Banked], column: Column) -> Int {
+spec fn in_marked(banked: [Banked], column: Column) -> Int {
   match column {
-    :deposits => banked.sum(each => each.deposit.amount.units)
-    :transfers =>
-      banked.sum(each => if each.deposit.transfer { each.deposit.amount.units } else { 0 })
-    :one_time => banked.sum(each => if each.deposit.one_time and not each.deposit.transfer {
-      each.deposit.amount.units
-    } else {
-      0
-    })
+    :deposits => marks.cents_marked(banked, :transfer) + marks.cents_marked(banked, :one_time)
+    :transfers => marks.cents_marked(banked, :transfer)
+    :one_time => marks.cents_marked(banked, :one_time)
     :stubs | :bonuses => 0
   }
 }

@@ -1,4 +1,4 @@
-import ./application { Stub }
+import ./application { Deposit, Stub }
 import ./sample_matches { Wording }
 import ./sample_pay { Cents }
 import ./samples { biweekly_deposits, bonus_stub, deposit, income_of, statement, stub, today }

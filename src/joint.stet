@@ -4,6 +4,7 @@ import time { Date }
 import ./application { Papers }
 import ./bank { Account }
 import ./jobs
+import ./marks
 import ./matching { Credit, are_among, cents }
 import ./standards { Evidence, LateDays }
 import ./steady
@@ -27,8 +28,9 @@ pub fn take_others_pay(
   outsiders = others.map(papers => papers.of_payments()).filter(other => not ours.has(other))
   holders = (ours + outsiders).sorted()
   accounts = bank.accounts(holders)
-  (unmarked, one_time) = credits_in(accounts)
-  found = jobs.find(holders, accounts, unmarked, days_late, one_time)
+  banked = marks.deposits_in(accounts)
+  unmarked = marks.credits_marked(banked, :unmarked)
+  found = jobs.find(holders, accounts, unmarked, days_late, marks.possible_bonuses(banked))
 
   var theirs = List<Credit>()
   for job in found.jobs {
@@ -45,23 +47,6 @@ pub fn take_others_pay(
     theirs: take_copies(as_deposited(theirs), positions, edit credits),
     unclear: take_copies(unclear, positions, edit credits),
   }
-}
-
-// Returns the deposits that have no mark, and those that are marked `one_time`.
-fn credits_in(accounts: [Account]) -> (List<Credit>, List<Credit>) {
-  var unmarked = List<Credit>(), one_time = List<Credit>()
-  for at, account in accounts {
-    for deposit in account.deposits() {
-      credit = Credit.new(deposit, at, account.holders)
-      if deposit.one_time {
-        one_time.push(credit)
-      } else if not deposit.transfer and not deposit.not_wages {
-        unmarked.push(credit)
-      }
-    }
-  }
-
-  (unmarked, one_time)
 }
 
 // Replaces the checks that were banked together with their deposit, even if just one is given.
