@@ -5,7 +5,7 @@ import ./application { Papers }
 import ./bank { Account }
 import ./earnings { Payment, as_paid }
 import ./jobs { Employment, Job }
-import ./joint
+import ./joint { Sharers }
 import ./marks { Banked }
 import ./matching { Credit, Pay, are_among, cents }
 import ./money { Amount, Total, Usd }
@@ -84,14 +84,11 @@ type Ledger {
   }
   claim every item in @set_aside { item.is_sound(@today, @rules) }
 
-// `others` share accounts with these people. Their papers only show which deposits are their pay. A
-// household also gives way to its `guarantors` on what joins no job, in accounts that they share.
 pub fn assess(
   people: [Papers],
   today: Date,
   rules: Evidence,
-  others: [Papers] = [],
-  guarantors: [Papers] = [],
+  sharers: Sharers = Sharers {},
 ) -> Income {
   claim result.monthly.units == result.sources.sum(source => if source.finding is :steady(average) {
     average.monthly.units
@@ -146,9 +143,17 @@ pub fn assess(
   deposits = marks.deposits_in(accounts)
   var ledger = Ledger { today, rules }
   ledger.leave_out_marked(deposits)
+  prove marks.cents_marked(deposits, :one_time)
+    == banked.sum(each => if each.deposit.one_time and not each.deposit.transfer {
+      each.deposit.amount.units
+    } else {
+      0
+    })
+
   not_wages = marks.credits_marked(deposits, :not_wages)
   var maybe_wages = marks.credits_marked(deposits, :unmarked)
-  others_pay = joint.take_others_pay(people, others, edit maybe_wages, rules.late_deposit_days)
+  others_pay =
+    joint.take_others_pay(people, sharers.papers, edit maybe_wages, rules.late_deposit_days)
   ledger.leave_out_all(others_pay.theirs, :someone_elses)
   ledger.leave_out_all(others_pay.unclear, :unclear_job)
 
@@ -160,7 +165,7 @@ pub fn assess(
   spec marked = not_wages
 
   var on_no_job = employment.unrelated + not_wages
-  contested = joint.take_contested(accounts, guarantors, edit on_no_job, today, rules)
+  contested = joint.take_contested(accounts, sharers.contested, edit on_no_job, today, rules)
   ledger.leave_out_all(contested, :shared_account)
   ledger.add_other_income(on_no_job, accounts)
 

@@ -9,6 +9,20 @@ import ./matching { Credit, are_among, cents }
 import ./standards { Evidence, LateDays }
 import ./steady
 
+// The people who share accounts with those whose income is being worked out. Their papers show
+// which deposits are their pay. In the `contested` accounts, what joins no job may be theirs too.
+pub data Sharers { papers: List<Papers> = [], contested: List<Account> = [] }
+
+// A household gives way to its guarantors. Each of them has to give a deposit up, so their
+// statements aren't merged with each other's.
+pub fn Sharers.of_household(guarantors: [Papers]) -> Sharers {
+  contested = guarantors.flat_map(guarantor => bank.accounts([guarantor]))
+  Sharers { papers: guarantors, contested }
+}
+
+// A guarantor gives way to nobody.
+pub fn Sharers.of_guarantor(others: [Papers]) -> Sharers { Sharers { papers: others } }
+
 // An unclear deposit could come from either of two jobs.
 pub data OthersPay { theirs: List<Credit> = [], unclear: List<Credit> = [] }
 
@@ -83,7 +97,7 @@ fn is_copy(credit: Credit, wanted: Credit, account: Int) -> Bool {
 // outside the review, which don't count anyway.
 pub fn take_contested(
   accounts: [Account],
-  guarantors: [Papers],
+  contested: [Account],
   edit credits: List<Credit>,
   today: Date,
   rules: Evidence,
@@ -97,7 +111,7 @@ pub fn take_contested(
 
   // What the household keeps in a guarantor's account, that guarantor has marked as a transfer.
   claim every credit in credits {
-    every theirs in accounts_of(guarantors) {
+    every theirs in contested {
       if is_at_stake(credit, accounts, theirs, today, rules) {
         theirs.marks_transfer(credit.date, credit.amount)
       }
@@ -106,11 +120,11 @@ pub fn take_contested(
 
   // It loses nothing in any other account.
   claim every credit in result {
-    any theirs in accounts_of(guarantors) { is_at_stake(credit, accounts, theirs, today, rules) }
+    any theirs in contested { is_at_stake(credit, accounts, theirs, today, rules) }
   }
 
   var taken = List<Credit>()
-  for theirs in accounts_of(guarantors) {
+  for theirs in contested {
     at = accounts.find_where(ours => ours.number == theirs.number) else continue
     var given_up = accounts[at].transfers_on(theirs)
       .map(deposit => Credit.new(deposit, at, accounts[at].holders))
@@ -138,11 +152,6 @@ pub fn take_contested(
   }
 
   taken
-}
-
-// Each guarantor has to give a deposit up, so their statements aren't merged with each other's.
-fn accounts_of(guarantors: [Papers]) -> List<Account> {
-  guarantors.flat_map(guarantor => bank.accounts([guarantor]))
 }
 
 spec fn is_at_stake(

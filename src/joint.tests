@@ -1,6 +1,6 @@
 // Whose money is whose, in an account that a guarantor shares.
 import ./application { Application, Deposit, Person, Stub }
-import ./income
+import ./income { Income }
 import ./money { Total, Usd }
 import ./report
 import ./samples {
@@ -17,14 +17,13 @@ fn cy(deposits: [Deposit]) -> Papers { Papers { ..holder(deposits), stubs: [stub
 
 type Role = household | guarantor
 
-fn income_beside(papers: Papers, other: Papers, role: Role = :guarantor) -> income.Income {
-  income.assess(
-    [papers],
-    today(),
-    Evidence {},
-    [other],
-    if role is :household { [other] } else { [] },
-  )
+fn income_beside(papers: Papers, other: Papers, role: Role = :guarantor) -> Income {
+  sharers = match role {
+    :household => Sharers.of_household([other])
+    :guarantor => Sharers.of_guarantor([other])
+  }
+
+  income.assess([papers], today(), Evidence {}, sharers)
 }
 
 test "another holder's pay is found even if their statement words it differently" {

@@ -5,6 +5,7 @@ import ./alternatives { Alternative }
 import ./application { Application, Papers, Person, Voucher }
 import ./bank
 import ./income { Income }
+import ./joint { Sharers }
 import ./leads { Lead }
 import ./lease { Terms }
 import ./money { Amount, Total }
@@ -43,7 +44,7 @@ pub fn decide(standards: Standards, application: Application) -> Decision {
   spec today = application.date
   spec sharers = bank.joint_holders(papers, papers_of(application.guarantors))
   claim result.income == outlook.as_of_lease(
-    income.assess(papers, today, standards.evidence, sharers, sharers),
+    income.assess(papers, today, standards.evidence, Sharers.of_household(sharers)),
     papers,
     sharers,
     application.terms(standards),
@@ -122,13 +123,8 @@ fn judge(household: Anonymous) -> Decision {
   terms = household.terms
   Terms { today, standards, .. } = terms
   sharers = bank.joint_holders(household.applicants, household.guarantors)
-  shown = income.assess(
-    household.applicants,
-    today,
-    standards.evidence,
-    others: sharers,
-    guarantors: sharers,
-  )
+  shown =
+    income.assess(household.applicants, today, standards.evidence, Sharers.of_household(sharers))
   earned = outlook.as_of_lease(shown, household.applicants, sharers, terms)
   savings = bank.savings(bank.accounts(household.applicants), today, standards)
   guarantors = household.guarantors.map(papers => household.income_alone(papers))
@@ -181,7 +177,8 @@ pub fn guarantor_income(
 
 fn Anonymous.income_alone(self, papers: Papers) -> Income {
   sharers = @sharing_with(papers)
-  shown = income.assess([papers], @terms.today, @terms.standards.evidence, sharers)
+  shown =
+    income.assess([papers], @terms.today, @terms.standards.evidence, Sharers.of_guarantor(sharers))
   outlook.as_of_lease(shown, [papers], sharers, @terms)
 }
 
