@@ -127,6 +127,8 @@ test identify_on_deposit {
   "MAYFIELD DECOR SEPT" => "mayfielddecorsept"
   "April"               => "april"
   "June 5, Inc."        => "june5"
+  "April LLP"           => "april"
+  "Smith LLP DEC 3"     => "smith"
 }
 
 test "an employer keeps a month in its name, and a deposit can mention it" {
