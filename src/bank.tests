@@ -4,6 +4,8 @@ import ./income
 import ./letter
 import ./report
 import ./samples { deposit, every_way, income_only, salaried, savings_of, statement, today }
+import ./savings
+import ./standards { Evidence }
 
 test "a joint account that both people hand in counts once" {
   joint = accounts([
@@ -11,7 +13,7 @@ test "a joint account that both people hand in counts once" {
     Papers { statements: [statement(" cu-77", [deposit(3, 900, "Social Security")], 5000)] },
   ])
   expect joint.size == 1 and joint[0].holders == [0, 1] and joint[0].deposits().size == 1
-  expect savings(joint, today(), income_only).total == 5000
+  expect savings.add_up(joint, today(), income_only).total == 5000
 }
 
 test "statements may overlap, and twins on one statement are both kept" {

@@ -1,11 +1,11 @@
 // One-time money isn't savings until it's old enough.
 import ./application { Application, Deposit, Person, Statement }
-import ./bank { Savings }
 import ./money { Usd }
 import ./samples {
   biweekly_stubs, deposit, every_way, gift, household, letter_for, salaried, savings_of, statement,
   today,
 }
+import ./savings { Savings }
 import ./screening
 import ./standards { Days, ExtraDeposit, Standards }
 

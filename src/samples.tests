@@ -1,11 +1,12 @@
 // What the tests of several modules share.
 import time { Date }
 import ./application { Application, Deposit, Ending, Offer, Papers, Person, Statement, Stub }
-import ./bank { Savings }
+import ./bank
 import ./income { Income }
 import ./letter
 import ./money { Usd }
 import ./report
+import ./savings { Savings }
 import ./schedule { Cadence, Frequency }
 import ./screening { Decision }
 import ./standards { Days, Evidence, ExtraDeposit, Standards }
@@ -144,8 +145,6 @@ pub fn leads_in(decision: Decision) -> List<Text> {
 }
 
 pub fn savings_of(statements: [Statement], new_money_days: Days = 0) -> Savings {
-  bank.savings(bank.accounts([Papers { statements }]), today(), Standards {
-    ..income_only,
-    new_money_days,
-  })
+  rules = Standards { ..income_only, new_money_days }
+  savings.add_up(bank.accounts([Papers { statements }]), today(), rules)
 }

@@ -1,15 +1,12 @@
 // Savings are the accounts' recent balances. new_money.tests and moved_money.tests have what comes
 // off them.
-import ./application { Application, Deposit, Person, Statement }
-import ./bank { Savings }
-import ./money { Usd }
+import ./application { Application, Person }
 import ./report
 import ./samples {
   deposit, every_way, gift, household, income_only, letter_for, salaried, savings_of, statement,
   stub, today, transfer,
 }
 import ./screening
-import ./standards { Standards }
 
 test "savings are each account's latest balance" {
   expect savings_of([

@@ -10,6 +10,7 @@ import ./leads { Lead }
 import ./lease { Terms }
 import ./money { Amount, Total }
 import ./outlook
+import ./savings
 import ./standards { Days, Standards }
 
 // A decision doesn't name the applicants, so all of it is the same whoever applies.
@@ -51,9 +52,9 @@ pub fn decide(standards: Standards, application: Application) -> Decision {
   )
   claim outlook.counts_nothing_twice(result.income, papers)
   claim outlook.counts_nothing_ended(result.income, papers + sharers, application.terms(standards))
-  spec moved = bank.moved_money(bank.accounts(papers), today, standards.evidence).units
-  spec balances = bank.net_balance(bank.accounts(papers), today, standards.evidence) - moved
-  spec new_money = bank.all_new_money(bank.accounts(papers), today, standards)
+  spec moved = savings.moved_money(bank.accounts(papers), today, standards.evidence).units
+  spec balances = savings.net_balance(bank.accounts(papers), today, standards.evidence) - moved
+  spec new_money = savings.all_new_money(bank.accounts(papers), today, standards)
   claim result.figures.savings.units == max(balances - new_money, 0)
   claim (result.figures.new_money?.units else 0) == new_money
   claim (result.figures.moved_money?.units else 0) == moved
@@ -126,7 +127,7 @@ fn judge(household: Anonymous) -> Decision {
   shown =
     income.assess(household.applicants, today, standards.evidence, Sharers.of_household(sharers))
   earned = outlook.as_of_lease(shown, household.applicants, sharers, terms)
-  savings = bank.savings(bank.accounts(household.applicants), today, standards)
+  saved = savings.add_up(bank.accounts(household.applicants), today, standards)
   guarantors = household.guarantors.map(papers => household.income_alone(papers))
   figures = Figures {
     rent: household.rent,
@@ -136,16 +137,16 @@ fn judge(household: Anonymous) -> Decision {
       voucher.monthly
     }),
     income: earned.monthly,
-    savings: savings.total,
-    overdraft: savings.overdraft,
-    new_money: if savings.new_money > 0 { savings.new_money } else { none },
-    moved_money: if savings.moved_money > 0 { savings.moved_money } else { none },
-    spent_new_money: savings.spent_new_money,
+    savings: saved.total,
+    overdraft: saved.overdraft,
+    new_money: if saved.new_money > 0 { saved.new_money } else { none },
+    moved_money: if saved.moved_money > 0 { saved.moved_money } else { none },
+    spent_new_money: saved.spent_new_money,
     guarantor_income: guarantors.map(each => each.monthly).max() else 0,
   }
 
   verdict = affordability.verdict(standards, figures)
-  old_accounts = if standards.savings_months is none { [] } else { savings.out_of_date }
+  old_accounts = if standards.savings_months is none { [] } else { saved.out_of_date }
   Decision {
     verdict,
     figures,
