@@ -1,23 +1,21 @@
 // Applies the standards to a household's figures. Nothing here knows who is applying, or where
 // their money comes from.
+import format { Flat }
 import json { Json }
 import ./money { Amount, Total, Usd }
+import ./savings { Savings }
 import ./standards { ExtraDeposit, Multiple, Standards }
 
-// All of these are monthly, except savings, the overdraft, and new and moved money.
+// All of these are monthly, except the savings.
 pub data Figures {
   rent: Amount,
   vouchers: Total = 0,
   income: Total = 0,
-  savings: Total = 0,
-  overdraft: Total? = none,     // What the accounts owe, if that's more than they hold.
-  new_money: Total? = none,     // The one-time money that's too new to be in the savings.
-  moved_money: Total? = none,   // The transfers that may be in two balances, and count once.
-  spent_new_money: Total = 0,   // The new money that the accounts are too low to cover.
-  guarantor_income: Total = 0,  // That of the guarantor who earns the most.
+  savings: Flat<Savings> = Flat(Savings { total: 0 }),  // The JSON lists its amounts among these.
+  guarantor_income: Total = 0,                          // That of the guarantor who earns the most.
 }
 
-pub Figures is Json { skip spent_new_money }
+pub Figures is Json
 
 pub type Verdict = accept(Acceptance) | accept_with_conditions(Conditions) | decline
 
@@ -29,9 +27,6 @@ pub data Conditions { guarantor_signs: Bool, extra_deposit: Usd? }
 // The rent that's left for the household to pay.
 pub fn Figures.share(self) -> Amount { max(@rent - @vouchers, 0) }
 
-// What has to be made up before any more money counts as savings.
-pub fn Figures.deficit(self) -> Total { (@overdraft else 0) + @spent_new_money }
-
 // The least monthly income, in whole cents, that's `multiple` times the household's share.
 pub fn Figures.income_for(self, multiple: Multiple) -> Total {
   @share().mul(multiple, :up) else panic("a rent times a multiple fits in a Usd")
@@ -40,7 +35,7 @@ pub fn Figures.income_for(self, multiple: Multiple) -> Total {
 // The income, and what the savings would add to it each month if the standards allow for them.
 pub fn Figures.means(self, standards: Standards) -> Total {
   months = standards.savings_months else return @income
-  @income + @savings.div(months, :down)
+  @income + @savings.value.total.div(months, :down)
 }
 
 pub fn Figures.can_be_guaranteed_by(self, guarantor_income: Total, standards: Standards) -> Bool {
@@ -100,7 +95,8 @@ pub spec fn covers(income: Total, multiple: Multiple, figures: Figures) -> Bool 
 spec fn savings_suffice(standards: Standards, figures: Figures) -> Bool {
   share = figures.rent.units - figures.vouchers.units
   shortfall = (standards.income_multiple.units * share).ceil_div(100) - figures.income.units
-  standards.savings_months is some(months) and figures.savings.units >= months * shortfall
+  standards.savings_months is some(months)
+    and figures.savings.value.total.units >= months * shortfall
 }
 
 spec fn guarantor_suffices(standards: Standards, figures: Figures) -> Bool {
@@ -123,7 +119,8 @@ spec fn rank(verdict: Verdict) -> Int {
 // More income, savings or vouchers, a better guarantor or a lower rent never makes a verdict worse.
 pub proof fn having_more_never_hurts(standards: Standards, less: Figures, more: Figures) {
   require more.rent <= less.rent, more.vouchers >= less.vouchers, more.income >= less.income
-  require more.savings >= less.savings, more.guarantor_income >= less.guarantor_income
+  require more.savings.value.total >= less.savings.value.total
+  require more.guarantor_income >= less.guarantor_income
 
   claim rank(verdict(standards, more)) >= rank(verdict(standards, less))
 }

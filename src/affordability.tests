@@ -1,4 +1,4 @@
-import ./samples { every_way, income_only }
+import ./samples { every_way, income_only, saved }
 
 const on_income = Verdict.accept(Acceptance { uses_savings: false })
 
@@ -15,9 +15,10 @@ test "only the rent left after a voucher is tested" {
 }
 
 test "savings have to cover the shortfall for all of the months" {
-  expect verdict(every_way, Figures { rent: 1000, income: 2000, savings: 12_000 })
+  expect verdict(every_way, Figures { rent: 1000, income: 2000, savings: saved(12_000) })
     == :accept(Acceptance { uses_savings: true })
-  expect verdict(every_way, Figures { rent: 1000, income: 2000, savings: 11_999.99 }) == :decline
+  expect verdict(every_way, Figures { rent: 1000, income: 2000, savings: saved(11_999.99) })
+    == :decline
 }
 
 test "a guarantor or an extra deposit is a condition" {
@@ -28,6 +29,12 @@ test "a guarantor or an extra deposit is a condition" {
 }
 
 test "a way that the standards leave out doesn't qualify anyone" {
-  figures = Figures { rent: 1000, income: 2999, savings: 1_000_000, guarantor_income: 1_000_000 }
+  figures = Figures {
+    rent: 1000,
+    income: 2999,
+    savings: saved(1_000_000),
+    guarantor_income: 1_000_000,
+  }
+
   expect verdict(income_only, figures) == :decline
 }

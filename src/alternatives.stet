@@ -1,6 +1,8 @@
 // What else a household could show to get a better verdict.
+import format { Flat }
 import ./affordability { Figures, verdict }
 import ./money { Total, Usd }
+import ./savings { Savings }
 import ./standards { Standards }
 
 pub table Way             | leads_to_conditions: Bool {
@@ -40,13 +42,13 @@ fn alternative(standards: Standards, figures: Figures, way: Way) -> Alternative?
   if not would_help { return none }
   means = figures.means(standards)
   required = figures.income_for(standards.income_multiple)
+  saved = figures.savings.value
   amount = match way {
     :more_income => required - means
     :more_vouchers =>
       figures.share() - Usd.units(means.units * 100 / standards.income_multiple.units)
-    :more_savings => (required - figures.income) * (try standards.savings_months)
-      - figures.savings
-      + figures.deficit()
+    :more_savings =>
+      (required - figures.income) * (try standards.savings_months) - saved.total + saved.deficit()
     :guarantor => figures.income_for(try standards.guarantor_multiple)
     :more_income_and_deposit =>
       figures.income_for((try standards.extra_deposit).income_multiple) - figures.income
@@ -84,9 +86,10 @@ fn after_showing(figures: Figures, way: Way, amount: Total) -> Figures {
       income: figures.income + amount,
     }
     :more_vouchers => Figures { ..figures, vouchers: figures.vouchers + amount }
-    :more_savings => Figures {
-      ..figures,
-      savings: max(figures.savings + amount - figures.deficit(), 0),
+    :more_savings => {
+      saved = figures.savings.value
+      total = max(saved.total + amount - saved.deficit(), 0)
+      Figures { ..figures, savings: Flat(Savings { ..saved, total }) }
     }
     :guarantor => Figures { ..figures, guarantor_income: amount }
   }

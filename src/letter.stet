@@ -7,10 +7,11 @@ import ./earnings { Payment }
 import ./income { Income, Reason, Source }
 import ./leads { Lead }
 import ./lease { Terms }
-import ./money { dollars }
+import ./money { Usd, dollars }
 import ./offers { JudgedOffer }
 import ./report { Report }
-import ./standards { Evidence }
+import ./savings { Savings }
+import ./standards { Evidence, Standards }
 import ./steady { Average }
 
 // With `lists_payments`, each source of income is followed by its payments and what shows them.
@@ -100,27 +101,33 @@ fn test_lines(report: Report) -> List<Text> {
   shortfall = decision.required_income - figures.income
   if shortfall > 0 {
     lines.push("That is {dollars(shortfall)} short.")
-    if report.standards.savings_months is some(months) {
-      lines.push(
-        "Covering it for {months.with_noun("month", "months")} takes savings of {dollars(shortfall * months)}, "
-          + "and {dollars(figures.savings)} was shown."
-      )
-      if figures.new_money is some(amount) {
-        days = report.standards.new_money_days.with_noun("day", "days")
-        lines.push("That leaves out {dollars(amount)} of one-time money from the last {days}.")
-      }
-
-      if figures.moved_money is some(amount) {
-        lines.push("Transfers of {dollars(amount)} may be in two balances, and count once.")
-      }
-
-      if figures.overdraft is some(owed) {
-        lines.push("An overdraft of {dollars(owed)} has to be made up first.")
-      }
-    }
+    lines += savings_lines(shortfall, figures.savings.value, report.standards)
   }
 
   section("The test", lines)
+}
+
+fn savings_lines(shortfall: Usd, saved: Savings, rules: Standards) -> List<Text> {
+  months = rules.savings_months else return []
+  var lines: List<Text> = [
+    "Covering it for {months.with_noun("month", "months")} takes savings of {dollars(shortfall * months)}, "
+      + "and {dollars(saved.total)} was shown.",
+  ]
+
+  if saved.new_money > 0 {
+    days = rules.new_money_days.with_noun("day", "days")
+    lines.push("That leaves out {dollars(saved.new_money)} of one-time money from the last {days}.")
+  }
+
+  if saved.moved_money > 0 {
+    lines.push("Transfers of {dollars(saved.moved_money)} may be in two balances, and count once.")
+  }
+
+  if saved.overdraft > 0 {
+    lines.push("An overdraft of {dollars(saved.overdraft)} has to be made up first.")
+  }
+
+  lines
 }
 
 fn income_lines(income: Income, terms: Terms, lists_payments: Bool) -> List<Text> {

@@ -275,7 +275,7 @@ test "an applicant's new award counts while a guarantor counts that payer's depo
 // Savings.
 
 fn saved(statements: [Statement]) -> Usd {
-  decision_for(Person { name: "Ann", statements }).figures.savings
+  decision_for(Person { name: "Ann", statements }).figures.savings.value.total
 }
 
 test "a one-time check that was spent comes off older savings" {

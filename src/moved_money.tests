@@ -157,7 +157,7 @@ fn savers(holdings: [Holding], moves: [Move]) -> List<Person> {
 
 fn household_savings(applicants: [Person]) -> Usd {
   application = Application { date: today(), rent: 1000, applicants }
-  screening.decide(with_savings, application).figures.savings
+  screening.decide(with_savings, application).figures.savings.value.total
 }
 
 test "savings are never more than a household has, however its money is moved" (

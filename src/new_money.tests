@@ -2,8 +2,8 @@
 import ./application { Application, Deposit, Person, Statement }
 import ./money { Usd }
 import ./samples {
-  biweekly_stubs, deposit, every_way, gift, household, letter_for, salaried, savings_of, statement,
-  today,
+  biweekly_stubs, deposit, every_way, gift, household, letter_for, salaried, out_of_date_in,
+  savings_of, statement, today,
 }
 import ./savings { Savings }
 import ./screening
@@ -23,22 +23,21 @@ test "only what's marked one-time, and not as a transfer, is new money" {
 }
 
 test "new money has to be in a balance that counts, whichever statement shows it" {
-  expect savings_of(
-    [
-      statement("1", [gift(50, 1)], 5000, 42),
-      statement("2", [gift(55, 2)], 5000, 50),
-      statement("2", [], 1000, 10),
-      statement("2", [gift(10, 4), gift(9, 8)], 5000, -1),
-    ],
-    60,
-  ) == Savings { total: 994, new_money: 6, out_of_date: ["1"] }
+  statements = [
+    statement("1", [gift(50, 1)], 5000, 42),
+    statement("2", [gift(55, 2)], 5000, 50),
+    statement("2", [], 1000, 10),
+    statement("2", [gift(10, 4), gift(9, 8)], 5000, -1),
+  ]
+  expect savings_of(statements, 60) == Savings { total: 994, new_money: 6 }
+  expect out_of_date_in(statements) == ["1"]
 }
 
 test "new money comes off the other accounts too, down to nothing, and makes no overdraft" {
   moved = statement("1", [gift(5, 300)], 0)
   expect savings_of([moved, statement("2", [], 1000)], 60).total == 700
   expect savings_of([moved, statement("2", [], 100)], 60).total == 0
-  expect savings_of([moved, statement("2", [], 100)], 60).overdraft is none
+  expect savings_of([moved, statement("2", [], 100)], 60).overdraft == 0
   expect savings_of([moved, statement("2", [], -100)], 60).overdraft == 100
 }
 
@@ -75,7 +74,7 @@ test "a guarantor's copy of a shared account has no say in what's new money" {
     guarantors: [Person { name: "Gus", statements: [statement("1", theirs, 1000)] }],
   })
 
-  expect decision.figures.savings == 900
+  expect decision.figures.savings.value.total == 900
 }
 
 test "the savings that are asked for are just enough, even if the new money has been spent" {

@@ -1,4 +1,5 @@
 // What the tests of several modules share.
+import format { Flat }
 import time { Date }
 import ./application { Application, Deposit, Ending, Offer, Papers, Person, Statement, Stub }
 import ./bank
@@ -148,3 +149,9 @@ pub fn savings_of(statements: [Statement], new_money_days: Days = 0) -> Savings 
   rules = Standards { ..income_only, new_money_days }
   savings.add_up(bank.accounts([Papers { statements }]), today(), rules)
 }
+
+pub fn out_of_date_in(statements: [Statement]) -> List<Text> {
+  savings.out_of_date(bank.accounts([Papers { statements }]), today(), Evidence {})
+}
+
+pub fn saved(total: Usd) -> Flat<Savings> { Flat(Savings { total }) }

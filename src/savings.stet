@@ -1,4 +1,5 @@
 // Works out what a household's accounts hold, less the money that's too new or is in two balances.
+import json { Json }
 import time { Date }
 import ./application { Deposit, Statement }
 import ./bank { Account, Entry, copies, is_copy, is_marked }
@@ -8,12 +9,20 @@ import ./steady
 
 pub data Savings {
   total: Total,
-  overdraft: Total? = none,
-  moved_money: Total = 0,
-  new_money: Total = 0,
-  spent_new_money: Total = 0,  // The part of it that the accounts are too low to cover.
-  out_of_date: List<Text>,     // The numbers of the accounts that have no recent statement.
+  overdraft: Total = 0,        // What the accounts owe, if that's more than they hold.
+  new_money: Total = 0,        // The one-time money that's too new to be in the total.
+  moved_money: Total = 0,      // The transfers that may be in two balances, and count once.
+  spent_new_money: Total = 0,  // The new money that the accounts are too low to cover.
 }
+
+pub Savings is Json {
+  total as "savings"
+  skip spent_new_money
+  omits_defaults = true
+}
+
+// What has to be made up before any more money counts as savings.
+pub fn Savings.deficit(self) -> Total { @overdraft + @spent_new_money }
 
 data DatedBalance { date: Date, amount: Usd }
 
@@ -34,10 +43,11 @@ fn recent_balance(account: Account, today: Date, rules: Evidence) -> DatedBalanc
     }
   }
 
-  issued = account.statements.filter(statement => statement.date <= today)
-  latest = try issued.max_by(statement => (statement.date, -statement.balance))
-  if steady.is_overdue(latest.date, :monthly, today, rules) { return none }
-  DatedBalance { date: latest.date, amount: latest.balance }
+  latest = try account.statements
+    .map(statement => DatedBalance { date: statement.date, amount: statement.balance })
+    .filter(balance => balance.date <= today)
+    .max_by(balance => (balance.date, -balance.amount))
+  if steady.is_overdue(latest.date, :monthly, today, rules) { none } else { latest }
 }
 
 // The one-time deposits that came in lately, and by the day of the balance.
@@ -138,32 +148,35 @@ pub fn add_up(held: [Account], today: Date, standards: Standards) -> Savings {
   spec net = net_balance(held, today, standards.evidence) - result.moved_money.units
   claim result.new_money.units == all_new_money(held, today, standards)
   claim result.total.units == max(net - result.new_money.units, 0)
-  claim (result.overdraft?.units else 0) == max(-net, 0)
-  claim result.total.units - (result.overdraft?.units else 0) - result.spent_new_money.units
+  claim result.overdraft.units == max(-net, 0)
+  claim result.total.units - result.overdraft.units - result.spent_new_money.units
     == net - result.new_money.units
 
-  var total = Usd(0), new_money = Usd(0), out_of_date = List<Text>()
+  var total = Usd(0), new_money = Usd(0)
   for account in held {
-    match recent_balance(account, today, standards.evidence) {
-      some(balance) => {
-        total += balance.amount
-        deposits = new_money_in(account, balance, today, standards.new_money_days)
-        new_money += deposits.sum(deposit => deposit.amount)
-      }
-      none => out_of_date.push(account.statements[0].account_number)
-    }
+    balance = recent_balance(account, today, standards.evidence) else continue
+    total += balance.amount
+    deposits = new_money_in(account, balance, today, standards.new_money_days)
+    new_money += deposits.sum(deposit => deposit.amount)
   }
 
   moved = moved_money(held, today, standards.evidence)
   total -= moved
   Savings {
     total: max(total - new_money, 0),
-    overdraft: if total < 0 { -total } else { none },
+    overdraft: max(-total, 0),
     moved_money: moved,
     new_money,
     spent_new_money: max(new_money - max(total, 0), 0),
-    out_of_date,
   }
+}
+
+// The numbers of the accounts that have no recent statement.
+pub fn out_of_date(held: [Account], today: Date, rules: Evidence) -> List<Text> {
+  held.filter_map(account => match recent_balance(account, today, rules) {
+    some(_) => none
+    none => some(account.statements[0].account_number)
+  })
 }
 
 pub spec fn net_balance(held: [Account], today: Date, rules: Evidence) -> Int {

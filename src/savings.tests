@@ -3,8 +3,8 @@
 import ./application { Application, Person }
 import ./report
 import ./samples {
-  deposit, every_way, gift, household, income_only, letter_for, salaried, savings_of, statement,
-  stub, today, transfer,
+  deposit, every_way, gift, household, income_only, letter_for, salaried, out_of_date_in,
+  savings_of, statement, stub, today, transfer,
 }
 import ./screening
 
@@ -20,18 +20,15 @@ test "savings are each account's latest balance" {
 }
 
 test "a balance that's old, or dated after the review, doesn't count" {
-  expect savings_of([
-    statement("1", [], 1, 41),
-    statement("2", [], 20, 42),
-    statement("3", [], 300, -1),
-  ]) == Savings { total: 1, out_of_date: ["2", "3"] }
+  statements = [statement("1", [], 1, 41), statement("2", [], 20, 42), statement("3", [], 300, -1)]
+  expect savings_of(statements) == Savings { total: 1 } and out_of_date_in(statements) == ["2", "3"]
 }
 
 test "a joint account's savings count once" {
   joint = statement("1", [], 18_000)
   applicants = ["Ann", "Bo"].map(name => Person { name, statements: [joint] })
   decision = screening.decide(every_way, Application { date: today(), rent: 1000, applicants })
-  expect decision.verdict == :decline and decision.figures.savings == 18_000
+  expect decision.verdict == :decline and decision.figures.savings.value.total == 18_000
 }
 
 test "an overdrawn household is accepted once it shows the savings that it was asked for" {
@@ -176,10 +173,11 @@ test "savings agree with a slow model, and new money changes no income" (account
     after = report.review(Standards { ..every_way, new_money_days }, application)
     balances = accounts.sum(history => history.expected(new_money_days).0)
     new_money = accounts.sum(history => history.expected(new_money_days).1)
-    expect after.decision.figures.savings == max(balances - moved - new_money, 0)
-    expect (after.decision.figures.overdraft else 0) == max(moved - balances, 0)
-    expect (after.decision.figures.moved_money else 0) == moved
-    expect (after.decision.figures.new_money else 0) == new_money
+    saved = after.decision.figures.savings.value
+    expect saved.total == max(balances - moved - new_money, 0)
+    expect saved.overdraft == max(moved - balances, 0)
+    expect saved.moved_money == moved
+    expect saved.new_money == new_money
     expect after.decision.income == before.decision.income and after.guarantors == before.guarantors
   }
 }

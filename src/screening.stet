@@ -1,4 +1,5 @@
 // The library's entry point: from standards and an application to a decision.
+import format { Flat }
 import time
 import ./affordability { Figures, Verdict }
 import ./alternatives { Alternative }
@@ -55,9 +56,9 @@ pub fn decide(standards: Standards, application: Application) -> Decision {
   spec moved = savings.moved_money(bank.accounts(papers), today, standards.evidence).units
   spec balances = savings.net_balance(bank.accounts(papers), today, standards.evidence) - moved
   spec new_money = savings.all_new_money(bank.accounts(papers), today, standards)
-  claim result.figures.savings.units == max(balances - new_money, 0)
-  claim (result.figures.new_money?.units else 0) == new_money
-  claim (result.figures.moved_money?.units else 0) == moved
+  claim result.figures.savings.value.total.units == max(balances - new_money, 0)
+  claim result.figures.savings.value.new_money.units == new_money
+  claim result.figures.savings.value.moved_money.units == moved
   claim every person in application.guarantors {
     guarantor_income(standards, application, person).monthly <= result.figures.guarantor_income
   }
@@ -127,7 +128,7 @@ fn judge(household: Anonymous) -> Decision {
   shown =
     income.assess(household.applicants, today, standards.evidence, Sharers.of_household(sharers))
   earned = outlook.as_of_lease(shown, household.applicants, sharers, terms)
-  saved = savings.add_up(bank.accounts(household.applicants), today, standards)
+  accounts = bank.accounts(household.applicants)
   guarantors = household.guarantors.map(papers => household.income_alone(papers))
   figures = Figures {
     rent: household.rent,
@@ -137,16 +138,17 @@ fn judge(household: Anonymous) -> Decision {
       voucher.monthly
     }),
     income: earned.monthly,
-    savings: saved.total,
-    overdraft: saved.overdraft,
-    new_money: if saved.new_money > 0 { saved.new_money } else { none },
-    moved_money: if saved.moved_money > 0 { saved.moved_money } else { none },
-    spent_new_money: saved.spent_new_money,
+    savings: Flat(savings.add_up(accounts, today, standards)),
     guarantor_income: guarantors.map(each => each.monthly).max() else 0,
   }
 
   verdict = affordability.verdict(standards, figures)
-  old_accounts = if standards.savings_months is none { [] } else { saved.out_of_date }
+  old_accounts = if standards.savings_months is none {
+    []
+  } else {
+    savings.out_of_date(accounts, today, standards.evidence)
+  }
+
   Decision {
     verdict,
     figures,
