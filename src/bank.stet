@@ -167,53 +167,58 @@ fn merge(take known: List<Deposit>, take shown: List<Deposit>) -> List<Deposit> 
     is_marked(result, mark) == (is_marked(old known, mark) or is_marked(old shown, mark))
   }
 
-  var on_both = take_copies(:payer_and_marks, edit known, edit shown)
-  on_both += take_copies(:payer, edit known, edit shown)
-  on_both += take_copies(:marks, edit known, edit shown)
-  on_both += take_copies(:nothing_else, edit known, edit shown)
-  on_both + known + shown
+  on_both = pair_off(edit known, edit shown)
+  as_one(on_both) + known + shown
 }
 
-// Takes out the deposits that are in both lists, and returns each with the marks of either copy.
-fn take_copies(
+// One deposit, as it's known already and as another statement shows it.
+data Copies { known: Deposit, shown: Deposit }
+
+// Takes out the deposits that are in both lists, and pairs off the most alike first.
+fn pair_off(edit known: List<Deposit>, edit shown: List<Deposit>) -> List<Copies> {
+  claim are_taken_from(result, old known, old shown, known, shown)
+  claim every entry: Entry { copies(known, entry) == 0 or copies(shown, entry) == 0 }
+
+  var pairs = List<Copies>()
+  for at, likeness in Likeness.all {
+    invariant are_taken_from(pairs, old known, old shown, known, shown)
+    invariant if at == Likeness.all.size {
+      every entry: Entry { copies(known, entry) == 0 or copies(shown, entry) == 0 }
+    }
+
+    pairs += pair_off_by(likeness, edit known, edit shown)
+  }
+
+  pairs
+}
+
+fn pair_off_by(
   likeness: Likeness,
   edit known: List<Deposit>,
   edit shown: List<Deposit>,
-) -> List<Deposit> {
-  claim every entry: Entry {
-    copies(result, entry) + copies(known, entry) == copies(old known, entry)
-      and copies(result, entry) + copies(shown, entry) == copies(old shown, entry)
-  }
-
+) -> List<Copies> {
+  claim are_taken_from(result, old known, old shown, known, shown)
   claim if likeness is :nothing_else {
     every entry: Entry { copies(known, entry) == 0 or copies(shown, entry) == 0 }
   }
 
-  claim every mark: Mark {
-    (is_marked(result, mark) or is_marked(known, mark) or is_marked(shown, mark))
-      == (is_marked(old known, mark) or is_marked(old shown, mark))
-  }
-
-  var taken = List<Deposit>()
+  var pairs = List<Copies>()
   all = replace(edit known, [])
   for at, deposit in all {
-    invariant every entry: Entry {
-      copies(taken, entry) + copies(known, entry) == copies(all[..at], entry)
-        and copies(taken, entry) + copies(shown, entry) == copies(old shown, entry)
-    }
-
-    invariant every mark: Mark {
-      (is_marked(taken, mark) or is_marked(known, mark) or is_marked(shown, mark))
-        == (is_marked(all[..at], mark) or is_marked(old shown, mark))
-    }
+    invariant are_taken_from(pairs, all[..at], old shown, known, shown)
 
     match shown.find_where(other => could_be_copies(deposit, other, likeness)) {
-      some(n) => taken.push(with_marks_of(deposit, shown.remove(n)))
+      some(n) => pairs.push(Copies { known: deposit, shown: shown.remove(n) })
       none => known.push(deposit)
     }
   }
 
-  taken
+  pairs
+}
+
+// Each deposit has the marks of either copy.
+fn as_one(pairs: [Copies]) -> List<Deposit> {
+  pairs.map(pair => with_marks_of(pair.known, pair.shown))
 }
 
 fn with_marks_of(deposit: Deposit, other: Deposit) -> Deposit {
@@ -229,7 +234,7 @@ fn with_marks_of(deposit: Deposit, other: Deposit) -> Deposit {
 pub fn Account.transfers_on(self, other: Account) -> List<Deposit> {
   claim every deposit in result { other.marks_transfer(deposit.date, deposit.amount) }
 
-  var unpaired = @deposits(), shown = other.deposits(), found = List<Deposit>()
+  var shown = other.deposits()
   if not shown.any(each => each.transfer) { return [] }
   prove every each in shown {
     if each.transfer {
@@ -237,20 +242,8 @@ pub fn Account.transfers_on(self, other: Account) -> List<Deposit> {
     }
   }
 
-  for likeness in Likeness.all {
-    invariant every each in shown {
-      not each.transfer or other.marks_transfer(each.date, each.amount)
-    }
-
-    for deposit in replace(edit unpaired, []) {
-      match shown.find_where(each => could_be_copies(deposit, each, likeness)) {
-        some(n) => if shown.remove(n).transfer { found.push(deposit) }
-        none => unpaired.push(deposit)
-      }
-    }
-  }
-
-  found
+  var known = @deposits()
+  pair_off(edit known, edit shown).filter(pair => pair.shown.transfer).map(pair => pair.known)
 }
 
 spec fn number_on(statement: Statement) -> Text { letters_and_digits(statement.account_number) }
@@ -298,6 +291,28 @@ spec fn has_mark(deposit: Deposit, mark: Mark) -> Bool {
 
 pub spec fn is_marked(deposits: [Deposit], mark: Mark) -> Bool {
   any deposit in deposits { has_mark(deposit, mark) }
+}
+
+// Whether the pairs, with what's left of each list, have just the deposits and marks that it had.
+spec fn are_taken_from(
+  pairs: [Copies],
+  known: [Deposit],
+  shown: [Deposit],
+  known_left: [Deposit],
+  shown_left: [Deposit],
+) -> Bool {
+  (every entry: Entry {
+    copies(as_one(pairs), entry) + copies(known_left, entry) == copies(known, entry)
+      and copies(as_one(pairs), entry) + copies(shown_left, entry) == copies(shown, entry)
+  })
+    and (every mark: Mark {
+      (is_marked(as_one(pairs), mark) or is_marked(known_left, mark) or is_marked(shown_left, mark))
+        == (is_marked(known, mark) or is_marked(shown, mark))
+    })
+    and (every pair in pairs {
+      shown.has(pair.shown) and could_be_copies(pair.known, pair.shown, :nothing_else)
+    })
+    and every deposit in shown_left { shown.has(deposit) }
 }
 
 pub spec fn Account.marks_transfer(self, date: Date, amount: Usd) -> Bool {

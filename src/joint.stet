@@ -58,8 +58,8 @@ pub fn take_others_pay(
   own = bank.accounts(people)
   positions = accounts.map(account => own.find_where(each => each.number == account.number))
   OthersPay {
-    theirs: take_copies(as_deposited(theirs), positions, edit credits),
-    unclear: take_copies(unclear, positions, edit credits),
+    theirs: take_from_credits(as_deposited(theirs), positions, edit credits),
+    unclear: take_from_credits(unclear, positions, edit credits),
   }
 }
 
@@ -72,16 +72,23 @@ fn as_deposited(credits: [Credit]) -> List<Credit> {
   })
 }
 
-// `positions` turns a wanted credit's account into the position that it has in `credits`, if any.
+// Takes each wanted deposit out of `credits`. The wanted ones were found in everyone's accounts, so
+// `positions` turns such an account into the position that it has in `credits`, if any.
 // Another holder's statements may word a deposit differently, or cover other months.
-fn take_copies(wanted: [Credit], positions: [Int?], edit credits: List<Credit>) -> List<Credit> {
+fn take_from_credits(
+  wanted: [Credit],
+  positions: [Int?],
+  edit credits: List<Credit>,
+) -> List<Credit> {
   claim cents(result) + cents(credits) == cents(old credits)
 
   var taken = List<Credit>()
   for each in wanted {
     account = positions[each.account] else continue
-    at = credits.find_where(credit => is_copy(credit, each, account) and credit.payer == each.payer)
-      else credits.find_where(credit => is_copy(credit, each, account))
+    at = credits.find_where(
+      credit => is_same_deposit(credit, each, account) and credit.payer == each.payer
+    )
+      else credits.find_where(credit => is_same_deposit(credit, each, account))
       else continue
     taken.push(credits.remove(at))
   }
@@ -89,7 +96,7 @@ fn take_copies(wanted: [Credit], positions: [Int?], edit credits: List<Credit>) 
   taken
 }
 
-fn is_copy(credit: Credit, wanted: Credit, account: Int) -> Bool {
+fn is_same_deposit(credit: Credit, wanted: Credit, account: Int) -> Bool {
   credit.account == account and credit.date == wanted.date and credit.amount == wanted.amount
 }
 
