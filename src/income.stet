@@ -638,7 +638,7 @@ proof fn never_all_three(
   days_late: Int,
 ) {
   require comes_from(ledger, employment, not_wages)
-  require employment.has_no_pair(days_late)
+  require employment.has_no_two_checks(days_late)
   require every credit in not_wages { is_other_income(banked, credit.date, credit.amount) }
 
   claim not counts_twice(ledger.sources, trio, banked, days_late)

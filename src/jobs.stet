@@ -49,7 +49,7 @@ pub fn find(
   }
 
   // Nor are two such stubs left beside a deposit that looks like both.
-  claim result.has_no_pair(days_late)
+  claim result.has_no_two_checks(days_late)
 
   var pays = distinct_pays(people)
   credits.sort_by(credit => credit.date)
@@ -74,7 +74,7 @@ pub fn find(
   prove found.is_settled(left)
   found.free_paychecks()
   proof leaves_nothing_alike(found, left)
-  proof leaves_no_pair(found, left)
+  proof leaves_no_two_checks(found, left)
   found
 }
 
@@ -419,7 +419,7 @@ pub spec fn Employment.has_loose(self, credit: Credit) -> Bool {
     or any job in @jobs { job.without_stub.has(credit) }
 }
 
-pub spec fn Employment.has_no_pair(self, days_late: Int) -> Bool {
+pub spec fn Employment.has_no_two_checks(self, days_late: Int) -> Bool {
   every older: Stub, newer: Stub, credit: Credit {
     if older != newer and @has_unmatched(older) and @has_unmatched(newer) and @has_loose(credit) {
       not matching.looks_like_both(credit, older, newer, days_late)
@@ -467,11 +467,13 @@ proof fn leaves_nothing_alike(found: Employment, left: Leftovers) {
   }
 }
 
-proof fn leaves_no_pair(found: Employment, left: Leftovers) {
+proof fn leaves_no_two_checks(found: Employment, left: Leftovers) {
   require found.is_settled(left)
-  require every credit in left.credits { matching.has_no_pair(left.pays, credit, left.days_late) }
+  require every credit in left.credits {
+    matching.has_no_two_checks(left.pays, credit, left.days_late)
+  }
 
-  claim found.has_no_pair(left.days_late)
+  claim found.has_no_two_checks(left.days_late)
 
   prove every stub: Stub {
     if found.has_unmatched(stub) { left.has_stub(stub) }

@@ -70,8 +70,17 @@ fn Pay.reaches(self, credit: Credit, reach: Reach) -> Bool {
   reach is :any_account or credit.holders.has(@earner)
 }
 
-// The surer kinds of match are made for every stub before the next kind is tried.
-type Pass = named | unnamed | split | pair | late
+// Each kind of match is made for every stub before the next kind is tried.
+type Pass =
+  | named         // One deposit in the usual days, which mentions the employer.
+  | unnamed       // Any one deposit in those days.
+  | split         // All of one payer's deposits in those days.
+  | two_deposits  // Two deposits on one of those days, into two accounts.
+  | late          // Any one deposit, as late as the standards allow.
+
+// A stub may choose a deposit in its usual days before an older stub takes that as a late one. Or
+// each stub in turn may take the oldest deposit that fits, whether or not it's late.
+type Order = surest_first | in_turn
 
 // Moves each deposit that's on a stub out of `credits` and into its pay. Both lists are in order of
 // date, so that equal paychecks pair off in turn.
@@ -90,11 +99,13 @@ pub fn match_up(
   claim are_among(credits, old credits)
 
   // A match is exact. Only one of two checks in a deposit can be later than the standards allow.
-  claim every pay in pays { is_sound(pay, days_late) or is_paired(pay, days_late) }
+  claim every pay in pays {
+    is_sound(pay, days_late) or is_one_of_two_checks(pay, days_late)
+  }
 
   // No deposit is left over beside one stub, or two, that look like it, to be counted twice.
   claim every pay in pays { is_settled(pay, credits, days_late) }
-  claim every credit in credits { has_no_pair(pays, credit, days_late) }
+  claim every credit in credits { has_no_two_checks(pays, credit, days_late) }
 
   match_bonuses(edit pays, one_time, days_late)
   match_single_checks(edit pays, edit credits, days_late)
@@ -146,16 +157,16 @@ fn match_single_checks(edit pays: List<Pay>, edit credits: List<Credit>, days_la
   all_credits = copy credits
 
   // A housemate's equal deposit mustn't take the place of the earner's own.
-  match_surest_first(:own_accounts, edit pays, edit credits, days_late)
-  match_surest_first(:any_account, edit pays, edit credits, days_late)
+  run_passes(:surest_first, :own_accounts, edit pays, edit credits, days_late)
+  run_passes(:surest_first, :any_account, edit pays, edit credits, days_late)
 
   // Among equal checks that were banked late, prompt matches can take the wrong ones and strand the
   // last. Pairing them off in turn can't, so we try that too, and keep it if it explains more.
   for first in Reach.all {
     var in_turn = copy unmatched, left = copy all_credits
-    match_in_turn(first, edit in_turn, edit left, days_late)
+    run_passes(:in_turn, first, edit in_turn, edit left, days_late)
     if first is :own_accounts {
-      match_in_turn(:any_account, edit in_turn, edit left, days_late)
+      run_passes(:in_turn, :any_account, edit in_turn, edit left, days_late)
     }
 
     if left.sum(credit => credit.amount) < credits.sum(credit => credit.amount) {
@@ -165,7 +176,8 @@ fn match_single_checks(edit pays: List<Pay>, edit credits: List<Credit>, days_la
   }
 }
 
-fn match_surest_first(
+fn run_passes(
+  order: Order,
   reach: Reach,
   edit pays: List<Pay>,
   edit credits: List<Credit>,
@@ -173,21 +185,13 @@ fn match_surest_first(
 ) {
   proved require every pay in pays { is_sound(pay, days_late) }
 
-  run_pass(:named, reach, edit pays, edit credits, days_late)
-  run_pass(:unnamed, reach, edit pays, edit credits, days_late)
-  match_in_turn(reach, edit pays, edit credits, days_late)
-}
-
-fn match_in_turn(
-  reach: Reach,
-  edit pays: List<Pay>,
-  edit credits: List<Credit>,
-  days_late: LateDays,
-) {
-  proved require every pay in pays { is_sound(pay, days_late) }
+  if order is :surest_first {
+    run_pass(:named, reach, edit pays, edit credits, days_late)
+    run_pass(:unnamed, reach, edit pays, edit credits, days_late)
+  }
 
   run_pass(:split, reach, edit pays, edit credits, days_late)
-  run_pass(:pair, reach, edit pays, edit credits, days_late)
+  run_pass(:two_deposits, reach, edit pays, edit credits, days_late)
   run_pass(:late, reach, edit pays, edit credits, days_late)
 }
 
@@ -214,7 +218,7 @@ fn run_pass(
       :named => take_whole(pays[at], reach, edit credits, usual_days_late, needs_name: true)
       :unnamed => take_whole(pays[at], reach, edit credits, usual_days_late)
       :split => take_split(pays[at], reach, edit credits)
-      :pair => take_pair(pays[at], reach, edit credits)
+      :two_deposits => take_two_deposits(pays[at], reach, edit credits)
       :late => take_whole(pays[at], reach, edit credits, days_late)
     }
 
@@ -290,16 +294,16 @@ fn is_part(credit: Credit, pay: Pay, reach: Reach, payer: Payer) -> Bool {
 }
 
 // Two banks may describe a payer differently, so any deposits on one day into two accounts will do.
-fn take_pair(pay: Pay, reach: Reach, edit credits: List<Credit>) -> List<Credit> {
+fn take_two_deposits(pay: Pay, reach: Reach, edit credits: List<Credit>) -> List<Credit> {
   claim is_taken(result, old credits, credits)
   claim pays_for(result, pay.stub, usual_days_late)
 
-  (first, second) = find_pair(pay, reach, credits) else return []
+  (first, second) = find_two_deposits(pay, reach, credits) else return []
   later = credits.remove(second)
   [credits.remove(first), later]
 }
 
-fn find_pair(pay: Pay, reach: Reach, credits: [Credit]) -> (Size, Size)? {
+fn find_two_deposits(pay: Pay, reach: Reach, credits: [Credit]) -> (Size, Size)? {
   claim if result is some((first, second)) {
     first < second < credits.size
       and credits[first].amount + credits[second].amount == pay.stub.net
@@ -351,15 +355,15 @@ fn match_two_checks(edit pays: List<Pay>, edit credits: List<Credit>, days_late:
   claim are_among(credits, old credits)
 
   // A stub gets its own net pay or nothing, and only if it had no match.
-  claim every at, pay in pays { is_same_or_paired(pay, (old pays)[at], days_late) }
+  claim every at, pay in pays { is_same_or_one_of_two(pay, (old pays)[at], days_late) }
 
   // No deposit is left over beside two stubs that look like its checks, to be counted twice.
-  claim every credit in credits { has_no_pair(pays, credit, days_late) }
+  claim every credit in credits { has_no_two_checks(pays, credit, days_late) }
 
   all = replace(edit credits, [])
   for id, credit in all {
     invariant cents_in(pays, credits) == cents_in(old pays, all[..id])
-    invariant every at, pay in pays { is_same_or_paired(pay, (old pays)[at], days_late) }
+    invariant every at, pay in pays { is_same_or_one_of_two(pay, (old pays)[at], days_late) }
 
     match find_two_checks(pays, credit, days_late) {
       some((older, newer)) => {
@@ -375,11 +379,11 @@ fn Pay.take_share(edit self, credit: Credit, id: Size) {
   @deposits = [Credit { ..credit, amount: @stub.net, part_of: Whole { id, amount: credit.amount } }]
 }
 
-// Of several pairs, this finds the one with the oldest first stub, and then the oldest second.
+// If there's a choice, this finds the oldest first stub, and then the oldest second.
 fn find_two_checks(pays: [Pay], credit: Credit, days_late: LateDays) -> (Size, Size)? {
   proved require are_in_order(pays)
 
-  claim if result is none { has_no_pair(pays, credit, days_late) }
+  claim if result is none { has_no_two_checks(pays, credit, days_late) }
   claim if result is some((older, newer)) {
     older < newer < pays.size and are_both_in(credit, pays[older], pays[newer], days_late)
   }
@@ -425,8 +429,8 @@ fn find_two_checks(pays: [Pay], credit: Credit, days_late: LateDays) -> (Size, S
   found
 }
 
-fn dates_of(pays: [Pay], pair: (Size, Size)) -> (Date, Date) {
-  (pays[pair.0].stub.date, pays[pair.1].stub.date)
+fn dates_of(pays: [Pay], checks: (Size, Size)) -> (Date, Date) {
+  (pays[checks.0].stub.date, pays[checks.1].stub.date)
 }
 
 // Guesses which deposits into these accounts are part of a stub's pay, whatever they're called. It
@@ -511,18 +515,18 @@ spec fn are_both_in(credit: Credit, older: Pay, newer: Pay, days_late: Int) -> B
     and looks_like_both(credit, older.stub, newer.stub, days_late)
 }
 
-pub spec fn has_no_pair(pays: [Pay], credit: Credit, days_late: Int) -> Bool {
+pub spec fn has_no_two_checks(pays: [Pay], credit: Credit, days_late: Int) -> Bool {
   every i, older in pays {
     every j, newer in pays { i == j or not are_both_in(credit, older, newer, days_late) }
   }
 }
 
-spec fn is_paired(pay: Pay, days_late: Int) -> Bool {
+spec fn is_one_of_two_checks(pay: Pay, days_late: Int) -> Bool {
   pay.deposits.size == 1 and pay.deposits[0].part_of is not none and is_sound(pay, days_late + 31)
 }
 
-spec fn is_same_or_paired(pay: Pay, before: Pay, days_late: Int) -> Bool {
-  pay == before or (is_waiting(before) and is_paired(pay, days_late))
+spec fn is_same_or_one_of_two(pay: Pay, before: Pay, days_late: Int) -> Bool {
+  pay == before or (is_waiting(before) and is_one_of_two_checks(pay, days_late))
 }
 
 pub spec fn are_in_order(pays: [Pay]) -> Bool {
