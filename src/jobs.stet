@@ -15,8 +15,6 @@ pub type Job {
   unmatched: List<Size>,  // The positions of the pays that may take an inexact deposit.
   known_as: Set<Payer>,   // What the bank calls the employer.
   accounts: Set<Size>,    // The earner's own, and any others that this pay was found in.
-  // The amounts of its deposits that no bonus stub took, once all are placed.
-  paychecks: Set<Usd> = Set(),
 } where pays.size > 0
 
 // An unclear deposit could come from either of two jobs. An unrelated one comes from none.
@@ -68,7 +66,7 @@ pub fn find(
   }
 
   prove found.is_settled(left)
-  found.place_all(credits)
+  found.place_all(credits, :by_date)
   prove found.is_settled(left)
   found.guess_pay()
   prove found.is_settled(left)
@@ -186,10 +184,15 @@ fn Job.could_have_paid(self, credit: Credit) -> Bool {
     and (@known_as.has(credit.payer) or payers.mentions(credit.words, @pays[0].employer))
 }
 
-// The employer's deposit on a stub's payday is that stub's pay, even if a figure was mistyped.
-fn Job.could_be_on(self, pay: Pay, credit: Credit) -> Bool {
-  pay.is_near(credit, matching.usual_days_late)
-    and not is_other_paycheck(credit, pay.stub, @paychecks)
+// The employer's deposit on a stub's payday is that stub's pay, even if a figure was mistyped. But
+// once every deposit is placed, each job's paychecks are known, and its bonuses leave those alone.
+type Placing = by_date | sparing(paychecks_by_job: List<Set<Usd>>)
+
+fn Placing.puts_on(self, job: Size, pay: Pay, credit: Credit) -> Bool {
+  pay.is_near(credit, matching.usual_days_late) and match self {
+    :by_date => true
+    :sparing(paychecks) => not is_other_paycheck(credit, pay.stub, paychecks[job])
+  }
 }
 
 // A deposit that's just larger than a bonus may include it, unless the job pays that amount anyway.
@@ -197,7 +200,7 @@ fn is_other_paycheck(credit: Credit, stub: Stub, paychecks: Set<Usd>) -> Bool {
   stub.is_all_bonus() and credit.amount > max(stub.gross, stub.net) and paychecks.has(credit.amount)
 }
 
-fn Employment.place_all(edit self, credits: [Credit]) {
+fn Employment.place_all(edit self, credits: [Credit], placing: Placing) {
   claim @deposited() == (old self).deposited() + cents(credits)
   claim same_stubs(@jobs, old @jobs)
   claim every left: Leftovers {
@@ -207,12 +210,12 @@ fn Employment.place_all(edit self, credits: [Credit]) {
   for at, credit in credits {
     invariant @deposited() == (old self).deposited() + cents(credits[..at])
 
-    @place(credit)
+    @place(credit, placing)
   }
 }
 
 // Places a deposit that matched no stub exactly.
-fn Employment.place(edit self, credit: Credit) {
+fn Employment.place(edit self, credit: Credit, placing: Placing) {
   claim @deposited() == (old self).deposited() + credit.amount.units
   claim same_stubs(@jobs, old @jobs)
   claim every left: Leftovers {
@@ -222,7 +225,7 @@ fn Employment.place(edit self, credit: Credit) {
   var candidates = List<Size>()
   for at, edit job in @jobs {
     if not job.could_have_paid(credit) { continue }
-    if job.unmatched.first_where(n => job.could_be_on(job.pays[n], credit)) is some(n) {
+    if job.unmatched.first_where(n => placing.puts_on(at, job.pays[n], credit)) is some(n) {
       return job.pays[n].deposits.push(credit)
     }
 
@@ -308,7 +311,7 @@ fn Employment.place_again(edit self) {
 
   loose += replace(edit @unclear, [])
   loose += replace(edit @unrelated, [])
-  @place_all(loose)
+  @place_all(loose, :by_date)
 }
 
 // A bonus with no deposit of its own would otherwise hide a payday, by taking that day's paycheck.
@@ -319,33 +322,36 @@ fn Employment.free_paychecks(edit self) {
     if (old self).is_settled(left) { @is_settled(left) }
   }
 
+  paychecks = @jobs.map(job => job.paychecks())
   var freed = List<Credit>()
   for at in 0..@jobs.size {
     invariant every left: Leftovers {
       if (old self).is_settled(left) { @is_settled(left) and are_among(freed, left.credits) }
     }
 
-    freed += @jobs[at].take_back_paychecks()
+    freed += @jobs[at].take_back_paychecks(paychecks[at])
   }
 
-  @place_all(freed)
+  @place_all(freed, :sparing(paychecks))
 }
 
-fn Job.take_back_paychecks(edit self) -> List<Credit> {
+// The amounts of its deposits that no bonus stub took.
+fn Job.paychecks(self) -> Set<Usd> {
+  on_stubs = @pays.filter(pay => not pay.stub.is_all_bonus()).flat_map(pay => pay.deposits)
+  Set.of((on_stubs + @without_stub).map(credit => credit.amount))
+}
+
+fn Job.take_back_paychecks(edit self, paychecks: Set<Usd>) -> List<Credit> {
   claim @deposited() + cents(result) == (old self).deposited()
   claim stubs_of(@pays) == stubs_of(old @pays)
   claim every left: Leftovers {
     if (old self).is_settled(left) { @is_settled(left) and are_among(result, left.credits) }
   }
 
-  on_stubs = @pays.filter(pay => not pay.stub.is_all_bonus()).flat_map(pay => pay.deposits)
-  @paychecks = Set.of((on_stubs + @without_stub).map(credit => credit.amount))
-
   var freed = List<Credit>()
   for edit pay in @pays {
-    freed += pay.deposits.filter(credit => is_other_paycheck(credit, pay.stub, @paychecks))
-    pay.deposits =
-      pay.deposits.filter(credit => not is_other_paycheck(credit, pay.stub, @paychecks))
+    freed += pay.deposits.filter(credit => is_other_paycheck(credit, pay.stub, paychecks))
+    pay.deposits = pay.deposits.filter(credit => not is_other_paycheck(credit, pay.stub, paychecks))
   }
 
   freed
