@@ -1,5 +1,6 @@
 // Merges bank statements into accounts, so that a joint account or statements that overlap count
 // once.
+import hint
 import time { Date }
 import unicode
 import ./application { Deposit, Papers, Statement }
@@ -141,6 +142,8 @@ pub fn Account.deposits(self) -> List<Deposit> {
 type Likeness = payer_and_marks | payer | marks | nothing_else
 
 fn could_be_copies(a: Deposit, b: Deposit, likeness: Likeness) -> Bool {
+  hint.no_inline()  // Inlined, it slows the search through a long statement.
+
   a.date == b.date and a.amount == b.amount and match likeness {
     :payer_and_marks => has_same_marks(a, b) and has_same_payer(a, b)
     :payer => has_same_payer(a, b)

@@ -76,11 +76,7 @@ fn is_reference(piece: Str) -> Bool {
 }
 
 fn split_up(piece: Str) -> List<Text> {
-  var joined = piece.replace("'", "").replace("’", "")
-  for form in LegalForm.all {
-    if form.dotted is some(dotted) { joined = joined.replace(dotted, form.name) }
-  }
-
+  joined = without_periods_in_forms(piece.replace("'", "").replace("’", ""))
   var words = List<Text>()
   for word in unicode.split_where(joined, is_separator) {
     if not word.is_empty() { words.push(word) }
@@ -89,6 +85,15 @@ fn split_up(piece: Str) -> List<Text> {
   // This keeps the form apart from an initial before it, as in "Fund I, L.P."
   whole = words.join("")
   if is_legal_form(whole, :at_end) { [whole] } else { words }
+}
+
+fn without_periods_in_forms(take piece: Text) -> Text {
+  if not piece.has('.') { return piece }  // This spares a search for each form.
+  for form in LegalForm.all {
+    if form.dotted is some(dotted) { piece = piece.replace(dotted, form.name) }
+  }
+
+  piece
 }
 
 fn is_separator(c: Char) -> Bool {
