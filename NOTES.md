@@ -16,7 +16,7 @@
 4. One-time money that's marked, or that stands out from a payer's usual pay, isn't taken for steady income. A guarantor's income goes by his own marks alone. Unmarked money is sure to be found in just two cases:
    - One or two odd payments between the paydays of an otherwise steady, even and unbroken income, with at least three paydays, neither raise nor lower it. That fails if regular paydays are odd too, or if an extra stub with no deposit of its own takes a paycheck that has no stub. It also fails if two of them are dated on one day and together aren't odd, if one lands about when a payday is due, or if the income is one of two benefits from one payer.
    - One odd payment never restarts scheduled pay that has stopped, nor its offer. The pay has to have three paydays under review, and to have stopped by the day of that payment. Several can restart it, as when a payer that was guessed to be the employer goes on paying.
-5. A household that meets the written standards is accepted, and one that meets none is declined. Each alternative that we offer really would qualify it, and asks for no more than it takes. All of that goes by the figures that we find, so each limit in README.md that makes one too high or too low can break it. A further statement can also add to the new money, or to the moved money if it's dated before a transfer.
+5. A household that meets the written standards is accepted, and one that meets none is declined. Each alternative that we offer really would qualify it, and asks for no more than it takes. All of that goes by the figures that we find, so each limit in LIMITS.md that makes one too high or too low can break it. A further statement can also add to the new money, or to the moved money if it's dated before a transfer.
 6. Pay that all its paydays show to be twice a month is never counted 26 times a year. A stray is one-time money, so it isn't one of those paydays. If an early payday makes them fit weekly pay best, they may count as every two weeks.
 7. A deposit that joins nobody's job never counts for both the household and a guarantor.
 8. An offer and its own sources never both count. Its pay can still count beside it under another name, as with "1-800-Flowers" and "1 800 Flowers", and an award that two applicants list counts twice.

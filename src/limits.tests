@@ -1,11 +1,11 @@
 // The known cases in which an income or savings aren't the real ones. These are today's answers,
-// and not the right ones. If one changes, so do the limits in NOTES.md and README.md.
+// and not the right ones. If one changes, so does LIMITS.md, whose headings these follow.
 import ./application { Application, Deposit, Papers, Person, Statement, Stub }
 import ./income
 import ./money { Usd }
 import ./sample_lease { banking, incomes_of, lease_decision }
 import ./samples {
-  ago, ahead, biweekly_deposits, biweekly_stubs, deposit, ending, every_way, gift, income_of,
+  ago, ahead, biweekly_deposits, biweekly_stubs, date, deposit, ending, every_way, gift, income_of,
   monthly_deposits, offer, savings_of, statement, stub, today, transfer,
 }
 import ./screening
@@ -193,6 +193,26 @@ test "a stray counts if the paydays happen to deal into two benefits with it" {
   expect earned([], pay + [deposit(81, 1950, "ADP")]) == 2500
 }
 
+test "irregular pay seems to have stopped if all but a large last payment fit a schedule" {
+  pay: List<(Str, Usd)> = [
+    ("2026-08-03", 900),
+    ("2026-09-04", 1100),
+    ("2026-10-01", 800),
+    ("2026-12-29", 3000),
+  ]
+  deposits = pay.map(((day, amount)) => Deposit { date: date(day), amount, from: "Rides" })
+  found = income_of([], deposits)
+  expect found.monthly == 0 and found.sources.map(source => source.finding) == [:stopped]
+}
+
+test "pay seems to have stopped if it has an unmarked bonus and two short last checks" {
+  deposits = biweekly_deposits(6, 1200, "Acme", days_ago: 28)
+    + [deposit(79, 3000, "Acme")]
+    + biweekly_deposits(2, 500, "Acme")
+  found = income_of([], deposits)
+  expect found.monthly == 0 and found.sources.map(source => source.finding) == [:stopped]
+}
+
 // Benefits and other income.
 
 fn two_benefits(days_apart: Int) -> List<Deposit> {
@@ -224,6 +244,12 @@ test "a paycheck counts for a guarantor too, in an account that its owner didn't
   })
 
   expect (decision.figures.income, decision.figures.guarantor_income) == (2600, 1950)
+}
+
+test "a deposit counts for a guarantor and the household if both mark its twin as a transfer" {
+  pension = monthly_deposits(900, "Pension")
+  holder = banking(pension + pension.map(each => Deposit { ..each, transfer: true }))
+  expect incomes_of([holder], [holder]) == [900, 900]
 }
 
 // Offers and endings.

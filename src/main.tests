@@ -3,6 +3,7 @@ import server/scenarios { CommandResult, run_command }
 
 const sample_standards: Str = embed "../samples/standards.json"
 const sample_application: Str = embed "../samples/application.json"
+const readme: Str = embed "../README.md"
 
 fn with_tool(scene: fn()) {
   scenarios.run(
@@ -22,6 +23,18 @@ test "the sample is decided in words and in JSON" with scenarios {
     printed = run_command("standards - --json", input: sample_application).stdout
     decision = json.decode<report.Report>(printed).decision
     expect decision.figures.income == 3429.23 and decision.required_income == 4350
+  })
+}
+
+test "the example in README.md prints the letter that it shows" with scenarios {
+  with_tool(() => {
+    // Every other piece is a block of code, after the name of its language.
+    pieces = readme.split_text("```")
+    scenarios.write_file("standards.json", pieces[1].trim_prefix("json\n"))
+    scenarios.write_file("application.json", pieces[3].trim_prefix("json\n"))
+    expect pieces[5].ends_with("tmp/main standards.json application.json\n")
+    expect run_command("standards.json application.json")
+      == CommandResult { exit_code: 0, stdout: pieces[7].trim_prefix("text\n") }
   })
 }
 
