@@ -1,6 +1,5 @@
 // Merges bank statements into accounts, so that a joint account or statements that overlap count
 // once.
-import hint
 import time { Date }
 import unicode
 import ./application { Deposit, Papers, Statement }
@@ -141,16 +140,18 @@ pub fn Account.deposits(self) -> List<Deposit> {
 // What two deposits with one date and amount have in common, with the surest first.
 type Likeness = payer_and_marks | payer | marks | nothing_else
 
-fn could_be_copies(a: Deposit, b: Deposit, likeness: Likeness) -> Bool {
-  hint.no_inline()  // Inlined, it slows the search through a long statement.
-
-  a.date == b.date and a.amount == b.amount and match likeness {
-    :payer_and_marks => has_same_marks(a, b) and has_same_payer(a, b)
-    :payer => has_same_payer(a, b)
-    :marks => has_same_marks(a, b)
-    :nothing_else => true
+// The likeness is chosen outside the search, which is the hot loop for long statements.
+fn find_copy(a: Deposit, shown: [Deposit], likeness: Likeness) -> Size? {
+  match likeness {
+    :payer_and_marks =>
+      shown.find_where(b => could_be_copies(a, b) and has_same_marks(a, b) and has_same_payer(a, b))
+    :payer => shown.find_where(b => could_be_copies(a, b) and has_same_payer(a, b))
+    :marks => shown.find_where(b => could_be_copies(a, b) and has_same_marks(a, b))
+    :nothing_else => shown.find_where(b => could_be_copies(a, b))
   }
 }
+
+fn could_be_copies(a: Deposit, b: Deposit) -> Bool { a.date == b.date and a.amount == b.amount }
 
 fn has_same_payer(a: Deposit, b: Deposit) -> Bool {
   payers.identify_on_deposit(a.from) == payers.identify_on_deposit(b.from)
@@ -210,7 +211,7 @@ fn pair_off_by(
   for at, deposit in all {
     invariant are_taken_from(pairs, all[..at], old shown, known, shown)
 
-    match shown.find_where(other => could_be_copies(deposit, other, likeness)) {
+    match find_copy(deposit, shown, likeness) {
       some(n) => pairs.push(Copies { known: deposit, shown: shown.remove(n) })
       none => known.push(deposit)
     }
@@ -313,7 +314,7 @@ spec fn are_taken_from(
         == (is_marked(known, mark) or is_marked(shown, mark))
     })
     and (every pair in pairs {
-      shown.has(pair.shown) and could_be_copies(pair.known, pair.shown, :nothing_else)
+      shown.has(pair.shown) and could_be_copies(pair.known, pair.shown)
     })
     and every deposit in shown_left { shown.has(deposit) }
 }
