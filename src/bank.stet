@@ -184,11 +184,8 @@ fn pair_off(edit known: List<Deposit>, edit shown: List<Deposit>) -> List<Copies
   claim every entry: Entry { copies(known, entry) == 0 or copies(shown, entry) == 0 }
 
   var pairs = List<Copies>()
-  for at, likeness in Likeness.all {
+  for likeness in Likeness.all {
     invariant are_taken_from(pairs, old known, old shown, known, shown)
-    invariant if at == Likeness.all.size {
-      every entry: Entry { copies(known, entry) == 0 or copies(shown, entry) == 0 }
-    }
 
     pairs += pair_off_by(likeness, edit known, edit shown)
   }
